@@ -1,0 +1,21 @@
+# Notes
+
+## Open questions about the spec
+- **May a bus skip the line outside the street?** Decided: no, even if the bus lane starts at the
+  entrance. That line stands for blocks that have no bus lane, and otherwise a few meters of paint
+  would pass a queue of any length. This understates a bus lane that would really begin earlier.
+- **Is a bus lane added or converted?** Decided: it always takes one of the street's lanes.
+- **Do cars turn on and off along the way?** Decided: no. The model is one direction of one avenue,
+  and everyone travels its whole length, apart from riders who get on or off at a stop.
+- **How are riders weighed against drivers?** Decided: a minute is a minute, for every person.
+
+## Rules that must always hold
+1. No traffic appears or vanishes. Every fraction of a car that has arrived is waiting to enter, on
+   the street or gone.
+2. No car and no bus crosses a red signal.
+3. Every layout faces the same cars, buses and riders, at the same times.
+4. Time spent waiting to enter always counts, so a layout can't win by keeping people out or by
+   leaving their trips unfinished.
+5. A bus moves at the speed of the lane that it's in, and never faster than the speed limit.
+6. A proposal that saves people more time never ranks below one that saves less.
+7. A mistake in the street file is reported, and never turned into a number for the meeting.
