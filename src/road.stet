@@ -1,0 +1,94 @@
+// The general lanes of a street, as a row of cells that pass traffic forward once a second. This is
+// Daganzo's cell transmission model, in whole numbers.
+//
+// A cell is as long as a car travels in one second at the speed limit. Boundary i is the way into
+// cell i, so boundary 0 is the entrance, and the last boundary is the exit.
+
+// Traffic is counted in units of 1/3600 of a car. So a rate of n cars an hour is exactly n units a
+// second, and neither demand nor capacity is ever rounded.
+pub const units_per_car = 3600
+
+// With these two limits, a cell's room times the wave's speed fits in the 32 bits of a vector lane.
+pub const max_lanes = 12
+pub const max_lane_room = 20_000
+
+const wave_bits = 14
+
+pub type Lanes = Int where 1 <= it <= max_lanes
+
+// One lane of one cell: the units that it can pass on in a second, and those that fill it.
+pub data Lane { capacity: Int, room: Int }
+  where 1 <= capacity and 2 * capacity <= room <= max_lane_room
+
+// How fast free space travels backward through a queue, in cells a second, times 2^wave_bits.
+type Wave = u32 where 1 <= it <= 1 << wave_bits
+
+pub type Road {
+  pub readonly cells: List<u32>,   // the traffic in each cell
+  pub readonly flows: List<u32>,   // what crossed each boundary in the latest second
+  pub readonly waiting: Size = 0,  // in line outside the entrance
+  pub readonly arrived: Size = 0,
+  pub readonly departed: Size = 0,
+  room: List<u32>,      // the traffic that fills each cell
+  capacity: List<u32>,  // the most that can leave or enter each cell in a second
+  wave: Wave,
+}
+
+// Returns an empty road, with a cell for each item of `lanes`.
+pub fn Road.new(lane: Lane, lanes: [Lanes]) -> Road {
+  require not lanes.is_empty()
+
+  Road {
+    cells: List.filled(lanes.size, u32(0)),
+    flows: List.filled(lanes.size + 1, u32(0)),
+    room: lanes.map(count => u32(count * lane.room)),
+    capacity: lanes.map(count => u32(count * lane.capacity)),
+    // Rounding up lets a cell that's running at capacity receive all of it.
+    wave: u32((lane.capacity << wave_bits).ceil_div(lane.room - lane.capacity)),
+  }
+}
+
+// Runs one second, in which `arriving` units join the line at the entrance.
+pub fn Road.step(edit self, arriving: Size) {
+  exit = @cells.size
+  @arrived += arriving
+  @waiting += arriving
+
+  @flows[0] = u32(min(@waiting, can_receive(@cells[0], @room[0], @capacity[0], @wave)))
+  @flows[exit] = can_send(@cells[exit - 1], @capacity[exit - 1])
+  find_inner_flows(@cells, @room, @capacity, @wave, edit @flows)
+
+  apply_flows(edit @cells, @flows)
+  @waiting -= @flows[0]
+  @departed += @flows[exit]
+}
+
+pub fn Road.on_street(self) -> Int { @arrived - @waiting - @departed }
+
+inline fn can_send(traffic: u32, capacity: u32) -> u32 { min(traffic, capacity) }
+
+// Nothing wraps here or in apply_flows. Overflow checks would halve the speed of the vector loops.
+inline fn can_receive(traffic: u32, room: u32, capacity: u32, wave: Wave) -> u32 {
+  min(((room -% traffic) *% wave) >> wave_bits, capacity)
+}
+
+simd fn find_inner_flows(
+  cells: [u32],
+  room: [u32],
+  capacity: [u32],
+  wave: Wave,
+  edit flows: [u32],
+) {
+  require room.size == cells.size, capacity.size == cells.size, flows.size == cells.size + 1
+
+  for i in 1..cells.size {
+    sent = can_send(cells[i - 1], capacity[i - 1])
+    flows[i] = min(sent, can_receive(cells[i], room[i], capacity[i], wave))
+  }
+}
+
+simd fn apply_flows(edit cells: [u32], flows: [u32]) {
+  require flows.size == cells.size + 1
+
+  for i in 0..cells.size { cells[i] = cells[i] +% flows[i] -% flows[i + 1] }
+}

@@ -1,0 +1,75 @@
+import sim
+
+// A lane at 40 km/h, which carries 1,800 cars an hour.
+const city_lane = Lane { capacity: 1800, room: 6000 }
+
+fn road_of(lanes: [Lanes]) -> Road { Road.new(city_lane, lanes) }
+
+test "light traffic moves one cell a second" {
+  var road = road_of([2, 2, 2])
+  road.step(500)
+  expect road.cells == [500, 0, 0]
+  road.step(0)
+  road.step(7)
+  expect road.cells == [7, 0, 500]
+  road.step(0)
+  expect road.cells == [0, 7, 0]
+  expect (road.departed, road.on_street()) == (500, 7)
+}
+
+test "what doesn't fit waits outside" {
+  var road = road_of([1, 1])
+  road.step(5000)
+  expect (road.cells[0], road.waiting) == (1800, 3200)
+}
+
+test "a full road carries exactly its narrowest part's capacity, and queues behind it" {
+  var road = road_of([3, 3, 3, 2, 2, 3])
+  for _ in 0..200 { road.step(9000) }
+  expect road.flows.all(flow => flow == 3600)
+  expect road.cells[..3].all(traffic => traffic > 5400)
+  expect road.cells[3..] == [3600, 3600, 3600]
+}
+
+// The textbook's rule, a cell at a time, in arithmetic that can't wrap.
+type PlainRoad { lane: Lane, lanes: List<Lanes>, cells: List<Int>, waiting: Int = 0 }
+
+fn PlainRoad.sends(self, cell: Int) -> Int { min(@cells[cell], @lanes[cell] * @lane.capacity) }
+
+fn PlainRoad.receives(self, cell: Int) -> Int {
+  wave = (@lane.capacity * 16_384).ceil_div(@lane.room - @lane.capacity)
+  free = @lanes[cell] * @lane.room - @cells[cell]
+  min(free * wave / 16_384, @lanes[cell] * @lane.capacity)
+}
+
+fn PlainRoad.step(edit self, arriving: Int) {
+  @waiting += arriving
+  before = copy self
+  for boundary in 0..=@cells.size {
+    var flow = if boundary == 0 { before.waiting } else { before.sends(boundary - 1) }
+    if boundary < @cells.size { flow = min(flow, before.receives(boundary)) }
+
+    if boundary == 0 { @waiting -= flow } else { @cells[boundary - 1] -= flow }
+    if boundary < @cells.size { @cells[boundary] += flow }
+  }
+}
+
+fn any_lane() -> Lane {
+  room = sim.one_of([2, 6000, max_lane_room, 2 + Sim.below(max_lane_room - 1)])
+  Lane { capacity: sim.one_of([1, room / 2, 1 + Sim.below(room / 2)]), room }
+}
+
+test "the vector code agrees with the plain rule, and loses nothing" (size: u8) {
+  lane = any_lane()
+  lanes: List<Lanes> = List.filled_by(1 + size % 40, _ => 1 + Sim.below(max_lanes))
+  var road = Road.new(lane, lanes)
+  var plain = PlainRoad { lane, lanes, cells: List.filled(lanes.size, 0) }
+  for _ in 0..80 {
+    arriving = Sim.below(lane.capacity * max_lanes)
+    road.step(arriving)
+    plain.step(arriving)
+    expect road.cells.map(traffic => Int(traffic)) == plain.cells
+    expect road.waiting == plain.waiting
+    expect road.on_street() == plain.cells.sum()
+  }
+}
