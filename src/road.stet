@@ -3,6 +3,7 @@
 //
 // A cell is as long as a car travels in one second at the speed limit. Boundary i is the way into
 // cell i, so boundary 0 is the entrance, and the last boundary is the exit.
+import ./signal { Signal }
 
 // Traffic is counted in units of 1/3600 of a car. So a rate of n cars an hour is exactly n units a
 // second, and neither demand nor capacity is ever rounded.
@@ -29,18 +30,20 @@ pub type Road {
   pub readonly waiting: Size = 0,  // in line outside the entrance
   pub readonly arrived: Size = 0,
   pub readonly departed: Size = 0,
+  pub readonly signals: List<Signal>,
   room: List<u32>,      // the traffic that fills each cell
   capacity: List<u32>,  // the most that can leave or enter each cell in a second
   wave: Wave,
 }
 
 // Returns an empty road, with a cell for each item of `lanes`.
-pub fn Road.new(lane: Lane, lanes: [Lanes]) -> Road {
+pub fn Road.new(lane: Lane, lanes: [Lanes], take signals: List<Signal>) -> Road {
   require not lanes.is_empty()
 
   Road {
     cells: List.filled(lanes.size, u32(0)),
     flows: List.filled(lanes.size + 1, u32(0)),
+    signals,
     room: lanes.map(count => u32(count * lane.room)),
     capacity: lanes.map(count => u32(count * lane.capacity)),
     // Rounding up lets a cell that's running at capacity receive all of it.
@@ -48,8 +51,8 @@ pub fn Road.new(lane: Lane, lanes: [Lanes]) -> Road {
   }
 }
 
-// Runs one second, in which `arriving` units join the line at the entrance.
-pub fn Road.step(edit self, arriving: Size) {
+// Runs the second that starts at `now`, in which `arriving` units join the line at the entrance.
+pub fn Road.step(edit self, now: Size, arriving: Size) {
   exit = @cells.size
   @arrived += arriving
   @waiting += arriving
@@ -57,6 +60,9 @@ pub fn Road.step(edit self, arriving: Size) {
   @flows[0] = u32(min(@waiting, can_receive(@cells[0], @room[0], @capacity[0], @wave)))
   @flows[exit] = can_send(@cells[exit - 1], @capacity[exit - 1])
   find_inner_flows(@cells, @room, @capacity, @wave, edit @flows)
+  for signal in @signals {
+    if signal.is_red(now) { @flows[signal.boundary] = 0 }
+  }
 
   apply_flows(edit @cells, @flows)
   @waiting -= @flows[0]

@@ -3,32 +3,49 @@ import sim
 // A lane at 40 km/h, which carries 1,800 cars an hour.
 const city_lane = Lane { capacity: 1800, room: 6000 }
 
-fn road_of(lanes: [Lanes]) -> Road { Road.new(city_lane, lanes) }
+fn road_of(lanes: [Lanes]) -> Road { Road.new(city_lane, lanes, []) }
 
 test "light traffic moves one cell a second" {
   var road = road_of([2, 2, 2])
-  road.step(500)
+  road.step(0, 500)
   expect road.cells == [500, 0, 0]
-  road.step(0)
-  road.step(7)
+  road.step(1, 0)
+  road.step(2, 7)
   expect road.cells == [7, 0, 500]
-  road.step(0)
+  road.step(3, 0)
   expect road.cells == [0, 7, 0]
   expect (road.departed, road.on_street()) == (500, 7)
 }
 
 test "what doesn't fit waits outside" {
   var road = road_of([1, 1])
-  road.step(5000)
+  road.step(0, 5000)
   expect (road.cells[0], road.waiting) == (1800, 3200)
 }
 
 test "a full road carries exactly its narrowest part's capacity, and queues behind it" {
   var road = road_of([3, 3, 3, 2, 2, 3])
-  for _ in 0..200 { road.step(9000) }
+  for now in 0..200 { road.step(now, 9000) }
   expect road.flows.all(flow => flow == 3600)
   expect road.cells[..3].all(traffic => traffic > 5400)
   expect road.cells[3..] == [3600, 3600, 3600]
+}
+
+test "a red signal stops everything, and its queue then leaves at capacity" {
+  signal = Signal { boundary: 3, cycle: 120, green: 20, offset: 100 }
+  var road = Road.new(city_lane, [2, 2, 2, 2], [signal])
+  for now in 0..100 {
+    road.step(now, 3000)
+    expect road.cells[3] == 0 and road.departed == 0
+  }
+
+  // The cells are full, but for less than a thousandth of a car.
+  expect road.cells[..3].all(traffic => 11_997 <= traffic <= 12_000)
+
+  for now in 100..120 {
+    road.step(now, 3000)
+    expect road.flows[3] == 3600
+  }
 }
 
 // The textbook's rule, a cell at a time, in arithmetic that can't wrap.
@@ -42,12 +59,13 @@ fn PlainRoad.receives(self, cell: Int) -> Int {
   min(free * wave / 16_384, @lanes[cell] * @lane.capacity)
 }
 
-fn PlainRoad.step(edit self, arriving: Int) {
+fn PlainRoad.step(edit self, arriving: Int, closed: [Size]) {
   @waiting += arriving
   before = copy self
   for boundary in 0..=@cells.size {
     var flow = if boundary == 0 { before.waiting } else { before.sends(boundary - 1) }
     if boundary < @cells.size { flow = min(flow, before.receives(boundary)) }
+    if closed.has(boundary) { flow = 0 }
 
     if boundary == 0 { @waiting -= flow } else { @cells[boundary - 1] -= flow }
     if boundary < @cells.size { @cells[boundary] += flow }
@@ -59,15 +77,23 @@ fn any_lane() -> Lane {
   Lane { capacity: sim.one_of([1, room / 2, 1 + Sim.below(room / 2)]), room }
 }
 
+fn any_signal(cell_count: Size) -> Signal {
+  cycle = 1 + Sim.below(40)
+  boundary = sim.one_of([0, cell_count, Sim.below(cell_count)])
+  Signal { boundary, cycle, green: 1 + Sim.below(cycle), offset: Sim.below(cycle) }
+}
+
 test "the vector code agrees with the plain rule, and loses nothing" (size: u8) {
   lane = any_lane()
   lanes: List<Lanes> = List.filled_by(1 + size % 40, _ => 1 + Sim.below(max_lanes))
-  var road = Road.new(lane, lanes)
+  signals = List.filled_by(Sim.below(4), _ => any_signal(lanes.size))
+  var road = Road.new(lane, lanes, signals)
   var plain = PlainRoad { lane, lanes, cells: List.filled(lanes.size, 0) }
-  for _ in 0..80 {
+  for now in 0..80 {
     arriving = Sim.below(lane.capacity * max_lanes)
-    road.step(arriving)
-    plain.step(arriving)
+    red = signals.filter(signal => (now - signal.offset).floor_mod(signal.cycle) >= signal.green)
+    road.step(now, arriving)
+    plain.step(arriving, red.map(signal => signal.boundary))
     expect road.cells.map(traffic => Int(traffic)) == plain.cells
     expect road.waiting == plain.waiting
     expect road.on_street() == plain.cells.sum()
