@@ -15,6 +15,12 @@ pub const max_lane_room = 20_000
 
 const wave_bits = 14
 
+// Positions and speeds are counted in these parts of a cell.
+pub const cell_parts = 1 << 16
+
+// In parts of a cell a second, so that its largest value is the speed limit.
+pub type Speed = Int where 0 <= it <= cell_parts
+
 pub type Lanes = Int where 1 <= it <= max_lanes
 
 // One lane of one cell: the units that it can pass on in a second, and those that fill it.
@@ -31,6 +37,8 @@ pub type Road {
   pub readonly arrived: Size = 0,
   pub readonly departed: Size = 0,
   pub readonly signals: List<Signal>,
+  signals_at: List<List<Signal>>,  // the same signals, by boundary
+  lane: Lane,
   room: List<u32>,      // the traffic that fills each cell
   capacity: List<u32>,  // the most that can leave or enter each cell in a second
   wave: Wave,
@@ -43,7 +51,9 @@ pub fn Road.new(lane: Lane, lanes: [Lanes], take signals: List<Signal>) -> Road 
   Road {
     cells: List.filled(lanes.size, u32(0)),
     flows: List.filled(lanes.size + 1, u32(0)),
+    signals_at: List.filled_by(lanes.size + 1, at => signals.filter(each => each.boundary == at)),
     signals,
+    lane,
     room: lanes.map(count => u32(count * lane.room)),
     capacity: lanes.map(count => u32(count * lane.capacity)),
     // Rounding up lets a cell that's running at capacity receive all of it.
@@ -52,7 +62,8 @@ pub fn Road.new(lane: Lane, lanes: [Lanes], take signals: List<Signal>) -> Road 
 }
 
 // Runs the second that starts at `now`, in which `arriving` units join the line at the entrance.
-pub fn Road.step(edit self, now: Size, arriving: Size) {
+// In each of the `blocked` cells, a standing bus closes one lane of the way out.
+pub fn Road.step(edit self, now: Size, arriving: Size, blocked: [Size] = []) {
   exit = @cells.size
   @arrived += arriving
   @waiting += arriving
@@ -60,6 +71,10 @@ pub fn Road.step(edit self, now: Size, arriving: Size) {
   @flows[0] = u32(min(@waiting, can_receive(@cells[0], @room[0], @capacity[0], @wave)))
   @flows[exit] = can_send(@cells[exit - 1], @capacity[exit - 1])
   find_inner_flows(@cells, @room, @capacity, @wave, edit @flows)
+  for cell in blocked {
+    @flows[cell + 1] = min(@flows[cell + 1], @capacity[cell] - u32(@lane.capacity))
+  }
+
   for signal in @signals {
     if signal.is_red(now) { @flows[signal.boundary] = 0 }
   }
@@ -70,6 +85,19 @@ pub fn Road.step(edit self, now: Size, arriving: Size) {
 }
 
 pub fn Road.on_street(self) -> Int { @arrived - @waiting - @departed }
+
+pub fn Road.entered(self) -> Int { @arrived - @waiting }
+
+pub fn Road.is_red_at(self, boundary: Size, now: Size) -> Bool {
+  @signals_at[boundary].any(signal => signal.is_red(now))
+}
+
+// The local speed: the flow that this much traffic can keep up, over that traffic.
+pub fn Road.speed_in(self, cell: Size) -> Speed {
+  traffic = @cells[cell]
+  flow = can_receive(traffic, @room[cell], @capacity[cell], @wave)
+  if traffic <= flow { cell_parts } else { Int(flow) * cell_parts / Int(traffic) }
+}
 
 inline fn can_send(traffic: u32, capacity: u32) -> u32 { min(traffic, capacity) }
 

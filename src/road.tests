@@ -48,6 +48,21 @@ test "a red signal stops everything, and its queue then leaves at capacity" {
   }
 }
 
+test "a standing bus closes one lane" {
+  lanes = each(1, 2, 3)
+  var road = road_of([lanes, lanes, lanes])
+  for now in 0..100 { road.step(now, 9000, blocked: [1]) }
+  expect road.flows[3] == (lanes - 1) * 1800
+}
+
+test "the local speed falls from the limit, at capacity, to nothing in a jam" {
+  var road = road_of([1])
+  for (traffic, percent) in [(0, 100), (1, 100), (1800, 100), (3900, 23), (6000, 0)] {
+    road.cells[0] = u32(traffic)
+    expect road.speed_in(0) * 100 / cell_parts == percent
+  }
+}
+
 // The textbook's rule, a cell at a time, in arithmetic that can't wrap.
 type PlainRoad { lane: Lane, lanes: List<Lanes>, cells: List<Int>, waiting: Int = 0 }
 
@@ -59,12 +74,16 @@ fn PlainRoad.receives(self, cell: Int) -> Int {
   min(free * wave / 16_384, @lanes[cell] * @lane.capacity)
 }
 
-fn PlainRoad.step(edit self, arriving: Int, closed: [Size]) {
+fn PlainRoad.step(edit self, arriving: Int, closed: [Size], blocked: [Size]) {
   @waiting += arriving
   before = copy self
   for boundary in 0..=@cells.size {
     var flow = if boundary == 0 { before.waiting } else { before.sends(boundary - 1) }
     if boundary < @cells.size { flow = min(flow, before.receives(boundary)) }
+    if boundary > 0 and blocked.has(boundary - 1) {
+      flow = min(flow, (@lanes[boundary - 1] - 1) * @lane.capacity)
+    }
+
     if closed.has(boundary) { flow = 0 }
 
     if boundary == 0 { @waiting -= flow } else { @cells[boundary - 1] -= flow }
@@ -92,8 +111,9 @@ test "the vector code agrees with the plain rule, and loses nothing" (size: u8) 
   for now in 0..80 {
     arriving = Sim.below(lane.capacity * max_lanes)
     red = signals.filter(signal => (now - signal.offset).floor_mod(signal.cycle) >= signal.green)
-    road.step(now, arriving)
-    plain.step(arriving, red.map(signal => signal.boundary))
+    blocked: List<Size> = List.filled_by(Sim.below(3), _ => Sim.below(lanes.size))
+    road.step(now, arriving, blocked)
+    plain.step(arriving, red.map(signal => signal.boundary), blocked)
     expect road.cells.map(traffic => Int(traffic)) == plain.cells
     expect road.waiting == plain.waiting
     expect road.on_street() == plain.cells.sum()
