@@ -1,0 +1,24 @@
+// A street that has been cut into cells, and the ways of laying a bus lane on it.
+import ./buses { Stop }
+import ./road { Lane, Lanes }
+import ./signal { Signal }
+
+// `lanes` has an item for each cell, and counts any lane that a layout gives to buses.
+pub data Street { lane: Lane, lanes: List<Lanes>, signals: List<Signal>, stops: List<Stop> }
+
+// The cells from `start` up to `end`.
+pub data Stretch { start: Size, end: Size } where start < end
+
+// Along each stretch, one of the street's lanes is for buses only.
+pub data Layout { name: Text, stretches: List<Stretch> }
+
+pub fn Layout.without_bus_lane() -> Layout { Layout { name: "No bus lane", stretches: [] } }
+
+pub fn Layout.has_bus_lane(self, cell: Size) -> Bool {
+  @stretches.any(stretch => stretch.start <= cell < stretch.end)
+}
+
+// Returns the lanes that the layout leaves for cars in each cell. It has to leave at least one.
+pub fn Street.general_lanes(self, layout: Layout) -> List<Lanes> {
+  List.filled_by(@lanes.size, cell => @lanes[cell] - Int(layout.has_bus_lane(cell)))
+}
