@@ -1,0 +1,67 @@
+import ./demand { BusService, CarFlow, Period }
+import ./road { Lane, Lanes }
+import ./signal { Signal }
+import ./street { Stretch }
+
+fn proposal(name: Str, start: Size, end: Size) -> Layout {
+  Layout { name, stretches: [Stretch { start, end }] }
+}
+
+// A signal at the exit is green half the time, and a sixth more cars come than it can pass.
+fn compare_on_jammed_street(
+  riders: Size,
+  occupancy: Occupancy,
+  proposals: [Layout],
+  lanes: Lanes = 3,
+) -> Comparison {
+  street = Street {
+    lane: Lane { capacity: 1800, room: 6000 },
+    lanes: List.filled(60, lanes),
+    signals: [Signal { boundary: 60, cycle: 60, green: 30, offset: 0 }],
+    stops: [],
+  }
+
+  period = Period { start: 0, end: 600 }
+  demand = Demand.new(
+    [CarFlow { period, per_hour: 1050 * lanes }],
+    [BusService { period, headway: 120, riders }],
+  )
+  compare(street, demand, occupancy, proposals)
+}
+
+test "a lane that ends before the bottleneck beats one that narrows it" {
+  proposals = [proposal("through", 0, 60), proposal("short", 40, 45), proposal("setback", 20, 45)]
+  comparison = compare_on_jammed_street(50, 120, proposals)
+  expect comparison.ranked.map(score => score.layout.name) == ["setback", "short", "through"]
+  expect comparison.net_saving(comparison.ranked[0]) > 0
+  expect comparison.net_saving(comparison.ranked[2]) < 0
+}
+
+test "a lane that becomes the bottleneck moves the queue to where buses can't pass it" {
+  comparison = compare_on_jammed_street(50, 120, [proposal("setback", 20, 45)], lanes: 2)
+  expect comparison.riders_save(comparison.ranked[0]) <= 0
+}
+
+test "a layout that keeps people outside is charged for them" {
+  comparison = compare_on_jammed_street(50, 120, [proposal("through", 0, 60)], lanes: 2)
+  (before, after) = (comparison.baseline, comparison.ranked[0])
+  expect after.riders.total - after.riders.waiting < before.riders.total - before.riders.waiting
+  expect comparison.riders_save(after) < 0
+}
+
+test "proposals that tie keep their order, and don't affect each other" {
+  proposals = [proposal("b", 20, 45), proposal("worst", 0, 60), proposal("a", 20, 45)]
+  ranked = compare_on_jammed_street(50, 120, proposals).ranked
+  expect ranked.map(score => score.layout.name) == ["b", "a", "worst"]
+  expect ranked[1] == compare_on_jammed_street(50, 120, proposals[2..]).ranked[0]
+}
+
+test "minutes count people, and not vehicles" {
+  one = compare_on_jammed_street(6, 100, []).baseline
+  many = compare_on_jammed_street(60, 1000, []).baseline
+  expect (many.riders.total - 10 * one.riders.total).abs() <= 5
+  expect (many.drivers.total - 10 * one.drivers.total).abs() <= 5
+  expect many.riders.total == many.outcome.bus_seconds
+}
+
+expect [0, 29, 30, 89, 90].map(seconds => divide_to_nearest(seconds, 60)) == [0, 0, 1, 1, 2]
