@@ -1,0 +1,138 @@
+// Reads the words of one line of a street file, from left to right. Each number's range is checked
+// here, where it comes in.
+import ./demand { Period, seconds_per_day }
+import ./measures { Distance, DistanceUnit, SpeedLimit }
+import ./ranking { Occupancy }
+
+// `line` is none if the mistake is that a line is missing.
+pub data Mistake { line: Size?, message: Text }
+
+pub type Line { pub readonly number: Size, words: List<Text>, at: Size = 0 }
+
+type Amount = Decimal(3)
+
+// A unit may touch its number, so "400m" is read as two words.
+pub fn Line.new(number: Size, text: Str) -> Line {
+  var words = List<Text>()
+  for word in text.words() {
+    digits = word.skip(0, numeral)
+    if digits > 0 and digits < word.size and word[digits].is_letter() {
+      words.push(word[..digits])
+      words.push(word[digits..])
+    } else {
+      words.push(word)
+    }
+  }
+
+  Line { number, words }
+}
+
+const numeral = ascii_set("0123456789.")
+
+pub fn Line.mistake(self, message: Str) -> Mistake { Mistake { line: @number, message } }
+
+fn Line.expected(self, what: Str) -> Mistake {
+  found = if @words.get(@at) is some(word) { "found '{word}'" } else { "the line ends" }
+  @mistake("expected {what}, but {found}")
+}
+
+// Takes the next word if `parse` accepts it.
+fn Line.next<T: Plain>(edit self, what: Str, parse: fn(Str) -> T?) -> T {
+  word = @words.get(@at) else fail @expected(what)
+  value = parse(word) else fail @expected(what)
+  @at += 1
+  value
+}
+
+// Skips the next word if it's this one, and says whether it was.
+pub fn Line.accept(edit self, word: Str) -> Bool {
+  is_next = @words.get(@at) is some(next) and next == word
+  if is_next { @at += 1 }
+  is_next
+}
+
+pub fn Line.word(edit self, word: Str) {
+  if not @accept(word) { fail @expected("'{word}'") }
+}
+
+pub fn Line.finish(self) {
+  if @at < @words.size { fail @expected("the end of the line") }
+}
+
+pub fn Line.whole_number(edit self, low: Size, high: Size) -> Size {
+  @next("a whole number from {low} to {high}", word => {
+    number = try word.parse_digits(10)
+    if low <= number <= high { Size.of(number) } else { none }
+  })
+}
+
+// Reads a number such as 2.5, and returns its thousandths. They fit in 32 bits.
+fn Line.thousandths(edit self, what: Str) -> Int {
+  Int(@next(what, word => u32.of((try Amount.read(word)).units)))
+}
+
+pub fn Line.distance_with_unit(edit self) -> (Distance, DistanceUnit) {
+  amount = @thousandths("a distance, such as 400 m")
+  unit = @next("m, km, ft or mi", word => DistanceUnit.from_name(word))
+  distance = Distance.of(amount * unit.micrometers / 1000)
+    else fail @mistake("a distance can be at most 100 km")
+  (distance, unit)
+}
+
+pub fn Line.speed(edit self) -> SpeedLimit {
+  amount = @thousandths("a speed, such as 40 km/h")
+  unit: DistanceUnit = @next("km/h or mph", word => match word {
+    "km/h" => DistanceUnit.km
+    "mph" => DistanceUnit.mi
+    else => none
+  })
+
+  SpeedLimit.of(amount * unit.micrometers / 1000)
+    else fail @mistake("the speed has to be from 5 to 130 km/h")
+}
+
+table TimeUnit | seconds: Int {
+  s            | 1
+  min          | 60
+}
+
+// Reads a length of time, and returns its seconds.
+pub fn Line.duration(edit self, name: Str, low: Size, high: Size) -> Size {
+  amount = @thousandths("a time, such as 30 s or 5 min")
+  ms = amount * @next("s or min", word => TimeUnit.from_name(word)).seconds
+  if ms % 1000 != 0 or not (low <= ms / 1000 <= high) {
+    fail @mistake("the {name} has to be a whole number of seconds from {low} to {high}")
+  }
+
+  ms / 1000
+}
+
+pub fn Line.occupancy(edit self) -> Occupancy {
+  @next("the people in a car, from 1 to 10, such as 1.25", word => {
+    amount = try Amount.read(word)
+    if amount.units % 10 == 0 { Occupancy.of(amount.units / 10) } else { none }
+  })
+}
+
+// Reads "from 7:00 to 9:30".
+pub fn Line.period(edit self) -> Period {
+  what = "a time of day from 0:00 to 24:00"
+  @word("from")
+  start = @next(what, time_of_day)
+  @word("to")
+  end = @next(what, time_of_day)
+  if end <= start {
+    fail @mistake("the period has to end after it starts, on a 24-hour clock")
+  }
+
+  Period { start, end }
+}
+
+fn time_of_day(word: Str) -> Size? {
+  (hour_digits, some(minute_digits)) = word.cut(':') else return none
+  if hour_digits.size > 2 or minute_digits.size != 2 { return none }
+
+  minute = try minute_digits.parse_digits(10)
+  seconds = (try hour_digits.parse_digits(10)) * 3600 + minute * 60
+  if minute < 60 and seconds <= seconds_per_day { Size.of(seconds) } else { none }
+}
