@@ -7,7 +7,7 @@ import ./ranking { Occupancy }
 // `line` is none if the mistake is that a line is missing.
 pub data Mistake { line: Size?, message: Text }
 
-pub type Line { pub readonly number: Size, words: List<Text>, at: Size = 0 }
+pub type Line { pub readonly number: Size, text: Text, words: List<Text>, at: Size = 0 }
 
 type Amount = Decimal(3)
 
@@ -24,7 +24,7 @@ pub fn Line.new(number: Size, text: Str) -> Line {
     }
   }
 
-  Line { number, words }
+  Line { number, text: text.trim(), words }
 }
 
 const numeral = ascii_set("0123456789.")
@@ -37,7 +37,7 @@ fn Line.expected(self, what: Str) -> Mistake {
 }
 
 // Takes the next word if `parse` accepts it.
-fn Line.next<T: Plain>(edit self, what: Str, parse: fn(Str) -> T?) -> T {
+pub fn Line.next<T: Plain>(edit self, what: Str, parse: fn(Str) -> T?) -> T {
   word = @words.get(@at) else fail @expected(what)
   value = parse(word) else fail @expected(what)
   @at += 1
@@ -57,6 +57,30 @@ pub fn Line.word(edit self, word: Str) {
 
 pub fn Line.finish(self) {
   if @at < @words.size { fail @expected("the end of the line") }
+}
+
+// Returns all that follows the line's keyword.
+pub fn Line.rest_as_name(self) -> Text { @checked_name(@after_keyword()) }
+
+// Reads what's between the line's keyword and its last colon.
+pub fn Line.name_before_colon(edit self) -> Text {
+  (before, some(after)) =
+    @after_keyword().cut_last(':') else fail @mistake("expected a name and then a colon")
+  name = @checked_name(before)
+  self = Line(@number, after)
+  name
+}
+
+fn Line.after_keyword(self) -> Str { @text[@words[0].size..] }
+
+fn Line.checked_name(self, text: Str) -> Text {
+  name = text.words().list().join(" ")
+  if name.is_empty() { fail @mistake("the name is missing") }
+  if name.char_list().any(c => c.is_unsafe_to_print()) {
+    fail @mistake("the name has a control character")
+  }
+
+  name
 }
 
 pub fn Line.whole_number(edit self, low: Size, high: Size) -> Size {

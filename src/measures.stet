@@ -39,10 +39,14 @@ pub fn Scale.distance_to(self, boundary: Size) -> Int {
   (boundary * @speed + divisor / 2) / divisor
 }
 
+pub fn Scale.place(self, boundary: Size) -> Text {
+  "{@distance_to(boundary).with_commas()} {@unit().name}"
+}
+
 test "a place is rounded to the nearest cell" {
   scale = Scale { speed: 36 * kilometer, is_metric: true }
   expect [0, 4, 5, 1004].map(meters => scale.boundary_at(meters * 1_000_000)) == [0, 0, 1, 100]
-  expect scale.distance_to(100) == 1000
+  expect scale.place(100) == "1,000 m"
   expect scale.lane_room() == 5400  // a car and a half in 10 m
 }
 

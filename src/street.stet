@@ -9,6 +9,8 @@ pub data Street { lane: Lane, lanes: List<Lanes>, signals: List<Signal>, stops: 
 // The cells from `start` up to `end`.
 pub data Stretch { start: Size, end: Size } where start < end
 
+pub fn Stretch.overlaps(self, other: Stretch) -> Bool { @start < other.end and other.start < @end }
+
 // Along each stretch, one of the street's lanes is for buses only.
 pub data Layout { name: Text, stretches: List<Stretch> }
 

@@ -1,0 +1,307 @@
+// Reads a street file, whose lines README.md describes.
+import ./buses { Stop }
+import ./demand { BusService, CarFlow, Demand, seconds_per_day }
+import ./line { Line, Mistake }
+import ./measures { Distance, Scale }
+import ./ranking { Occupancy }
+import ./road { Lane, Lanes, max_lanes }
+import ./signal { Signal, max_cycle }
+import ./street { Layout, Street, Stretch }
+
+// These are far beyond any real street, and keep the totals from overflowing.
+const max_cars_per_hour = 50_000
+const max_riders = 1000
+const max_dwell = 3600
+
+const default_capacity = 1800
+const default_occupancy = 120
+
+// Everything that a street file says.
+pub data Study {
+  name: Text,
+  scale: Scale,
+  street: Street,
+  demand: Demand,
+  occupancy: Occupancy,
+  proposals: List<Layout>,
+}
+
+type Keyword =
+  | street
+  | length
+  | speed
+  | capacity
+  | lanes
+  | section
+  | signal
+  | stop
+  | cars
+  | occupancy
+  | buses
+  | proposal
+
+// Lines may come in any order, so they're first grouped by their keyword.
+type File { lines: List<(Keyword, Line)> }
+
+pub fn read_study(text: Str) -> Study {
+  file = File.of(text)
+  name = file.required(:street).rest_as_name()
+  ruler = read_ruler(file)
+  services = read_services(file)
+  street = Street {
+    lane: read_lane(file, ruler.scale),
+    lanes: read_lanes(file, ruler),
+    signals: read_signals(file, ruler),
+    stops: read_stops(file, ruler, services),
+  }
+
+  Study {
+    name,
+    scale: ruler.scale,
+    demand: Demand.new(read_flows(file), services),
+    occupancy: read_occupancy(file),
+    proposals: read_proposals(file, ruler, street),
+    street,
+  }
+}
+
+fn File.of(text: Str) -> File {
+  known = Keyword.all.map(keyword => keyword.name).join(", ")
+  var lines = List<(Keyword, Line)>()
+  for index, raw in text.trim_prefix("\u{feff}").lines() {
+    (content, _) = raw.cut('#')
+    if content.is_blank() { continue }
+
+    var line = Line(index + 1, content)
+    keyword = line.next("one of {known}", word => Keyword.from_name(word))
+    lines.push((keyword, line))
+  }
+
+  File { lines }
+}
+
+fn File.all(self, keyword: Keyword) -> List<Line> {
+  @lines.filter(((each, _)) => each == keyword).map(((_, line)) => line)
+}
+
+// Passes each line of this kind to `reader`, which has to leave no word unread.
+fn File.read_each(self, keyword: Keyword, reader: fn(edit Line) fails Mistake) {
+  var lines = @all(keyword)
+  for edit line in lines {
+    reader(edit line)
+    line.finish()
+  }
+}
+
+fn File.optional(self, keyword: Keyword) -> Line? {
+  var lines = @all(keyword)
+  if lines.size > 1 {
+    fail lines[1].mistake("line {lines[0].number} has already given the {keyword.name}")
+  }
+
+  lines.pop()
+}
+
+fn File.required(self, keyword: Keyword) -> Line { @optional(keyword) else fail missing(keyword) }
+
+fn missing(keyword: Keyword) -> Mistake {
+  Mistake { line: none, message: "there's no '{keyword.name}' line" }
+}
+
+// Turns places on the street into boundaries.
+data Ruler { scale: Scale, length: Distance }
+
+fn read_ruler(file: File) -> Ruler {
+  var length_line = file.required(:length), speed_line = file.required(:speed)
+  (length, unit) = length_line.distance_with_unit()
+  length_line.finish()
+  speed = speed_line.speed()
+  speed_line.finish()
+
+  ruler = Ruler { scale: Scale { speed, is_metric: unit.is_metric }, length }
+  if ruler.cell_count() == 0 {
+    fail length_line.mistake("the street is {ruler.too_short()}")
+  }
+
+  ruler
+}
+
+fn Ruler.cell_count(self) -> Size { @scale.boundary_at(@length) }
+
+fn Ruler.too_short(self) -> Text { "shorter than a cell, which is {@scale.place(1)}" }
+
+fn Ruler.read_place(self, edit line: Line) -> Size {
+  (distance, _) = line.distance_with_unit()
+  if distance > @length { fail line.mistake("that's past the end of the street") }
+  @scale.boundary_at(distance)
+}
+
+// Reads "400 m to 900 m".
+fn Ruler.read_stretch(self, edit line: Line) -> Stretch {
+  start = @read_place(edit line)
+  line.word("to")
+  end = @read_place(edit line)
+  if end < start { fail line.mistake("the stretch ends before it starts") }
+  if end == start { fail line.mistake("the stretch is {@too_short()}") }
+
+  Stretch { start, end }
+}
+
+fn read_lane(file: File, scale: Scale) -> Lane {
+  var capacity = default_capacity
+  var line = file.optional(:capacity)
+  if edit line is some(given) {
+    capacity = given.whole_number(1, max_cars_per_hour)
+    given.finish()
+  }
+
+  // Otherwise a queue would have to grow backward by more than a cell a second.
+  room = scale.lane_room()
+  if 2 * capacity > room {
+    fail (line else file.required(:speed)).mistake(
+      "at this speed, a lane can't carry {capacity} cars an hour: give a 'capacity' of at most {room / 2}"
+    )
+  }
+
+  Lane { capacity, room }
+}
+
+fn read_lanes(file: File, ruler: Ruler) -> List<Lanes> {
+  var usual = file.required(:lanes)
+  var lanes: List<Lanes> = List.filled(ruler.cell_count(), usual.whole_number(1, max_lanes))
+  usual.finish()
+
+  var sections = List<Stretch>()
+  file.read_each(:section, line => {
+    stretch = ruler.read_stretch(edit line)
+    line.word("lanes")
+    lanes[stretch.start..stretch.end].fill(line.whole_number(1, max_lanes))
+    if sections.any(other => other.overlaps(stretch)) {
+      fail line.mistake("this overlaps another section")
+    }
+
+    sections.push(stretch)
+  })
+
+  lanes
+}
+
+fn read_signals(file: File, ruler: Ruler) -> List<Signal> {
+  var signals = List<Signal>()
+  file.read_each(:signal, line => {
+    line.word("at")
+    boundary = ruler.read_place(edit line)
+    line.word("cycle")
+    cycle = line.duration("cycle", 1, max_cycle)
+    line.word("green")
+    green = line.duration("green", 1, cycle)
+    offset = if line.accept("offset") { line.duration("offset", 0, cycle - 1) } else { 0 }
+    if signals.any(other => other.boundary == boundary) {
+      fail line.mistake("there's already a signal in this cell")
+    }
+
+    signals.push(Signal { boundary, cycle, green, offset })
+  })
+
+  signals
+}
+
+fn read_stops(file: File, ruler: Ruler, services: [BusService]) -> List<Stop> {
+  var stops = List<(Stop, Line)>()
+  file.read_each(:stop, line => {
+    line.word("at")
+    boundary = max(ruler.read_place(edit line), 1)  // A stop at the entrance is in the first cell.
+    line.word("dwell")
+    dwell = line.duration("dwell", 0, max_dwell)
+    on = if line.accept("on") { line.whole_number(0, max_riders) } else { 0 }
+    off = if line.accept("off") { line.whole_number(0, max_riders) } else { 0 }
+    if stops.any(((other, _)) => other.boundary == boundary) {
+      fail line.mistake("there's already a stop in this cell")
+    }
+
+    stops.push((Stop { boundary, dwell, on, off }, line))
+  })
+
+  stops.sort_by(((stop, _)) => stop.boundary)
+  for service in services {
+    var aboard = service.riders
+    for (stop, line) in stops {
+      if stop.off > aboard {
+        fail line.mistake("{stop.off} get off a bus that has {aboard} aboard")
+      }
+
+      aboard += stop.on - stop.off
+      if aboard > max_riders {
+        fail line.mistake("this puts more than {max_riders} riders on a bus")
+      }
+    }
+  }
+
+  stops.map(((stop, _)) => stop)
+}
+
+fn read_flows(file: File) -> List<CarFlow> {
+  var flows = List<CarFlow>()
+  file.read_each(:cars, line => {
+    per_hour = line.whole_number(0, max_cars_per_hour)
+    line.word("per")
+    line.word("hour")
+    period = line.period()
+    if flows.any(other => other.period.start < period.end and period.start < other.period.end) {
+      fail line.mistake("this overlaps the period of another 'cars' line")
+    }
+
+    flows.push(CarFlow { period, per_hour })
+  })
+
+  if flows.is_empty() { fail missing(:cars) }
+  flows
+}
+
+fn read_occupancy(file: File) -> Occupancy {
+  var line = file.optional(:occupancy) else return default_occupancy
+  occupancy = line.occupancy()
+  line.finish()
+  occupancy
+}
+
+fn read_services(file: File) -> List<BusService> {
+  var services = List<BusService>()
+  file.read_each(:buses, line => {
+    line.word("every")
+    headway = line.duration("time between buses", 1, seconds_per_day)
+    period = line.period()
+    line.word("riders")
+    services.push(BusService { period, headway, riders: line.whole_number(0, max_riders) })
+  })
+
+  if services.is_empty() { fail missing(:buses) }
+  services
+}
+
+fn read_proposals(file: File, ruler: Ruler, street: Street) -> List<Layout> {
+  var proposals = List<Layout>(), names = Set.of([Layout.without_bus_lane().name])
+  file.read_each(:proposal, line => {
+    name = line.name_before_colon()
+    if names.has(name) { fail line.mistake("there's already a layout named '{name}'") }
+    names.add(name)
+
+    var stretches = List<Stretch>()
+    while stretches.is_empty() or line.accept("and") {
+      stretch = ruler.read_stretch(edit line)
+      if stretches.any(other => other.overlaps(stretch)) {
+        fail line.mistake("the stretches overlap")
+      }
+
+      if street.lanes[stretch.start..stretch.end].find(1) is some(at) {
+        fail line.mistake("this leaves no lane for cars at {ruler.scale.place(stretch.start + at)}")
+      }
+
+      stretches.push(stretch)
+    }
+
+    proposals.push(Layout { name, stretches })
+  })
+
+  proposals
+}

@@ -1,0 +1,120 @@
+// At 36 km/h, a cell is 10 m.
+const smallest = """
+  street Elm
+  length 500 m
+  speed 36 km/h
+  lanes 2
+  cars 900 per hour from 7:00 to 7:10
+  buses every 5 min from 7:00 to 7:10 riders 20
+  """
+
+fn mistake_in(text: Str) -> Text {
+  _ = read_study(text) catch mistake { return "{mistake.line else 0}: {mistake.message}" }
+  "none"
+}
+
+test "the smallest file takes the defaults" {
+  study = read_study(smallest)
+  expect study.street == Street {
+    lane: Lane { capacity: 1800, room: 5400 },
+    lanes: List.filled(50, 2),
+    signals: [],
+    stops: [],
+  }
+
+  expect (study.occupancy, study.proposals.size) == (120, 0)
+  expect (study.demand.start, study.demand.cars.sum(), study.demand.trips.size)
+    == (25_200, 900 * 600, 2)
+}
+
+test "every kind of line is read, in any order" {
+  lines = """
+    # A comment, and then a blank line.
+
+    proposal 5th  to 9th: plan B: 300 m to 0.5km and 0 m to 104 m  # with two stretches
+    stop at 400 m dwell 20 s on 3 off 25
+    stop at 0 m dwell 0.5 min on 5
+    signal at 500 m cycle 90 s green 40 s offset 15 s
+    signal at 96 m cycle 1 min green 60 s
+    section 110 m to 130 m lanes 1
+    capacity 1700
+    occupancy 1.35
+    {smallest}
+    """
+
+  study = read_study("\u{feff}" + lines.replace("\n", each("\n", "\r\n")))
+  expect (study.name[..], study.occupancy, study.street.lane.capacity) == ("Elm", 135, 1700)
+  expect study.street.lanes[10..14] == [2, 1, 1, 2]
+  expect study.street.signals == [
+    Signal { boundary: 50, cycle: 90, green: 40, offset: 15 },
+    Signal { boundary: 10, cycle: 60, green: 60, offset: 0 },
+  ]
+
+  expect study.street.stops == [
+    Stop { boundary: 1, dwell: 30, on: 5, off: 0 },
+    Stop { boundary: 40, dwell: 20, on: 3, off: 25 },
+  ]
+
+  stretches: List<Stretch> = [Stretch { start: 30, end: 50 }, Stretch { start: 0, end: 10 }]
+  expect study.proposals == [Layout { name: "5th to 9th: plan B", stretches }]
+}
+
+test "a line that's needed can't be left out" {
+  keyword = each("street", "length", "speed", "lanes", "cars", "buses")
+  expect mistake_in(smallest.replace(keyword, "#")) == "0: there's no '{keyword}' line"
+}
+
+// The lines are added after the six of the smallest file.
+const mistakes: List<(Text, Text)> = [
+  ("lanes 3", "7: line 4 has already given the lanes"),
+  (
+    "capacity 2701",
+    "7: at this speed, a lane can't carry 2701 cars an hour: give a 'capacity' of at most 2700",
+  ),
+  ("section 0 m to 20 m lanes 3\nsection 10 m to 30 m lanes 1", "8: this overlaps another section"),
+  ("signal at 501 m cycle 60 s green 30 s", "7: that's past the end of the street"),
+  (
+    "signal at 5 m cycle 60 s green 61 s",
+    "7: the green has to be a whole number of seconds from 1 to 60",
+  ),
+  (
+    "signal at 5 m cycle 60 s green 0 s",
+    "7: the green has to be a whole number of seconds from 1 to 60",
+  ),
+  (
+    "signal at 5 m cycle 9 s green 5 s ofset 2 s",
+    "7: expected the end of the line, but found 'ofset'",
+  ),
+  (
+    "signal at 5m cycle 9s green 5s\nsignal at 14m cycle 9s green 5s",
+    "8: there's already a signal in this cell",
+  ),
+  ("stop at 0 m dwell 9 s\nstop at 10 m dwell 9 s", "8: there's already a stop in this cell"),
+  (
+    "stop at 90 m dwell 9 s on 9 off 6\nstop at 50 m dwell 9 s off 15",
+    "7: 6 get off a bus that has 5 aboard",
+  ),
+  ("stop at 90 m dwell 9 s on 981", "7: this puts more than 1000 riders on a bus"),
+  ("cars 5 per hour from 7:09 to 8:00", "7: this overlaps the period of another 'cars' line"),
+  ("proposal 0 m to 50 m", "7: expected a name and then a colon"),
+  ("proposal : 0 m to 50 m", "7: the name is missing"),
+  ("proposal \u{1b}[2J: 0 m to 50 m", "7: the name has a control character"),
+  ("proposal A: 50 m to 0 m", "7: the stretch ends before it starts"),
+  ("proposal A: 50 m to 54 m", "7: the stretch is shorter than a cell, which is 10 m"),
+  ("proposal A: 0 m to 50 m and 40 m to 90 m", "7: the stretches overlap"),
+  ("proposal A: 0 m to 50 m\nproposal A: 0 m to 90 m", "8: there's already a layout named 'A'"),
+  ("proposal No bus lane: 0 m to 50 m", "7: there's already a layout named 'No bus lane'"),
+  (
+    "proposal A: 0 m to 50 m\nsection 40 m to 60 m lanes 1",
+    "7: this leaves no lane for cars at 40 m",
+  ),
+]
+
+test "each mistake is reported with its line" {
+  for (lines, expected) in mistakes { expect mistake_in("{smallest}\n{lines}") == expected }
+
+  expect mistake_in("{smallest}\nsignals 4").starts_with("7: expected one of street, length, ")
+  expect mistake_in(smallest.replace("500 m", "4 m"))
+    == "2: the street is shorter than a cell, which is 10 m"
+  expect mistake_in(smallest.replace("36 km/h", "20 km/h")).starts_with("3: at this speed")
+}
