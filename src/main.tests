@@ -1,0 +1,72 @@
+// These tests run the real main on a simulated machine.
+import server/scenarios { CommandResult, run_command, write_file }
+
+// Every figure for this street can be worked out by hand. It's 30 cells long, so a free trip takes
+// 30 s. With one lane, the line outside grows by half a car a second for 600 s, and takes as long
+// to go, so the average car waits 300 s, and the average bus 270 s.
+const narrow = """
+  street Narrow Way
+  length 300 m
+  speed 36 km/h
+  lanes 2
+  occupancy 1.5
+  cars 3600 per hour from 7:00 to 7:10
+  buses every 1 min from 7:00 to 7:10 riders 40
+  proposal All: 0 m to 300 m
+  """
+
+fn with_tool(scene: fn()) {
+  scenarios.run(main, autostart: false, files: [("narrow", narrow)], scene)
+}
+
+test "a report that was worked out by hand" with scenarios {
+  expected = """
+    Narrow Way: 300 m, 0 signals, 0 stops
+    Every layout faces the same 600 cars and 10 buses, from 7:00 to 7:10.
+
+    RANKING, in people's minutes
+    Rank  Proposal  Riders save  Drivers lose  Net saving
+       1  All            -1,800         4,500      -6,300
+    No proposal saves time overall.
+
+    TOTAL TIME, in people's minutes
+    Layout       Riders  Drivers  Everyone  Of that, waiting to enter
+    No bus lane     200      450       650                          0
+    All           2,000    4,950     6,950                      6,300
+
+    AVERAGE TRIP, in minutes and seconds
+    Layout        Bus   Car  Bus lane
+    No bus lane  0:30  0:30  -
+    All          5:00  5:30  0 to 300 m
+
+    """
+
+  with_tool(() => {
+    expect run_command("narrow") == CommandResult { stdout: expected }
+  })
+}
+
+test "a street in feet, with no cars and no proposals" with scenarios {
+  with_tool(() => {
+    text = narrow.replace("length 300 m", "length 1 mi").replace("36 km/h", "30 mph")
+    write_file("in", text.replace("3600", "0").replace("proposal", "#"))
+    output = run_command("in").stdout
+    expect output.starts_with("Narrow Way: 5,280 ft, ")
+    expect output.contains("No bus lane  2:00    -  -\n") and not output.contains("RANKING")
+  })
+}
+
+fn failure(exit_code: u8, message: Str) -> CommandResult {
+  CommandResult { exit_code, stderr: "buslane: {message}\n" }
+}
+
+test "a mistake gives a message and no numbers" with scenarios {
+  with_tool(() => {
+    write_file("in", narrow.replace("lanes 2", "lanes 1"))
+    expect run_command("in") == failure(1, "line 8: this leaves no lane for cars at 0 m")
+    write_file("in", "")
+    expect run_command("in") == failure(1, "there's no 'street' line")
+    expect run_command("x") == failure(2, "\"x\": no such file or folder")
+    expect run_command("").exit_code == 2
+  })
+}
