@@ -42,7 +42,30 @@ test "a report that was worked out by hand" with scenarios {
     """
 
   with_tool(() => {
-    expect run_command("narrow") == CommandResult { stdout: expected }
+    ran = run_command("narrow")
+    expect (ran.exit_code, ran.stderr[..]) == (0, "")
+    expect ran.stdout.cut_text("\nQUEUES OVER TIME").0 == expected
+  })
+}
+
+// Returns the name above each picture.
+fn drawn(output: Str) -> List<Text> {
+  lines = output.lines()
+  var names = List<Text>()
+  for i, line in lines {
+    if line.starts_with("  Time  Waiting") { names.push(lines[i - 1]) }
+  }
+
+  names
+}
+
+test "the best proposal is drawn, unless others are asked for" with scenarios {
+  with_tool(() => {
+    wider = "section 0 m to 150 m lanes 3\nproposal Half: 0 m to 150 m"
+    write_file("in", "{narrow}\nproposal Late: 290 m to 300 m\n{wider}")
+    expect drawn(run_command("in").stdout) == ["No bus lane", "Half"]
+    expect drawn(run_command("in --draw Late --draw All").stdout) == ["No bus lane", "Late", "All"]
+    expect run_command("in --draw Hal") == failure(2, "--draw: there's no proposal named 'Hal'")
   })
 }
 

@@ -99,6 +99,16 @@ pub fn Road.speed_in(self, cell: Size) -> Speed {
   if traffic <= flow { cell_parts } else { Int(flow) * cell_parts / Int(traffic) }
 }
 
+// Adds each cell's queue to its total. The queue is the traffic beyond what can flow freely. As a
+// share of most_queued, it's the share of the time that the cell is at a standstill.
+pub simd fn Road.add_queued(self, edit totals: [Int]) {
+  require totals.size == @cells.size
+
+  for i in 0..totals.size { totals[i] += @cells[i] - can_send(@cells[i], @capacity[i]) }
+}
+
+pub fn Road.most_queued(self, cell: Size) -> Int { @room[cell] - @capacity[cell] }
+
 inline fn can_send(traffic: u32, capacity: u32) -> u32 { min(traffic, capacity) }
 
 // Nothing wraps here or in apply_flows. Overflow checks would halve the speed of the vector loops.
