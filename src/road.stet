@@ -3,6 +3,7 @@
 //
 // A cell is as long as a car travels in one second at the speed limit. Boundary i is the way into
 // cell i, so boundary 0 is the entrance, and the last boundary is the exit.
+import cpu/simd512
 import ./signal { Signal }
 
 // Traffic is counted in units of 1/3600 of a car. So a rate of n cars an hour is exactly n units a
@@ -125,6 +126,7 @@ simd fn find_inner_flows(
 ) {
   require room.size == cells.size, capacity.size == cells.size, flows.size == cells.size + 1
 
+  simd512.enable()
   for i in 1..cells.size {
     sent = can_send(cells[i - 1], capacity[i - 1])
     flows[i] = min(sent, can_receive(cells[i], room[i], capacity[i], wave))
@@ -134,5 +136,6 @@ simd fn find_inner_flows(
 simd fn apply_flows(edit cells: [u32], flows: [u32]) {
   require flows.size == cells.size + 1
 
+  simd512.enable()
   for i in 0..cells.size { cells[i] = cells[i] +% flows[i] -% flows[i + 1] }
 }
