@@ -44,10 +44,46 @@ pub type Road {
   capacity: List<u32>,  // the most that can leave or enter each cell in a second
   wave: Wave,
 }
+  // No traffic appears or vanishes.
+  claim @arrived == @waiting + @cells.sum() + @departed
+
+  claim @cells.size >= 1 and @flows.size == @cells.size + 1
+  claim fits(@cells, @room, @capacity)
+  claim every signal in @signals { signal.boundary <= @cells.size }
+  claim @signals_at.size == @flows.size and every boundary, here in @signals_at {
+    here == @signals.filter(signal => signal.boundary == boundary)
+  }
+
+// No cell holds more than it has room for.
+spec fn fits(cells: [u32], room: [u32], capacity: [u32]) -> Bool {
+  room.size == cells.size
+    and capacity.size == cells.size
+    and every i in 0..cells.size { cells[i] <= room[i] <= max_lanes * max_lane_room }
+}
+
+// What a cell can receive, in arithmetic that's exact.
+spec fn space(traffic: Int, room: Int, capacity: Int, wave: Int) -> Int {
+  min((room - traffic) * wave / (1 << wave_bits), capacity)
+}
+
+// The model's rule: a boundary passes the lesser of what's sent from behind and received ahead.
+spec fn Road.open_flow(self, boundary: Int, arriving: Int) -> Int {
+  require 0 <= boundary <= @cells.size
+
+  sent = if boundary == 0 {
+    @waiting + arriving
+  } else {
+    Int(min(@cells[boundary - 1], @capacity[boundary - 1]))
+  }
+
+  if boundary == @cells.size { return sent }
+  min(sent, space(@cells[boundary], @room[boundary], @capacity[boundary], @wave))
+}
 
 // Returns an empty road, with a cell for each item of `lanes`.
 pub fn Road.new(lane: Lane, lanes: [Lanes], take signals: List<Signal>) -> Road {
-  require not lanes.is_empty()
+  require not lanes.is_empty(), signals.all(signal => signal.boundary <= lanes.size)
+  claim result.arrived == 0 and result.signals == old signals
 
   Road {
     cells: List.filled(lanes.size, u32(0)),
@@ -65,6 +101,26 @@ pub fn Road.new(lane: Lane, lanes: [Lanes], take signals: List<Signal>) -> Road 
 // Runs the second that starts at `now`, in which `arriving` units join the line at the entrance.
 // In each of the `blocked` cells, a standing bus closes one lane of the way out.
 pub fn Road.step(edit self, now: Size, arriving: Size, blocked: [Size] = []) {
+  claim @arrived == old @arrived + arriving and @signals == old @signals
+
+  // Traffic moves only by the flows, from each place to the next.
+  claim @cells.size == old @cells.size
+  claim @waiting == old @waiting + arriving - @flows[0]
+  claim every i in 0..@cells.size { @cells[i] == (old @cells)[i] + @flows[i] - @flows[i + 1] }
+  claim @departed == old @departed + @flows[@cells.size]
+
+  // Nothing crosses a red signal.
+  claim every signal in @signals {
+    if signal.is_red(now) { @flows[signal.boundary] == 0 }
+  }
+
+  // Nothing else holds traffic back, apart from a standing bus.
+  claim every boundary in 0..@flows.size {
+    @flows[boundary] == (old self).open_flow(boundary, arriving)
+      or (any cell in blocked { cell + 1 == boundary })
+      or (any signal in @signals { signal.boundary == boundary and signal.is_red(now) })
+  }
+
   exit = @cells.size
   @arrived += arriving
   @waiting += arriving
@@ -80,6 +136,10 @@ pub fn Road.step(edit self, now: Size, arriving: Size, blocked: [Size] = []) {
     if signal.is_red(now) { @flows[signal.boundary] = 0 }
   }
 
+  prove every i in 0..exit {
+    @flows[i + 1] <= @cells[i] and @flows[i] <= @room[i] - @cells[i]
+  }
+
   apply_flows(edit @cells, @flows)
   @waiting -= @flows[0]
   @departed += @flows[exit]
@@ -90,6 +150,8 @@ pub fn Road.on_street(self) -> Int { @arrived - @waiting - @departed }
 pub fn Road.entered(self) -> Int { @arrived - @waiting }
 
 pub fn Road.is_red_at(self, boundary: Size, now: Size) -> Bool {
+  claim result == any signal in @signals { signal.boundary == boundary and signal.is_red(now) }
+
   @signals_at[boundary].any(signal => signal.is_red(now))
 }
 
@@ -112,8 +174,12 @@ pub fn Road.most_queued(self, cell: Size) -> Int { @room[cell] - @capacity[cell]
 
 inline fn can_send(traffic: u32, capacity: u32) -> u32 { min(traffic, capacity) }
 
-// Nothing wraps here or in apply_flows. Overflow checks would halve the speed of the vector loops.
+// The claims show that nothing wraps here or in apply_flows. Overflow checks would halve the speed
+// of the vector loops.
 inline fn can_receive(traffic: u32, room: u32, capacity: u32, wave: Wave) -> u32 {
+  proved require traffic <= room <= max_lanes * max_lane_room
+  claim result == space(traffic, room, capacity, wave) and result <= room - traffic
+
   min(((room -% traffic) *% wave) >> wave_bits, capacity)
 }
 
@@ -125,6 +191,12 @@ simd fn find_inner_flows(
   edit flows: [u32],
 ) {
   require room.size == cells.size, capacity.size == cells.size, flows.size == cells.size + 1
+  proved require fits(cells, room, capacity)
+  claim flows[0] == (old flows)[0] and flows[cells.size] == (old flows)[cells.size]
+  claim every i in 1..cells.size {
+    flows[i]
+      == min(Int(min(cells[i - 1], capacity[i - 1])), space(cells[i], room[i], capacity[i], wave))
+  }
 
   simd512.enable()
   for i in 1..cells.size {
@@ -135,7 +207,17 @@ simd fn find_inner_flows(
 
 simd fn apply_flows(edit cells: [u32], flows: [u32]) {
   require flows.size == cells.size + 1
+  proved require every i in 0..cells.size {
+    flows[i + 1] <= cells[i] and cells[i] + flows[i] <= max_lanes * max_lane_room
+  }
+
+  claim every i in 0..cells.size { cells[i] == (old cells)[i] + flows[i] - flows[i + 1] }
+  claim cells.sum() == (old cells).sum() + flows[0] - flows[cells.size]
 
   simd512.enable()
-  for i in 0..cells.size { cells[i] = cells[i] +% flows[i] -% flows[i + 1] }
+  for i in 0..cells.size {
+    invariant cells.sum() == (old cells).sum() + flows[0] - flows[i]
+
+    cells[i] = cells[i] +% flows[i] -% flows[i + 1]
+  }
 }

@@ -7,7 +7,11 @@ pub data Signal { boundary: Size, cycle: Int, green: Int, offset: Int }
   where 1 <= green <= cycle <= max_cycle and 0 <= offset < cycle
 
 // `now` is in seconds after midnight, as all times are.
-pub fn Signal.is_red(self, now: Size) -> Bool { (now + @cycle - @offset) % @cycle >= @green }
+pub fn Signal.is_red(self, now: Size) -> Bool {
+  claim result == ((now - @offset).floor_mod(@cycle) >= @green)
+
+  (now + @cycle - @offset) % @cycle >= @green
+}
 
 test "green starts at the offset, and comes back each cycle" {
   signal = Signal { boundary: 0, cycle: 5, green: 2, offset: 4 }
