@@ -81,8 +81,12 @@ fn Fleet.admit(edit self, road: Road, now: Size, limit: Int) {
   _ = @line.pop_front()
 }
 
-// Moves for a second, but not past `limit` or the next stop, where riders get off and on.
+// Only this moves a bus. It goes for a second, but not past `limit` or the next stop, where riders
+// get off and on.
 fn Bus.drive(edit self, course: Course, road: Road, now: Size, limit: Int) {
+  claim @position <= old @position + cell_parts
+  claim not runs_red(road, now, old @position, @position)
+
   if limit <= @position { return }
 
   @position = min(course.reach(road, now, @position), limit)
@@ -94,9 +98,18 @@ fn Bus.drive(edit self, course: Course, road: Road, now: Size, limit: Int) {
   }
 }
 
+spec fn runs_red(road: Road, now: Size, from: Int, to: Int) -> Bool {
+  any signal in road.signals {
+    signal.is_red(now) and from <= signal.boundary * cell_parts < to
+  }
+}
+
 // Returns where a second's driving ends. That crosses at most one boundary, and any time that's
 // left after it is spent at the next cell's speed.
 fn Course.reach(self, road: Road, now: Size, position: Size) -> Size {
+  claim position <= result <= position + cell_parts
+  claim not runs_red(road, now, position, result)
+
   boundary = position.ceil_div(cell_parts)
   edge = boundary * cell_parts
   speed = if position == edge { cell_parts } else { @speed_in(road, boundary - 1) }

@@ -2,7 +2,7 @@
 import parallel
 import ./demand { Demand }
 import ./road { units_per_car }
-import ./simulation { Outcome, simulate_layout }
+import ./simulation { Outcome, serves_all, simulate_layout }
 import ./street { Layout, Street }
 
 // People in a car, in hundredths. "Drivers" always includes their passengers.
@@ -27,7 +27,35 @@ pub fn Comparison.drivers_lose(self, score: Score) -> Int {
 }
 
 pub fn Comparison.net_saving(self, score: Score) -> Int {
+  claim result == net(@baseline, score)
+
   @riders_save(score) - @drivers_lose(score)
+}
+
+// No proposal is listed below one that saves less.
+spec fn is_ranked(comparison: Comparison) -> Bool {
+  ranked = comparison.ranked
+  every later in 0..ranked.size {
+    every earlier in 0..later {
+      net(comparison.baseline, ranked[earlier]) >= net(comparison.baseline, ranked[later])
+    }
+  }
+}
+
+spec fn net(before: Score, after: Score) -> Int {
+  (before.riders.total - after.riders.total) - (after.drivers.total - before.drivers.total)
+}
+
+// The score is for the whole demand, and has the time spent waiting as well as on the street.
+spec fn is_fair(score: Score, demand: Demand, occupancy: Int) -> Bool {
+  (cars, riders) = (score.outcome.cars, score.outcome.riders)
+  serves_all(score.outcome, demand)
+    and is_nearest(score.riders.total, riders.waiting + riders.on_street, 60)
+    and is_nearest(score.drivers.total, (cars.waiting + cars.on_street) * occupancy, 21_600_000)
+}
+
+spec fn is_nearest(minutes: Int, time: Int, per_minute: Int) -> Bool {
+  2 * (minutes * per_minute - time).abs() <= per_minute
 }
 
 pub fn compare(
@@ -36,22 +64,34 @@ pub fn compare(
   occupancy: Occupancy,
   proposals: [Layout],
 ) -> Comparison {
-  layouts = [Layout.without_bus_lane()] + copy proposals
-  var scores = parallel.map(layouts, layout => {
-    score_of(layout, simulate_layout(street, layout, demand), occupancy)
-  })
+  claim if succeeds {
+    result.ranked.size == proposals.size
+      and is_ranked(result)
+      and is_fair(result.baseline, demand, occupancy)
+      and every score in result.ranked { is_fair(score, demand, occupancy) }
+  }
 
+  layouts = [Layout.without_bus_lane()] + copy proposals
+  var scores = parallel.map(layouts, layout => score_layout(street, layout, demand, occupancy))
   baseline = scores.remove(0)
   rank(baseline, scores)
 }
 
 // The best comes first, and proposals that tie keep their order.
 fn rank(take baseline: Score, take proposals: List<Score>) -> Comparison {
+  claim result.baseline == old baseline and is_permutation(result.ranked, old proposals)
+  claim is_ranked(result)
+
   proposals.sort_by(score => score.total())
   Comparison { baseline, ranked: proposals }
 }
 
-fn score_of(layout: Layout, outcome: Outcome, occupancy: Occupancy) -> Score {
+fn score_layout(street: Street, layout: Layout, demand: Demand, occupancy: Occupancy) -> Score {
+  claim if succeeds {
+    result.layout == layout and is_fair(result, demand, occupancy)
+  }
+
+  outcome = simulate_layout(street, layout, demand)
   riders = Minutes {
     total: divide_to_nearest(outcome.riders.total(), 60),
     waiting: divide_to_nearest(outcome.riders.waiting, 60),

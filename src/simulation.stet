@@ -42,6 +42,13 @@ pub fn Run.new(street: Street, layout: Layout) -> Run {
 }
 
 pub fn Run.step(edit self, demand: Demand) {
+  // The second is charged to all the traffic that has arrived and not left, wherever it is.
+  claim @cars.total() == (old @cars).total() + @road.arrived - @road.departed
+  claim @cars.waiting == old @cars.waiting + @road.waiting
+
+  claim @elapsed == old @elapsed + 1
+  claim @road.arrived == old @road.arrived + (demand.cars.get(old @elapsed) else 0)
+
   now = demand.start + @elapsed
   while demand.trips.get(@next_trip) is some(trip) and trip.due <= now {
     @fleet.arrive(trip, @road)
@@ -65,14 +72,24 @@ fn Run.is_over(self, demand: Demand) -> Bool {
   has_all_arrived and @road.departed == @road.arrived and @fleet.size() == 0
 }
 
+// Every car and bus of the demand, and nothing else, has left by the exit.
+pub spec fn serves_all(outcome: Outcome, demand: Demand) -> Bool {
+  outcome.traffic_served == demand.cars.sum() and outcome.buses_served == demand.trips.size
+}
+
 pub fn simulate_layout(
   street: Street,
   layout: Layout,
   demand: Demand,
   max_seconds: Size = max_days * seconds_per_day,
 ) -> Outcome {
+  claim if succeeds { serves_all(result, demand) }
+
   var run = Run.new(street, layout)
   while not run.is_over(demand) {
+    invariant run.road.arrived == demand.cars[..min(run.elapsed, demand.cars.size)].sum()
+    decreases max_seconds - run.elapsed
+
     if run.elapsed >= max_seconds { fail NeverClears { layout: layout.name } }
     run.step(demand)
   }
