@@ -19,3 +19,17 @@
 5. A bus moves at the speed of the lane that it's in, and never faster than the speed limit.
 6. A proposal that saves people more time never ranks below one that saves less.
 7. A mistake in the street file is reported, and never turned into a number for the meeting.
+
+## Other rules that a user would notice
+- Every place is rounded to the nearest cell boundary, and the report shows the rounded places. Two
+  signals or two stops that round to one place are refused, and so is a stretch that rounds to nothing.
+- A stop that rounds to the same place as a signal is before the signal.
+- Buses never pass each other, and a stop serves one at a time. Riders get off and on as it arrives.
+- A service's first bus is due as its period starts, and none is due as it ends.
+- A proposal that leaves cars no lane is refused, and so is a stop where more get off than are aboard.
+- A lane holds 150 stopped cars a kilometer. Its capacity can be at most 75 times the speed in km/h,
+  so a street slower than 24 km/h needs a `capacity` line.
+- Riders' and drivers' totals are each rounded to a minute before they're compared, so the tables add
+  up. Proposals that tie keep the file's order.
+- If any layout is still jammed 7 days after the demand starts, the command names it and ranks nothing.
+- After midnight, the pictures' hours go on counting: 25:00 is 1:00 the next day.

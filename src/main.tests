@@ -1,4 +1,5 @@
 // These tests run the real main on a simulated machine.
+import sim
 import server/scenarios { CommandResult, run_command, write_file }
 
 // Every figure for this street can be worked out by hand. It's 30 cells long, so a free trip takes
@@ -92,4 +93,25 @@ test "a mistake gives a message and no numbers" with scenarios {
     expect run_command("x") == failure(2, "\"x\": no such file or folder")
     expect run_command("").exit_code == 2
   })
+}
+
+test "an odd but valid street gets a full report" (_seed: u8) {
+  (speed, capacity) = sim.one_of([(5, 375), (24, 1800), (50, 900), (130, 9750)])
+  length = sim.one_of([40, 41, 100])
+  places = [0, 1, length / 2, length - 1, length]
+  (start, end) = sim.one_of([("0:00", "0:01"), ("23:59", "24:00")])
+  text = """
+    street Odd
+    length {length} m
+    speed {speed} km/h
+    capacity {capacity}
+    lanes {sim.one_of([2, 12])}
+    signal at {sim.one_of(places)} m cycle 3 s green {1 + Sim.below(3)} s offset {Sim.below(3)} s
+    stop at {sim.one_of(places)} m dwell {sim.one_of([0, 1, 9])} s on 1000
+    cars {sim.one_of([0, 1, 2000])} per hour from {start} to {end}
+    buses every {sim.one_of([2, 60, 86_400])} s from {start} to {end} riders 0
+    proposal P: {Sim.below(2)} m to {length} m
+    """
+
+  expect drawn(output_for(text, [])) == ["No bus lane", "P"]
 }

@@ -105,3 +105,23 @@ test "with next to no cars, a bus lane saves riders nothing" (_seed: u8) {
   before = simulate_layout(street, Layout.without_bus_lane(), demand)
   expect simulate_layout(street, any_layout(), demand).riders == before.riders
 }
+
+// Buses move by the local speed and cars by flows, so any bias between them would tilt the ranking.
+test "in shared lanes, with no stops, the average bus takes as long as the average car" {
+  signals = List.filled_by(3, i => Signal {
+    boundary: 9 * i + 10,
+    cycle: 40,
+    green: 28 - 4 * i,
+    offset: 13 * i,
+  })
+
+  demand = Demand.new(
+    [CarFlow { period: ten_minutes, per_hour: each(600, 1700, 2400, 3500) }],
+    [BusService { period: ten_minutes, headway: 7, riders: 1 }],
+  )
+
+  outcome = simulate_layout(street_of(signals), Layout.without_bus_lane(), demand)
+  bus_tenths = 10 * outcome.bus_seconds / outcome.buses_served
+  car_tenths = 10 * outcome.cars.total() / outcome.traffic_served
+  expect (bus_tenths - car_tenths).abs() <= 20
+}

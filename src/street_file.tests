@@ -118,3 +118,15 @@ test "each mistake is reported with its line" {
     == "2: the street is shorter than a cell, which is 10 m"
   expect mistake_in(smallest.replace("36 km/h", "20 km/h")).starts_with("3: at this speed")
 }
+
+const example: [u8] = embed "../examples/harbor.street"
+
+test "a damaged file is read or refused, and never causes a panic" (
+  position: u16,
+  insert: Text,
+  removed: u8,
+) {
+  at = Int(position) % example.size
+  damaged = concat([example[..at], insert, example[min(at + removed % 4, example.size)..]])
+  _ = mistake_in(damaged.utf8_lossy())
+}
