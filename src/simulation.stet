@@ -34,6 +34,8 @@ pub type Run {
 }
 
 pub fn Run.new(street: Street, layout: Layout) -> Run {
+  claim result.road.signals == street.signals
+
   has_bus_lane = List.filled_by(street.lanes.size, cell => layout.has_bus_lane(cell))
   Run {
     road: Road.new(street.lane, street.general_lanes(layout), street.signals),
@@ -48,6 +50,12 @@ pub fn Run.step(edit self, demand: Demand) {
 
   claim @elapsed == old @elapsed + 1
   claim @road.arrived == old @road.arrived + (demand.cars.get(old @elapsed) else 0)
+
+  // The road obeys the street's signals by the time of day.
+  claim @road.signals == old @road.signals
+  claim every signal in @road.signals {
+    if signal.is_red(demand.start + old @elapsed) { @road.flows[signal.boundary] == 0 }
+  }
 
   now = demand.start + @elapsed
   while demand.trips.get(@next_trip) is some(trip) and trip.due <= now {
