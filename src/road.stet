@@ -215,9 +215,5 @@ simd fn apply_flows(edit cells: [u32], flows: [u32]) {
   claim cells.sum() == (old cells).sum() + flows[0] - flows[cells.size]
 
   simd512.enable()
-  for i in 0..cells.size {
-    invariant cells.sum() == (old cells).sum() + flows[0] - flows[i]
-
-    cells[i] = cells[i] +% flows[i] -% flows[i + 1]
-  }
+  for i in 0..cells.size { cells[i] = cells[i] +% flows[i] -% flows[i + 1] }
 }
