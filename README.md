@@ -90,7 +90,7 @@ The street starts empty, and each layout runs until everyone has left.
   waiting to enter, describe more of the street upstream.
 - Riders' time is their time on the bus. Waiting at a stop isn't counted.
 
-The example takes under 10 ms. A whole day on 4 km with 200 proposals takes about 1.3 s on four cores.
+The example takes about 10 ms. A whole day on 4 km with 200 proposals takes about 1.5 s on four cores.
 
 ## What's proved, and what's tested
 Proved, for every run that gives an answer:
