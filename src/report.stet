@@ -20,9 +20,9 @@ fn heading(study: Study) -> Text {
   (street, demand) = (study.street, study.demand)
   signals = street.signals.size.with_noun("signal", "signals")
   stops = street.stops.size.with_noun("stop", "stops")
-  cars = divide_to_nearest(demand.cars.sum(), units_per_car).with_noun("car", "cars")
+  cars = divide_to_nearest(demand.traffic(), units_per_car).with_noun("car", "cars")
   buses = demand.trips.size.with_noun("bus", "buses")
-  period = "from {clock(demand.start)} to {clock(demand.start + demand.cars.size)}"
+  period = "from {clock(demand.start)} to {clock(demand.start + demand.seconds)}"
   """
     {study.name}: {study.scale.place(street.lanes.size)}, {signals}, {stops}
     Every layout faces the same {cars} and {buses}, {period}.

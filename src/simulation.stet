@@ -49,7 +49,7 @@ pub fn Run.step(edit self, demand: Demand) {
   claim @cars.waiting == old @cars.waiting + @road.waiting
 
   claim @elapsed == old @elapsed + 1
-  claim @road.arrived == old @road.arrived + (demand.cars.get(old @elapsed) else 0)
+  claim @road.arrived == old @road.arrived + demand.cars_at(old @elapsed)
 
   // The road obeys the street's signals by the time of day.
   claim @road.signals == old @road.signals
@@ -63,9 +63,8 @@ pub fn Run.step(edit self, demand: Demand) {
     @next_trip += 1
   }
 
-  arriving = if @elapsed < demand.cars.size { demand.cars[@elapsed] } else { 0 }
   @fleet.step(@road, now)
-  @road.step(now, arriving, @fleet.blocked)
+  @road.step(now, demand.cars_at(@elapsed), @fleet.blocked)
   @elapsed += 1
 
   @cars.waiting += @road.waiting
@@ -76,13 +75,14 @@ pub fn Run.step(edit self, demand: Demand) {
 }
 
 fn Run.is_over(self, demand: Demand) -> Bool {
-  has_all_arrived = @elapsed >= demand.cars.size and @next_trip == demand.trips.size
+  has_all_arrived = @elapsed >= demand.seconds and @next_trip == demand.trips.size
   has_all_arrived and @road.departed == @road.arrived and @fleet.size() == 0
 }
 
 // Every car and bus of the demand, and nothing else, has left by the exit.
 pub spec fn serves_all(outcome: Outcome, demand: Demand) -> Bool {
-  outcome.traffic_served == demand.cars.sum() and outcome.buses_served == demand.trips.size
+  outcome.traffic_served == demand.cars_before(demand.seconds)
+    and outcome.buses_served == demand.trips.size
 }
 
 pub fn simulate_layout(
@@ -95,7 +95,7 @@ pub fn simulate_layout(
 
   var run = Run.new(street, layout)
   while not run.is_over(demand) {
-    invariant run.road.arrived == demand.cars[..min(run.elapsed, demand.cars.size)].sum()
+    invariant run.road.arrived == demand.cars_before(min(run.elapsed, demand.seconds))
     decreases max_seconds - run.elapsed
 
     if run.elapsed >= max_seconds { fail NeverClears { layout: layout.name } }

@@ -23,7 +23,7 @@ test "the smallest file takes the defaults" {
   }
 
   expect (study.occupancy, study.proposals.size) == (120, 0)
-  expect (study.demand.start, study.demand.cars.sum(), study.demand.trips.size)
+  expect (study.demand.start, study.demand.traffic(), study.demand.trips.size)
     == (25_200, 900 * 600, 2)
 }
 
