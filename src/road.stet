@@ -14,7 +14,7 @@ pub const units_per_car = 3600
 pub const max_lanes = 12
 pub const max_lane_room = 20_000
 
-const wave_bits = 14
+pub const wave_bits = 14
 
 // Positions and speeds are counted in these parts of a cell.
 pub const cell_parts = 1 << 16
@@ -29,7 +29,10 @@ pub data Lane { capacity: Int, room: Int }
   where 1 <= capacity and 2 * capacity <= room <= max_lane_room
 
 // How fast free space travels backward through a queue, in cells a second, times 2^wave_bits.
-type Wave = u32 where 1 <= it <= 1 << wave_bits
+pub type Wave = u32 where 1 <= it <= 1 << wave_bits
+
+// Rounding up lets a cell that's running at capacity receive all of it.
+pub fn Lane.wave(self) -> Wave { u32((@capacity << wave_bits).ceil_div(@room - @capacity)) }
 
 pub type Road {
   pub readonly cells: List<u32>,   // the traffic in each cell
@@ -93,8 +96,7 @@ pub fn Road.new(lane: Lane, lanes: [Lanes], take signals: List<Signal>) -> Road 
     lane,
     room: lanes.map(count => u32(count * lane.room)),
     capacity: lanes.map(count => u32(count * lane.capacity)),
-    // Rounding up lets a cell that's running at capacity receive all of it.
-    wave: u32((lane.capacity << wave_bits).ceil_div(lane.room - lane.capacity)),
+    wave: lane.wave(),
   }
 }
 

@@ -10,7 +10,21 @@ pub data Signal { boundary: Size, cycle: Int, green: Int, offset: Int }
 pub fn Signal.is_red(self, now: Size) -> Bool {
   claim result == ((now - @offset).floor_mod(@cycle) >= @green)
 
-  (now + @cycle - @offset) % @cycle >= @green
+  @phase(now) >= @green
+}
+
+// The seconds since the latest green began.
+pub fn Signal.phase(self, now: Size) -> Size { (now + @cycle - @offset) % @cycle }
+
+// Returns the time after which all the signals repeat together, unless that's over `most` seconds.
+pub fn common_cycle(signals: [Signal], most: Size) -> Size? {
+  var common = 1
+  for signal in signals {
+    common *= signal.cycle / common.gcd(signal.cycle)
+    if common > most { return none }
+  }
+
+  common
 }
 
 test "green starts at the offset, and comes back each cycle" {
