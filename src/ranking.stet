@@ -1,8 +1,9 @@
 // Turns each layout's outcome into people's minutes, and ranks the proposals by them.
 import parallel
 import ./demand { Demand }
+import ./engine { Engine }
 import ./road { units_per_car }
-import ./simulation { Outcome, serves_all, simulate_layout }
+import ./simulation { Outcome, serves_all }
 import ./street { Layout, Street }
 
 // People in a car, in hundredths. "Drivers" always includes their passengers.
@@ -72,7 +73,8 @@ pub fn compare(
   }
 
   layouts = [Layout.without_bus_lane()] + copy proposals
-  var scores = parallel.map(layouts, layout => score_layout(street, layout, demand, occupancy))
+  engine = Engine.new(street, demand)
+  var scores = parallel.map(layouts, layout => score_layout(engine, layout, occupancy))
   baseline = scores.remove(0)
   rank(baseline, scores)
 }
@@ -86,12 +88,12 @@ fn rank(take baseline: Score, take proposals: List<Score>) -> Comparison {
   Comparison { baseline, ranked: proposals }
 }
 
-fn score_layout(street: Street, layout: Layout, demand: Demand, occupancy: Occupancy) -> Score {
+fn score_layout(engine: Engine, layout: Layout, occupancy: Occupancy) -> Score {
   claim if succeeds {
-    result.layout == layout and is_fair(result, demand, occupancy)
+    result.layout == layout and is_fair(result, engine.demand, occupancy)
   }
 
-  outcome = simulate_layout(street, layout, demand)
+  outcome = engine.simulate(layout)
   riders = Minutes {
     total: divide_to_nearest(outcome.riders.total(), 60),
     waiting: divide_to_nearest(outcome.riders.waiting, 60),

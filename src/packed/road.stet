@@ -52,12 +52,15 @@ pub fn Road.new(lane: Lane, lanes: [Lanes]) -> Road {
   Road { grid, cells, room, limits, wave: wave.speed, exit: grid.slot_of(lanes.size) }
 }
 
-// Changes the most that can cross into a slot, and returns what that was.
-pub fn Road.replace_limit(edit self, slot: Size, limit: u16) -> u16 {
-  replace(edit @limits[slot], limit)
+// Lets no more than `limit` cross a boundary in a second, and returns the limit that it had.
+pub fn Road.close_lane(edit self, boundary: Size, limit: u16) -> u16 {
+  edit current = @limits[@grid.slot_of(boundary)]
+  replace(edit current, min(current, limit))
 }
 
-pub fn Road.limit_at(self, slot: Size) -> u16 { @limits[slot] }
+pub fn Road.open_lane(edit self, boundary: Size, limit: u16) {
+  @limits[@grid.slot_of(boundary)] = limit
+}
 
 // Runs a second, in which `waiting` units want to enter. `green` has a mask for each row.
 pub inline fn Road.step(edit self, green: [u32], waiting: Size) -> Crossings {
