@@ -1,30 +1,71 @@
-// Runs layouts on a packed road if the street's cells fit in one, and otherwise on the plain road.
-// The two give the same answers.
+// Runs layouts on packed roads if the street fits in one, and otherwise on the plain road. The two
+// give the same answers.
+import parallel
 import ./demand { Demand, seconds_per_day }
-import ./packed/fleet { Route }
-import ./packed/road as packed_road
+import ./packed/motion { max_cells }
+import ./packed/road as packed_road { max_room }
 import ./packed/run as packed
 import ./simulation { NeverClears, Outcome, max_days, simulate_layout }
 import ./street { Layout, Street }
 
-// What all the layouts of one street share.
-pub type Engine {
-  pub readonly street: read Street,
-  pub readonly demand: read Demand,
-  route: Route?,  // none if the street is too wide to pack
-}
+// The layouts that one core runs side by side.
+const batch_size = 16
 
-pub fn Engine.new(street: read Street, demand: read Demand) -> Engine {
-  fits = street.lanes.all(count => count * street.lane.room <= packed_road.max_room)
-  Engine { street, demand, route: if fits { Route.new(street) } else { none } }
-}
-
-pub fn Engine.simulate(
-  self,
-  layout: Layout,
+// Returns each layout's outcome, or fails with the first that never clears.
+pub fn simulate_all(
+  street: Street,
+  demand: Demand,
+  layouts: [Layout],
   max_seconds: Size = max_days * seconds_per_day,
-) -> Outcome {
-  some(route) = @route else return simulate_layout(@street, layout, @demand, max_seconds)
-  var run = packed.Run.new(@street, route, layout, @demand)
-  run.finish(max_seconds) else fail NeverClears { layout: layout.name }
+) -> List<Outcome> {
+  if not can_pack(street) {
+    return parallel.map(layouts, layout => simulate_layout(street, layout, demand, max_seconds))
+  }
+
+  outcomes = if layouts.size < batch_size {
+    simulate_batches<1>(street, demand, layouts, max_seconds)
+  } else {
+    simulate_batches<batch_size>(street, demand, layouts, max_seconds)
+  }
+
+  List.filled_by(layouts.size, i => outcomes[i] else fail NeverClears { layout: layouts[i].name })
+}
+
+fn can_pack(street: Street) -> Bool {
+  street.lanes.size <= max_cells
+    and street.lanes.all(count => count * street.lane.room <= max_room)
+    and Set.of(street.signals.map(signal => signal.boundary)).size == street.signals.size
+}
+
+// A batch is as slow as its most jammed layout, so those that are alike go together, and the
+// slowest go first. The last batch is filled up with repeats.
+fn simulate_batches<n>(
+  street: Street,
+  demand: Demand,
+  layouts: [Layout],
+  max_seconds: Size,
+) -> List<Outcome?> {
+  keys = layouts.map(layout => bottleneck(street, layout))
+  order = List.filled_by(layouts.size, i => i).sorted_by(i => keys[i])
+  batches = parallel.map(order.chunks(n).list(), batch => {
+    members = List.filled_by(n, k => layouts[batch[min(k, batch.size - 1)]])
+    var run = packed.Run.new<n>(street, demand, members)
+    run.finish(max_seconds)
+  })
+
+  var outcomes = List<Outcome?>.filled(layouts.size, none)
+  for place, i in order { outcomes[i] = batches[place / n][place % n] }
+  outcomes
+}
+
+// Roughly the least traffic that any point of the layout can pass, in seconds of one lane an hour.
+fn bottleneck(street: Street, layout: Layout) -> Int {
+  lanes = street.general_lanes(layout)
+  var least = 3600 * (lanes.min() else 0)
+  for signal in street.signals {
+    width = min(lanes[max(signal.boundary - 1, 0)], lanes[min(signal.boundary, lanes.size - 1)])
+    least = min(least, 3600 * width * signal.green / signal.cycle)
+  }
+
+  least
 }

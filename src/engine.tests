@@ -24,7 +24,7 @@ fn any_street(cell_count: Size) -> Street {
     width
   })
 
-  signals = List.filled_by(Sim.below(5), _ => {
+  var signals = List.filled_by(Sim.below(5), _ => {
     cycle = sim.one_of([2, 10, 20, 30, 1 + Sim.below(70)])
     green = cycle - Sim.below(cycle * 2 / 3 + 1)
     Signal { boundary: any_boundary(cell_count), cycle, green, offset: Sim.below(cycle) }
@@ -37,6 +37,8 @@ fn any_street(cell_count: Size) -> Street {
     off: Sim.below(5),
   })
 
+  signals.sort_by(signal => signal.boundary)
+  signals.dedup_by(signal => signal.boundary)
   stops.sort_by(stop => stop.boundary)
   stops.dedup_by(stop => stop.boundary)
   Street { lane, lanes, signals, stops }
@@ -76,40 +78,57 @@ fn any_demand(street: Street, seconds: Size) -> Demand {
   Demand.new(flows, services)
 }
 
-fn expect_same_as_plain(street: Street, layout: Layout, demand: Demand, max_seconds: Size) {
-  engine = Engine.new(street, demand)
-  expect engine.route is not none
-  expected: Outcome? = simulate_layout(street, layout, demand, max_seconds) catch _ { none }
-  found: Outcome? = engine.simulate(layout, max_seconds) catch _ { none }
-  expect found == expected
+fn expect_same_as_plain<n>(street: Street, demand: Demand, layout_count: Size, max_seconds: Size) {
+  layouts = List.filled_by(layout_count, _ => any_layout(street))
+  expect can_pack(street)
+  for i, found in simulate_batches<n>(street, demand, layouts, max_seconds) {
+    expected: Outcome? = simulate_layout(street, layouts[i], demand, max_seconds) catch _ { none }
+    expect found == expected
+  }
 }
 
 test "a packed run has the plain run's outcome" (size: u8) {
   street = any_street(sim.one_of([1, 2, 1 + size % 70, 1 + size % 70]))
-  expect_same_as_plain(street, any_layout(street), any_demand(street, 150), 1500)
+  expect_same_as_plain<1>(street, any_demand(street, 150), 1, 1500)
+}
+
+test "so does each layout of a batch" (size: u8) {
+  street = any_street(sim.one_of([1, 2, 1 + size % 30, 1 + size % 30]))
+  expect_same_as_plain<batch_size>(
+    street,
+    any_demand(street, 80),
+    1 + Sim.below(batch_size + 2),
+    400,
+  )
+}
+
+fn bare_street(take lanes: List<Lanes>, room: Int = 6000) -> Street {
+  Street { lane: Lane { capacity: 1800, room }, lanes, signals: [], stops: [] }
 }
 
 test "a run may use its last second, and no more" {
-  street = Street {
-    lane: Lane { capacity: 1800, room: 6000 },
-    lanes: [2, 2],
-    signals: [],
-    stops: [],
-  }
-
   demand = Demand.new([CarFlow { period: Period { start: 5, end: 15 }, per_hour: 9 }], [])
-  engine = Engine.new(street, demand)
-  expect engine.simulate(Layout.without_bus_lane(), 12).cleared_at == 17
-  expect engine.simulate(Layout.without_bus_lane(), each(0, 9, 11)) fails NeverClears { .. }
+  (street, layouts) = (bare_street([2, 2]), [Layout.without_bus_lane()])
+  expect simulate_all(street, demand, layouts, 12)[0].cleared_at == 17
+  expect simulate_all(street, demand, layouts, each(0, 9, 11)) fails NeverClears { .. }
+}
+
+test "of the layouts that never clear, the first in the file is named" {
+  demand = Demand.new([CarFlow { period: Period { start: 0, end: 10 }, per_hour: 5400 }], [])
+  layouts = List.filled_by(2 * batch_size, i => Layout {
+    name: "{i}",
+    stretches: if i < 5 { [] } else { [Stretch { start: 0, end: 1 + i % 2 }] },
+  })
+
+  expect simulate_all(bare_street([4, 3]), demand, layouts, 12) fails NeverClears { layout: "5" }
 }
 
 test "only a street that's too wide to pack runs on the plain road" {
   room = each(10_922, 10_923)
-  street = Street { lane: Lane { capacity: 1800, room }, lanes: [6, 1], signals: [], stops: [] }
+  (street, layout) = (bare_street([6, 1], room), Layout.without_bus_lane())
   period = Period { start: 0, end: 60 }
   demand =
     Demand.new([CarFlow { period, per_hour: 9000 }], [BusService { period, headway: 9, riders: 1 }])
-  (engine, layout) = (Engine.new(street, demand), Layout.without_bus_lane())
-  expect (engine.route is none) == (room == 10_923)
-  expect engine.simulate(layout) == simulate_layout(street, layout, demand)
+  expect can_pack(street) == (room == 10_922)
+  expect simulate_all(street, demand, [layout]) == [simulate_layout(street, layout, demand)]
 }

@@ -1,7 +1,6 @@
 // Turns each layout's outcome into people's minutes, and ranks the proposals by them.
-import parallel
 import ./demand { Demand }
-import ./engine { Engine }
+import ./engine { simulate_all }
 import ./road { units_per_car }
 import ./simulation { Outcome, serves_all }
 import ./street { Layout, Street }
@@ -73,8 +72,8 @@ pub fn compare(
   }
 
   layouts = [Layout.without_bus_lane()] + copy proposals
-  engine = Engine.new(street, demand)
-  var scores = parallel.map(layouts, layout => score_layout(engine, layout, occupancy))
+  outcomes = simulate_all(street, demand, layouts)
+  var scores = List.filled_by(layouts.size, i => score_of(layouts[i], outcomes[i], occupancy))
   baseline = scores.remove(0)
   rank(baseline, scores)
 }
@@ -88,12 +87,7 @@ fn rank(take baseline: Score, take proposals: List<Score>) -> Comparison {
   Comparison { baseline, ranked: proposals }
 }
 
-fn score_layout(engine: Engine, layout: Layout, occupancy: Occupancy) -> Score {
-  claim if succeeds {
-    result.layout == layout and is_fair(result, engine.demand, occupancy)
-  }
-
-  outcome = engine.simulate(layout)
+fn score_of(layout: Layout, outcome: Outcome, occupancy: Occupancy) -> Score {
   riders = Minutes {
     total: divide_to_nearest(outcome.riders.total(), 60),
     waiting: divide_to_nearest(outcome.riders.waiting, 60),

@@ -16,23 +16,6 @@ pub fn Signal.is_red(self, now: Size) -> Bool {
 // The seconds since the latest green began.
 pub fn Signal.phase(self, now: Size) -> Size { (now + @cycle - @offset) % @cycle }
 
-// The seconds until it's green, which is 0 if it already is.
-pub fn Signal.red_for(self, now: Size) -> Size {
-  phase = @phase(now)
-  if phase >= @green { @cycle - phase } else { 0 }
-}
-
-// Returns the time after which all the signals repeat together, unless that's over `most` seconds.
-pub fn common_cycle(signals: [Signal], most: Size) -> Size? {
-  var common = 1
-  for signal in signals {
-    common *= signal.cycle / common.gcd(signal.cycle)
-    if common > most { return none }
-  }
-
-  common
-}
-
 test "green starts at the offset, and comes back each cycle" {
   signal = Signal { boundary: 0, cycle: 5, green: 2, offset: 4 }
   lights = List.filled_by(12, now => if signal.is_red(now) { "r" } else { "G" })

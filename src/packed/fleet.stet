@@ -1,24 +1,10 @@
-// The same buses as ../buses.stet, on a packed road. A bus that's standing at a stop or a red
-// signal sleeps, and one that's moving only looks at signals and stops when it gets to one.
-import ../buses { Trip }
-import ../road as plain { Speed, cell_parts }
-import ../signal { Signal }
+// The same buses as ../buses.stet, for n layouts at once. ./motion.stet drives them, and this sees
+// to the few that have just entered, left, or got to a stop or another kind of lane.
+import ../demand { Demand }
+import ../road as plain { cell_parts }
 import ../street { Layout, Street }
+import ./motion { Curve, Motion, Position, Rank, always_free, drive }
 import ./road { Road }
-import ./speeds { Curve, Speeds, always_free }
-
-// What buses need to know about a street, whatever its layout.
-pub type Route {
-  street: read Street,
-  speeds: Speeds,
-  signals_at: List<List<Signal>>,  // by boundary
-}
-
-pub fn Route.new(street: read Street) -> Route {
-  var signals_at = List.filled(street.lanes.size + 1, List<Signal>())
-  for signal in street.signals { signals_at[signal.boundary].push(signal) }
-  Route { street, speeds: Speeds.new(street.lane, street.lanes), signals_at }
-}
 
 // Counts something over time, without being told of each second that passes.
 pub type Tally { count: Int = 0, head_start: Int = 0 }
@@ -31,170 +17,201 @@ fn Tally.add(edit self, change: Int, now: Size) {
 // The sum of the count over all the seconds before `now`.
 pub fn Tally.total(self, now: Size) -> Size { @count * now - @head_start }
 
-// A cell as a bus sees it. `mark` is the next boundary that has a signal or a stop, or is the exit.
-data Place { slot: u32, mark: u32, curve: Curve }
+// The cells before `end` that have one curve.
+data Zone { end: Size, curve: Curve }
 
-// `turn` is how much traffic has to have entered the road before this bus may.
-data WaitingBus { riders: Size, turn: Size }
+type Stage =
+  | at_entrance
+  | driving
+  | at_stop(u16?)  // If it has closed a general lane, this is the limit that it replaced.
 
-// A bus closes a general lane from the second after it gets to a stop. It keeps the open limit.
-type Blocking = no | soon | instead_of(u16)
+data Bus { riders: Int, stage: Stage = :at_entrance, next_stop: Size = 0, zone_ends_at: i32 = 0 }
 
-data Bus {
-  position: Size = 0,  // in parts of a cell. A bus that's exactly on a boundary hasn't crossed it
-  wakes: Size = 0,     // it stands still until then
-  riders: Size,
-  next_stop: u32 = 0,
-  blocking: Blocking = :no,
-}
-
-pub type Fleet {
-  route: read Route,
-  places: List<Place>,  // for each cell, and one beyond the exit
-  line: Deque<WaitingBus> = Deque(),
-  buses: List<Bus> = [],  // those on the street, with the furthest along first
+// One layout's buses.
+pub type Line {
+  zones: List<Zone>,
+  buses: Deque<Bus> = Deque(),  // from the furthest along, to any that may enter next
+  pub readonly entered: Size = 0,
   pub readonly riders_waiting: Tally = Tally {},
   pub readonly riders_on_street: Tally = Tally {},
   pub readonly vehicles: Tally = Tally {},
 }
 
-pub fn Fleet.new(route: read Route, layout: Layout, road: Road) -> Fleet {
-  from route
+pub fn Line.is_empty(self) -> Bool { @vehicles.count == 0 }
 
-  street = route.street
-  var mark = u32(street.lanes.size)
-  var places = List.filled(street.lanes.size + 1, Place { slot: 0, mark, curve: always_free })
-  var stops = street.stops[..]
-  for cell in reverse 0..street.lanes.size {
-    if not route.signals_at[cell + 1].is_empty() { mark = u32(cell + 1) }
-    while stops.last()?.boundary == cell + 1 {
-      (mark, stops) = (u32(cell + 1), stops[..stops.size - 1])
-    }
+pub type Fleet<n> {
+  street: read Street,
+  demand: read Demand,
+  wave: i32,
+  pub readonly lines: List<Line>,
+  ranks: List<Rank<n>> = [],
+  reports: List<u32> = [],
+  // For each bus that has arrived, how much traffic has to have entered the road before it may.
+  turns: List<Size> = [],
+  next_turn: [Int; n] = [Int.max_value(); n],  // of each layout's next bus, if it's waiting for it
+}
 
+pub fn Fleet.new<n>(street: read Street, demand: read Demand, layouts: [Layout]) -> Fleet<n> {
+  from street, demand
+  require layouts.size == n
+
+  lines = layouts.map(layout => Line { zones: zones_of(street, layout) })
+  Fleet { street, demand, wave: i32(street.lane.wave()), lines }
+}
+
+fn zones_of(street: Street, layout: Layout) -> List<Zone> {
+  var zones: List<Zone> = [Zone { end: 0, curve: always_free }]
+  for cell, lanes in street.lanes {
     curve = if layout.has_bus_lane(cell) {
       always_free
     } else {
-      route.speeds.curve(street.lanes[cell])
+      Curve { free: i32(lanes * street.lane.capacity), room: i32(lanes * street.lane.room) }
     }
 
-    places[cell] = Place { slot: u32(road.grid.slot_of(cell)), mark, curve }
+    if cell > 0 and zones[zones.size - 1].curve == curve { _ = zones.pop() }
+    zones.push(Zone { end: cell + 1, curve })
   }
 
-  Fleet { route, places }
+  zones.push(Zone { end: street.lanes.size + 2, curve: always_free })
+  zones
 }
 
-pub fn Fleet.is_empty(self) -> Bool { @vehicles.count == 0 }
-
-// The bus waits until `turn` units have entered the road.
-pub fn Fleet.arrive(edit self, trip: Trip, turn: Size, now: Size) {
-  @line.push_back(WaitingBus { riders: trip.riders, turn })
-  @riders_waiting.add(trip.riders, now)
-  @vehicles.add(1, now)
-}
-
-// Runs the second that starts at `now`, before the road does. So far, `entered` units have got on.
-pub inline fn Fleet.step(edit self, edit road: Road, entered: Size, now: Size) {
-  var limit = Int.max_value(), has_left = false
-  for edit bus in @buses {
-    if bus.wakes <= now {
-      cell = (bus.position - 1) >> 16
-      reach = reach_from(bus.position, cell, @places, @route.speeds, road.cells)
-      if reach < Int(@places[cell].mark) * cell_parts {
-        bus.position = max(bus.position, min(reach, limit))
-      } else {
-        riders = bus.riders
-        bus.drive_with_care(min(reach, limit), @route, @places, edit road, now)
-        @riders_on_street.add(bus.riders - riders, now)
-        if bus.position > (@places.size - 1) * cell_parts { has_left = true }
-      }
-    }
-
-    limit = bus.position - cell_parts
-  }
-
-  if has_left {
-    @riders_on_street.add(-@buses.remove(0).riders, now)
-    @vehicles.add(-1, now)
-  }
-
-  if @line.first() is some(next) and next.turn <= entered { @admit(edit road, now, limit) }
-}
-
-fn Fleet.admit(edit self, edit road: Road, now: Size, limit: Int) {
-  riders = @line[0].riders
-  var bus = Bus { riders }
-  reach = speed_in(@places[0], @route.speeds, road.cells)
-  bus.drive_with_care(min(reach, limit), @route, @places, edit road, now)
-  if bus.position == 0 { return }
-
-  @riders_waiting.add(-riders, now)
-  @riders_on_street.add(bus.riders, now)
-  @buses.push(bus)
-  _ = @line.pop_front()
-}
-
-inline fn speed_in(place: Place, speeds: Speeds, traffic: [u16]) -> Speed {
-  speeds.at(place.curve, traffic[place.slot])
-}
-
-// Returns where a second's driving would end, if there were no signals, stops or other buses.
-inline fn reach_from(
-  position: Size,
-  cell: Size,
-  places: [Place],
-  speeds: Speeds,
-  traffic: [u16],
-) -> Size {
-  edge = (cell + 1) * cell_parts
-  speed = speed_in(places[cell], speeds, traffic)
-  beyond = position + speed - edge
-  if beyond < 0 { return position + speed }
-
-  next_speed = speed_in(places[cell + 1], speeds, traffic)
-  if speed == cell_parts { return edge + next_speed * beyond / cell_parts }
-  if position == edge { return edge + next_speed }
-  edge + next_speed * beyond / speed
-}
-
-// Moves the bus as far toward `goal` as signals and stops let it.
-fn Bus.drive_with_care(
+// Begins the second that starts at `now`, before the road runs it. So far, `arrived` units have
+// come, and each layout has let in so many.
+pub inline fn Fleet.start_second(
   edit self,
-  goal: Int,
-  route: Route,
-  places: [Place],
-  edit road: Road,
+  road: Road<n>,
+  arrived: Size,
+  entered: [Int; n],
   now: Size,
 ) {
-  stops = route.street.stops
-  boundary = @position.ceil_div(cell_parts)
-  match @blocking {
-    :no => {}
-    :soon => {
-      open =
-        road.close_lane(boundary, places[boundary - 1].curve.free - u16(route.street.lane.capacity))
-      @blocking = :instead_of(open)
-      @wakes = now + stops[@next_stop - 1].dwell
-      return
+  while @demand.trips.get(@turns.size) is some(trip) and trip.due <= now {
+    @arrive(trip.riders, arrived, now)
+  }
+
+  var may_enter: u32 = 0
+  for k in 0..n {
+    may_enter |= if entered[k] >= @next_turn[k] { u32(1) << k } else { 0 }
+  }
+
+  while may_enter != 0 {
+    @bring_to_entrance(may_enter.trailing_zeros())
+    may_enter &= may_enter - 1
+  }
+
+  drive(edit @ranks, edit @reports, road.cells, road.gates, @wave)
+}
+
+// Ends that second, after the road has run it.
+pub inline fn Fleet.end_second(edit self, edit road: Road<n>, now: Size) {
+  // A bus that leaves moves the others up a rank, so the first rank goes last.
+  for rank in reverse 0..@reports.size {
+    var report = @reports[rank]
+    while report != 0 {
+      @attend_to(report.trailing_zeros(), rank, edit road, now)
+      report &= report - 1
     }
-    :instead_of(open) => {
-      road.open_lane(boundary, open)
-      @blocking = :no
+  }
+}
+
+fn Fleet.arrive(edit self, riders: Size, turn: Size, now: Size) {
+  for k in 0..n {
+    edit line = @lines[k]
+    if line.entered == @turns.size { @next_turn[k] = turn }
+    line.riders_waiting.add(riders, now)
+    line.vehicles.add(1, now)
+  }
+
+  @turns.push(turn)
+}
+
+fn Fleet.bring_to_entrance(edit self, k: Size) {
+  edit line = @lines[k]
+  if line.buses.size == @ranks.size {
+    @ranks.push(Rank.new<n>())
+    @reports.push(0)
+  }
+
+  var bus = Bus { riders: @demand.trips[line.entered].riders }
+  var motion = Motion { stops_at: stop_position(@street, 0) }
+  look_ahead(line.zones, edit bus, edit motion)
+  motion.report_at = bus.zone_ends_at
+  @ranks[line.buses.size].set(k, motion)
+  line.buses.push_back(bus)
+  @next_turn[k] = Int.max_value()
+}
+
+fn Fleet.attend_to(edit self, k: Size, rank: Size, edit road: Road<n>, now: Size) {
+  street = @street
+  var motion = @ranks[rank].get(k)
+  boundary = Int(motion.position).ceil_div(cell_parts)
+  if boundary > street.lanes.size { return @remove_first(k, now) }
+
+  edit line = @lines[k]
+  edit bus = line.buses[rank]
+  if bus.stage is :at_entrance {
+    bus.stage = :driving
+    line.riders_waiting.add(-bus.riders, now)
+    line.riders_on_street.add(bus.riders, now)
+    line.entered += 1
+    @next_turn[k] = @turns.get(line.entered) else Int.max_value()
+  }
+
+  if motion.position >= bus.zone_ends_at { look_ahead(line.zones, edit bus, edit motion) }
+
+  if bus.stage is :driving and motion.position == motion.stops_at {
+    stop = street.stops[bus.next_stop]
+    bus.riders += stop.on - stop.off
+    line.riders_on_street.add(stop.on - stop.off, now)
+    motion.rest = u32(stop.dwell)
+    bus.stage = :at_stop(none)
+    if motion.here != always_free {
+      open = road.limit(k, boundary)
+      road.set_limit(k, boundary, min(open, u16(motion.here.free - street.lane.capacity)))
+      bus.stage = :at_stop(open)
     }
   }
 
-  var red_for = 0
-  for signal in route.signals_at[boundary] { red_for = max(red_for, signal.red_for(now)) }
-  @position = max(@position, if red_for > 0 { min(goal, boundary * cell_parts) } else { goal })
-  if stops.get(@next_stop) is some(stop) and @position >= stop.boundary * cell_parts {
-    @position = stop.boundary * cell_parts
-    @riders += stop.on - stop.off
-    @next_stop += 1
-    if stop.dwell > 0 and places[stop.boundary - 1].curve != always_free {
-      @blocking = :soon
-    } else {
-      @wakes = now + 1 + stop.dwell
-    }
-  } else if @position == boundary * cell_parts {
-    @wakes = now + red_for
+  if bus.stage is :at_stop(closed) and motion.rest == 0 {
+    if closed is some(open) { road.set_limit(k, boundary, open) }
+    bus.stage = :driving
+    bus.next_stop += 1
+    motion.stops_at = stop_position(street, bus.next_stop)
   }
+
+  motion.report_at = if bus.stage is :driving {
+    min(bus.zone_ends_at, motion.stops_at)
+  } else {
+    bus.zone_ends_at
+  }
+
+  @ranks[rank].set(k, motion)
+}
+
+fn Fleet.remove_first(edit self, k: Size, now: Size) {
+  edit line = @lines[k]
+  bus = line.buses.pop_front() else panic("a bus was reported")
+  line.riders_on_street.add(-bus.riders, now)
+  line.vehicles.add(-1, now)
+  for rank in 0..line.buses.size { @ranks[rank].set(k, @ranks[rank + 1].get(k)) }
+  @ranks[line.buses.size].set(k, Motion {})
+  if @lines.all(each => each.buses.size < @ranks.size) {
+    _ = @ranks.pop()
+    _ = @reports.pop()
+  }
+}
+
+// After the last stop, this is past the exit.
+fn stop_position(street: Street, index: Size) -> Position {
+  i32((street.stops.get(index)?.boundary else street.lanes.size + 1) * cell_parts)
+}
+
+// Finds the curves on both sides of the bus's next boundary, and how far it can go with those.
+fn look_ahead(zones: [Zone], edit bus: Bus, edit motion: Motion) {
+  boundary = Int(motion.position).ceil_div(cell_parts)
+  index = zones.partition_point(zone => zone.end < boundary)
+  here = zones[index]
+  is_at_end = here.end == boundary
+  (motion.here, motion.ahead) = (here.curve, zones[index + Int(is_at_end)].curve)
+  bus.zone_ends_at = i32((here.end - Int(not is_at_end)) * cell_parts + 1)
 }

@@ -1,30 +1,47 @@
-// Where each cell goes in the rows of a packed road. A row is one vector.
+// Where each cell goes on a packed road, which holds `width` layouts of one street side by side.
 //
-// Cells run down the columns, so the next cell is in the same column of the next row, and only the
-// last row has to be shifted to meet the first. With 3 rows:
+// A row is one vector of 32 slots. Cells run down the columns, so the next cell is in the same slot
+// of the next row, and only the last row has to be shifted to meet the first. A copy of it that's
+// been shifted is kept above the first. With layouts a to p, and 4 rows:
 //
-//     0  3  6  ...  93
-//     1  4  7  ...  94
-//     2  5  8  ...  95
+//     --  --  ...  --  a3  b3  ...  p3
+//     a0  b0  ...  p0  a4  b4  ...  p4
+//     a1  b1  ...  p1  a5  b5  ...  p5
+//     a2  b2  ...  p2  a6  b6  ...  p6
+//     a3  b3  ...  p3  a7  b7  ...  p7
 //
 // A boundary goes with the cell that it leads into. There's always a spare cell, for the exit.
 
-pub const columns = 32
+pub const row_slots = 32
 
-pub data Grid { rows: Size } where rows >= 1
+// The vector loop does this many rows in each pass.
+pub const rows_per_block = 4
 
-pub fn Grid.holding(cell_count: Size) -> Grid { Grid { rows: cell_count / columns + 1 } }
+pub data Grid { width: Size, rows: Size }
+  where 1 <= width <= row_slots and rows >= 1 and rows % rows_per_block == 0
 
-pub fn Grid.size(self) -> Size { @rows * columns }
+pub fn Grid.holding(cell_count: Size, width: Size) -> Grid {
+  require width >= 1, row_slots % width == 0
 
-// A slot counts along the rows, as memory does.
-pub fn Grid.slot_of(self, cell: Size) -> Size { cell % @rows * columns + cell / @rows }
+  Grid { width, rows: (cell_count + 1).ceil_div(row_slots / width).round_up(rows_per_block) }
+}
 
-pub fn Grid.cell_in(self, slot: Size) -> Size { slot % columns * @rows + slot / columns }
+// This counts the spare ones.
+pub fn Grid.cell_count(self) -> Size { @rows * row_slots / @width }
 
-test "every cell and the exit has a slot of its own" (cell_count: u8) {
-  grid = Grid.holding(cell_count)
+pub fn Grid.slot_count(self) -> Size { (@rows + 1) * row_slots }
+
+// The first layout's slot, counting along the rows as memory does. The others come right after it.
+pub fn Grid.slot_of(self, cell: Size) -> Size {
+  (cell % @rows + 1) * row_slots + cell / @rows * @width
+}
+
+test "every cell and the exit has slots of its own" (cell_count: u8) {
+  grid = Grid.holding(cell_count, each(1, 16))
+  var is_used = List.filled(grid.slot_count(), false)
   for cell in 0..=Int(cell_count) {
-    expect grid.slot_of(cell) < grid.size() and grid.cell_in(grid.slot_of(cell)) == cell
+    for layout in 0..grid.width {
+      expect not replace(edit is_used[grid.slot_of(cell) + layout], true)
+    }
   }
 }

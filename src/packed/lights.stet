@@ -1,56 +1,43 @@
-// The signals as masks for the vector code. Each second has a mask for each row, in which a
-// boundary's bit is set unless it's red.
-import ../signal { Signal, common_cycle }
-import ./grid { Grid, columns }
+// Keeps a packed road's boundaries red or green, and does nothing between changes.
+import ../signal { Signal }
+import ./road { Road }
 
-// If the signals take more masks than this to repeat, only a short window is kept.
-const max_masks = 1 << 16
-const short_window = 64
+data Light { signal: Signal, is_red: Bool, changes_at: Int }
 
-pub type Lights {
-  signals: List<Signal>,
-  grid: Grid,
-  repeats: Bool,  // the window is a whole number of every signal's cycles
-  start: Size,
-  seconds: Size where it >= 1,
-  masks: List<u32>,
-}
+pub type Lights { lights: List<Light>, next_change: Int }
 
-pub fn Lights.new(take signals: List<Signal>, grid: Grid, now: Size) -> Lights {
-  cycle = common_cycle(signals, max(max_masks / grid.rows, short_window))
-  seconds = short_window.round_up(cycle else 1)
-  masks = List.filled(seconds * grid.rows, u32(0))
-  var lights = Lights { signals, grid, repeats: cycle is not none, start: now, seconds, masks }
-  lights.fill()
-  lights
-}
-
-// Moves the window on if it has to, and returns how many seconds it has from `now` on.
-pub fn Lights.advance_to(edit self, now: Size) -> Size {
-  if now >= @start + @seconds {
-    if @repeats {
-      @start = now - (now - @start) % @seconds
-    } else {
-      @start = now
-      @fill()
+// No two of the signals may be at one boundary.
+pub fn Lights.new<n>(signals: [Signal], edit road: Road<n>, now: Size) -> Lights {
+  var lights = List<Light>()
+  for signal in signals {
+    (phase, is_red) = (signal.phase(now), signal.is_red(now))
+    road.set_red(signal.boundary, is_red)
+    if signal.green < signal.cycle {
+      changes_at = now - phase + if is_red { signal.cycle } else { signal.green }
+      lights.push(Light { signal, is_red, changes_at })
     }
   }
 
-  @start + @seconds - now
+  Lights { lights, next_change: now }
 }
 
-// The masks for the second that starts at `now`, and then for the rest of the window.
-pub fn Lights.masks_from(self, now: Size) -> [u32] { @masks[(now - @start) * @grid.rows..] }
+// This has to be called for every second, in order.
+pub inline fn Lights.show<n>(edit self, edit road: Road<n>, now: Size) {
+  if now == @next_change { @change(edit road, now) }
+}
 
-fn Lights.fill(edit self) {
-  @masks.fill(u32.max_value())
-  for signal in @signals {
-    slot = @grid.slot_of(signal.boundary)
-    others = ~(u32(1) << (slot % columns))
-    var phase = signal.phase(@start)
-    for at in slot / columns..@masks.size by @grid.rows {
-      if phase >= signal.green { @masks[at] &= others }
-      phase = if phase + 1 == signal.cycle { 0 } else { phase + 1 }
+fn Lights.change<n>(edit self, edit road: Road<n>, now: Size) {
+  var next = Int.max_value()
+  for edit light in @lights {
+    if light.changes_at == now {
+      signal = light.signal
+      light.is_red = not light.is_red
+      light.changes_at += if light.is_red { signal.cycle - signal.green } else { signal.green }
+      road.set_red(signal.boundary, light.is_red)
     }
+
+    next = min(next, light.changes_at)
   }
+
+  @next_change = next
 }

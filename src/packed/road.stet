@@ -1,25 +1,30 @@
-// The same road as ../road.stet, with each cell in 16 bits, so that a vector holds 32 of them.
+// The same road as ../road.stet, for n layouts at once. Each cell is 16 bits, so that a vector
+// holds 32 of them.
+import hint
 import cpu/simd512
 import ../road { Lane, Lanes, wave_bits }
-import ./grid { Grid, columns }
+import ./grid { Grid, row_slots, rows_per_block }
 
 // The most traffic that a cell may have room for. That's 6 lanes at 72 km/h, or 10 at 43.
 pub const max_room = 65_534
 
-type Row = [u16; columns]
+type Row = [u16; row_slots]
 
 // The spare cells after the exit are like the last one, so nothing ever queues in them.
-pub type Road {
+pub type Road<n> {
   pub readonly grid: Grid,
-  pub readonly cells: List<u16>,  // the traffic in each slot
-  room: List<u16>,                // what fills each cell, plus the wave's `extra_room`
-  limits: List<u16>,              // the most that can cross each boundary in a second
+  // The traffic in each slot, in two bytes. Vectors can gather from bytes, but not from u16s.
+  pub readonly cells: List<u8>,
+  // For each boundary, twice its first slot, plus 1 while it's red.
+  pub readonly gates: List<u32>,
+  room: List<u16>,         // what fills each cell, plus the wave's `extra_room`
+  limits: List<u16>,       // the most that can cross each boundary in this second
+  open_limits: List<u16>,  // the same, if every signal were green
   wave: u16,
-  exit: Size,  // a slot
 }
 
 // What crossed the two ends of the road in a second.
-pub data Crossings { entered: u16, departed: u16 }
+pub data Crossings<n> { entered: [u16; n], departed: [u16; n] }
 
 // A cell receives its free room times `speed` over 2^16, which takes one vector instruction.
 data Wave { speed: u16, extra_room: Int }
@@ -27,102 +32,154 @@ data Wave { speed: u16, extra_room: Int }
 fn Wave.of(lane: Lane) -> Wave {
   speed = lane.wave() << (16 - wave_bits)
 
-  // A whole cell a second doesn't fit, but (n + 1) * 65,535 / 65,536 rounds down to n.
+  // A whole cell a second doesn't fit, but (x + 1) * 65,535 / 65,536 rounds down to x.
   if speed == 1 << 16 { return Wave { speed: 65_535, extra_room: 1 } }
   Wave { speed: u16(speed), extra_room: 0 }
 }
 
-// Returns an empty road, with a cell for each item of `lanes`.
-pub fn Road.new(lane: Lane, lanes: [Lanes]) -> Road {
-  require not lanes.is_empty(), lanes.all(count => count * lane.room <= max_room)
-
-  grid = Grid.holding(lanes.size)
+// Returns an empty road with every signal green. `lanes_of` gives a layout's lanes in each cell.
+pub fn Road.new<n>(lane: Lane, cell_count: Size, lanes_of: fn(Size) -> List<Lanes>) -> Road<n> {
+  grid = Grid.holding(cell_count, n)
   wave = Wave.of(lane)
-  var room = List.filled(grid.size(), u16(0)), limits = List.filled(grid.size(), u16(0))
-  var behind = lanes[0]
-  for cell in 0..grid.size() {
-    here = lanes.get(cell) else behind
-    slot = grid.slot_of(cell)
-    room[slot] = u16(here * lane.room + wave.extra_room)
-    limits[slot] = u16(min(behind, here) * lane.capacity)
-    behind = here
+  slots = List.filled_by(grid.cell_count(), cell => u32(grid.slot_of(cell)))
+  var room = List.filled(grid.slot_count(), u16(0)), limits = List.filled(grid.slot_count(), u16(0))
+  for layout in 0..n {
+    lanes = lanes_of(layout)
+    var behind = lanes[0]
+    for cell, slot in slots {
+      here = lanes.get(cell) else behind
+      room[slot + layout] = u16(here * lane.room + wave.extra_room)
+      limits[slot + layout] = u16(min(behind, here) * lane.capacity)
+      behind = here
+    }
   }
 
-  cells = List.filled(grid.size(), u16(0))
-  Road { grid, cells, room, limits, wave: wave.speed, exit: grid.slot_of(lanes.size) }
+  Road {
+    grid,
+    cells: List.filled(2 * grid.slot_count() + 2, u8(0)),  // A gather reads two bytes more.
+    gates: slots[..cell_count + 1].map(slot => 2 * slot),
+    room,
+    open_limits: limits,
+    limits,
+    wave: wave.speed,
+  }
 }
 
-// Lets no more than `limit` cross a boundary in a second, and returns the limit that it had.
-pub fn Road.close_lane(edit self, boundary: Size, limit: u16) -> u16 {
-  edit current = @limits[@grid.slot_of(boundary)]
-  replace(edit current, min(current, limit))
+fn Road.slot_of(self, boundary: Size) -> Size { @gates[boundary] >> 1 }
+
+pub fn Road.traffic(self, layout: Size, cell: Size) -> u16 {
+  @cells.load_le16(2 * (@slot_of(cell) + layout))
 }
 
-pub fn Road.open_lane(edit self, boundary: Size, limit: u16) {
-  @limits[@grid.slot_of(boundary)] = limit
+pub fn Road.set_red(edit self, boundary: Size, is_red: Bool) {
+  slot = @slot_of(boundary)
+  @gates[boundary] = u32(2 * slot) + u32(is_red)
+  for layout in 0..n {
+    @limits[slot + layout] = if is_red { 0 } else { @open_limits[slot + layout] }
+  }
 }
 
-// Runs a second, in which `waiting` units want to enter. `green` has a mask for each row.
-pub inline fn Road.step(edit self, green: [u32], waiting: Size) -> Crossings {
-  simd512.enable()
-  sent = u16(min(waiting, max_room))  // No cell could receive more.
-  entered = pass_traffic(edit @cells, @room, @limits, green, @wave, sent)
-  Crossings { entered, departed: @cells[@exit] }
+// The most that can cross a boundary in a second of green.
+pub fn Road.limit(self, layout: Size, boundary: Size) -> u16 {
+  @open_limits[@slot_of(boundary) + layout]
+}
+
+pub fn Road.set_limit(edit self, layout: Size, boundary: Size, limit: u16) {
+  slot = @slot_of(boundary) + layout
+  @open_limits[slot] = limit
+  @limits[slot] = if @gates[boundary] & 1 == 1 { 0 } else { limit }
+}
+
+// Runs a second, in which each layout is sent so much from the line at its entrance.
+pub inline fn Road.step(edit self, sent: [u16; n]) -> Crossings<n> {
+  entered = pass_traffic(edit @cells, @room, @limits, @wave, sent)
+  exit = 2 * @slot_of(@gates.size - 1)
+  spare = @cells[exit..exit + 2 * n]
+  var departed = [u16(0); n]
+  for layout in 0..n { departed[layout] = spare.load_le16(2 * layout) }
+  Crossings { entered, departed }
 }
 
 // Moves the traffic in every cell, and returns how much of `sent` entered the first.
-inline fn pass_traffic(
-  edit cells: [u16],
+simd fn pass_traffic<n>(
+  edit cells: [u8],
   room: [u16],
   limits: [u16],
-  green: [u32],
   wave: u16,
-  sent: u16,
-) -> u16 {
-  require green.size >= 1, cells.size == green.size * columns
-  require room.size == cells.size, limits.size == cells.size
+  sent: [u16; n],
+) -> [u16; n] {
+  require room.size >= 2 * row_slots, limits.size == room.size, cells.size >= 2 * room.size
 
-  last = cells.size - columns
-  var behind: Row = [0; columns], here = row_at(cells, 0)
-  for k in 0..columns {
-    behind[k] = if k == 0 { sent } else { cells[last + k - 1] }
+  hint.no_inline()
+  simd512.enable()
+  var here = load_row(cells, 0)
+  for k in 0..n { here[k] = sent[k] }
+  first = row_slots
+  first_flows = flows_into(load_row(cells, first), here, room[first..], limits[first..], wave)
+
+  // Each pass finds the flows out of `here`, and so can store it.
+  block = rows_per_block * row_slots
+  var inflow: Row = [0; row_slots], at: Size = 0
+  while at + row_slots + block <= room.size {
+    edit block_cells = cells[2 * at..2 * (at + row_slots + block)]
+    block_room = room[at..at + row_slots + block]
+    block_limits = limits[at..at + row_slots + block]
+    for row in 0..rows_per_block {
+      next = (row + 1) * row_slots
+      ahead = load_row(block_cells, next)
+      outflow = flows_into(ahead, here, block_room[next..], block_limits[next..], wave)
+      store_row(edit block_cells, next - row_slots, after_flows(here, inflow, outflow))
+      (here, inflow) = (ahead, outflow)
+    }
+
+    at += block
   }
 
-  first_flows = flows_into(here, behind, row_at(room, 0), row_at(limits, 0), green[0], wave)
-
-  var inflow = first_flows
-  for row in 1..green.size {
-    at = row * columns
-    ahead = row_at(cells, at)
-    outflow = flows_into(ahead, here, row_at(room, at), row_at(limits, at), green[row], wave)
-    for k in 0..columns { cells[at - columns + k] = here[k] +% inflow[k] -% outflow[k] }
-    (here, inflow) = (ahead, outflow)
+  var outflow: Row = [0; row_slots], shifted: Row = [0; row_slots], entered = [u16(0); n]
+  for k in 0..row_slots {
+    outflow[k] = if k + n < row_slots { first_flows[k + n] } else { here[k] }
   }
 
-  var outflow: Row = [0; columns]
-  for k in 0..columns {
-    outflow[k] = if k == columns - 1 { here[k] } else { first_flows[k + 1] }
+  last = after_flows(here, inflow, outflow)
+  for k in 0..row_slots {
+    shifted[k] = if k < n { 0 } else { last[k - n] }
   }
 
-  for k in 0..columns { cells[last + k] = here[k] +% inflow[k] -% outflow[k] }
-  first_flows[0]
+  store_row(edit cells, at, last)
+  store_row(edit cells, 0, shifted)
+  for k in 0..n { entered[k] = first_flows[k] }
+  entered
 }
 
-inline fn row_at(slots: [u16], at: Size) -> Row {
-  require at + columns <= slots.size
+inline fn load_row(cells: [u8], slot: Size) -> Row {
+  require 2 * (slot + row_slots) <= cells.size
 
-  var row: Row = [0; columns]
-  for k in 0..columns { row[k] = slots[at + k] }
+  var row: Row = [0; row_slots]
+  for k in 0..row_slots { row[k] = cells.load_le16(2 * (slot + k)) }
   row
 }
 
-// The lesser of what's sent from behind and received here, or nothing at a red signal.
-inline fn flows_into(here: Row, behind: Row, room: Row, limits: Row, green: u32, wave: u16) -> Row {
-  var flows: Row = [0; columns]
-  for k in 0..columns {
+inline fn store_row(edit cells: [u8], slot: Size, row: Row) {
+  require 2 * (slot + row_slots) <= cells.size
+
+  for k in 0..row_slots { cells.store_le16(2 * (slot + k), row[k]) }
+}
+
+// The lesser of what's sent from behind and received here.
+inline fn flows_into(here: Row, behind: Row, room: [u16], limits: [u16], wave: u16) -> Row {
+  require room.size >= row_slots, limits.size >= row_slots
+
+  var flows: Row = [0; row_slots]
+  for k in 0..row_slots {
     space = u16((u32(room[k] -% here[k]) * u32(wave)) >> 16)
-    flows[k] = if (green >> k) & 1 == 1 { min(behind[k], min(space, limits[k])) } else { 0 }
+    flows[k] = min(behind[k], min(space, limits[k]))
   }
 
   flows
+}
+
+inline fn after_flows(here: Row, inflow: Row, outflow: Row) -> Row {
+  var row: Row = [0; row_slots]
+  for k in 0..row_slots { row[k] = here[k] +% inflow[k] -% outflow[k] }
+  row
 }

@@ -16,23 +16,40 @@ fn any_signal(cell_count: Size) -> Signal {
   Signal { boundary, cycle, green: 1 + Sim.below(cycle), offset: Sim.below(cycle) }
 }
 
-test "every cell agrees with the plain road, each second" (size: u8) {
+fn expect_same_as_plain<n>(cell_count: Size) {
   most_lanes = 1 + Sim.below(plain.max_lanes)
   lane = any_lane(most_lanes)
-  cell_count = sim.one_of([1, 31, 32, 33, 63, 64, 1 + Int(size)])
-  lanes: List<Lanes> =
-    List.filled_by(cell_count, _ => { sim.one_of([most_lanes, 1 + Sim.below(most_lanes)]) })
+  layouts: List<List<Lanes>> = List.filled_by(n, _ => {
+    List.filled_by(cell_count, _ => sim.one_of([most_lanes, 1 + Sim.below(most_lanes)]))
+  })
 
-  signals = List.filled_by(Sim.below(4), _ => any_signal(cell_count))
-  var expected = plain.Road.new(lane, lanes, signals), road = Road.new(lane, lanes)
-  var lights = Lights.new(signals, road.grid, 0)
-  for now in 0..cell_count + 60 {
+  var signals = List.filled_by(Sim.below(4), _ => any_signal(cell_count))
+  signals.sort_by(signal => signal.boundary)
+  signals.dedup_by(signal => signal.boundary)
+
+  start = Sim.below(86_400)
+  var expected = layouts.map(lanes => plain.Road.new(lane, lanes, signals))
+  var road = Road.new<n>(lane, cell_count, k => layouts[k])
+  var lights = Lights.new(signals, edit road, start)
+  for now in start..start + cell_count + 40 {
     arriving = Sim.below(2 * lane.capacity * most_lanes)
-    _ = lights.advance_to(now)
-    crossings = road.step(lights.masks_from(now)[..road.grid.rows], expected.waiting + arriving)
-    expected.step(now, arriving)
-    expect u32(crossings.entered) == expected.flows[0]
-    expect u32(crossings.departed) == expected.flows[cell_count]
-    expect List.filled_by(cell_count, i => u32(road.cells[road.grid.slot_of(i)])) == expected.cells
+    var sent = [u16(0); n]
+    for k in 0..n { sent[k] = u16(min(expected[k].waiting + arriving, max_room)) }
+    lights.show(edit road, now)
+    crossings = road.step(sent)
+    for k, edit each in expected {
+      each.step(now, arriving)
+      expect u32(crossings.entered[k]) == each.flows[0]
+      expect u32(crossings.departed[k]) == each.flows[cell_count]
+      expect List.filled_by(cell_count, cell => u32(road.traffic(k, cell))) == each.cells
+    }
   }
+}
+
+test "every cell agrees with the plain road, each second" (size: u8) {
+  expect_same_as_plain<1>(sim.one_of([1, 31, 32, 127, 128, 1 + Int(size)]))
+}
+
+test "so does every cell of layouts that run side by side" (size: u8) {
+  expect_same_as_plain<16>(sim.one_of([1, 7, 8, 1 + size % 40]))
 }

@@ -1,95 +1,95 @@
-// The same run as ../simulation.stet, on a packed road.
+// The same run as ../simulation.stet, for n layouts at once on a packed road.
 import cpu/simd512
 import ../demand { Demand }
 import ../simulation { Outcome, TimeSpent }
 import ../street { Layout, Street }
-import ./fleet { Fleet, Route }
+import ./fleet { Fleet }
 import ./lights { Lights }
-import ./road { Road }
+import ./road { Road, max_room }
 
-pub type Run {
-  demand: read Demand,
-  road: Road,
-  lights: Lights,
-  fleet: Fleet,
-  now: Size,
-  next_trip: Size = 0,
-  arrived: Size = 0,
-  entered: Size = 0,
-  departed: Size = 0,
-  cars: TimeSpent = TimeSpent {},
+// Each layout's car traffic so far, in units, and in units times seconds.
+data Cars<n> {
+  arrived: Int = 0,
+  entered: [Int; n] = [0; n],
+  departed: [Int; n] = [0; n],
+  time_waiting: [Int; n] = [0; n],
+  time_on_street: [Int; n] = [0; n],
 }
 
-pub fn Run.new(street: Street, route: read Route, layout: Layout, demand: read Demand) -> Run {
-  from route, demand
+pub type Run<n> {
+  demand: read Demand,
+  road: Road<n>,
+  lights: Lights,
+  fleet: Fleet<n>,
+  now: Size,
+  cars: Cars<n> = Cars {},
+}
 
-  road = Road.new(street.lane, street.general_lanes(layout))
-  Run {
-    demand,
-    lights: Lights.new(street.signals, road.grid, demand.start),
-    fleet: Fleet.new(route, layout, road),
-    road,
-    now: demand.start,
+pub fn Run.new<n>(street: read Street, demand: read Demand, layouts: [Layout]) -> Run<n> {
+  from street, demand
+
+  var road = Road.new<n>(street.lane, street.lanes.size, k => street.general_lanes(layouts[k]))
+  lights = Lights.new(street.signals, edit road, demand.start)
+  Run { demand, road, lights, fleet: Fleet.new<n>(street, demand, layouts), now: demand.start }
+}
+
+// Runs until everyone has left. A layout has no outcome if that takes it over `max_seconds`.
+pub fn Run.finish(edit self, max_seconds: Size) -> List<Outcome?> {
+  (start, spells) = (@demand.start, @demand.spells[..])
+  var outcomes = List<Outcome?>.filled(n, none)
+  if @demand.seconds > max_seconds { return outcomes }
+
+  for spell in spells { @run_until(start + spell.end, spell.per_hour) }
+  loop {
+    for k, edit outcome in outcomes {
+      if outcome is none and @is_empty(k) { outcome = @outcome(k) }
+    }
+
+    if @now - start >= max_seconds or outcomes.all(each => each is not none) { return outcomes }
+    @run_until(@now + 1, 0)
   }
 }
 
-// Runs until everyone has left, or returns none if that takes longer than `max_seconds`.
-pub fn Run.finish(edit self, max_seconds: Size) -> Outcome? {
-  @run_until(@demand.start + max_seconds)
-  if not @is_over() { return none }
+fn Run.is_empty(self, k: Size) -> Bool {
+  @cars.departed[k] == @cars.arrived and @fleet.lines[k].is_empty()
+}
 
+fn Run.outcome(self, k: Size) -> Outcome {
+  line = @fleet.lines[k]
   Outcome {
-    cars: @cars,
+    cars: TimeSpent { waiting: @cars.time_waiting[k], on_street: @cars.time_on_street[k] },
     riders: TimeSpent {
-      waiting: @fleet.riders_waiting.total(@now),
-      on_street: @fleet.riders_on_street.total(@now),
+      waiting: line.riders_waiting.total(@now),
+      on_street: line.riders_on_street.total(@now),
     },
-    bus_seconds: @fleet.vehicles.total(@now),
-    traffic_served: @departed,
-    buses_served: @next_trip,
+    bus_seconds: line.vehicles.total(@now),
+    traffic_served: @cars.departed[k],
+    buses_served: line.entered,
     cleared_at: @now,
   }
 }
 
-fn Run.is_over(self) -> Bool {
-  @now >= @demand.start + @demand.seconds and @departed == @arrived and @fleet.is_empty()
-}
+// In each second, `arriving` units join the line at the entrance.
+simd fn Run.run_until(edit self, end: Size, arriving: Size) {
+  simd512.enable()
+  for now in @now..end {
+    @lights.show(edit @road, now)
+    @fleet.start_second(@road, @cars.arrived, @cars.entered, now)
 
-// Stops early if the run is over.
-fn Run.run_until(edit self, end: Size) {
-  demand = @demand
-  while @now < end and not @is_over() {
-    while demand.trips.get(@next_trip) is some(trip) and trip.due <= @now {
-      @fleet.arrive(trip, @arrived, @now)
-      @next_trip += 1
+    edit cars = @cars
+    cars.arrived += arriving
+    var sent = [u16(0); n]
+    for k in 0..n { sent[k] = u16(min(cars.arrived - cars.entered[k], max_room)) }
+    crossings = @road.step(sent)
+    for k in 0..n {
+      cars.entered[k] += crossings.entered[k]
+      cars.departed[k] += crossings.departed[k]
+      cars.time_waiting[k] += cars.arrived - cars.entered[k]
+      cars.time_on_street[k] += cars.entered[k] - cars.departed[k]
     }
 
-    var until = min(end, @now + @lights.advance_to(@now))
-    if demand.trips.get(@next_trip) is some(trip) { until = min(until, trip.due) }
-    spell = demand.spell_at(@now - demand.start)
-    if spell is some(current) { until = min(until, demand.start + current.end) }
-    @run_steadily(until, spell?.per_hour else 0, spell is none)
-  }
-}
-
-// Runs seconds in which no bus arrives, and `arriving` units do in each.
-simd fn Run.run_steadily(edit self, until: Size, arriving: Size, has_all_arrived: Bool) {
-  simd512.enable()
-  rows = @road.grid.rows
-  var masks = @lights.masks_from(@now)
-  var now = @now, arrived = @arrived, entered = @entered, departed = @departed, cars = @cars
-  while now < until {
-    @fleet.step(edit @road, entered, now)
-    arrived += arriving
-    crossings = @road.step(masks[..rows], arrived - entered)
-    masks = masks[rows..]
-    entered += crossings.entered
-    departed += crossings.departed
-    cars.waiting += arrived - entered
-    cars.on_street += entered - departed
-    now += 1
-    if has_all_arrived and departed == arrived and @fleet.is_empty() { break }
+    @fleet.end_second(edit @road, now)
   }
 
-  (@now, @arrived, @entered, @departed, @cars) = (now, arrived, entered, departed, cars)
+  @now = end
 }
