@@ -3,7 +3,7 @@
 import ../demand { Demand }
 import ../road as plain { cell_parts }
 import ../street { Layout, Street }
-import ./motion { Curve, Motion, Position, Rank, always_free, drive }
+import ./motion { Curve, Motion, Outlook, Position, Rank, Report, always_free, drive }
 import ./road { Road }
 
 // Counts something over time, without being told of each second that passes.
@@ -45,7 +45,9 @@ pub type Fleet<n> {
   wave: i32,
   pub readonly lines: List<Line>,
   ranks: List<Rank<n>> = [],
-  reports: List<u32> = [],
+  outlooks: List<Outlook<n>> = [],
+  reports: List<Report> = [],
+  report_count: Size = 0,
   // For each bus that has arrived, how much traffic has to have entered the road before it may.
   turns: List<Size> = [],
   next_turn: [Int; n] = [Int.max_value(); n],  // of each layout's next bus, if it's waiting for it
@@ -77,12 +79,12 @@ fn zones_of(street: Street, layout: Layout) -> List<Zone> {
 }
 
 // Begins the second that starts at `now`, before the road runs it. So far, `arrived` units have
-// come, and each layout has let in so many.
+// come, and in each layout so many of them are `waiting` to enter.
 pub inline fn Fleet.start_second(
   edit self,
   road: Road<n>,
   arrived: Size,
-  entered: [Int; n],
+  waiting: [Size; n],
   now: Size,
 ) {
   while @demand.trips.get(@turns.size) is some(trip) and trip.due <= now {
@@ -91,7 +93,7 @@ pub inline fn Fleet.start_second(
 
   var may_enter: u32 = 0
   for k in 0..n {
-    may_enter |= if entered[k] >= @next_turn[k] { u32(1) << k } else { 0 }
+    may_enter |= if arrived - waiting[k] >= @next_turn[k] { u32(1) << k } else { 0 }
   }
 
   while may_enter != 0 {
@@ -99,17 +101,18 @@ pub inline fn Fleet.start_second(
     may_enter &= may_enter - 1
   }
 
-  drive(edit @ranks, edit @reports, road.cells, road.gates, @wave)
+  @report_count = drive(edit @ranks, edit @outlooks, edit @reports, road.cells, road.gates, @wave)
 }
 
 // Ends that second, after the road has run it.
 pub inline fn Fleet.end_second(edit self, edit road: Road<n>, now: Size) {
   // A bus that leaves moves the others up a rank, so the first rank goes last.
-  for rank in reverse 0..@reports.size {
-    var report = @reports[rank]
-    while report != 0 {
-      @attend_to(report.trailing_zeros(), rank, edit road, now)
-      report &= report - 1
+  for i in reverse 0..@report_count {
+    report = @reports[i]
+    var layouts = report.layouts
+    while layouts != 0 {
+      @attend_to(layouts.trailing_zeros(), report.rank, edit road, now)
+      layouts &= layouts - 1
     }
   }
 }
@@ -129,7 +132,8 @@ fn Fleet.bring_to_entrance(edit self, k: Size) {
   edit line = @lines[k]
   if line.buses.size == @ranks.size {
     @ranks.push(Rank.new<n>())
-    @reports.push(0)
+    @outlooks.push(Outlook.new<n>())
+    @reports.push(Report { rank: 0, layouts: 0 })
   }
 
   var bus = Bus { riders: @demand.trips[line.entered].riders }
@@ -197,6 +201,7 @@ fn Fleet.remove_first(edit self, k: Size, now: Size) {
   @ranks[line.buses.size].set(k, Motion {})
   if @lines.all(each => each.buses.size < @ranks.size) {
     _ = @ranks.pop()
+    _ = @outlooks.pop()
     _ = @reports.pop()
   }
 }

@@ -12,7 +12,6 @@ pub const max_cells = 32_000
 pub type Position = i32 where 0 <= it <= (max_cells + 1) * cell_parts
 
 type Units = i32 where 0 <= it <= 65_535
-type Speed = i32 where 0 <= it <= cell_parts
 type Wave = i32 where 0 <= it <= 1 << wave_bits
 
 // A cell's traffic flows freely up to `free`, and slows to nothing at `room`.
@@ -65,76 +64,122 @@ pub inline fn Rank.set(edit self, k: Size, motion: Motion) {
   (@free_ahead[k], @room_ahead[k]) = (motion.ahead.free, motion.ahead.room)
 }
 
-// Drives every bus for a second, and sets a bit in its rank's report for each that needs attention.
+// What a rank's buses find around them in one second.
+pub type Outlook<n> {
+  gate: [u32; n] = [0; n],
+  traffic_here: [Units; n] = [0; n],
+  traffic_ahead: [Units; n] = [0; n],
+  speed_here: [F32; n] = [0.0; n],
+  speed_ahead: [F32; n] = [0.0; n],
+}
+
+pub fn Outlook.new<n>() -> Outlook<n> { Outlook {} }
+
+// The layouts, as bits, whose bus in this rank needs attention.
+pub data Report { rank: u16, layouts: u16 }
+
+// Drives every bus for a second, and returns how many of the reports it has filled in.
+// Each stage takes long to answer, so it has a loop of its own, in which the ranks can overlap.
 pub simd fn drive<n>(
   edit ranks: [Rank<n>],
-  edit reports: [u32],
+  edit outlooks: [Outlook<n>],
+  edit reports: [Report],
   cells: [u8],
   gates: [u32],
   wave: Wave,
-) {
-  require reports.size == ranks.size
+) -> Size {
+  require outlooks.size == ranks.size, reports.size == ranks.size, cells.size >= 2 * row_slots
 
   hint.no_inline()
   simd512.enable()
   simd.enable_gathers()
-  var limit = [i32.max_value(); n]
-  for i in 0..ranks.size {
-    edit rank = ranks[i]
-    var gate = [u32(0); n], here: [Units; n] = [0; n], ahead: [Units; n] = [0; n]
-    for k in 0..n { gate[k] = gates[(rank.position[k] + (cell_parts - 1)) >> 16] }
-    var at = [u32(0); n]
-    for k in 0..n { at[k] = (gate[k] & 0xff_fffe) + u32(2 * k) }
-    for k in 0..n {
-      here[k] = i32(cells.load_le32(at[k] -% (2 * row_slots)) & 0xffff)
-    }
+  for i, edit outlook in outlooks { outlook.find_gates(ranks[i], gates) }
+  for edit outlook in outlooks { outlook.find_traffic(cells) }
+  for i, edit outlook in outlooks { outlook.find_speeds(ranks[i], wave) }
 
-    for k in 0..n { ahead[k] = i32(cells.load_le32(at[k]) & 0xffff) }
+  var limit = [i32.max_value(); n], report_count = 0
+  for i, edit rank in ranks {
+    layouts = rank.move(outlooks[i], edit limit)
+    reports[report_count] = Report { rank: u16(i), layouts }
+    report_count += Int(layouts != 0)
+  }
 
-    var report: u32 = 0
-    for k in 0..n {
-      position = rank.position[k]
-      speed = speed_in(here[k], rank.free_here[k], rank.room_here[k], wave)
-      open_speed = speed_in(ahead[k], rank.free_ahead[k], rank.room_ahead[k], wave)
-      next_speed = if gate[k] & 1 == 1 { 0 } else { open_speed }
-      goal = min(reach(position, speed, next_speed), min(limit[k], rank.stops_at[k]))
-      rank.position[k] = max(position, goal)
-      limit[k] = rank.position[k] - cell_parts
-    }
+  report_count
+}
 
-    for k in 0..n {
-      report |= if (rank.position[k] >= rank.report_at[k]) | (rank.rest[k] == 1) {
-        u32(1) << k
-      } else {
-        0
-      }
-    }
-
-    for k in 0..n { rank.rest[k] = max(rank.rest[k], 1) - 1 }
-    reports[i] = report
+inline fn Outlook.find_gates(edit self, rank: Rank<n>, gates: [u32]) {
+  for k in 0..n {
+    @gate[k] = gates[(rank.position[k] + (cell_parts - 1)) >> 16]
   }
 }
 
+inline fn Outlook.find_traffic(edit self, cells: [u8]) {
+  require cells.size >= 2 * row_slots
+
+  ahead = cells[2 * row_slots..]
+  var at = [u32(0); n]
+  for k in 0..n { at[k] = (@gate[k] & 0xff_fffe) | u32(2 * k) }
+  for k in 0..n { @traffic_here[k] = i32(cells.load_le32(at[k]) & 0xffff) }
+  for k in 0..n { @traffic_ahead[k] = i32(ahead.load_le32(at[k]) & 0xffff) }
+}
+
+inline fn Outlook.find_speeds(edit self, rank: Rank<n>, wave: Wave) {
+  for k in 0..n {
+    @speed_here[k] = speed_in(@traffic_here[k], rank.free_here[k], rank.room_here[k], wave)
+    open = speed_in(@traffic_ahead[k], rank.free_ahead[k], rank.room_ahead[k], wave)
+    @speed_ahead[k] = if @gate[k] & 1 == 1 { 0.0 } else { open }
+  }
+}
+
+// No bus passes its `limit`, which is then set for the one behind. Returns those to report.
+inline fn Rank.move(edit self, outlook: Outlook<n>, edit limit: [i32; n]) -> u16 {
+  for k in 0..n {
+    position = @position[k]
+    goal = position + advance(position, outlook.speed_here[k], outlook.speed_ahead[k])
+    @position[k] = max(position, min(min(goal, @stops_at[k]), limit[k]))
+    limit[k] = @position[k] - cell_parts
+  }
+
+  var layouts: u32 = 0
+  for k in 0..n {
+    is_due = (@position[k] >= @report_at[k]) | (@rest[k] == 1)
+    layouts |= if is_due { u32(1) << k } else { 0 }
+  }
+
+  for k in 0..n { @rest[k] = max(@rest[k], 1) - 1 }
+  u16(layouts)
+}
+
+// Vectors have no integer division, so speeds are whole numbers in floats.
+const full_speed = F32(cell_parts)
+
 // The local speed: the flow that this much traffic can keep up, over that traffic.
-inline fn speed_in(traffic: Units, free: Units, room: Units, wave: Wave) -> Speed {
-  flow = min((max(room - traffic, 0) * wave) >> wave_bits, free)
-  slow = scaled(cell_parts, flow, traffic)
-  if traffic <= free { cell_parts } else { slow }
+inline fn speed_in(traffic: Units, free: Units, room: Units, wave: Wave) -> F32 {
+  flow = min(((room - traffic) * wave) >> wave_bits, free)
+  slow = quotient(F32(flow) * full_speed, F32(traffic))
+  if traffic <= free { full_speed } else { slow }
 }
 
-// Returns where a second's driving ends. That crosses at most one boundary, and any time that's
+// Returns how far a second's driving goes. That crosses at most one boundary, and any time that's
 // left after it is spent at the next cell's speed.
-inline fn reach(position: Position, speed: Speed, next_speed: Speed) -> i32 {
-  gap = -position & (cell_parts - 1)
-  beyond = scaled(next_speed, max(speed - gap, 0), speed)
-  position + if gap == 0 { next_speed } else if speed <= gap { speed } else { gap + beyond }
+inline fn advance(position: Position, speed: F32, next_speed: F32) -> i32 {
+  gap = F32(-position & (cell_parts - 1))
+  crossing = gap + scaled(next_speed, speed - gap, speed)
+  distance = if gap == 0.0 { next_speed } else if speed <= gap { speed } else { crossing }
+  i32(distance.to_int_clamped(0, cell_parts))
 }
 
-// Returns amount * part / whole, rounded down, if part <= whole and whole isn't 0. Vectors have no
-// integer division, so this guesses in floats. The guess is exact or one too many, and the sign of
-// the remainder says which. That's small, so it comes out right though the products may wrap.
-inline fn scaled(amount: Speed, part: Speed, whole: Speed) -> Speed {
-  guess = i32((F32(amount) * F32(part) / F32(whole) + 0.25).to_int_clamped(0, cell_parts))
-  remainder = amount *% part -% guess *% whole
-  max(guess + (remainder >> 31), 0)
+// Divides whole numbers and rounds down, if that's at most 2^16. The floats' own quotient may have
+// been rounded up to the next whole number, and then the remainder is negative.
+inline fn quotient(amount: F32, divisor: F32) -> F32 {
+  guess = (amount / divisor).floor()
+  if guess.mul_add(divisor, -amount) > 0.0 { guess - 1.0 } else { guess }
+}
+
+// The same for amount * part / whole, whose product may be too long for a float.
+inline fn scaled(amount: F32, part: F32, whole: F32) -> F32 {
+  product = amount * part
+  lost = amount.mul_add(part, -product)
+  guess = (product / whole + 0.25).floor()
+  if guess.mul_add(whole, -product) > lost { guess - 1.0 } else { guess }
 }

@@ -15,7 +15,7 @@ pub type Road<n> {
   pub readonly grid: Grid,
   // The traffic in each slot, in two bytes. Vectors can gather from bytes, but not from u16s.
   pub readonly cells: List<u8>,
-  // For each boundary, twice its first slot, plus 1 while it's red.
+  // For each boundary, where the cells behind it are in those bytes, plus 1 while it's red.
   pub readonly gates: List<u32>,
   room: List<u16>,         // what fills each cell, plus the wave's `extra_room`
   limits: List<u16>,       // the most that can cross each boundary in this second
@@ -57,7 +57,7 @@ pub fn Road.new<n>(lane: Lane, cell_count: Size, lanes_of: fn(Size) -> List<Lane
   Road {
     grid,
     cells: List.filled(2 * grid.slot_count() + 2, u8(0)),  // A gather reads two bytes more.
-    gates: slots[..cell_count + 1].map(slot => 2 * slot),
+    gates: slots[..cell_count + 1].map(slot => 2 * (slot - row_slots)),
     room,
     open_limits: limits,
     limits,
@@ -65,7 +65,7 @@ pub fn Road.new<n>(lane: Lane, cell_count: Size, lanes_of: fn(Size) -> List<Lane
   }
 }
 
-fn Road.slot_of(self, boundary: Size) -> Size { @gates[boundary] >> 1 }
+fn Road.slot_of(self, boundary: Size) -> Size { Int(@gates[boundary] >> 1) + row_slots }
 
 pub fn Road.traffic(self, layout: Size, cell: Size) -> u16 {
   @cells.load_le16(2 * (@slot_of(cell) + layout))
@@ -73,10 +73,9 @@ pub fn Road.traffic(self, layout: Size, cell: Size) -> u16 {
 
 pub fn Road.set_red(edit self, boundary: Size, is_red: Bool) {
   slot = @slot_of(boundary)
-  @gates[boundary] = u32(2 * slot) + u32(is_red)
-  for layout in 0..n {
-    @limits[slot + layout] = if is_red { 0 } else { @open_limits[slot + layout] }
-  }
+  @gates[boundary] = (@gates[boundary] & ~1) | u32(is_red)
+  edit limits = @limits[slot..slot + n]
+  if is_red { limits.fill(0) } else { limits.copy_from(@open_limits[slot..slot + n]) }
 }
 
 // The most that can cross a boundary in a second of green.

@@ -1,4 +1,5 @@
 // The same run as ../simulation.stet, for n layouts at once on a packed road.
+import hint
 import cpu/simd512
 import ../demand { Demand }
 import ../simulation { Outcome, TimeSpent }
@@ -7,13 +8,30 @@ import ./fleet { Fleet }
 import ./lights { Lights }
 import ./road { Road, max_room }
 
-// Each layout's car traffic so far, in units, and in units times seconds.
+// Each layout's car traffic, in units, and its time so far, in units times seconds.
 data Cars<n> {
-  arrived: Int = 0,
-  entered: [Int; n] = [0; n],
-  departed: [Int; n] = [0; n],
-  time_waiting: [Int; n] = [0; n],
-  time_on_street: [Int; n] = [0; n],
+  arrived: Size = 0,
+  waiting: [Size; n] = [0; n],
+  on_street: [Size; n] = [0; n],
+  time_waiting: [Size; n] = [0; n],
+  time_on_street: [Size; n] = [0; n],
+}
+
+// Runs the road for a second, in which `arriving` units join the line at the entrance.
+simd fn Cars.step(edit self, edit road: Road<n>, arriving: Size) {
+  hint.no_inline()
+  simd512.enable()
+  @arrived += arriving
+  var sent = [u16(0); n]
+  for k in 0..n { sent[k] = u16(min(@waiting[k] + arriving, max_room)) }  // No cell takes more.
+  crossings = road.step(sent)
+  for k in 0..n { @waiting[k] += arriving - crossings.entered[k] }
+  for k in 0..n {
+    @on_street[k] += Int(crossings.entered[k]) - crossings.departed[k]
+  }
+
+  for k in 0..n { @time_waiting[k] += @waiting[k] }
+  for k in 0..n { @time_on_street[k] += @on_street[k] }
 }
 
 pub type Run<n> {
@@ -51,7 +69,7 @@ pub fn Run.finish(edit self, max_seconds: Size) -> List<Outcome?> {
 }
 
 fn Run.is_empty(self, k: Size) -> Bool {
-  @cars.departed[k] == @cars.arrived and @fleet.lines[k].is_empty()
+  @cars.waiting[k] == 0 and @cars.on_street[k] == 0 and @fleet.lines[k].is_empty()
 }
 
 fn Run.outcome(self, k: Size) -> Outcome {
@@ -63,7 +81,7 @@ fn Run.outcome(self, k: Size) -> Outcome {
       on_street: line.riders_on_street.total(@now),
     },
     bus_seconds: line.vehicles.total(@now),
-    traffic_served: @cars.departed[k],
+    traffic_served: @cars.arrived - @cars.waiting[k] - @cars.on_street[k],
     buses_served: line.entered,
     cleared_at: @now,
   }
@@ -71,23 +89,10 @@ fn Run.outcome(self, k: Size) -> Outcome {
 
 // In each second, `arriving` units join the line at the entrance.
 simd fn Run.run_until(edit self, end: Size, arriving: Size) {
-  simd512.enable()
   for now in @now..end {
     @lights.show(edit @road, now)
-    @fleet.start_second(@road, @cars.arrived, @cars.entered, now)
-
-    edit cars = @cars
-    cars.arrived += arriving
-    var sent = [u16(0); n]
-    for k in 0..n { sent[k] = u16(min(cars.arrived - cars.entered[k], max_room)) }
-    crossings = @road.step(sent)
-    for k in 0..n {
-      cars.entered[k] += crossings.entered[k]
-      cars.departed[k] += crossings.departed[k]
-      cars.time_waiting[k] += cars.arrived - cars.entered[k]
-      cars.time_on_street[k] += cars.entered[k] - cars.departed[k]
-    }
-
+    @fleet.start_second(@road, @cars.arrived, @cars.waiting, now)
+    @cars.step(edit @road, arriving)
     @fleet.end_second(edit @road, now)
   }
 
