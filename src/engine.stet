@@ -5,7 +5,7 @@ import ./demand { Demand, seconds_per_day }
 import ./packed/motion { max_cells }
 import ./packed/road as packed_road { max_room }
 import ./packed/run as packed
-import ./simulation { NeverClears, Outcome, max_days, simulate_layout }
+import ./simulation { NeverClears, Outcome, Queues, Run, max_days, simulate_layout }
 import ./street { Layout, Street }
 
 // The layouts that one core runs side by side.
@@ -29,6 +29,25 @@ pub fn simulate_all(
   }
 
   List.filled_by(layouts.size, i => outcomes[i] else fail NeverClears { layout: layouts[i].name })
+}
+
+// Runs a layout from the start, and passes on its queues for each of these numbers of seconds.
+pub fn watch(
+  street: Street,
+  demand: Demand,
+  layout: Layout,
+  spans: [Size],
+  show: fn(Size, Queues),
+) {
+  if not can_pack(street) {
+    var run = Run.new(street, layout)
+    for i, seconds in spans { show(i, run.watch(demand, seconds)) }
+    return
+  }
+
+  free = street.general_lanes(layout).map(lanes => u16(lanes * street.lane.capacity))
+  var run = packed.Run.new<1>(street, demand, [layout])
+  for i, seconds in spans { show(i, run.watch(seconds, free)) }
 }
 
 fn can_pack(street: Street) -> Bool {

@@ -102,6 +102,19 @@ test "so does each layout of a batch" (size: u8) {
   )
 }
 
+test "a packed run has the plain run's queues" (size: u8) {
+  street = any_street(1 + size % 70)
+  (demand, layout) = (any_demand(street, 100), any_layout(street))
+  spans: List<Size> = List.filled_by(4, _ => Sim.below(60))
+  var plain = Run.new(street, layout), shown = 0
+  watch(street, demand, layout, spans, (i, queues) => {
+    expect queues == plain.watch(demand, spans[i])
+    shown += 1
+  })
+
+  expect shown == 4
+}
+
 fn bare_street(take lanes: List<Lanes>, room: Int = 6000) -> Street {
   Street { lane: Lane { capacity: 1800, room }, lanes, signals: [], stops: [] }
 }

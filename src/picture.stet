@@ -1,10 +1,11 @@
 // Draws a layout's queues over time, with a row for each few minutes and the street across the
 // page.
-import ./demand { Demand }
+import parallel
+import ./engine
 import ./ranking { Score, divide_to_nearest }
 import ./report { clock }
 import ./road { units_per_car }
-import ./simulation { Run }
+import ./simulation { Queues }
 import ./street { Layout, Street, Stretch }
 import ./street_file { Study }
 
@@ -40,7 +41,7 @@ pub fn pictures(study: Study, scores: [Score]) -> Text {
   minutes = minutes_per_row.first_where(each => span <= each * 60 * max_rows)
     else panic("no run is that long")
 
-  legend + scores.map(score => "\n" + picture(study, score, minutes * 60)).join("")
+  legend + parallel.map(scores, score => "\n" + picture(study, score, minutes * 60)).join("")
 }
 
 // This runs the layout again, so that the comparison needn't keep every layout's history.
@@ -50,33 +51,30 @@ fn picture(study: Study, score: Score, row_seconds: Size) -> Text {
   text.add("{"Time".pad_start(6)}  Waiting {landmarks(street)}".trim_end() + "\n")
   text.add(edge("┌", "┐", street, score.layout))
 
-  var run = Run.new(street, score.layout)
-  for start in demand.start..score.outcome.cleared_at by row_seconds {
-    text.add(clock(start).pad_start(6))
-    text.add(row(edit run, demand, min(row_seconds, score.outcome.cleared_at - start)))
-  }
+  end = score.outcome.cleared_at
+  spans: List<Size> = List.filled_by((end - demand.start).ceil_div(row_seconds), i => {
+    min(row_seconds, end - demand.start - i * row_seconds)
+  })
+
+  most_queued = street.general_lanes(score.layout)
+    .map(lanes => lanes * (street.lane.room - street.lane.capacity))
+  engine.watch(street, demand, score.layout, spans, (i, queues) => {
+    text.add(clock(demand.start + i * row_seconds).pad_start(6))
+    text.add(row(queues, most_queued, spans[i]))
+  })
 
   text.add(edge("└", "┘", street, score.layout))
   end_label = study.scale.place(street.lanes.size)
   "{text}{" ".repeat(margin)}0{end_label.pad_start(width - 1)}\n"
 }
 
-fn row(edit run: Run, demand: Demand, seconds: Size) -> Text {
-  var queued = List.filled(run.road.cells.size, 0), most_waiting = 0
-  for _ in 0..seconds {
-    run.step(demand)
-    run.road.add_queued(edit queued)
-    most_waiting = max(most_waiting, run.road.waiting)
-  }
-
+fn row(queues: Queues, most_queued: [Int], seconds: Size) -> Text {
   shades = List.filled_by(width, column => {
-    (first, end) = cells_of(column, queued.size)
-    var most = 0
-    for cell in first..end { most += run.road.most_queued(cell) * seconds }
-    shade(queued[first..end].sum() * 100 / most)
+    (first, end) = cells_of(column, most_queued.size)
+    shade(queues.queued[first..end].sum() * 100 / (most_queued[first..end].sum() * seconds))
   })
 
-  cars = divide_to_nearest(most_waiting, units_per_car)
+  cars = divide_to_nearest(queues.most_waiting, units_per_car)
   "{(if cars == 0 { "" } else { "{cars}" }).pad_start(9)}│{shades.join("")}│\n"
 }
 

@@ -165,14 +165,13 @@ pub fn Road.speed_in(self, cell: Size) -> Speed {
 }
 
 // Adds each cell's queue to its total. The queue is the traffic beyond what can flow freely. As a
-// share of most_queued, it's the share of the time that the cell is at a standstill.
+// share of the most that the cell can queue, it's the share of the time that the cell is at a
+// standstill.
 pub simd fn Road.add_queued(self, edit totals: [Int]) {
   require totals.size == @cells.size
 
   for i in 0..totals.size { totals[i] += @cells[i] - can_send(@cells[i], @capacity[i]) }
 }
-
-pub fn Road.most_queued(self, cell: Size) -> Int { @room[cell] - @capacity[cell] }
 
 inline fn can_send(traffic: u32, capacity: u32) -> u32 { min(traffic, capacity) }
 

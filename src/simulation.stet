@@ -74,6 +74,20 @@ pub fn Run.step(edit self, demand: Demand) {
   @bus_seconds += @fleet.size()
 }
 
+// What a picture shows of some seconds. `queued` has each cell's sum of Road.add_queued.
+pub data Queues { queued: List<Int>, most_waiting: Size }
+
+pub fn Run.watch(edit self, demand: Demand, seconds: Size) -> Queues {
+  var queues = Queues { queued: List.filled(@road.cells.size, 0), most_waiting: 0 }
+  for _ in 0..seconds {
+    @step(demand)
+    @road.add_queued(edit queues.queued)
+    queues.most_waiting = max(queues.most_waiting, @road.waiting)
+  }
+
+  queues
+}
+
 fn Run.is_over(self, demand: Demand) -> Bool {
   has_all_arrived = @elapsed >= demand.seconds and @next_trip == demand.trips.size
   has_all_arrived and @road.departed == @road.arrived and @fleet.size() == 0

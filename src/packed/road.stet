@@ -99,6 +99,17 @@ pub inline fn Road.step(edit self, sent: [u16; n]) -> Crossings<n> {
   Crossings { entered, departed }
 }
 
+// Adds each slot's queue to its total. That's the traffic beyond what can flow `free`.
+pub simd fn Road.add_queued(self, free: [u16], edit totals: [u32]) {
+  require totals.size == free.size, @cells.size >= 2 * free.size, free.size % row_slots == 0
+
+  simd512.enable()
+  for at in row_slots..free.size by row_slots {
+    row = load_row(@cells, at)
+    for k in 0..row_slots { totals[at + k] += row[k].saturating_sub(free[at + k]) }
+  }
+}
+
 // Moves the traffic in every cell, and returns how much of `sent` entered the first.
 simd fn pass_traffic<n>(
   edit cells: [u8],

@@ -2,7 +2,7 @@
 import hint
 import cpu/simd512
 import ../demand { Demand }
-import ../simulation { Outcome, TimeSpent }
+import ../simulation { Outcome, Queues, TimeSpent }
 import ../street { Layout, Street }
 import ./fleet { Fleet }
 import ./lights { Lights }
@@ -87,14 +87,43 @@ fn Run.outcome(self, k: Size) -> Outcome {
   }
 }
 
-// In each second, `arriving` units join the line at the entrance.
-simd fn Run.run_until(edit self, end: Size, arriving: Size) {
-  for now in @now..end {
-    @lights.show(edit @road, now)
-    @fleet.start_second(@road, @cars.arrived, @cars.waiting, now)
-    @cars.step(edit @road, arriving)
-    @fleet.end_second(edit @road, now)
+// Runs on for up to 18 hours, and returns the first layout's queues. Each of its cells flows freely
+// with up to so many units.
+pub fn Run.watch(edit self, seconds: Size, free: [u16]) -> Queues {
+  require seconds <= 1 << 16
+
+  grid = @road.grid
+  var free_slots = List.filled(grid.slot_count(), u16.max_value())
+  for cell, units in free { free_slots[grid.slot_of(cell)] = units }
+
+  var totals = List.filled(grid.slot_count(), u32(0)), most_waiting = 0
+  end = @now + seconds
+  while @now < end {
+    spell = @demand.spell_at(@now - @demand.start)
+    until = if spell is some(current) { min(@demand.start + current.end, end) } else { end }
+    while @now < until {
+      @step(spell?.per_hour else 0)
+      @road.add_queued(free_slots, edit totals)
+      most_waiting = max(most_waiting, @cars.waiting[0])
+    }
   }
 
-  @now = end
+  Queues {
+    queued: List.filled_by(free.size, cell => Int(totals[grid.slot_of(cell)])),
+    most_waiting,
+  }
+}
+
+simd fn Run.run_until(edit self, end: Size, arriving: Size) {
+  while @now < end { @step(arriving) }
+}
+
+// Runs a second, in which `arriving` units join the line at the entrance.
+inline fn Run.step(edit self, arriving: Size) {
+  now = @now
+  @lights.show(edit @road, now)
+  @fleet.start_second(@road, @cars.arrived, @cars.waiting, now)
+  @cars.step(edit @road, arriving)
+  @fleet.end_second(edit @road, now)
+  @now += 1
 }
