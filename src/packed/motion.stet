@@ -93,6 +93,10 @@ pub simd fn drive<n>(
   hint.no_inline()
   simd512.enable()
   simd.enable_gathers()
+  if n == 1 {
+    return drive_singly(edit ranks, edit reports, cells, gates, wave)
+  }
+
   for i, edit outlook in outlooks { outlook.find_gates(ranks[i], gates) }
   for edit outlook in outlooks { outlook.find_traffic(cells) }
   for i, edit outlook in outlooks { outlook.find_speeds(ranks[i], wave) }
@@ -150,12 +154,64 @@ inline fn Rank.move(edit self, outlook: Outlook<n>, edit limit: [i32; n]) -> u16
   u16(layouts)
 }
 
+// With only one layout, it's quicker to skip the work that a bus doesn't need.
+inline fn drive_singly<n>(
+  edit ranks: [Rank<n>],
+  edit reports: [Report],
+  cells: [u8],
+  gates: [u32],
+  wave: Wave,
+) -> Size {
+  var limit = i32.max_value(), report_count = 0
+  for i, edit rank in ranks {
+    (before, end) = (rank.position[0], min(rank.stops_at[0], limit))
+    var position = before, is_due = false
+    if before < end {
+      position = i32(min(before + advance_singly(rank.get(0), cells, gates, wave), end))
+      rank.position[0] = position
+      is_due = position >= rank.report_at[0]
+    } else if rank.rest[0] > 0 {
+      rank.rest[0] -= 1
+      is_due = rank.rest[0] == 0
+    }
+
+    if is_due {
+      reports[report_count] = Report { rank: u16(i), layouts: 1 }
+      report_count += 1
+    }
+
+    limit = position - cell_parts
+  }
+
+  report_count
+}
+
+inline fn advance_singly(motion: Motion, cells: [u8], gates: [u32], wave: Wave) -> Int {
+  gate = gates[(motion.position + (cell_parts - 1)) >> 16]
+  at = Int(gate & ~1)
+  gap = Int(-motion.position & (cell_parts - 1))
+  speed = if gap == 0 { cell_parts } else { motion.here.speed(cells.load_le16(at), wave) }
+  if speed <= gap { return speed }
+  if gate & 1 == 1 { return gap }
+
+  next_speed = motion.ahead.speed(cells.load_le16(at + 2 * row_slots), wave)
+  if next_speed == speed { speed } else { gap + next_speed * (speed - gap) / speed }
+}
+
+inline fn Curve.speed(self, traffic: Units, wave: Wave) -> Int {
+  if traffic <= @free { cell_parts } else { Int(@flow(traffic, wave)) * cell_parts / traffic }
+}
+
+// The flow that a queue of this much traffic can keep up. The local speed is that over the traffic.
+inline fn Curve.flow(self, traffic: Units, wave: Wave) -> i32 {
+  min(((@room - traffic) * wave) >> wave_bits, @free)
+}
+
 // Vectors have no integer division, so speeds are whole numbers in floats.
 const full_speed = F32(cell_parts)
 
-// The local speed: the flow that this much traffic can keep up, over that traffic.
 inline fn speed_in(traffic: Units, free: Units, room: Units, wave: Wave) -> F32 {
-  flow = min(((room - traffic) * wave) >> wave_bits, free)
+  flow = Curve { free, room }.flow(traffic, wave)
   slow = quotient(F32(flow) * full_speed, F32(traffic))
   if traffic <= free { full_speed } else { slow }
 }
