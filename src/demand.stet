@@ -13,9 +13,13 @@ pub data CarFlow { period: Period, per_hour: Size }
 // The first bus is due as the period starts, and none is due as it ends.
 pub data BusService { period: Period, headway: Size, riders: Size } where headway >= 1
 
-// A time in which no flow or service starts or ends. It lasts from the end of the one before until
-// `end` seconds after the demand starts.
-pub data Spell { end: Size, per_hour: Size }
+// A time in which the cars' rate doesn't change, and no bus service starts or ends.
+pub data Spell {
+  end: Size,  // in seconds after the demand starts. It begins where the one before ends
+  per_hour: Size,
+  traffic: Size,      // the units that have arrived by its end
+  repeats_in: Size?,  // the seconds after which its buses come the same way again, if under a day
+}
 
 pub type Demand {
   pub readonly start: Size,
@@ -31,10 +35,22 @@ pub fn Demand.new(flows: [CarFlow], services: [BusService]) -> Demand {
   changes.dedup()
   start = changes.first() else return Demand { start: 0, seconds: 0, spells: [], trips: [] }
 
-  spells = List.filled_by(changes.size - 1, i => Spell {
-    end: changes[i + 1] - start,
-    per_hour: flows.sum(flow => if flow.period.has(changes[i]) { flow.per_hour } else { 0 }),
-  })
+  var spells = List<Spell>(), traffic = 0
+  for i in 1..changes.size {
+    now = changes[i - 1]
+    per_hour = flows.sum(flow => if flow.period.has(now) { flow.per_hour } else { 0 })
+    traffic += per_hour * (changes[i] - now)
+    buses_change = services.any(each => each.period.start == now or each.period.end == now)
+    if spells.last()?.per_hour == per_hour and not buses_change { _ = spells.pop() }
+
+    headways = services.filter(each => each.period.has(now)).map(each => each.headway)
+    spells.push(Spell {
+      end: changes[i] - start,
+      per_hour,
+      traffic,
+      repeats_in: common_period(headways),
+    })
+  }
 
   var trips = List<Trip>()
   for service in services {
@@ -68,15 +84,24 @@ pub spec fn Demand.cars_before(self, elapsed: Size) -> Int {
   if elapsed == 0 { 0 } else { @cars_before(elapsed - 1) + @cars_at(elapsed - 1) }
 }
 
+// The units that arrive before the second that starts at `now`.
+pub fn Demand.traffic_before(self, now: Size) -> Size {
+  spell = @spell_at(now - @start) else return @traffic()
+  spell.traffic - spell.per_hour * (@start + spell.end - now)
+}
+
 // All the units that arrive.
-pub fn Demand.traffic(self) -> Size {
-  var total = 0, start = 0
-  for spell in @spells {
-    total += spell.per_hour * (spell.end - start)
-    start = spell.end
+pub fn Demand.traffic(self) -> Size { @spells.last()?.traffic else 0 }
+
+// Returns the least time that's a whole number of each of these, unless that's over a day.
+pub fn common_period(periods: [Int]) -> Size? {
+  var common = 1
+  for period in periods {
+    common *= period / common.gcd(period)
+    if common > seconds_per_day { return none }
   }
 
-  total
+  common
 }
 
 test "periods may come in any order, with gaps between them" {
@@ -93,7 +118,8 @@ test "periods may come in any order, with gaps between them" {
   demand = Demand.new(flows, services)
   expect demand.start == 100
   expect List.filled_by(demand.seconds, i => demand.cars_at(i)) == [0, 7, 7, 0, 9, 9, 0, 0]
-  expect demand.traffic() == 32
+  expect List.filled_by(9, i => demand.traffic_before(100 + i)) == [0, 0, 7, 14, 14, 23, 32, 32, 32]
+  expect demand.spells.map(spell => spell.repeats_in else 0) == [4, 4, 12, 12, 12, 3, 3]
   expect demand.trips.map(trip => (trip.due, trip.riders))
     == [(100, 2), (102, 1), (104, 2), (105, 1)]
 }

@@ -102,6 +102,32 @@ test "so does each layout of a batch" (size: u8) {
   )
 }
 
+test "skipping the rounds that repeat changes no outcome" (size: u8) {
+  var street = any_street(1 + size % 12)
+  for edit signal in street.signals {
+    cycle = sim.one_of([4, 20, 30, 60])
+    green = cycle - Sim.below(cycle / 2)
+    signal = Signal { boundary: signal.boundary, cycle, green, offset: Sim.below(cycle) }
+  }
+
+  start = Sim.below(1000)
+  times = [start, start + 300 + Sim.below(300), start + 900 + Sim.below(120)]
+  flows = List.filled_by(2, i => CarFlow {
+    period: Period { start: times[i], end: times[i + 1] },
+    per_hour: Sim.below(street.lane.capacity),
+  })
+
+  services = List.filled_by(1 + Sim.below(2), _ => BusService {
+    period: Period { start: start + sim.one_of([0, Sim.below(60)]), end: times[2] },
+    headway: sim.one_of([30, 40, 60, 120]),
+    riders: 20 + Sim.below(20),
+  })
+
+  demand = Demand.new(flows, services)
+  expect_same_as_plain<1>(street, demand, 1, 2000)
+  expect_same_as_plain<batch_size>(street, demand, 3, 2000)
+}
+
 test "a packed run has the plain run's queues" (size: u8) {
   street = any_street(1 + size % 70)
   (demand, layout) = (any_demand(street, 100), any_layout(street))

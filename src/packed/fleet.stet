@@ -17,6 +17,13 @@ fn Tally.add(edit self, change: Int, now: Size) {
 // The sum of the count over all the seconds before `now`.
 pub fn Tally.total(self, now: Size) -> Size { @count * now - @head_start }
 
+// Adds the time of so many more `rounds`, each like the one of so many `seconds` from `first` to
+// `last`.
+fn Tally.repeat(edit self, first: Tally, last: Tally, rounds: Size, seconds: Size) {
+  each_round = first.count * seconds - (last.head_start - first.head_start)
+  @head_start += rounds * (@count * seconds - each_round)
+}
+
 // The cells before `end` that have one curve.
 data Zone { end: Size, curve: Curve }
 
@@ -29,7 +36,6 @@ data Bus { riders: Int, stage: Stage = :at_entrance, next_stop: Size = 0, zone_e
 
 // One layout's buses.
 pub type Line {
-  zones: List<Zone>,
   buses: Deque<Bus> = Deque(),  // from the furthest along, to any that may enter next
   pub readonly entered: Size = 0,
   pub readonly riders_waiting: Tally = Tally {},
@@ -39,26 +45,31 @@ pub type Line {
 
 pub fn Line.is_empty(self) -> Bool { @vehicles.count == 0 }
 
+// Counts the buses that are waiting to enter or on the street.
+pub fn Line.size(self) -> Int { @vehicles.count }
+
 pub type Fleet<n> {
   street: read Street,
   demand: read Demand,
   wave: i32,
+  zones: List<List<Zone>>,
   pub readonly lines: List<Line>,
+  pub readonly next_trip: Size = 0,
   ranks: List<Rank<n>> = [],
   outlooks: List<Outlook<n>> = [],
   reports: List<Report> = [],
   report_count: Size = 0,
-  // For each bus that has arrived, how much traffic has to have entered the road before it may.
-  turns: List<Size> = [],
-  next_turn: [Int; n] = [Int.max_value(); n],  // of each layout's next bus, if it's waiting for it
+  // How much traffic has to have entered before each layout's next bus may, if it's waiting for
+  // that.
+  next_turn: [Int; n] = [Int.max_value(); n],
 }
 
 pub fn Fleet.new<n>(street: read Street, demand: read Demand, layouts: [Layout]) -> Fleet<n> {
   from street, demand
   require layouts.size == n
 
-  lines = layouts.map(layout => Line { zones: zones_of(street, layout) })
-  Fleet { street, demand, wave: i32(street.lane.wave()), lines }
+  zones = layouts.map(layout => zones_of(street, layout))
+  Fleet { street, demand, wave: i32(street.lane.wave()), zones, lines: List.filled(n, Line {}) }
 }
 
 fn zones_of(street: Street, layout: Layout) -> List<Zone> {
@@ -87,7 +98,7 @@ pub inline fn Fleet.start_second(
   waiting: [Size; n],
   now: Size,
 ) {
-  while @demand.trips.get(@turns.size) is some(trip) and trip.due <= now {
+  while @demand.trips.get(@next_trip) is some(trip) and trip.due <= now {
     @arrive(trip.riders, arrived, now)
   }
 
@@ -120,25 +131,29 @@ pub inline fn Fleet.end_second(edit self, edit road: Road<n>, now: Size) {
 fn Fleet.arrive(edit self, riders: Size, turn: Size, now: Size) {
   for k in 0..n {
     edit line = @lines[k]
-    if line.entered == @turns.size { @next_turn[k] = turn }
+    if line.entered == @next_trip { @next_turn[k] = turn }
     line.riders_waiting.add(riders, now)
     line.vehicles.add(1, now)
   }
 
-  @turns.push(turn)
+  @next_trip += 1
+}
+
+// The bus waits behind every car that came before it.
+fn turn_of(demand: Demand, trip: Size, next_trip: Size) -> Int {
+  if trip < next_trip { demand.traffic_before(demand.trips[trip].due) } else { Int.max_value() }
 }
 
 fn Fleet.bring_to_entrance(edit self, k: Size) {
-  edit line = @lines[k]
-  if line.buses.size == @ranks.size {
+  if @lines[k].buses.size == @ranks.size {
     @ranks.push(Rank.new<n>())
-    @outlooks.push(Outlook.new<n>())
-    @reports.push(Report { rank: 0, layouts: 0 })
+    @size_scratch()
   }
 
+  edit line = @lines[k]
   var bus = Bus { riders: @demand.trips[line.entered].riders }
   var motion = Motion { stops_at: stop_position(@street, 0) }
-  look_ahead(line.zones, edit bus, edit motion)
+  look_ahead(@zones[k], edit bus, edit motion)
   motion.report_at = bus.zone_ends_at
   @ranks[line.buses.size].set(k, motion)
   line.buses.push_back(bus)
@@ -158,10 +173,10 @@ fn Fleet.attend_to(edit self, k: Size, rank: Size, edit road: Road<n>, now: Size
     line.riders_waiting.add(-bus.riders, now)
     line.riders_on_street.add(bus.riders, now)
     line.entered += 1
-    @next_turn[k] = @turns.get(line.entered) else Int.max_value()
+    @next_turn[k] = turn_of(@demand, line.entered, @next_trip)
   }
 
-  if motion.position >= bus.zone_ends_at { look_ahead(line.zones, edit bus, edit motion) }
+  if motion.position >= bus.zone_ends_at { look_ahead(@zones[k], edit bus, edit motion) }
 
   if bus.stage is :driving and motion.position == motion.stops_at {
     stop = street.stops[bus.next_stop]
@@ -171,7 +186,7 @@ fn Fleet.attend_to(edit self, k: Size, rank: Size, edit road: Road<n>, now: Size
     bus.stage = :at_stop(none)
     if motion.here != always_free {
       open = road.limit(k, boundary)
-      road.set_limit(k, boundary, min(open, u16(motion.here.free - street.lane.capacity)))
+      road.set_limit(k, boundary, closed_limit(street, motion, open))
       bus.stage = :at_stop(open)
     }
   }
@@ -201,9 +216,87 @@ fn Fleet.remove_first(edit self, k: Size, now: Size) {
   @ranks[line.buses.size].set(k, Motion {})
   if @lines.all(each => each.buses.size < @ranks.size) {
     _ = @ranks.pop()
-    _ = @outlooks.pop()
-    _ = @reports.pop()
+    @size_scratch()
   }
+}
+
+// The most that can pass a bus that's standing in a general lane.
+fn closed_limit(street: Street, motion: Motion, open: u16) -> u16 {
+  min(open, u16(motion.here.free - street.lane.capacity))
+}
+
+// All of a fleet that changes.
+pub type Snapshot<n> { ranks: List<Rank<n>>, lines: List<Line>, next_trip: Size }
+
+pub fn Fleet.snapshot(self) -> Snapshot<n> {
+  Snapshot { ranks: @ranks, lines: @lines, next_trip: @next_trip }
+}
+
+// Says whether the buses are just as they were then, with none still in line either time.
+pub fn Fleet.is_like(self, before: Snapshot<n>) -> Bool {
+  for k, line in @lines {
+    other = before.lines[k]
+    if line.buses != other.buses or max(line.size(), other.size()) > line.buses.size {
+      return false
+    }
+  }
+
+  @ranks == before.ranks
+}
+
+// Goes to where it would be so many `rounds` after `landing`, if each is like the one since
+// `first`.
+pub fn Fleet.jump(
+  edit self,
+  first: Snapshot<n>,
+  take landing: Snapshot<n>,
+  rounds: Size,
+  seconds: Size,
+  edit road: Road<n>,
+) {
+  @set_stop_limits(edit road, closed: false)
+  trips = rounds * (@next_trip - first.next_trip)
+  for k, edit line in landing.lines {
+    (before, after) = (first.lines[k], @lines[k])
+    line.entered += trips
+    line.riders_waiting.repeat(before.riders_waiting, after.riders_waiting, rounds, seconds)
+    line.riders_on_street.repeat(before.riders_on_street, after.riders_on_street, rounds, seconds)
+    line.vehicles.repeat(before.vehicles, after.vehicles, rounds, seconds)
+  }
+
+  @next_trip = landing.next_trip + trips
+  (@ranks, @lines) = (landing.ranks, landing.lines)
+  @size_scratch()
+  for k, line in @lines {
+    is_at_entrance = line.buses.last()?.stage is some(:at_entrance)
+    @next_turn[k] = if is_at_entrance {
+      Int.max_value()
+    } else {
+      turn_of(@demand, line.entered, @next_trip)
+    }
+  }
+
+  @set_stop_limits(edit road, closed: true)
+}
+
+// Closes or opens each lane that a bus is standing in.
+fn Fleet.set_stop_limits(self, edit road: Road<n>, closed: Bool) {
+  for k, line in @lines {
+    for rank, bus in line.buses {
+      :at_stop(some(open)) = bus.stage else continue
+      motion = @ranks[rank].get(k)
+      limit = if closed { closed_limit(@street, motion, open) } else { open }
+      road.set_limit(k, motion.position / cell_parts, limit)
+    }
+  }
+}
+
+// `drive` needs one of each for every rank.
+fn Fleet.size_scratch(edit self) {
+  @outlooks.truncate(@ranks.size)
+  @outlooks.grow_to(@ranks.size, Outlook.new<n>())
+  @reports.truncate(@ranks.size)
+  @reports.grow_to(@ranks.size, Report { rank: 0, layouts: 0 })
 }
 
 // After the last stop, this is past the exit.

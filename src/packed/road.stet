@@ -71,6 +71,9 @@ pub fn Road.traffic(self, layout: Size, cell: Size) -> u16 {
   @cells.load_le16(2 * (@slot_of(cell) + layout))
 }
 
+// Goes back to what `cells` once held.
+pub fn Road.restore(edit self, cells: [u8]) { @cells.copy_from(cells) }
+
 pub fn Road.set_red(edit self, boundary: Size, is_red: Bool) {
   slot = @slot_of(boundary)
   @gates[boundary] = (@gates[boundary] & ~1) | u32(is_red)

@@ -1,12 +1,18 @@
 // The same run as ../simulation.stet, for n layouts at once on a packed road.
 import hint
 import cpu/simd512
-import ../demand { Demand }
+import ../demand { Demand, Spell, common_period }
 import ../simulation { Outcome, Queues, TimeSpent }
 import ../street { Layout, Street }
-import ./fleet { Fleet }
+import ./fleet as buses { Fleet }
 import ./lights { Lights }
 import ./road { Road, max_room }
+
+// Comparing the street with itself more often than this would cost more than it saves.
+const shortest_round = 120
+
+// The street may take longer to settle than it seems to, so it gets this many chances in a round.
+const tries = 2
 
 // Each layout's car traffic, in units, and its time so far, in units times seconds.
 data Cars<n> {
@@ -35,6 +41,7 @@ simd fn Cars.step(edit self, edit road: Road<n>, arriving: Size) {
 }
 
 pub type Run<n> {
+  street: read Street,
   demand: read Demand,
   road: Road<n>,
   lights: Lights,
@@ -48,7 +55,14 @@ pub fn Run.new<n>(street: read Street, demand: read Demand, layouts: [Layout]) -
 
   var road = Road.new<n>(street.lane, street.lanes.size, k => street.general_lanes(layouts[k]))
   lights = Lights.new(street.signals, edit road, demand.start)
-  Run { demand, road, lights, fleet: Fleet.new<n>(street, demand, layouts), now: demand.start }
+  Run {
+    street,
+    demand,
+    road,
+    lights,
+    fleet: Fleet.new<n>(street, demand, layouts),
+    now: demand.start,
+  }
 }
 
 // Runs until everyone has left. A layout has no outcome if that takes it over `max_seconds`.
@@ -57,7 +71,7 @@ pub fn Run.finish(edit self, max_seconds: Size) -> List<Outcome?> {
   var outcomes = List<Outcome?>.filled(n, none)
   if @demand.seconds > max_seconds { return outcomes }
 
-  for spell in spells { @run_until(start + spell.end, spell.per_hour) }
+  for spell in spells { @run_spell(spell) }
   loop {
     for k, edit outcome in outcomes {
       if outcome is none and @is_empty(k) { outcome = @outcome(k) }
@@ -66,6 +80,84 @@ pub fn Run.finish(edit self, max_seconds: Size) -> List<Outcome?> {
     if @now - start >= max_seconds or outcomes.all(each => each is not none) { return outcomes }
     @run_until(@now + 1, 0)
   }
+}
+
+// Signals and buses come round again, and the street often settles into repeating itself with them.
+// Once a round has ended exactly as it began, the rest of the spell is known, and isn't run.
+fn Run.run_spell(edit self, spell: Spell) {
+  end = @demand.start + spell.end
+  if @round_of(spell) is some(round) {
+    @settle(end - round, spell.per_hour)
+    while @now + round < end { @try_to_skip(round, end, spell.per_hour) }
+  }
+
+  @run_until(end, spell.per_hour)
+}
+
+// Notes the street at a few times, and jumps to the `end` if it's the same a round after any of
+// them.
+fn Run.try_to_skip(edit self, round: Size, end: Size, arriving: Size) {
+  (start, offset) = (@now, (end - @now) % round)
+  var firsts = List<Snapshot<n>>()
+  for i in 0..tries {
+    @run_until(start + offset * i / (tries + 1), arriving)
+    firsts.push(@snapshot())
+  }
+
+  @run_until(start + offset, arriving)
+  landing = @snapshot()  // It's a whole number of rounds before the end.
+  for first in firsts {
+    @run_until(first.now + round, arriving)
+    if @is_like(first) { return @jump(first, landing, (end - landing.now) / round) }
+  }
+}
+
+// Returns a time after which the signals and the spell's buses all repeat.
+fn Run.round_of(self, spell: Spell) -> Size? {
+  common = try common_period(@street.signals.map(signal => signal.cycle) + [try spell.repeats_in])
+  shortest_round.round_up(common)
+}
+
+// Runs until what came before the spell has probably left, but no later than `latest`.
+fn Run.settle(edit self, latest: Int, arriving: Size) {
+  (start, earlier_trips) = (@now, @fleet.next_trip)
+  while @now < latest {
+    newer_trips = @fleet.next_trip - earlier_trips
+    has_old_buses = @fleet.lines.any(line => line.size() > newer_trips)
+    if @now - start >= @street.lanes.size and not has_old_buses { return }
+    @run_until(min(@now + 10, latest), arriving)
+  }
+}
+
+// All of a run that changes, apart from the signals, which go by the time.
+data Snapshot<n> { now: Size, cells: List<u8>, cars: Cars<n>, fleet: buses.Snapshot<n> }
+
+fn Run.snapshot(self) -> Snapshot<n> {
+  Snapshot { now: @now, cells: @road.cells, cars: @cars, fleet: @fleet.snapshot() }
+}
+
+fn Run.is_like(self, before: Snapshot<n>) -> Bool {
+  @cars.waiting == before.cars.waiting
+    and @road.cells == before.cells
+    and @fleet.is_like(before.fleet)
+}
+
+// Goes to where it would be so many `rounds` after `landing`, if each is like the one since
+// `first`.
+fn Run.jump(edit self, first: Snapshot<n>, take landing: Snapshot<n>, rounds: Size) {
+  edit cars = landing.cars
+  cars.arrived += rounds * (@cars.arrived - first.cars.arrived)
+  for k in 0..n {
+    cars.time_waiting[k] += rounds * (@cars.time_waiting[k] - first.cars.time_waiting[k])
+    cars.time_on_street[k] += rounds * (@cars.time_on_street[k] - first.cars.time_on_street[k])
+  }
+
+  @cars = cars
+  seconds = @now - first.now
+  @now = landing.now + rounds * seconds
+  @road.restore(landing.cells)
+  @fleet.jump(first.fleet, landing.fleet, rounds, seconds, edit @road)
+  @lights = Lights.new(@street.signals, edit @road, @now)
 }
 
 fn Run.is_empty(self, k: Size) -> Bool {
