@@ -78,12 +78,18 @@ fn any_demand(street: Street, seconds: Size) -> Demand {
   Demand.new(flows, services)
 }
 
-fn expect_same_as_plain<n>(street: Street, demand: Demand, layout_count: Size, max_seconds: Size) {
-  layouts = List.filled_by(layout_count, _ => any_layout(street))
+fn plain_outcome(street: Street, demand: Demand, layout: Layout, max_seconds: Size) -> Outcome? {
+  simulate_layout(street, layout, demand, max_seconds) catch _ { none }
+}
+
+// Runs n layouts side by side, of which so many are different.
+fn expect_same_as_plain<n>(street: Street, demand: Demand, different: Size, max_seconds: Size) {
+  layouts = List.filled_by(different, _ => any_layout(street))
+  expected = layouts.map(layout => plain_outcome(street, demand, layout, max_seconds))
+  members = List.filled_by(n, k => layouts[k % different])
   expect can_pack(street)
-  for i, found in simulate_batches<n>(street, demand, layouts, max_seconds) {
-    expected: Outcome? = simulate_layout(street, layouts[i], demand, max_seconds) catch _ { none }
-    expect found == expected
+  for k, found in simulate_together<n>(street, demand, members, max_seconds) {
+    expect found == expected[k % different]
   }
 }
 
@@ -94,12 +100,15 @@ test "a packed run has the plain run's outcome" (size: u8) {
 
 test "so does each layout of a batch" (size: u8) {
   street = any_street(sim.one_of([1, 2, 1 + size % 30, 1 + size % 30]))
-  expect_same_as_plain<batch_size>(
-    street,
-    any_demand(street, 80),
-    1 + Sim.below(batch_size + 2),
-    400,
-  )
+  expect_same_as_plain<batch_size>(street, any_demand(street, 80), batch_size, 400)
+}
+
+test "each layout gets its own outcome, however they're sorted into batches" (size: u8) {
+  street = any_street(1 + size % 8)
+  demand = any_demand(street, 20)
+  layouts = List.filled_by(sim.one_of([0, 1, 31, 32, 33, 50]), _ => any_layout(street))
+  expect simulate_packed(street, demand, layouts, 100)
+    == layouts.map(layout => plain_outcome(street, demand, layout, 100))
 }
 
 test "skipping the rounds that repeat changes no outcome" (size: u8) {
