@@ -7,24 +7,20 @@ import ./ranking { Occupancy }
 // `line` is none if the mistake is that a line is missing.
 pub data Mistake { line: Size?, message: Text }
 
-pub type Line { pub readonly number: Size, text: Text, words: List<Text>, at: Size = 0 }
+// `rest` is the end of `text` that hasn't been read, from the start of a word.
+pub type Line { pub readonly number: Size, text: Str, rest: Str }
 
 type Amount = Decimal(3)
 
-// A unit may touch its number, so "400m" is read as two words.
 pub fn Line.new(number: Size, text: Str) -> Line {
-  var words = List<Text>()
-  for word in text.words() {
-    digits = word.skip(0, numeral)
-    if digits > 0 and digits < word.size and word[digits].is_letter() {
-      words.push(word[..digits])
-      words.push(word[digits..])
-    } else {
-      words.push(word)
-    }
-  }
+  Line { number, text: text.trim(), rest: text.trim() }
+}
 
-  Line { number, text: text.trim(), words }
+// A unit may touch its number, so "400m" is read as two words.
+fn first_word(text: Str) -> Str? {
+  word = try text.words().first()
+  digits = word.skip(0, numeral)
+  if digits > 0 and digits < word.size and word[digits].is_letter() { word[..digits] } else { word }
 }
 
 const numeral = ascii_set("0123456789.")
@@ -32,46 +28,48 @@ const numeral = ascii_set("0123456789.")
 pub fn Line.mistake(self, message: Str) -> Mistake { Mistake { line: @number, message } }
 
 fn Line.expected(self, what: Str) -> Mistake {
-  found = if @words.get(@at) is some(word) { "found '{word}'" } else { "the line ends" }
+  found = if first_word(@rest) is some(word) { "found '{word}'" } else { "the line ends" }
   @mistake("expected {what}, but {found}")
 }
 
 // Takes the next word if `parse` accepts it.
 pub fn Line.next<T: Plain>(edit self, what: Str, parse: fn(Str) -> T?) -> T {
-  word = @words.get(@at) else fail @expected(what)
+  word = first_word(@rest) else fail @expected(what)
   value = parse(word) else fail @expected(what)
-  @at += 1
+  @skip(word.size)
   value
 }
 
 // Skips the next word if it's this one, and says whether it was.
 pub fn Line.accept(edit self, word: Str) -> Bool {
-  is_next = @words.get(@at) is some(next) and next == word
-  if is_next { @at += 1 }
+  is_next = first_word(@rest) is some(next) and next == word
+  if is_next { @skip(word.size) }
   is_next
 }
+
+fn Line.skip(edit self, bytes: Size) { @rest = @rest[bytes..].trim_start() }
 
 pub fn Line.word(edit self, word: Str) {
   if not @accept(word) { fail @expected("'{word}'") }
 }
 
 pub fn Line.finish(self) {
-  if @at < @words.size { fail @expected("the end of the line") }
+  if not @rest.is_empty() { fail @expected("the end of the line") }
 }
 
 // Returns all that follows the line's keyword.
-pub fn Line.rest_as_name(self) -> Text { @checked_name(@after_keyword()) }
+pub fn Line.rest_as_name(self) -> Text { @checked_name(after_keyword(@text)) }
 
 // Reads what's between the line's keyword and its last colon.
 pub fn Line.name_before_colon(edit self) -> Text {
   (before, some(after)) =
-    @after_keyword().cut_last(':') else fail @mistake("expected a name and then a colon")
+    after_keyword(@text).cut_last(':') else fail @mistake("expected a name and then a colon")
   name = @checked_name(before)
   self = Line(@number, after)
   name
 }
 
-fn Line.after_keyword(self) -> Str { @text[@words[0].size..] }
+fn after_keyword(text: Str) -> Str { text[(first_word(text)?.size else 0)..] }
 
 fn Line.checked_name(self, text: Str) -> Text {
   name = text.words().list().join(" ")

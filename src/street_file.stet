@@ -207,7 +207,7 @@ fn read_signals(file: File, ruler: Ruler) -> List<Signal> {
 }
 
 fn read_stops(file: File, ruler: Ruler, services: [BusService]) -> List<Stop> {
-  var stops = List<(Stop, Line)>()
+  var stops = List<(Stop, Size)>()  // each with its line's number
   file.read_each(:stop, line => {
     line.word("at")
     boundary = max(ruler.read_place(edit line), 1)  // A stop at the entrance is in the first cell.
@@ -219,7 +219,7 @@ fn read_stops(file: File, ruler: Ruler, services: [BusService]) -> List<Stop> {
       fail line.mistake("there's already a stop in this cell")
     }
 
-    stops.push((Stop { boundary, dwell, on, off }, line))
+    stops.push((Stop { boundary, dwell, on, off }, line.number))
   })
 
   stops.sort_by(((stop, _)) => stop.boundary)
@@ -227,12 +227,12 @@ fn read_stops(file: File, ruler: Ruler, services: [BusService]) -> List<Stop> {
     var aboard = service.riders
     for (stop, line) in stops {
       if stop.off > aboard {
-        fail line.mistake("{stop.off} get off a bus that has {aboard} aboard")
+        fail Mistake { line, message: "{stop.off} get off a bus that has {aboard} aboard" }
       }
 
       aboard += stop.on - stop.off
       if aboard > max_riders {
-        fail line.mistake("this puts more than {max_riders} riders on a bus")
+        fail Mistake { line, message: "this puts more than {max_riders} riders on a bus" }
       }
     }
   }
