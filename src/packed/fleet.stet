@@ -32,11 +32,11 @@ type Stage =
   | driving
   | at_stop(u16?)  // If it has closed a general lane, this is the limit that it replaced.
 
-data Bus { riders: Int, stage: Stage = :at_entrance, next_stop: Size = 0, zone_ends_at: i32 = 0 }
+data Bus { riders: i32, stage: Stage = :at_entrance, next_stop: u32 = 0, zone_ends_at: i32 = 0 }
 
 // One layout's buses.
 pub type Line {
-  buses: Deque<Bus> = Deque(),  // from the furthest along, to any that may enter next
+  buses: List<Bus> = [],  // from the furthest along, to any that may enter next
   pub readonly entered: Size = 0,
   pub readonly riders_waiting: Tally = Tally {},
   pub readonly riders_on_street: Tally = Tally {},
@@ -151,12 +151,12 @@ fn Fleet.bring_to_entrance(edit self, k: Size) {
   }
 
   edit line = @lines[k]
-  var bus = Bus { riders: @demand.trips[line.entered].riders }
+  var bus = Bus { riders: i32(@demand.trips[line.entered].riders) }
   var motion = Motion { stops_at: stop_position(@street, 0) }
   look_ahead(@zones[k], edit bus, edit motion)
   motion.report_at = bus.zone_ends_at
   @ranks[line.buses.size].set(k, motion)
-  line.buses.push_back(bus)
+  line.buses.push(bus)
   @next_turn[k] = Int.max_value()
 }
 
@@ -180,7 +180,7 @@ fn Fleet.attend_to(edit self, k: Size, rank: Size, edit road: Road<n>, now: Size
 
   if bus.stage is :driving and motion.position == motion.stops_at {
     stop = street.stops[bus.next_stop]
-    bus.riders += stop.on - stop.off
+    bus.riders += i32(stop.on - stop.off)
     line.riders_on_street.add(stop.on - stop.off, now)
     motion.rest = u32(stop.dwell)
     bus.stage = :at_stop(none)
@@ -209,7 +209,7 @@ fn Fleet.attend_to(edit self, k: Size, rank: Size, edit road: Road<n>, now: Size
 
 fn Fleet.remove_first(edit self, k: Size, now: Size) {
   edit line = @lines[k]
-  bus = line.buses.pop_front() else panic("a bus was reported")
+  bus = line.buses.remove(0)
   line.riders_on_street.add(-bus.riders, now)
   line.vehicles.add(-1, now)
   for rank in 0..line.buses.size { @ranks[rank].set(k, @ranks[rank + 1].get(k)) }
