@@ -23,8 +23,10 @@ pub fn simulate_all(
     return parallel.map(layouts, layout => simulate_layout(street, layout, demand, max_seconds))
   }
 
-  outcomes = simulate_packed(street, demand, layouts, max_seconds)
-  List.filled_by(layouts.size, i => outcomes[i] else fail NeverClears { layout: layouts[i].name })
+  simulate_packed(street, demand, layouts, max_seconds) catch NeverClears(_) {
+    // The batches aren't in the file's order, so an earlier layout may be jammed too.
+    parallel.map(layouts, layout => simulate_together<1>(street, demand, [layout], max_seconds)[0])
+  }
 }
 
 // Runs a layout from the start, and passes on its queues for each of these numbers of seconds.
@@ -60,7 +62,7 @@ fn simulate_packed(
   demand: Demand,
   layouts: [Layout],
   max_seconds: Size,
-) -> List<Outcome?> {
+) -> List<Outcome> {
   keys = layouts.map(layout => bottleneck(street, layout))
   order = List.filled_by(layouts.size, i => i).sorted_by(i => keys[i])
   batched = if order.size < 2 * batch_size { 0 } else { order.size - order.size % batch_size }
@@ -74,12 +76,9 @@ fn simulate_packed(
     simulate_together<batch_size>(street, demand, members, max_seconds)
   })
 
-  var outcomes = List<Outcome?>.filled(layouts.size, none)
-  for j, job in jobs {
-    for k, i in job { outcomes[i] = results[j][k] }
-  }
-
-  outcomes
+  outcomes = results.flatten()
+  places = List.filled_by(order.size, i => i).sorted_by(place => order[place])
+  places.map(place => outcomes[place])
 }
 
 fn simulate_together<n>(
@@ -87,9 +86,10 @@ fn simulate_together<n>(
   demand: Demand,
   layouts: [Layout],
   max_seconds: Size,
-) -> List<Outcome?> {
+) -> List<Outcome> {
   var run = packed.Run.new<n>(street, demand, layouts)
-  run.finish(max_seconds)
+  outcomes = run.finish(max_seconds)
+  List.filled_by(n, k => outcomes[k] else fail NeverClears { layout: layouts[k].name })
 }
 
 // Roughly the least traffic that any point of the layout can pass, in seconds of one lane an hour.

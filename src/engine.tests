@@ -88,9 +88,8 @@ fn expect_same_as_plain<n>(street: Street, demand: Demand, different: Size, max_
   expected = layouts.map(layout => plain_outcome(street, demand, layout, max_seconds))
   members = List.filled_by(n, k => layouts[k % different])
   expect can_pack(street)
-  for k, found in simulate_together<n>(street, demand, members, max_seconds) {
-    expect found == expected[k % different]
-  }
+  var run = packed.Run.new<n>(street, demand, members)
+  for k, found in run.finish(max_seconds) { expect found == expected[k % different] }
 }
 
 test "a packed run has the plain run's outcome" (size: u8) {
@@ -106,9 +105,16 @@ test "so does each layout of a batch" (size: u8) {
 test "each layout gets its own outcome, however they're sorted into batches" (size: u8) {
   street = any_street(1 + size % 8)
   demand = any_demand(street, 20)
-  layouts = List.filled_by(sim.one_of([0, 1, 31, 32, 33, 50]), _ => any_layout(street))
-  expect simulate_packed(street, demand, layouts, 100)
-    == layouts.map(layout => plain_outcome(street, demand, layout, 100))
+  layouts = List.filled_by(sim.one_of([0, 1, 31, 32, 33, 50]), i => {
+    Layout { ..any_layout(street), name: "{i}" }
+  })
+
+  expected = layouts.map(layout => plain_outcome(street, demand, layout, 200))
+  if expected.find_where(outcome => outcome is none) is some(first) {
+    expect simulate_all(street, demand, layouts, 200) fails NeverClears { layout: "{first}" }
+  } else {
+    expect simulate_all(street, demand, layouts, 200) == expected.filter_map(outcome => outcome)
+  }
 }
 
 test "skipping the rounds that repeat changes no outcome" (size: u8) {
