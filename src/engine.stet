@@ -5,7 +5,7 @@ import ./demand { Demand, seconds_per_day }
 import ./packed/motion { max_cells }
 import ./packed/road as packed_road { max_room }
 import ./packed/run as packed
-import ./simulation { NeverClears, Outcome, Queues, Run, max_days, simulate_layout }
+import ./simulation { NeverClears, Outcome, Queues, Run, max_days, serves_all, simulate_layout }
 import ./street { Layout, Street }
 
 // The layouts that one core runs side by side. That takes about half as long as running them
@@ -19,14 +19,29 @@ pub fn simulate_all(
   layouts: [Layout],
   max_seconds: Size = max_days * seconds_per_day,
 ) -> List<Outcome> {
+  claim if succeeds { result.size == layouts.size }
+
   if not can_pack(street) {
-    return parallel.map(layouts, layout => simulate_layout(street, layout, demand, max_seconds))
+    return simulate_plainly(street, demand, layouts, max_seconds)
   }
 
   simulate_packed(street, demand, layouts, max_seconds) catch NeverClears(_) {
     // The batches aren't in the file's order, so an earlier layout may be jammed too.
     parallel.map(layouts, layout => simulate_together<1>(street, demand, [layout], max_seconds)[0])
   }
+}
+
+fn simulate_plainly(
+  street: Street,
+  demand: Demand,
+  layouts: [Layout],
+  max_seconds: Size,
+) -> List<Outcome> {
+  claim if succeeds {
+    result.size == layouts.size and every outcome in result { serves_all(outcome, demand) }
+  }
+
+  parallel.map(layouts, layout => simulate_layout(street, layout, demand, max_seconds))
 }
 
 // Runs a layout from the start, and passes on its queues for each of these numbers of seconds.
@@ -63,6 +78,8 @@ fn simulate_packed(
   layouts: [Layout],
   max_seconds: Size,
 ) -> List<Outcome> {
+  claim if succeeds { result.size == layouts.size }
+
   keys = layouts.map(layout => bottleneck(street, layout))
   order = List.filled_by(layouts.size, i => i).sorted_by(i => keys[i])
   batched = if order.size < 2 * batch_size { 0 } else { order.size - order.size % batch_size }

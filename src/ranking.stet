@@ -2,7 +2,7 @@
 import ./demand { Demand }
 import ./engine { simulate_all }
 import ./road { units_per_car }
-import ./simulation { Outcome, serves_all }
+import ./simulation { Outcome }
 import ./street { Layout, Street }
 
 // People in a car, in hundredths. "Drivers" always includes their passengers.
@@ -49,7 +49,8 @@ spec fn net(before: Score, after: Score) -> Int {
 // The score is for the whole demand, and has the time spent waiting as well as on the street.
 spec fn is_fair(score: Score, demand: Demand, occupancy: Int) -> Bool {
   (cars, riders) = (score.outcome.cars, score.outcome.riders)
-  serves_all(score.outcome, demand)
+  score.outcome.traffic_served == demand.traffic()
+    and score.outcome.buses_served == demand.trips.size
     and is_nearest(score.riders.total, riders.waiting + riders.on_street, 60)
     and is_nearest(score.drivers.total, (cars.waiting + cars.on_street) * occupancy, 21_600_000)
 }
@@ -73,7 +74,8 @@ pub fn compare(
 
   layouts = [Layout.without_bus_lane()] + copy proposals
   outcomes = simulate_all(street, demand, layouts)
-  var scores = List.filled_by(layouts.size, i => score_of(layouts[i], outcomes[i], occupancy))
+  var scores =
+    List.filled_by(layouts.size, i => score_of(layouts[i], outcomes[i], demand, occupancy))
   baseline = scores.remove(0)
   rank(baseline, scores)
 }
@@ -87,7 +89,11 @@ fn rank(take baseline: Score, take proposals: List<Score>) -> Comparison {
   Comparison { baseline, ranked: proposals }
 }
 
-fn score_of(layout: Layout, outcome: Outcome, occupancy: Occupancy) -> Score {
+fn score_of(layout: Layout, outcome: Outcome, demand: Demand, occupancy: Occupancy) -> Score {
+  // Packed runs aren't proved to serve everyone, so no score is given without checking that.
+  require outcome.traffic_served == demand.traffic(), outcome.buses_served == demand.trips.size
+  claim result.layout == layout and result.outcome == outcome and is_fair(result, demand, occupancy)
+
   riders = Minutes {
     total: divide_to_nearest(outcome.riders.total(), 60),
     waiting: divide_to_nearest(outcome.riders.waiting, 60),
