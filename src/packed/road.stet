@@ -22,6 +22,25 @@ pub type Road<n> {
   open_limits: List<u16>,  // the same, if every signal were green
   wave: u16,
 }
+  claim fits(@cells, @room, n) and @limits.size == @room.size
+
+spec fn traffic_in(cells: [u8], slot: Int) -> Int {
+  require 0 <= slot, 2 * slot + 2 <= cells.size
+
+  cells.load_le16(2 * slot)
+}
+
+// No cell holds more than it has room for, and the top row is a shifted copy of the last.
+spec fn fits(cells: [u8], room: [u16], n: Int) -> Bool {
+  1 <= n <= row_slots
+    and room.size > row_slots
+    and room.size % (rows_per_block * row_slots) == row_slots
+    and cells.size == 2 * room.size + 2
+    and (every slot in row_slots..room.size { traffic_in(cells, slot) <= room[slot] })
+    and every k in n..row_slots {
+      traffic_in(cells, k) == traffic_in(cells, room.size - row_slots + k - n)
+    }
+}
 
 // What crossed the two ends of the road in a second.
 pub data Crossings<n> { entered: [u16; n], departed: [u16; n] }
@@ -30,6 +49,11 @@ pub data Crossings<n> { entered: [u16; n], departed: [u16; n] }
 data Wave { speed: u16, extra_room: Int }
 
 fn Wave.of(lane: Lane) -> Wave {
+  // It receives just what the plain road's cell would.
+  claim every free in 0..=max_room {
+    (free + result.extra_room) * result.speed / (1 << 16) == free * lane.wave() / (1 << wave_bits)
+  }
+
   speed = lane.wave() << (16 - wave_bits)
 
   // A whole cell a second doesn't fit, but (x + 1) * 65,535 / 65,536 rounds down to x.
@@ -67,12 +91,16 @@ pub fn Road.new<n>(lane: Lane, cell_count: Size, lanes_of: fn(Size) -> List<Lane
 
 fn Road.slot_of(self, boundary: Size) -> Size { Int(@gates[boundary] >> 1) + row_slots }
 
-pub fn Road.traffic(self, layout: Size, cell: Size) -> u16 {
-  @cells.load_le16(2 * (@slot_of(cell) + layout))
-}
-
 // Goes back to what `cells` once held.
-pub fn Road.restore(edit self, cells: [u8]) { @cells.copy_from(cells) }
+pub fn Road.restore(edit self, cells: [u8]) {
+  require cells.size == @cells.size
+  require every slot in row_slots..@room.size { cells.load_le16(2 * slot) <= @room[slot] }
+  require every k in n..row_slots {
+    cells.load_le16(2 * k) == cells.load_le16(2 * (@room.size - row_slots + k - n))
+  }
+
+  @cells.copy_from(cells)
+}
 
 pub fn Road.set_red(edit self, boundary: Size, is_red: Bool) {
   slot = @slot_of(boundary)
@@ -113,6 +141,44 @@ pub simd fn Road.add_queued(self, free: [u16], edit totals: [u32]) {
   }
 }
 
+// The model's rule: a boundary passes the lesser of what's sent from behind and received ahead, up
+// to its limit. That's 0 at a red signal.
+spec fn flow_into(
+  cells: [u8],
+  room: [u16],
+  limits: [u16],
+  wave: Int,
+  sent: [u16],
+  slot: Int,
+) -> Int {
+  require row_slots <= slot < room.size, limits.size == room.size, cells.size >= 2 * room.size
+
+  above = slot - row_slots
+  behind = if above < sent.size { Int(sent[above]) } else { traffic_in(cells, above) }
+  min(min(behind, limits[slot]), (room[slot] - traffic_in(cells, slot)) * wave / (1 << 16))
+}
+
+// What leaves a cell is what enters the next. The last spare cell lets everything go.
+spec fn flow_out_of(
+  cells: [u8],
+  room: [u16],
+  limits: [u16],
+  wave: Int,
+  sent: [u16],
+  slot: Int,
+) -> Int {
+  require row_slots <= slot < room.size, limits.size == room.size, cells.size >= 2 * room.size
+
+  next = if slot + row_slots < room.size {
+    slot + row_slots
+  } else {
+    slot - room.size + 2 * row_slots + sent.size
+  }
+
+  if slot + sent.size >= room.size { return traffic_in(cells, slot) }
+  flow_into(cells, room, limits, wave, sent, next)
+}
+
 // Moves the traffic in every cell, and returns how much of `sent` entered the first.
 simd fn pass_traffic<n>(
   edit cells: [u8],
@@ -122,29 +188,49 @@ simd fn pass_traffic<n>(
   sent: [u16; n],
 ) -> [u16; n] {
   require room.size >= 2 * row_slots, limits.size == room.size, cells.size >= 2 * room.size
+  proved require fits(cells, room, n)
+  claim fits(cells, room, n)
+  claim every k in 0..n {
+    result[k] == flow_into(old cells, room, limits, wave, sent, row_slots + k)
+  }
+
+  claim every slot in row_slots..room.size {
+    traffic_in(cells, slot)
+      == traffic_in(old cells, slot)
+        + flow_into(old cells, room, limits, wave, sent, slot)
+        - flow_out_of(old cells, room, limits, wave, sent, slot)
+  }
 
   hint.no_inline()
   simd512.enable()
   var here = load_row(cells, 0)
   for k in 0..n { here[k] = sent[k] }
-  first = row_slots
-  first_flows = flows_into(load_row(cells, first), here, room[first..], limits[first..], wave)
+  first_flows = flows_into(load_row(cells, row_slots), here, room, limits, wave, row_slots)
 
-  // Each pass finds the flows out of `here`, and so can store it.
+  // A row is stored once the flows out of it are known. The top row gets nonsense until the end.
   block = rows_per_block * row_slots
   var inflow: Row = [0; row_slots], at: Size = 0
   while at + row_slots + block <= room.size {
-    edit block_cells = cells[2 * at..2 * (at + row_slots + block)]
-    block_room = room[at..at + row_slots + block]
-    block_limits = limits[at..at + row_slots + block]
-    for row in 0..rows_per_block {
-      next = (row + 1) * row_slots
-      ahead = load_row(block_cells, next)
-      outflow = flows_into(ahead, here, block_room[next..], block_limits[next..], wave)
-      store_row(edit block_cells, next - row_slots, after_flows(here, inflow, outflow))
-      (here, inflow) = (ahead, outflow)
+    invariant at % block == 0 and is_done_up_to(cells, old cells, room, here, inflow, at)
+    invariant every k in 0..row_slots {
+      if at == 0 {
+        here[k] == if k < n { Int(sent[k]) } else { traffic_in(old cells, k) }
+      } else {
+        inflow[k] == flow_into(old cells, room, limits, wave, sent, at + k)
+      }
     }
 
+    invariant every slot in row_slots..at {
+      traffic_in(cells, slot)
+        == traffic_in(old cells, slot)
+          + flow_into(old cells, room, limits, wave, sent, slot)
+          - flow_into(old cells, room, limits, wave, sent, slot + row_slots)
+    }
+
+    pass_row(edit cells, room, limits, wave, at, edit here, edit inflow)
+    pass_row(edit cells, room, limits, wave, at + row_slots, edit here, edit inflow)
+    pass_row(edit cells, room, limits, wave, at + 2 * row_slots, edit here, edit inflow)
+    pass_row(edit cells, room, limits, wave, at + 3 * row_slots, edit here, edit inflow)
     at += block
   }
 
@@ -164,34 +250,101 @@ simd fn pass_traffic<n>(
   entered
 }
 
-inline fn load_row(cells: [u8], slot: Size) -> Row {
-  require 2 * (slot + row_slots) <= cells.size
+// The rows before `at` have their new traffic, and the later ones their old. `here` is the old
+// traffic of the row at `at`, which has room for `inflow`.
+spec fn is_done_up_to(
+  cells: [u8],
+  before: [u8],
+  room: [u16],
+  here: Row,
+  inflow: Row,
+  at: Int,
+) -> Bool {
+  0 <= at <= room.size - row_slots
+    and cells.size == before.size
+    and cells.size >= 2 * room.size
+    and (every slot in row_slots..room.size { traffic_in(cells, slot) <= room[slot] })
+    and (every slot in at..room.size { traffic_in(cells, slot) == traffic_in(before, slot) })
+    and every k in 0..row_slots {
+      if at == 0 {
+        inflow[k] == 0
+      } else {
+        here[k] == traffic_in(before, at + k) and here[k] + inflow[k] <= room[at + k]
+      }
+    }
+}
+
+// Stores the row at `at`, and moves `here` and `inflow` on to the next.
+inline fn pass_row(
+  edit cells: [u8],
+  room: [u16],
+  limits: [u16],
+  wave: u16,
+  at: Size,
+  edit here: Row,
+  edit inflow: Row,
+) {
+  require at + 2 * row_slots <= room.size, limits.size == room.size, cells.size >= 2 * room.size
+  proved require at == 0 or at >= row_slots
+  proved require is_done_up_to(cells, cells, room, here, inflow, at)
+  claim is_done_up_to(cells, old cells, room, here, inflow, at + row_slots)
+
+  ahead = load_row(cells, at + row_slots)
+  outflow = flows_into(ahead, here, room, limits, wave, at + row_slots)
+  store_row(edit cells, at, after_flows(here, inflow, outflow))
+  (here, inflow) = (ahead, outflow)
+}
+
+inline fn load_row(cells: [u8], at: Size) -> Row {
+  require 2 * (at + row_slots) <= cells.size
+  claim every k in 0..row_slots { result[k] == traffic_in(cells, at + k) }
 
   var row: Row = [0; row_slots]
-  for k in 0..row_slots { row[k] = cells.load_le16(2 * (slot + k)) }
+  for k in 0..row_slots { row[k] = cells.load_le16(2 * (at + k)) }
   row
 }
 
-inline fn store_row(edit cells: [u8], slot: Size, row: Row) {
-  require 2 * (slot + row_slots) <= cells.size
+inline fn store_row(edit cells: [u8], at: Size, row: Row) {
+  require 2 * (at + row_slots) <= cells.size
+  claim every slot in 0..cells.size / 2 {
+    traffic_in(cells, slot)
+      == if at <= slot < at + row_slots { Int(row[slot - at]) } else { traffic_in(old cells, slot) }
+  }
 
-  for k in 0..row_slots { cells.store_le16(2 * (slot + k), row[k]) }
+  for k in 0..row_slots { cells.store_le16(2 * (at + k), row[k]) }
 }
 
-// The lesser of what's sent from behind and received here.
-inline fn flows_into(here: Row, behind: Row, room: [u16], limits: [u16], wave: u16) -> Row {
-  require room.size >= row_slots, limits.size >= row_slots
+// The lesser of what's sent from behind and received here, in the row at `at`. The claims show that
+// nothing wraps here or in after_flows.
+inline fn flows_into(
+  here: Row,
+  behind: Row,
+  room: [u16],
+  limits: [u16],
+  wave: u16,
+  at: Size,
+) -> Row {
+  require at + row_slots <= room.size, limits.size == room.size
+  proved require every k in 0..row_slots { here[k] <= room[at + k] }
+  claim every k in 0..row_slots {
+    result[k]
+        == min(Int(min(behind[k], limits[at + k])), (room[at + k] - here[k]) * wave / (1 << 16))
+      and here[k] + result[k] <= room[at + k]
+  }
 
   var flows: Row = [0; row_slots]
   for k in 0..row_slots {
-    space = u16((u32(room[k] -% here[k]) * u32(wave)) >> 16)
-    flows[k] = min(behind[k], min(space, limits[k]))
+    space = u16((u32(room[at + k] -% here[k]) * u32(wave)) >> 16)
+    flows[k] = min(behind[k], min(space, limits[at + k]))
   }
 
   flows
 }
 
 inline fn after_flows(here: Row, inflow: Row, outflow: Row) -> Row {
+  proved require every k in 0..row_slots { outflow[k] <= here[k] and here[k] + inflow[k] < 1 << 16 }
+  claim every k in 0..row_slots { result[k] == here[k] + inflow[k] - outflow[k] }
+
   var row: Row = [0; row_slots]
   for k in 0..row_slots { row[k] = here[k] +% inflow[k] -% outflow[k] }
   row

@@ -16,6 +16,10 @@ fn any_signal(cell_count: Size) -> Signal {
   Signal { boundary, cycle, green: 1 + Sim.below(cycle), offset: Sim.below(cycle) }
 }
 
+fn Road.traffic(self, layout: Size, cell: Size) -> u16 {
+  @cells.load_le16(2 * (@slot_of(cell) + layout))
+}
+
 fn expect_same_as_plain<n>(cell_count: Size) {
   most_lanes = 1 + Sim.below(plain.max_lanes)
   lane = any_lane(most_lanes)

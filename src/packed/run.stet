@@ -25,6 +25,13 @@ data Cars<n> {
 
 // Runs the road for a second, in which `arriving` units join the line at the entrance.
 simd fn Cars.step(edit self, edit road: Road<n>, arriving: Size) {
+  // The second is charged to the traffic that's waiting to enter, as well as that on the street.
+  claim @arrived == old @arrived + arriving
+  claim every k in 0..n {
+    @time_waiting[k] == (old @time_waiting)[k] + @waiting[k]
+      and @time_on_street[k] == (old @time_on_street)[k] + @on_street[k]
+  }
+
   hint.no_inline()
   simd512.enable()
   @arrived += arriving
