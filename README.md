@@ -90,10 +90,39 @@ The street starts empty, and each layout runs until everyone has left.
   waiting to enter, describe more of the street upstream.
 - Riders' time is their time on the bus. Waiting at a stop isn't counted.
 
-The example takes about 10 ms. A whole day on 4 km with 200 proposals takes about 1.5 s on four cores.
+## Speed
+The example takes about 3 ms. A whole day on 5 km with 325 proposals, whose file
+`sh test/whole_day.sh --print` writes, takes about 0.35 s and 4 MB on four cores with AVX-512.
+
+The model is written twice, and both give the same answers:
+- **The plain version** is src/road.stet, src/buses.stet and src/simulation.stet. Read this one, and
+  change it first. It runs a street whose lanes times its speed in km/h is over 436 anywhere, or
+  that has over 32,000 cells, and takes about seven times as long.
+- **The packed version,** in src/packed, runs every other street. It keeps a cell in 16 bits, runs
+  16 layouts side by side if there are 32 or more, and skips ahead when the street exactly repeats
+  itself. It gains little or nothing where buses come faster than the stops can serve them.
 
 ## What's proved, and what's tested
-Proved, for every run that gives an answer:
+Proved of the ranking, whichever version ran:
+- A layout's minutes are its waiting time plus its time on the street, to the nearest minute, for
+  riders and for drivers.
+- No proposal is ranked below one with a smaller net saving, in those rounded minutes.
+
+Checked on every run, before a layout is ranked: the car traffic that has left by the exit, and the
+number of buses served, are exactly the demand's.
+
+Proved of the packed version, which most streets use:
+- Its vector code changes each cell by exactly what enters it less what enters the next. That's the
+  lesser of what can be sent and received, up to the limit that's set for the boundary. No cell
+  overfills, and no number there wraps.
+- Each second that it runs is charged to the car traffic that it counts as waiting to enter, and to
+  what it counts as on the street.
+
+The rest of the packed version is only tested. That includes setting a boundary's limit to nothing
+at a red signal, all that buses do, and skipping ahead. The tests compare it with the plain version
+on generated streets: every cell in each second, and each run's totals and queues.
+
+Proved of the plain version, for every run that gives an answer:
 - No car traffic appears or vanishes: what has arrived is exactly what's waiting, on the street or
   gone. The vector code passes exactly the lesser of what can be sent and received, except at a red
   signal or a standing bus.
@@ -102,13 +131,11 @@ Proved, for every run that gives an answer:
 - In every layout, cars arrive exactly as the demand says, and all of them leave by the exit. Every
   bus has arrived, and none is left, when a run ends. That buses arrive on time and leave only by
   the exit is only tested.
-- Each second is charged to all car traffic that has arrived and not left. A layout's minutes are
-  its waiting time plus its time on the street, to the nearest minute, for riders and for drivers.
-  Counting the riders who are waiting or aboard each second is only tested.
-- No proposal is ranked below one with a smaller net saving, in those rounded minutes.
+- Each second is charged to all car traffic that has arrived and not left. Counting the riders who
+  are waiting or aboard each second is only tested.
 
 Only tested: reading the file and turning it into cells and demand, a bus's local speed, stops, and
-the printed tables and pictures. The tests compare the road with a plain version, and whole runs
-with cases worked out by hand, including the textbook delay at a signal. They also check that a bus
-in shared lanes keeps pace with the cars. Overflow is checked at run time, apart from the loops that
-move traffic, whose answers are proved exact. The model hasn't been compared with a real street.
+the printed tables and pictures. The tests compare the plain road with the textbook's rule, and whole
+runs with cases worked out by hand, including the textbook delay at a signal. They also check that a
+bus in shared lanes keeps pace with the cars. Overflow is checked at run time, apart from the loops
+that move traffic, whose answers are proved exact. The model hasn't been compared with a real street.

@@ -1,5 +1,4 @@
 // Moves a bus of each layout at once, by the same rule as ../buses.stet.
-import hint
 import cpu/simd
 import cpu/simd512
 import ../road as plain { cell_parts, wave_bits }
@@ -90,7 +89,6 @@ pub simd fn drive<n>(
 ) -> Size {
   require outlooks.size == ranks.size, reports.size == ranks.size, cells.size >= 2 * row_slots
 
-  hint.no_inline()
   simd512.enable()
   simd.enable_gathers()
   if n == 1 {

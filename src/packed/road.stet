@@ -1,6 +1,5 @@
 // The same road as ../road.stet, for n layouts at once. Each cell is 16 bits, so that a vector
 // holds 32 of them.
-import hint
 import cpu/simd512
 import ../road { Lane, Lanes, wave_bits }
 import ./grid { Grid, row_slots, rows_per_block }
@@ -201,7 +200,6 @@ simd fn pass_traffic<n>(
         - flow_out_of(old cells, room, limits, wave, sent, slot)
   }
 
-  hint.no_inline()
   simd512.enable()
   var here = load_row(cells, 0)
   for k in 0..n { here[k] = sent[k] }

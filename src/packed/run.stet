@@ -1,5 +1,4 @@
 // The same run as ../simulation.stet, for n layouts at once on a packed road.
-import hint
 import cpu/simd512
 import ../demand { Demand, Spell, common_period }
 import ../simulation { Outcome, Queues, TimeSpent }
@@ -32,7 +31,6 @@ simd fn Cars.step(edit self, edit road: Road<n>, arriving: Size) {
       and @time_on_street[k] == (old @time_on_street)[k] + @on_street[k]
   }
 
-  hint.no_inline()
   simd512.enable()
   @arrived += arriving
   var sent = [u16(0); n]
@@ -213,7 +211,7 @@ pub fn Run.watch(edit self, seconds: Size, free: [u16]) -> Queues {
   }
 }
 
-simd fn Run.run_until(edit self, end: Size, arriving: Size) {
+fn Run.run_until(edit self, end: Size, arriving: Size) {
   while @now < end { @step(arriving) }
 }
 
