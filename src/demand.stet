@@ -1,4 +1,6 @@
 // Who wants to use the street, and when. It's worked out once, and every layout reads the same one.
+part proofs/demand
+
 import ./buses { Trip }
 
 pub const seconds_per_day = 86_400
@@ -10,8 +12,19 @@ fn Period.has(self, now: Size) -> Bool { @start <= now < @end }
 
 pub data CarFlow { period: Period, per_hour: Size }
 
+// The units that these flows bring in the second that starts at `now`.
+pub spec fn cars_due(flows: [CarFlow], now: Int) -> Int {
+  flows.sum(flow => if flow.period.start <= now < flow.period.end { flow.per_hour } else { 0 })
+}
+
 // The first bus is due as the period starts, and none is due as it ends.
 pub data BusService { period: Period, headway: Size, riders: Size } where headway >= 1
+
+pub spec fn BusService.runs(self, trip: Trip) -> Bool {
+  trip.riders == @riders
+    and @period.start <= trip.due < @period.end
+    and (trip.due - @period.start) % @headway == 0
+}
 
 // A time in which the cars' rate doesn't change, and no bus service starts or ends.
 pub data Spell {
@@ -27,18 +40,104 @@ pub type Demand {
   pub readonly spells: List<Spell>,  // in order of time
   pub readonly trips: List<Trip>,    // in order of time
 }
+  claim has_no_gaps(@spells) and @seconds == start_of(@spells, @spells.size)
+  claim every trip in @trips { @start <= trip.due < @start + @seconds }
+  claim every later in 0..@trips.size {
+    every earlier in 0..later { @trips[earlier].due <= @trips[later].due }
+  }
+
+// Where a spell begins, or for one past the last, where they all end.
+pub spec fn start_of(spells: [Spell], index: Int) -> Int {
+  require 0 <= index <= spells.size
+
+  if index == 0 { 0 } else { spells[index - 1].end }
+}
+
+// Each spell takes some time, and adds its own traffic to that of the ones before.
+spec fn has_no_gaps(spells: [Spell]) -> Bool {
+  (every later in 0..spells.size {
+    every earlier in 0..later { spells[earlier].end < spells[later].end }
+  })
+    and every i, spell in spells {
+      before = if i == 0 { 0 } else { spells[i - 1].traffic }
+      spell.end > 0 and spell.traffic == before + spell.per_hour * (spell.end - start_of(spells, i))
+    }
+}
 
 pub fn Demand.new(flows: [CarFlow], services: [BusService]) -> Demand {
+  // In every second, just the cars of the flows arrive. That's none before the demand starts.
+  claim every now: Size { result.cars_in(now - result.start) == cars_due(flows, now) }
+
+  // There's one trip for each bus of each service, and no other.
+  claim every trip: Trip {
+    result.trips.count_of(trip) == services.count(service => service.runs(trip))
+  }
+
+  changes = times_of_change(flows, services)
+  start = changes.first() else return Demand { start: 0, seconds: 0, spells: [], trips: [] }
+  demand = Demand {
+    start,
+    seconds: changes[changes.size - 1] - start,
+    spells: spells_between(changes, flows, services),
+    trips: trips_of(services),
+  }
+
+  prove every now: Size { demand.cars_in(now - start) == cars_due(flows, now) } by {
+    spells_give_the_flows(demand, flows, now)
+  }
+
+  demand
+}
+
+// Returns the times at which any period starts or ends, in order.
+fn times_of_change(flows: [CarFlow], services: [BusService]) -> List<Size> {
+  claim is_rising(result)
+  claim every flow in flows {
+    result.has(flow.period.start) and result.has(flow.period.end)
+  }
+
+  claim every each in services {
+    result.has(each.period.start) and result.has(each.period.end)
+  }
+
   periods = flows.map(flow => flow.period) + services.map(service => service.period)
   var changes = periods.map(period => period.start) + periods.map(period => period.end)
+  prove every i, flow in flows { periods[i] == flow.period }
+  prove every i, each in services { periods[flows.size + i] == each.period }
+  prove every i, period in periods {
+    changes[i] == period.start and changes[periods.size + i] == period.end
+  }
+
   changes.sort()
   changes.dedup()
-  start = changes.first() else return Demand { start: 0, seconds: 0, spells: [], trips: [] }
+  changes
+}
 
+fn spells_between(changes: [Size], flows: [CarFlow], services: [BusService]) -> List<Spell> {
+  require not changes.is_empty()
+  proved require is_rising(changes)
+  proved require every flow in flows {
+    changes.has(flow.period.start) and changes.has(flow.period.end)
+  }
+
+  claim has_no_gaps(result) and follows(result, flows, changes[0])
+  claim start_of(result, result.size) == changes[changes.size - 1] - changes[0]
+
+  start = changes[0]
   var spells = List<Spell>(), traffic = 0
   for i in 1..changes.size {
+    invariant has_no_gaps(spells)
+    invariant follows(spells, flows, start)
+    invariant start_of(spells, spells.size) == changes[i - 1] - start
+    invariant traffic == (spells.last()?.traffic else 0)
+
     now = changes[i - 1]
     per_hour = flows.sum(flow => if flow.period.has(now) { flow.per_hour } else { 0 })
+    prove per_hour == cars_due(flows, now)
+    prove every later in now..changes[i] { cars_due(flows, later) == per_hour } by {
+      steady_between(changes, flows, i, later)
+    }
+
     traffic += per_hour * (changes[i] - now)
     buses_change = services.any(each => each.period.start == now or each.period.end == now)
     if spells.last()?.per_hour == per_hour and not buses_change { _ = spells.pop() }
@@ -52,24 +151,73 @@ pub fn Demand.new(flows: [CarFlow], services: [BusService]) -> Demand {
     })
   }
 
+  spells
+}
+
+fn trips_of(services: [BusService]) -> List<Trip> {
+  claim every trip: Trip {
+    result.count_of(trip) == services.count(service => service.runs(trip))
+  }
+
+  claim every trip in result {
+    any service in services { service.runs(trip) }
+  }
+
+  claim every later in 0..result.size {
+    every earlier in 0..later { result[earlier].due <= result[later].due }
+  }
+
   var trips = List<Trip>()
-  for service in services {
-    for due in service.period.start..service.period.end by service.headway {
-      trips.push(Trip { due, riders: service.riders })
+  for done, service in services {
+    invariant every trip: Trip {
+      trips.count_of(trip) == services[..done].count(each => each.runs(trip))
     }
+
+    invariant every trip in trips {
+      any each in services { each.runs(trip) }
+    }
+
+    trips.append(service.trips())
   }
 
   trips.sort_by_int(trip => trip.due)
-  Demand { start, seconds: changes[changes.size - 1] - start, spells, trips }
+  trips
+}
+
+fn BusService.trips(self) -> List<Trip> {
+  claim every trip: Trip { result.count_of(trip) == Int(@runs(trip)) }
+  claim every trip in result { @runs(trip) }
+
+  var trips = List<Trip>(), due = @period.start
+  while due < @period.end {
+    invariant due == @period.start + trips.size * @headway
+    invariant every trip: Trip { trips.count_of(trip) == Int(@runs(trip) and trip.due < due) }
+    invariant every trip in trips { @runs(trip) }
+
+    trips.push(Trip { due, riders: @riders })
+    due += @headway
+  }
+
+  trips
 }
 
 // Returns the spell that a second is in, counting from the start of the demand.
 pub fn Demand.spell_at(self, elapsed: Size) -> Spell? {
+  claim (result is none) == (elapsed >= @seconds)
+  claim if result is some(spell) {
+    any i in 0..@spells.size {
+      @spells[i] == spell and start_of(@spells, i) <= elapsed < spell.end
+    }
+  }
+
   @spells.get(@spells.partition_point(spell => spell.end <= elapsed))
 }
 
 // The units that arrive in that second.
 pub fn Demand.cars_at(self, elapsed: Size) -> Size {
+  claim never panics
+  claim result == @cars_in(elapsed)
+
   if elapsed >= @seconds {
     0
   } else {
@@ -77,21 +225,36 @@ pub fn Demand.cars_at(self, elapsed: Size) -> Size {
   }
 }
 
+// The same, for claims. None arrive before the demand starts, or after it has ended.
+pub spec fn Demand.cars_in(self, elapsed: Int) -> Int {
+  if elapsed < 0 { return 0 }
+  at = @spells.find_where(spell => elapsed < spell.end) else return 0
+  @spells[at].per_hour
+}
+
 // The units that arrive in the first so many seconds.
-pub spec fn Demand.cars_before(self, elapsed: Size) -> Int {
+pub spec fn Demand.cars_before(self, elapsed: Int) -> Int {
   decreases elapsed
 
-  if elapsed == 0 { 0 } else { @cars_before(elapsed - 1) + @cars_at(elapsed - 1) }
+  if elapsed <= 0 { 0 } else { @cars_before(elapsed - 1) + @cars_in(elapsed - 1) }
 }
 
 // The units that arrive before the second that starts at `now`.
 pub fn Demand.traffic_before(self, now: Size) -> Size {
+  claim result == @cars_before(now - @start)
+
+  proof traffic_adds_up(self, now - @start)
   spell = @spell_at(now - @start) else return @traffic()
   spell.traffic - spell.per_hour * (@start + spell.end - now)
 }
 
 // All the units that arrive.
-pub fn Demand.traffic(self) -> Size { @spells.last()?.traffic else 0 }
+pub fn Demand.traffic(self) -> Size {
+  claim result == @cars_before(@seconds)
+
+  proof traffic_adds_up(self, @seconds)
+  @spells.last()?.traffic else 0
+}
 
 // Returns the least time that's a whole number of each of these, unless that's over a day.
 pub fn common_period(periods: [Int]) -> Size? {

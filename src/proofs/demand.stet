@@ -1,0 +1,50 @@
+// Why the spells bring just the cars of the flows, and why their running totals are right.
+part of demand
+
+spec fn is_rising(times: [Size]) -> Bool {
+  every later in 0..times.size {
+    every earlier in 0..later { times[earlier] < times[later] }
+  }
+}
+
+// All through each spell, its rate is the flows'.
+spec fn follows(spells: [Spell], flows: [CarFlow], start: Int) -> Bool {
+  every i, spell in spells {
+    every now in start + start_of(spells, i)..start + spell.end {
+      cars_due(flows, now) == spell.per_hour
+    }
+  }
+}
+
+proof fn steady_between(changes: [Size], flows: [CarFlow], i: Int, now: Int) {
+  require is_rising(changes), 1 <= i < changes.size, changes[i - 1] <= now < changes[i]
+  require every flow in flows {
+    changes.has(flow.period.start) and changes.has(flow.period.end)
+  }
+
+  claim cars_due(flows, now) == cars_due(flows, changes[i - 1])
+}
+
+proof fn spells_give_the_flows(demand: Demand, flows: [CarFlow], now: Int) {
+  require follows(demand.spells, flows, demand.start)
+  require every flow in flows {
+    demand.start <= flow.period.start and flow.period.end <= demand.start + demand.seconds
+  }
+
+  claim demand.cars_in(now - demand.start) == cars_due(flows, now)
+}
+
+proof fn traffic_adds_up(demand: Demand, elapsed: Int) {
+  decreases elapsed
+  claim every i, spell in demand.spells {
+    if start_of(demand.spells, i) <= elapsed <= spell.end {
+      demand.cars_before(elapsed) == spell.traffic - spell.per_hour * (spell.end - elapsed)
+    }
+  }
+
+  claim if elapsed >= demand.seconds {
+    demand.cars_before(elapsed) == (demand.spells.last()?.traffic else 0)
+  }
+
+  if elapsed > 0 { traffic_adds_up(demand, elapsed - 1) }
+}
