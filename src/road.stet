@@ -4,7 +4,7 @@
 // A cell is as long as a car travels in one second at the speed limit. Boundary i is the way into
 // cell i, so boundary 0 is the entrance, and the last boundary is the exit.
 import cpu/simd512
-import ./signal { Signal }
+import ./signal { Signal, has_red_at }
 
 // Traffic is counted in units of 1/3600 of a car. So a rate of n cars an hour is exactly n units a
 // second, and neither demand nor capacity is ever rounded.
@@ -83,10 +83,27 @@ spec fn Road.open_flow(self, boundary: Int, arriving: Int) -> Int {
   min(sent, space(@cells[boundary], @room[boundary], @capacity[boundary], @wave))
 }
 
+// A standing bus takes one lane from the way out of its cell, and no more.
+spec fn Road.green_flow(self, boundary: Int, arriving: Int, blocked: [Size]) -> Int {
+  require 0 <= boundary <= @cells.size
+
+  open = @open_flow(boundary, arriving)
+  if not (any cell in blocked { cell + 1 == boundary }) { return open }
+  min(open, @capacity[boundary - 1] - @lane.capacity)
+}
+
+// The road has so many lanes of this kind in each cell.
+pub spec fn Road.has_lanes(self, lane: Lane, lanes: [Lanes]) -> Bool {
+  @lane == lane and @wave == lane.wave() and @cells.size == lanes.size and every i, count in lanes {
+    @room[i] == count * lane.room and @capacity[i] == count * lane.capacity
+  }
+}
+
 // Returns an empty road, with a cell for each item of `lanes`.
 pub fn Road.new(lane: Lane, lanes: [Lanes], take signals: List<Signal>) -> Road {
   require not lanes.is_empty(), signals.all(signal => signal.boundary <= lanes.size)
   claim result.arrived == 0 and result.signals == old signals
+  claim result.has_lanes(lane, lanes)
 
   Road {
     cells: List.filled(lanes.size, u32(0)),
@@ -116,11 +133,10 @@ pub fn Road.step(edit self, now: Size, arriving: Size, blocked: [Size] = []) {
     if signal.is_red(now) { @flows[signal.boundary] == 0 }
   }
 
-  // Nothing else holds traffic back, apart from a standing bus.
+  // Nothing else holds traffic back, apart from the lane that a standing bus takes.
   claim every boundary in 0..@flows.size {
-    @flows[boundary] == (old self).open_flow(boundary, arriving)
-      or (any cell in blocked { cell + 1 == boundary })
-      or (any signal in @signals { signal.boundary == boundary and signal.is_red(now) })
+    @flows[boundary] == (old self).green_flow(boundary, arriving, blocked)
+      or has_red_at(@signals, boundary, now)
   }
 
   exit = @cells.size
@@ -130,7 +146,16 @@ pub fn Road.step(edit self, now: Size, arriving: Size, blocked: [Size] = []) {
   @flows[0] = u32(min(@waiting, can_receive(@cells[0], @room[0], @capacity[0], @wave)))
   @flows[exit] = can_send(@cells[exit - 1], @capacity[exit - 1])
   find_inner_flows(@cells, @room, @capacity, @wave, edit @flows)
-  for cell in blocked {
+  spec open = @flows
+  for done, cell in blocked {
+    invariant @flows.size == open.size and every boundary in 0..open.size {
+      if any each in blocked[..done] { each + 1 == boundary } {
+        @flows[boundary] == min(Int(open[boundary]), @capacity[boundary - 1] - @lane.capacity)
+      } else {
+        @flows[boundary] == open[boundary]
+      }
+    }
+
     @flows[cell + 1] = min(@flows[cell + 1], @capacity[cell] - u32(@lane.capacity))
   }
 
@@ -152,13 +177,23 @@ pub fn Road.on_street(self) -> Int { @arrived - @waiting - @departed }
 pub fn Road.entered(self) -> Int { @arrived - @waiting }
 
 pub fn Road.is_red_at(self, boundary: Size, now: Size) -> Bool {
-  claim result == any signal in @signals { signal.boundary == boundary and signal.is_red(now) }
+  claim result == has_red_at(@signals, boundary, now)
 
   @signals_at[boundary].any(signal => signal.is_red(now))
 }
 
 // The local speed: the flow that this much traffic can keep up, over that traffic.
+pub spec fn Road.local_speed(self, cell: Int) -> Int {
+  require 0 <= cell < @cells.size
+
+  traffic = Int(@cells[cell])
+  flow = min(traffic, space(traffic, @room[cell], @capacity[cell], @wave))
+  if traffic == 0 { cell_parts } else { flow * cell_parts / traffic }
+}
+
 pub fn Road.speed_in(self, cell: Size) -> Speed {
+  claim result == @local_speed(cell)
+
   traffic = @cells[cell]
   flow = can_receive(traffic, @room[cell], @capacity[cell], @wave)
   if traffic <= flow { cell_parts } else { Int(flow) * cell_parts / Int(traffic) }

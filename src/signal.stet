@@ -13,6 +13,10 @@ pub fn Signal.is_red(self, now: Size) -> Bool {
   @phase(now) >= @green
 }
 
+pub spec fn has_red_at(signals: [Signal], boundary: Int, now: Size) -> Bool {
+  any signal in signals { signal.boundary == boundary and signal.is_red(now) }
+}
+
 // The seconds since the latest green began.
 pub fn Signal.phase(self, now: Size) -> Size { (now + @cycle - @offset) % @cycle }
 
