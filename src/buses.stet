@@ -1,5 +1,6 @@
 // Buses, which move one by one at the local speed of their lane, and never pass each other.
 import ./road { Road, Speed, cell_parts }
+import ./signal { Signal, has_red_at }
 
 // A bus serves a stop in the cell before its boundary, so before any signal that's there.
 pub data Stop { boundary: Size, dwell: Size, on: Size, off: Size } where boundary >= 1
@@ -17,34 +18,144 @@ data Bus {
   dwell_left: Size = 0,
 }
 
-// The street as a bus sees it. The stops are in order, and has_bus_lane has an item for each cell.
+// The street as a bus sees it. has_bus_lane has an item for each cell.
 pub data Course { stops: List<Stop>, has_bus_lane: List<Bool> }
+  where every i in 1..stops.size { stops[i - 1].boundary < stops[i].boundary }
+
+// In the second that starts at `now`, a bus only goes forward, no faster than the speed limit, and
+// not across a red signal.
+pub spec fn is_lawful(signals: [Signal], now: Size, from: Int, to: Int) -> Bool {
+  from <= to <= from + cell_parts and every signal in signals {
+    if from <= signal.boundary * cell_parts < to { not signal.is_red(now) }
+  }
+}
+
+// How many more are aboard after so many stops than at the entrance.
+pub spec fn riders_gained(stops: [Stop], served: Int) -> Int {
+  require 0 <= served <= stops.size
+
+  stops[..served].sum(stop => stop.on - stop.off)
+}
 
 pub type Fleet {
-  course: Course,
+  pub readonly course: Course,
+  pub readonly trips: ProofOnly<List<Trip>> = proof_only([]),  // all that have arrived, in order
   line: Deque<WaitingBus> = Deque(),
   buses: Deque<Bus> = Deque(),  // those on the street, with the furthest along first
   pub readonly riders_waiting: Size = 0,
   pub readonly riders_on_street: Size = 0,
   pub readonly blocked: List<Size> = [],  // cells where a bus stood in a general lane this second
 }
+  // Buses keep their order, so the latest trips are in line, and those before them on the street.
+  claim @line.size + @buses.size <= @trips.size
+  claim every i, bus in @line.items() { bus.riders == @trips[@trips.size - @line.size + i].riders }
+  claim every i, bus in @buses.items() {
+    bus.is_on(@course, @trips[@trips.size - @line.size - @buses.size + i])
+  }
 
-pub fn Fleet.new(take course: Course) -> Fleet { Fleet { course } }
+  // Every rider is counted once.
+  claim @riders_waiting == @line.items().sum(bus => bus.riders)
+  claim @riders_on_street == @buses.items().sum(bus => bus.riders)
+
+// The bus has missed no stop, only stands at one, and has its trip's riders and the stops' so far.
+spec fn Bus.is_on(self, course: Course, trip: Trip) -> Bool {
+  stops = course.stops
+  @next_stop <= stops.size
+    and (@next_stop == stops.size or @position <= stops[@next_stop].boundary * cell_parts)
+    and (@dwell_left == 0 or course.has_stop_at(@position))
+    and @riders == trip.riders + riders_gained(stops, @next_stop)
+}
+
+spec fn Course.has_stop_at(self, position: Int) -> Bool {
+  any stop in @stops { position == stop.boundary * cell_parts }
+}
+
+// The trips before this one have left the street.
+pub spec fn Fleet.gone(self) -> Int { @trips.size - @line.size - @buses.size }
+
+// Where a trip's bus is, on a street of so many cells. That's the entrance until it has entered,
+// and just past the exit once it's gone.
+pub spec fn Fleet.position_of(self, trip: Int, cell_count: Int) -> Int {
+  outside = cell_count * cell_parts + 1
+  if trip < @gone() { return outside }
+  bus = @buses.items().get(trip - @gone()) else return 0
+  min(bus.position, outside)
+}
+
+pub fn Fleet.new(take course: Course) -> Fleet {
+  claim result.course == old course and result.trips == []
+
+  Fleet { course }
+}
 
 // Counts the buses that are waiting to enter or on the street.
 pub fn Fleet.size(self) -> Int { @line.size + @buses.size }
 
 // The bus waits behind every car that came before it, even if a bus lane starts at the entrance.
 pub fn Fleet.arrive(edit self, trip: Trip, road: Road) {
+  claim @trips == old @trips + [trip]
+  claim every each: Int {
+    @position_of(each, road.cells.size) == (old self).position_of(each, road.cells.size)
+  }
+
+  @trips = proof_only(@trips + [trip])
   @line.push_back(WaitingBus { riders: trip.riders, turn: road.arrived })
   @riders_waiting += trip.riders
 }
 
 // Runs the second that starts at `now`. The road has to be as it was at that time.
 pub fn Fleet.step(edit self, road: Road, now: Size) {
+  spec cell_count = road.cells.size
+
+  // No bus speeds or runs a red signal. So none can be gone unless it has driven through the exit.
+  claim every trip in 0..@trips.size {
+    from = (old self).position_of(trip, cell_count)
+    is_lawful(road.signals, now, from, @position_of(trip, cell_count))
+  }
+
+  // A bus on the street has gone at its lane's speed. Only a stop or the bus ahead cuts that short.
+  claim every trip in 0..@trips.size {
+    to = @position_of(trip, cell_count)
+    if 0 < to <= cell_count * cell_parts {
+      free = @course.driven_to(road, now, (old self).position_of(trip, cell_count))
+      is_held = @course.has_stop_at(to)
+        or (trip > 0 and to >= @position_of(trip - 1, cell_count) - cell_parts)
+      to == free or (to < free and is_held)
+    }
+  }
+
+  limit = @drive_all(road, now)
+  if @buses.first() is some(bus) and bus.position > road.cells.size * cell_parts {
+    @riders_on_street -= bus.riders
+    _ = @buses.pop_front()
+  }
+
+  @admit(road, now, limit)
+}
+
+// Returns how far another bus could go behind them.
+fn Fleet.drive_all(edit self, road: Road, now: Size) -> Int {
+  claim @buses.size == old @buses.size and result == limit_for(@buses.items(), @buses.size)
+  claim every i, bus in @buses.items() {
+    from = (old @buses).items()[i].position
+    @course.allows(road, now, from, bus.position, limit_for(@buses.items(), i))
+  }
+
   @blocked.clear()
   var limit = Int.max_value()
   for i in 0..@buses.size {
+    invariant @buses.size == old @buses.size and limit == limit_for(@buses.items(), i)
+    invariant @riders_on_street == @buses.items().sum(bus => bus.riders)
+    invariant every j, bus in @buses.items() {
+      bus.is_on(@course, @trips[@trips.size - @line.size - @buses.size + j])
+    }
+
+    invariant every j in i..@buses.size { @buses.items()[j] == (old @buses).items()[j] }
+    invariant every j in 0..i {
+      (from, to) = ((old @buses).items()[j].position, @buses.items()[j].position)
+      @course.allows(road, now, from, to, limit_for(@buses.items(), j))
+    }
+
     edit bus = @buses[i]
     if bus.dwell_left > 0 {
       bus.dwell_left -= 1
@@ -59,15 +170,35 @@ pub fn Fleet.step(edit self, road: Road, now: Size) {
     limit = bus.position - cell_parts
   }
 
-  if @buses.first() is some(bus) and bus.position > road.cells.size * cell_parts {
-    @riders_on_street -= bus.riders
-    _ = @buses.pop_front()
-  }
+  limit
+}
 
-  @admit(road, now, limit)
+// A bus stays a cell behind the one ahead.
+spec fn limit_for(buses: [Bus], index: Int) -> Int {
+  require 0 <= index <= buses.size
+
+  if index == 0 { Int.max_value() } else { buses[index - 1].position - cell_parts }
+}
+
+// The move is lawful, and at the lane's speed unless it ends at a stop or at `limit`.
+spec fn Course.allows(self, road: Road, now: Size, from: Int, to: Int, limit: Int) -> Bool {
+  free = @driven_to(road, now, from)
+  is_lawful(road.signals, now, from, to)
+    and (to == free or (to < free and (to >= limit or @has_stop_at(to))))
 }
 
 fn Fleet.admit(edit self, road: Road, now: Size, limit: Int) {
+  spec before = (old @buses).items()
+  claim @gone() == (old self).gone()
+  claim before.size <= @buses.size <= before.size + 1
+  claim every i, bus in @buses.items() {
+    if i < before.size {
+      bus == before[i]
+    } else {
+      @course.allows(road, now, 0, bus.position, limit)
+    }
+  }
+
   next = @line.first() else return
   if road.entered() < next.turn { return }
 
@@ -84,8 +215,14 @@ fn Fleet.admit(edit self, road: Road, now: Size, limit: Int) {
 // Only this moves a bus. It goes for a second, but not past `limit` or the next stop, where riders
 // get off and on.
 fn Bus.drive(edit self, course: Course, road: Road, now: Size, limit: Int) {
-  claim @position <= old @position + cell_parts
-  claim not runs_red(road, now, old @position, @position)
+  proved require if course.stops.get(@next_stop) is some(stop) {
+    @position <= stop.boundary * cell_parts
+  }
+
+  claim course.allows(road, now, old @position, @position, limit)
+  claim every trip: Trip {
+    if (old self).is_on(course, trip) and old @dwell_left == 0 { @is_on(course, trip) }
+  }
 
   if limit <= @position { return }
 
@@ -98,17 +235,29 @@ fn Bus.drive(edit self, course: Course, road: Road, now: Size, limit: Int) {
   }
 }
 
-spec fn runs_red(road: Road, now: Size, from: Int, to: Int) -> Bool {
-  any signal in road.signals {
-    signal.is_red(now) and from <= signal.boundary * cell_parts < to
-  }
+// The speed of the lane that a bus is in. Nothing slows it in a bus lane, or beyond the exit.
+spec fn Course.lane_speed(self, road: Road, cell: Int) -> Int {
+  is_shared = 0 <= cell < road.cells.size and @has_bus_lane.get(cell) == false
+  if is_shared { road.local_speed(cell) } else { cell_parts }
 }
 
-// Returns where a second's driving ends. That crosses at most one boundary, and any time that's
-// left after it is spent at the next cell's speed.
+// Where a second's driving ends. That crosses at most one boundary, and any time that's left after
+// it is spent at the next cell's speed.
+spec fn Course.driven_to(self, road: Road, now: Size, from: Int) -> Int {
+  opaque
+
+  cell = (from + cell_parts - 1) / cell_parts - 1
+  edge = (cell + 1) * cell_parts
+  speed = @lane_speed(road, cell)
+  next_speed = if has_red_at(road.signals, cell + 1, now) { 0 } else { @lane_speed(road, cell + 1) }
+  if from == edge { return edge + next_speed }
+  if from + speed <= edge { return from + speed }
+  edge + next_speed * (from + speed - edge) / speed
+}
+
 fn Course.reach(self, road: Road, now: Size, position: Size) -> Size {
-  claim position <= result <= position + cell_parts
-  claim not runs_red(road, now, position, result)
+  claim result == @driven_to(road, now, position)
+  claim is_lawful(road.signals, now, position, result)
 
   boundary = position.ceil_div(cell_parts)
   edge = boundary * cell_parts
@@ -119,7 +268,8 @@ fn Course.reach(self, road: Road, now: Size, position: Size) -> Size {
   edge + @speed_in(road, boundary) * (position + speed - edge) / speed
 }
 
-// Nothing slows a bus in a bus lane, or beyond the exit.
 fn Course.speed_in(self, road: Road, cell: Size) -> Speed {
+  claim result == @lane_speed(road, cell)
+
   if cell >= road.cells.size or @has_bus_lane[cell] { cell_parts } else { road.speed_in(cell) }
 }
