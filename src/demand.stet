@@ -256,6 +256,20 @@ pub fn Demand.traffic(self) -> Size {
   @spells.last()?.traffic else 0
 }
 
+// Once the demand has ended, no more cars come.
+pub proof fn Demand.is_all_in(self, elapsed: Int) {
+  require elapsed >= @seconds
+  claim @cars_before(elapsed) == @cars_before(@seconds)
+
+  traffic_adds_up(self, elapsed)
+  traffic_adds_up(self, @seconds)
+}
+
+// The first `count` trips are just those that are due before `now`.
+pub spec fn Demand.has_sent(self, count: Int, now: Int) -> Bool {
+  0 <= count <= @trips.size and every i, trip in @trips { (i < count) == (trip.due < now) }
+}
+
 // Returns the least time that's a whole number of each of these, unless that's over a day.
 pub fn common_period(periods: [Int]) -> Size? {
   var common = 1

@@ -53,7 +53,7 @@ pub fn watch(
   show: fn(Size, Queues),
 ) {
   if not can_pack(street) {
-    var run = Run.new(street, layout)
+    var run = Run.new(street, layout, demand)
     for i, seconds in spans { show(i, run.watch(demand, seconds)) }
     return
   }

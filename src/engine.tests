@@ -147,7 +147,7 @@ test "a packed run has the plain run's queues" (size: u8) {
   street = any_street(1 + size % 70)
   (demand, layout) = (any_demand(street, 100), any_layout(street))
   spans: List<Size> = List.filled_by(4, _ => Sim.below(60))
-  var plain = Run.new(street, layout), shown = 0
+  var plain = Run.new(street, layout, demand), shown = 0
   watch(street, demand, layout, spans, (i, queues) => {
     expect queues == plain.watch(demand, spans[i])
     shown += 1

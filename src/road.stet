@@ -93,7 +93,7 @@ spec fn Road.green_flow(self, boundary: Int, arriving: Int, blocked: [Size]) -> 
 }
 
 // The road has so many lanes of this kind in each cell.
-pub spec fn Road.has_lanes(self, lane: Lane, lanes: [Lanes]) -> Bool {
+pub spec fn Road.has_lanes(self, lane: Lane, lanes: [Int]) -> Bool {
   @lane == lane and @wave == lane.wave() and @cells.size == lanes.size and every i, count in lanes {
     @room[i] == count * lane.room and @capacity[i] == count * lane.capacity
   }

@@ -1,6 +1,7 @@
 // Runs one layout until everyone has left the street, and adds up the time that they spent.
-import ./buses { Course, Fleet }
+import ./buses { Course, Fleet, is_lawful }
 import ./demand { Demand, seconds_per_day }
+import ./history { Census, History, Trial, total_of }
 import ./road { Road }
 import ./street { Layout, Street }
 
@@ -26,24 +27,66 @@ pub data Outcome {
 pub type Run {
   pub readonly road: Road,
   fleet: Fleet,
+  history: ProofOnly<History>,
   pub readonly elapsed: Size = 0,  // seconds since the demand started
   next_trip: Size = 0,
   cars: TimeSpent = TimeSpent {},
   riders: TimeSpent = TimeSpent {},
   bus_seconds: Size = 0,
 }
+  claim is_laid_out(@road, @fleet.course, @history.trial)
 
-pub fn Run.new(street: Street, layout: Layout) -> Run {
-  claim result.road.signals == street.signals
+  // Just the demand's cars and buses have arrived so far.
+  claim @road.arrived == @history.trial.demand.cars_before(@elapsed)
+  claim @history.trial.demand.has_sent(@next_trip, @history.trial.demand.start + @elapsed)
+  claim @fleet.trips == @history.trial.demand.trips[..@next_trip]
+
+  // The time so far is that of every second's census.
+  claim @history.seconds.size == @elapsed
+  claim total_of(@history.seconds) == Census {
+    cars_waiting: @cars.waiting,
+    cars_on_street: @cars.on_street,
+    riders_waiting: @riders.waiting,
+    riders_on_street: @riders.on_street,
+    buses: @bus_seconds,
+  }
+
+spec fn is_laid_out(road: Road, course: Course, trial: Trial) -> Bool {
+  street = trial.street
+  road.has_lanes(street.lane, street.lanes_left(trial.layout))
+    and road.signals == street.signals
+    and course.stops == street.stops
+    and course.has_bus_lane.size == street.lanes.size
+    and every cell in 0..street.lanes.size {
+      course.has_bus_lane[cell] == trial.layout.has_bus_lane(cell)
+    }
+}
+
+spec fn census_of(road: Road, fleet: Fleet) -> Census {
+  Census {
+    cars_waiting: road.waiting,
+    cars_on_street: road.cells.sum(),
+    riders_waiting: fleet.riders_waiting,
+    riders_on_street: fleet.riders_on_street,
+    buses: fleet.trips.size - fleet.gone(),
+  }
+}
+
+pub fn Run.new(street: Street, layout: Layout, demand: Demand) -> Run {
+  claim result.history.trial == Trial { street, layout, demand } and result.elapsed == 0
 
   has_bus_lane = List.filled_by(street.lanes.size, cell => layout.has_bus_lane(cell))
   Run {
     road: Road.new(street.lane, street.general_lanes(layout), street.signals),
     fleet: Fleet.new(Course { stops: street.stops, has_bus_lane }),
+    history: proof_only(History { trial: Trial { street, layout, demand }, seconds: [] }),
   }
 }
 
 pub fn Run.step(edit self, demand: Demand) {
+  proved require demand == @history.trial.demand
+  claim @history == (old @history).plus(census_of(@road, @fleet))
+
   // The second is charged to all the traffic that has arrived and not left, wherever it is.
   claim @cars.total() == (old @cars).total() + @road.arrived - @road.departed
   claim @cars.waiting == old @cars.waiting + @road.waiting
@@ -57,8 +100,21 @@ pub fn Run.step(edit self, demand: Demand) {
     if signal.is_red(demand.start + old @elapsed) { @road.flows[signal.boundary] == 0 }
   }
 
+  // So does every bus, which also keeps to the speed limit.
+  claim every trip in 0..@next_trip {
+    from = (old @fleet).position_of(trip, @road.cells.size)
+    to = @fleet.position_of(trip, @road.cells.size)
+    is_lawful(@road.signals, demand.start + old @elapsed, from, to)
+  }
+
   now = demand.start + @elapsed
   while demand.trips.get(@next_trip) is some(trip) and trip.due <= now {
+    invariant @next_trip <= demand.trips.size and @fleet.trips == demand.trips[..@next_trip]
+    invariant every i in 0..@next_trip { demand.trips[i].due <= now }
+    invariant every each: Int {
+      @fleet.position_of(each, @road.cells.size) == (old @fleet).position_of(each, @road.cells.size)
+    }
+
     @fleet.arrive(trip, @road)
     @next_trip += 1
   }
@@ -72,12 +128,16 @@ pub fn Run.step(edit self, demand: Demand) {
   @riders.waiting += @fleet.riders_waiting
   @riders.on_street += @fleet.riders_on_street
   @bus_seconds += @fleet.size()
+  @history = proof_only(@history.plus(census_of(@road, @fleet)))
 }
 
 // What a picture shows of some seconds. `queued` has each cell's sum of Road.add_queued.
 pub data Queues { queued: List<Int>, most_waiting: Size }
 
 pub fn Run.watch(edit self, demand: Demand, seconds: Size) -> Queues {
+  proved require demand == @history.trial.demand
+  claim @history.trial == old @history.trial
+
   var queues = Queues { queued: List.filled(@road.cells.size, 0), most_waiting: 0 }
   for _ in 0..seconds {
     @step(demand)
@@ -107,15 +167,16 @@ pub fn simulate_layout(
 ) -> Outcome {
   claim if succeeds { serves_all(result, demand) }
 
-  var run = Run.new(street, layout)
+  var run = Run.new(street, layout, demand)
   while not run.is_over(demand) {
-    invariant run.road.arrived == demand.cars_before(min(run.elapsed, demand.seconds))
+    invariant run.history.trial == Trial { street, layout, demand }
     decreases max_seconds - run.elapsed
 
     if run.elapsed >= max_seconds { fail NeverClears { layout: layout.name } }
     run.step(demand)
   }
 
+  proof demand.is_all_in(run.elapsed)
   Outcome {
     cars: run.cars,
     riders: run.riders,

@@ -20,7 +20,17 @@ pub fn Layout.has_bus_lane(self, cell: Size) -> Bool {
   @stretches.any(stretch => stretch.start <= cell < stretch.end)
 }
 
-// Returns the lanes that the layout leaves for cars in each cell. It has to leave at least one.
+// The lanes that the layout leaves for cars in each cell.
+pub spec fn Street.lanes_left(self, layout: Layout) -> List<Int> {
+  range_list(0, @lanes.size).map(cell => {
+    is_taken = any stretch in layout.stretches { stretch.start <= cell < stretch.end }
+    @lanes[cell] - Int(is_taken)
+  })
+}
+
+// The layout has to leave at least one lane in each cell.
 pub fn Street.general_lanes(self, layout: Layout) -> List<Lanes> {
+  claim result == @lanes_left(layout)
+
   List.filled_by(@lanes.size, cell => @lanes[cell] - Int(layout.has_bus_lane(cell)))
 }

@@ -1,0 +1,34 @@
+// What was counted in each second of a run. Only proofs keep this, so it costs nothing. It ties the
+// totals that are ranked to the run that they came from, in the same words for both versions.
+import ./demand { Demand }
+import ./street { Layout, Street }
+
+// What a run is of.
+pub spec data Trial { street: Street, layout: Layout, demand: Demand }
+
+// All that has arrived and not left, as a second ends. Cars are in units of traffic. Summed over
+// some seconds, it's the time that was spent in them.
+pub spec data Census {
+  cars_waiting: Int,
+  cars_on_street: Int,
+  riders_waiting: Int,
+  riders_on_street: Int,
+  buses: Int,
+}
+
+// `seconds` has an item for each one since the demand started.
+pub spec data History { trial: Trial, seconds: List<Census> }
+
+pub spec fn History.plus(self, census: Census) -> History {
+  History { trial: @trial, seconds: @seconds + [census] }
+}
+
+pub spec fn total_of(seconds: [Census]) -> Census {
+  Census {
+    cars_waiting: seconds.sum(each => each.cars_waiting),
+    cars_on_street: seconds.sum(each => each.cars_on_street),
+    riders_waiting: seconds.sum(each => each.riders_waiting),
+    riders_on_street: seconds.sum(each => each.riders_on_street),
+    buses: seconds.sum(each => each.buses),
+  }
+}
