@@ -1,8 +1,11 @@
 // The same road as ../road.stet, for n layouts at once. Each cell is 16 bits, so that a vector
 // holds 32 of them.
+part proofs/road
+
 import cpu/simd512
 import ../road { Lane, Lanes, wave_bits }
 import ./grid { Grid, row_slots, rows_per_block }
+import ./plan { Plan, lanes_at }
 
 // The most traffic that a cell may have room for. That's 6 lanes at 72 km/h, or 10 at 43.
 pub const max_room = 65_534
@@ -20,8 +23,79 @@ pub type Road<n> {
   limits: List<u16>,       // the most that can cross each boundary in this second
   open_limits: List<u16>,  // the same, if every signal were green
   wave: u16,
+  pub readonly plan: ProofOnly<Plan>,
 }
-  claim fits(@cells, @room, n) and @limits.size == @room.size
+  claim @grid.width == n and 1 <= @plan.cell_count < @grid.places()
+  claim @room.size == (@grid.rows + 1) * row_slots and @gates.size == @plan.cell_count + 1
+  claim fits(@cells, @room, n) and @limits.size == @room.size and @open_limits.size == @room.size
+  claim @wave == wave_of(@plan.lane).speed
+  claim every boundary, gate in @gates { gate / 2 == @grid.first_slot(boundary) - row_slots }
+  claim every k in 0..n {
+    every cell in 0..@grid.places() { @is_as_planned(k, cell) }
+  }
+
+  claim is_in_bounds(@cells, @grid, @plan)
+
+// The cell has its layout's room. Its way in is shut at a red signal, and never wider than its
+// lanes. Past the exit, nothing narrows it.
+spec fn Road.is_as_planned(self, k: Int, cell: Int) -> Bool {
+  slot = @grid.first_slot(cell) + k
+  open = @open_limits.get(slot) else return false
+  @room.get(slot) is some(room)
+    and room == @plan.room_in(k, cell) + wave_of(@plan.lane).extra_room
+    and open <= @plan.full_limit(k, cell)
+    and (cell <= @plan.cell_count or open == @plan.full_limit(k, cell))
+    and @limits.get(slot) == if @is_red(cell) { 0 } else { open }
+}
+
+// No cell is over its room, and those past the exit have no more than a second can bring.
+pub spec fn is_in_bounds(cells: [u8], grid: Grid, plan: Plan) -> Bool {
+  every k in 0..grid.width {
+    every cell in 0..grid.places() {
+      traffic = traffic_at(cells, grid, k, cell)
+      traffic <= plan.room_in(k, cell)
+        and (cell < plan.cell_count or traffic <= plan.full_limit(k, plan.cell_count))
+    }
+  }
+}
+
+pub spec fn shows_red(gates: [u32], boundary: Int) -> Bool {
+  gates.get(boundary) is some(gate) and gate % 2 == 1
+}
+
+pub spec fn Road.is_red(self, boundary: Int) -> Bool { shows_red(@gates, boundary) }
+
+spec fn traffic_at(cells: [u8], grid: Grid, k: Int, cell: Int) -> Int {
+  slot = grid.first_slot(cell) + k
+  if 0 <= slot and 2 * slot + 2 <= cells.size { traffic_in(cells, slot) } else { 0 }
+}
+
+// The traffic in all of layout k's cells before `end`.
+pub spec fn traffic_before(cells: [u8], grid: Grid, k: Int, end: Int) -> Int {
+  decreases end
+  claim result >= 0
+
+  if end <= 0 {
+    0
+  } else {
+    traffic_before(cells, grid, k, end - 1) + traffic_at(cells, grid, k, end - 1)
+  }
+}
+
+pub spec fn Road.traffic(self, k: Int, cell: Int) -> Int { traffic_at(@cells, @grid, k, cell) }
+
+pub spec fn Road.on_street(self, k: Int) -> Int {
+  traffic_before(@cells, @grid, k, @plan.cell_count)
+}
+
+// The model's rule. Nothing crosses a red signal. Any other boundary passes the lesser of what's
+// sent from behind and received ahead, up to its limit.
+pub spec fn Road.flow(self, k: Int, boundary: Int, sent: [u16]) -> Int {
+  if @is_red(boundary) { return 0 }
+  behind = if boundary == 0 { Int(sent.get(k) else 0) } else { @traffic(k, boundary - 1) }
+  limit = @open_limits.get(@grid.first_slot(boundary) + k) else 0
+  min(min(behind, limit), @plan.space_in(k, boundary, @traffic(k, boundary)))
+}
 
 spec fn traffic_in(cells: [u8], slot: Int) -> Int {
   require 0 <= slot, 2 * slot + 2 <= cells.size
@@ -47,9 +121,18 @@ pub data Crossings<n> { entered: [u16; n], departed: [u16; n] }
 // A cell receives its free room times `speed` over 2^16, which takes one vector instruction.
 data Wave { speed: u16, extra_room: Int }
 
+spec fn wave_of(lane: Lane) -> Wave {
+  opaque
+
+  Wave.of(lane)
+}
+
 fn Wave.of(lane: Lane) -> Wave {
+  claim never panics
+  claim 0 <= result.extra_room <= 1
+
   // It receives just what the plain road's cell would.
-  claim every free in 0..=max_room {
+  claim every free in 0..(1 << 16) - result.extra_room {
     (free + result.extra_room) * result.speed / (1 << 16) == free * lane.wave() / (1 << wave_bits)
   }
 
@@ -62,46 +145,89 @@ fn Wave.of(lane: Lane) -> Wave {
 
 // Returns an empty road with every signal green. `lanes_of` gives a layout's lanes in each cell.
 pub fn Road.new<n>(lane: Lane, cell_count: Size, lanes_of: fn(Size) -> List<Lanes>) -> Road<n> {
+  require cell_count >= 1
+  claim result.plan.lane == lane and result.plan.cell_count == cell_count
+  claim result.plan.layouts.size == n and every k in 0..n { result.plan.layouts[k] == lanes_of(k) }
+  claim every k in 0..n { result.on_street(k) == 0 }
+  claim every boundary: Int { not result.is_red(boundary) }
+
   grid = Grid.holding(cell_count, n)
   wave = Wave.of(lane)
+  prove wave == wave_of(lane)
+  proof slots_are_apart(grid)
+  spec var layouts: List<List<Int>> = []
   slots = List.filled_by(grid.cell_count(), cell => u32(grid.slot_of(cell)))
   var room = List.filled(grid.slot_count(), u16(0)), limits = List.filled(grid.slot_count(), u16(0))
   for layout in 0..n {
+    invariant layouts.size == layout
+      and every k, lanes in layouts { lanes == lanes_of(k) and lanes.size == cell_count }
+    invariant every k in 0..layout {
+      is_filled(room, limits, grid, lane, layouts[k], k, slots.size)
+    }
+
     lanes = lanes_of(layout)
+    if lanes.size != cell_count { panic("a layout has lanes for each cell") }
     var behind = lanes[0]
     for cell, slot in slots {
+      invariant behind == lanes_at(lanes, cell - 1)
+      invariant every k in 0..layout {
+        is_filled(room, limits, grid, lane, layouts[k], k, slots.size)
+      }
+
+      invariant is_filled(room, limits, grid, lane, lanes, layout, cell)
+
       here = lanes.get(cell) else behind
       room[slot + layout] = u16(here * lane.room + wave.extra_room)
       limits[slot + layout] = u16(min(behind, here) * lane.capacity)
       behind = here
     }
+
+    spec layouts = layouts + [lanes]
+  }
+
+  cells = List.filled(2 * grid.slot_count() + 2, u8(0))  // A gather reads two bytes more.
+  prove every k in 0..n { traffic_before(cells, grid, k, cell_count) == 0 } by {
+    starts_empty(cells, grid, k, cell_count)
   }
 
   Road {
     grid,
-    cells: List.filled(2 * grid.slot_count() + 2, u8(0)),  // A gather reads two bytes more.
+    cells,
     gates: slots[..cell_count + 1].map(slot => 2 * (slot - row_slots)),
     room,
     open_limits: limits,
     limits,
     wave: wave.speed,
+    plan: proof_only(Plan { lane, cell_count, layouts }),
   }
 }
 
-fn Road.slot_of(self, boundary: Size) -> Size { Int(@gates[boundary] >> 1) + row_slots }
+fn Road.slot_of(self, boundary: Size) -> Size {
+  claim boundary <= @plan.cell_count and result == @grid.first_slot(boundary)
+
+  Int(@gates[boundary] >> 1) + row_slots
+}
 
 // Goes back to what `cells` once held.
 pub fn Road.restore(edit self, cells: [u8]) {
+  proved require is_in_bounds(cells, @grid, @plan)
   require cells.size == @cells.size
   require every slot in row_slots..@room.size { cells.load_le16(2 * slot) <= @room[slot] }
   require every k in n..row_slots {
     cells.load_le16(2 * k) == cells.load_le16(2 * (@room.size - row_slots + k - n))
   }
 
+  claim @cells == cells
+
   @cells.copy_from(cells)
 }
 
 pub fn Road.set_red(edit self, boundary: Size, is_red: Bool) {
+  claim every each: Int {
+    @is_red(each) == if each == boundary { is_red } else { (old self).is_red(each) }
+  }
+
+  proof slots_are_apart(@grid)
   slot = @slot_of(boundary)
   @gates[boundary] = (@gates[boundary] & ~1) | u32(is_red)
   edit limits = @limits[slot..slot + n]
@@ -110,10 +236,17 @@ pub fn Road.set_red(edit self, boundary: Size, is_red: Bool) {
 
 // The most that can cross a boundary in a second of green.
 pub fn Road.limit(self, layout: Size, boundary: Size) -> u16 {
+  require layout < n
+  claim result <= @plan.full_limit(layout, boundary)
+
   @open_limits[@slot_of(boundary) + layout]
 }
 
 pub fn Road.set_limit(edit self, layout: Size, boundary: Size, limit: u16) {
+  require layout < n
+  proved require limit <= @plan.full_limit(layout, boundary)
+
+  proof slots_are_apart(@grid)
   slot = @slot_of(boundary) + layout
   @open_limits[slot] = limit
   @limits[slot] = if @gates[boundary] & 1 == 1 { 0 } else { limit }
@@ -121,7 +254,42 @@ pub fn Road.set_limit(edit self, layout: Size, boundary: Size, limit: u16) {
 
 // Runs a second, in which each layout is sent so much from the line at its entrance.
 pub inline fn Road.step(edit self, sent: [u16; n]) -> Crossings<n> {
+  spec before = old self
+
+  // Traffic moves only by the flows, from each place to the next.
+  claim every k in 0..n {
+    result.entered[k] == before.flow(k, 0, sent)
+      and result.departed[k] == before.flow(k, @plan.cell_count, sent)
+      and every cell in 0..@plan.cell_count {
+        @traffic(k, cell)
+          == before.traffic(k, cell) + before.flow(k, cell, sent) - before.flow(k, cell + 1, sent)
+      }
+  }
+
+  claim every k in 0..n {
+    @on_street(k) == before.on_street(k) + result.entered[k] - result.departed[k]
+  }
+
   entered = pass_traffic(edit @cells, @room, @limits, @wave, sent)
+  prove before.passes_to(@cells, sent)
+  prove every k in 0..n {
+    every cell in 0..@grid.places() { has_passed(before, @cells, sent, k, cell) }
+  } by {
+    cell_passes(before, @cells, sent, k, cell)
+  }
+
+  prove every k in 0..n { entered[k] == before.flow(k, 0, sent) } by {
+    flow_in_is(before, sent, k, 0)
+    @grid.leads_on(0)
+  }
+
+  prove every k in 0..n {
+    traffic_before(@cells, @grid, k, @plan.cell_count)
+      == before.on_street(k) + before.flow(k, 0, sent) - before.flow(k, @plan.cell_count, sent)
+  } by {
+    none_is_lost(before, @cells, sent, k, @plan.cell_count)
+  }
+
   exit = 2 * @slot_of(@gates.size - 1)
   spare = @cells[exit..exit + 2 * n]
   var departed = [u16(0); n]

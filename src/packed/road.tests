@@ -16,7 +16,7 @@ fn any_signal(cell_count: Size) -> Signal {
   Signal { boundary, cycle, green: 1 + Sim.below(cycle), offset: Sim.below(cycle) }
 }
 
-fn Road.traffic(self, layout: Size, cell: Size) -> u16 {
+fn Road.read_cell(self, layout: Size, cell: Size) -> u16 {
   @cells.load_le16(2 * (@slot_of(cell) + layout))
 }
 
@@ -45,7 +45,7 @@ fn expect_same_as_plain<n>(cell_count: Size) {
       each.step(now, arriving)
       expect u32(crossings.entered[k]) == each.flows[0]
       expect u32(crossings.departed[k]) == each.flows[cell_count]
-      expect List.filled_by(cell_count, cell => u32(road.traffic(k, cell))) == each.cells
+      expect List.filled_by(cell_count, cell => u32(road.read_cell(k, cell))) == each.cells
     }
   }
 }
