@@ -3,6 +3,7 @@ import cpu/simd
 import cpu/simd512
 import ../road as plain { cell_parts, wave_bits }
 import ./grid { row_slots }
+import ./road { shows_red }
 
 // So that a position fits in an i32.
 pub const max_cells = 32_000
@@ -33,8 +34,8 @@ pub data Motion {
 
 // A Motion for each layout. The first Rank has the bus that's furthest along in each, and so on.
 pub type Rank<n> {
-  position: [Position; n] = [0; n],
-  stops_at: [Position; n] = [0; n],
+  pub readonly position: [Position; n] = [0; n],
+  pub readonly stops_at: [Position; n] = [0; n],
   report_at: [i32; n] = [i32.max_value(); n],
   rest: [u32; n] = [0; n],
   free_here: [Units; n] = [always_free.free; n],
@@ -77,6 +78,39 @@ pub fn Outlook.new<n>() -> Outlook<n> { Outlook {} }
 // The layouts, as bits, whose bus in this rank needs attention.
 pub data Report { rank: u16, layouts: u16 }
 
+// A bus goes forward by at most a cell, and stays behind a red gate.
+pub spec fn obeys_gates(gates: [u32], from: Int, to: Int) -> Bool {
+  boundary = (from + cell_parts - 1) / cell_parts
+  from <= to <= from + cell_parts
+    and (to <= boundary * cell_parts or not shows_red(gates, boundary))
+}
+
+// Each bus of the rank has done that, and hasn't gone past its stop.
+pub spec fn Rank.has_driven(self, before: Rank<n>, gates: [u32]) -> Bool {
+  @stops_at == before.stops_at and every k in 0..n {
+    obeys_gates(gates, before.position[k], @position[k])
+      and @position[k] <= max(before.position[k], @stops_at[k])
+  }
+}
+
+// Each bus of the rank that has moved is still a cell behind the one `ahead`.
+pub spec fn Rank.keeps_behind(self, before: Rank<n>, ahead: Rank<n>) -> Bool {
+  every k in 0..n {
+    @position[k] <= max(Int(before.position[k]), ahead.position[k] - cell_parts)
+  }
+}
+
+// So it is with the first so many ranks, and the others haven't been touched.
+pub spec fn have_driven<n>(ranks: [Rank<n>], before: [Rank<n>], gates: [u32], count: Int) -> Bool {
+  ranks.size == before.size and every i, rank in ranks {
+    if i < count {
+      rank.has_driven(before[i], gates) and (i == 0 or rank.keeps_behind(before[i], ranks[i - 1]))
+    } else {
+      rank == before[i]
+    }
+  }
+}
+
 // Drives every bus for a second, and returns how many of the reports it has filled in.
 // Each stage takes long to answer, so it has a loop of its own, in which the ranks can overlap.
 pub simd fn drive<n>(
@@ -88,6 +122,7 @@ pub simd fn drive<n>(
   wave: Wave,
 ) -> Size {
   require outlooks.size == ranks.size, reports.size == ranks.size, cells.size >= 2 * row_slots
+  claim have_driven(ranks, old ranks, gates, ranks.size)
 
   simd512.enable()
   simd.enable_gathers()
@@ -95,12 +130,29 @@ pub simd fn drive<n>(
     return drive_singly(edit ranks, edit reports, cells, gates, wave)
   }
 
-  for i, edit outlook in outlooks { outlook.find_gates(ranks[i], gates) }
-  for edit outlook in outlooks { outlook.find_traffic(cells) }
-  for i, edit outlook in outlooks { outlook.find_speeds(ranks[i], wave) }
+  for i, edit outlook in outlooks {
+    invariant every j in 0..i { outlooks[j].has_gates(ranks[j], gates) }
+
+    outlook.find_gates(ranks[i], gates)
+  }
+
+  for edit outlook in outlooks {
+    invariant every j in 0..ranks.size { outlooks[j].has_gates(ranks[j], gates) }
+
+    outlook.find_traffic(cells)
+  }
+
+  for i, edit outlook in outlooks {
+    invariant every j in 0..ranks.size { outlooks[j].has_gates(ranks[j], gates) }
+
+    outlook.find_speeds(ranks[i], wave)
+  }
 
   var limit = [i32.max_value(); n], report_count = 0
   for i, edit rank in ranks {
+    invariant have_driven(ranks, old ranks, gates, i)
+    invariant every k in 0..n { i == 0 or limit[k] == ranks[i - 1].position[k] - cell_parts }
+
     layouts = rank.move(outlooks[i], edit limit)
     reports[report_count] = Report { rank: u16(i), layouts }
     report_count += Int(layouts != 0)
@@ -109,7 +161,15 @@ pub simd fn drive<n>(
   report_count
 }
 
+spec fn Outlook.has_gates(self, rank: Rank<n>, gates: [u32]) -> Bool {
+  every k in 0..n {
+    gates.get((rank.position[k] + cell_parts - 1) / cell_parts) == @gate[k]
+  }
+}
+
 inline fn Outlook.find_gates(edit self, rank: Rank<n>, gates: [u32]) {
+  claim @has_gates(rank, gates)
+
   for k in 0..n {
     @gate[k] = gates[(rank.position[k] + (cell_parts - 1)) >> 16]
   }
@@ -128,16 +188,27 @@ inline fn Outlook.find_traffic(edit self, cells: [u8]) {
 inline fn Outlook.find_speeds(edit self, rank: Rank<n>, wave: Wave) {
   for k in 0..n {
     @speed_here[k] = speed_in(@traffic_here[k], rank.free_here[k], rank.room_here[k], wave)
-    open = speed_in(@traffic_ahead[k], rank.free_ahead[k], rank.room_ahead[k], wave)
-    @speed_ahead[k] = if @gate[k] & 1 == 1 { 0.0 } else { open }
+    @speed_ahead[k] = speed_in(@traffic_ahead[k], rank.free_ahead[k], rank.room_ahead[k], wave)
   }
 }
 
-// No bus passes its `limit`, which is then set for the one behind. Returns those to report.
+// No bus passes a red gate, or its `limit`, which is then set for the one behind. Returns those to
+// report.
 inline fn Rank.move(edit self, outlook: Outlook<n>, edit limit: [i32; n]) -> u16 {
+  claim every k in 0..n {
+    from = Int((old @position)[k])
+    gap = (cell_parts - from % cell_parts) % cell_parts
+    from <= @position[k] <= from + cell_parts
+      and (@position[k] <= from + gap or outlook.gate[k] % 2 == 0)
+      and @position[k] <= max(from, min(@stops_at[k], (old limit)[k]))
+      and limit[k] == @position[k] - cell_parts
+  }
+
   for k in 0..n {
     position = @position[k]
-    goal = position + advance(position, outlook.speed_here[k], outlook.speed_ahead[k])
+    distance = advance(position, outlook.speed_here[k], outlook.speed_ahead[k])
+    gap = -position & (cell_parts - 1)
+    goal = position + if outlook.gate[k] & 1 == 1 { min(distance, gap) } else { distance }
     @position[k] = max(position, min(min(goal, @stops_at[k]), limit[k]))
     limit[k] = @position[k] - cell_parts
   }
@@ -160,12 +231,18 @@ inline fn drive_singly<n>(
   gates: [u32],
   wave: Wave,
 ) -> Size {
+  claim if n == 1 { have_driven(ranks, old ranks, gates, ranks.size) }
+
   var limit = i32.max_value(), report_count = 0
   for i, edit rank in ranks {
+    invariant if n == 1 { have_driven(ranks, old ranks, gates, i) }
+    invariant i == 0 or limit == ranks[i - 1].position[0] - cell_parts
+
     (before, end) = (rank.position[0], min(rank.stops_at[0], limit))
     var position = before, is_due = false
     if before < end {
-      position = i32(min(before + advance_singly(rank.get(0), cells, gates, wave), end))
+      distance = max(advance_singly(rank.get(0), cells, gates, wave), 0)
+      position = i32(min(before + distance, end))
       rank.position[0] = position
       is_due = position >= rank.report_at[0]
     } else if rank.rest[0] > 0 {
@@ -185,6 +262,8 @@ inline fn drive_singly<n>(
 }
 
 inline fn advance_singly(motion: Motion, cells: [u8], gates: [u32], wave: Wave) -> Int {
+  claim obeys_gates(gates, motion.position, motion.position + max(result, 0))
+
   gate = gates[(motion.position + (cell_parts - 1)) >> 16]
   at = Int(gate & ~1)
   gap = Int(-motion.position & (cell_parts - 1))
@@ -217,6 +296,8 @@ inline fn speed_in(traffic: Units, free: Units, room: Units, wave: Wave) -> F32 
 // Returns how far a second's driving goes. That crosses at most one boundary, and any time that's
 // left after it is spent at the next cell's speed.
 inline fn advance(position: Position, speed: F32, next_speed: F32) -> i32 {
+  claim 0 <= result <= cell_parts
+
   gap = F32(-position & (cell_parts - 1))
   crossing = gap + scaled(next_speed, speed - gap, speed)
   distance = if gap == 0.0 { next_speed } else if speed <= gap { speed } else { crossing }
