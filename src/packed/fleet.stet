@@ -1,21 +1,34 @@
 // The same buses as ../buses.stet, for n layouts at once. ./motion.stet drives them, and this sees
 // to the few that have just entered, left, or got to a stop or another kind of lane.
+part proofs/fleet
+
+import ../buses as plain_buses { riders_gained }
 import ../demand { Demand }
 import ../road as plain { cell_parts }
 import ../street { Layout, Street }
-import ./motion { Curve, Motion, Outlook, Position, Rank, Report, always_free, drive }
+import ./motion { Curve, Motion, Outlook, Position, Rank, Report, always_free, drive, obeys_gates }
+import ./plan { plan_of }
 import ./road { Road }
 
 // Counts something over time, without being told of each second that passes.
-pub type Tally { count: Int = 0, head_start: Int = 0 }
+pub type Tally { pub readonly count: Int = 0, head_start: Int = 0 }
 
 fn Tally.add(edit self, change: Int, now: Size) {
+  claim @count == old @count + change and @time_until(now) == (old self).time_until(now)
+
   @count += change
   @head_start += change * now
 }
 
 // The sum of the count over all the seconds before `now`.
-pub fn Tally.total(self, now: Size) -> Size { @count * now - @head_start }
+pub fn Tally.total(self, now: Size) -> Size {
+  claim result == @time_until(now)
+
+  @count * now - @head_start
+}
+
+// The same, for claims.
+pub spec fn Tally.time_until(self, now: Int) -> Int { @count * now - @head_start }
 
 // Adds the time of so many more `rounds`, each like the one of so many `seconds` from `first` to
 // `last`.
@@ -48,9 +61,69 @@ pub fn Line.is_empty(self) -> Bool { @vehicles.count == 0 }
 // Counts the buses that are waiting to enter or on the street.
 pub fn Line.size(self) -> Int { @vehicles.count }
 
+// The time that riders have spent waiting and on the street, and that of the buses themselves.
+pub spec fn Line.times_until(self, now: Int) -> (Int, Int, Int) {
+  (@riders_waiting.time_until(now), @riders_on_street.time_until(now), @vehicles.time_until(now))
+}
+
+// What a fleet is of, which never changes.
+pub spec data Setup { street: Street, demand: Demand, layouts: List<Layout> }
+
+// This is layout k's line, once so many trips have `arrived`. Buses keep their order: the earliest
+// trips have gone, the next are in `buses`, and the rest wait. Every rider is counted once.
+spec fn Line.is_sound<n>(self, k: Int, ranks: [Rank<n>], arrived: Int, setup: Setup) -> Bool {
+  (gone, trips) = (arrived - @vehicles.count, setup.demand.trips)
+  0 <= k < n
+    and 0 <= gone <= @entered <= gone + @buses.size <= arrived <= trips.size
+    and gone + @buses.size <= @entered + 1
+    and @buses.size <= ranks.size
+    and @riders_waiting.count == trips[@entered..arrived].sum(trip => trip.riders)
+    and @riders_on_street.count == @buses.sum(bus => bus.riders_on_street())
+    and (every i, bus in @buses {
+      (bus.stage is :at_entrance) == (gone + i == @entered)
+        and bus.is_on(trips[gone + i].riders, k, ranks[i].position[k], ranks[i].stops_at[k], setup)
+    })
+    and every i in 1..@buses.size { ranks[i].position[k] <= ranks[i - 1].position[k] }
+}
+
+spec fn Bus.riders_on_street(self) -> Int {
+  if @stage is :at_entrance { 0 } else { Int(@riders) }
+}
+
+// The bus has the riders that it `came_with` and those of its stops so far. It only stands at a
+// stop, and the limit that it will put back there fits the layout's lanes.
+spec fn Bus.is_on(
+  self,
+  came_with: Int,
+  k: Int,
+  position: Int,
+  stops_at: Int,
+  setup: Setup,
+) -> Bool {
+  stops = setup.street.stops
+  served = @next_stop + Int(@stage is :at_stop(_))
+  boundary = stops.get(@next_stop)?.boundary else setup.street.lanes.size + 1
+  served <= stops.size
+    and @riders == came_with + riders_gained(stops, served)
+    and stops_at == boundary * cell_parts
+    and match @stage {
+      :at_entrance => served == 0 and @riders == came_with
+      :driving => true
+      :at_stop(none) => position == stops_at
+      :at_stop(some(open)) => position == stops_at
+        and open <= plan_of(setup.street, setup.layouts).full_limit(k, boundary)
+    }
+}
+
+// A bus is waiting, and none is at the entrance yet.
+spec fn Line.can_bring_one(self, arrived: Int) -> Bool {
+  arrived - @vehicles.count + @buses.size == @entered < arrived
+}
+
 pub type Fleet<n> {
   street: read Street,
   demand: read Demand,
+  pub readonly setup: ProofOnly<Setup>,
   wave: i32,
   zones: List<List<Zone>>,
   pub readonly lines: List<Line>,
@@ -63,18 +136,74 @@ pub type Fleet<n> {
   // that.
   next_turn: [Int; n] = [Int.max_value(); n],
 }
+  claim @street == @setup.street and @demand == @setup.demand and @setup.layouts.size == n
+  claim @zones.size == n and every k in 0..n { has_zones(@zones[k], @street, @setup.layouts[k]) }
+  claim @lines.size == n and every k in 0..n { @lines[k].is_sound(k, @ranks, @next_trip, @setup) }
+  claim every k in 0..n {
+    @next_turn[k] == Int.max_value() or @lines[k].can_bring_one(@next_trip)
+  }
+
+// Where a trip's bus is in layout k. That's the entrance until it has entered, and just past the
+// exit once it's gone.
+pub spec fn Fleet.position_of(self, k: Int, trip: Int) -> Int {
+  require 0 <= k < n
+
+  outside = @street.lanes.size * cell_parts + 1
+  rank = trip - (@next_trip - @lines[k].vehicles.count)
+  if rank < 0 { return outside }
+  if rank >= @lines[k].buses.size { return 0 }
+  min(Int(@ranks[rank].position[k]), outside)
+}
+
+// No bus has moved, and no time has been gained or lost.
+pub spec fn Fleet.stands_as(self, before: Fleet<n>, now: Int) -> Bool {
+  every k in 0..n {
+    @lines[k].times_until(now) == before.lines[k].times_until(now)
+      and every trip: Int { @position_of(k, trip) == before.position_of(k, trip) }
+  }
+}
 
 pub fn Fleet.new<n>(street: read Street, demand: read Demand, layouts: [Layout]) -> Fleet<n> {
   from street, demand
   require layouts.size == n
+  claim result.setup == Setup { street, demand, layouts } and result.next_trip == 0
+  claim every line in result.lines { line == Line {} }
 
   zones = layouts.map(layout => zones_of(street, layout))
-  Fleet { street, demand, wave: i32(street.lane.wave()), zones, lines: List.filled(n, Line {}) }
+  Fleet {
+    street,
+    demand,
+    setup: proof_only(Setup { street, demand, layouts }),
+    wave: i32(street.lane.wave()),
+    zones,
+    lines: List.filled(n, Line {}),
+  }
+}
+
+// Each cell of each zone has the curve of the lane that this layout's buses use there.
+spec fn has_zones(zones: [Zone], street: Street, layout: Layout) -> Bool {
+  opaque
+
+  every i in 1..zones.size {
+    every cell in zones[i - 1].end..min(zones[i].end, street.lanes.size) {
+      (curve, lanes) = (zones[i].curve, street.lanes[cell])
+      if layout.has_bus_lane(cell) {
+        curve == always_free
+      } else {
+        curve.free == lanes * street.lane.capacity and curve.room == lanes * street.lane.room
+      }
+    }
+  }
 }
 
 fn zones_of(street: Street, layout: Layout) -> List<Zone> {
+  claim has_zones(result, street, layout)
+
   var zones: List<Zone> = [Zone { end: 0, curve: always_free }]
   for cell, lanes in street.lanes {
+    invariant zones.size > min(cell, 1) and zones[zones.size - 1].end == cell
+    invariant has_zones(zones, street, layout)
+
     curve = if layout.has_bus_lane(cell) {
       always_free
     } else {
@@ -98,18 +227,53 @@ pub inline fn Fleet.start_second(
   waiting: [Size; n],
   now: Size,
 ) {
+  proved require @demand.has_sent(@next_trip, now)
+  claim @demand.has_sent(@next_trip, now + 1)
+  claim every k in 0..n {
+    @lines[k].times_until(now) == (old @lines)[k].times_until(now)
+  }
+
+  claim every k in 0..n {
+    every trip: Int {
+      obeys_gates(road.gates, (old self).position_of(k, trip), @position_of(k, trip))
+    }
+  }
+
   while @demand.trips.get(@next_trip) is some(trip) and trip.due <= now {
+    invariant @stands_as(old self, now) and every i in 0..@next_trip { @demand.trips[i].due <= now }
+
     @arrive(trip.riders, arrived, now)
   }
 
   var may_enter: u32 = 0
   for k in 0..n {
+    invariant every j in 0..32 {
+      if has_bit(may_enter, j) { j < k and @next_turn[j] != Int.max_value() }
+    }
+
+    proof sets_a_bit(may_enter, k)
     may_enter |= if arrived - waiting[k] >= @next_turn[k] { u32(1) << k } else { 0 }
   }
 
   while may_enter != 0 {
+    invariant @stands_as(old self, now)
+    invariant every j in 0..32 {
+      if has_bit(may_enter, j) { j < n and @next_turn[j] != Int.max_value() }
+    }
+
+    proof clears_the_lowest(may_enter)
     @bring_to_entrance(may_enter.trailing_zeros())
     may_enter &= may_enter - 1
+  }
+
+  @drive_all(road)
+}
+
+inline fn Fleet.drive_all(edit self, road: Road<n>) {
+  claim every k in 0..n {
+    every trip: Int {
+      obeys_gates(road.gates, (old self).position_of(k, trip), @position_of(k, trip))
+    }
   }
 
   @report_count = drive(edit @ranks, edit @outlooks, edit @reports, road.cells, road.gates, @wave)
@@ -117,11 +281,18 @@ pub inline fn Fleet.start_second(
 
 // Ends that second, after the road has run it.
 pub inline fn Fleet.end_second(edit self, edit road: Road<n>, now: Size) {
+  proved require road.plan == plan_of(@setup.street, @setup.layouts)
+  claim @stands_as(old self, now)
+
   // A bus that leaves moves the others up a rank, so the first rank goes last.
   for i in reverse 0..@report_count {
+    invariant @stands_as(old self, now)
+
     report = @reports[i]
     var layouts = report.layouts
     while layouts != 0 {
+      invariant @stands_as(old self, now)
+
       @attend_to(layouts.trailing_zeros(), report.rank, edit road, now)
       layouts &= layouts - 1
     }
@@ -129,7 +300,20 @@ pub inline fn Fleet.end_second(edit self, edit road: Road<n>, now: Size) {
 }
 
 fn Fleet.arrive(edit self, riders: Size, turn: Size, now: Size) {
+  proved require @demand.trips.get(@next_trip)?.riders == riders
+  claim @next_trip == old @next_trip + 1 and @stands_as(old self, now)
+
   for k in 0..n {
+    invariant @lines.size == n and every j in 0..n {
+      (line, before) = (@lines[j], (old @lines)[j])
+      if j < k {
+        line.has_one_more(before, riders, now)
+          and (@next_turn[j] == (old @next_turn)[j] or line.entered == @next_trip)
+      } else {
+        line == before and @next_turn[j] == (old @next_turn)[j]
+      }
+    }
+
     edit line = @lines[k]
     if line.entered == @next_trip { @next_turn[k] = turn }
     line.riders_waiting.add(riders, now)
@@ -139,12 +323,25 @@ fn Fleet.arrive(edit self, riders: Size, turn: Size, now: Size) {
   @next_trip += 1
 }
 
+spec fn Line.has_one_more(self, before: Line, riders: Int, now: Int) -> Bool {
+  @buses == before.buses
+    and @entered == before.entered
+    and @riders_on_street == before.riders_on_street
+    and @riders_waiting.count == before.riders_waiting.count + riders
+    and @vehicles.count == before.vehicles.count + 1
+    and @times_until(now) == before.times_until(now)
+}
+
 // The bus waits behind every car that came before it.
 fn turn_of(demand: Demand, trip: Size, next_trip: Size) -> Int {
   if trip < next_trip { demand.traffic_before(demand.trips[trip].due) } else { Int.max_value() }
 }
 
 fn Fleet.bring_to_entrance(edit self, k: Size) {
+  proved require k < n and @next_turn[k] != Int.max_value()
+  claim every now: Int { @stands_as(old self, now) }
+  claim every j in 0..n { j == k or @next_turn[j] == (old @next_turn)[j] }
+
   if @lines[k].buses.size == @ranks.size {
     @ranks.push(Rank.new<n>())
     @size_scratch()
@@ -161,21 +358,46 @@ fn Fleet.bring_to_entrance(edit self, k: Size) {
 }
 
 fn Fleet.attend_to(edit self, k: Size, rank: Size, edit road: Road<n>, now: Size) {
-  street = @street
-  var motion = @ranks[rank].get(k)
-  boundary = Int(motion.position).ceil_div(cell_parts)
-  if boundary > street.lanes.size { return @remove_first(k, now) }
+  proved require road.plan == plan_of(@setup.street, @setup.layouts)
+  claim @stands_as(old self, now)
+
+  if @lines[k].buses[rank].stage is :at_entrance { @let_in(k, rank, now) }
+  if @ranks[rank].position[k] > @street.lanes.size * cell_parts {
+    @remove_first(k, now)
+  } else {
+    @see_to_stops(k, rank, edit road, now)
+  }
+}
+
+spec fn Fleet.is_on_street(self, k: Int, rank: Int) -> Bool {
+  0 <= k < n
+    and 0 <= rank < @lines[k].buses.size
+    and @lines[k].buses[rank].stage is not :at_entrance
+}
+
+inline fn Fleet.let_in(edit self, k: Size, rank: Size, now: Size) {
+  proved require k < n and rank < @lines[k].buses.size and not @is_on_street(k, rank)
+  claim @stands_as(old self, now) and @is_on_street(k, rank)
 
   edit line = @lines[k]
   edit bus = line.buses[rank]
-  if bus.stage is :at_entrance {
-    bus.stage = :driving
-    line.riders_waiting.add(-bus.riders, now)
-    line.riders_on_street.add(bus.riders, now)
-    line.entered += 1
-    @next_turn[k] = turn_of(@demand, line.entered, @next_trip)
-  }
+  bus.stage = :driving
+  line.riders_waiting.add(-bus.riders, now)
+  line.riders_on_street.add(bus.riders, now)
+  line.entered += 1
+  @next_turn[k] = turn_of(@demand, line.entered, @next_trip)
+}
 
+// The bus may have got to a stop or another kind of lane, or be done at its stop.
+inline fn Fleet.see_to_stops(edit self, k: Size, rank: Size, edit road: Road<n>, now: Size) {
+  proved require @is_on_street(k, rank) and road.plan == plan_of(@setup.street, @setup.layouts)
+  claim @stands_as(old self, now)
+
+  street = @street
+  var motion = @ranks[rank].get(k)
+  boundary = Int(motion.position).ceil_div(cell_parts)
+  edit line = @lines[k]
+  edit bus = line.buses[rank]
   if motion.position >= bus.zone_ends_at { look_ahead(@zones[k], edit bus, edit motion) }
 
   if bus.stage is :driving and motion.position == motion.stops_at {
@@ -208,16 +430,46 @@ fn Fleet.attend_to(edit self, k: Size, rank: Size, edit road: Road<n>, now: Size
 }
 
 fn Fleet.remove_first(edit self, k: Size, now: Size) {
+  proved require @is_on_street(k, 0) and @ranks[0].position[k] > @street.lanes.size * cell_parts
+  claim @stands_as(old self, now)
+
   edit line = @lines[k]
   bus = line.buses.remove(0)
   line.riders_on_street.add(-bus.riders, now)
   line.vehicles.add(-1, now)
-  for rank in 0..line.buses.size { @ranks[rank].set(k, @ranks[rank + 1].get(k)) }
-  @ranks[line.buses.size].set(k, Motion {})
+  move_up(edit @ranks, k, line.buses.size)
   if @lines.all(each => each.buses.size < @ranks.size) {
     _ = @ranks.pop()
     @size_scratch()
   }
+}
+
+// Moves so many of layout k's buses up a rank, over the first.
+inline fn move_up<n>(edit ranks: [Rank<n>], k: Size, count: Size) {
+  claim every i in 0..ranks.size {
+    every j in 0..n {
+      (j == k and i == count)
+        or has_same_place(ranks[i], (old ranks)[i + Int(j == k and i < count)], j)
+    }
+  }
+
+  for rank in 0..count {
+    invariant every i in 0..ranks.size {
+      every j in 0..n {
+        has_same_place(ranks[i], (old ranks)[i + Int(j == k and i < rank)], j)
+      }
+    }
+
+    invariant rank == 0 or rank < ranks.size
+
+    ranks[rank].set(k, ranks[rank + 1].get(k))
+  }
+
+  ranks[count].set(k, Motion {})
+}
+
+spec fn has_same_place<n>(a: Rank<n>, b: Rank<n>, k: Int) -> Bool {
+  0 <= k < n and a.position[k] == b.position[k] and a.stops_at[k] == b.stops_at[k]
 }
 
 // The most that can pass a bus that's standing in a general lane.
@@ -281,6 +533,8 @@ pub fn Fleet.jump(
 
 // Closes or opens each lane that a bus is standing in.
 fn Fleet.set_stop_limits(self, edit road: Road<n>, closed: Bool) {
+  proved require road.plan == plan_of(@setup.street, @setup.layouts)
+
   for k, line in @lines {
     for rank, bus in line.buses {
       :at_stop(some(open)) = bus.stage else continue
@@ -306,6 +560,9 @@ fn stop_position(street: Street, index: Size) -> Position {
 
 // Finds the curves on both sides of the bus's next boundary, and how far it can go with those.
 fn look_ahead(zones: [Zone], edit bus: Bus, edit motion: Motion) {
+  claim bus == Bus { ..old bus, zone_ends_at: bus.zone_ends_at }
+  claim motion == Motion { ..old motion, here: motion.here, ahead: motion.ahead }
+
   boundary = Int(motion.position).ceil_div(cell_parts)
   index = zones.partition_point(zone => zone.end < boundary)
   here = zones[index]

@@ -1,9 +1,20 @@
 // What a packed road is meant to be, in the plain road's terms. Only proofs use this.
 import ../road { Lane, wave_bits }
+import ../street { Layout, Street }
 
 // `layouts` has each one's general lanes, cell by cell.
 pub spec data Plan { lane: Lane, cell_count: Int, layouts: List<List<Int>> }
   where every lanes in layouts { lanes.size == cell_count }
+
+pub spec fn plan_of(street: Street, layouts: [Layout]) -> Plan {
+  opaque
+
+  Plan {
+    lane: street.lane,
+    cell_count: street.lanes.size,
+    layouts: layouts.map(layout => street.lanes_left(layout)),
+  }
+}
 
 // Off either end, the street is like its nearest cell.
 pub spec fn lanes_at(lanes: [Int], cell: Int) -> Int {
