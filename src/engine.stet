@@ -2,6 +2,7 @@
 // give the same answers.
 import parallel
 import ./demand { Demand, seconds_per_day }
+import ./packed/lights { are_apart }
 import ./packed/motion { max_cells }
 import ./packed/road as packed_road { max_room }
 import ./packed/run as packed
@@ -64,6 +65,8 @@ pub fn watch(
 }
 
 fn can_pack(street: Street) -> Bool {
+  claim if result { are_apart(street.signals) }
+
   street.lanes.size <= max_cells
     and street.lanes.all(count => count * street.lane.room <= max_room)
     and Set.of(street.signals.map(signal => signal.boundary)).size == street.signals.size
@@ -78,6 +81,7 @@ fn simulate_packed(
   layouts: [Layout],
   max_seconds: Size,
 ) -> List<Outcome> {
+  proved require are_apart(street.signals)
   claim if succeeds { result.size == layouts.size }
 
   keys = layouts.map(layout => bottleneck(street, layout))
@@ -104,6 +108,8 @@ fn simulate_together<n>(
   layouts: [Layout],
   max_seconds: Size,
 ) -> List<Outcome> {
+  proved require are_apart(street.signals)
+
   var run = packed.Run.new<n>(street, demand, layouts)
   outcomes = run.finish(max_seconds)
   List.filled_by(n, k => outcomes[k] else fail NeverClears { layout: layouts[k].name })

@@ -478,10 +478,18 @@ fn closed_limit(street: Street, motion: Motion, open: u16) -> u16 {
 }
 
 // All of a fleet that changes.
-pub type Snapshot<n> { ranks: List<Rank<n>>, lines: List<Line>, next_trip: Size }
+pub type Snapshot<n> {
+  ranks: List<Rank<n>>,
+  pub readonly lines: List<Line>,
+  pub readonly next_trip: Size,
+  pub readonly setup: ProofOnly<Setup>,
+}
+  claim @lines.size == n and every k in 0..n { @lines[k].is_sound(k, @ranks, @next_trip, @setup) }
 
 pub fn Fleet.snapshot(self) -> Snapshot<n> {
-  Snapshot { ranks: @ranks, lines: @lines, next_trip: @next_trip }
+  claim result.lines == @lines and result.next_trip == @next_trip and result.setup == @setup
+
+  Snapshot { ranks: @ranks, lines: @lines, next_trip: @next_trip, setup: @setup }
 }
 
 // Says whether the buses are just as they were then, with none still in line either time.

@@ -9,6 +9,8 @@ pub spec data Plan { lane: Lane, cell_count: Int, layouts: List<List<Int>> }
 pub spec fn plan_of(street: Street, layouts: [Layout]) -> Plan {
   opaque
 
+  claim result.cell_count == street.lanes.size
+
   Plan {
     lane: street.lane,
     cell_count: street.lanes.size,

@@ -90,9 +90,9 @@ pub spec fn Road.on_street(self, k: Int) -> Int {
 
 // The model's rule. Nothing crosses a red signal. Any other boundary passes the lesser of what's
 // sent from behind and received ahead, up to its limit.
-pub spec fn Road.flow(self, k: Int, boundary: Int, sent: [u16]) -> Int {
+pub spec fn Road.flow(self, k: Int, boundary: Int, sent: Int) -> Int {
   if @is_red(boundary) { return 0 }
-  behind = if boundary == 0 { Int(sent.get(k) else 0) } else { @traffic(k, boundary - 1) }
+  behind = if boundary == 0 { sent } else { @traffic(k, boundary - 1) }
   limit = @open_limits.get(@grid.first_slot(boundary) + k) else 0
   min(min(behind, limit), @plan.space_in(k, boundary, @traffic(k, boundary)))
 }
@@ -258,16 +258,26 @@ pub inline fn Road.step(edit self, sent: [u16; n]) -> Crossings<n> {
 
   // Traffic moves only by the flows, from each place to the next.
   claim every k in 0..n {
-    result.entered[k] == before.flow(k, 0, sent)
-      and result.departed[k] == before.flow(k, @plan.cell_count, sent)
+    result.entered[k] == before.flow(k, 0, sent[k])
+      and result.departed[k] == before.flow(k, @plan.cell_count, sent[k])
       and every cell in 0..@plan.cell_count {
         @traffic(k, cell)
-          == before.traffic(k, cell) + before.flow(k, cell, sent) - before.flow(k, cell + 1, sent)
+          == before.traffic(k, cell)
+            + before.flow(k, cell, sent[k])
+            - before.flow(k, cell + 1, sent[k])
       }
   }
 
+  // So the cells before any boundary gain just what enters, less what crosses it.
   claim every k in 0..n {
-    @on_street(k) == before.on_street(k) + result.entered[k] - result.departed[k]
+    every end in 0..=@plan.cell_count {
+      traffic_before(@cells, @grid, k, end)
+        == traffic_before(before.cells, @grid, k, end)
+          + result.entered[k]
+          - before.flow(k, end, sent[k])
+    }
+  } by {
+    none_is_lost(before, @cells, sent, k, end)
   }
 
   entered = pass_traffic(edit @cells, @room, @limits, @wave, sent)
@@ -278,16 +288,9 @@ pub inline fn Road.step(edit self, sent: [u16; n]) -> Crossings<n> {
     cell_passes(before, @cells, sent, k, cell)
   }
 
-  prove every k in 0..n { entered[k] == before.flow(k, 0, sent) } by {
+  prove every k in 0..n { entered[k] == before.flow(k, 0, sent[k]) } by {
     flow_in_is(before, sent, k, 0)
     @grid.leads_on(0)
-  }
-
-  prove every k in 0..n {
-    traffic_before(@cells, @grid, k, @plan.cell_count)
-      == before.on_street(k) + before.flow(k, 0, sent) - before.flow(k, @plan.cell_count, sent)
-  } by {
-    none_is_lost(before, @cells, sent, k, @plan.cell_count)
   }
 
   exit = 2 * @slot_of(@gates.size - 1)

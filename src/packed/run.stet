@@ -1,11 +1,17 @@
 // The same run as ../simulation.stet, for n layouts at once on a packed road.
+part proofs/run
+
 import cpu/simd512
-import ../demand { Demand, Spell, common_period }
+import ../buses as plain_buses { is_lawful }
+import ../demand { Demand, Spell, common_period, start_of }
+import ../history { Census, History, Trial, total_of }
 import ../simulation { Outcome, Queues, TimeSpent }
 import ../street { Layout, Street }
-import ./fleet as buses { Fleet }
-import ./lights { Lights }
-import ./road { Road, max_room }
+import ./fleet as buses { Fleet, Line, Setup }
+import ./grid { Grid }
+import ./lights { Lights, are_apart }
+import ./plan { plan_of }
+import ./road { Road, is_in_bounds, max_room, traffic_before }
 
 // Comparing the street with itself more often than this would cost more than it saves.
 const shortest_round = 120
@@ -22,8 +28,27 @@ data Cars<n> {
   time_on_street: [Size; n] = [0; n],
 }
 
+// All the traffic that has crossed a boundary: whatever has arrived, and isn't still before it.
+spec fn Cars.past(self, road: Road<n>, k: Int, boundary: Int) -> Int {
+  require 0 <= k < n
+
+  @arrived - @waiting[k] - traffic_before(road.cells, road.grid, k, boundary)
+}
+
 // Runs the road for a second, in which `arriving` units join the line at the entrance.
 simd fn Cars.step(edit self, edit road: Road<n>, arriving: Size) {
+  proved require every k in 0..n { @on_street[k] == road.on_street(k) }
+  claim every k in 0..n { @on_street[k] == road.on_street(k) }
+
+  // No traffic appears or vanishes. It gets past a boundary, even the exit, only by its flow.
+  claim every k in 0..n {
+    sent = min((old @waiting)[k] + arriving, max_room)
+    every boundary in 0..=road.plan.cell_count {
+      @past(road, k, boundary)
+        == (old self).past(old road, k, boundary) + (old road).flow(k, boundary, sent)
+    }
+  }
+
   // The second is charged to the traffic that's waiting to enter, as well as that on the street.
   claim @arrived == old @arrived + arriving
   claim every k in 0..n {
@@ -53,14 +78,78 @@ pub type Run<n> {
   fleet: Fleet<n>,
   now: Size,
   cars: Cars<n> = Cars {},
+  books: ProofOnly<Books>,
+}
+  claim @street == @books.setup.street and @demand == @books.setup.demand
+  claim @fleet.setup == @books.setup and @road.grid == @books.grid
+  claim @road.plan == plan_of(@street, @books.setup.layouts)
+  claim @lights.signals() == @street.signals
+    and @lights.are_ready(@street.signals, @road.gates, @now)
+  claim adds_up(@books, @now, @road.cells, @cars, @fleet.lines, @fleet.next_trip)
+
+// Just the demand's cars and buses have arrived by `now`. The traffic that's counted as on the
+// street is what's in the cells, and the time so far is that of every second's census.
+spec fn adds_up<n>(
+  books: Books,
+  now: Int,
+  cells: [u8],
+  cars: Cars<n>,
+  lines: [Line],
+  next_trip: Int,
+) -> Bool {
+  demand = books.setup.demand
+  cars.arrived == demand.cars_before(now - demand.start)
+    and demand.has_sent(next_trip, now)
+    and lines.size == n
+    and books.seconds.size == n
+    and every k in 0..n {
+      cars.on_street[k] == traffic_before(cells, books.grid, k, books.setup.street.lanes.size)
+        and books.seconds[k].size == now - demand.start
+        and total_of(books.seconds[k]) == time_so_far(cars, lines[k], k, now)
+    }
+}
+
+spec fn time_so_far<n>(cars: Cars<n>, line: Line, k: Int, now: Int) -> Census {
+  require 0 <= k < n
+
+  (riders_waiting, riders_on_street, buses) = line.times_until(now)
+  Census {
+    cars_waiting: cars.time_waiting[k],
+    cars_on_street: cars.time_on_street[k],
+    riders_waiting,
+    riders_on_street,
+    buses,
+  }
+}
+
+spec fn census_of<n>(cars: Cars<n>, line: Line, k: Int) -> Census {
+  require 0 <= k < n
+
+  Census {
+    cars_waiting: cars.waiting[k],
+    cars_on_street: cars.on_street[k],
+    riders_waiting: line.riders_waiting.count,
+    riders_on_street: line.riders_on_street.count,
+    buses: line.vehicles.count,
+  }
+}
+
+pub spec fn Run.is_new(self, street: Street, demand: Demand, layouts: [Layout]) -> Bool {
+  @books.setup == Setup { street, demand, layouts } and @now == demand.start
 }
 
 pub fn Run.new<n>(street: read Street, demand: read Demand, layouts: [Layout]) -> Run<n> {
   from street, demand
+  require layouts.size == n
+  proved require are_apart(street.signals)
+  claim result.is_new(street, demand, layouts)
 
   var road = Road.new<n>(street.lane, street.lanes.size, k => street.general_lanes(layouts[k]))
   lights = Lights.new(street.signals, edit road, demand.start)
+  prove road.plan == plan_of(street, layouts)
+  spec setup = Setup { street, demand, layouts }
   Run {
+    books: proof_only(Books { setup, grid: road.grid, seconds: range_list(0, n).map(_ => []) }),
     street,
     demand,
     road,
@@ -72,12 +161,22 @@ pub fn Run.new<n>(street: read Street, demand: read Demand, layouts: [Layout]) -
 
 // Runs until everyone has left. A layout has no outcome if that takes it over `max_seconds`.
 pub fn Run.finish(edit self, max_seconds: Size) -> List<Outcome?> {
+  proved require @now == @demand.start
+
   (start, spells) = (@demand.start, @demand.spells[..])
   var outcomes = List<Outcome?>.filled(n, none)
   if @demand.seconds > max_seconds { return outcomes }
 
-  for spell in spells { @run_spell(spell) }
+  for index, spell in spells {
+    invariant @books.setup == (old @books).setup and @now == start + start_of(spells, index)
+
+    proof @demand.is_steady_in(index)
+    @run_spell(spell)
+  }
+
   loop {
+    invariant @books.setup == (old @books).setup and @now >= start + @demand.seconds
+
     for k, edit outcome in outcomes {
       if outcome is none and @is_empty(k) { outcome = @outcome(k) }
     }
@@ -90,10 +189,18 @@ pub fn Run.finish(edit self, max_seconds: Size) -> List<Outcome?> {
 // Signals and buses come round again, and the street often settles into repeating itself with them.
 // Once a round has ended exactly as it began, the rest of the spell is known, and isn't run.
 fn Run.run_spell(edit self, spell: Spell) {
+  proved require @now <= @demand.start + spell.end
+  proved require @demand.is_steady(@now, @demand.start + spell.end, spell.per_hour)
+  claim @now == @demand.start + spell.end and @books.follow(old @books)
+
   end = @demand.start + spell.end
   if @round_of(spell) is some(round) {
     @settle(end - round, spell.per_hour)
-    while @now + round < end { @try_to_skip(round, end, spell.per_hour) }
+    while @now + round < end {
+      invariant old @now <= @now <= end and @books.follow(old @books)
+
+      @try_to_skip(round, end, spell.per_hour)
+    }
   }
 
   @run_until(end, spell.per_hour)
@@ -102,6 +209,9 @@ fn Run.run_spell(edit self, spell: Spell) {
 // Notes the street at a few times, and jumps to the `end` if it's the same a round after any of
 // them.
 fn Run.try_to_skip(edit self, round: Size, end: Size, arriving: Size) {
+  proved require @now + round < end and @demand.is_steady(@now, end, arriving)
+  claim old @now <= @now <= end and @books.follow(old @books)
+
   (start, offset) = (@now, (end - @now) % round)
   var firsts = List<Snapshot<n>>()
   for i in 0..tries {
@@ -125,8 +235,13 @@ fn Run.round_of(self, spell: Spell) -> Size? {
 
 // Runs until what came before the spell has probably left, but no later than `latest`.
 fn Run.settle(edit self, latest: Int, arriving: Size) {
+  proved require @demand.is_steady(@now, latest, arriving)
+  claim old @now <= @now <= max(old @now, latest) and @books.follow(old @books)
+
   (start, earlier_trips) = (@now, @fleet.next_trip)
   while @now < latest {
+    invariant start <= @now <= max(start, latest) and @books.follow(old @books)
+
     newer_trips = @fleet.next_trip - earlier_trips
     has_old_buses = @fleet.lines.any(line => line.size() > newer_trips)
     if @now - start >= @street.lanes.size and not has_old_buses { return }
@@ -135,10 +250,21 @@ fn Run.settle(edit self, latest: Int, arriving: Size) {
 }
 
 // All of a run that changes, apart from the signals, which go by the time.
-data Snapshot<n> { now: Size, cells: List<u8>, cars: Cars<n>, fleet: buses.Snapshot<n> }
+type Snapshot<n> {
+  now: Size,
+  cells: List<u8>,
+  cars: Cars<n>,
+  fleet: buses.Snapshot<n>,
+  books: ProofOnly<Books>,
+}
+  claim @fleet.setup == @books.setup
+  claim is_in_bounds(@cells, @books.grid, plan_of(@books.setup.street, @books.setup.layouts))
+  claim adds_up(@books, @now, @cells, @cars, @fleet.lines, @fleet.next_trip)
 
 fn Run.snapshot(self) -> Snapshot<n> {
-  Snapshot { now: @now, cells: @road.cells, cars: @cars, fleet: @fleet.snapshot() }
+  claim result.now == @now and result.books == @books
+
+  Snapshot { now: @now, cells: @road.cells, cars: @cars, fleet: @fleet.snapshot(), books: @books }
 }
 
 fn Run.is_like(self, before: Snapshot<n>) -> Bool {
@@ -199,6 +325,8 @@ pub fn Run.watch(edit self, seconds: Size, free: [u16]) -> Queues {
     spell = @demand.spell_at(@now - @demand.start)
     until = if spell is some(current) { min(@demand.start + current.end, end) } else { end }
     while @now < until {
+      invariant @demand.is_steady(@now, until, spell?.per_hour else 0)
+
       @step(spell?.per_hour else 0)
       @road.add_queued(free_slots, edit totals)
       most_waiting = max(most_waiting, @cars.waiting[0])
@@ -212,15 +340,60 @@ pub fn Run.watch(edit self, seconds: Size, free: [u16]) -> Queues {
 }
 
 fn Run.run_until(edit self, end: Size, arriving: Size) {
-  while @now < end { @step(arriving) }
+  proved require @demand.is_steady(@now, end, arriving)
+  claim @now == max(old @now, end) and @books.follow(old @books)
+
+  while @now < end {
+    invariant old @now <= @now <= max(old @now, end) and @books.follow(old @books)
+
+    @step(arriving)
+  }
 }
 
 // Runs a second, in which `arriving` units join the line at the entrance.
 inline fn Run.step(edit self, arriving: Size) {
+  proved require arriving == @demand.cars_in(@now - @demand.start)
+  claim @now == old @now + 1 and @books.follow(old @books)
+
+  // The second is charged to everyone who's there as it ends.
+  claim every k in 0..n {
+    @books.seconds[k] == (old @books).seconds[k] + [census_of(@cars, @fleet.lines[k], k)]
+  }
+
+  // No car crosses a red signal.
+  claim every k in 0..n {
+    every signal in @street.signals {
+      if signal.is_red(old @now) {
+        @cars.past(@road, k, signal.boundary) == (old @cars).past(old @road, k, signal.boundary)
+      }
+    }
+  }
+
+  // No bus does, or speeds. So none can be gone unless it has driven through the exit.
+  claim every k in 0..n {
+    every trip in 0..@fleet.next_trip {
+      from = (old @fleet).position_of(k, trip)
+      is_lawful(@street.signals, old @now, from, @fleet.position_of(k, trip))
+    }
+  }
+
   now = @now
   @lights.show(edit @road, now)
   @fleet.start_second(@road, @cars.arrived, @cars.waiting, now)
+  prove every signal in @street.signals {
+    if signal.is_red(now) {
+      @road.is_red(signal.boundary) and signal.boundary <= @road.plan.cell_count
+    }
+  }
+
   @cars.step(edit @road, arriving)
   @fleet.end_second(edit @road, now)
   @now += 1
+  @books = proof_only(
+    Books {
+      ..@books,
+      seconds: range_list(0, n)
+        .map(k => @books.seconds[k] + [census_of(@cars, @fleet.lines[k], k)]),
+    }
+  )
 }

@@ -67,8 +67,8 @@ proof fn flow_in_is<n>(road: Road<n>, sent: [u16; n], k: Int, cell: Int) {
   spec slot = road.grid.first_slot(cell) + k
   claim row_slots <= slot < road.room.size
   claim flow_into(road.cells, road.room, road.limits, road.wave, sent, slot)
-    == road.flow(k, cell, sent)
-  claim 0 <= road.flow(k, cell, sent) <= road.plan.room_in(k, cell) - road.traffic(k, cell)
+    == road.flow(k, cell, sent[k])
+  claim 0 <= road.flow(k, cell, sent[k]) <= road.plan.room_in(k, cell) - road.traffic(k, cell)
 
   road.grid.is_inside(cell)
   road.grid.leads_on(cell)
@@ -87,12 +87,14 @@ proof fn flow_in_is<n>(road: Road<n>, sent: [u16; n], k: Int, cell: Int) {
 
 // A cell past the exit lets all of its old traffic go, so it has just what came in.
 spec fn has_passed<n>(road: Road<n>, after: [u8], sent: [u16; n], k: Int, cell: Int) -> Bool {
+  require 0 <= k < n
+
   now = traffic_at(after, road.grid, k, cell)
   now <= road.plan.room_in(k, cell)
     and if cell < road.plan.cell_count {
-      now == road.traffic(k, cell) + road.flow(k, cell, sent) - road.flow(k, cell + 1, sent)
+      now == road.traffic(k, cell) + road.flow(k, cell, sent[k]) - road.flow(k, cell + 1, sent[k])
     } else {
-      now == road.flow(k, cell, sent) and now <= road.plan.full_limit(k, road.plan.cell_count)
+      now == road.flow(k, cell, sent[k]) and now <= road.plan.full_limit(k, road.plan.cell_count)
     }
 }
 
@@ -116,8 +118,8 @@ proof fn none_is_lost<n>(road: Road<n>, after: [u8], sent: [u16; n], k: Int, end
   decreases end
   claim traffic_before(after, road.grid, k, end)
     == traffic_before(road.cells, road.grid, k, end)
-      + road.flow(k, 0, sent)
-      - road.flow(k, end, sent)
+      + road.flow(k, 0, sent[k])
+      - road.flow(k, end, sent[k])
 
   if end > 0 {
     none_is_lost(road, after, sent, k, end - 1)
