@@ -282,11 +282,38 @@ pub spec fn Demand.has_sent(self, count: Int, now: Int) -> Bool {
   0 <= count <= @trips.size and every i, trip in @trips { (i < count) == (trip.due < now) }
 }
 
+// Returns how many trips are due before `now`.
+pub fn Demand.trips_before(self, now: Size) -> Size {
+  claim @has_sent(result, now)
+
+  @trips.partition_point(trip => trip.due < now)
+}
+
+pub proof fn divides_multiples(divisor: Int, amount: Int, factor: Int) {
+  require divisor >= 1, amount >= 0, factor >= 0, amount % divisor == 0
+  claim amount * factor % divisor == 0
+
+  prove amount * factor == amount / divisor * factor * divisor
+}
+
 // Returns the least time that's a whole number of each of these, unless that's over a day.
 pub fn common_period(periods: [Int]) -> Size? {
+  require periods.all(period => period >= 1)
+  claim if result is some(common) {
+    common >= 1 and every period in periods { common % period == 0 }
+  }
+
   var common = 1
-  for period in periods {
-    common *= period / common.gcd(period)
+  for done, period in periods {
+    invariant common >= 1 and every each in periods[..done] { common % each == 0 }
+
+    factor = period / common.gcd(period)
+    prove every each in periods[..done] { common * factor % each == 0 } by {
+      divides_multiples(each, common, factor)
+    }
+
+    proof lacks_only(common, period, common.gcd(period))
+    common *= factor
     if common > seconds_per_day { return none }
   }
 

@@ -2,7 +2,7 @@
 // to the few that have just entered, left, or got to a stop or another kind of lane.
 part proofs/fleet
 
-import ../buses as plain_buses { riders_gained }
+import ../buses as plain_buses { Trip, riders_gained }
 import ../demand { Demand }
 import ../road as plain { cell_parts }
 import ../street { Layout, Street }
@@ -30,11 +30,42 @@ pub fn Tally.total(self, now: Size) -> Size {
 // The same, for claims.
 pub spec fn Tally.time_until(self, now: Int) -> Int { @count * now - @head_start }
 
-// Adds the time of so many more `rounds`, each like the one of so many `seconds` from `first` to
-// `last`.
-fn Tally.repeat(edit self, first: Tally, last: Tally, rounds: Size, seconds: Size) {
-  each_round = first.count * seconds - (last.head_start - first.head_start)
-  @head_start += rounds * (@count * seconds - each_round)
+// The round of so many `seconds` from `start` is repeated so many times, from `landing` on.
+pub data Skip { start: Size, seconds: Size, landing: Size, rounds: Size }
+
+pub fn Skip.end(self) -> Size { @landing + @rounds * @seconds }
+
+// The time at a skip's end, from the time at the `landing` and at each end of the round.
+pub spec fn Skip.time_at_end(self, landing: Int, first: Int, last: Int) -> Int {
+  landing + @rounds * (last - first)
+}
+
+// Goes from the skip's landing to its end. The round went from `first` to `last`.
+fn Tally.repeat(edit self, first: Tally, last: Tally, skip: Skip) {
+  claim @repeats(old self, first, last, skip)
+
+  each_round = last.total(skip.start + skip.seconds) - first.total(skip.start)
+  @head_start += skip.rounds * (@count * skip.seconds - each_round)
+}
+
+pub spec fn Tally.repeats(self, landing: Tally, first: Tally, last: Tally, skip: Skip) -> Bool {
+  @count == landing.count
+    and @time_until(skip.landing + skip.rounds * skip.seconds) == skip.time_at_end(
+      landing.time_until(skip.landing),
+      first.time_until(skip.start),
+      last.time_until(skip.start + skip.seconds),
+    )
+}
+
+pub spec fn Line.repeats(self, landing: Line, first: Line, last: Line, skip: Skip) -> Bool {
+  @buses == landing.buses
+    and @riders_waiting.repeats(
+      landing.riders_waiting, first.riders_waiting, last.riders_waiting, skip,
+    )
+    and @riders_on_street.repeats(
+      landing.riders_on_street, first.riders_on_street, last.riders_on_street, skip,
+    )
+    and @vehicles.repeats(landing.vehicles, first.vehicles, last.vehicles, skip)
 }
 
 // The cells before `end` that have one curve.
@@ -492,8 +523,17 @@ pub fn Fleet.snapshot(self) -> Snapshot<n> {
   Snapshot { ranks: @ranks, lines: @lines, next_trip: @next_trip, setup: @setup }
 }
 
-// Says whether the buses are just as they were then, with none still in line either time.
+// The buses are just as they were then, with none still in line either time.
+pub spec fn Fleet.is_as_in(self, before: Snapshot<n>) -> Bool {
+  @ranks == before.ranks and every k, line in @lines {
+    other = before.lines[k]
+    line.buses == other.buses and max(line.size(), other.size()) <= line.buses.size
+  }
+}
+
 pub fn Fleet.is_like(self, before: Snapshot<n>) -> Bool {
+  claim result == @is_as_in(before)
+
   for k, line in @lines {
     other = before.lines[k]
     if line.buses != other.buses or max(line.size(), other.size()) > line.buses.size {
@@ -504,30 +544,94 @@ pub fn Fleet.is_like(self, before: Snapshot<n>) -> Bool {
   @ranks == before.ranks
 }
 
-// Goes to where it would be so many `rounds` after `landing`, if each is like the one since
-// `first`.
+// Until the skip's end, each round's trips are those of the one before, a round later. The buses
+// that were there at the landing stand for trips that came with as many riders.
+pub spec fn Fleet.has_same_trips(
+  self,
+  first: Snapshot<n>,
+  landing: Snapshot<n>,
+  skip: Skip,
+) -> Bool {
+  (trips, each_round) = (@demand.trips, @next_trip - first.next_trip)
+  skipped = skip.rounds * each_round
+  each_round >= 0
+    and @demand.has_sent(landing.next_trip + skipped, skip.landing + skip.rounds * skip.seconds)
+    and (every i in @next_trip..landing.next_trip + skipped {
+      earlier = trips[i - each_round]
+      trips[i].due == earlier.due + skip.seconds and trips[i].riders == earlier.riders
+    })
+    and every line in landing.lines {
+      every i in landing.next_trip - line.size()..landing.next_trip {
+        trips.get(i + skipped)?.riders == trips.get(i)?.riders
+      }
+    }
+}
+
+// A spell's buses are meant to repeat, so this only stands in for a proof of that.
+pub fn Fleet.trips_repeat(self, first: Snapshot<n>, landing: Snapshot<n>, skip: Skip) -> Bool {
+  require first.next_trip <= @next_trip
+  claim if result { @has_same_trips(first, landing, skip) }
+
+  (trips, each_round) = (@demand.trips[..], @next_trip - first.next_trip)
+  skipped = skip.rounds * each_round
+  if @demand.trips_before(skip.end()) != landing.next_trip + skipped { return false }
+  for i in @next_trip..landing.next_trip + skipped {
+    earlier = trips[i - each_round]
+    if trips[i].due != earlier.due + skip.seconds or trips[i].riders != earlier.riders {
+      return false
+    }
+  }
+
+  for line in landing.lines {
+    for i in landing.next_trip - line.size()..landing.next_trip {
+      if trips[i + skipped].riders != trips[i].riders { return false }
+    }
+  }
+
+  true
+}
+
+// Goes to where it would be at the skip's end, if each round is like the one since `first`.
 pub fn Fleet.jump(
   edit self,
   first: Snapshot<n>,
   take landing: Snapshot<n>,
-  rounds: Size,
-  seconds: Size,
+  skip: Skip,
   edit road: Road<n>,
 ) {
+  proved require landing.setup == @setup and road.plan == plan_of(@setup.street, @setup.layouts)
+  proved require @has_same_trips(first, landing, skip)
+  claim @demand.has_sent(@next_trip, skip.landing + skip.rounds * skip.seconds)
+  claim every k, line in @lines {
+    line.repeats(landing.lines[k], first.lines[k], (old @lines)[k], skip)
+  }
+
   @set_stop_limits(edit road, closed: false)
-  trips = rounds * (@next_trip - first.next_trip)
-  for k, edit line in landing.lines {
+  trips = skip.rounds * (@next_trip - first.next_trip)
+  var lines = List<Line>()
+  for k in 0..n {
+    invariant lines.size == k and every j, line in lines {
+      line.repeats(landing.lines[j], first.lines[j], @lines[j], skip)
+        and line.is_sound(j, landing.ranks, landing.next_trip + trips, @setup)
+    }
+
+    var line = landing.lines[k]
     (before, after) = (first.lines[k], @lines[k])
     line.entered += trips
-    line.riders_waiting.repeat(before.riders_waiting, after.riders_waiting, rounds, seconds)
-    line.riders_on_street.repeat(before.riders_on_street, after.riders_on_street, rounds, seconds)
-    line.vehicles.repeat(before.vehicles, after.vehicles, rounds, seconds)
+    line.riders_waiting.repeat(before.riders_waiting, after.riders_waiting, skip)
+    line.riders_on_street.repeat(before.riders_on_street, after.riders_on_street, skip)
+    line.vehicles.repeat(before.vehicles, after.vehicles, skip)
+    proof same_riders(@demand.trips, landing.lines[k].entered, landing.next_trip, trips)
+    lines.push(line)
   }
 
   @next_trip = landing.next_trip + trips
-  (@ranks, @lines) = (landing.ranks, landing.lines)
-  @size_scratch()
+  (@ranks, @lines) = (landing.ranks, lines)
   for k, line in @lines {
+    invariant every j in 0..k {
+      @next_turn[j] == Int.max_value() or @lines[j].can_bring_one(@next_trip)
+    }
+
     is_at_entrance = line.buses.last()?.stage is some(:at_entrance)
     @next_turn[k] = if is_at_entrance {
       Int.max_value()
@@ -536,12 +640,14 @@ pub fn Fleet.jump(
     }
   }
 
+  @size_scratch()
   @set_stop_limits(edit road, closed: true)
 }
 
 // Closes or opens each lane that a bus is standing in.
 fn Fleet.set_stop_limits(self, edit road: Road<n>, closed: Bool) {
   proved require road.plan == plan_of(@setup.street, @setup.layouts)
+  claim road.has_traffic_of(old road)
 
   for k, line in @lines {
     for rank, bus in line.buses {

@@ -31,6 +31,11 @@ pub spec fn Lights.are_ready(self, signals: [Signal], gates: [u32], now: Int) ->
     }
 }
 
+pub proof fn Lights.can_restart(self, signals: [Signal], gates: [u32], now: Int) {
+  require @are_ready(signals, gates, now)
+  claim are_apart(signals) and is_red_only_at(signals, gates)
+}
+
 spec fn Light.shows(self, signal: Signal, gates: [u32]) -> Bool {
   @signal == signal and shows_red(gates, signal.boundary) == @is_red
 }

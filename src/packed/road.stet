@@ -234,6 +234,14 @@ pub fn Road.set_red(edit self, boundary: Size, is_red: Bool) {
   if is_red { limits.fill(0) } else { limits.copy_from(@open_limits[slot..slot + n]) }
 }
 
+// Only the limits may differ.
+pub spec fn Road.has_traffic_of(self, other: Road<n>) -> Bool {
+  @cells == other.cells
+    and @gates == other.gates
+    and @grid == other.grid
+    and identical(@plan, other.plan)
+}
+
 // The most that can cross a boundary in a second of green.
 pub fn Road.limit(self, layout: Size, boundary: Size) -> u16 {
   require layout < n

@@ -3,11 +3,11 @@ part proofs/run
 
 import cpu/simd512
 import ../buses as plain_buses { is_lawful }
-import ../demand { Demand, Spell, common_period, start_of }
+import ../demand { Demand, Spell, common_period, divides_multiples, start_of }
 import ../history { Census, History, Trial, total_of }
 import ../simulation { Outcome, Queues, TimeSpent }
 import ../street { Layout, Street }
-import ./fleet as buses { Fleet, Line, Setup }
+import ./fleet as buses { Fleet, Line, Setup, Skip }
 import ./grid { Grid }
 import ./lights { Lights, are_apart }
 import ./plan { plan_of }
@@ -210,27 +210,53 @@ fn Run.run_spell(edit self, spell: Spell) {
 // them.
 fn Run.try_to_skip(edit self, round: Size, end: Size, arriving: Size) {
   proved require @now + round < end and @demand.is_steady(@now, end, arriving)
+  proved require signals_repeat(@street, round)
   claim old @now <= @now <= end and @books.follow(old @books)
 
   (start, offset) = (@now, (end - @now) % round)
   var firsts = List<Snapshot<n>>()
   for i in 0..tries {
+    invariant start <= @now <= start + offset * i / (tries + 1) and @books.follow(old @books)
+    invariant every first in firsts { start <= first.now <= @now and @books.follow(first.books) }
+    invariant every later in 0..firsts.size {
+      every earlier in 0..later { firsts[earlier].now <= firsts[later].now }
+    }
+
     @run_until(start + offset * i / (tries + 1), arriving)
     firsts.push(@snapshot())
   }
 
   @run_until(start + offset, arriving)
   landing = @snapshot()  // It's a whole number of rounds before the end.
-  for first in firsts {
+  rounds = (end - start) / round
+  prove landing.now + rounds * round == end and rounds * round >= round
+  for done, first in firsts {
+    invariant every each in firsts[done..] { @now <= each.now + round }
+    invariant landing.now <= @now <= end
+      and @books.follow(old @books)
+      and @books.follow(landing.books)
+    invariant every each in firsts { @books.follow(each.books) }
+
     @run_until(first.now + round, arriving)
-    if @is_like(first) { return @jump(first, landing, (end - landing.now) / round) }
+    skip = Skip { start: first.now, seconds: round, landing: landing.now, rounds }
+    if @is_like(first) and @fleet.trips_repeat(first.fleet, landing.fleet, skip) {
+      return @jump(first, landing, skip)
+    }
   }
 }
 
 // Returns a time after which the signals and the spell's buses all repeat.
 fn Run.round_of(self, spell: Spell) -> Size? {
-  common = try common_period(@street.signals.map(signal => signal.cycle) + [try spell.repeats_in])
-  shortest_round.round_up(common)
+  claim if result is some(round) { signals_repeat(@street, round) }
+
+  periods = @street.signals.map(signal => signal.cycle) + [try spell.repeats_in]
+  common = try common_period(periods)
+  times = shortest_round.ceil_div(common)
+  prove every i, signal in @street.signals { common * times % signal.cycle == 0 } by {
+    divides_multiples(periods[i], common, times)
+  }
+
+  common * times
 }
 
 // Runs until what came before the spell has probably left, but no later than `latest`.
@@ -267,28 +293,95 @@ fn Run.snapshot(self) -> Snapshot<n> {
   Snapshot { now: @now, cells: @road.cells, cars: @cars, fleet: @fleet.snapshot(), books: @books }
 }
 
+// Every cell, line and bus is just as it was then.
+spec fn Run.is_as_in(self, before: Snapshot<n>) -> Bool {
+  @cars.waiting == before.cars.waiting
+    and @road.cells == before.cells
+    and @fleet.is_as_in(before.fleet)
+}
+
 fn Run.is_like(self, before: Snapshot<n>) -> Bool {
+  claim result == @is_as_in(before)
+
   @cars.waiting == before.cars.waiting
     and @road.cells == before.cells
     and @fleet.is_like(before.fleet)
 }
 
-// Goes to where it would be so many `rounds` after `landing`, if each is like the one since
-// `first`.
-fn Run.jump(edit self, first: Snapshot<n>, take landing: Snapshot<n>, rounds: Size) {
-  edit cars = landing.cars
-  cars.arrived += rounds * (@cars.arrived - first.cars.arrived)
-  for k in 0..n {
-    cars.time_waiting[k] += rounds * (@cars.time_waiting[k] - first.cars.time_waiting[k])
-    cars.time_on_street[k] += rounds * (@cars.time_on_street[k] - first.cars.time_on_street[k])
+spec fn signals_repeat(street: Street, seconds: Int) -> Bool {
+  seconds >= 1 and every signal in street.signals { seconds % signal.cycle == 0 }
+}
+
+// From `start` on, each second is a copy of the one a `round` before it.
+spec fn repeats_from(seconds: [Census], start: Int, round: Int) -> Bool {
+  0 <= round <= start and every i in start..seconds.size { seconds[i] == seconds[i - round] }
+}
+
+// Goes to where it would be at the skip's end, if each round is like the one since `first`.
+fn Run.jump(edit self, first: Snapshot<n>, take landing: Snapshot<n>, skip: Skip) {
+  spec end = skip.landing + skip.rounds * skip.seconds
+  proved require @books.follow(first.books) and @books.follow(landing.books)
+  proved require skip.start == first.now <= landing.now == skip.landing
+  proved require @now == skip.start + skip.seconds and landing.now <= @now <= end
+
+  // It only skips when the street is as it was a round ago, and all that's to come repeats too.
+  proved require @is_as_in(first) and signals_repeat(@street, skip.seconds)
+  proved require @demand.is_steady(first.now, end, @demand.cars_in(first.now - @demand.start))
+  proved require @fleet.has_same_trips(first.fleet, landing.fleet, skip)
+
+  // Each second that's skipped is charged just as the one a round before it was.
+  claim @now == end and @books.follow(old @books)
+  claim every seconds in @books.seconds {
+    repeats_from(seconds, old @now - @demand.start, skip.seconds)
   }
 
-  @cars = cars
-  seconds = @now - first.now
-  @now = landing.now + rounds * seconds
+  spec arriving = @demand.cars_in(first.now - @demand.start)
+  proof arrives_steadily(@demand, first.now, @now, arriving)
+  proof arrives_steadily(@demand, landing.now, end, arriving)
+  proof @lights.can_restart(@street.signals, @road.gates, @now)
+  spec seconds = range_list(0, n).map(k => repeated(@books.seconds[k], skip.seconds, end - @now))
+  prove every k in 0..n {
+    (at_landing, at_first) = (total_of(landing.books.seconds[k]), total_of(first.books.seconds[k]))
+    total_of(seconds[k]) == total_at_end(skip, at_landing, at_first, total_of(@books.seconds[k]))
+  } by {
+    skip_adds_up(
+      seconds[k],
+      landing.books.seconds[k],
+      first.books.seconds[k],
+      @books.seconds[k],
+      skip,
+    )
+  }
+
+  prove @cars.arrived - first.cars.arrived == arriving * skip.seconds
+  @cars = landing.cars.repeated(first.cars, @cars, skip)
+  prove @cars.arrived == landing.cars.arrived + arriving * (end - landing.now)
+  @now = skip.end()
   @road.restore(landing.cells)
-  @fleet.jump(first.fleet, landing.fleet, rounds, seconds, edit @road)
+  @fleet.jump(first.fleet, landing.fleet, skip, edit @road)
   @lights = Lights.new(@street.signals, edit @road, @now)
+  @books = proof_only(Books { ..@books, seconds })
+}
+
+// Goes from the skip's landing to its end. The round went from `first` to `last`.
+fn Cars.repeated(self, first: Cars<n>, last: Cars<n>, skip: Skip) -> Cars<n> {
+  claim result.waiting == @waiting and result.on_street == @on_street
+  claim result.arrived == @arrived + skip.rounds * (last.arrived - first.arrived)
+  claim every k in 0..n {
+    result.time_waiting[k]
+        == skip.time_at_end(@time_waiting[k], first.time_waiting[k], last.time_waiting[k])
+      and result.time_on_street[k]
+        == skip.time_at_end(@time_on_street[k], first.time_on_street[k], last.time_on_street[k])
+  }
+
+  var cars = copy self
+  cars.arrived += skip.rounds * (last.arrived - first.arrived)
+  for k in 0..n {
+    cars.time_waiting[k] += skip.rounds * (last.time_waiting[k] - first.time_waiting[k])
+    cars.time_on_street[k] += skip.rounds * (last.time_on_street[k] - first.time_on_street[k])
+  }
+
+  cars
 }
 
 fn Run.is_empty(self, k: Size) -> Bool {

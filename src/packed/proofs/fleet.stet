@@ -19,3 +19,13 @@ proof fn clears_the_lowest(mask: u32) {
     has_bit(mask & (mask - 1), j) == (j != lowest and has_bit(mask, j))
   }
 }
+
+proof fn same_riders(trips: [Trip], start: Int, end: Int, shift: Int) {
+  require 0 <= start <= end, shift >= 0, end + shift <= trips.size
+  require every i in start..end { trips[i + shift].riders == trips[i].riders }
+  decreases end - start
+  claim trips[start + shift..end + shift].sum(trip => trip.riders)
+    == trips[start..end].sum(trip => trip.riders)
+
+  if start < end { same_riders(trips, start, end - 1, shift) }
+}
