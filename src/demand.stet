@@ -282,6 +282,14 @@ pub spec fn Demand.has_sent(self, count: Int, now: Int) -> Bool {
   0 <= count <= @trips.size and every i, trip in @trips { (i < count) == (trip.due < now) }
 }
 
+// Once the demand has ended, every bus has come.
+pub proof fn Demand.has_sent_all(self, count: Int, now: Int) {
+  require @has_sent(count, now), now >= @start + @seconds
+  claim count == @trips.size
+
+  prove count == @trips.size or @trips[count].due < now
+}
+
 // Returns how many trips are due before `now`.
 pub fn Demand.trips_before(self, now: Size) -> Size {
   claim @has_sent(result, now)

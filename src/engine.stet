@@ -6,12 +6,23 @@ import ./packed/lights { are_apart }
 import ./packed/motion { max_cells }
 import ./packed/road as packed_road { max_room }
 import ./packed/run as packed
-import ./simulation { NeverClears, Outcome, Queues, Run, max_days, serves_all, simulate_layout }
+import ./simulation { NeverClears, Outcome, Queues, Run, max_days, simulate_layout }
 import ./street { Layout, Street }
 
 // The layouts that one core runs side by side. That takes about half as long as running them
 // singly.
 const batch_size = 16
+
+// Each layout has an outcome, which is its own.
+pub spec fn are_outcomes_of(
+  outcomes: [Outcome],
+  street: Street,
+  demand: Demand,
+  layouts: [Layout],
+) -> Bool {
+  outcomes.size == layouts.size
+    and every i, outcome in outcomes { outcome.is_of(street, layouts[i], demand) }
+}
 
 // Returns each layout's outcome, or fails with the first that never clears.
 pub fn simulate_all(
@@ -20,7 +31,7 @@ pub fn simulate_all(
   layouts: [Layout],
   max_seconds: Size = max_days * seconds_per_day,
 ) -> List<Outcome> {
-  claim if succeeds { result.size == layouts.size }
+  claim if succeeds { are_outcomes_of(result, street, demand, layouts) }
 
   if not can_pack(street) {
     return simulate_plainly(street, demand, layouts, max_seconds)
@@ -38,9 +49,7 @@ fn simulate_plainly(
   layouts: [Layout],
   max_seconds: Size,
 ) -> List<Outcome> {
-  claim if succeeds {
-    result.size == layouts.size and every outcome in result { serves_all(outcome, demand) }
-  }
+  claim if succeeds { are_outcomes_of(result, street, demand, layouts) }
 
   parallel.map(layouts, layout => simulate_layout(street, layout, demand, max_seconds))
 }
@@ -82,24 +91,84 @@ fn simulate_packed(
   max_seconds: Size,
 ) -> List<Outcome> {
   proved require are_apart(street.signals)
-  claim if succeeds { result.size == layouts.size }
+  claim if succeeds { are_outcomes_of(result, street, demand, layouts) }
 
   keys = layouts.map(layout => bottleneck(street, layout))
   order = List.filled_by(layouts.size, i => i).sorted_by(i => keys[i])
   batched = if order.size < 2 * batch_size { 0 } else { order.size - order.size % batch_size }
   jobs = order[..batched].chunks(batch_size).list() + order[batched..].chunks(1).list()
-  results = parallel.map(jobs, job => {
-    members = job.map(i => copy layouts[i])
-    if job.size == 1 {
-      return simulate_together<1>(street, demand, members, max_seconds)
+  results = parallel.map(jobs, job => simulate_job(street, demand, layouts, job, max_seconds))
+  outcomes = results.flatten()
+  prove jobs.flat_map(job => job) == order
+  proof line_up(results, jobs, street, demand, layouts)
+  places_in(order).map(place => outcomes[place])
+}
+
+// There's an outcome for each layout that's `chosen` by its index, in that order.
+spec fn are_for(
+  outcomes: [Outcome],
+  chosen: [Int],
+  street: Street,
+  demand: Demand,
+  layouts: [Layout],
+) -> Bool {
+  outcomes.size == chosen.size and every at, i in chosen {
+    0 <= i < layouts.size and outcomes[at].is_of(street, layouts[i], demand)
+  }
+}
+
+fn simulate_job(
+  street: Street,
+  demand: Demand,
+  layouts: [Layout],
+  job: [Int],
+  max_seconds: Size,
+) -> List<Outcome> {
+  proved require are_apart(street.signals)
+  claim if succeeds { are_for(result, job, street, demand, layouts) }
+
+  members = job.map(i => copy layouts[i])
+  if job.size == 1 {
+    return simulate_together<1>(street, demand, members, max_seconds)
+  }
+
+  simulate_together<batch_size>(street, demand, members, max_seconds)
+}
+
+// Joining the jobs and joining their results keeps each outcome beside its layout.
+proof fn line_up(
+  results: [List<Outcome>],
+  jobs: [[Int]],
+  street: Street,
+  demand: Demand,
+  layouts: [Layout],
+) {
+  require results.size == jobs.size
+  require every j, job in jobs { are_for(results[j], job, street, demand, layouts) }
+  decreases jobs.size
+  claim are_for(results.flat_map(each => each), jobs.flat_map(job => job), street, demand, layouts)
+
+  if jobs.size > 0 {
+    line_up(results[..jobs.size - 1], jobs[..jobs.size - 1], street, demand, layouts)
+  }
+}
+
+// Returns where each number is in a reordering of them all.
+fn places_in(order: [Int]) -> List<Int> {
+  proved require is_permutation(order, range_list(0, order.size))
+  claim result.size == order.size
+    and every i, place in result { 0 <= place < order.size and order[place] == i }
+
+  var places = List.filled(order.size, 0)
+  for place, i in order {
+    invariant every each in order[..place] {
+      0 <= places[each] < order.size and order[places[each]] == each
     }
 
-    simulate_together<batch_size>(street, demand, members, max_seconds)
-  })
+    places[i] = place
+  }
 
-  outcomes = results.flatten()
-  places = List.filled_by(order.size, i => i).sorted_by(place => order[place])
-  places.map(place => outcomes[place])
+  places
 }
 
 fn simulate_together<n>(
@@ -109,6 +178,7 @@ fn simulate_together<n>(
   max_seconds: Size,
 ) -> List<Outcome> {
   proved require are_apart(street.signals)
+  claim if succeeds { are_outcomes_of(result, street, demand, layouts) }
 
   var run = packed.Run.new<n>(street, demand, layouts)
   outcomes = run.finish(max_seconds)

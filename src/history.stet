@@ -32,3 +32,14 @@ pub spec fn total_of(seconds: [Census]) -> Census {
     buses: seconds.sum(each => each.buses),
   }
 }
+
+// The history that an outcome came from. Code can't look at it, so `==` leaves it out.
+pub type Source { kept: ProofOnly<History> }
+
+pub Source is Equal {
+  fn equals(self, _other: Source) -> Bool { true }
+}
+
+pub fn Source.new(history: ProofOnly<History>) -> Source { Source { kept: history } }
+
+pub spec fn Source.history(self) -> History { @kept }

@@ -46,11 +46,18 @@ spec fn net(before: Score, after: Score) -> Int {
   (before.riders.total - after.riders.total) - (after.drivers.total - before.drivers.total)
 }
 
-// The score is for the whole demand, and has the time spent waiting as well as on the street.
-spec fn is_fair(score: Score, demand: Demand, occupancy: Int) -> Bool {
+// The score is for a run of its own layout that served the whole demand, and has the time spent
+// waiting as well as on the street.
+spec fn is_fair(score: Score, street: Street, demand: Demand, occupancy: Int) -> Bool {
+  score.outcome.is_of(street, score.layout, demand)
+    and score.outcome.traffic_served == demand.traffic()
+    and has_its_minutes(score, occupancy)
+}
+
+spec fn has_its_minutes(score: Score, occupancy: Int) -> Bool {
   (cars, riders) = (score.outcome.cars, score.outcome.riders)
-  score.outcome.traffic_served == demand.traffic()
-    and score.outcome.buses_served == demand.trips.size
+  is_nearest(score.riders.waiting, riders.waiting, 60)
+    and is_nearest(score.drivers.waiting, cars.waiting * occupancy, 21_600_000)
     and is_nearest(score.riders.total, riders.waiting + riders.on_street, 60)
     and is_nearest(score.drivers.total, (cars.waiting + cars.on_street) * occupancy, 21_600_000)
 }
@@ -66,33 +73,38 @@ pub fn compare(
   proposals: [Layout],
 ) -> Comparison {
   claim if succeeds {
-    result.ranked.size == proposals.size
-      and is_ranked(result)
-      and is_fair(result.baseline, demand, occupancy)
-      and every score in result.ranked { is_fair(score, demand, occupancy) }
+    is_ranked(result)
+      and is_fair(result.baseline, street, demand, occupancy)
+      and every score in result.ranked { is_fair(score, street, demand, occupancy) }
+  }
+
+  // Each proposal is ranked once, against the street with no bus lane.
+  claim if succeeds {
+    result.baseline.layout.stretches.is_empty()
+      and is_permutation(result.ranked.map(score => score.layout), proposals)
   }
 
   layouts = [Layout.without_bus_lane()] + copy proposals
   outcomes = simulate_all(street, demand, layouts)
-  var scores =
-    List.filled_by(layouts.size, i => score_of(layouts[i], outcomes[i], demand, occupancy))
+  var scores = List.filled_by(layouts.size, i => score_of(layouts[i], outcomes[i], occupancy))
   baseline = scores.remove(0)
+  prove scores.map(score => score.layout) == proposals
   rank(baseline, scores)
 }
 
 // The best comes first, and proposals that tie keep their order.
 fn rank(take baseline: Score, take proposals: List<Score>) -> Comparison {
-  claim result.baseline == old baseline and is_permutation(result.ranked, old proposals)
+  claim identical(result.baseline, old baseline) and is_permutation(result.ranked, old proposals)
   claim is_ranked(result)
 
   proposals.sort_by(score => score.total())
   Comparison { baseline, ranked: proposals }
 }
 
-fn score_of(layout: Layout, outcome: Outcome, demand: Demand, occupancy: Occupancy) -> Score {
-  // Packed runs aren't proved to serve everyone, so no score is given without checking that.
-  require outcome.traffic_served == demand.traffic(), outcome.buses_served == demand.trips.size
-  claim result.layout == layout and result.outcome == outcome and is_fair(result, demand, occupancy)
+fn score_of(layout: Layout, outcome: Outcome, occupancy: Occupancy) -> Score {
+  claim result.layout == layout
+    and identical(result.outcome, outcome)
+    and has_its_minutes(result, occupancy)
 
   riders = Minutes {
     total: divide_to_nearest(outcome.riders.total(), 60),

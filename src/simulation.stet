@@ -1,7 +1,7 @@
 // Runs one layout until everyone has left the street, and adds up the time that they spent.
 import ./buses { Course, Fleet, is_lawful }
 import ./demand { Demand, seconds_per_day }
-import ./history { Census, History, Trial, total_of }
+import ./history { Census, History, Source, Trial, total_of }
 import ./road { Road }
 import ./street { Layout, Street }
 
@@ -22,6 +22,23 @@ pub data Outcome {
   traffic_served: Size,  // in units of traffic
   buses_served: Size,
   cleared_at: Size,
+  source: Source,
+}
+
+// It comes from a run of this layout on this street, which served the whole demand. Each second of
+// that run is charged to everyone who was waiting to enter or on the street.
+pub spec fn Outcome.is_of(self, street: Street, layout: Layout, demand: Demand) -> Bool {
+  history = @source.history()
+  total = total_of(history.seconds)
+  history.trial == Trial { street, layout, demand }
+    and @traffic_served == demand.cars_before(demand.seconds)
+    and @buses_served == demand.trips.size
+    and @cleared_at == demand.start + history.seconds.size
+    and @cars.waiting == total.cars_waiting
+    and @cars.on_street == total.cars_on_street
+    and @riders.waiting == total.riders_waiting
+    and @riders.on_street == total.riders_on_street
+    and @bus_seconds == total.buses
 }
 
 pub type Run {
@@ -153,19 +170,13 @@ fn Run.is_over(self, demand: Demand) -> Bool {
   has_all_arrived and @road.departed == @road.arrived and @fleet.size() == 0
 }
 
-// Every car and bus of the demand, and nothing else, has left by the exit.
-pub spec fn serves_all(outcome: Outcome, demand: Demand) -> Bool {
-  outcome.traffic_served == demand.cars_before(demand.seconds)
-    and outcome.buses_served == demand.trips.size
-}
-
 pub fn simulate_layout(
   street: Street,
   layout: Layout,
   demand: Demand,
   max_seconds: Size = max_days * seconds_per_day,
 ) -> Outcome {
-  claim if succeeds { serves_all(result, demand) }
+  claim if succeeds { result.is_of(street, layout, demand) }
 
   var run = Run.new(street, layout, demand)
   while not run.is_over(demand) {
@@ -184,5 +195,6 @@ pub fn simulate_layout(
     traffic_served: run.road.departed,
     buses_served: run.next_trip - run.fleet.size(),
     cleared_at: demand.start + run.elapsed,
+    source: Source(run.history),
   }
 }

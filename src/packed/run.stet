@@ -4,7 +4,7 @@ part proofs/run
 import cpu/simd512
 import ../buses as plain_buses { is_lawful }
 import ../demand { Demand, Spell, common_period, divides_multiples, start_of }
-import ../history { Census, History, Trial, total_of }
+import ../history { Census, History, Source, Trial, total_of }
 import ../simulation { Outcome, Queues, TimeSpent }
 import ../street { Layout, Street }
 import ./fleet as buses { Fleet, Line, Setup, Skip }
@@ -159,9 +159,16 @@ pub fn Run.new<n>(street: read Street, demand: read Demand, layouts: [Layout]) -
   }
 }
 
+spec fn are_of(outcomes: [Outcome?], setup: Setup) -> Bool {
+  outcomes.size == setup.layouts.size and every k, outcome in outcomes {
+    if outcome is some(found) { found.is_of(setup.street, setup.layouts[k], setup.demand) }
+  }
+}
+
 // Runs until everyone has left. A layout has no outcome if that takes it over `max_seconds`.
 pub fn Run.finish(edit self, max_seconds: Size) -> List<Outcome?> {
   proved require @now == @demand.start
+  claim are_of(result, (old @books).setup)
 
   (start, spells) = (@demand.start, @demand.spells[..])
   var outcomes = List<Outcome?>.filled(n, none)
@@ -176,8 +183,11 @@ pub fn Run.finish(edit self, max_seconds: Size) -> List<Outcome?> {
 
   loop {
     invariant @books.setup == (old @books).setup and @now >= start + @demand.seconds
+    invariant are_of(outcomes, @books.setup)
 
     for k, edit outcome in outcomes {
+      invariant are_of(outcomes, @books.setup)
+
       if outcome is none and @is_empty(k) { outcome = @outcome(k) }
     }
 
@@ -389,6 +399,14 @@ fn Run.is_empty(self, k: Size) -> Bool {
 }
 
 fn Run.outcome(self, k: Size) -> Outcome {
+  proved require k < n and @now >= @demand.start + @demand.seconds
+  proved require @cars.waiting[k] == 0 and @road.on_street(k) == 0 and @fleet.lines[k].size() == 0
+  claim result.is_of(@street, @books.setup.layouts[k], @demand)
+
+  proof @demand.has_sent_all(@fleet.next_trip, @now)
+  prove @fleet.lines[k].entered == @fleet.next_trip
+  proof @demand.is_all_in(@now - @demand.start)
+  spec trial = Trial { street: @street, layout: @books.setup.layouts[k], demand: @demand }
   line = @fleet.lines[k]
   Outcome {
     cars: TimeSpent { waiting: @cars.time_waiting[k], on_street: @cars.time_on_street[k] },
@@ -400,6 +418,7 @@ fn Run.outcome(self, k: Size) -> Outcome {
     traffic_served: @cars.arrived - @cars.waiting[k] - @cars.on_street[k],
     buses_served: line.entered,
     cleared_at: @now,
+    source: Source(proof_only(History { trial, seconds: @books.seconds[k] })),
   }
 }
 
