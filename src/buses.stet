@@ -124,6 +124,11 @@ pub fn Fleet.step(edit self, road: Road, now: Size) {
     }
   }
 
+  // Cars are blocked just where a bus is standing at a stop in their lanes.
+  claim every cell: Int {
+    (any each in @blocked { each == cell }) == (old self).blocks(cell)
+  }
+
   limit = @drive_all(road, now)
   if @buses.first() is some(bus) and bus.position > road.cells.size * cell_parts {
     @riders_on_street -= bus.riders
@@ -131,6 +136,14 @@ pub fn Fleet.step(edit self, road: Road, now: Size) {
   }
 
   @admit(road, now, limit)
+}
+
+spec fn Fleet.blocks(self, cell: Int) -> Bool { stands_in(@buses.items(), @course, cell) }
+
+spec fn stands_in(buses: [Bus], course: Course, cell: Int) -> Bool {
+  course.has_bus_lane.get(cell) == false and any bus in buses {
+    bus.dwell_left > 0 and bus.position == (cell + 1) * cell_parts
+  }
 }
 
 // Returns how far another bus could go behind them.
@@ -141,6 +154,10 @@ fn Fleet.drive_all(edit self, road: Road, now: Size) -> Int {
     @course.allows(road, now, from, bus.position, limit_for(@buses.items(), i))
   }
 
+  claim every cell: Int {
+    (any each in @blocked { each == cell }) == (old self).blocks(cell)
+  }
+
   @blocked.clear()
   var limit = Int.max_value()
   for i in 0..@buses.size {
@@ -148,6 +165,10 @@ fn Fleet.drive_all(edit self, road: Road, now: Size) -> Int {
     invariant @riders_on_street == @buses.items().sum(bus => bus.riders)
     invariant every j, bus in @buses.items() {
       bus.is_on(@course, @trips[@trips.size - @line.size - @buses.size + j])
+    }
+
+    invariant every cell: Int {
+      (any each in @blocked { each == cell }) == stands_in((old @buses).items()[..i], @course, cell)
     }
 
     invariant every j in i..@buses.size { @buses.items()[j] == (old @buses).items()[j] }

@@ -84,7 +84,7 @@ spec fn Road.open_flow(self, boundary: Int, arriving: Int) -> Int {
 }
 
 // A standing bus takes one lane from the way out of its cell, and no more.
-spec fn Road.green_flow(self, boundary: Int, arriving: Int, blocked: [Size]) -> Int {
+pub spec fn Road.green_flow(self, boundary: Int, arriving: Int, blocked: [Size]) -> Int {
   require 0 <= boundary <= @cells.size
 
   open = @open_flow(boundary, arriving)

@@ -3,6 +3,7 @@ import ./buses { Course, Fleet, is_lawful }
 import ./demand { Demand, seconds_per_day }
 import ./history { Census, History, Source, Trial, total_of }
 import ./road { Road }
+import ./signal { has_red_at }
 import ./street { Layout, Street }
 
 // A jam that outlasts this comes from a mistake in the file, and could take hours to simulate.
@@ -117,7 +118,14 @@ pub fn Run.step(edit self, demand: Demand) {
     if signal.is_red(demand.start + old @elapsed) { @road.flows[signal.boundary] == 0 }
   }
 
-  // So does every bus, which also keeps to the speed limit.
+  // Anywhere else, traffic flows by the model's rule, past the buses that the fleet has standing.
+  claim every boundary in 0..=@road.cells.size {
+    @road.flows[boundary]
+        == (old @road).green_flow(boundary, demand.cars_in(old @elapsed), @fleet.blocked)
+      or has_red_at(@road.signals, boundary, demand.start + old @elapsed)
+  }
+
+  // Every bus obeys the signals too, and keeps to the speed limit.
   claim every trip in 0..@next_trip {
     from = (old @fleet).position_of(trip, @road.cells.size)
     to = @fleet.position_of(trip, @road.cells.size)

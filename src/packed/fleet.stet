@@ -58,10 +58,7 @@ pub spec fn Tally.repeats(self, landing: Tally, first: Tally, last: Tally, skip:
 }
 
 pub spec fn Line.repeats(self, landing: Line, first: Line, last: Line, skip: Skip) -> Bool {
-  @buses == landing.buses
-    and @riders_waiting.repeats(
-      landing.riders_waiting, first.riders_waiting, last.riders_waiting, skip,
-    )
+  @riders_waiting.repeats(landing.riders_waiting, first.riders_waiting, last.riders_waiting, skip)
     and @riders_on_street.repeats(
       landing.riders_on_street, first.riders_on_street, last.riders_on_street, skip,
     )
@@ -523,12 +520,14 @@ pub fn Fleet.snapshot(self) -> Snapshot<n> {
   Snapshot { ranks: @ranks, lines: @lines, next_trip: @next_trip, setup: @setup }
 }
 
+pub spec fn Fleet.has_places_of(self, other: Snapshot<n>) -> Bool {
+  @ranks == other.ranks and every k, line in @lines { line.buses == other.lines[k].buses }
+}
+
 // The buses are just as they were then, with none still in line either time.
 pub spec fn Fleet.is_as_in(self, before: Snapshot<n>) -> Bool {
-  @ranks == before.ranks and every k, line in @lines {
-    other = before.lines[k]
-    line.buses == other.buses and max(line.size(), other.size()) <= line.buses.size
-  }
+  @has_places_of(before)
+    and every k, line in @lines { max(line.size(), before.lines[k].size()) <= line.buses.size }
 }
 
 pub fn Fleet.is_like(self, before: Snapshot<n>) -> Bool {
@@ -606,12 +605,15 @@ pub fn Fleet.jump(
     line.repeats(landing.lines[k], first.lines[k], (old @lines)[k], skip)
   }
 
+  claim @has_places_of(landing)
+
   @set_stop_limits(edit road, closed: false)
   trips = skip.rounds * (@next_trip - first.next_trip)
   var lines = List<Line>()
   for k in 0..n {
     invariant lines.size == k and every j, line in lines {
       line.repeats(landing.lines[j], first.lines[j], @lines[j], skip)
+        and line.buses == landing.lines[j].buses
         and line.is_sound(j, landing.ranks, landing.next_trip + trips, @setup)
     }
 

@@ -339,6 +339,10 @@ fn Run.jump(edit self, first: Snapshot<n>, take landing: Snapshot<n>, skip: Skip
   proved require @demand.is_steady(first.now, end, @demand.cars_in(first.now - @demand.start))
   proved require @fleet.has_same_trips(first.fleet, landing.fleet, skip)
 
+  // It ends as it was at the landing, a whole number of rounds before.
+  claim @road.cells == landing.cells and @cars.waiting == landing.cars.waiting
+  claim @fleet.has_places_of(landing.fleet)
+
   // Each second that's skipped is charged just as the one a round before it was.
   claim @now == end and @books.follow(old @books)
   claim every seconds in @books.seconds {
