@@ -58,7 +58,7 @@ test "a standing bus closes one lane" {
 test "the local speed falls from the limit, at capacity, to nothing in a jam" {
   var road = road_of([1])
   for (traffic, percent) in [(0, 100), (1, 100), (1800, 100), (3900, 23), (6000, 0)] {
-    road.cells[0] = u32(traffic)
+    (road.cells[0], road.arrived) = (u32(traffic), traffic)
     expect road.speed_in(0) * 100 / cell_parts == percent
   }
 }
