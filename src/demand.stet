@@ -82,10 +82,6 @@ pub fn Demand.new(flows: [CarFlow], services: [BusService]) -> Demand {
     trips: trips_of(services),
   }
 
-  prove every now: Size { demand.cars_in(now - start) == cars_due(flows, now) } by {
-    spells_give_the_flows(demand, flows, now)
-  }
-
   demand
 }
 
@@ -102,11 +98,7 @@ fn times_of_change(flows: [CarFlow], services: [BusService]) -> List<Size> {
 
   periods = flows.map(flow => flow.period) + services.map(service => service.period)
   var changes = periods.map(period => period.start) + periods.map(period => period.end)
-  prove every i, flow in flows { periods[i] == flow.period }
   prove every i, each in services { periods[flows.size + i] == each.period }
-  prove every i, period in periods {
-    changes[i] == period.start and changes[periods.size + i] == period.end
-  }
 
   changes.sort()
   changes.dedup()
@@ -127,16 +119,12 @@ fn spells_between(changes: [Size], flows: [CarFlow], services: [BusService]) -> 
   var spells = List<Spell>(), traffic = 0
   for i in 1..changes.size {
     invariant has_no_gaps(spells)
-    invariant follows(spells, flows, start)
     invariant start_of(spells, spells.size) == changes[i - 1] - start
     invariant traffic == (spells.last()?.traffic else 0)
 
     now = changes[i - 1]
     per_hour = flows.sum(flow => if flow.period.has(now) { flow.per_hour } else { 0 })
-    prove per_hour == cars_due(flows, now)
-    prove every later in now..changes[i] { cars_due(flows, later) == per_hour } by {
-      steady_between(changes, flows, i, later)
-    }
+    prove every later in now..changes[i] { cars_due(flows, later) == per_hour }
 
     traffic += per_hour * (changes[i] - now)
     buses_change = services.any(each => each.period.start == now or each.period.end == now)
@@ -168,17 +156,7 @@ fn trips_of(services: [BusService]) -> List<Trip> {
   }
 
   var trips = List<Trip>()
-  for done, service in services {
-    invariant every trip: Trip {
-      trips.count_of(trip) == services[..done].count(each => each.runs(trip))
-    }
-
-    invariant every trip in trips {
-      any each in services { each.runs(trip) }
-    }
-
-    trips.append(service.trips())
-  }
+  for service in services { trips.append(service.trips()) }
 
   trips.sort_by_int(trip => trip.due)
   trips
@@ -192,7 +170,6 @@ fn BusService.trips(self) -> List<Trip> {
   while due < @period.end {
     invariant due == @period.start + trips.size * @headway
     invariant every trip: Trip { trips.count_of(trip) == Int(@runs(trip) and trip.due < due) }
-    invariant every trip in trips { @runs(trip) }
 
     trips.push(Trip { due, riders: @riders })
     due += @headway
@@ -260,9 +237,6 @@ pub fn Demand.traffic(self) -> Size {
 pub proof fn Demand.is_all_in(self, elapsed: Int) {
   require elapsed >= @seconds
   claim @cars_before(elapsed) == @cars_before(@seconds)
-
-  traffic_adds_up(self, elapsed)
-  traffic_adds_up(self, @seconds)
 }
 
 // So many units arrive in each second from `start` up to `end`.
@@ -286,8 +260,6 @@ pub spec fn Demand.has_sent(self, count: Int, now: Int) -> Bool {
 pub proof fn Demand.has_sent_all(self, count: Int, now: Int) {
   require @has_sent(count, now), now >= @start + @seconds
   claim count == @trips.size
-
-  prove count == @trips.size or @trips[count].due < now
 }
 
 // Returns how many trips are due before `now`.
@@ -300,8 +272,6 @@ pub fn Demand.trips_before(self, now: Size) -> Size {
 pub proof fn divides_multiples(divisor: Int, amount: Int, factor: Int) {
   require divisor >= 1, amount >= 0, factor >= 0, amount % divisor == 0
   claim amount * factor % divisor == 0
-
-  prove amount * factor == amount / divisor * factor * divisor
 }
 
 // Returns the least time that's a whole number of each of these, unless that's over a day.

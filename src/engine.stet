@@ -160,13 +160,7 @@ fn places_in(order: [Int]) -> List<Int> {
     and every i, place in result { 0 <= place < order.size and order[place] == i }
 
   var places = List.filled(order.size, 0)
-  for place, i in order {
-    invariant every each in order[..place] {
-      0 <= places[each] < order.size and order[places[each]] == each
-    }
-
-    places[i] = place
-  }
+  for place, i in order { places[i] = place }
 
   places
 }

@@ -268,18 +268,11 @@ pub inline fn Fleet.start_second(
   }
 
   while @demand.trips.get(@next_trip) is some(trip) and trip.due <= now {
-    invariant @stands_as(old self, now) and every i in 0..@next_trip { @demand.trips[i].due <= now }
-
     @arrive(trip.riders, arrived, now)
   }
 
   var may_enter: u32 = 0
   for k in 0..n {
-    invariant every j in 0..32 {
-      if has_bit(may_enter, j) { j < k and @next_turn[j] != Int.max_value() }
-    }
-
-    proof sets_a_bit(may_enter, k)
     may_enter |= if arrived - waiting[k] >= @next_turn[k] { u32(1) << k } else { 0 }
   }
 
@@ -289,7 +282,6 @@ pub inline fn Fleet.start_second(
       if has_bit(may_enter, j) { j < n and @next_turn[j] != Int.max_value() }
     }
 
-    proof clears_the_lowest(may_enter)
     @bring_to_entrance(may_enter.trailing_zeros())
     may_enter &= may_enter - 1
   }
@@ -314,13 +306,9 @@ pub inline fn Fleet.end_second(edit self, edit road: Road<n>, now: Size) {
 
   // A bus that leaves moves the others up a rank, so the first rank goes last.
   for i in reverse 0..@report_count {
-    invariant @stands_as(old self, now)
-
     report = @reports[i]
     var layouts = report.layouts
     while layouts != 0 {
-      invariant @stands_as(old self, now)
-
       @attend_to(layouts.trailing_zeros(), report.rank, edit road, now)
       layouts &= layouts - 1
     }
@@ -481,17 +469,7 @@ inline fn move_up<n>(edit ranks: [Rank<n>], k: Size, count: Size) {
     }
   }
 
-  for rank in 0..count {
-    invariant every i in 0..ranks.size {
-      every j in 0..n {
-        has_same_place(ranks[i], (old ranks)[i + Int(j == k and i < rank)], j)
-      }
-    }
-
-    invariant rank == 0 or rank < ranks.size
-
-    ranks[rank].set(k, ranks[rank + 1].get(k))
-  }
+  for rank in 0..count { ranks[rank].set(k, ranks[rank + 1].get(k)) }
 
   ranks[count].set(k, Motion {})
 }

@@ -64,9 +64,6 @@ pub spec fn Grid.first_slot(self, cell: Int) -> Int {
 pub proof fn Grid.is_inside(self, cell: Int) {
   require 0 <= cell < @places()
   claim row_slots <= @first_slot(cell) <= (@rows + 1) * row_slots - @width
-
-  prove cell / @rows < row_slots / @width
-  prove cell / @rows * @width <= row_slots - @width
 }
 
 // No two cells share a slot.
@@ -75,7 +72,6 @@ pub proof fn Grid.are_apart(self, a: Int, b: Int) {
   claim (@first_slot(a) - @first_slot(b)).abs() >= @width
 
   prove a / @rows < row_slots / @width and b / @rows < row_slots / @width
-  prove a / @rows * @width <= row_slots - @width and b / @rows * @width <= row_slots - @width
   prove a % @rows != b % @rows or a / @rows != b / @rows
 }
 
@@ -93,14 +89,6 @@ pub proof fn Grid.leads_on(self, cell: Int) {
     here + 2 * @width <= last_row + row_slots and next == here - last_row + row_slots + @width
   } else {
     here + @width == last_row + row_slots
-  }
-
-  prove cell / @rows < row_slots / @width
-  prove cell / @rows * @width <= row_slots - @width
-  if cell % @rows + 1 < @rows {
-    prove (cell + 1) / @rows == cell / @rows and (cell + 1) % @rows == cell % @rows + 1
-  } else {
-    prove (cell + 1) / @rows == cell / @rows + 1 and (cell + 1) % @rows == 0
   }
 }
 

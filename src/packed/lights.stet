@@ -62,9 +62,6 @@ pub fn Lights.new<n>(signals: [Signal], edit road: Road<n>, now: Size) -> Lights
   var lights = List<Light>()
   for done, signal in signals {
     invariant is_red_only_at(signals, road.gates) and lights.size == done
-    invariant every i, light in lights {
-      light.shows(signals[i], road.gates) and light.is_on_time(now) and now <= light.changes_at
-    }
 
     (phase, is_red) = (signal.phase(now), signal.is_red(now))
     road.set_red(signal.boundary, is_red)
@@ -102,18 +99,6 @@ proof fn hold_for_a_second(lights: Lights, signals: [Signal], gates: [u32], now:
   claim every boundary: Int {
     shows_red(gates, boundary) == has_red_at(signals, boundary, now)
   }
-
-  prove every light in lights.lights {
-    light.is_on_time(now + 1) and light.is_red == light.signal.is_red(now)
-  } by {
-    phase_goes_on(light.signal, now)
-  }
-}
-
-proof fn phase_goes_on(signal: Signal, now: Size) {
-  spec next = phase_of(signal, now) + 1
-  claim next <= signal.cycle
-    and phase_of(signal, now + 1) == if next == signal.cycle { 0 } else { next }
 }
 
 fn Lights.change<n>(edit self, edit road: Road<n>, now: Size) {

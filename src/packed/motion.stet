@@ -136,21 +136,12 @@ pub simd fn drive<n>(
     outlook.find_gates(ranks[i], gates)
   }
 
-  for edit outlook in outlooks {
-    invariant every j in 0..ranks.size { outlooks[j].has_gates(ranks[j], gates) }
+  for edit outlook in outlooks { outlook.find_traffic(cells) }
 
-    outlook.find_traffic(cells)
-  }
-
-  for i, edit outlook in outlooks {
-    invariant every j in 0..ranks.size { outlooks[j].has_gates(ranks[j], gates) }
-
-    outlook.find_speeds(ranks[i], wave)
-  }
+  for i, edit outlook in outlooks { outlook.find_speeds(ranks[i], wave) }
 
   var limit = [i32.max_value(); n], report_count = 0
   for i, edit rank in ranks {
-    invariant have_driven(ranks, old ranks, gates, i)
     invariant every k in 0..n { i == 0 or limit[k] == ranks[i - 1].position[k] - cell_parts }
 
     layouts = rank.move(outlooks[i], edit limit)
@@ -235,7 +226,6 @@ inline fn drive_singly<n>(
 
   var limit = i32.max_value(), report_count = 0
   for i, edit rank in ranks {
-    invariant if n == 1 { have_driven(ranks, old ranks, gates, i) }
     invariant i == 0 or limit == ranks[i - 1].position[0] - cell_parts
 
     (before, end) = (rank.position[0], min(rank.stops_at[0], limit))

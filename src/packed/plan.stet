@@ -56,7 +56,6 @@ pub proof fn Plan.flows_freely(self, k: Int, cell: Int, traffic: Int) {
 
   spec lanes = @lanes_in(k, cell)
   prove lanes == @lanes_in(k, cell - 1) and lanes == @lanes_in(k, @cell_count)
-  prove lanes == @lanes_in(k, @cell_count - 1) and lanes >= 0
   prove (@lane.room - @lane.capacity) * @lane.wave() >= @lane.capacity << wave_bits
   prove (@room_in(k, cell) - traffic) * @lane.wave()
     >= lanes * ((@lane.room - @lane.capacity) * @lane.wave())

@@ -186,9 +186,6 @@ pub fn Road.new<n>(lane: Lane, cell_count: Size, lanes_of: fn(Size) -> List<Lane
   }
 
   cells = List.filled(2 * grid.slot_count() + 2, u8(0))  // A gather reads two bytes more.
-  prove every k in 0..n { traffic_before(cells, grid, k, cell_count) == 0 } by {
-    starts_empty(cells, grid, k, cell_count)
-  }
 
   Road {
     grid,
@@ -284,12 +281,9 @@ pub inline fn Road.step(edit self, sent: [u16; n]) -> Crossings<n> {
           + result.entered[k]
           - before.flow(k, end, sent[k])
     }
-  } by {
-    none_is_lost(before, @cells, sent, k, end)
   }
 
   entered = pass_traffic(edit @cells, @room, @limits, @wave, sent)
-  prove before.passes_to(@cells, sent)
   prove every k in 0..n {
     every cell in 0..@grid.places() { has_passed(before, @cells, sent, k, cell) }
   } by {
@@ -298,7 +292,6 @@ pub inline fn Road.step(edit self, sent: [u16; n]) -> Crossings<n> {
 
   prove every k in 0..n { entered[k] == before.flow(k, 0, sent[k]) } by {
     flow_in_is(before, sent, k, 0)
-    @grid.leads_on(0)
   }
 
   exit = 2 * @slot_of(@gates.size - 1)

@@ -146,7 +146,6 @@ pub fn Run.new<n>(street: read Street, demand: read Demand, layouts: [Layout]) -
 
   var road = Road.new<n>(street.lane, street.lanes.size, k => street.general_lanes(layouts[k]))
   lights = Lights.new(street.signals, edit road, demand.start)
-  prove road.plan == plan_of(street, layouts)
   spec setup = Setup { street, demand, layouts }
   Run {
     books: proof_only(Books { setup, grid: road.grid, seconds: range_list(0, n).map(_ => []) }),
@@ -177,7 +176,6 @@ pub fn Run.finish(edit self, max_seconds: Size) -> List<Outcome?> {
   for index, spell in spells {
     invariant @books.setup == (old @books).setup and @now == start + start_of(spells, index)
 
-    proof @demand.is_steady_in(index)
     @run_spell(spell)
   }
 
@@ -186,8 +184,6 @@ pub fn Run.finish(edit self, max_seconds: Size) -> List<Outcome?> {
     invariant are_of(outcomes, @books.setup)
 
     for k, edit outcome in outcomes {
-      invariant are_of(outcomes, @books.setup)
-
       if outcome is none and @is_empty(k) { outcome = @outcome(k) }
     }
 
@@ -276,8 +272,6 @@ fn Run.settle(edit self, latest: Int, arriving: Size) {
 
   (start, earlier_trips) = (@now, @fleet.next_trip)
   while @now < latest {
-    invariant start <= @now <= max(start, latest) and @books.follow(old @books)
-
     newer_trips = @fleet.next_trip - earlier_trips
     has_old_buses = @fleet.lines.any(line => line.size() > newer_trips)
     if @now - start >= @street.lanes.size and not has_old_buses { return }
@@ -408,7 +402,6 @@ fn Run.outcome(self, k: Size) -> Outcome {
   claim result.is_of(@street, @books.setup.layouts[k], @demand)
 
   proof @demand.has_sent_all(@fleet.next_trip, @now)
-  prove @fleet.lines[k].entered == @fleet.next_trip
   proof @demand.is_all_in(@now - @demand.start)
   spec trial = Trial { street: @street, layout: @books.setup.layouts[k], demand: @demand }
   line = @fleet.lines[k]
@@ -441,8 +434,6 @@ pub fn Run.watch(edit self, seconds: Size, free: [u16]) -> Queues {
     spell = @demand.spell_at(@now - @demand.start)
     until = if spell is some(current) { min(@demand.start + current.end, end) } else { end }
     while @now < until {
-      invariant @demand.is_steady(@now, until, spell?.per_hour else 0)
-
       @step(spell?.per_hour else 0)
       @road.add_queued(free_slots, edit totals)
       most_waiting = max(most_waiting, @cars.waiting[0])

@@ -16,24 +16,6 @@ spec fn follows(spells: [Spell], flows: [CarFlow], start: Int) -> Bool {
   }
 }
 
-proof fn steady_between(changes: [Size], flows: [CarFlow], i: Int, now: Int) {
-  require is_rising(changes), 1 <= i < changes.size, changes[i - 1] <= now < changes[i]
-  require every flow in flows {
-    changes.has(flow.period.start) and changes.has(flow.period.end)
-  }
-
-  claim cars_due(flows, now) == cars_due(flows, changes[i - 1])
-}
-
-proof fn spells_give_the_flows(demand: Demand, flows: [CarFlow], now: Int) {
-  require follows(demand.spells, flows, demand.start)
-  require every flow in flows {
-    demand.start <= flow.period.start and flow.period.end <= demand.start + demand.seconds
-  }
-
-  claim demand.cars_in(now - demand.start) == cars_due(flows, now)
-}
-
 proof fn traffic_adds_up(demand: Demand, elapsed: Int) {
   decreases elapsed
   claim every i, spell in demand.spells {
@@ -52,6 +34,4 @@ proof fn traffic_adds_up(demand: Demand, elapsed: Int) {
 proof fn lacks_only(common: Int, period: Int, shared: Int) {
   require common >= 1, period >= 1, shared >= 1, common % shared == 0, period % shared == 0
   claim period / shared >= 1 and common * (period / shared) % period == 0
-
-  prove common * (period / shared) == common / shared * period
 }

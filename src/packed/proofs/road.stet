@@ -23,8 +23,6 @@ spec fn is_filled(
 proof fn slots_are_apart(grid: Grid) {
   claim every a in 0..grid.places() {
     row_slots <= grid.first_slot(a) <= (grid.rows + 1) * row_slots - grid.width
-  } by {
-    grid.is_inside(a)
   }
 
   claim every a in 0..grid.places() {
@@ -34,11 +32,6 @@ proof fn slots_are_apart(grid: Grid) {
   } by {
     if a != b { grid.are_apart(a, b) }
   }
-}
-
-proof fn starts_empty(cells: [u8], grid: Grid, k: Int, end: Int) {
-  require every byte in cells { byte == 0 }
-  claim traffic_before(cells, grid, k, end) == 0
 }
 
 // `after` is what pass_traffic makes of the road's cells.
@@ -71,16 +64,10 @@ proof fn flow_in_is<n>(road: Road<n>, sent: [u16; n], k: Int, cell: Int) {
   claim 0 <= road.flow(k, cell, sent[k]) <= road.plan.room_in(k, cell) - road.traffic(k, cell)
 
   road.grid.is_inside(cell)
-  road.grid.leads_on(cell)
-  if cell > 0 {
-    road.grid.leads_on(cell - 1)
-    road.grid.is_inside(cell - 1)
-  }
+  if cell > 0 { road.grid.leads_on(cell - 1) }
 
   spec traffic = traffic_in(road.cells, slot)
   prove traffic == road.traffic(k, cell)
-  prove traffic <= road.plan.room_in(k, cell)
-  unfold road.plan.space_in(k, cell, traffic)
   receives_alike(road.plan.lane, road.plan.room_in(k, cell) - traffic)
   prove (road.room[slot] - traffic) * road.wave / (1 << 16) == road.plan.space_in(k, cell, traffic)
 }
@@ -110,19 +97,5 @@ proof fn cell_passes<n>(road: Road<n>, after: [u8], sent: [u16; n], k: Int, cell
     if cell + 1 < road.grid.places() {
       road.plan.flows_freely(k, cell + 1, road.traffic(k, cell + 1))
     }
-  }
-}
-
-proof fn none_is_lost<n>(road: Road<n>, after: [u8], sent: [u16; n], k: Int, end: Int) {
-  require road.passes_to(after, sent), 0 <= k < n, 0 <= end <= road.plan.cell_count
-  decreases end
-  claim traffic_before(after, road.grid, k, end)
-    == traffic_before(road.cells, road.grid, k, end)
-      + road.flow(k, 0, sent[k])
-      - road.flow(k, end, sent[k])
-
-  if end > 0 {
-    none_is_lost(road, after, sent, k, end - 1)
-    cell_passes(road, after, sent, k, end - 1)
   }
 }

@@ -61,10 +61,7 @@ proof fn sum_of_a_round(seconds: [Census], first: Int, round: Int, at: Int, f: f
   claim seconds[..at + round].sum(f) - seconds[..at].sum(f)
     == seconds[..first + round].sum(f) - seconds[..first].sum(f)
 
-  if at > first {
-    sum_of_a_round(seconds, first, round, at - 1, f)
-    prove seconds[at - 1 + round] == seconds[at - 1]
-  }
+  if at > first { sum_of_a_round(seconds, first, round, at - 1, f) }
 }
 
 spec fn total_at_end(skip: Skip, landing: Census, first: Census, last: Census) -> Census {
