@@ -244,13 +244,6 @@ pub spec fn Demand.is_steady(self, start: Int, end: Int, arriving: Int) -> Bool 
   every now in start..end { @cars_in(now - @start) == arriving }
 }
 
-pub proof fn Demand.is_steady_in(self, index: Int) {
-  require 0 <= index < @spells.size
-
-  spec spell = @spells[index]
-  claim @is_steady(@start + start_of(@spells, index), @start + spell.end, spell.per_hour)
-}
-
 // The first `count` trips are just those that are due before `now`.
 pub spec fn Demand.has_sent(self, count: Int, now: Int) -> Bool {
   0 <= count <= @trips.size and every i, trip in @trips { (i < count) == (trip.due < now) }

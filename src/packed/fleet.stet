@@ -339,15 +339,6 @@ fn Fleet.arrive(edit self, riders: Size, turn: Size, now: Size) {
   @next_trip += 1
 }
 
-spec fn Line.has_one_more(self, before: Line, riders: Int, now: Int) -> Bool {
-  @buses == before.buses
-    and @entered == before.entered
-    and @riders_on_street == before.riders_on_street
-    and @riders_waiting.count == before.riders_waiting.count + riders
-    and @vehicles.count == before.vehicles.count + 1
-    and @times_until(now) == before.times_until(now)
-}
-
 // The bus waits behind every car that came before it.
 fn turn_of(demand: Demand, trip: Size, next_trip: Size) -> Int {
   if trip < next_trip { demand.traffic_before(demand.trips[trip].due) } else { Int.max_value() }
@@ -383,12 +374,6 @@ fn Fleet.attend_to(edit self, k: Size, rank: Size, edit road: Road<n>, now: Size
   } else {
     @see_to_stops(k, rank, edit road, now)
   }
-}
-
-spec fn Fleet.is_on_street(self, k: Int, rank: Int) -> Bool {
-  0 <= k < n
-    and 0 <= rank < @lines[k].buses.size
-    and @lines[k].buses[rank].stage is not :at_entrance
 }
 
 inline fn Fleet.let_in(edit self, k: Size, rank: Size, now: Size) {
@@ -474,10 +459,6 @@ inline fn move_up<n>(edit ranks: [Rank<n>], k: Size, count: Size) {
   ranks[count].set(k, Motion {})
 }
 
-spec fn has_same_place<n>(a: Rank<n>, b: Rank<n>, k: Int) -> Bool {
-  0 <= k < n and a.position[k] == b.position[k] and a.stops_at[k] == b.stops_at[k]
-}
-
 // The most that can pass a bus that's standing in a general lane.
 fn closed_limit(street: Street, motion: Motion, open: u16) -> u16 {
   min(open, u16(motion.here.free - street.lane.capacity))
@@ -544,7 +525,7 @@ pub spec fn Fleet.has_same_trips(
     }
 }
 
-// A spell's buses are meant to repeat, so this only stands in for a proof of that.
+// A spell's buses always repeat, but that isn't proved, so it's checked before each skip.
 pub fn Fleet.trips_repeat(self, first: Snapshot<n>, landing: Snapshot<n>, skip: Skip) -> Bool {
   require first.next_trip <= @next_trip
   claim if result { @has_same_trips(first, landing, skip) }

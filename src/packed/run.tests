@@ -5,8 +5,12 @@ import ../signal { Signal }
 
 const whole_day = Period { start: 0, end: 86_400 }
 
+fn buses_for(start: Size, end: Size, riders: Size = 9) -> BusService {
+  BusService { period: Period { start, end }, headway: 90, riders }
+}
+
 // Says whether one try gets to the end of a whole day, on a street that can carry 1,800 an hour.
-fn skips(per_hour: Size, later_services: List<BusService> = []) -> Bool {
+fn skips(per_hour: Size, services: List<BusService> = [buses_for(0, 86_400)]) -> Bool {
   street = Street {
     lane: Lane { capacity: 1800, room: 6000 },
     lanes: List.filled(20, 2),
@@ -14,7 +18,6 @@ fn skips(per_hour: Size, later_services: List<BusService> = []) -> Bool {
     stops: [Stop { boundary: 5, dwell: 10, on: 1, off: 0 }],
   }
 
-  services = [BusService { period: whole_day, headway: 90, riders: 9 }] + later_services
   demand = Demand.new([CarFlow { period: whole_day, per_hour }], services)
   var run = Run.new<1>(street, demand, [Layout.without_bus_lane()])
   expect run.round_of(demand.spells[0]) == 180
@@ -29,6 +32,12 @@ test "a steady street is skipped, and one whose queue keeps growing isn't" {
 
 test "nothing is skipped if a bus that's still to come would be missed" {
   start = each(2000, 86_399)
-  period = Period { start, end: start + 1 }
-  expect not skips(900, [BusService { period, headway: 1, riders: 9 }])
+  expect not skips(900, [buses_for(0, 86_400), buses_for(start, start + 1)])
+}
+
+test "nor if as many come, but at other times or with other riders" {
+  morning = buses_for(0, 43_200)
+  expect skips(900, [morning, buses_for(43_200, 86_400)])
+  expect not skips(900, [morning, buses_for(43_201, 86_400)])
+  expect not skips(900, [morning, buses_for(43_200, 86_400, riders: 10)])
 }
