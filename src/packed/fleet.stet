@@ -475,6 +475,7 @@ pub type Snapshot<n> {
 
 pub fn Fleet.snapshot(self) -> Snapshot<n> {
   claim result.lines == @lines and result.next_trip == @next_trip and result.setup == @setup
+  claim @has_places_of(result)
 
   Snapshot { ranks: @ranks, lines: @lines, next_trip: @next_trip, setup: @setup }
 }

@@ -147,14 +147,15 @@ pub fn Run.new<n>(street: read Street, demand: read Demand, layouts: [Layout]) -
   var road = Road.new<n>(street.lane, street.lanes.size, k => street.general_lanes(layouts[k]))
   lights = Lights.new(street.signals, edit road, demand.start)
   spec setup = Setup { street, demand, layouts }
+  spec grid = road.grid
   Run {
-    books: proof_only(Books { setup, grid: road.grid, seconds: range_list(0, n).map(_ => []) }),
     street,
     demand,
     road,
     lights,
     fleet: Fleet.new<n>(street, demand, layouts),
     now: demand.start,
+    books: proof_only(Books { setup, grid, seconds: range_list(0, n).map(_ => []) }),
   }
 }
 
@@ -293,6 +294,8 @@ type Snapshot<n> {
 
 fn Run.snapshot(self) -> Snapshot<n> {
   claim result.now == @now and result.books == @books
+  claim result.cells == @road.cells and result.cars == @cars
+  claim result.fleet.lines == @fleet.lines and @fleet.has_places_of(result.fleet)
 
   Snapshot { now: @now, cells: @road.cells, cars: @cars, fleet: @fleet.snapshot(), books: @books }
 }
