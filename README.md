@@ -102,40 +102,65 @@ The model is written twice, and both give the same answers:
   16 layouts side by side if there are 32 or more, and skips ahead when the street exactly repeats
   itself. It gains little or nothing where buses come faster than the stops can serve them.
 
+A `ProofOnly` field isn't kept when the program runs, and nothing in a proofs/ folder is compiled.
+
 ## What's proved, and what's tested
+The proofs start from the street, flows and bus services that were read from the file, and end at
+the ranked minutes. They cover every run that gives an answer. The numbers are those of the rules in
+NOTES.md.
+
 Proved of the ranking, whichever version ran:
-- A layout's minutes are its waiting time plus its time on the street, to the nearest minute, for
-  riders and for drivers.
-- No proposal is ranked below one with a smaller net saving, in those rounded minutes.
+- Each proposal is ranked once, on a run of its own layout, against a run with no bus lane. None is
+  ranked below one with a smaller net saving, in rounded minutes (6).
+- The demand has just the cars of the flows in each second, and one bus for each that a service runs.
+  Every ranked layout has served all of it (3).
+- A layout's minutes, for riders and for drivers, are the sum over every second of its run of all
+  who were waiting to enter or on the street, to the nearest minute (4). src/history.stet has the
+  terms for this.
 
-Checked on every run, before a layout is ranked: the car traffic that has left by the exit, and the
-number of buses served, are exactly the demand's.
+Proved of each second that's run, in both versions:
+- What has arrived is exactly what's waiting, in the cells or gone, and traffic only moves from each
+  place to the next (1). No cell overfills, and no number wraps in the loops that move traffic.
+- No car traffic and no bus crosses a red signal (2). No bus reverses or goes over the speed limit (5).
+- Cars and buses arrive just when the demand says, and leave only by the exit (3).
+- The riders who are counted are those of every bus that has arrived and not left: the ones that it
+  came with, and those who got on less those who got off at the stops that it has served (4).
 
-Proved of the packed version, which most streets use:
-- Its vector code changes each cell by exactly what enters it less what enters the next. That's the
-  lesser of what can be sent and received, up to the limit that's set for the boundary. No cell
-  overfills, and no number there wraps.
-- Each second that it runs is charged to the car traffic that it counts as waiting to enter, and to
-  what it counts as on the street.
+Proved of the plain version alone:
+- At a green or where there's no signal, a boundary passes exactly the lesser of what can be sent and
+  received. The one exception is a bus at a stop in a shared lane, which closes just one lane.
+- A bus on the street goes at the speed of its lane, unless it's at a stop or right behind another
+  bus (5). It misses no stop.
 
-The rest of the packed version is only tested. That includes setting a boundary's limit to nothing
-at a red signal, all that buses do, and skipping ahead. The tests compare it with the plain version
-on generated streets: every cell in each second, and each run's totals and queues.
+Where the proofs of the packed version stop:
+- **Flows.** Each layout's cells are proved to have its own lanes' room, and a boundary to be shut
+  just when a signal there is red. Any other passes the lesser of what can be sent and received, up
+  to a limit that's never above its lanes' capacity. That the limit is only lowered by a standing
+  bus, and by one lane, is only tested.
+- **Buses.** That they go at their lane's speed and call at every stop is only tested. So is the
+  moment at which riders change from waiting to being on the street, which doesn't change their total.
+- **Skipping ahead.** It's proved to skip only when the cells, the line and the buses are exactly as
+  they were a round ago, and the signals and the demand repeat with that round. For the timetable,
+  that's checked before each skip, and the seconds are run if it doesn't. Each skipped second is
+  proved to be charged as the one a round before it was, and the run to go on with just the demand's
+  cars and buses counted. That running those seconds would have given the same is only tested.
 
-Proved of the plain version, for every run that gives an answer:
-- No car traffic appears or vanishes: what has arrived is exactly what's waiting, on the street or
-  gone. The vector code passes exactly the lesser of what can be sent and received, except at a red
-  signal or a standing bus.
-- No car traffic crosses a red signal. The one function that moves a bus never takes it across a
-  red signal, or faster than the speed limit.
-- In every layout, cars arrive exactly as the demand says, and all of them leave by the exit. Every
-  bus has arrived, and none is left, when a run ends. That buses arrive on time and leave only by
-  the exit is only tested.
-- Each second is charged to all car traffic that has arrived and not left. Counting the riders who
-  are waiting or aboard each second is only tested.
+The tests of those compare the packed version with the plain one on generated streets: every cell in
+each second, and each run's totals and queues.
 
-Only tested: reading the file and turning it into cells and demand, a bus's local speed, stops, and
-the printed tables and pictures. The tests compare the plain road with the textbook's rule, and whole
-runs with cases worked out by hand, including the textbook delay at a signal. They also check that a
-bus in shared lanes keeps pace with the cars. Overflow is checked at run time, apart from the loops
-that move traffic, whose answers are proved exact. The model hasn't been compared with a real street.
+Only tested, in both versions:
+- Reading the file, reporting its mistakes (7) and turning it into cells, and the printed tables and
+  pictures.
+- That a street which can clear does so, and gets an answer. The proofs would also hold of a program
+  that called every street jammed.
+- How long a bus stands at a stop, that it waits its turn at the entrance, and that ties keep their
+  order.
+- The speed at which a queue grows backward, which the claims take from the code.
+
+The tests compare the plain road with the textbook's rule, and whole runs with cases worked out by
+hand, including the textbook delay at a signal. They also check that a bus in shared lanes keeps pace
+with the cars. The model hasn't been compared with a real street.
+
+Checked at run time: overflow and indexes outside the loops that move traffic, and a few `require`
+lines, such as that the cells which a skip puts back fit the road. A failed check stops the command
+with no report. Nothing proves that none can fail, and the proofs are about the calls that return.
