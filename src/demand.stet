@@ -283,7 +283,6 @@ pub fn common_period(periods: [Int]) -> Size? {
       divides_multiples(each, common, factor)
     }
 
-    proof lacks_only(common, period, common.gcd(period))
     common *= factor
     if common > seconds_per_day { return none }
   }

@@ -60,12 +60,6 @@ pub spec fn Grid.first_slot(self, cell: Int) -> Int {
   (cell % @rows + 1) * row_slots + cell / @rows * @width
 }
 
-// A cell's slots are side by side in one row, below the top one.
-pub proof fn Grid.is_inside(self, cell: Int) {
-  require 0 <= cell < @places()
-  claim row_slots <= @first_slot(cell) <= (@rows + 1) * row_slots - @width
-}
-
 // No two cells share a slot.
 pub proof fn Grid.are_apart(self, a: Int, b: Int) {
   require 0 <= a < @places(), 0 <= b < @places(), a != b

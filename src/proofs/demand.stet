@@ -30,8 +30,3 @@ proof fn traffic_adds_up(demand: Demand, elapsed: Int) {
 
   if elapsed > 0 { traffic_adds_up(demand, elapsed - 1) }
 }
-
-proof fn lacks_only(common: Int, period: Int, shared: Int) {
-  require common >= 1, period >= 1, shared >= 1, common % shared == 0, period % shared == 0
-  claim period / shared >= 1 and common * (period / shared) % period == 0
-}

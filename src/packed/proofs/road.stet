@@ -63,7 +63,6 @@ proof fn flow_in_is<n>(road: Road<n>, sent: [u16; n], k: Int, cell: Int) {
     == road.flow(k, cell, sent[k])
   claim 0 <= road.flow(k, cell, sent[k]) <= road.plan.room_in(k, cell) - road.traffic(k, cell)
 
-  road.grid.is_inside(cell)
   if cell > 0 { road.grid.leads_on(cell - 1) }
 
   spec traffic = traffic_in(road.cells, slot)
