@@ -121,7 +121,8 @@ Proved of the ranking, whichever version ran:
 Proved of each second that's run, in both versions:
 - What has arrived is exactly what's waiting, in the cells or gone, and traffic only moves from each
   place to the next (1). No cell overfills, and no number wraps in the loops that move traffic.
-- No car traffic and no bus crosses a red signal (2). No bus reverses or goes over the speed limit (5).
+- No car traffic and no bus crosses a red signal (2). No bus reverses or goes over the speed
+  limit (5).
 - Cars and buses arrive just when the demand says, and leave only by the exit (3).
 - The riders who are counted are those of every bus that has arrived and not left: the ones that it
   came with, and those who got on less those who got off at the stops that it has served (4).
@@ -138,7 +139,8 @@ Where the proofs of the packed version stop:
   to a limit that's never above its lanes' capacity. That the limit is only lowered by a standing
   bus, and by one lane, is only tested.
 - **Buses.** That they go at their lane's speed and call at every stop is only tested. So is the
-  moment at which riders change from waiting to being on the street, which doesn't change their total.
+  moment at which riders change from waiting to being on the street, which doesn't change their
+  total.
 - **Skipping ahead.** It's proved to skip only when the cells, the line and the buses are exactly as
   they were a round ago, and the signals and the demand repeat with that round. For the timetable,
   that's checked before each skip, and the seconds are run if it doesn't. Each skipped second is
