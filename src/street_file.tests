@@ -130,3 +130,11 @@ test "a damaged file is read or refused, and never causes a panic" (
   damaged = concat([example[..at], insert, example[min(at + removed % 4, example.size)..]])
   _ = mistake_in(damaged.utf8_lossy())
 }
+
+test "a line that follows an odd line break isn't lost in a comment or a name" {
+  odd = each("\r", "\u{2028}")
+  signal = "signal at 100 m cycle 60 s green 30 s"
+  message = "this has a line break of an unusual kind: retype it, or save the file as plain text"
+  expect mistake_in("{smallest}\n# The bridge{odd}{signal}") == "7: {message}"
+  expect mistake_in(smallest.replace("Elm", "Elm{odd}{signal}")) == "1: {message}"
+}
