@@ -1,3 +1,5 @@
+import sim
+
 // At 36 km/h, a cell is 10 m.
 const smallest = """
   street Elm
@@ -137,4 +139,27 @@ test "a line that follows an odd line break isn't lost in a comment or a name" {
   message = "this has a line break of an unusual kind: retype it, or save the file as plain text"
   expect mistake_in("{smallest}\n# The bridge{odd}{signal}") == "7: {message}"
   expect mistake_in(smallest.replace("Elm", "Elm{odd}{signal}")) == "1: {message}"
+}
+
+// Apart from the tab, the spaces that are unsafe to print are those that move to a new line.
+const line_ends: List<Char> = List
+  .filled_by(0x3001, code => Char.of(u32(code)))
+  .filter_map(c => c)
+  .filter(c => c.is_space() and c.is_unsafe_to_print() and c != '\t')
+
+test "whatever ends a line, the file is read in full or refused" (_seed: u8) {
+  lines = example.utf8_lossy().lines().filter(line => not line.is_blank()).map(line => "{line}")
+  (odd_line, odd_end) = (Sim.below(lines.size), sim.one_of(line_ends))
+  var text = ""
+  for i, line in lines {
+    end = if i == odd_line { odd_end } else { '\n' }
+    text.add("{line}{sim.one_of(["", " ", "  # a note"])}{end}")
+  }
+
+  study = read_study(text) catch _ {
+    expect odd_end != '\n'
+    return
+  }
+
+  expect study == read_study(lines.join("\n"))
 }
