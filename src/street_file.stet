@@ -1,4 +1,5 @@
 // Reads a street file, whose lines README.md describes.
+import unicode
 import ./buses { Stop }
 import ./demand { BusService, CarFlow, Demand, seconds_per_day }
 import ./line { Line, Mistake }
@@ -69,6 +70,13 @@ fn File.of(text: Str) -> File {
   known = Keyword.all.map(keyword => keyword.name).join(", ")
   var lines = List<(Keyword, Line)>()
   for index, raw in text.trim_prefix("\u{feff}").lines() {
+    if has_line_break(raw) {
+      fail Mistake {
+        line: index + 1,
+        message: "this has a line break of an unusual kind: retype it, or save the file as plain text",
+      }
+    }
+
     (content, _) = raw.cut('#')
     if content.is_blank() { continue }
 
@@ -78,6 +86,11 @@ fn File.of(text: Str) -> File {
   }
 
   File { lines }
+}
+
+// Some editors start a new line at these, and a comment or a name mustn't swallow that line.
+fn has_line_break(text: Str) -> Bool {
+  unicode.trim(text).char_list().any(c => c is '\u{b}'..='\r' | '\u{85}' | '\u{2028}' | '\u{2029}')
 }
 
 fn File.all(self, keyword: Keyword) -> List<Line> {
