@@ -163,3 +163,9 @@ test "whatever ends a line, the file is read in full or refused" (_seed: u8) {
 
   expect study == read_study(lines.join("\n"))
 }
+
+test "a stretch isn't taken for part of its proposal's name" {
+  slip = each(":", " and:", " proposal B:")
+  expect mistake_in("{smallest}\nproposal A: 0 m to 50 m{slip} 90 m to 200 m")
+    == "7: there's a colon after a stretch: join stretches with 'and', and give each proposal a line"
+}
