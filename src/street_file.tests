@@ -169,3 +169,26 @@ test "a stretch isn't taken for part of its proposal's name" {
   expect mistake_in("{smallest}\nproposal A: 0 m to 50 m{slip} 90 m to 200 m")
     == "7: there's a colon after a stretch: join stretches with 'and', and give each proposal a line"
 }
+
+test "whatever is between them, a proposal gets all its stretches or is refused" (_seed: u8) {
+  name = sim.one_of(["A", "Plan 2: east", "0 m to 50 m", "B: 90 m to the bridge"])
+  count = 1 + Sim.below(4)
+  var text = "{smallest}\nproposal {name}:", is_right = true
+  for i in 0..count {
+    if i > 0 {
+      between = sim.one_of([" and", " and", ":", " and:", ", and", ";", "", " proposal C:"])
+      is_right = is_right and between == " and"
+      text.add(between)
+    }
+
+    text.add(sim.one_of([" {100 * i} m to {100 * i + 50} m", " 0.{i}km to 0.{i}5km"]))
+  }
+
+  study = read_study(text) catch _ {
+    expect not is_right
+    return
+  }
+
+  stretches = List.filled_by(count, i => Stretch { start: 10 * i, end: 10 * i + 5 })
+  expect study.proposals == [Layout { name, stretches }]
+}
