@@ -27,6 +27,7 @@
 - Buses never pass each other, and a stop serves one at a time. Riders get off and on as it arrives.
 - A service's first bus is due as its period starts, and none is due as it ends.
 - A proposal that leaves cars no lane is refused, and so is a stop where more get off than are aboard.
+- A proposal's name may have colons, but none that's followed by a stretch, such as `400 m to 900 m`.
 - A line ends with LF or CR LF. Any other kind of line break inside a line is refused, even in a
   comment.
 - A lane holds 150 stopped cars a kilometer. Its capacity can be at most 75 times the speed in km/h,

@@ -65,8 +65,20 @@ pub fn Line.name_before_colon(edit self) -> Text {
   (before, some(after)) =
     after_keyword(@text).cut_last(':') else fail @mistake("expected a name and then a colon")
   name = @checked_name(before)
+  if name.split(':').list()[1..].any(part => Line(@number, part).starts_with_stretch()) {
+    fail @mistake(
+      "there's a colon after a stretch: join stretches with 'and', and give each proposal a line"
+    )
+  }
+
   self = Line(@number, after)
   name
+}
+
+// It goes on like "400 m to 900", whatever comes after that.
+fn Line.starts_with_stretch(take self) -> Bool {
+  _ = @distance_with_unit() catch _ { return false }
+  @accept("to") and @rest.skip(0, numeral) > 0
 }
 
 fn after_keyword(text: Str) -> Str { text[(first_word(text)?.size else 0)..] }
