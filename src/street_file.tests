@@ -100,6 +100,8 @@ const mistakes: List<(Text, Text)> = [
   ("cars 5 per hour from 7:09 to 8:00", "7: this overlaps the period of another 'cars' line"),
   ("proposal 0 m to 50 m", "7: expected a name and then a colon"),
   ("proposal : 0 m to 50 m", "7: the name is missing"),
+  ("proposal \u{a0}: 0 m to 50 m", "7: the name is missing"),
+  ("proposal \u{200b}: 0 m to 50 m", "7: the name is missing"),
   ("proposal \u{1b}[2J: 0 m to 50 m", "7: the name has a control character"),
   ("proposal A: 50 m to 0 m", "7: the stretch ends before it starts"),
   ("proposal A: 50 m to 54 m", "7: the stretch is shorter than a cell, which is 10 m"),
