@@ -85,7 +85,7 @@ fn after_keyword(text: Str) -> Str { text[(first_word(text)?.size else 0)..] }
 
 fn Line.checked_name(self, text: Str) -> Text {
   name = text.words().list().join(" ")
-  if name.is_empty() { fail @mistake("the name is missing") }
+  if name.is_blank() { fail @mistake("the name is missing") }
   if name.char_list().any(c => c.is_unsafe_to_print()) {
     fail @mistake("the name has a control character")
   }
