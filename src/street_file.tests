@@ -194,3 +194,10 @@ test "whatever is between them, a proposal gets all its stretches or is refused"
   stretches = List.filled_by(count, i => Stretch { start: 10 * i, end: 10 * i + 5 })
   expect study.proposals == [Layout { name, stretches }]
 }
+
+// Seven of these days are a bus for each second of the week that a run may take.
+test "more buses than could ever enter are refused" {
+  day = "buses every 1 s from 0:00 to 24:00 riders 1000\n"
+  expect mistake_in("{smallest}\n{day.repeat(7)}")
+    == "13: this makes more than 604,800 buses, which can't all enter in 7 days"
+}
