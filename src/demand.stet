@@ -26,6 +26,8 @@ pub spec fn BusService.runs(self, trip: Trip) -> Bool {
     and (trip.due - @period.start) % @headway == 0
 }
 
+pub fn BusService.bus_count(self) -> Size { (@period.end - @period.start).ceil_div(@headway) }
+
 // A time in which the cars' rate doesn't change, and no bus service starts or ends.
 pub data Spell {
   end: Size,  // in seconds after the demand starts. It begins where the one before ends
@@ -72,6 +74,8 @@ pub fn Demand.new(flows: [CarFlow], services: [BusService]) -> Demand {
   claim every trip: Trip {
     result.trips.count_of(trip) == services.count(service => service.runs(trip))
   }
+
+  claim result.trips.size == services.sum(service => service.bus_count())
 
   changes = times_of_change(flows, services)
   start = changes.first() else return Demand { start: 0, seconds: 0, spells: [], trips: [] }
@@ -143,6 +147,7 @@ fn spells_between(changes: [Size], flows: [CarFlow], services: [BusService]) -> 
 }
 
 fn trips_of(services: [BusService]) -> List<Trip> {
+  claim result.size == services.sum(service => service.bus_count())
   claim every trip: Trip {
     result.count_of(trip) == services.count(service => service.runs(trip))
   }
@@ -165,6 +170,7 @@ fn trips_of(services: [BusService]) -> List<Trip> {
 fn BusService.trips(self) -> List<Trip> {
   claim every trip: Trip { result.count_of(trip) == Int(@runs(trip)) }
   claim every trip in result { @runs(trip) }
+  claim result.size == @bus_count()
 
   var trips = List<Trip>(), due = @period.start
   while due < @period.end {

@@ -7,12 +7,16 @@ import ./measures { Distance, Scale }
 import ./ranking { Occupancy }
 import ./road { Lane, Lanes, max_lanes }
 import ./signal { Signal, max_cycle }
+import ./simulation { max_days }
 import ./street { Layout, Street, Stretch }
 
 // These are far beyond any real street, and keep the totals from overflowing.
 const max_cars_per_hour = 50_000
 const max_riders = 1000
 const max_dwell = 3600
+
+// At most one bus enters in a second, so no run could serve more than this.
+const max_buses = max_days * seconds_per_day
 
 const default_capacity = 1800
 const default_occupancy = 120
@@ -45,6 +49,8 @@ type Keyword =
 type File { lines: List<(Keyword, Line)> }
 
 pub fn read_study(text: Str) -> Study {
+  claim if succeeds { result.demand.trips.size <= max_buses }
+
   file = File.of(text)
   name = file.required(:street).rest_as_name()
   ruler = read_ruler(file)
@@ -279,6 +285,8 @@ fn read_occupancy(file: File) -> Occupancy {
 }
 
 fn read_services(file: File) -> List<BusService> {
+  claim if succeeds { result.sum(service => service.bus_count()) <= max_buses }
+
   var services = List<BusService>()
   file.read_each(:buses, line => {
     line.word("every")
