@@ -287,13 +287,23 @@ fn read_occupancy(file: File) -> Occupancy {
 fn read_services(file: File) -> List<BusService> {
   claim if succeeds { result.sum(service => service.bus_count()) <= max_buses }
 
-  var services = List<BusService>()
+  var services = List<BusService>(), bus_count = 0
   file.read_each(:buses, line => {
+    invariant bus_count == services.sum(each => each.bus_count()) and bus_count <= max_buses
+
     line.word("every")
     headway = line.duration("time between buses", 1, seconds_per_day)
     period = line.period()
     line.word("riders")
-    services.push(BusService { period, headway, riders: line.whole_number(0, max_riders) })
+    service = BusService { period, headway, riders: line.whole_number(0, max_riders) }
+    if service.bus_count() > max_buses - bus_count {
+      fail line.mistake(
+        "this makes more than {max_buses.with_commas()} buses, which can't all enter in {max_days} days"
+      )
+    }
+
+    bus_count += service.bus_count()
+    services.push(service)
   })
 
   if services.is_empty() { fail missing(:buses) }

@@ -200,4 +200,7 @@ test "more buses than could ever enter are refused" {
   day = "buses every 1 s from 0:00 to 24:00 riders 1000\n"
   expect mistake_in("{smallest}\n{day.repeat(7)}")
     == "13: this makes more than 604,800 buses, which can't all enter in 7 days"
+
+  most = "{smallest.replace("buses", "#")}\n{day.repeat(7)}"
+  expect read_study(most).demand.trips.size == 604_800
 }
