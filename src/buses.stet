@@ -94,6 +94,7 @@ pub fn Fleet.size(self) -> Int { @line.size + @buses.size }
 // The bus waits behind every car that came before it, even if a bus lane starts at the entrance.
 pub fn Fleet.arrive(edit self, trip: Trip, road: Road) {
   claim @trips == old @trips + [trip]
+  claim every cell: Int { @blocks(cell) == (old self).blocks(cell) }
   claim every each: Int {
     @position_of(each, road.cells.size) == (old self).position_of(each, road.cells.size)
   }
@@ -113,15 +114,8 @@ pub fn Fleet.step(edit self, road: Road, now: Size) {
     is_lawful(road.signals, now, from, @position_of(trip, cell_count))
   }
 
-  // A bus on the street has gone at its lane's speed. Only a stop or the bus ahead cuts that short.
   claim every trip in 0..@trips.size {
-    to = @position_of(trip, cell_count)
-    if 0 < to <= cell_count * cell_parts {
-      free = @course.driven_to(road, now, (old self).position_of(trip, cell_count))
-      is_held = @course.has_stop_at(to)
-        or (trip > 0 and to >= @position_of(trip - 1, cell_count) - cell_parts)
-      to == free or (to < free and is_held)
-    }
+    @has_kept_pace(trip, (old self).position_of(trip, cell_count), road, now)
   }
 
   // Cars are blocked just where a bus is standing at a stop in their lanes.
@@ -138,7 +132,20 @@ pub fn Fleet.step(edit self, road: Road, now: Size) {
   @admit(road, now, limit)
 }
 
-spec fn Fleet.blocks(self, cell: Int) -> Bool { stands_in(@buses.items(), @course, cell) }
+// If a trip's bus is on the street, it has come `from` there at its lane's speed. Only a stop or
+// the bus ahead cuts that short.
+pub spec fn Fleet.has_kept_pace(self, trip: Int, from: Int, road: Road, now: Size) -> Bool {
+  cell_count = road.cells.size
+  to = @position_of(trip, cell_count)
+  if to == 0 or to > cell_count * cell_parts { return true }
+
+  free = @course.driven_to(road, now, from)
+  is_held =
+    @course.has_stop_at(to) or (trip > 0 and to >= @position_of(trip - 1, cell_count) - cell_parts)
+  to == free or (to < free and is_held)
+}
+
+pub spec fn Fleet.blocks(self, cell: Int) -> Bool { stands_in(@buses.items(), @course, cell) }
 
 spec fn stands_in(buses: [Bus], course: Course, cell: Int) -> Bool {
   course.has_bus_lane.get(cell) == false and any bus in buses {

@@ -125,17 +125,23 @@ pub fn Run.step(edit self, demand: Demand) {
       or has_red_at(@road.signals, boundary, demand.start + old @elapsed)
   }
 
-  // Every bus obeys the signals too, and keeps to the speed limit.
+  claim every cell: Int {
+    (any each in @fleet.blocked { each == cell }) == (old @fleet).blocks(cell)
+  }
+
+  // Every bus obeys the signals too, and goes at the speed that its lane had as the second began.
   claim every trip in 0..@next_trip {
     from = (old @fleet).position_of(trip, @road.cells.size)
     to = @fleet.position_of(trip, @road.cells.size)
     is_lawful(@road.signals, demand.start + old @elapsed, from, to)
+      and @fleet.has_kept_pace(trip, from, old @road, demand.start + old @elapsed)
   }
 
   now = demand.start + @elapsed
   while demand.trips.get(@next_trip) is some(trip) and trip.due <= now {
     invariant @next_trip <= demand.trips.size and @fleet.trips == demand.trips[..@next_trip]
     invariant every i in 0..@next_trip { demand.trips[i].due <= now }
+    invariant every cell: Int { @fleet.blocks(cell) == (old @fleet).blocks(cell) }
     invariant every each: Int {
       @fleet.position_of(each, @road.cells.size) == (old @fleet).position_of(each, @road.cells.size)
     }
