@@ -33,6 +33,12 @@ pub spec fn total_of(seconds: [Census]) -> Census {
   }
 }
 
+// The traffic that's waiting, that on the street and the buses, after the last of these seconds.
+pub spec fn left_after(seconds: [Census]) -> (Int, Int, Int) {
+  last = seconds.last() else return (0, 0, 0)
+  (last.cars_waiting, last.cars_on_street, last.buses)
+}
+
 // The history that an outcome came from. Code can't look at it, so `==` leaves it out.
 pub type Source { kept: ProofOnly<History> }
 

@@ -1,7 +1,7 @@
 // Runs one layout until everyone has left the street, and adds up the time that they spent.
 import ./buses { Course, Fleet, is_lawful }
 import ./demand { Demand, seconds_per_day }
-import ./history { Census, History, Source, Trial, total_of }
+import ./history { Census, History, Source, Trial, left_after, total_of }
 import ./road { Road }
 import ./signal { has_red_at }
 import ./street { Layout, Street }
@@ -26,12 +26,15 @@ pub data Outcome {
   source: Source,
 }
 
-// It comes from a run of this layout on this street, which served the whole demand. Each second of
-// that run is charged to everyone who was waiting to enter or on the street.
+// It comes from a run of this layout on this street, which served the whole demand and ended with
+// nobody left. Each second of that run is charged to everyone who was waiting to enter or on the
+// street.
 pub spec fn Outcome.is_of(self, street: Street, layout: Layout, demand: Demand) -> Bool {
   history = @source.history()
   total = total_of(history.seconds)
   history.trial == Trial { street, layout, demand }
+    and history.seconds.size >= demand.seconds
+    and left_after(history.seconds) == (0, 0, 0)
     and @traffic_served == demand.cars_before(demand.seconds)
     and @buses_served == demand.trips.size
     and @cleared_at == demand.start + history.seconds.size
@@ -61,6 +64,8 @@ pub type Run {
 
   // The time so far is that of every second's census.
   claim @history.seconds.size == @elapsed
+  claim left_after(@history.seconds)
+    == (@road.waiting, @road.cells.sum(), @fleet.trips.size - @fleet.gone())
   claim total_of(@history.seconds) == Census {
     cars_waiting: @cars.waiting,
     cars_on_street: @cars.on_street,

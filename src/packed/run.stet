@@ -4,7 +4,7 @@ part proofs/run
 import cpu/simd512
 import ../buses as plain_buses { is_lawful }
 import ../demand { Demand, Spell, common_period, divides_multiples, start_of }
-import ../history { Census, History, Source, Trial, total_of }
+import ../history { Census, History, Source, Trial, left_after, total_of }
 import ../simulation { Outcome, Queues, TimeSpent }
 import ../street { Layout, Street }
 import ./fleet as buses { Fleet, Line, Setup, Skip }
@@ -105,6 +105,8 @@ spec fn adds_up<n>(
     and every k in 0..n {
       cars.on_street[k] == traffic_before(cells, books.grid, k, books.setup.street.lanes.size)
         and books.seconds[k].size == now - demand.start
+        and left_after(books.seconds[k])
+          == (cars.waiting[k], cars.on_street[k], lines[k].vehicles.count)
         and total_of(books.seconds[k]) == time_so_far(cars, lines[k], k, now)
     }
 }
@@ -356,6 +358,22 @@ fn Run.jump(edit self, first: Snapshot<n>, take landing: Snapshot<n>, skip: Skip
     total_of(seconds[k]) == total_at_end(skip, at_landing, at_first, total_of(@books.seconds[k]))
   } by {
     skip_adds_up(
+      seconds[k],
+      landing.books.seconds[k],
+      first.books.seconds[k],
+      @books.seconds[k],
+      skip,
+    )
+  }
+
+  prove every k in 0..n {
+    left_after(@books.seconds[k]) == left_after(first.books.seconds[k])
+  }
+
+  prove every k in 0..n {
+    left_after(seconds[k]) == left_after(landing.books.seconds[k])
+  } by {
+    skip_ends_as_it_lands(
       seconds[k],
       landing.books.seconds[k],
       first.books.seconds[k],

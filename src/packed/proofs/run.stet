@@ -124,6 +124,39 @@ proof fn skip_adds_up(
   sum_of_rounds(all, first.size, skip.seconds, landing.size, skip.rounds, each => each.buses)
 }
 
+// If the round ends with as many there as it began with, a skip ends with those of its landing.
+proof fn skip_ends_as_it_lands(
+  all: [Census],
+  landing: [Census],
+  first: [Census],
+  last: [Census],
+  skip: Skip,
+) {
+  require landing.is_prefix_of(last), first.is_prefix_of(last), last.is_prefix_of(all)
+  require first.size <= landing.size, skip.seconds >= 1, last.size == first.size + skip.seconds
+  require all.size == landing.size + skip.rounds * skip.seconds,
+    repeats_from(all, last.size, skip.seconds)
+  require left_after(last) == left_after(first)
+  claim left_after(all) == left_after(landing)
+
+  prove all[..first.size] == first and all[..landing.size] == landing and all[..last.size] == last
+
+  left_after_rounds(all, first.size, skip.seconds, landing.size, skip.rounds)
+}
+
+proof fn left_after_rounds(seconds: [Census], first: Int, round: Int, at: Int, rounds: Int) {
+  require 0 <= first <= at, round >= 1, rounds >= 0
+  require first + round <= seconds.size, at + rounds * round <= seconds.size
+  require repeats_from(seconds, first + round, round)
+  require left_after(seconds[..first + round]) == left_after(seconds[..first])
+  decreases rounds
+  claim left_after(seconds[..at + rounds * round]) == left_after(seconds[..at])
+
+  if rounds > 0 {
+    left_after_rounds(seconds, first, round, at + round, rounds - 1)
+  }
+}
+
 proof fn arrives_steadily(demand: Demand, start: Int, end: Int, arriving: Int) {
   require demand.start <= start <= end, demand.is_steady(start, end, arriving)
   decreases end - start
