@@ -113,7 +113,7 @@ Proved of the ranking, whichever version ran:
 - Each proposal is ranked once, on a run of its own layout, against a run with no bus lane. None is
   ranked below one with a smaller net saving, in rounded minutes (6).
 - The demand has just the cars of the flows in each second, and one bus for each that a service runs.
-  Every ranked layout has served all of it (3).
+  Every ranked layout has served all of it (3), and its run ends with no car or bus left (4).
 - A layout's minutes, for riders and for drivers, are the sum over every second of its run of all
   who were waiting to enter or on the street, to the nearest minute (4). src/history.stet has the
   terms for this.
@@ -121,6 +121,7 @@ Proved of the ranking, whichever version ran:
 Proved of each second that's run, in both versions:
 - What has arrived is exactly what's waiting, in the cells or gone, and traffic only moves from each
   place to the next (1). No cell overfills, and no number wraps in the loops that move traffic.
+- Free space travels back through a queue at the slowest speed that lets a lane carry its capacity.
 - No car traffic and no bus crosses a red signal (2). No bus reverses or goes over the speed
   limit (5).
 - Cars and buses arrive just when the demand says, and leave only by the exit (3).
@@ -157,7 +158,6 @@ Only tested, in both versions:
   that called every street jammed.
 - How long a bus stands at a stop, that it waits its turn at the entrance, and that ties keep their
   order.
-- The speed at which a queue grows backward, which the claims take from the code.
 
 The tests compare the plain road with the textbook's rule, and whole runs with cases worked out by
 hand, including the textbook delay at a signal. They also check that a bus in shared lanes keeps pace

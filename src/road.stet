@@ -31,8 +31,13 @@ pub data Lane { capacity: Int, room: Int }
 // How fast free space travels backward through a queue, in cells a second, times 2^wave_bits.
 pub type Wave = u32 where 1 <= it <= 1 << wave_bits
 
-// Rounding up lets a cell that's running at capacity receive all of it.
-pub fn Lane.wave(self) -> Wave { u32((@capacity << wave_bits).ceil_div(@room - @capacity)) }
+pub fn Lane.wave(self) -> Wave {
+  // It's the slowest at which a cell that's running at capacity can receive all of it.
+  claim space(@capacity, @room, @capacity, result) == @capacity
+  claim space(@capacity, @room, @capacity, result - 1) < @capacity
+
+  u32((@capacity << wave_bits).ceil_div(@room - @capacity))
+}
 
 pub type Road {
   pub readonly cells: List<u32>,   // the traffic in each cell
