@@ -1,6 +1,9 @@
 # Notes
 
 ## Open questions about the spec
+- **Should the ranking go by exact time, or by the minutes that are printed?** Decided: by those
+  printed, so that the table is in order and adds up. A proposal can then rank above one that's
+  better by under two people's minutes in all. By exact time, the net savings could be out of order.
 - **May a bus skip the line outside the street?** Decided: no, even if the bus lane starts at the
   entrance. That line stands for blocks that have no bus lane, and otherwise a few meters of paint
   would pass a queue of any length. This understates a bus lane that would really begin earlier.
@@ -17,7 +20,8 @@
 4. Time spent waiting to enter always counts, so a layout can't win by keeping people out or by
    leaving their trips unfinished.
 5. A bus moves at the speed of the lane that it's in, and never faster than the speed limit.
-6. A proposal that saves people more time never ranks below one that saves less.
+6. A proposal never ranks below one with a smaller net saving in the table, or below one that costs
+   people two whole minutes more before rounding.
 7. A mistake in the street file is reported, and never turned into a number for the meeting.
 
 ## Other rules that a user would notice

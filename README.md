@@ -111,7 +111,8 @@ NOTES.md.
 
 Proved of the ranking, whichever version ran:
 - Each proposal is ranked once, on a run of its own layout, against a run with no bus lane. None is
-  ranked below one with a smaller net saving, in rounded minutes (6).
+  ranked below one with a smaller net saving, in rounded minutes, and the rounding can only swap two
+  that are under two minutes apart (6).
 - The demand has just the cars of the flows in each second, and one bus for each that a service runs.
   Every ranked layout has served all of it (3), and its run ends with no car or bus left (4).
 - A layout's minutes, for riders and for drivers, are the sum over every second of its run of all

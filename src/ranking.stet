@@ -46,6 +46,22 @@ spec fn net(before: Score, after: Score) -> Int {
   (before.riders.total - after.riders.total) - (after.drivers.total - before.drivers.total)
 }
 
+// Rounding never puts a proposal above one whose people spend two whole minutes less.
+spec fn is_ranked_by_time(ranked: [Score], occupancy: Int) -> Bool {
+  every later in 0..ranked.size {
+    every earlier in 0..later {
+      exact_time(ranked[earlier].outcome, occupancy)
+        < exact_time(ranked[later].outcome, occupancy) + 2 * 21_600_000
+    }
+  }
+}
+
+// Everyone's time, with 21,600,000 to the minute.
+spec fn exact_time(outcome: Outcome, occupancy: Int) -> Int {
+  (cars, riders) = (outcome.cars, outcome.riders)
+  (riders.waiting + riders.on_street) * 360_000 + (cars.waiting + cars.on_street) * occupancy
+}
+
 // The score is for a run of its own layout that served the whole demand, and has the time spent
 // waiting as well as on the street.
 spec fn is_fair(score: Score, street: Street, demand: Demand, occupancy: Int) -> Bool {
@@ -62,8 +78,9 @@ spec fn has_its_minutes(score: Score, occupancy: Int) -> Bool {
     and is_nearest(score.drivers.total, (cars.waiting + cars.on_street) * occupancy, 21_600_000)
 }
 
+// Half a minute rounds up.
 spec fn is_nearest(minutes: Int, time: Int, per_minute: Int) -> Bool {
-  2 * (minutes * per_minute - time).abs() <= per_minute
+  -per_minute < 2 * (minutes * per_minute - time) <= per_minute
 }
 
 pub fn compare(
@@ -77,6 +94,8 @@ pub fn compare(
       and is_fair(result.baseline, street, demand, occupancy)
       and every score in result.ranked { is_fair(score, street, demand, occupancy) }
   }
+
+  claim if succeeds { is_ranked_by_time(result.ranked, occupancy) }
 
   // Each proposal is ranked once, against the street with no bus lane.
   claim if succeeds {
