@@ -182,7 +182,7 @@ fn simulate_together<n>(
 // Roughly the least traffic that any point of the layout can pass, in seconds of one lane an hour.
 fn bottleneck(street: Street, layout: Layout) -> Int {
   lanes = street.general_lanes(layout)
-  var least = 3600 * (lanes.min() else 0)
+  var least = 3600 * (lanes.min() else panic("a street has a cell"))
   for signal in street.signals {
     width = min(lanes[max(signal.boundary - 1, 0)], lanes[min(signal.boundary, lanes.size - 1)])
     least = min(least, 3600 * width * signal.green / signal.cycle)

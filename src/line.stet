@@ -81,7 +81,10 @@ fn Line.starts_with_stretch(take self) -> Bool {
   @accept("to") and @rest.skip(0, numeral) > 0
 }
 
-fn after_keyword(text: Str) -> Str { text[(first_word(text)?.size else 0)..] }
+fn after_keyword(text: Str) -> Str {
+  keyword = first_word(text) else panic("a line starts with its keyword")
+  text[keyword.size..]
+}
 
 fn Line.checked_name(self, text: Str) -> Text {
   name = text.words().list().join(" ")

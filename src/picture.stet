@@ -36,7 +36,8 @@ table shade(percent: Int) -> Str {
 
 // The pictures share one scale of time, so that they can be compared by eye.
 pub fn pictures(study: Study, scores: [Score]) -> Text {
-  last_second = scores.map(score => score.outcome.cleared_at).max() else return ""
+  last_second =
+    scores.map(score => score.outcome.cleared_at).max() else panic("there's a layout to draw")
   span = last_second - study.demand.start
   minutes = minutes_per_row.first_where(each => span <= each * 60 * max_rows)
     else panic("no run is that long")
