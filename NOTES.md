@@ -1,12 +1,19 @@
 # Notes
 
 ## Open questions about the spec
+- **Does it count when riders at a stop wait for a late bus?** Decided: no, they count from when it
+  gets there. That suits frequent buses, where people take whichever comes next. But those riders
+  then start later under a layout that holds their bus back, even outside the street, and it isn't
+  charged for that. The alternative ties each rider to a bus of the timetable. In the example, that
+  turns "Stop short of the bridge" from 1,148 minutes saved to 562 lost, and the riders of "Market
+  blocks" from 910 saved to 1,064 lost. The order is the same. README.md says how to get both.
 - **Should the ranking go by exact time, or by the minutes that are printed?** Decided: by those
   printed, so that the table is in order and adds up. A proposal can then rank above one that's
   better by under two people's minutes in all. By exact time, the net savings could be out of order.
 - **May a bus skip the line outside the street?** Decided: no, even if the bus lane starts at the
   entrance. That line stands for blocks that have no bus lane, and otherwise a few meters of paint
-  would pass a queue of any length. This understates a bus lane that would really begin earlier.
+  would pass a queue of any length. This understates a bus lane that would really begin earlier. In the
+  example, the riders of "Whole avenue" would save about 6,100 minutes and not lose 14,562.
 - **Is a bus lane added or converted?** Decided: it always takes one of the street's lanes.
 - **Do cars turn on and off along the way?** Decided: no. The model is one direction of one avenue,
   and everyone travels its whole length, apart from riders who get on or off at a stop.
@@ -16,9 +23,10 @@
 1. No traffic appears or vanishes. Every fraction of a car that has arrived is waiting to enter, on
    the street or gone.
 2. No car and no bus crosses a red signal.
-3. Every layout faces the same cars, buses and riders, at the same times.
-4. Time spent waiting to enter always counts, so a layout can't win by keeping people out or by
-   leaving their trips unfinished.
+3. Every layout faces the same cars and buses at the same times, and each bus has the same riders
+   at the entrance and at each stop.
+4. Time spent waiting to enter always counts, for everyone in a car or on a bus, so a layout can't
+   win by keeping them out or by leaving their trips unfinished.
 5. A bus moves at the speed of the lane that it's in, and never faster than the speed limit.
 6. A proposal never ranks below one with a smaller net saving in the table, or below one that costs
    people two whole minutes more before rounding.
@@ -27,8 +35,11 @@
 ## Other rules that a user would notice
 - Every place is rounded to the nearest cell boundary, and the report shows the rounded places. Two
   signals or two stops that round to one place are refused, and so is a stretch that rounds to nothing.
-- A stop that rounds to the same place as a signal is before the signal.
+- A stop that rounds to the same place as a signal is before the signal. But one at the entrance is
+  in the first cell, so it's after a signal there.
 - Buses never pass each other, and a stop serves one at a time. Riders get off and on as it arrives.
+- A bus stays a cell behind the one ahead. So buses that come closer together than a jammed cell's
+  worth of cars take longer than the cars do.
 - A service's first bus is due as its period starts, and none is due as it ends.
 - A proposal that leaves cars no lane is refused, and so is a stop where more get off than are aboard.
 - A proposal's name may have colons, but none that's followed by a stretch, such as `400 m to 900 m`.

@@ -53,7 +53,8 @@ Both ends
                 0                                                    2,400 m
 ```
 
-It exits with 1 for a mistake in the file, and with 2 for a wrong command line or an unreadable file.
+It exits with 1 for a mistake in the file or a jam that never clears, with 2 for a wrong command line
+or an unreadable file, and with 3 if the report couldn't be written.
 
 ## The street file
 Start from a copy of examples/harbor.street. Lines may come in any order, and `#` starts a comment.
@@ -88,7 +89,11 @@ The street starts empty, and each layout runs until everyone has left.
 - **It can understate one.** Nobody switches to the bus or to another route, a moving bus takes no
   room from cars, and a bus waits its turn in any line at the entrance. If much time is spent
   waiting to enter, describe more of the street upstream.
-- Riders' time is their time on the bus. Waiting at a stop isn't counted.
+- **Riders' time is their time on the bus.** Waiting at a stop isn't counted, so a layout that moves
+  the queue to before a busy stop saves riders time even if no bus gets through any sooner, as
+  "Market blocks" does. That's fair if people take whichever bus comes next. If they come for a
+  particular one, add each stop's `on` to every `riders` and leave `on` out, and quote the savings
+  from that run. In the example, only "Both ends" then saves time.
 
 ## Speed
 The example takes about 3 ms. A whole day on 5 km with 325 proposals, whose file
