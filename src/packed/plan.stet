@@ -55,7 +55,6 @@ pub proof fn Plan.flows_freely(self, k: Int, cell: Int, traffic: Int) {
   claim @space_in(k, cell, traffic) >= @full_limit(k, @cell_count)
 
   spec lanes = @lanes_in(k, cell)
-  prove lanes == @lanes_in(k, cell - 1) and lanes == @lanes_in(k, @cell_count)
   prove (@lane.room - @lane.capacity) * @lane.wave() >= @lane.capacity << wave_bits
   prove (@room_in(k, cell) - traffic) * @lane.wave()
     >= lanes * ((@lane.room - @lane.capacity) * @lane.wave())

@@ -139,8 +139,6 @@ proof fn skip_ends_as_it_lands(
   require left_after(last) == left_after(first)
   claim left_after(all) == left_after(landing)
 
-  prove all[..first.size] == first and all[..landing.size] == landing and all[..last.size] == last
-
   left_after_rounds(all, first.size, skip.seconds, landing.size, skip.rounds)
 }
 
