@@ -7,17 +7,6 @@
   charged for that. The alternative ties each rider to a bus of the timetable. In the example, that
   turns "Stop short of the bridge" from 1,148 minutes saved to 562 lost, and the riders of "Market
   blocks" from 910 saved to 1,064 lost. The order is the same. README.md says how to get both.
-- **Should the ranking go by exact time, or by the minutes that are printed?** Decided: by those
-  printed, so that the table is in order and adds up. A proposal can then rank above one that's
-  better by under two people's minutes in all. By exact time, the net savings could be out of order.
-- **May a bus skip the line outside the street?** Decided: no, even if the bus lane starts at the
-  entrance. That line stands for blocks that have no bus lane, and otherwise a few meters of paint
-  would pass a queue of any length. This understates a bus lane that would really begin earlier. In the
-  example, the riders of "Whole avenue" would save about 6,100 minutes and not lose 14,562.
-- **Is a bus lane added or converted?** Decided: it always takes one of the street's lanes.
-- **Do cars turn on and off along the way?** Decided: no. The model is one direction of one avenue,
-  and everyone travels its whole length, apart from riders who get on or off at a stop.
-- **How are riders weighed against drivers?** Decided: a minute is a minute, for every person.
 
 ## Rules that must always hold
 1. No traffic appears or vanishes. Every fraction of a car that has arrived is waiting to enter, on
@@ -33,6 +22,13 @@
 7. A mistake in the street file is reported, and never turned into a number for the meeting.
 
 ## Other rules that a user would notice
+- The ranking goes by the printed minutes, so that the table is in order and adds up.
+- A bus waits its turn in the line outside the street, even if the bus lane starts at the entrance.
+  That line stands for blocks that have no bus lane.
+- A bus lane always takes one of the street's lanes, and is never added to them.
+- No car turns on or off. Everyone travels the whole street, apart from riders who get on or off at a
+  stop.
+- A minute is a minute, for everyone: riders and drivers are weighed alike.
 - Every place is rounded to the nearest cell boundary, and the report shows the rounded places. Two
   signals or two stops that round to one place are refused, and so is a stretch that rounds to nothing.
 - A stop that rounds to the same place as a signal is before the signal. But one at the entrance is
