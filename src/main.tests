@@ -49,6 +49,33 @@ test "a report that was worked out by hand" with scenarios {
   })
 }
 
+// The paint holds the only bus outside for seven minutes, and it leaves one second sooner.
+const mill_road = """
+  street Mill Road
+  length 1000 m
+  speed 36 km/h
+  lanes 2
+  signal at 20 m cycle 60 s green 40 s
+  signal at 1000 m cycle 60 s green 20 s
+  stop at 100 m dwell 0 s on 50
+  cars 1800 per hour from 8:00 to 8:20
+  buses every 30 min from 8:15 to 8:20 riders 0
+  proposal Gate: 0 m to 20 m
+  """
+
+// Returns the rows of the report's table that has this title.
+fn rows_of(title: Str, output: Str) -> List<Text> {
+  rest = output.cut_text("\n{title}, in ").1 else panic("the report has no such table")
+  rest.cut_text("\n\n").0.lines()[2..].map(row => "{row}")
+}
+
+test "a layout doesn't win by keeping the bus from its riders" {
+  output = output_for(mill_road, [])
+  expect rows_of("RANKING", output) == ["   1  Gate                1             0           1"]
+  expect rows_of("AVERAGE TRIP", output)
+    == ["No bus lane  9:12  6:43  -", "Gate         9:11  6:43  0 to 20 m"]
+}
+
 // Returns the name above each picture.
 fn drawn(output: Str) -> List<Text> {
   lines = output.lines()
