@@ -1,6 +1,9 @@
 import sim
+import ./demand { BusService, CarFlow, Demand, Period }
+import ./ranking { compare }
 import ./road { Lane, Lanes }
 import ./signal { Signal }
+import ./street { Layout, Street, Stretch }
 
 const cell_count = 20
 
@@ -129,5 +132,100 @@ test "no bus runs a red signal, speeds, reverses or catches up with another" (se
 
     expect fleet.riders_waiting == 30 * fleet.line.size
     expect fleet.riders_on_street == fleet.buses.map(bus => bus.riders).sum()
+  }
+}
+
+// Watches a run, and returns the second in which each trip's bus gets to each stop, and then the
+// one in which it leaves.
+fn calls_in(street: Street, layout: Layout, demand: Demand) -> List<List<Int>> {
+  has_bus_lane = List.filled_by(cell_count, cell => layout.has_bus_lane(cell))
+  var scene = Scene {
+    road: Road.new(street.lane, street.general_lanes(layout), street.signals),
+    fleet: Fleet.new(Course { stops: street.stops, has_bus_lane }),
+    now: demand.start,
+  }
+
+  places = street.stops.map(stop => stop.boundary * cell_parts) + [cell_count * cell_parts + 1]
+  var calls = List<List<Int>>()
+  while calls.size < demand.trips.size or scene.fleet.size() > 0 {
+    now = scene.now
+    for trip in demand.trips.filter(each => each.due == now) {
+      scene.fleet.arrive(trip, scene.road)
+      calls.push([])
+    }
+
+    scene.cars_per_hour = demand.cars_at(now - demand.start)
+    scene.step()
+    gone = calls.size - scene.fleet.size()
+    for i, edit seconds in calls[..gone + scene.fleet.buses.size] {
+      place = places.get(seconds.size) else continue
+      if i < gone or scene.fleet.buses[i - gone].position >= place { seconds.push(now) }
+    }
+  }
+
+  calls
+}
+
+// Adds up the seconds at which riders get off, and takes away those at which they start. No layout
+// has any say in the second sum. A stop's riders start when a lone bus gets there on a bare street.
+fn door_to_door(street: Street, layout: Layout, demand: Demand) -> (Int, Int) {
+  lone_bus = BusService { period: Period { start: 0, end: 1 }, headway: 1, riders: 600 }
+  bare = Street { ..street, signals: [] }
+  alone = calls_in(bare, Layout.without_bus_lane(), Demand.new([], [lone_bus]))[0]
+
+  var in_all = 0, at_stops = 0
+  for i, calls in calls_in(street, layout, demand) {
+    trip = demand.trips[i]
+    var aboard = trip.riders
+    in_all -= aboard * trip.due
+    for at, stop in street.stops {
+      due = trip.due + alone[at]
+      expect calls[at] >= due
+      at_stops += stop.on * (calls[at] - due)
+      in_all += stop.off * calls[at] - stop.on * due
+      aboard += stop.on - stop.off
+    }
+
+    in_all += aboard * calls[street.stops.size]
+  }
+
+  (in_all, at_stops)
+}
+
+// Riders come in sixties, so that their minutes are exact.
+test "under any layout, each rider counts from the same second until they get off" (_seed: u8) {
+  boundaries = List.filled_by(cell_count, i => i + 1).filter(_ => Sim.below(6) == 0)
+  street = Street {
+    lane: Lane { capacity: 1800, room: 6000 },
+    lanes: List.filled(cell_count, sim.one_of([2, 3, 12])),  // Twelve are too many to pack.
+    signals: List.filled_by(Sim.below(4), i => Signal {
+      boundary: 7 * i + Sim.below(7),
+      cycle: 30,
+      green: 15 + Sim.below(16),
+      offset: Sim.below(30),
+    }),
+    stops: boundaries.map(boundary => Stop {
+      boundary,
+      dwell: sim.one_of([0, 1, Sim.below(20)]),
+      on: 60 * Sim.below(4),
+      off: 60 * Sim.below(2),
+    }),
+  }
+
+  period = Period { start: 100, end: 100 + sim.one_of([1, 60, 60, 500]) }
+  per_hour = Sim.below(if period.end < 200 { 6000 } else { 1200 })
+  services = List.filled_by(1 + Sim.below(2), _ => BusService {
+    period,
+    headway: sim.one_of([15, 30, 60]),
+    riders: 60 * (boundaries.size + Sim.below(2)),
+  })
+
+  demand = Demand.new([CarFlow { period, per_hour }], services)
+  start = sim.one_of([0, Sim.below(cell_count)])
+  stretch = Stretch { start, end: start + 1 + Sim.below(cell_count - start) }
+  comparison = compare(street, demand, 120, [Layout { name: "A", stretches: [stretch] }])
+  for score in [comparison.baseline, comparison.ranked[0]] {
+    (in_all, _) = door_to_door(street, score.layout, demand)
+    expect 60 * score.riders.total == in_all
   }
 }
