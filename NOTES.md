@@ -1,21 +1,16 @@
 # Notes
 
 ## Open questions about the spec
-- **Does it count when riders at a stop wait for a late bus?** Decided: no, they count from when it
-  gets there. That suits frequent buses, where people take whichever comes next. But those riders
-  then start later under a layout that holds their bus back, even outside the street, and it isn't
-  charged for that. The alternative ties each rider to a bus of the timetable. In the example, that
-  turns "Stop short of the bridge" from 1,148 minutes saved to 562 lost, and the riders of "Market
-  blocks" from 910 saved to 1,064 lost. The order is the same. README.md says how to get both.
+None.
 
 ## Rules that must always hold
 1. No traffic appears or vanishes. Every fraction of a car that has arrived is waiting to enter, on
    the street or gone.
 2. No car and no bus crosses a red signal.
-3. Every layout faces the same cars and buses at the same times, and each bus has the same riders
-   at the entrance and at each stop.
-4. Time spent waiting to enter always counts, for everyone in a car or on a bus, so a layout can't
-   win by keeping them out or by leaving their trips unfinished.
+3. Every layout faces the same cars, buses and riders, at the same times. If every rider gets off in
+   the same second under two layouts, neither saves riders anything.
+4. Time spent waiting to enter always counts, so a layout can't win by keeping people out or by
+   leaving their trips unfinished. That includes riders at a stop, from when their bus is due there.
 5. A bus moves at the speed of the lane that it's in, and never faster than the speed limit.
 6. A proposal never ranks below one with a smaller net saving in the table, or below one that costs
    people two whole minutes more before rounding.
@@ -44,7 +39,7 @@
 - A lane holds 150 stopped cars a kilometer. Its capacity can be at most 75 times the speed in km/h,
   so a street slower than 24 km/h needs a `capacity` line.
 - Riders' and drivers' totals are each rounded to a minute before they're compared, so the tables add
-  up. Proposals that tie keep the file's order.
+  up. The riders' includes their wait at stops, and is rounded once. Proposals that tie keep the file's order.
 - If any layout is still jammed 7 days after the demand starts, the command names it and ranks nothing.
   At most one bus enters in a second, so a file with more than 604,800 is refused without being run.
 - After midnight, the pictures' hours go on counting: 25:00 is 1:00 the next day.

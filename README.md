@@ -14,18 +14,18 @@ Every layout faces the same 3,967 cars and 36 buses, from 7:00 to 9:00.
 
 RANKING, in people's minutes
 Rank  Proposal                  Riders save  Drivers lose  Net saving
-   1  Both ends                       2,136           227       1,909
-   2  Stop short of the bridge        3,009         1,861       1,148
-   3  Market blocks                     910         1,861        -951
-   4  Whole avenue                  -14,562       116,652    -131,214
+   1  Both ends                       1,960           227       1,733
+   2  Stop short of the bridge        1,299         1,861        -562
+   3  Market blocks                  -1,064         1,861      -2,925
+   4  Whole avenue                  -28,898       116,652    -145,550
 
 TOTAL TIME, in people's minutes
 Layout                    Riders  Drivers  Everyone  Of that, waiting to enter
-No bus lane               15,855   35,865    51,720                          0
-Both ends                 13,719   36,092    49,811                          0
-Stop short of the bridge  12,846   37,726    50,572                      3,730
-Market blocks             14,945   37,726    52,671                        319
-Whole avenue              30,417  152,517   182,934                     90,881
+No bus lane               16,207   35,865    52,072                          0
+Both ends                 14,247   36,092    50,339                          0
+Stop short of the bridge  14,908   37,726    52,634                      3,730
+Market blocks             17,271   37,726    54,997                        319
+Whole avenue              45,105  152,517   197,622                     90,881
 ```
 
 It goes on to the average trip by bus and by car, and then draws the street with no bus lane and
@@ -89,11 +89,12 @@ The street starts empty, and each layout runs until everyone has left.
 - **It can understate one.** Nobody switches to the bus or to another route, a moving bus takes no
   room from cars, and a bus waits its turn in any line at the entrance. If much time is spent
   waiting to enter, describe more of the street upstream.
-- **Riders' time is their time on the bus.** Waiting at a stop isn't counted, so a layout that moves
-  the queue to before a busy stop saves riders time even if no bus gets through any sooner, as
-  "Market blocks" does. That's fair if people take whichever bus comes next. If they come for a
-  particular one, add each stop's `on` to every `riders` and leave `on` out, and quote the savings
-  from that run. In the example, only "Both ends" then saves time.
+- **Riders at a stop wait for one particular bus.** They count from the second when it's due there,
+  which is when it would get there alone on an empty street: entering on time, with every signal
+  green, and standing its dwell at each earlier stop. So they're charged for every second that it's
+  late, wherever it lost the time. A real timetable has slack, so this overstates the wait, though
+  the savings don't depend on that. Where people take whichever bus comes next, the time on the bus,
+  which is "Riders" without that wait, is the fairer guide.
 
 ## Speed
 The example takes about 3 ms. A whole day on 5 km with 325 proposals, whose file

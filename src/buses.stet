@@ -13,6 +13,7 @@ data WaitingBus { riders: Size, turn: Size }
 
 data Bus {
   riders: Size,
+  riders_ahead: Size,
   position: Size = 0,  // in parts of a cell. A bus that's exactly on a boundary hasn't crossed it
   next_stop: Size = 0,
   dwell_left: Size = 0,
@@ -20,7 +21,8 @@ data Bus {
 
 // The street as a bus sees it. has_bus_lane has an item for each cell.
 pub data Course { stops: List<Stop>, has_bus_lane: List<Bool> }
-  where every i in 1..stops.size { stops[i - 1].boundary < stops[i].boundary }
+  where every i in 1..stops.size { stops[i - 1].boundary < stops[i].boundary },
+    every stop in stops { stop.boundary <= has_bus_lane.size }
 
 // In the second that starts at `now`, a bus only goes forward, no faster than the speed limit, and
 // not across a red signal.
@@ -37,6 +39,44 @@ pub spec fn riders_gained(stops: [Stop], served: Int) -> Int {
   stops[..served].sum(stop => stop.on - stop.off)
 }
 
+// How many get on one bus at the stops that are left after so many.
+pub spec fn riders_beyond(stops: [Stop], served: Int) -> Int {
+  require 0 <= served <= stops.size
+
+  stops.sum(stop => stop.on) - stops[..served].sum(stop => stop.on)
+}
+
+// A bus is due at a stop so many seconds after it's due at the entrance. Alone on an empty street,
+// it drives the first cell in the second that it's due, and stands its dwell at each earlier stop.
+pub spec fn due_after(stops: [Stop], index: Int) -> Int {
+  require 0 <= index < stops.size
+
+  stops[index].boundary - 1 + stops[..index].sum(stop => stop.dwell)
+}
+
+// The time that one bus's riders at stops are ahead of it, if it's never late. They don't come
+// until it's due, so this much isn't spent waiting.
+pub spec fn time_until_due(stops: [Stop]) -> Int {
+  range_list(0, stops.size).sum(i => stops[i].on * due_after(stops, i))
+}
+
+// A run counts each stop's riders as ahead of their bus from when it's due at the entrance until
+// it gets to them. Given that time for so many buses, this returns the part when they were late.
+pub fn time_at_stops(stops: [Stop], bus_count: Size, time_ahead: i128) -> i128 {
+  claim result == time_ahead - bus_count * time_until_due(stops)
+
+  var until_due = 0, stood = 0
+  for i, stop in stops {
+    invariant stood == stops[..i].sum(each => each.dwell)
+    invariant until_due == range_list(0, i).sum(j => stops[j].on * due_after(stops, j))
+
+    until_due += stop.on * (stop.boundary - 1 + stood)
+    stood += stop.dwell
+  }
+
+  time_ahead - i128(bus_count) * until_due
+}
+
 pub type Fleet {
   pub readonly course: Course,
   pub readonly trips: ProofOnly<List<Trip>> = proof_only([]),  // all that have arrived, in order
@@ -44,6 +84,8 @@ pub type Fleet {
   buses: Deque<Bus> = Deque(),  // those on the street, with the furthest along first
   pub readonly riders_waiting: Size = 0,
   pub readonly riders_on_street: Size = 0,
+  pub readonly riders_ahead: Size = 0,    // who get on these buses at the stops still to come
+  on_per_bus: Size,                       // at all the stops together
   pub readonly blocked: List<Size> = [],  // cells where a bus stood in a general lane this second
 }
   // Buses keep their order, so the latest trips are in line, and those before them on the street.
@@ -56,6 +98,8 @@ pub type Fleet {
   // Every rider is counted once.
   claim @riders_waiting == @line.items().sum(bus => bus.riders)
   claim @riders_on_street == @buses.items().sum(bus => bus.riders)
+  claim @on_per_bus == riders_beyond(@course.stops, 0)
+  claim @riders_ahead == @line.size * @on_per_bus + @buses.items().sum(bus => bus.riders_ahead)
 
 // The bus has missed no stop, only stands at one, and has its trip's riders and the stops' so far.
 spec fn Bus.is_on(self, course: Course, trip: Trip) -> Bool {
@@ -64,6 +108,7 @@ spec fn Bus.is_on(self, course: Course, trip: Trip) -> Bool {
     and (@next_stop == stops.size or @position <= stops[@next_stop].boundary * cell_parts)
     and (@dwell_left == 0 or course.has_stop_at(@position))
     and @riders == trip.riders + riders_gained(stops, @next_stop)
+    and @riders_ahead == riders_beyond(stops, @next_stop)
 }
 
 spec fn Course.has_stop_at(self, position: Int) -> Bool {
@@ -85,7 +130,7 @@ pub spec fn Fleet.position_of(self, trip: Int, cell_count: Int) -> Int {
 pub fn Fleet.new(take course: Course) -> Fleet {
   claim result.course == old course and result.trips == []
 
-  Fleet { course }
+  Fleet { on_per_bus: course.stops.sum(stop => stop.on), course }
 }
 
 // Counts the buses that are waiting to enter or on the street.
@@ -102,11 +147,13 @@ pub fn Fleet.arrive(edit self, trip: Trip, road: Road) {
   @trips = proof_only(@trips + [trip])
   @line.push_back(WaitingBus { riders: trip.riders, turn: road.arrived })
   @riders_waiting += trip.riders
+  @riders_ahead += @on_per_bus
 }
 
 // Runs the second that starts at `now`. The road has to be as it was at that time.
 pub fn Fleet.step(edit self, road: Road, now: Size) {
   spec cell_count = road.cells.size
+  proved require @course.has_bus_lane.size == cell_count
 
   // No bus speeds or runs a red signal. So none can be gone unless it has driven through the exit.
   claim every trip in 0..@trips.size {
@@ -170,6 +217,8 @@ fn Fleet.drive_all(edit self, road: Road, now: Size) -> Int {
   for i in 0..@buses.size {
     invariant @buses.size == old @buses.size and limit == limit_for(@buses.items(), i)
     invariant @riders_on_street == @buses.items().sum(bus => bus.riders)
+    invariant @riders_ahead
+      == @line.size * @on_per_bus + @buses.items().sum(bus => bus.riders_ahead)
     invariant every j, bus in @buses.items() {
       bus.is_on(@course, @trips[@trips.size - @line.size - @buses.size + j])
     }
@@ -191,8 +240,10 @@ fn Fleet.drive_all(edit self, road: Road, now: Size) -> Int {
       if not @course.has_bus_lane[cell] { @blocked.push(cell) }
     } else {
       @riders_on_street -= bus.riders
+      @riders_ahead -= bus.riders_ahead
       bus.drive(@course, road, now, limit)
       @riders_on_street += bus.riders
+      @riders_ahead += bus.riders_ahead
     }
 
     limit = bus.position - cell_parts
@@ -230,12 +281,13 @@ fn Fleet.admit(edit self, road: Road, now: Size, limit: Int) {
   next = @line.first() else return
   if road.entered() < next.turn { return }
 
-  var bus = Bus { riders: next.riders }
+  var bus = Bus { riders: next.riders, riders_ahead: @on_per_bus }
   bus.drive(@course, road, now, limit)
   if bus.position == 0 { return }
 
   @riders_waiting -= next.riders
   @riders_on_street += bus.riders
+  @riders_ahead += bus.riders_ahead - @on_per_bus
   @buses.push_back(bus)
   _ = @line.pop_front()
 }
@@ -258,6 +310,7 @@ fn Bus.drive(edit self, course: Course, road: Road, now: Size, limit: Int) {
   if course.stops.get(@next_stop) is some(stop) and @position >= stop.boundary * cell_parts {
     @position = stop.boundary * cell_parts
     @riders += stop.on - stop.off
+    @riders_ahead -= stop.on
     @dwell_left = stop.dwell
     @next_stop += 1
   }

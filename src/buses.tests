@@ -225,7 +225,8 @@ test "under any layout, each rider counts from the same second until they get of
   stretch = Stretch { start, end: start + 1 + Sim.below(cell_count - start) }
   comparison = compare(street, demand, 120, [Layout { name: "A", stretches: [stretch] }])
   for score in [comparison.baseline, comparison.ranked[0]] {
-    (in_all, _) = door_to_door(street, score.layout, demand)
+    (in_all, at_stops) = door_to_door(street, score.layout, demand)
     expect 60 * score.riders.total == in_all
+    expect score.outcome.at_stops == at_stops
   }
 }

@@ -13,6 +13,7 @@ pub spec data Census {
   cars_on_street: Int,
   riders_waiting: Int,
   riders_on_street: Int,
+  riders_ahead: Int,  // who get on these buses at the stops still to come
   buses: Int,
 }
 
@@ -29,6 +30,7 @@ pub spec fn total_of(seconds: [Census]) -> Census {
     cars_on_street: seconds.sum(each => each.cars_on_street),
     riders_waiting: seconds.sum(each => each.riders_waiting),
     riders_on_street: seconds.sum(each => each.riders_on_street),
+    riders_ahead: seconds.sum(each => each.riders_ahead),
     buses: seconds.sum(each => each.buses),
   }
 }

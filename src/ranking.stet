@@ -9,7 +9,7 @@ import ./street { Layout, Street }
 pub type Occupancy = Int where 100 <= it <= 1000
 
 // A group's time, to the nearest minute. `waiting` is the part of `total` spent waiting to enter.
-pub data Minutes { total: Size, waiting: Size }
+pub data Minutes { total: Int, waiting: Int }
 
 // Savings are worked out from these rounded minutes, so that the report's figures add up.
 pub data Score { layout: Layout, outcome: Outcome, riders: Minutes, drivers: Minutes }
@@ -59,11 +59,12 @@ spec fn is_ranked_by_time(ranked: [Score], occupancy: Int) -> Bool {
 // Everyone's time, with 21,600,000 to the minute.
 spec fn exact_time(outcome: Outcome, occupancy: Int) -> Int {
   (cars, riders) = (outcome.cars, outcome.riders)
-  (riders.waiting + riders.on_street) * 360_000 + (cars.waiting + cars.on_street) * occupancy
+  (riders.waiting + riders.on_street + outcome.at_stops) * 360_000
+    + (cars.waiting + cars.on_street) * occupancy
 }
 
 // The score is for a run of its own layout that served the whole demand, and has the time spent
-// waiting as well as on the street.
+// waiting, to enter or at a stop, as well as on the street.
 spec fn is_fair(score: Score, street: Street, demand: Demand, occupancy: Int) -> Bool {
   score.outcome.is_of(street, score.layout, demand)
     and score.outcome.traffic_served == demand.traffic()
@@ -74,7 +75,11 @@ spec fn has_its_minutes(score: Score, occupancy: Int) -> Bool {
   (cars, riders) = (score.outcome.cars, score.outcome.riders)
   is_nearest(score.riders.waiting, riders.waiting, 60)
     and is_nearest(score.drivers.waiting, cars.waiting * occupancy, 21_600_000)
-    and is_nearest(score.riders.total, riders.waiting + riders.on_street, 60)
+    and is_nearest(
+      score.riders.total,
+      riders.waiting + riders.on_street + score.outcome.at_stops,
+      60,
+    )
     and is_nearest(score.drivers.total, (cars.waiting + cars.on_street) * occupancy, 21_600_000)
 }
 
@@ -126,7 +131,7 @@ fn score_of(layout: Layout, outcome: Outcome, occupancy: Occupancy) -> Score {
     and has_its_minutes(result, occupancy)
 
   riders = Minutes {
-    total: divide_to_nearest(outcome.riders.total(), 60),
+    total: divide_to_nearest(outcome.riders.total() + outcome.at_stops, 60),
     waiting: divide_to_nearest(outcome.riders.waiting, 60),
   }
 
@@ -139,8 +144,8 @@ fn score_of(layout: Layout, outcome: Outcome, occupancy: Occupancy) -> Score {
   Score { layout, outcome, riders, drivers }
 }
 
-pub fn divide_to_nearest(amount: Int, divisor: Int) -> Int {
+pub fn divide_to_nearest(amount: i128, divisor: Int) -> Int {
   require amount >= 0, divisor >= 1
 
-  (amount + divisor / 2) / divisor
+  Int((amount + divisor / 2) / divisor)
 }

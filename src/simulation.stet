@@ -1,5 +1,5 @@
 // Runs one layout until everyone has left the street, and adds up the time that they spent.
-import ./buses { Course, Fleet, is_lawful }
+import ./buses { Course, Fleet, is_lawful, time_at_stops, time_until_due }
 import ./demand { Demand, seconds_per_day }
 import ./history { Census, History, Source, Trial, left_after, total_of }
 import ./road { Road }
@@ -19,6 +19,7 @@ pub fn TimeSpent.total(self) -> Int { @waiting + @on_street }
 pub data Outcome {
   cars: TimeSpent,    // in units of traffic times seconds
   riders: TimeSpent,  // in seconds
+  at_stops: i128,     // the seconds that riders waited there. The largest files overflow an Int
   bus_seconds: Size,
   traffic_served: Size,  // in units of traffic
   buses_served: Size,
@@ -28,7 +29,7 @@ pub data Outcome {
 
 // It comes from a run of this layout on this street, which served the whole demand and ended with
 // nobody left. Each second of that run is charged to everyone who was waiting to enter or on the
-// street.
+// street, and to the riders ahead of each bus, apart from the time until it was due at their stop.
 pub spec fn Outcome.is_of(self, street: Street, layout: Layout, demand: Demand) -> Bool {
   history = @source.history()
   total = total_of(history.seconds)
@@ -42,6 +43,7 @@ pub spec fn Outcome.is_of(self, street: Street, layout: Layout, demand: Demand) 
     and @cars.on_street == total.cars_on_street
     and @riders.waiting == total.riders_waiting
     and @riders.on_street == total.riders_on_street
+    and @at_stops == total.riders_ahead - demand.trips.size * time_until_due(street.stops)
     and @bus_seconds == total.buses
 }
 
@@ -53,6 +55,7 @@ pub type Run {
   next_trip: Size = 0,
   cars: TimeSpent = TimeSpent {},
   riders: TimeSpent = TimeSpent {},
+  time_ahead: i128 = 0,  // of the riders ahead of their bus
   bus_seconds: Size = 0,
 }
   claim is_laid_out(@road, @fleet.course, @history.trial)
@@ -71,6 +74,7 @@ pub type Run {
     cars_on_street: @cars.on_street,
     riders_waiting: @riders.waiting,
     riders_on_street: @riders.on_street,
+    riders_ahead: @time_ahead,
     buses: @bus_seconds,
   }
 
@@ -91,6 +95,7 @@ spec fn census_of(road: Road, fleet: Fleet) -> Census {
     cars_on_street: road.cells.sum(),
     riders_waiting: fleet.riders_waiting,
     riders_on_street: fleet.riders_on_street,
+    riders_ahead: fleet.riders_ahead,
     buses: fleet.trips.size - fleet.gone(),
   }
 }
@@ -163,6 +168,7 @@ pub fn Run.step(edit self, demand: Demand) {
   @cars.on_street += @road.on_street()
   @riders.waiting += @fleet.riders_waiting
   @riders.on_street += @fleet.riders_on_street
+  @time_ahead += @fleet.riders_ahead
   @bus_seconds += @fleet.size()
   @history = proof_only(@history.plus(census_of(@road, @fleet)))
 }
@@ -210,6 +216,7 @@ pub fn simulate_layout(
   Outcome {
     cars: run.cars,
     riders: run.riders,
+    at_stops: time_at_stops(street.stops, demand.trips.size, run.time_ahead),
     bus_seconds: run.bus_seconds,
     traffic_served: run.road.departed,
     buses_served: run.next_trip - run.fleet.size(),

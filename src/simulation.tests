@@ -49,8 +49,8 @@ test "a bus lane at the entrance can't hide its queue outside the street" {
   expect outcome.riders.on_street == 10 * 40 * cell_count
 }
 
-// The buses wait outside as long as in the test above. This is an open question in NOTES.md.
-test "riders who get on at a stop only count once their bus is there" {
+// The buses wait outside as long as in the test above.
+test "riders at a stop count for as long as their bus is held outside" {
   street = street_of(stops: [Stop { boundary: 1, dwell: 0, on: 40, off: 0 }])
   demand = Demand.new(
     [CarFlow { period: ten_minutes, per_hour: 3600 }],
@@ -60,6 +60,7 @@ test "riders who get on at a stop only count once their bus is there" {
   outcome = simulate_layout(street, bus_lane(0, cell_count), demand)
   expect outcome.bus_seconds == (0 + 540) * 10 / 2 + 10 * cell_count
   expect outcome.riders == TimeSpent { on_street: 10 * 40 * cell_count }
+  expect outcome.at_stops == 40 * (0 + 540) * 10 / 2
 }
 
 test "a bottleneck costs cars the same, whether its queue is on the street or outside" {

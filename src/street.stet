@@ -5,6 +5,8 @@ import ./signal { Signal }
 
 // `lanes` has an item for each cell, and counts any lane that a layout gives to buses.
 pub data Street { lane: Lane, lanes: List<Lanes>, signals: List<Signal>, stops: List<Stop> }
+  where every i in 1..stops.size { stops[i - 1].boundary < stops[i].boundary },
+    every stop in stops { stop.boundary <= lanes.size }
 
 // The cells from `start` up to `end`.
 pub data Stretch { start: Size, end: Size } where start < end

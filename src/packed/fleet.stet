@@ -2,7 +2,7 @@
 // to the few that have just entered, left, or got to a stop or another kind of lane.
 part proofs/fleet
 
-import ../buses as plain_buses { Trip, riders_gained }
+import ../buses as plain_buses { Trip, riders_beyond, riders_gained }
 import ../demand { Demand }
 import ../road as plain { cell_parts }
 import ../street { Layout, Street }
@@ -21,7 +21,7 @@ fn Tally.add(edit self, change: Int, now: Size) {
 }
 
 // The sum of the count over all the seconds before `now`.
-pub fn Tally.total(self, now: Size) -> Size {
+pub fn Tally.total(self, now: Size) -> Int {
   claim result == @time_until(now)
 
   @count * now - @head_start
@@ -62,6 +62,7 @@ pub spec fn Line.repeats(self, landing: Line, first: Line, last: Line, skip: Ski
     and @riders_on_street.repeats(
       landing.riders_on_street, first.riders_on_street, last.riders_on_street, skip,
     )
+    and @riders_ahead.repeats(landing.riders_ahead, first.riders_ahead, last.riders_ahead, skip)
     and @vehicles.repeats(landing.vehicles, first.vehicles, last.vehicles, skip)
 }
 
@@ -73,7 +74,13 @@ type Stage =
   | driving
   | at_stop(u16?)  // If it has closed a general lane, this is the limit that it replaced.
 
-data Bus { riders: i32, stage: Stage = :at_entrance, next_stop: u32 = 0, zone_ends_at: i32 = 0 }
+data Bus {
+  riders: i32,
+  riders_ahead: i32,
+  stage: Stage = :at_entrance,
+  next_stop: u32 = 0,
+  zone_ends_at: i32 = 0,
+}
 
 // One layout's buses.
 pub type Line {
@@ -81,6 +88,7 @@ pub type Line {
   pub readonly entered: Size = 0,
   pub readonly riders_waiting: Tally = Tally {},
   pub readonly riders_on_street: Tally = Tally {},
+  pub readonly riders_ahead: Tally = Tally {},
   pub readonly vehicles: Tally = Tally {},
 }
 
@@ -89,9 +97,15 @@ pub fn Line.is_empty(self) -> Bool { @vehicles.count == 0 }
 // Counts the buses that are waiting to enter or on the street.
 pub fn Line.size(self) -> Int { @vehicles.count }
 
-// The time that riders have spent waiting and on the street, and that of the buses themselves.
-pub spec fn Line.times_until(self, now: Int) -> (Int, Int, Int) {
-  (@riders_waiting.time_until(now), @riders_on_street.time_until(now), @vehicles.time_until(now))
+// The time that riders have spent waiting, on the street and ahead of their bus, and that of the
+// buses themselves.
+pub spec fn Line.times_until(self, now: Int) -> (Int, Int, Int, Int) {
+  (
+    @riders_waiting.time_until(now),
+    @riders_on_street.time_until(now),
+    @riders_ahead.time_until(now),
+    @vehicles.time_until(now),
+  )
 }
 
 // What a fleet is of, which never changes.
@@ -107,6 +121,9 @@ spec fn Line.is_sound<n>(self, k: Int, ranks: [Rank<n>], arrived: Int, setup: Se
     and @buses.size <= ranks.size
     and @riders_waiting.count == trips[@entered..arrived].sum(trip => trip.riders)
     and @riders_on_street.count == @buses.sum(bus => bus.riders_on_street())
+    and @riders_ahead.count
+      == (@vehicles.count - @buses.size) * riders_beyond(setup.street.stops, 0)
+        + @buses.sum(bus => Int(bus.riders_ahead))
     and (every i, bus in @buses {
       (bus.stage is :at_entrance) == (gone + i == @entered)
         and bus.is_on(trips[gone + i].riders, k, ranks[i].position[k], ranks[i].stops_at[k], setup)
@@ -118,8 +135,8 @@ spec fn Bus.riders_on_street(self) -> Int {
   if @stage is :at_entrance { 0 } else { Int(@riders) }
 }
 
-// The bus has the riders that it `came_with` and those of its stops so far. It only stands at a
-// stop, and the limit that it will put back there fits the layout's lanes.
+// The bus has the riders that it `came_with` and those of its stops so far. It misses no stop and
+// only stands at one, and the limit that it will put back there fits the layout's lanes.
 spec fn Bus.is_on(
   self,
   came_with: Int,
@@ -133,6 +150,8 @@ spec fn Bus.is_on(
   boundary = stops.get(@next_stop)?.boundary else setup.street.lanes.size + 1
   served <= stops.size
     and @riders == came_with + riders_gained(stops, served)
+    and @riders_ahead == riders_beyond(stops, served)
+    and position <= stops_at
     and stops_at == boundary * cell_parts
     and match @stage {
       :at_entrance => served == 0 and @riders == came_with
@@ -153,6 +172,7 @@ pub type Fleet<n> {
   demand: read Demand,
   pub readonly setup: ProofOnly<Setup>,
   wave: i32,
+  on_per_bus: Size,  // at all the stops together
   zones: List<List<Zone>>,
   pub readonly lines: List<Line>,
   pub readonly next_trip: Size = 0,
@@ -165,6 +185,7 @@ pub type Fleet<n> {
   next_turn: [Int; n] = [Int.max_value(); n],
 }
   claim @street == @setup.street and @demand == @setup.demand and @setup.layouts.size == n
+  claim @on_per_bus == riders_beyond(@street.stops, 0)
   claim @zones.size == n and every k in 0..n { has_zones(@zones[k], @street, @setup.layouts[k]) }
   claim @lines.size == n and every k in 0..n { @lines[k].is_sound(k, @ranks, @next_trip, @setup) }
   claim every k in 0..n {
@@ -203,6 +224,7 @@ pub fn Fleet.new<n>(street: read Street, demand: read Demand, layouts: [Layout])
     demand,
     setup: proof_only(Setup { street, demand, layouts }),
     wave: i32(street.lane.wave()),
+    on_per_bus: street.stops.sum(stop => stop.on),
     zones,
     lines: List.filled(n, Line {}),
   }
@@ -323,7 +345,7 @@ fn Fleet.arrive(edit self, riders: Size, turn: Size, now: Size) {
     invariant @lines.size == n and every j in 0..n {
       (line, before) = (@lines[j], (old @lines)[j])
       if j < k {
-        line.has_one_more(before, riders, now)
+        line.has_one_more(before, riders, @on_per_bus, now)
           and (@next_turn[j] == (old @next_turn)[j] or line.entered == @next_trip)
       } else {
         line == before and @next_turn[j] == (old @next_turn)[j]
@@ -333,6 +355,7 @@ fn Fleet.arrive(edit self, riders: Size, turn: Size, now: Size) {
     edit line = @lines[k]
     if line.entered == @next_trip { @next_turn[k] = turn }
     line.riders_waiting.add(riders, now)
+    line.riders_ahead.add(@on_per_bus, now)
     line.vehicles.add(1, now)
   }
 
@@ -355,7 +378,7 @@ fn Fleet.bring_to_entrance(edit self, k: Size) {
   }
 
   edit line = @lines[k]
-  var bus = Bus { riders: i32(@demand.trips[line.entered].riders) }
+  var bus = Bus { riders: i32(@demand.trips[line.entered].riders), riders_ahead: i32(@on_per_bus) }
   var motion = Motion { stops_at: stop_position(@street, 0) }
   look_ahead(@zones[k], edit bus, edit motion)
   motion.report_at = bus.zone_ends_at
@@ -399,12 +422,16 @@ inline fn Fleet.see_to_stops(edit self, k: Size, rank: Size, edit road: Road<n>,
   boundary = Int(motion.position).ceil_div(cell_parts)
   edit line = @lines[k]
   edit bus = line.buses[rank]
+  spec came_with = @demand.trips[@next_trip - line.vehicles.count + rank].riders
   if motion.position >= bus.zone_ends_at { look_ahead(@zones[k], edit bus, edit motion) }
+  prove bus.is_on(came_with, k, motion.position, motion.stops_at, @setup)
 
   if bus.stage is :driving and motion.position == motion.stops_at {
     stop = street.stops[bus.next_stop]
     bus.riders += i32(stop.on - stop.off)
     line.riders_on_street.add(stop.on - stop.off, now)
+    bus.riders_ahead -= i32(stop.on)
+    line.riders_ahead.add(-stop.on, now)
     motion.rest = u32(stop.dwell)
     bus.stage = :at_stop(none)
     if motion.here != always_free {
@@ -414,6 +441,7 @@ inline fn Fleet.see_to_stops(edit self, k: Size, rank: Size, edit road: Road<n>,
     }
   }
 
+  prove bus.is_on(came_with, k, motion.position, motion.stops_at, @setup)
   if bus.stage is :at_stop(closed) and motion.rest == 0 {
     if closed is some(open) { road.set_limit(k, boundary, open) }
     bus.stage = :driving
@@ -421,6 +449,7 @@ inline fn Fleet.see_to_stops(edit self, k: Size, rank: Size, edit road: Road<n>,
     motion.stops_at = stop_position(street, bus.next_stop)
   }
 
+  prove bus.is_on(came_with, k, motion.position, motion.stops_at, @setup)
   motion.report_at = if bus.stage is :driving {
     min(bus.zone_ends_at, motion.stops_at)
   } else {
@@ -582,6 +611,7 @@ pub fn Fleet.jump(
     line.entered += trips
     line.riders_waiting.repeat(before.riders_waiting, after.riders_waiting, skip)
     line.riders_on_street.repeat(before.riders_on_street, after.riders_on_street, skip)
+    line.riders_ahead.repeat(before.riders_ahead, after.riders_ahead, skip)
     line.vehicles.repeat(before.vehicles, after.vehicles, skip)
     proof same_riders(@demand.trips, landing.lines[k].entered, landing.next_trip, trips)
     lines.push(line)

@@ -2,7 +2,7 @@
 part proofs/run
 
 import cpu/simd512
-import ../buses as plain_buses { is_lawful }
+import ../buses as plain_buses { is_lawful, time_at_stops }
 import ../demand { Demand, Spell, common_period, divides_multiples, start_of }
 import ../history { Census, History, Source, Trial, left_after, total_of }
 import ../simulation { Outcome, Queues, TimeSpent }
@@ -114,12 +114,13 @@ spec fn adds_up<n>(
 spec fn time_so_far<n>(cars: Cars<n>, line: Line, k: Int, now: Int) -> Census {
   require 0 <= k < n
 
-  (riders_waiting, riders_on_street, buses) = line.times_until(now)
+  (riders_waiting, riders_on_street, riders_ahead, buses) = line.times_until(now)
   Census {
     cars_waiting: cars.time_waiting[k],
     cars_on_street: cars.time_on_street[k],
     riders_waiting,
     riders_on_street,
+    riders_ahead,
     buses,
   }
 }
@@ -132,6 +133,7 @@ spec fn census_of<n>(cars: Cars<n>, line: Line, k: Int) -> Census {
     cars_on_street: cars.on_street[k],
     riders_waiting: line.riders_waiting.count,
     riders_on_street: line.riders_on_street.count,
+    riders_ahead: line.riders_ahead.count,
     buses: line.vehicles.count,
   }
 }
@@ -432,6 +434,7 @@ fn Run.outcome(self, k: Size) -> Outcome {
       waiting: line.riders_waiting.total(@now),
       on_street: line.riders_on_street.total(@now),
     },
+    at_stops: time_at_stops(@street.stops, @demand.trips.size, line.riders_ahead.total(@now)),
     bus_seconds: line.vehicles.total(@now),
     traffic_served: @cars.arrived - @cars.waiting[k] - @cars.on_street[k],
     buses_served: line.entered,

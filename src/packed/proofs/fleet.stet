@@ -3,11 +3,12 @@ part of fleet
 
 spec fn has_bit(mask: u32, k: Int) -> Bool { 0 <= k < 32 and (mask >> k) & 1 == 1 }
 
-spec fn Line.has_one_more(self, before: Line, riders: Int, now: Int) -> Bool {
+spec fn Line.has_one_more(self, before: Line, riders: Int, ahead: Int, now: Int) -> Bool {
   @buses == before.buses
     and @entered == before.entered
     and @riders_on_street == before.riders_on_street
     and @riders_waiting.count == before.riders_waiting.count + riders
+    and @riders_ahead.count == before.riders_ahead.count + ahead
     and @vehicles.count == before.vehicles.count + 1
     and @times_until(now) == before.times_until(now)
 }

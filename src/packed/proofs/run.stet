@@ -76,6 +76,7 @@ spec fn total_at_end(skip: Skip, landing: Census, first: Census, last: Census) -
     riders_on_street: skip.time_at_end(
       landing.riders_on_street, first.riders_on_street, last.riders_on_street,
     ),
+    riders_ahead: skip.time_at_end(landing.riders_ahead, first.riders_ahead, last.riders_ahead),
     buses: skip.time_at_end(landing.buses, first.buses, last.buses),
   }
 }
@@ -121,6 +122,7 @@ proof fn skip_adds_up(
     skip.rounds,
     each => each.riders_on_street,
   )
+  sum_of_rounds(all, first.size, skip.seconds, landing.size, skip.rounds, each => each.riders_ahead)
   sum_of_rounds(all, first.size, skip.seconds, landing.size, skip.rounds, each => each.buses)
 }
 
