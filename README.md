@@ -20,12 +20,12 @@ Rank  Proposal                  Riders save  Drivers lose  Net saving
    4  Whole avenue                  -28,898       116,652    -145,550
 
 TOTAL TIME, in people's minutes
-Layout                    Riders  Drivers  Everyone  Of that, waiting to enter
-No bus lane               16,207   35,865    52,072                          0
-Both ends                 14,247   36,092    50,339                          0
-Stop short of the bridge  14,908   37,726    52,634                      3,730
-Market blocks             17,271   37,726    54,997                        319
-Whole avenue              45,105  152,517   197,622                     90,881
+Layout                    Riders  Drivers  Everyone  Of that, waiting to enter  and at stops
+No bus lane               16,207   35,865    52,072                          0           352
+Both ends                 14,247   36,092    50,339                          0           528
+Stop short of the bridge  14,908   37,726    52,634                      3,730         2,062
+Market blocks             17,271   37,726    54,997                        319         2,326
+Whole avenue              45,105  152,517   197,622                     90,881        14,688
 ```
 
 It goes on to the average trip by bus and by car, and then draws the street with no bus lane and
@@ -92,9 +92,10 @@ The street starts empty, and each layout runs until everyone has left.
 - **Riders at a stop wait for one particular bus.** They count from the second when it's due there,
   which is when it would get there alone on an empty street: entering on time, with every signal
   green, and standing its dwell at each earlier stop. So they're charged for every second that it's
-  late, wherever it lost the time. A real timetable has slack, so this overstates the wait, though
-  the savings don't depend on that. Where people take whichever bus comes next, the time on the bus,
-  which is "Riders" without that wait, is the fairer guide.
+  late, wherever it lost the time. That's part of "Riders", and "and at stops" shows it alone.
+- **A real timetable has slack,** so that column overstates the wait, though the savings don't depend
+  on that. Where people take whichever bus comes next, the time on the bus, which is "Riders" without
+  that wait, is the fairer guide.
 
 ## Speed
 The example takes about 3 ms. A whole day on 5 km with 325 proposals, whose file

@@ -227,6 +227,6 @@ test "under any layout, each rider counts from the same second until they get of
   for score in [comparison.baseline, comparison.ranked[0]] {
     (in_all, at_stops) = door_to_door(street, score.layout, demand)
     expect 60 * score.riders.total == in_all
-    expect score.outcome.at_stops == at_stops
+    expect 60 * score.at_stops == at_stops
   }
 }

@@ -31,9 +31,9 @@ test "a report that was worked out by hand" with scenarios {
     No proposal saves time overall.
 
     TOTAL TIME, in people's minutes
-    Layout       Riders  Drivers  Everyone  Of that, waiting to enter
-    No bus lane     200      450       650                          0
-    All           2,000    4,950     6,950                      6,300
+    Layout       Riders  Drivers  Everyone  Of that, waiting to enter  and at stops
+    No bus lane     200      450       650                          0             0
+    All           2,000    4,950     6,950                      6,300             0
 
     AVERAGE TRIP, in minutes and seconds
     Layout        Bus   Car  Bus lane
@@ -72,8 +72,70 @@ fn rows_of(title: Str, output: Str) -> List<Text> {
 test "a layout doesn't win by keeping the bus from its riders" {
   output = output_for(mill_road, [])
   expect rows_of("RANKING", output) == ["   1  Gate                1             0           1"]
+  expect rows_of("TOTAL TIME", output) == [
+    "No bus lane     453    4,836     5,289                         38             8",
+    "Gate            452    4,836     5,288                      3,457           367",
+  ]
+
   expect rows_of("AVERAGE TRIP", output)
     == ["No bus lane  9:12  6:43  -", "Gate         9:11  6:43  0 to 20 m"]
+}
+
+// One bus with 60 riders, alone on 20 cells.
+const short_street = """
+  street Short Street
+  length 200 m
+  speed 36 km/h
+  lanes 2
+  cars 0 per hour from 8:00 to 8:01
+  buses every 5 min from 8:00 to 8:01 riders 60
+  """
+
+// The bus is on time at the first stop, and then waits 20 s for green.
+test "a red signal makes a bus late, and its dwell doesn't" {
+  lines = """
+    {short_street}
+    stop at 50 m dwell 30 s on 120
+    signal at 100 m cycle 60 s green 30 s
+    stop at 150 m dwell 10 s on 60 off 30
+    """
+
+  expect rows_of("TOTAL TIME", output_for(lines, []))
+    == ["No bus lane     260        0       260                          0            20"]
+}
+
+// The bus is 20 s late, and its one rider is then aboard for 20 s.
+test "riders' time is rounded once, with their wait at stops" {
+  lines = """
+    {short_street.replace("riders 60", "riders 0")}
+    signal at 0 m cycle 60 s green 30 s offset 20 s
+    stop at 10 m dwell 0 s on 1
+    """
+
+  expect rows_of("TOTAL TIME", output_for(lines, []))
+    == ["No bus lane       1        0         1                          0             0"]
+}
+
+test "the wait at stops is counted in hours that are skipped" {
+  lines = """
+    street Long Day
+    length 400 m
+    speed 36 km/h
+    lanes 3
+    signal at 200 m cycle 60 s green 25 s offset 30 s
+    stop at 250 m dwell 15 s on 12 off 5
+    cars 1400 per hour from 6:00 to 12:00
+    buses every 10 min from 6:00 to 12:00 riders 20
+    buses every 20 min from 6:00 to 12:00 riders 10
+    proposal After the signal: 200 m to 400 m
+    proposal Before the signal: 0 m to 200 m
+    """
+
+  expect rows_of("TOTAL TIME", output_for(lines, [])) == [
+    "No bus lane         1,558    9,044    10,602                          3           238",
+    "Before the signal   1,384    9,525    10,909                          3           166",
+    "After the signal    1,633    9,525    11,158                          3           270",
+  ]
 }
 
 // Returns the name above each picture.

@@ -12,7 +12,14 @@ pub type Occupancy = Int where 100 <= it <= 1000
 pub data Minutes { total: Int, waiting: Int }
 
 // Savings are worked out from these rounded minutes, so that the report's figures add up.
-pub data Score { layout: Layout, outcome: Outcome, riders: Minutes, drivers: Minutes }
+// `at_stops` is the part of the riders' total spent waiting there.
+pub data Score {
+  layout: Layout,
+  outcome: Outcome,
+  riders: Minutes,
+  drivers: Minutes,
+  at_stops: Int,
+}
 
 pub fn Score.total(self) -> Int { @riders.total + @drivers.total }
 
@@ -74,6 +81,7 @@ spec fn is_fair(score: Score, street: Street, demand: Demand, occupancy: Int) ->
 spec fn has_its_minutes(score: Score, occupancy: Int) -> Bool {
   (cars, riders) = (score.outcome.cars, score.outcome.riders)
   is_nearest(score.riders.waiting, riders.waiting, 60)
+    and is_nearest(score.at_stops, score.outcome.at_stops, 60)
     and is_nearest(score.drivers.waiting, cars.waiting * occupancy, 21_600_000)
     and is_nearest(
       score.riders.total,
@@ -141,7 +149,7 @@ fn score_of(layout: Layout, outcome: Outcome, occupancy: Occupancy) -> Score {
     waiting: divide_to_nearest(outcome.cars.waiting * occupancy, per_minute),
   }
 
-  Score { layout, outcome, riders, drivers }
+  Score { layout, outcome, riders, drivers, at_stops: divide_to_nearest(outcome.at_stops, 60) }
 }
 
 pub fn divide_to_nearest(amount: i128, divisor: Int) -> Int {

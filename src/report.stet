@@ -50,7 +50,7 @@ fn ranking_table(comparison: Comparison) -> Text {
 
 fn totals_table(scores: [Score]) -> Text {
   var rows: List<List<Text>> = [
-    ["Layout", "Riders", "Drivers", "Everyone", "Of that, waiting to enter"],
+    ["Layout", "Riders", "Drivers", "Everyone", "Of that, waiting to enter", "and at stops"],
   ]
   for score in scores {
     rows.push([
@@ -59,10 +59,12 @@ fn totals_table(scores: [Score]) -> Text {
       score.drivers.total.with_commas(),
       score.total().with_commas(),
       (score.riders.waiting + score.drivers.waiting).with_commas(),
+      score.at_stops.with_commas(),
     ])
   }
 
-  "TOTAL TIME, in people's minutes\n{format_table(rows, [Align.left, :right, :right, :right, :right])}"
+  body = format_table(rows, [Align.left, :right, :right, :right, :right, :right])
+  "TOTAL TIME, in people's minutes\n{body}"
 }
 
 fn trips_table(scale: Scale, scores: [Score]) -> Text {
