@@ -1,4 +1,6 @@
 // Buses, which move one by one at the local speed of their lane, and never pass each other.
+part proofs/buses
+
 import ./road { Road, Speed, cell_parts }
 import ./signal { Signal, has_red_at }
 
@@ -44,6 +46,16 @@ pub spec fn riders_beyond(stops: [Stop], served: Int) -> Int {
   require 0 <= served <= stops.size
 
   stops.sum(stop => stop.on) - stops[..served].sum(stop => stop.on)
+}
+
+// All who take these trips from anywhere, less those who have got off. The first buses have
+// `served` so many stops each, and the rest none. When anyone got on makes no difference.
+pub spec fn riders_not_off(stops: [Stop], trips: [Trip], served: [Int]) -> Int {
+  require every count in served { 0 <= count <= stops.size }
+
+  trips.sum(trip => trip.riders)
+    + trips.size * stops.sum(stop => stop.on)
+    - served.sum(count => stops[..count].sum(stop => stop.off))
 }
 
 // A bus is due at a stop so many seconds after it's due at the entrance. Alone on an empty street,
@@ -113,6 +125,11 @@ spec fn Bus.is_on(self, course: Course, trip: Trip) -> Bool {
 
 spec fn Course.has_stop_at(self, position: Int) -> Bool {
   any stop in @stops { position == stop.boundary * cell_parts }
+}
+
+// The riders of every bus that has arrived, less those who have got off.
+pub spec fn Fleet.not_off(self) -> Int {
+  riders_not_off(@course.stops, @trips[@gone()..], @buses.items().map(bus => bus.next_stop))
 }
 
 // The trips before this one have left the street.

@@ -17,11 +17,30 @@ pub spec data Census {
   buses: Int,
 }
 
+pub spec fn Census.riders(self) -> Int { @riders_waiting + @riders_on_street + @riders_ahead }
+
 // `seconds` has an item for each one since the demand started.
 pub spec data History { trial: Trial, seconds: List<Census> }
 
 pub spec fn History.plus(self, census: Census) -> History {
   History { trial: @trial, seconds: @seconds + [census] }
+}
+
+// The riders who haven't got off as this second ends, of every bus that has been due at the
+// entrance.
+pub spec fn History.riders_after(self, second: Int) -> Int {
+  census = @seconds.get(second) else return 0
+  census.riders()
+}
+
+// Summing those gives the riders' time, even if the sum goes on past the run's end.
+pub proof fn History.adds_up_riders(self, end: Int) {
+  require end >= 0
+  decreases end
+  claim range_list(0, end).sum(second => @riders_after(second))
+    == total_of(@seconds[..min(end, @seconds.size)]).riders()
+
+  if end > 0 { @adds_up_riders(end - 1) }
 }
 
 pub spec fn total_of(seconds: [Census]) -> Census {

@@ -96,6 +96,28 @@ spec fn is_nearest(minutes: Int, time: Int, per_minute: Int) -> Bool {
   -per_minute < 2 * (minutes * per_minute - time) <= per_minute
 }
 
+// If riders get off in the same seconds under two layouts, neither saves them anything.
+pub proof fn only_getting_off_sooner_saves(
+  a: Score,
+  b: Score,
+  street: Street,
+  demand: Demand,
+  occupancy: Int,
+) {
+  spec first = a.outcome.source.history()
+  spec second = b.outcome.source.history()
+
+  require is_fair(a, street, demand, occupancy), is_fair(b, street, demand, occupancy)
+  require every at: Int { first.riders_after(at) == second.riders_after(at) }
+
+  claim a.riders.total == b.riders.total
+
+  spec end = max(first.seconds.size, second.seconds.size)
+  first.adds_up_riders(end)
+  second.adds_up_riders(end)
+  sum_same(range_list(0, end), at => first.riders_after(at), at => second.riders_after(at))
+}
+
 pub fn compare(
   street: Street,
   demand: Demand,

@@ -119,6 +119,9 @@ pub fn Run.step(edit self, demand: Demand) {
   claim @cars.total() == (old @cars).total() + @road.arrived - @road.departed
   claim @cars.waiting == old @cars.waiting + @road.waiting
 
+  // It's charged to every rider who hasn't got off, even one whom the bus has yet to reach.
+  claim census_of(@road, @fleet).riders() == @fleet.not_off() by { @fleet.counts_all_riders() }
+
   claim @elapsed == old @elapsed + 1
   claim @road.arrived == old @road.arrived + demand.cars_at(old @elapsed)
 

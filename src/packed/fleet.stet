@@ -2,7 +2,7 @@
 // to the few that have just entered, left, or got to a stop or another kind of lane.
 part proofs/fleet
 
-import ../buses as plain_buses { Trip, riders_beyond, riders_gained }
+import ../buses as plain_buses { Trip, add_up_riders, riders_beyond, riders_gained, riders_not_off }
 import ../demand { Demand }
 import ../road as plain { cell_parts }
 import ../street { Layout, Street }
@@ -135,6 +135,8 @@ spec fn Bus.riders_on_street(self) -> Int {
   if @stage is :at_entrance { 0 } else { Int(@riders) }
 }
 
+spec fn Bus.stops_served(self) -> Int { @next_stop + Int(@stage is :at_stop(_)) }
+
 // The bus has the riders that it `came_with` and those of its stops so far. It misses no stop and
 // only stands at one, and the limit that it will put back there fits the layout's lanes.
 spec fn Bus.is_on(
@@ -146,7 +148,7 @@ spec fn Bus.is_on(
   setup: Setup,
 ) -> Bool {
   stops = setup.street.stops
-  served = @next_stop + Int(@stage is :at_stop(_))
+  served = @stops_served()
   boundary = stops.get(@next_stop)?.boundary else setup.street.lanes.size + 1
   served <= stops.size
     and @riders == came_with + riders_gained(stops, served)
@@ -191,6 +193,14 @@ pub type Fleet<n> {
   claim every k in 0..n {
     @next_turn[k] == Int.max_value() or @lines[k].can_bring_one(@next_trip)
   }
+
+// The riders of every bus that has arrived, less those who have got off in layout k.
+pub spec fn Fleet.not_off(self, k: Int) -> Int {
+  require 0 <= k < n
+
+  trips = @demand.trips[@next_trip - @lines[k].vehicles.count..@next_trip]
+  riders_not_off(@street.stops, trips, @lines[k].buses.map(bus => bus.stops_served()))
+}
 
 // Where a trip's bus is in layout k. That's the entrance until it has entered, and just past the
 // exit once it's gone.

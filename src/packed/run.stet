@@ -491,6 +491,13 @@ inline fn Run.step(edit self, arriving: Size) {
     @books.seconds[k] == (old @books).seconds[k] + [census_of(@cars, @fleet.lines[k], k)]
   }
 
+  // That's every rider who hasn't got off, even one whom the bus has yet to reach.
+  claim every k in 0..n {
+    census_of(@cars, @fleet.lines[k], k).riders() == @fleet.not_off(k)
+  } by {
+    @fleet.counts_all_riders(k)
+  }
+
   // No car crosses a red signal.
   claim every k in 0..n {
     every signal in @street.signals {

@@ -32,3 +32,39 @@ proof fn same_riders(trips: [Trip], start: Int, end: Int, shift: Int) {
 
   if start < end { same_riders(trips, start, end - 1, shift) }
 }
+
+pub proof fn Fleet.counts_all_riders(self, k: Int) {
+  require 0 <= k < n
+
+  spec line = @lines[k]
+  claim line.riders_waiting.count + line.riders_on_street.count + line.riders_ahead.count
+    == @not_off(k)
+
+  spec gone = @next_trip - line.vehicles.count
+  spec end = gone + line.buses.size
+  spec (stops, trips) = (@street.stops, @demand.trips)
+  spec served = line.buses.map(bus => bus.stops_served())
+  spec aboard = line.buses.map(bus => Int(bus.riders))
+  spec ahead = line.buses.map(bus => Int(bus.riders_ahead))
+  add_up_riders(stops, trips[gone..end], served, aboard, ahead)
+  prove line.buses.sum(bus => Int(bus.riders))
+      == line.riders_on_street.count + trips[line.entered..end].sum(trip => trip.riders) by {
+    sum_same(
+      line.buses[..line.entered - gone],
+      bus => Int(bus.riders),
+      bus => bus.riders_on_street(),
+    )
+  }
+
+  prove aboard.sum() == line.buses.sum(bus => Int(bus.riders))
+  prove ahead.sum() == line.buses.sum(bus => Int(bus.riders_ahead))
+  spec in_line = trips[end..@next_trip].sum(trip => trip.riders)
+  prove line.riders_waiting.count == trips[line.entered..end].sum(trip => trip.riders) + in_line
+  prove trips[gone..@next_trip].sum(trip => trip.riders)
+    == trips[gone..end].sum(trip => trip.riders) + in_line
+  prove line.riders_ahead.count == (@next_trip - end) * stops.sum(stop => stop.on) + ahead.sum()
+  prove @not_off(k)
+    == riders_not_off(stops, trips[gone..end], served)
+      + in_line
+      + (@next_trip - end) * stops.sum(stop => stop.on)
+}
