@@ -123,6 +123,21 @@ spec fn Bus.is_on(self, course: Course, trip: Trip) -> Bool {
     and @riders_ahead == riders_beyond(stops, @next_stop)
 }
 
+// So many seconds after it was due at the entrance, the bus has had time for all its driving and
+// standing. So it got to no stop before it was due there.
+spec fn Bus.is_not_early(self, stops: [Stop], elapsed: Int) -> Bool {
+  @next_stop <= stops.size
+    and @position
+      <= (elapsed - stops[..@next_stop].sum(stop => stop.dwell) + @dwell_left) * cell_parts
+    and every i in 0..@next_stop { due_after(stops, i) < elapsed }
+}
+
+pub spec fn Fleet.is_not_early(self, now: Int) -> Bool {
+  every i, bus in @buses.items() {
+    bus.is_not_early(@course.stops, now - @trips[@gone() + i].due)
+  }
+}
+
 spec fn Course.has_stop_at(self, position: Int) -> Bool {
   any stop in @stops { position == stop.boundary * cell_parts }
 }
@@ -156,6 +171,7 @@ pub fn Fleet.size(self) -> Int { @line.size + @buses.size }
 // The bus waits behind every car that came before it, even if a bus lane starts at the entrance.
 pub fn Fleet.arrive(edit self, trip: Trip, road: Road) {
   claim @trips == old @trips + [trip]
+  claim every now: Int { @is_not_early(now) == (old self).is_not_early(now) }
   claim every cell: Int { @blocks(cell) == (old self).blocks(cell) }
   claim every each: Int {
     @position_of(each, road.cells.size) == (old self).position_of(each, road.cells.size)
@@ -180,6 +196,10 @@ pub fn Fleet.step(edit self, road: Road, now: Size) {
 
   claim every trip in 0..@trips.size {
     @has_kept_pace(trip, (old self).position_of(trip, cell_count), road, now)
+  }
+
+  claim if (old self).is_not_early(now) and every trip in @trips { trip.due <= now } {
+    @is_not_early(now + 1)
   }
 
   // Cars are blocked just where a bus is standing at a stop in their lanes.
@@ -219,6 +239,7 @@ spec fn stands_in(buses: [Bus], course: Course, cell: Int) -> Bool {
 
 // Returns how far another bus could go behind them.
 fn Fleet.drive_all(edit self, road: Road, now: Size) -> Int {
+  claim if (old self).is_not_early(now) { @is_not_early(now + 1) }
   claim @buses.size == old @buses.size and result == limit_for(@buses.items(), @buses.size)
   claim every i, bus in @buses.items() {
     from = (old @buses).items()[i].position
@@ -248,6 +269,12 @@ fn Fleet.drive_all(edit self, road: Road, now: Size) -> Int {
     invariant every j in 0..i {
       (from, to) = ((old @buses).items()[j].position, @buses.items()[j].position)
       @course.allows(road, now, from, to, limit_for(@buses.items(), j))
+    }
+
+    invariant if (old self).is_not_early(now) {
+      every j in 0..i {
+        @buses.items()[j].is_not_early(@course.stops, now + 1 - @trips[@gone() + j].due)
+      }
     }
 
     edit bus = @buses[i]
@@ -291,7 +318,7 @@ fn Fleet.admit(edit self, road: Road, now: Size, limit: Int) {
     if i < before.size {
       bus == before[i]
     } else {
-      @course.allows(road, now, 0, bus.position, limit)
+      @course.allows(road, now, 0, bus.position, limit) and bus.is_not_early(@course.stops, 1)
     }
   }
 
@@ -319,6 +346,12 @@ fn Bus.drive(edit self, course: Course, road: Road, now: Size, limit: Int) {
   claim course.allows(road, now, old @position, @position, limit)
   claim every trip: Trip {
     if (old self).is_on(course, trip) and old @dwell_left == 0 { @is_on(course, trip) }
+  }
+
+  claim every elapsed: Int {
+    if (old self).is_not_early(course.stops, elapsed) and old @dwell_left == 0 {
+      @is_not_early(course.stops, elapsed + 1)
+    }
   }
 
   if limit <= @position { return }

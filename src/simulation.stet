@@ -65,6 +65,9 @@ pub type Run {
   claim @history.trial.demand.has_sent(@next_trip, @history.trial.demand.start + @elapsed)
   claim @fleet.trips == @history.trial.demand.trips[..@next_trip]
 
+  // No bus gets to a stop before it's due, so nobody is charged less than nothing for their wait.
+  claim @fleet.is_not_early(@history.trial.demand.start + @elapsed)
+
   // The time so far is that of every second's census.
   claim @history.seconds.size == @elapsed
   claim left_after(@history.seconds)
@@ -154,6 +157,7 @@ pub fn Run.step(edit self, demand: Demand) {
   while demand.trips.get(@next_trip) is some(trip) and trip.due <= now {
     invariant @next_trip <= demand.trips.size and @fleet.trips == demand.trips[..@next_trip]
     invariant every i in 0..@next_trip { demand.trips[i].due <= now }
+    invariant @fleet.is_not_early(now)
     invariant every cell: Int { @fleet.blocks(cell) == (old @fleet).blocks(cell) }
     invariant every each: Int {
       @fleet.position_of(each, @road.cells.size) == (old @fleet).position_of(each, @road.cells.size)
