@@ -138,6 +138,15 @@ test "the wait at stops is counted in hours that are skipped" {
   ]
 }
 
+test "a stop just past a signal doesn't cost the bus its green" {
+  lines = "{short_street}\nsignal at 100 m cycle 60 s green 30 s\nstop at 104 m dwell 25 s"
+  output = output_for(lines, [])
+  expect rows_of("AVERAGE TRIP", output) == ["No bus lane  0:45    -  -"]
+  expect rows_of("TOTAL TIME", output)
+    == ["No bus lane      45        0        45                          0             0"]
+  expect output.contains("\n  Time  Waiting                              S  b\n")
+}
+
 // Returns the name above each picture.
 fn drawn(output: Str) -> List<Text> {
   lines = output.lines()
