@@ -55,12 +55,9 @@ pub fn read_study(text: Str) -> Study {
   name = file.required(:street).rest_as_name()
   ruler = read_ruler(file)
   services = read_services(file)
-  street = Street {
-    lane: read_lane(file, ruler.scale),
-    lanes: read_lanes(file, ruler),
-    signals: read_signals(file, ruler),
-    stops: read_stops(file, ruler, services),
-  }
+  (lane, lanes) = (read_lane(file, ruler.scale), read_lanes(file, ruler))
+  (signals, corners) = read_signals(file, ruler)
+  street = Street { lane, lanes, signals, stops: read_stops(file, ruler, corners, services) }
 
   Study {
     name,
@@ -149,11 +146,13 @@ fn Ruler.cell_count(self) -> Size { @scale.boundary_at(@length) }
 
 fn Ruler.too_short(self) -> Text { "shorter than a cell, which is {@scale.place(1)}" }
 
-fn Ruler.read_place(self, edit line: Line) -> Size {
+fn Ruler.read_distance(self, edit line: Line) -> Distance {
   (distance, _) = line.distance_with_unit()
   if distance > @length { fail line.mistake("that's past the end of the street") }
-  @scale.boundary_at(distance)
+  distance
 }
+
+fn Ruler.read_place(self, edit line: Line) -> Size { @scale.boundary_at(@read_distance(edit line)) }
 
 // Reads "400 m to 900 m".
 fn Ruler.read_stretch(self, edit line: Line) -> Stretch {
@@ -205,31 +204,61 @@ fn read_lanes(file: File, ruler: Ruler) -> List<Lanes> {
   lanes
 }
 
-fn read_signals(file: File, ruler: Ruler) -> List<Signal> {
-  var signals = List<Signal>()
+// The distance that's written for each signal, by the boundary that it rounds to.
+type Corners = Map<Size, Distance>
+
+spec fn Ruler.has_rounded(self, corners: Corners) -> Bool {
+  every boundary, written in corners { boundary == @scale.boundary_at(written) }
+}
+
+fn read_signals(file: File, ruler: Ruler) -> (List<Signal>, Corners) {
+  claim if succeeds {
+    ruler.has_rounded(result.1) and every signal in result.0 { result.1.has(signal.boundary) }
+  }
+
+  var signals = List<Signal>(), corners = Map<Size, Distance>()
   file.read_each(:signal, line => {
+    invariant ruler.has_rounded(corners)
+      and every signal in signals { corners.has(signal.boundary) }
+
     line.word("at")
-    boundary = ruler.read_place(edit line)
+    distance = ruler.read_distance(edit line)
+    boundary = ruler.scale.boundary_at(distance)
     line.word("cycle")
     cycle = line.duration("cycle", 1, max_cycle)
     line.word("green")
     green = line.duration("green", 1, cycle)
     offset = if line.accept("offset") { line.duration("offset", 0, cycle - 1) } else { 0 }
-    if signals.any(other => other.boundary == boundary) {
-      fail line.mistake("there's already a signal in this cell")
-    }
+    if corners.has(boundary) { fail line.mistake("there's already a signal in this cell") }
 
     signals.push(Signal { boundary, cycle, green, offset })
+    corners[boundary] = distance
   })
 
-  signals
+  (signals, corners)
 }
 
-fn read_stops(file: File, ruler: Ruler, services: [BusService]) -> List<Stop> {
+// Returns the boundary of a stop. A bus serves it before any signal that's there.
+fn Ruler.place_stop(self, distance: Distance, corners: Corners) -> Size {
+  proved require @has_rounded(corners)
+
+  // It's on the side of every signal where it's written.
+  claim if succeeds {
+    every boundary, written in corners {
+      distance == written or (distance < written) == (result <= boundary)
+    }
+  }
+
+  max(@scale.boundary_at(distance), 1)  // A stop at the entrance is in the first cell.
+}
+
+fn read_stops(file: File, ruler: Ruler, corners: Corners, services: [BusService]) -> List<Stop> {
+  proved require ruler.has_rounded(corners)
+
   var stops = List<(Stop, Size)>()  // each with its line's number
   file.read_each(:stop, line => {
     line.word("at")
-    boundary = max(ruler.read_place(edit line), 1)  // A stop at the entrance is in the first cell.
+    boundary = ruler.place_stop(ruler.read_distance(edit line), corners)
     line.word("dwell")
     dwell = line.duration("dwell", 0, max_dwell)
     on = if line.accept("on") { line.whole_number(0, max_riders) } else { 0 }

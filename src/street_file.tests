@@ -204,3 +204,45 @@ test "more buses than could ever enter are refused" {
   most = "{smallest.replace("buses", "#")}\n{day.repeat(7)}"
   expect read_study(most).demand.trips.size == 604_800
 }
+
+// The street is 30 m long, so that places often meet each other and its ends.
+test "in any order of lines, each stop is on its side of every signal, or is refused" (_seed: u8) {
+  signals = List
+    .filled_by(4, i => 10 * i + Sim.below(10) - 5)
+    .filter(at => 0 <= at <= 30 and Sim.below(2) == 0)
+  stops = List.filled_by(1 + Sim.below(2), _ => Sim.below(31))
+  var lines = signals.map(at => "signal at {at} m cycle 9 s green 5 s")
+    + stops.map(at => "stop at {at} m dwell {at} s")
+  var text = smallest.replace("500 m", "30 m")
+  while not lines.is_empty() { text.add("\n{lines.remove(Sim.below(lines.size))}") }
+
+  // Each stop takes the nearest cell that keeps it on its side of the signals, if there is one.
+  places = stops.map(at => {
+    [1, 2, 3]
+      .filter(
+        place => signals.all(
+          signal => at == signal or (at < signal) == (place <= (signal + 5) / 10)
+        )
+      )
+      .min_by(place => (place - (at + 5) / 10).abs())
+  })
+
+  study = read_study(text) catch mistake {
+    if mistake.message == "there's already a stop in this cell" {
+      expect stops.size == 2 and places[0] == places[1] and places[0] is not none
+    } else {
+      expect mistake.message.contains("signal")
+      refused = text.lines()[(mistake.line else 0) - 1]
+      expect any i in 0..stops.size {
+        places[i] is none and refused.starts_with("stop at {stops[i]} m")
+      }
+    }
+
+    return
+  }
+
+  expect study.street.stops.size == stops.size
+  for i, at in stops {
+    expect study.street.stops.any(stop => stop.dwell == at and stop.boundary == places[i])
+  }
+}
