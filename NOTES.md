@@ -1,7 +1,9 @@
 # Notes
 
 ## Open questions about the spec
-None.
+- **Should a picture mark a stop that falls in a signal's column?** Decided: no, it shows just the
+  signal, as it always has. A street of over 60 cells has several in a column, so a stop that was
+  moved past a signal is sometimes hidden by it, as one that's written in that cell is.
 
 ## Rules that must always hold
 1. No traffic appears or vanishes. Every fraction of a car that has arrived is waiting to enter, on
@@ -15,6 +17,7 @@ None.
 6. A proposal never ranks below one with a smaller net saving in the table, or below one that costs
    people two whole minutes more before rounding.
 7. A mistake in the street file is reported, and never turned into a number for the meeting.
+8. A stop is never run on the other side of a signal from where the file puts it.
 
 ## Other rules that a user would notice
 - The ranking goes by the printed minutes, so that the table is in order and adds up.
@@ -25,9 +28,13 @@ None.
   stop.
 - A minute is a minute, for everyone: riders and drivers are weighed alike.
 - Every place is rounded to the nearest cell boundary, and the report shows the rounded places. Two
-  signals or two stops that round to one place are refused, and so is a stretch that rounds to nothing.
-- A stop that rounds to the same place as a signal is before the signal. But one at the entrance is
-  in the first cell, so it's after a signal there.
+  signals or two stops that end up in one place are refused, and so is a stretch that rounds to
+  nothing.
+- A stop that's written past a signal, and would share its place, goes one cell further on, whatever
+  the order of the lines. It's refused if that's beyond the end, and so is a stop that's written
+  before a signal which rounds to the entrance.
+- A stop at exactly a signal's distance is before the signal. But one at the entrance is in the first
+  cell, so it's after a signal there.
 - Buses never pass each other, and a stop serves one at a time. Riders get off and on as it arrives.
 - A bus stays a cell behind the one ahead. So buses that come closer together than a jammed cell's
   worth of cars take longer than the cars do.

@@ -71,7 +71,7 @@ and times of day run from 0:00 to 24:00.
 | `capacity 1800` | optional | Cars that one lane passes in an hour of green. The default is 1800 |
 | `occupancy 1.2` | optional | People in a car, who all count as drivers. The default is 1.2 |
 | `signal at 400 m cycle 90 s green 62 s offset 36 s` | any | A green starts `offset` after midnight, or at midnight without one, and again each cycle. Count amber as red |
-| `stop at 450 m dwell 20 s on 8 off 1` | any | Every bus stands here for the dwell. `on` and `off` are riders per bus, and optional |
+| `stop at 450 m dwell 20 s on 8 off 1` | any | Every bus stands here for the dwell. `on` and `off` are riders per bus, and optional. It's run on the side of each signal where you put it, or refused if there's no cell there |
 | `cars 1700 per hour from 7:00 to 7:20` | one or more | Up to 50,000 an hour, evenly spread. Periods can't overlap |
 | `buses every 5 min from 7:00 to 9:00 riders 40` | one or more | One line for each route or period. `riders` are aboard at the entrance. A bus holds up to 1,000 |
 | `proposal Both ends: 0 m to 400 m and 1600 m to 2050 m` | any | A name, and the stretches where one lane is for buses only |

@@ -147,6 +147,21 @@ test "a stop just past a signal doesn't cost the bus its green" {
   expect output.contains("\n  Time  Waiting                              S  b\n")
 }
 
+// The bus is on time at the first, and stands there until the signal is red.
+test "stops a meter apart can be on each side of a signal" {
+  lines = """
+    {short_street}
+    stop at 101 m dwell 10 s on 60
+    signal at 100 m cycle 60 s green 30 s
+    stop at 100 m dwell 25 s on 30
+    """
+
+  output = output_for(lines, [])
+  expect rows_of("AVERAGE TRIP", output) == ["No bus lane  1:20    -  -"]
+  expect rows_of("TOTAL TIME", output)
+    == ["No bus lane     161        0       161                          0            25"]
+}
+
 // Returns the name above each picture.
 fn drawn(output: Str) -> List<Text> {
   lines = output.lines()
@@ -193,10 +208,15 @@ test "a mistake gives a message and no numbers" with scenarios {
   })
 }
 
-test "an odd but valid street gets a full report" (_seed: u8) {
+fn nearest_cell(meters: Int, km_per_hour: Int) -> Int {
+  (36 * meters + 5 * km_per_hour) / (10 * km_per_hour)
+}
+
+test "an odd but valid street gets a full report, if it has a cell for its stop" (_seed: u8) {
   (speed, capacity) = sim.one_of([(5, 375), (24, 1800), (50, 900), (130, 9750)])
   length = sim.one_of([40, 41, 100])
   places = [0, 1, length / 2, length - 1, length]
+  (signal, stop) = (sim.one_of(places), sim.one_of(places))
   (start, end) = sim.one_of([("0:00", "0:01"), ("23:59", "24:00")])
   text = """
     street Odd
@@ -204,12 +224,17 @@ test "an odd but valid street gets a full report" (_seed: u8) {
     speed {speed} km/h
     capacity {capacity}
     lanes {sim.one_of([2, 12])}
-    signal at {sim.one_of(places)} m cycle 3 s green {1 + Sim.below(3)} s offset {Sim.below(3)} s
-    stop at {sim.one_of(places)} m dwell {sim.one_of([0, 1, 9])} s on 1000
+    signal at {signal} m cycle 3 s green {1 + Sim.below(3)} s offset {Sim.below(3)} s
+    stop at {stop} m dwell {sim.one_of([0, 1, 9])} s on 1000
     cars {sim.one_of([0, 1, 2000])} per hour from {start} to {end}
     buses every {sim.one_of([2, 60, 86_400])} s from {start} to {end} riders 0
     proposal P: {Sim.below(2)} m to {length} m
     """
 
-  expect drawn(output_for(text, [])) == ["No bus lane", "P"]
+  (corner, exit) = (nearest_cell(signal, speed), nearest_cell(length, speed))
+  if (stop < signal and corner == 0) or (stop > signal and corner == exit) {
+    expect output_for(text, []) fails Mistake { line: some(7), .. }
+  } else {
+    expect drawn(output_for(text, [])) == ["No bus lane", "P"]
+  }
 }

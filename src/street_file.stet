@@ -238,18 +238,43 @@ fn read_signals(file: File, ruler: Ruler) -> (List<Signal>, Corners) {
   (signals, corners)
 }
 
-// Returns the boundary of a stop. A bus serves it before any signal that's there.
-fn Ruler.place_stop(self, distance: Distance, corners: Corners) -> Size {
+// A bus serves a stop before any signal at the same boundary.
+spec fn keeps_sides(corners: Corners, distance: Int, place: Int) -> Bool {
+  every boundary, written in corners {
+    distance == written or (distance < written) == (place <= boundary)
+  }
+}
+
+// Returns the boundary of a stop that's written at this distance.
+fn Ruler.place_stop(self, line: Line, distance: Distance, corners: Corners) -> Size {
   proved require @has_rounded(corners)
 
-  // It's on the side of every signal where it's written.
+  // It's on the side of every signal where it's written, and only moves a cell for that.
+  claim if succeeds { keeps_sides(corners, distance, result) }
   claim if succeeds {
-    every boundary, written in corners {
-      distance == written or (distance < written) == (result <= boundary)
-    }
+    usual = max(@scale.boundary_at(distance), 1)
+    result == usual + Int(not keeps_sides(corners, distance, usual))
   }
 
-  max(@scale.boundary_at(distance), 1)  // A stop at the entrance is in the first cell.
+  // It's only refused if the street has no such cell.
+  claim if fails {
+    every other in 1..=@cell_count() { not keeps_sides(corners, distance, other) }
+  }
+
+  nearest = @scale.boundary_at(distance)
+  if corners.get(nearest) is some(written) {
+    if distance < written and nearest == 0 {
+      fail line.mistake("the stop is before a signal at the entrance, so there's no cell for it")
+    }
+
+    if distance > written and nearest == @cell_count() {
+      fail line.mistake("the stop is past a signal at the exit, so there's no cell for it")
+    }
+
+    if distance > written { return nearest + 1 }
+  }
+
+  max(nearest, 1)  // A stop at the entrance is in the first cell.
 }
 
 fn read_stops(file: File, ruler: Ruler, corners: Corners, services: [BusService]) -> List<Stop> {
@@ -258,7 +283,8 @@ fn read_stops(file: File, ruler: Ruler, corners: Corners, services: [BusService]
   var stops = List<(Stop, Size)>()  // each with its line's number
   file.read_each(:stop, line => {
     line.word("at")
-    boundary = ruler.place_stop(ruler.read_distance(edit line), corners)
+    distance = ruler.read_distance(edit line)
+    boundary = ruler.place_stop(line, distance, corners)
     line.word("dwell")
     dwell = line.duration("dwell", 0, max_dwell)
     on = if line.accept("on") { line.whole_number(0, max_riders) } else { 0 }

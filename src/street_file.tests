@@ -93,6 +93,18 @@ const mistakes: List<(Text, Text)> = [
   ),
   ("stop at 0 m dwell 9 s\nstop at 10 m dwell 9 s", "8: there's already a stop in this cell"),
   (
+    "signal at 100 m cycle 60 s green 30 s\nstop at 104 m dwell 25 s\nstop at 110 m dwell 25 s",
+    "9: there's already a stop in this cell",
+  ),
+  (
+    "signal at 498 m cycle 60 s green 30 s\nstop at 500 m dwell 25 s",
+    "8: the stop is past a signal at the exit, so there's no cell for it",
+  ),
+  (
+    "stop at 1 m dwell 25 s\nsignal at 4 m cycle 60 s green 30 s",
+    "7: the stop is before a signal at the entrance, so there's no cell for it",
+  ),
+  (
     "stop at 90 m dwell 9 s on 9 off 6\nstop at 50 m dwell 9 s off 15",
     "7: 6 get off a bus that has 5 aboard",
   ),
