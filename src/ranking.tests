@@ -64,4 +64,12 @@ test "minutes count people, and not vehicles" {
   expect many.riders.total == many.outcome.bus_seconds
 }
 
+// With a busy stop in each of 72,000 cells, a week's line of buses comes to about this much.
+test "the wait at stops may be more seconds than an Int holds" {
+  score = compare_on_jammed_street(50, 120, []).baseline
+  minutes = 200_000_000_000_000_000
+  longest = score_of(score.layout, Outcome { ..score.outcome, at_stops: i128(minutes) * 60 }, 120)
+  expect (longest.at_stops, longest.riders.total) == (minutes, minutes + score.riders.total)
+}
+
 expect [0, 29, 30, 89, 90].map(seconds => divide_to_nearest(seconds, 60)) == [0, 0, 1, 1, 2]
