@@ -116,6 +116,10 @@ The proofs start from the street, flows and bus services that were read from the
 the ranked minutes. They cover every run that gives an answer. The numbers are those of the rules in
 NOTES.md.
 
+One part of reading the file is proved too. Given the distances that were read, a stop is placed on
+the side of every signal where it's written (8). It moves a cell only if that's needed, and is refused
+for its place only if the street has no cell on that side.
+
 Proved of the ranking, whichever version ran:
 - Each proposal is ranked once, on a run of its own layout, against a run with no bus lane. None is
   ranked below one with a smaller net saving, in rounded minutes, and the rounding can only swap two
@@ -125,6 +129,11 @@ Proved of the ranking, whichever version ran:
 - A layout's minutes, for riders and for drivers, are the sum over every second of its run of all
   who were waiting to enter or on the street, to the nearest minute (4). src/history.stet has the
   terms for this.
+- The riders' minutes also have their wait at stops (4). That's each second from when their bus was
+  due at the entrance until it got to them, less the time until it was due at their stop. The part
+  that's taken away is the same in every layout.
+- If as many riders have yet to get off after each second under two layouts, they have the same
+  minutes under both (3).
 
 Proved of each second that's run, in both versions:
 - What has arrived is exactly what's waiting, in the cells or gone, and traffic only moves from each
@@ -133,23 +142,25 @@ Proved of each second that's run, in both versions:
 - No car traffic and no bus crosses a red signal (2). No bus reverses or goes over the speed
   limit (5).
 - Cars and buses arrive just when the demand says, and leave only by the exit (3).
-- The riders who are counted are those of every bus that has arrived and not left: the ones that it
-  came with, and those who got on less those who got off at the stops that it has served (4).
+- The riders who are counted as on a bus are those of every one that has arrived and not left: the
+  ones that it came with, and those who got on less those who got off at the stops that it has served.
+  The rest of its riders are counted at their stops, so everyone counts until they get off (3, 4).
+- No bus misses a stop.
 
 Proved of the plain version alone:
 - At a green or where there's no signal, a boundary passes exactly the lesser of what can be sent and
   received. The one exception is a bus at a stop in a shared lane, which closes just one lane.
 - A bus on the street goes at the speed of its lane, unless it's at a stop or right behind another
-  bus (5). It misses no stop.
+  bus (5). It gets to no stop before it's due there, so nobody's wait is less than nothing.
 
 Where the proofs of the packed version stop:
 - **Flows.** Each layout's cells are proved to have its own lanes' room, and a boundary to be shut
   just when a signal there is red. Any other passes the lesser of what can be sent and received, up
   to a limit that's never above its lanes' capacity. That the limit is only lowered by a standing
   bus, and by one lane, is only tested.
-- **Buses.** That they go at their lane's speed and call at every stop is only tested. So is the
-  moment at which riders change from waiting to being on the street, which doesn't change their
-  total.
+- **Buses.** That they go at their lane's speed and are never early at a stop is only tested. So is
+  the moment at which riders change from waiting, outside or at a stop, to being on the street, which
+  doesn't change their total.
 - **Skipping ahead.** It's proved to skip only when the cells, the line and the buses are exactly as
   they were a round ago, and the signals and the demand repeat with that round. For the timetable,
   that's checked before each skip, and the seconds are run if it doesn't. Each skipped second is
@@ -160,16 +171,17 @@ The tests of those compare the packed version with the plain one on generated st
 each second, and each run's totals and queues.
 
 Only tested, in both versions:
-- Reading the file, reporting its mistakes (7) and turning it into cells, and the printed tables and
-  pictures.
+- The rest of reading the file, reporting its mistakes (7) and turning it into cells, and the printed
+  tables and pictures.
 - That a street which can clear does so, and gets an answer. The proofs would also hold of a program
   that called every street jammed.
-- How long a bus stands at a stop, that it waits its turn at the entrance, and that ties keep their
-  order.
+- How long a bus stands at a stop, that one alone on an empty street is never late, that it waits its
+  turn at the entrance, and that ties keep their order.
 
 The tests compare the plain road with the textbook's rule, and whole runs with cases worked out by
 hand, including the textbook delay at a signal. They also check that a bus in shared lanes keeps pace
-with the cars. The model hasn't been compared with a real street.
+with the cars, and that the riders' minutes match a ledger of when each one starts and gets off. The
+model hasn't been compared with a real street.
 
 Checked at run time: overflow and indexes outside the loops that move traffic, and a few `require`
 lines, such as that the cells which a skip puts back fit the road. A failed check stops the command
