@@ -115,7 +115,6 @@ pub proof fn only_getting_off_sooner_saves(
   spec end = max(first.seconds.size, second.seconds.size)
   first.adds_up_riders(end)
   second.adds_up_riders(end)
-  sum_same(range_list(0, end), at => first.riders_after(at), at => second.riders_after(at))
 }
 
 pub fn compare(
