@@ -46,7 +46,8 @@
 - A lane holds 150 stopped cars a kilometer. Its capacity can be at most 75 times the speed in km/h,
   so a street slower than 24 km/h needs a `capacity` line.
 - Riders' and drivers' totals are each rounded to a minute before they're compared, so the tables add
-  up. The riders' includes their wait at stops, and is rounded once. Proposals that tie keep the file's order.
+  up. The riders' includes their wait at stops, and is rounded once. Proposals that tie keep the
+  file's order.
 - If any layout is still jammed 7 days after the demand starts, the command names it and ranks nothing.
   At most one bus enters in a second, so a file with more than 604,800 is refused without being run.
 - After midnight, the pictures' hours go on counting: 25:00 is 1:00 the next day.

@@ -117,8 +117,9 @@ the ranked minutes. They cover every run that gives an answer. The numbers are t
 NOTES.md.
 
 One part of reading the file is proved too. Given the distances that were read, a stop is placed on
-the side of every signal where it's written (8). It moves a cell only if that's needed, and is refused
-for its place only if the street has no cell on that side.
+the side of every signal where it's written (8). It moves a cell only if that's needed, and a signal
+only gets it refused if the street has no cell on that side. Refusing two stops in one cell is only
+tested.
 
 Proved of the ranking, whichever version ran:
 - Each proposal is ranked once, on a run of its own layout, against a run with no bus lane. None is

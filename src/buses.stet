@@ -66,8 +66,8 @@ pub spec fn due_after(stops: [Stop], index: Int) -> Int {
   stops[index].boundary - 1 + stops[..index].sum(stop => stop.dwell)
 }
 
-// The time that one bus's riders at stops are ahead of it, if it's never late. They don't come
-// until it's due, so this much isn't spent waiting.
+// For each rider who gets on one bus at a stop, the time from when it's due at the entrance until
+// it's due there. They haven't come yet, so they aren't charged for it.
 pub spec fn time_until_due(stops: [Stop]) -> Int {
   range_list(0, stops.size).sum(i => stops[i].on * due_after(stops, i))
 }
