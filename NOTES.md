@@ -9,15 +9,18 @@
 1. No traffic appears or vanishes. Every fraction of a car that has arrived is waiting to enter, on
    the street or gone.
 2. No car and no bus crosses a red signal.
-3. Every layout faces the same cars, buses and riders, at the same times. If every rider gets off in
-   the same second under two layouts, neither saves riders anything.
+3. On each day, every layout faces the same cars, buses and riders, at the same times. If every rider
+   gets off in the same second under two layouts, neither saves riders anything.
 4. Time spent waiting to enter always counts, so a layout can't win by keeping people out or by
    leaving their trips unfinished. That includes riders at a stop, from when their bus is due there.
 5. A bus moves at the speed of the lane that it's in, and never faster than the speed limit.
 6. A proposal never ranks below one with a smaller net saving in the table, or below one that costs
-   people two whole minutes more before rounding.
+   people two whole minutes more before rounding. With days, those are the average day's minutes.
 7. A mistake in the street file is reported, and never turned into a number for the meeting.
 8. A stop is never run on the other side of a signal from where the file puts it.
+9. A day's figures are just what that day gives alone, whatever other days the file lists.
+10. Every layout is averaged over the same days with the same weights. Reordering the days, or
+    splitting one into two alike with the same total `times`, changes no average and no rank.
 
 ## Other rules that a user would notice
 - The ranking goes by the printed minutes, so that the table is in order and adds up.
@@ -49,5 +52,11 @@
   up. The riders' includes their wait at stops, and is rounded once. Proposals that tie keep the
   file's order.
 - If any layout is still jammed 7 days after the demand starts, the command names it and ranks nothing.
-  At most one bus enters in a second, so a file with more than 604,800 is refused without being run.
-- After midnight, the pictures' hours go on counting: 25:00 is 1:00 the next day.
+  With days, it names the first such day in the file too. At most one bus enters in a second, so a
+  file with more than 604,800 is refused without being run.
+- After midnight, the report's hours go on counting: 25:00 is 1:00 the next day.
+- A percentage needs its `%`, which may touch its number or not, like any other unit.
+- A day's `cars` is held to the limit of 50,000 an hour after it's rounded.
+- A file with days has to be free of mistakes without them, but needn't clear without them.
+- Each day's minutes and the average day's are rounded separately. So a net saving can be a little off
+  the average of its row in NET SAVING BY DAY, and even below its "Worst day".
