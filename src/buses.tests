@@ -1,6 +1,6 @@
 import sim
 import ./demand { BusService, CarFlow, Demand, Period }
-import ./ranking { compare }
+import ./ranking { Weights, compare }
 import ./road { Lane, Lanes }
 import ./signal { Signal }
 import ./street { Layout, Street, Stretch }
@@ -223,7 +223,9 @@ test "under any layout, each rider counts from the same second until they get of
   demand = Demand.new([CarFlow { period, per_hour }], services)
   start = sim.one_of([0, Sim.below(cell_count)])
   stretch = Stretch { start, end: start + 1 + Sim.below(cell_count - start) }
-  comparison = compare(street, demand, 120, [Layout { name: "A", stretches: [stretch] }])
+  comparison = compare(street, demand, Weights { occupancy: 120 }, [
+    Layout { name: "A", stretches: [stretch] },
+  ])
   for score in [comparison.baseline, comparison.ranked[0]] {
     (in_all, at_stops) = door_to_door(street, score.layout, demand)
     expect 60 * score.riders.total == in_all

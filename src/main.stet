@@ -37,7 +37,7 @@ fn scores_to_draw(comparison: Comparison, names: [Text]) -> List<Score> {
 
 fn output_for(text: Str, to_draw: [Text]) -> Text {
   study = street_file.read_study(text)
-  comparison = ranking.compare(study.street, study.demand, study.occupancy, study.proposals)
+  comparison = ranking.compare(study.street, study.demand, study.weights, study.proposals)
   pictures = picture.pictures(study, scores_to_draw(comparison, to_draw))
   "{report.report(study, comparison)}\n{pictures}"
 }

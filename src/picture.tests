@@ -6,7 +6,7 @@ fn drawing(lines: Str) -> Text {
   study = read_study(
     "street A\nspeed 36 km/h\nlanes 2\nbuses every 9 min from 7:00 to 7:01 riders 1\n{lines}"
   )
-  comparison = compare(study.street, study.demand, study.occupancy, study.proposals)
+  comparison = compare(study.street, study.demand, study.weights, study.proposals)
   pictures(study, comparison.ranked).trim_prefix(legend)
 }
 

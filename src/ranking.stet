@@ -8,14 +8,27 @@ import ./street { Layout, Street }
 // People in a car, in hundredths. "Drivers" always includes their passengers.
 pub type Occupancy = Int where 100 <= it <= 1000
 
+pub const max_percent = 300
+pub const max_times = 366
+
+pub type Percent = Int where 0 <= it <= max_percent
+pub type Times = Int where 1 <= it <= max_times
+
+// What a run counts for. `riders` scales their time, and `times` is how many days are like this.
+pub data Weights { occupancy: Occupancy, riders: Percent = 100, times: Times = 1 }
+
+// A layout's run on one kind of day.
+pub data Sample { outcome: Outcome, weights: Weights }
+
 // A group's time, to the nearest minute. `waiting` is the part of `total` spent waiting to enter.
 pub data Minutes { total: Int, waiting: Int }
 
-// Savings are worked out from these rounded minutes, so that the report's figures add up.
-// `at_stops` is the part of the riders' total spent waiting there.
+// A layout's minutes on the average day of its samples. Savings are worked out from these rounded
+// minutes, so that the report's figures add up. `at_stops` is the part of the riders' total spent
+// waiting there.
 pub data Score {
   layout: Layout,
-  outcome: Outcome,
+  samples: List<Sample>,
   riders: Minutes,
   drivers: Minutes,
   at_stops: Int,
@@ -53,42 +66,82 @@ spec fn net(before: Score, after: Score) -> Int {
   (before.riders.total - after.riders.total) - (after.drivers.total - before.drivers.total)
 }
 
-// Rounding never puts a proposal above one whose people spend two whole minutes less.
-spec fn is_ranked_by_time(ranked: [Score], occupancy: Int) -> Bool {
+// Rounding never puts a proposal above one whose people spend two whole minutes less a day.
+pub spec fn is_ranked_by_time(ranked: [Score], days: Int) -> Bool {
   every later in 0..ranked.size {
     every earlier in 0..later {
-      exact_time(ranked[earlier].outcome, occupancy)
-        < exact_time(ranked[later].outcome, occupancy) + 2 * 21_600_000
+      exact_time(ranked[earlier].samples).total()
+        < exact_time(ranked[later].samples).total() + 2 * 21_600_000 * days
     }
   }
 }
 
+// People's time over so many days. A minute is 6,000 for riders, and 21,600,000 for drivers.
+spec data ExactTime {
+  days: Int,
+  riders: Int,
+  riders_waiting: Int,
+  at_stops: Int,
+  drivers: Int,
+  drivers_waiting: Int,
+}
+
 // Everyone's time, with 21,600,000 to the minute.
-spec fn exact_time(outcome: Outcome, occupancy: Int) -> Int {
-  (cars, riders) = (outcome.cars, outcome.riders)
-  (riders.waiting + riders.on_street + outcome.at_stops) * 360_000
-    + (cars.waiting + cars.on_street) * occupancy
+spec fn ExactTime.total(self) -> Int { @riders * 3600 + @drivers }
+
+spec fn Sample.exact_time(self) -> ExactTime {
+  (cars, riders) = (@outcome.cars, @outcome.riders)
+  days = @weights.times
+  ExactTime {
+    days,
+    riders: (riders.waiting + riders.on_street + @outcome.at_stops) * @weights.riders * days,
+    riders_waiting: riders.waiting * @weights.riders * days,
+    at_stops: @outcome.at_stops * @weights.riders * days,
+    drivers: (cars.waiting + cars.on_street) * @weights.occupancy * days,
+    drivers_waiting: cars.waiting * @weights.occupancy * days,
+  }
 }
 
-// The score is for a run of its own layout that served the whole demand, and has the time spent
-// waiting, to enter or at a stop, as well as on the street.
-spec fn is_fair(score: Score, street: Street, demand: Demand, occupancy: Int) -> Bool {
-  score.outcome.is_of(street, score.layout, demand)
-    and score.outcome.traffic_served == demand.traffic()
-    and has_its_minutes(score, occupancy)
+spec fn exact_time(samples: [Sample]) -> ExactTime {
+  ExactTime {
+    days: samples.sum(each => each.exact_time().days),
+    riders: samples.sum(each => each.exact_time().riders),
+    riders_waiting: samples.sum(each => each.exact_time().riders_waiting),
+    at_stops: samples.sum(each => each.exact_time().at_stops),
+    drivers: samples.sum(each => each.exact_time().drivers),
+    drivers_waiting: samples.sum(each => each.exact_time().drivers_waiting),
+  }
 }
 
-spec fn has_its_minutes(score: Score, occupancy: Int) -> Bool {
-  (cars, riders) = (score.outcome.cars, score.outcome.riders)
-  is_nearest(score.riders.waiting, riders.waiting, 60)
-    and is_nearest(score.at_stops, score.outcome.at_stops, 60)
-    and is_nearest(score.drivers.waiting, cars.waiting * occupancy, 21_600_000)
-    and is_nearest(
-      score.riders.total,
-      riders.waiting + riders.on_street + score.outcome.at_stops,
-      60,
-    )
-    and is_nearest(score.drivers.total, (cars.waiting + cars.on_street) * occupancy, 21_600_000)
+// It's a run of this layout that served the whole demand, and has these weights.
+pub spec fn Sample.is_of(
+  self,
+  street: Street,
+  layout: Layout,
+  demand: Demand,
+  weights: Weights,
+) -> Bool {
+  @outcome.is_of(street, layout, demand)
+    and @outcome.traffic_served == demand.traffic()
+    and @weights == weights
+}
+
+// The score is for one run of its own layout.
+pub spec fn is_fair(score: Score, street: Street, demand: Demand, weights: Weights) -> Bool {
+  score.samples.size == 1
+    and score.samples[0].is_of(street, score.layout, demand, weights)
+    and has_its_minutes(score)
+}
+
+// It has the time spent waiting, to enter or at a stop, as well as on the street. Nothing is
+// rounded until the days have been averaged.
+pub spec fn has_its_minutes(score: Score) -> Bool {
+  time = exact_time(score.samples)
+  is_nearest(score.riders.waiting, time.riders_waiting, 6000 * time.days)
+    and is_nearest(score.at_stops, time.at_stops, 6000 * time.days)
+    and is_nearest(score.drivers.waiting, time.drivers_waiting, 21_600_000 * time.days)
+    and is_nearest(score.riders.total, time.riders, 6000 * time.days)
+    and is_nearest(score.drivers.total, time.drivers, 21_600_000 * time.days)
 }
 
 // Half a minute rounds up.
@@ -102,12 +155,12 @@ pub proof fn only_getting_off_sooner_saves(
   b: Score,
   street: Street,
   demand: Demand,
-  occupancy: Int,
+  weights: Weights,
 ) {
-  spec first = a.outcome.source.history()
-  spec second = b.outcome.source.history()
+  spec first = a.samples[0].outcome.source.history()
+  spec second = b.samples[0].outcome.source.history()
 
-  require is_fair(a, street, demand, occupancy), is_fair(b, street, demand, occupancy)
+  require is_fair(a, street, demand, weights), is_fair(b, street, demand, weights)
   require every at: Int { first.riders_after(at) == second.riders_after(at) }
 
   claim a.riders.total == b.riders.total
@@ -120,16 +173,16 @@ pub proof fn only_getting_off_sooner_saves(
 pub fn compare(
   street: Street,
   demand: Demand,
-  occupancy: Occupancy,
+  weights: Weights,
   proposals: [Layout],
 ) -> Comparison {
   claim if succeeds {
     is_ranked(result)
-      and is_fair(result.baseline, street, demand, occupancy)
-      and every score in result.ranked { is_fair(score, street, demand, occupancy) }
+      and is_fair(result.baseline, street, demand, weights)
+      and every score in result.ranked { is_fair(score, street, demand, weights) }
   }
 
-  claim if succeeds { is_ranked_by_time(result.ranked, occupancy) }
+  claim if succeeds { is_ranked_by_time(result.ranked, 1) }
 
   // Each proposal is ranked once, against the street with no bus lane.
   claim if succeeds {
@@ -139,7 +192,10 @@ pub fn compare(
 
   layouts = [Layout.without_bus_lane()] + copy proposals
   outcomes = simulate_all(street, demand, layouts)
-  var scores = List.filled_by(layouts.size, i => score_of(layouts[i], outcomes[i], occupancy))
+  var scores = List.filled_by(layouts.size, i => {
+    score_of(layouts[i], [Sample { outcome: outcomes[i], weights }])
+  })
+
   baseline = scores.remove(0)
   prove scores.map(score => score.layout) == proposals
   rank(baseline, scores)
@@ -154,26 +210,43 @@ fn rank(take baseline: Score, take proposals: List<Score>) -> Comparison {
   Comparison { baseline, ranked: proposals }
 }
 
-fn score_of(layout: Layout, outcome: Outcome, occupancy: Occupancy) -> Score {
-  claim result.layout == layout
-    and identical(result.outcome, outcome)
-    and has_its_minutes(result, occupancy)
+pub fn score_of(layout: Layout, samples: [Sample]) -> Score {
+  require not samples.is_empty()
+  claim result.layout == layout and identical(result.samples, samples) and has_its_minutes(result)
 
-  riders = Minutes {
-    total: divide_to_nearest(outcome.riders.total() + outcome.at_stops, 60),
-    waiting: divide_to_nearest(outcome.riders.waiting, 60),
+  Score {
+    layout,
+    samples,
+    riders: Minutes {
+      total: rider_minutes(samples, outcome => outcome.riders.total() + outcome.at_stops),
+      waiting: rider_minutes(samples, outcome => outcome.riders.waiting),
+    },
+    drivers: Minutes {
+      total: driver_minutes(samples, outcome => outcome.cars.total()),
+      waiting: driver_minutes(samples, outcome => outcome.cars.waiting),
+    },
+    at_stops: rider_minutes(samples, outcome => outcome.at_stops),
   }
-
-  per_minute = 60 * units_per_car * 100
-  drivers = Minutes {
-    total: divide_to_nearest(outcome.cars.total() * occupancy, per_minute),
-    waiting: divide_to_nearest(outcome.cars.waiting * occupancy, per_minute),
-  }
-
-  Score { layout, outcome, riders, drivers, at_stops: divide_to_nearest(outcome.at_stops, 60) }
 }
 
-pub fn divide_to_nearest(amount: i128, divisor: Int) -> Int {
+fn rider_minutes(samples: [Sample], time: fn(Outcome) -> i128) -> Int {
+  total = sum_over_days(samples, each => time(each.outcome) * each.weights.riders)
+  divide_to_nearest(total, 60 * 100 * day_count(samples))
+}
+
+fn driver_minutes(samples: [Sample], time: fn(Outcome) -> i128) -> Int {
+  total = sum_over_days(samples, each => time(each.outcome) * each.weights.occupancy)
+  divide_to_nearest(total, 60 * units_per_car * 100 * day_count(samples))
+}
+
+// Counts each sample once for every day that's like it.
+pub fn sum_over_days(samples: [Sample], amount: fn(Sample) -> i128) -> i128 {
+  samples.sum(each => amount(each) * each.weights.times)
+}
+
+pub fn day_count(samples: [Sample]) -> Int { samples.sum(each => each.weights.times) }
+
+pub fn divide_to_nearest(amount: i128, divisor: i128) -> Int {
   require amount >= 0, divisor >= 1
 
   Int((amount + divisor / 2) / divisor)

@@ -1,6 +1,7 @@
 import ./demand { BusService, CarFlow, Period }
 import ./road { Lane, Lanes }
 import ./signal { Signal }
+import ./simulation { TimeSpent }
 import ./street { Stretch }
 
 fn proposal(name: Str, start: Size, end: Size) -> Layout {
@@ -26,7 +27,7 @@ fn compare_on_jammed_street(
     [CarFlow { period, per_hour: 1050 * lanes }],
     [BusService { period, headway: 120, riders }],
   )
-  compare(street, demand, occupancy, proposals)
+  compare(street, demand, Weights { occupancy }, proposals)
 }
 
 test "a lane that ends before the bottleneck beats one that narrows it" {
@@ -61,15 +62,60 @@ test "minutes count people, and not vehicles" {
   many = compare_on_jammed_street(60, 1000, []).baseline
   expect (many.riders.total - 10 * one.riders.total).abs() <= 5
   expect (many.drivers.total - 10 * one.drivers.total).abs() <= 5
-  expect many.riders.total == many.outcome.bus_seconds
+  expect many.riders.total == many.samples[0].outcome.bus_seconds
 }
 
 // With a busy stop in each of 72,000 cells, a week's line of buses comes to about this much.
 test "the wait at stops may be more seconds than an Int holds" {
   score = compare_on_jammed_street(50, 120, []).baseline
   minutes = 200_000_000_000_000_000
-  longest = score_of(score.layout, Outcome { ..score.outcome, at_stops: i128(minutes) * 60 }, 120)
+  outcome = Outcome { ..score.samples[0].outcome, at_stops: i128(minutes) * 60 }
+  longest = score_of(score.layout, [Sample { outcome, weights: Weights { occupancy: 120 } }])
   expect (longest.at_stops, longest.riders.total) == (minutes, minutes + score.riders.total)
+}
+
+// Riders and cars spend this many seconds in each place where they can.
+fn sample_of(seconds: Size, weights: Weights) -> Sample {
+  outcome = Outcome {
+    ..compare_on_jammed_street(0, 100, []).baseline.samples[0].outcome,
+    cars: TimeSpent { waiting: seconds * units_per_car, on_street: seconds * units_per_car },
+    riders: TimeSpent { waiting: seconds, on_street: seconds },
+    at_stops: seconds,
+  }
+
+  Sample { outcome, weights }
+}
+
+fn minutes_of(samples: [Sample]) -> List<Int> {
+  score = score_of(Layout.without_bus_lane(), samples)
+  [
+    score.riders.total,
+    score.riders.waiting,
+    score.at_stops,
+    score.drivers.total,
+    score.drivers.waiting,
+  ]
+}
+
+test "all of the riders' time is scaled before it's rounded, and none of the drivers'" {
+  expect minutes_of([sample_of(29, Weights { occupancy: 100 })]) == [1, 0, 0, 1, 0]
+  expect minutes_of([sample_of(29, Weights { occupancy: 100, riders: 300 })]) == [4, 1, 1, 1, 0]
+  expect minutes_of([sample_of(29, Weights { occupancy: 100, riders: 0 })]) == [0, 0, 0, 1, 0]
+}
+
+// The days alone have waits of 0 and 1 minutes, and the average is just half a minute or just
+// under.
+test "days are weighed before they're rounded" {
+  usual = sample_of(20, Weights { occupancy: 100, times: 4 })
+  expect minutes_of([usual, sample_of(70, Weights { occupancy: 100 })]) == [2, 1, 1, 1, 1]
+  expect minutes_of([usual, sample_of(69, Weights { occupancy: 100 })]) == [1, 0, 0, 1, 0]
+}
+
+// That's the most cars that a day can bring, for half a week in each place.
+test "the days' time may add up to more than an Int holds" {
+  minutes = 1_200_000 * 5040
+  most = sample_of(minutes * 60, Weights { occupancy: 1000, riders: 300, times: 366 })
+  expect minutes_of(List.filled(31, most)) == [9, 3, 3, 20, 10].map(factor => factor * minutes)
 }
 
 expect [0, 29, 30, 89, 90].map(seconds => divide_to_nearest(seconds, 60)) == [0, 0, 1, 1, 2]

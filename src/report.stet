@@ -1,8 +1,9 @@
 // The ranking and its totals, as text.
 import unicode { Align, format_table }
 import ./measures { Scale }
-import ./ranking { Comparison, Score, divide_to_nearest }
+import ./ranking { Comparison, Sample, Score, divide_to_nearest, sum_over_days }
 import ./road { units_per_car }
+import ./simulation { Outcome }
 import ./street { Layout }
 import ./street_file { Study }
 
@@ -70,11 +71,10 @@ fn totals_table(scores: [Score]) -> Text {
 fn trips_table(scale: Scale, scores: [Score]) -> Text {
   var rows: List<List<Text>> = [["Layout", "Bus", "Car", "Bus lane"]]
   for score in scores {
-    outcome = score.outcome
     rows.push([
       score.layout.name,
-      average_trip(outcome.bus_seconds, outcome.buses_served),
-      average_trip(outcome.cars.total(), outcome.traffic_served),
+      average_trip(score.samples, run => run.bus_seconds, run => run.buses_served),
+      average_trip(score.samples, run => run.cars.total(), run => run.traffic_served),
       stretches_text(scale, score.layout),
     ])
   }
@@ -82,10 +82,12 @@ fn trips_table(scale: Scale, scores: [Score]) -> Text {
   "AVERAGE TRIP, in minutes and seconds\n{format_table(rows, [Align.left, :right, :right, :left])}"
 }
 
-fn average_trip(time: Int, count: Size) -> Text {
+// It's over all the trips of all the days, so a day with more of them weighs more.
+fn average_trip(samples: [Sample], time: fn(Outcome) -> Int, trips: fn(Outcome) -> Int) -> Text {
+  count = sum_over_days(samples, each => trips(each.outcome))
   if count == 0 { return "-" }
 
-  seconds = divide_to_nearest(time, count)
+  seconds = divide_to_nearest(sum_over_days(samples, each => time(each.outcome)), count)
   "{seconds / 60}:{(seconds % 60).zero_pad(2)}"
 }
 

@@ -4,7 +4,7 @@ import ./buses { Stop }
 import ./demand { BusService, CarFlow, Demand, seconds_per_day }
 import ./line { Line, Mistake }
 import ./measures { Distance, Scale }
-import ./ranking { Occupancy }
+import ./ranking { Occupancy, Weights }
 import ./road { Lane, Lanes, max_lanes }
 import ./signal { Signal, max_cycle }
 import ./simulation { max_days }
@@ -27,7 +27,7 @@ pub data Study {
   scale: Scale,
   street: Street,
   demand: Demand,
-  occupancy: Occupancy,
+  weights: Weights,
   proposals: List<Layout>,
 }
 
@@ -63,7 +63,7 @@ pub fn read_study(text: Str) -> Study {
     name,
     scale: ruler.scale,
     demand: Demand.new(read_flows(file), services),
-    occupancy: read_occupancy(file),
+    weights: Weights { occupancy: read_occupancy(file) },
     proposals: read_proposals(file, ruler, street),
     street,
   }

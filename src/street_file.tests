@@ -24,7 +24,7 @@ test "the smallest file takes the defaults" {
     stops: [],
   }
 
-  expect (study.occupancy, study.proposals.size) == (120, 0)
+  expect (study.weights.occupancy, study.proposals.size) == (120, 0)
   expect (study.demand.start, study.demand.traffic(), study.demand.trips.size)
     == (25_200, 900 * 600, 2)
 }
@@ -45,7 +45,7 @@ test "every kind of line is read, in any order" {
     """
 
   study = read_study("\u{feff}" + lines.replace("\n", each("\n", "\r\n")))
-  expect (study.name[..], study.occupancy, study.street.lane.capacity) == ("Elm", 135, 1700)
+  expect (study.name[..], study.weights.occupancy, study.street.lane.capacity) == ("Elm", 135, 1700)
   expect study.street.lanes[10..14] == [2, 1, 1, 2]
   expect study.street.signals == [
     Signal { boundary: 50, cycle: 90, green: 40, offset: 15 },
