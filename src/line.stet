@@ -2,7 +2,7 @@
 // here, where it comes in.
 import ./demand { Period, seconds_per_day }
 import ./measures { Distance, DistanceUnit, SpeedLimit }
-import ./ranking { Occupancy }
+import ./ranking { Occupancy, Percent, max_percent }
 
 // `line` is none if the mistake is that a line is missing.
 pub data Mistake { line: Size?, message: Text }
@@ -53,8 +53,10 @@ pub fn Line.word(edit self, word: Str) {
   if not @accept(word) { fail @expected("'{word}'") }
 }
 
+pub fn Line.is_finished(self) -> Bool { @rest.is_empty() }
+
 pub fn Line.finish(self) {
-  if not @rest.is_empty() { fail @expected("the end of the line") }
+  if not @is_finished() { fail @expected("the end of the line") }
 }
 
 // Returns all that follows the line's keyword.
@@ -101,6 +103,17 @@ pub fn Line.whole_number(edit self, low: Size, high: Size) -> Size {
     number = try word.parse_digits(10)
     if low <= number <= high { Size.of(number) } else { none }
   })
+}
+
+// Reads "110%". Like a unit, the sign needn't touch its number.
+pub fn Line.percent(edit self) -> Percent {
+  has_sign = first_word(@rest) is some(first) and first.ends_with("%")
+  percent = @next("a whole percentage from 0% to {max_percent}%", word => {
+    Percent.of(try word.trim_suffix("%").parse_digits(10))
+  })
+
+  if not has_sign { @word("%") }
+  percent
 }
 
 // Reads a number such as 2.5, and returns its thousandths. They fit in 32 bits.

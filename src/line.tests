@@ -13,6 +13,7 @@ fn reading<T: Shown>(text: Str, reader: fn(edit Line) -> T fails Mistake) -> Tex
 fn distance(text: Str) -> Text { reading(text, line => line.distance_with_unit().0) }
 fn speed(text: Str) -> Text { reading(text, line => line.speed()) }
 fn cycle(text: Str) -> Text { reading(text, line => line.duration("cycle", 1, 600)) }
+fn percent(text: Str) -> Text { reading(text, line => line.percent()) }
 fn period_end(text: Str) -> Text { reading(text, line => line.period().end) }
 
 test "distances" {
@@ -56,4 +57,13 @@ test "counts" {
   expect reading("1.25", line => line.occupancy()) == "125"
   expect reading(each("0.99", "10.01", "1.255"), line => line.occupancy())
     .starts_with("expected the")
+}
+
+test "percentages" {
+  expect percent(each("110%", "110 %")) == "110"
+  expect [percent("0%"), percent("300%")] == ["0", "300"]
+  expect percent("110") == "expected '%', but the line ends"
+
+  bad = each("301%", "-1%", "1.5%", "%", "5%%", "5%riders", "99999999999999999999%")
+  expect percent(bad) == "expected a whole percentage from 0% to 300%, but found '{bad}'"
 }

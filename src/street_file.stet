@@ -1,10 +1,11 @@
 // Reads a street file, whose lines README.md describes.
 import unicode
 import ./buses { Stop }
+import ./day { Day, max_shift }
 import ./demand { BusService, CarFlow, Demand, seconds_per_day }
 import ./line { Line, Mistake }
 import ./measures { Distance, Scale }
-import ./ranking { Occupancy, Weights }
+import ./ranking { Occupancy, Weights, max_times }
 import ./road { Lane, Lanes, max_lanes }
 import ./signal { Signal, max_cycle }
 import ./simulation { max_days }
@@ -18,6 +19,8 @@ const max_dwell = 3600
 // At most one bus enters in a second, so no run could serve more than this.
 const max_buses = max_days * seconds_per_day
 
+const max_day_lines = 31
+
 const default_capacity = 1800
 const default_occupancy = 120
 
@@ -29,6 +32,7 @@ pub data Study {
   demand: Demand,
   weights: Weights,
   proposals: List<Layout>,
+  days: List<Day>,
 }
 
 type Keyword =
@@ -44,6 +48,7 @@ type Keyword =
   | occupancy
   | buses
   | proposal
+  | day
 
 // Lines may come in any order, so they're first grouped by their keyword.
 type File { lines: List<(Keyword, Line)> }
@@ -58,13 +63,15 @@ pub fn read_study(text: Str) -> Study {
   (lane, lanes) = (read_lane(file, ruler.scale), read_lanes(file, ruler))
   (signals, corners) = read_signals(file, ruler)
   street = Street { lane, lanes, signals, stops: read_stops(file, ruler, corners, services) }
+  flows = read_flows(file)
 
   Study {
     name,
     scale: ruler.scale,
-    demand: Demand.new(read_flows(file), services),
+    demand: Demand.new(flows, services),
     weights: Weights { occupancy: read_occupancy(file) },
     proposals: read_proposals(file, ruler, street),
+    days: read_days(file, ruler.scale, lane, flows),
     street,
   }
 }
@@ -173,10 +180,15 @@ fn read_lane(file: File, scale: Scale) -> Lane {
     given.finish()
   }
 
+  lane_with(capacity, scale, line else file.required(:speed))
+}
+
+// A capacity that's too high for the speed is reported on this line.
+fn lane_with(capacity: Size, scale: Scale, line: Line) -> Lane {
   // Otherwise a queue would have to grow backward by more than a cell a second.
   room = scale.lane_room()
   if 2 * capacity > room {
-    fail (line else file.required(:speed)).mistake(
+    fail line.mistake(
       "at this speed, a lane can't carry {capacity} cars an hour: give a 'capacity' of at most {room / 2}"
     )
   }
@@ -390,4 +402,56 @@ fn read_proposals(file: File, ruler: Ruler, street: Street) -> List<Layout> {
   })
 
   proposals
+}
+
+fn read_days(file: File, scale: Scale, lane: Lane, flows: [CarFlow]) -> List<Day> {
+  var days = List<Day>()
+  file.read_each(:day, line => {
+    if days.size == max_day_lines {
+      fail line.mistake("a file can have at most {max_day_lines} 'day' lines")
+    }
+
+    day = read_day(edit line, scale, lane)
+    if days.any(other => other.name == day.name) {
+      fail line.mistake("there's already a day named '{day.name}'")
+    }
+
+    if flows.any(flow => day.cars_per_hour(flow.per_hour) > max_cars_per_hour) {
+      fail line.mistake("this makes more than {max_cars_per_hour.with_commas()} cars an hour")
+    }
+
+    days.push(day)
+  })
+
+  days
+}
+
+type DayPart = times | cars | riders | capacity | shift
+
+fn read_day(edit line: Line, scale: Scale, lane: Lane) -> Day {
+  var day = Day { name: line.name_before_colon(), lane }
+  if day.name.has(':') {
+    fail line.mistake("a day has just one colon, after its name")
+  }
+
+  known = DayPart.all.map(each => each.name).join(", ")
+  var given = List<DayPart>()
+  while not line.is_finished() {
+    next = line.next("one of {known}", word => DayPart.from_name(word))
+    if given.has(next) { fail line.mistake("this gives '{next.name}' twice") }
+    given.push(next)
+
+    match next {
+      :times => day.times = line.whole_number(1, max_times)
+      :cars => day.cars = line.percent()
+      :riders => day.riders = line.percent()
+      :capacity => {
+        capacity = line.whole_number(1, max_cars_per_hour)
+        day.lane = lane_with(capacity, scale, line)
+      }
+      :shift => day.shift = line.duration("shift", 0, max_shift)
+    }
+  }
+
+  day
 }

@@ -124,6 +124,23 @@ const mistakes: List<(Text, Text)> = [
     "proposal A: 0 m to 50 m\nsection 40 m to 60 m lanes 1",
     "7: this leaves no lane for cars at 40 m",
   ),
+  ("day Wet", "7: expected a name and then a colon"),
+  ("day : times 2", "7: the name is missing"),
+  ("day Wet: cars 110%: times 2", "7: a day has just one colon, after its name"),
+  ("day Wet day:\nday Wet  day: times 2", "8: there's already a day named 'Wet day'"),
+  ("day A: cars 110% times 2 cars 110%", "7: this gives 'cars' twice"),
+  ("day A: lanes 2", "7: expected one of times, cars, riders, capacity, shift, but found 'lanes'"),
+  ("day A: times 0", "7: expected a whole number from 1 to 366, but found '0'"),
+  ("day A: times 367", "7: expected a whole number from 1 to 366, but found '367'"),
+  ("day A: riders 301%", "7: expected a whole percentage from 0% to 300%, but found '301%'"),
+  ("day A: cars 110 times 2", "7: expected '%', but found 'times'"),
+  ("day A: capacity 0", "7: expected a whole number from 1 to 50000, but found '0'"),
+  (
+    "day A: capacity 2701",
+    "7: at this speed, a lane can't carry 2701 cars an hour: give a 'capacity' of at most 2700",
+  ),
+  ("day A: shift 3601 s", "7: the shift has to be a whole number of seconds from 0 to 3600"),
+  ("day A: shift 0.5 s", "7: the shift has to be a whole number of seconds from 0 to 3600"),
 ]
 
 test "each mistake is reported with its line" {
@@ -133,6 +150,43 @@ test "each mistake is reported with its line" {
   expect mistake_in(smallest.replace("500 m", "4 m"))
     == "2: the street is shorter than a cell, which is 10 m"
   expect mistake_in(smallest.replace("36 km/h", "20 km/h")).starts_with("3: at this speed")
+}
+
+test "a day's parts are optional, and come in any order" {
+  lines = """
+    day Usual:
+    day Most of all: times 366 cars 300% riders 299% capacity 2700 shift 60 min
+    {smallest}
+    day Least: shift 0.5min capacity 1 riders 1% cars 0%
+    """
+
+  lane = Lane { capacity: 1800, room: 5400 }
+  (best, worst) = (Lane { ..lane, capacity: 2700 }, Lane { ..lane, capacity: 1 })
+  expect read_study(lines).days == [
+    Day { name: "Usual", times: 1, cars: 100, riders: 100, lane, shift: 0 },
+    Day { name: "Most of all", times: 366, cars: 300, riders: 299, lane: best, shift: 3600 },
+    Day { name: "Least", times: 1, cars: 0, riders: 1, lane: worst, shift: 30 },
+  ]
+}
+
+test "a file may have 31 days" {
+  days = List.filled_by(31, i => "\nday {i}:").join("")
+  expect read_study("{smallest}{days}").days.size == 31
+  expect mistake_in("{smallest}{days}\nday More:") == "38: a file can have at most 31 'day' lines"
+}
+
+// These make 50,000.32 and 50,000.5 cars an hour.
+test "a day's cars are held to the limit once they're rounded" {
+  expect mistake_in("day A: cars 103%\n{smallest}\ncars 48544 per hour from 8:00 to 8:01") == "none"
+  expect mistake_in("day A: cars 110%\n{smallest}\ncars 45455 per hour from 8:00 to 8:01")
+    == "1: this makes more than 50,000 cars an hour"
+}
+
+test "a file has to be valid without its days" {
+  day = "day A: capacity 1000 cars 1%"
+  expect mistake_in("{smallest.replace("36 km/h", "20 km/h")}\n{day}")
+    .starts_with("3: at this speed")
+  expect mistake_in("{smallest.replace("900", "50001")}\n{day}").starts_with("5: expected a whole")
 }
 
 const example: [u8] = embed "../examples/harbor.street"
