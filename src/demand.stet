@@ -5,8 +5,11 @@ import ./buses { Trip }
 
 pub const seconds_per_day = 86_400
 
+// The most seconds by which a day's buses can be put off, which may take them past 24:00.
+pub const max_shift = 3600
+
 // From `start` up to `end`, in seconds after midnight.
-pub data Period { start: Size, end: Size } where start < end <= seconds_per_day
+pub data Period { start: Size, end: Size } where start < end <= seconds_per_day + max_shift
 
 fn Period.has(self, now: Size) -> Bool { @start <= now < @end }
 

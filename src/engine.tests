@@ -56,8 +56,11 @@ fn any_layout(street: Street) -> Layout {
   Layout { name: "A", stretches }
 }
 
+// A day's shift can take its buses past 24:00.
+fn around_midnight() -> Size { seconds_per_day - 100 + Sim.below(200) }
+
 fn any_demand(street: Street, seconds: Size) -> Demand {
-  start = Sim.below(80_000)
+  start = sim.one_of([Sim.below(80_000), around_midnight()])
   times = [start, start + 1 + Sim.below(seconds), start + seconds + 1]
   flows = List.filled_by(2, i => CarFlow {
     period: Period { start: times[i], end: times[i + 1] },
@@ -125,7 +128,7 @@ test "skipping the rounds that repeat changes no outcome" (size: u8) {
     signal = Signal { boundary: signal.boundary, cycle, green, offset: Sim.below(cycle) }
   }
 
-  start = Sim.below(1000)
+  start = sim.one_of([Sim.below(1000), around_midnight()])
   times = [start, start + 300 + Sim.below(300), start + 900 + Sim.below(120)]
   flows = List.filled_by(2, i => CarFlow {
     period: Period { start: times[i], end: times[i + 1] },

@@ -1,25 +1,28 @@
-// buslane FILE [--draw NAME]...
+// buslane FILE [--day NAME] [--draw NAME]...
 //
 // Exits with 1 for a mistake in the street file, 2 for a wrong command line or a file that can't be
 // read, and 3 if output was lost.
 import cli
 import io
 import system
+import ./day { JammedDay }
 import ./line { Mistake }
 import ./picture
 import ./ranking { Comparison, Score }
 import ./report
 import ./simulation { NeverClears, max_days }
-import ./street_file
+import ./street_file { Study }
 
 // Compares the time that people spend on a street with and without a bus lane.
 data Options {
   file: cli.File,    // the street, its demand and the proposals
+  day: Text?,        // run only this day of the file
   draw: List<Text>,  // draw this proposal's queues in place of the best one's; may be repeated
 }
 
-Options is cli.Cli { file as "FILE", draw as "--draw NAME" }
+Options is cli.Cli { file as "FILE", day as "--day NAME", draw as "--draw NAME" }
 
+data NoSuchDay { name: Text }
 data NoSuchProposal { name: Text }
 
 fn scores_to_draw(comparison: Comparison, names: [Text]) -> List<Score> {
@@ -35,12 +38,25 @@ fn scores_to_draw(comparison: Comparison, names: [Text]) -> List<Score> {
   scores
 }
 
-fn output_for(text: Str, to_draw: [Text]) -> Text {
+fn output_for(text: Str, to_draw: [Text], only_day: Text? = none) -> Text {
   study = street_file.read_study(text)
+  if only_day is some(name) {
+    day = study.days.first_where(each => each.name == name) else fail NoSuchDay { name }
+    return one_day(study.on(day), to_draw) catch NeverClears { layout } {
+      fail JammedDay { layout, day: name }
+    }
+  }
+
+  one_day(study, to_draw)
+}
+
+fn one_day(study: Study, to_draw: [Text]) -> Text {
   comparison = ranking.compare(study.street, study.demand, study.weights, study.proposals)
   pictures = picture.pictures(study, scores_to_draw(comparison, to_draw))
   "{report.report(study, comparison)}\n{pictures}"
 }
+
+fn still_jammed(layout: Str) -> Text { "'{layout}' is still jammed after {max_days} days" }
 
 fn complain(exit_code: u8, message: Str) -> u8 {
   io.report(exit_code, "buslane: {system.unquoted_line(message)}")
@@ -49,11 +65,13 @@ fn complain(exit_code: u8, message: Str) -> u8 {
 fn main() -> u8 {
   options = cli.read<Options>("buslane") catch e { return cli.report(e) }
   text = io.read_text(options.file.path()) catch e { return complain(2, "{e}") }
-  output = output_for(text, options.draw) catch e {
+  output = output_for(text, options.draw, options.day) catch e {
     return match e {
       Mistake { line: some(line), message } => complain(1, "line {line}: {message}")
       Mistake { line: none, message } => complain(1, message)
-      NeverClears { layout } => complain(1, "'{layout}' is still jammed after {max_days} days")
+      NeverClears { layout } => complain(1, still_jammed(layout))
+      JammedDay { layout, day } => complain(1, "day '{day}': {still_jammed(layout)}")
+      NoSuchDay { name } => complain(2, "--day: there's no day named '{name}'")
       NoSuchProposal { name } => complain(2, "--draw: there's no proposal named '{name}'")
     }
   }

@@ -238,3 +238,105 @@ test "an odd but valid street gets a full report, if it has a cell for its stop"
     expect drawn(output_for(text, [])) == ["No bus lane", "P"]
   }
 }
+
+const two_signals = """
+  street Mill Road
+  length 1000 m
+  speed 36 km/h
+  lanes 3
+  capacity 1800
+  occupancy 1.2
+  signal at 300 m cycle 60 s green 45 s offset 0 s
+  signal at 900 m cycle 60 s green 24 s offset 10 s
+  stop at 500 m dwell 15 s on 7 off 3
+  cars 2450 per hour from 8:00 to 8:20
+  cars 1205 per hour from 8:20 to 8:25
+  buses every 3 min from 8:01 to 8:25 riders 45
+  proposal Short: 600 m to 780 m
+  """
+
+const three_days = """
+  {two_signals}
+  proposal Long: 400 m to 780 m
+  proposal To the corner: 600 m to 900 m
+  day Light: cars 70% riders 85%
+  day Usual: times 3
+  day Wet: capacity 1650 shift 2 min riders 125% cars 110%
+  """
+
+test "one day alone gets the usual report" with scenarios {
+  expected = """
+    Mill Road: 1,000 m, 2 signals, 1 stop
+    Every layout faces the same 1,009 cars and 8 buses, from 8:00 to 8:27.
+
+    RANKING, in people's minutes
+    Rank  Proposal       Riders save  Drivers lose  Net saving
+       1  Long                   622             0         622
+       2  Short                  394             0         394
+       3  To the corner       -3,450         9,196     -12,646
+
+    TOTAL TIME, in people's minutes
+    Layout         Riders  Drivers  Everyone  Of that, waiting to enter  and at stops
+    No bus lane     3,318    7,095    10,413                          4           122
+    Long            2,696    7,095     9,791                        651           180
+    Short           2,924    7,095    10,019                        189           171
+    To the corner   6,768   16,291    23,059                      5,537           685
+
+    AVERAGE TRIP, in minutes and seconds
+    Layout           Bus    Car  Bus lane
+    No bus lane     6:44   5:52  -
+    Long            5:25   5:52  400 to 780 m
+    Short           5:53   5:52  600 to 780 m
+    To the corner  13:17  13:27  600 to 900 m
+
+    """
+
+  with_tool(() => {
+    write_file("in", three_days)
+    ran = run_command("in --day Wet")
+    expect (ran.exit_code, ran.stderr[..]) == (0, "")
+    expect ran.stdout.cut_text("\nQUEUES OVER TIME").0 == expected
+    expect drawn(ran.stdout) == ["No bus lane", "Long"]
+    expect drawn(run_command("in --day Wet --draw Short").stdout) == ["No bus lane", "Short"]
+  })
+}
+
+test "a day is like a copy of the file that was edited by hand" {
+  edited = two_signals
+    .replace("1800", "1650")
+    .replace("2450", "2695")
+    .replace("1205", "1326")
+    .replace("8:01 to 8:25 riders 45", "8:03 to 8:27 riders 90")
+    .replace("on 7 off 3", "on 14 off 6")
+  day = "day A: times 7 capacity 1650 cars 110% shift 2 min riders 200%"
+  expect output_for("{two_signals}\n{day}", [], "A") == output_for(edited, [])
+}
+
+test "a shift costs nobody anything, even past midnight" {
+  street =
+    "{short_street}\nstop at 50 m dwell 30 s on 120".replace("8:00 to 8:01", "23:50 to 24:00")
+  (shift, end) = each(("59 s", "24:00"), ("570 s", "24:09"), ("60 min", "25:00"))
+  later = output_for("{street}\nday Late: shift {shift}", [], "Late")
+  expect later.contains("0 cars and 2 buses, from 23:50 to {end}.\n")
+  expect rows_of("TOTAL TIME", later) == rows_of("TOTAL TIME", output_for(street, []))
+}
+
+test "one day isn't run if it's missing, or if another has a mistake" with scenarios {
+  with_tool(() => {
+    write_file("in", "{two_signals}\nday Usual:")
+    expect run_command("in --day Sunday") == failure(2, "--day: there's no day named 'Sunday'")
+    expect run_command("narrow --day Usual") == failure(2, "--day: there's no day named 'Usual'")
+    write_file("in", "{two_signals.replace("2450", "20000")}\nday Usual:\nday Match: cars 251%")
+    expect run_command("in --day Usual")
+      == failure(1, "line 15: this makes more than 50,000 cars an hour")
+  })
+}
+
+test "a day that never clears is named, if it's run" with scenarios {
+  with_tool(() => {
+    write_file("in", "{two_signals}\nday Usual: times 365\nday Flood: capacity 1")
+    jammed = failure(1, "day 'Flood': 'No bus lane' is still jammed after 7 days")
+    expect run_command("in --day Flood") == jammed
+    expect run_command("in --day Usual").exit_code == 0
+  })
+}

@@ -1,8 +1,8 @@
 // Reads a street file, whose lines README.md describes.
 import unicode
 import ./buses { Stop }
-import ./day { Day, max_shift }
-import ./demand { BusService, CarFlow, Demand, seconds_per_day }
+import ./day { Day }
+import ./demand { BusService, CarFlow, Demand, max_shift, seconds_per_day }
 import ./line { Line, Mistake }
 import ./measures { Distance, Scale }
 import ./ranking { Occupancy, Weights, max_times }
@@ -29,10 +29,27 @@ pub data Study {
   name: Text,
   scale: Scale,
   street: Street,
-  demand: Demand,
+  flows: List<CarFlow>,
+  services: List<BusService>,
+  demand: Demand,  // of those flows and services
   weights: Weights,
   proposals: List<Layout>,
   days: List<Day>,
+}
+
+// Returns the study of that day alone.
+pub fn Study.on(self, day: Day) -> Study {
+  flows = @flows.map(flow => day.flow(flow))
+  services = @services.map(service => day.service(service))
+  Study {
+    ..self,
+    street: Street { ..@street, lane: day.lane },
+    demand: Demand.new(flows, services),
+    flows,
+    services,
+    weights: Weights { ..@weights, riders: day.riders, times: day.times },
+    days: [],
+  }
 }
 
 type Keyword =
@@ -73,6 +90,8 @@ pub fn read_study(text: Str) -> Study {
     proposals: read_proposals(file, ruler, street),
     days: read_days(file, ruler.scale, lane, flows),
     street,
+    flows,
+    services,
   }
 }
 
