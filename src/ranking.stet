@@ -36,6 +36,9 @@ pub data Score {
 
 pub fn Score.total(self) -> Int { @riders.total + @drivers.total }
 
+// Returns the score of one sample alone.
+pub fn Score.on_day(self, day: Size) -> Score { score_of(@layout, [@samples[day]]) }
+
 pub data Comparison { baseline: Score, ranked: List<Score> }
 
 pub fn Comparison.riders_save(self, score: Score) -> Int {
@@ -190,24 +193,35 @@ pub fn compare(
       and is_permutation(result.ranked.map(score => score.layout), proposals)
   }
 
-  layouts = [Layout.without_bus_lane()] + copy proposals
-  outcomes = simulate_all(street, demand, layouts)
-  var scores = List.filled_by(layouts.size, i => {
-    score_of(layouts[i], [Sample { outcome: outcomes[i], weights }])
-  })
-
-  baseline = scores.remove(0)
-  prove scores.map(score => score.layout) == proposals
-  rank(baseline, scores)
+  rank(score_all(street, demand, weights, with_baseline(proposals)))
 }
 
-// The best comes first, and proposals that tie keep their order.
-fn rank(take baseline: Score, take proposals: List<Score>) -> Comparison {
-  claim identical(result.baseline, old baseline) and is_permutation(result.ranked, old proposals)
+pub fn with_baseline(proposals: [Layout]) -> List<Layout> {
+  [Layout.without_bus_lane()] + copy proposals
+}
+
+pub fn score_all(
+  street: Street,
+  demand: Demand,
+  weights: Weights,
+  layouts: [Layout],
+) -> List<Score> {
+  outcomes = simulate_all(street, demand, layouts)
+  List.filled_by(layouts.size, i => score_of(layouts[i], [
+    Sample { outcome: outcomes[i], weights },
+  ]))
+}
+
+// The first score is the baseline's. Of the rest, the best comes first, and ties keep their order.
+pub fn rank(take scores: List<Score>) -> Comparison {
+  require not scores.is_empty()
+  claim identical(result.baseline, (old scores)[0])
+    and is_permutation(result.ranked, (old scores)[1..])
   claim is_ranked(result)
 
-  proposals.sort_by(score => score.total())
-  Comparison { baseline, ranked: proposals }
+  baseline = scores.remove(0)
+  scores.sort_by(score => score.total())
+  Comparison { baseline, ranked: scores }
 }
 
 pub fn score_of(layout: Layout, samples: [Sample]) -> Score {
