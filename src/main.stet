@@ -5,6 +5,7 @@
 import cli
 import io
 import system
+import ./average { compare_days }
 import ./day { JammedDay }
 import ./line { Mistake }
 import ./picture
@@ -47,13 +48,23 @@ fn output_for(text: Str, to_draw: [Text], only_day: Text? = none) -> Text {
     }
   }
 
-  one_day(study, to_draw)
+  if study.days.is_empty() { one_day(study, to_draw) } else { all_days(study, to_draw) }
 }
 
 fn one_day(study: Study, to_draw: [Text]) -> Text {
   comparison = ranking.compare(study.street, study.demand, study.weights, study.proposals)
   pictures = picture.pictures(study, scores_to_draw(comparison, to_draw))
   "{report.report(study, comparison)}\n{pictures}"
+}
+
+// The average day chooses the layouts to draw, and they're drawn on the most common day.
+fn all_days(study: Study, to_draw: [Text]) -> Text {
+  average = compare_days(study)
+  common = study.days.find_max_by(each => each.times) else panic("there's a day")
+  day = study.days[common]
+  scores = scores_to_draw(average.overall, to_draw).map(score => score.on_day(common))
+  pictures = picture.pictures(study.on(day), scores, " ({day.name})")
+  "{report.report_of_days(study, average)}\n{pictures}"
 }
 
 fn still_jammed(layout: Str) -> Text { "'{layout}' is still jammed after {max_days} days" }

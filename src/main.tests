@@ -45,7 +45,7 @@ test "a report that was worked out by hand" with scenarios {
   with_tool(() => {
     ran = run_command("narrow")
     expect (ran.exit_code, ran.stderr[..]) == (0, "")
-    expect ran.stdout.cut_text("\nQUEUES OVER TIME").0 == expected
+    expect tables_in(ran.stdout) == expected
   })
 }
 
@@ -295,7 +295,7 @@ test "one day alone gets the usual report" with scenarios {
     write_file("in", three_days)
     ran = run_command("in --day Wet")
     expect (ran.exit_code, ran.stderr[..]) == (0, "")
-    expect ran.stdout.cut_text("\nQUEUES OVER TIME").0 == expected
+    expect tables_in(ran.stdout) == expected
     expect drawn(ran.stdout) == ["No bus lane", "Long"]
     expect drawn(run_command("in --day Wet --draw Short").stdout) == ["No bus lane", "Short"]
   })
@@ -336,7 +336,163 @@ test "a day that never clears is named, if it's run" with scenarios {
   with_tool(() => {
     write_file("in", "{two_signals}\nday Usual: times 365\nday Flood: capacity 1")
     jammed = failure(1, "day 'Flood': 'No bus lane' is still jammed after 7 days")
+    expect run_command("in") == jammed
     expect run_command("in --day Flood") == jammed
     expect run_command("in --day Usual").exit_code == 0
+  })
+}
+
+fn tables_in(output: Str) -> Text { output.cut_text("\nQUEUES OVER TIME").0 }
+
+fn pictures_in(output: Str) -> Text {
+  output.cut_text("\nQUEUES OVER TIME").1 else panic("the report has no pictures")
+}
+
+test "the report with days" {
+  expected = """
+    Mill Road: 1,000 m, 2 signals, 1 stop
+    Every layout faces the same 5 days. The ranking and totals are for the average day.
+
+    DAYS
+    Day    Times   Cars  Buses  Best layout
+    Light      1    642      8  No bus lane
+    Usual      3    917      8  Long
+    Wet        1  1,009      8  Long
+
+    RANKING, in people's minutes
+    Rank  Proposal       Riders save  Drivers lose  Net saving  Worst day  Saves on
+       1  Long                   305             0         305          0    4 of 5
+       2  Short                  176             0         176          0    4 of 5
+       3  To the corner       -1,878         6,332      -8,210    -12,646    0 of 5
+
+    NET SAVING BY DAY, in people's minutes
+    Proposal        Light   Usual      Wet
+    Long                0     301      622
+    Short               0     162      394
+    To the corner  -1,679  -8,909  -12,646
+
+    TOTAL TIME, in people's minutes
+    Layout         Riders  Drivers  Everyone  Of that, waiting to enter  and at stops
+    No bus lane     1,637    3,913     5,550                          1            24
+    Long            1,332    3,913     5,245                        130            40
+    Short           1,461    3,913     5,374                         38            38
+    To the corner   3,515   10,245    13,760                      1,862           302
+
+    AVERAGE TRIP, in minutes and seconds
+    Layout          Bus   Car  Bus lane
+    No bus lane    3:57  3:42  -
+    Long           3:13  3:42  400 to 780 m
+    Short          3:32  3:42  600 to 780 m
+    To the corner  8:07  9:42  600 to 900 m
+
+    """
+
+  output = output_for(three_days, [])
+  expect tables_in(output) == expected
+  expect drawn(output) == ["No bus lane (Usual)", "Long (Usual)"]
+  expect pictures_in(output).replace(" (Usual)", "")
+    == pictures_in(output_for(three_days, [], "Usual"))
+}
+
+test "days without cars or riders, where the first of the most common is drawn" {
+  lines = """
+    {two_signals}
+    proposal Long: 400 m to 780 m
+    day Car free: cars 0% times 2
+    day Quiet: times 2 cars 50% shift 25 s
+    day Empty buses: riders 0%
+    """
+
+  expected = """
+    Mill Road: 1,000 m, 2 signals, 1 stop
+    Every layout faces the same 5 days. The ranking and totals are for the average day.
+
+    DAYS
+    Day          Times  Cars  Buses  Best layout
+    Car free         2     0      8  No bus lane
+    Quiet            2   459      8  No bus lane
+    Empty buses      1   917      8  No bus lane
+
+    RANKING, in people's minutes
+    Rank  Proposal  Riders save  Drivers lose  Net saving  Worst day  Saves on
+       1  Short               0             0           0          0    0 of 5
+       2  Long               -2             0          -2         -6    0 of 5
+    No proposal saves time overall.
+
+    NET SAVING BY DAY, in people's minutes
+    Proposal  Car free  Quiet  Empty buses
+    Short            0      0            0
+    Long             0     -6            0
+
+    TOTAL TIME, in people's minutes
+    Layout       Riders  Drivers  Everyone  Of that, waiting to enter  and at stops
+    No bus lane     669    1,150     1,819                          0             3
+    Short           669    1,150     1,819                          0             3
+    Long            671    1,150     1,821                          0             3
+
+    AVERAGE TRIP, in minutes and seconds
+    Layout        Bus   Car  Bus lane
+    No bus lane  2:28  2:37  -
+    Short        2:23  2:37  600 to 780 m
+    Long         2:19  2:37  400 to 780 m
+
+    """
+
+  output = output_for(lines, ["Long"])
+  expect tables_in(output) == expected
+  expect drawn(output) == ["No bus lane (Car free)", "Long (Car free)"]
+  expect output_for(lines, ["Quiet"]) fails NoSuchProposal { name: "Quiet" }
+}
+
+test "days with no proposals, and buses after midnight" {
+  lines = """
+    street Night Street
+    length 300 m
+    speed 36 km/h
+    lanes 2
+    capacity 1800
+    occupancy 1.2
+    signal at 200 m cycle 60 s green 20 s offset 0 s
+    stop at 100 m dwell 10 s on 5 off 0
+    cars 605 per hour from 23:50 to 24:00
+    buses every 240 s from 23:50 to 24:00 riders 21
+    day On the dot:
+    day Last buses later: shift 570 s cars 150%
+    """
+
+  expected = """
+    Night Street: 300 m, 1 signal, 1 stop
+    Every layout faces the same 2 days. The ranking and totals are for the average day.
+
+    DAYS
+    Day               Times  Cars  Buses  Best layout
+    On the dot            1   101      3  No bus lane
+    Last buses later      1   151      3  No bus lane
+
+    TOTAL TIME, in people's minutes
+    Layout       Riders  Drivers  Everyone  Of that, waiting to enter  and at stops
+    No bus lane      71      119       190                          0             0
+
+    AVERAGE TRIP, in minutes and seconds
+    Layout        Bus   Car  Bus lane
+    No bus lane  0:57  0:47  -
+
+    """
+
+  output = output_for(lines, [])
+  expect tables_in(output) == expected
+  expect drawn(output) == ["No bus lane (On the dot)"]
+}
+
+test "the best proposal on average is drawn, though another is first on the day that's shown" {
+  lines = three_days.replace("day Light:", "day Light: times 4")
+  expect drawn(output_for(lines, [], "Light")) == ["No bus lane", "Short"]
+  expect drawn(output_for(lines, [])) == ["No bus lane (Light)", "Long (Light)"]
+}
+
+test "a mistake in one day gives no numbers for any" with scenarios {
+  with_tool(() => {
+    write_file("in", "{two_signals}\nday Usual: times 4\nday Wet: cars 110% capacity 1650 cars 90%")
+    expect run_command("in") == failure(1, "line 15: this gives 'cars' twice")
   })
 }

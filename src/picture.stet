@@ -35,29 +35,27 @@ table shade(percent: Int) -> Str {
 }
 
 // The pictures share one scale of time, so that they can be compared by eye.
-pub fn pictures(study: Study, scores: [Score]) -> Text {
-  last_second = scores.map(cleared_at).max() else panic("there's a layout to draw")
+pub fn pictures(study: Study, scores: [Score], after_title: Str = "") -> Text {
+  last_second =
+    scores.map(score => score.outcome().cleared_at).max() else panic("there's a layout to draw")
   span = last_second - study.demand.start
   minutes = minutes_per_row.first_where(each => span <= each * 60 * max_rows)
     else panic("no run is that long")
 
-  legend + parallel.map(scores, score => "\n" + picture(study, score, minutes * 60)).join("")
-}
-
-fn cleared_at(score: Score) -> Size {
-  require score.samples.size == 1
-
-  score.samples[0].outcome.cleared_at
+  legend
+    + parallel
+      .map(scores, score => "\n" + picture(study, score, after_title, minutes * 60))
+      .join("")
 }
 
 // This runs the layout again, so that the comparison needn't keep every layout's history.
-fn picture(study: Study, score: Score, row_seconds: Size) -> Text {
+fn picture(study: Study, score: Score, after_title: Str, row_seconds: Size) -> Text {
   (street, demand) = (study.street, study.demand)
-  var text = "{score.layout.name}\n"
+  var text = "{score.layout.name}{after_title}\n"
   text.add("{"Time".pad_start(6)}  Waiting {landmarks(street)}".trim_end() + "\n")
   text.add(edge("┌", "┐", street, score.layout))
 
-  end = cleared_at(score)
+  end = score.outcome().cleared_at
   spans: List<Size> = List.filled_by((end - demand.start).ceil_div(row_seconds), i => {
     min(row_seconds, end - demand.start - i * row_seconds)
   })

@@ -36,6 +36,13 @@ pub data Score {
 
 pub fn Score.total(self) -> Int { @riders.total + @drivers.total }
 
+// Returns the run of a score that's for one day.
+pub fn Score.outcome(self) -> Outcome {
+  require @samples.size == 1
+
+  @samples[0].outcome
+}
+
 // Returns the score of one sample alone.
 pub fn Score.on_day(self, day: Size) -> Score { score_of(@layout, [@samples[day]]) }
 
@@ -53,6 +60,11 @@ pub fn Comparison.net_saving(self, score: Score) -> Int {
   claim result == net(@baseline, score)
 
   @riders_save(score) - @drivers_lose(score)
+}
+
+// Returns the proposal that ranks first, or the baseline if none saves time.
+pub fn Comparison.best(self) -> Score {
+  if @ranked.first() is some(first) and @net_saving(first) > 0 { first } else { @baseline }
 }
 
 // No proposal is listed below one that saves less.
