@@ -75,6 +75,69 @@ and times of day run from 0:00 to 24:00.
 | `cars 1700 per hour from 7:00 to 7:20` | one or more | Up to 50,000 an hour, evenly spread. Periods can't overlap |
 | `buses every 5 min from 7:00 to 9:00 riders 40` | one or more | One line for each route or period. `riders` are aboard at the entrance. A bus holds up to 1,000 |
 | `proposal Both ends: 0 m to 400 m and 1600 m to 2050 m` | any | A name, and the stretches where one lane is for buses only |
+| `day Wet: times 2 cars 110% shift 2 min` | up to 31 | A kind of day, as below. Its name is unique among days, and has no colon |
+
+## Several kinds of day
+One morning's number can be luck. examples/harbor_week.street is the same avenue with these lines:
+
+    day Usual: times 2
+    day Late buses: shift 2 min
+    day Wet: riders 110% capacity 1700
+    day Friday: cars 80%
+    day Weekend: times 2 cars 60% riders 50%
+
+Each listed day is run from an empty street, and the proposals are ranked on the average day. The
+file has to be valid without its days, but is only run as it stands if you list a day like `Usual`.
+
+    tmp/main examples/harbor_week.street
+
+```output
+Harbor Avenue: 2,400 m, 5 signals, 4 stops
+Every layout faces the same 7 days. The ranking and totals are for the average day.
+
+DAYS
+Day         Times   Cars  Buses  Best layout
+Usual           2  3,967     36  Both ends
+Late buses      1  3,967     36  Both ends
+Wet             1  3,967     36  Both ends
+Friday          1  3,173     36  No bus lane
+Weekend         2  2,380     36  No bus lane
+
+RANKING, in people's minutes
+Rank  Proposal                  Riders save  Drivers lose  Net saving  Worst day  Saves on
+   1  Both ends                       1,267           250       1,017       -288    4 of 7
+   2  Stop short of the bridge          598         1,229        -631     -1,327    0 of 7
+   3  Market blocks                    -724         1,229      -1,953     -4,016    0 of 7
+   4  Whole avenue                  -18,238        75,339     -93,577   -165,380    0 of 7
+
+NET SAVING BY DAY, in people's minutes
+Proposal                     Usual  Late buses       Wet   Friday  Weekend
+Both ends                    1,733       1,027     2,926     -288       -8
+Stop short of the bridge      -562      -1,240    -1,327     -697      -14
+Market blocks               -2,925      -3,489    -4,016     -290      -12
+Whole avenue              -145,550    -147,435  -165,380  -47,705   -1,711
+```
+
+A day's parts are optional, and each may come once, in any order.
+
+| Part | Range | Meaning |
+|-|-|-|
+| `times 4` | 1 to 366 | How many days are like this. The default is 1 |
+| `cars 110%` | 0% to 300% | Scales each `cars` line, to the nearest car an hour, halves up. The limit is still 50,000 |
+| `riders 125%` | 0% to 300% | Scales all of the riders' time, waits included. Dwells and the checks on a bus's load don't change |
+| `capacity 1650` | as the street's | Replaces the street's for that day |
+| `shift 2 min` | 0 s to 60 min | Every bus and its riders are due that much later, even past 24:00. Cars and signals don't move |
+
+- "Best layout" is the proposal that ranks first on that day alone, or "No bus lane" if none saves time.
+- RANKING and TOTAL TIME weigh each day's time by `times`, and only then round it.
+- "Worst day" is the least net saving on any day. "Saves on" counts the days when it's above zero.
+- AVERAGE TRIP is over all the trips of all the days, so a day with more cars weighs more.
+- The pictures show the day with the largest `times`, or the first such. They draw no bus lane, and
+  the best proposal on average or those that you name after `--draw`.
+
+`--day` runs just one day, and prints the usual report for it. A name that's no day exits with 2.
+
+    tmp/main examples/harbor_week.street --day Friday
 
 ## The model, and what to say about it at a meeting
 The street is cut into cells that take a second to drive. Each second, a cell passes on the lesser
@@ -99,7 +162,8 @@ The street starts empty, and each layout runs until everyone has left.
 
 ## Speed
 The example takes about 3 ms. A whole day on 5 km with 325 proposals, whose file
-`sh test/whole_day.sh --print` writes, takes about 0.35 s and 4 MB on four cores with AVX-512.
+`sh test/whole_day.sh --print` writes, takes about 0.35 s and 4 MB on four cores with AVX-512. Each
+`day` line is a run of its own, whatever its `times`.
 
 The model is written twice, and both give the same answers:
 - **The plain version** is src/road.stet, src/buses.stet and src/simulation.stet. Read this one, and

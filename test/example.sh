@@ -1,9 +1,10 @@
 #!/bin/sh
-# Runs the built program on the example, and checks that README.md shows what it really prints.
+# Runs the built program on the examples, and checks that README.md shows what it really prints.
 set -eu
 project=$(dirname "$0")/..
 
 "$PROGRAM" "$project/examples/harbor.street" > out
+"$PROGRAM" "$project/examples/harbor_week.street" >> out
 sed -n '/^```output$/,/^```$/p' "$project/README.md" | grep -v '^```' > shown
 test -s shown
 if grep -vxFf out shown; then
