@@ -1,6 +1,9 @@
 // Turns each layout's outcome into people's minutes, and ranks the proposals by them.
+part proofs/ranking
+
 import ./demand { Demand }
 import ./engine { simulate_all }
+import ./history { total_of }
 import ./road { units_per_car }
 import ./simulation { Outcome }
 import ./street { Layout, Street }
@@ -64,11 +67,15 @@ pub fn Comparison.net_saving(self, score: Score) -> Int {
 
 // Returns the proposal that ranks first, or the baseline if none saves time.
 pub fn Comparison.best(self) -> Score {
+  claim if is_ranked(self) {
+    net(@baseline, result) >= 0 and every score in @ranked { net(score, result) >= 0 }
+  }
+
   if @ranked.first() is some(first) and @net_saving(first) > 0 { first } else { @baseline }
 }
 
 // No proposal is listed below one that saves less.
-spec fn is_ranked(comparison: Comparison) -> Bool {
+pub spec fn is_ranked(comparison: Comparison) -> Bool {
   ranked = comparison.ranked
   every later in 0..ranked.size {
     every earlier in 0..later {
@@ -142,7 +149,7 @@ pub spec fn Sample.is_of(
 }
 
 // The score is for one run of its own layout.
-pub spec fn is_fair(score: Score, street: Street, demand: Demand, weights: Weights) -> Bool {
+spec fn is_fair(score: Score, street: Street, demand: Demand, weights: Weights) -> Bool {
   score.samples.size == 1
     and score.samples[0].is_of(street, score.layout, demand, weights)
     and has_its_minutes(score)
@@ -164,6 +171,10 @@ spec fn is_nearest(minutes: Int, time: Int, per_minute: Int) -> Bool {
   -per_minute < 2 * (minutes * per_minute - time) <= per_minute
 }
 
+pub spec fn is_average(score: Score, days: Int) -> Bool {
+  has_its_minutes(score) and score.samples.sum(each => each.weights.times) == days
+}
+
 // If riders get off in the same seconds under two layouts, neither saves them anything.
 pub proof fn only_getting_off_sooner_saves(
   a: Score,
@@ -183,6 +194,61 @@ pub proof fn only_getting_off_sooner_saves(
   spec end = max(first.seconds.size, second.seconds.size)
   first.adds_up_riders(end)
   second.adds_up_riders(end)
+  spec one = a.samples[0].outcome
+  spec other = b.samples[0].outcome
+  prove range_list(0, end).sum(at => first.riders_after(at))
+    == range_list(0, end).sum(at => second.riders_after(at))
+  prove total_of(first.seconds).riders() == total_of(second.seconds).riders()
+  prove one.riders.waiting + one.riders.on_street + one.at_stops
+    == other.riders.waiting + other.riders.on_street + other.at_stops
+  prove a.samples[0].exact_time().riders == b.samples[0].exact_time().riders
+  prove exact_time(a.samples) == a.samples[0].exact_time()
+  prove exact_time(b.samples) == b.samples[0].exact_time()
+  one_is_nearest(a.riders.total, b.riders.total, exact_time(a.samples).riders, 6000 * weights.times)
+}
+
+// The order of the days changes none of a layout's minutes.
+pub proof fn order_of_days_is_ignored(a: Score, b: Score) {
+  require has_its_minutes(a), has_its_minutes(b), is_permutation(a.samples, b.samples)
+  claim have_same_minutes(a, b)
+
+  same_time_gives_same_minutes(a, b)
+}
+
+// Nor does splitting a day into two that are alike, and have the same total `times`.
+pub proof fn splitting_a_day_is_ignored(
+  a: Score,
+  b: Score,
+  others: [Sample],
+  whole: Sample,
+  first: Sample,
+  second: Sample,
+) {
+  require has_its_minutes(a), identical(a.samples, others + [whole])
+  require has_its_minutes(b), identical(b.samples, others + [first, second])
+  require first.is_like(whole), second.is_like(whole)
+  require first.weights.times + second.weights.times == whole.weights.times
+  claim have_same_minutes(a, b)
+
+  spec all = whole.exact_time()
+  spec one = first.exact_time()
+  spec other = second.exact_time()
+  prove all == one.plus(other)
+  adds_sample(others, whole)
+  adds_sample(others, first)
+  adds_sample(others + [first], second)
+  prove identical(b.samples, others + [first] + [second])
+
+  same_time_gives_same_minutes(a, b)
+}
+
+// They differ in nothing but `times`.
+spec fn Sample.is_like(self, other: Sample) -> Bool {
+  @outcome == other.outcome and @weights == Weights { ..other.weights, times: @weights.times }
+}
+
+spec fn have_same_minutes(a: Score, b: Score) -> Bool {
+  a.riders == b.riders and a.drivers == b.drivers and a.at_stops == b.at_stops
 }
 
 pub fn compare(
@@ -197,7 +263,7 @@ pub fn compare(
       and every score in result.ranked { is_fair(score, street, demand, weights) }
   }
 
-  claim if succeeds { is_ranked_by_time(result.ranked, 1) }
+  claim if succeeds { is_ranked_by_time(result.ranked, weights.times) }
 
   // Each proposal is ranked once, against the street with no bus lane.
   claim if succeeds {
@@ -205,23 +271,35 @@ pub fn compare(
       and is_permutation(result.ranked.map(score => score.layout), proposals)
   }
 
-  rank(score_all(street, demand, weights, with_baseline(proposals)))
+  scores = score_all(street, demand, weights, proposals)
+  prove scores[1..].map(score => score.layout) == proposals
+  comparison = rank(scores)
+  proof ranks_by_time(comparison, weights.times)
+  comparison
 }
 
-pub fn with_baseline(proposals: [Layout]) -> List<Layout> {
-  [Layout.without_bus_lane()] + copy proposals
+// The first is for no bus lane, and the rest are for these proposals.
+pub spec fn are_in_order(scores: [Score], proposals: [Layout]) -> Bool {
+  scores.size == 1 + proposals.size
+    and scores[0].layout == Layout { name: "No bus lane", stretches: [] }
+    and every i in 1..scores.size { scores[i].layout == proposals[i - 1] }
 }
 
 pub fn score_all(
   street: Street,
   demand: Demand,
   weights: Weights,
-  layouts: [Layout],
+  proposals: [Layout],
 ) -> List<Score> {
+  claim if succeeds {
+    are_in_order(result, proposals)
+      and every score in result { is_fair(score, street, demand, weights) }
+  }
+
+  layouts = [Layout.without_bus_lane()] + copy proposals
   outcomes = simulate_all(street, demand, layouts)
-  List.filled_by(layouts.size, i => score_of(layouts[i], [
-    Sample { outcome: outcomes[i], weights },
-  ]))
+  samples = outcomes.map(outcome => Sample { outcome, weights })
+  List.filled_by(layouts.size, i => score_of(layouts[i], samples[i..i + 1]))
 }
 
 // The first score is the baseline's. Of the rest, the best comes first, and ties keep their order.
@@ -240,29 +318,37 @@ pub fn score_of(layout: Layout, samples: [Sample]) -> Score {
   require not samples.is_empty()
   claim result.layout == layout and identical(result.samples, samples) and has_its_minutes(result)
 
+  days = day_count(samples)
+  riders = rider_time(samples, outcome => outcome.riders.total() + outcome.at_stops)
+  riders_waiting = rider_time(samples, outcome => outcome.riders.waiting)
+  at_stops = rider_time(samples, outcome => outcome.at_stops)
+  drivers = driver_time(samples, outcome => outcome.cars.total())
+  drivers_waiting = driver_time(samples, outcome => outcome.cars.waiting)
+  prove exact_time(samples)
+    == ExactTime { days, riders, riders_waiting, at_stops, drivers, drivers_waiting }
+
+  (rider_minute, driver_minute) = (60 * 100 * days, 60 * units_per_car * 100 * days)
   Score {
     layout,
     samples,
     riders: Minutes {
-      total: rider_minutes(samples, outcome => outcome.riders.total() + outcome.at_stops),
-      waiting: rider_minutes(samples, outcome => outcome.riders.waiting),
+      total: divide_to_nearest(riders, rider_minute),
+      waiting: divide_to_nearest(riders_waiting, rider_minute),
     },
     drivers: Minutes {
-      total: driver_minutes(samples, outcome => outcome.cars.total()),
-      waiting: driver_minutes(samples, outcome => outcome.cars.waiting),
+      total: divide_to_nearest(drivers, driver_minute),
+      waiting: divide_to_nearest(drivers_waiting, driver_minute),
     },
-    at_stops: rider_minutes(samples, outcome => outcome.at_stops),
+    at_stops: divide_to_nearest(at_stops, rider_minute),
   }
 }
 
-fn rider_minutes(samples: [Sample], time: fn(Outcome) -> i128) -> Int {
-  total = sum_over_days(samples, each => time(each.outcome) * each.weights.riders)
-  divide_to_nearest(total, 60 * 100 * day_count(samples))
+fn rider_time(samples: [Sample], time: fn(Outcome) -> i128) -> i128 {
+  sum_over_days(samples, each => time(each.outcome) * each.weights.riders)
 }
 
-fn driver_minutes(samples: [Sample], time: fn(Outcome) -> i128) -> Int {
-  total = sum_over_days(samples, each => time(each.outcome) * each.weights.occupancy)
-  divide_to_nearest(total, 60 * units_per_car * 100 * day_count(samples))
+fn driver_time(samples: [Sample], time: fn(Outcome) -> i128) -> i128 {
+  sum_over_days(samples, each => time(each.outcome) * each.weights.occupancy)
 }
 
 // Counts each sample once for every day that's like it.
@@ -274,6 +360,7 @@ pub fn day_count(samples: [Sample]) -> Int { samples.sum(each => each.weights.ti
 
 pub fn divide_to_nearest(amount: i128, divisor: i128) -> Int {
   require amount >= 0, divisor >= 1
+  claim is_nearest(result, amount, divisor)
 
   Int((amount + divisor / 2) / divisor)
 }

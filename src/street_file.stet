@@ -1,8 +1,8 @@
 // Reads a street file, whose lines README.md describes.
 import unicode
-import ./buses { Stop }
+import ./buses { Stop, Trip }
 import ./day { Day }
-import ./demand { BusService, CarFlow, Demand, max_shift, seconds_per_day }
+import ./demand { BusService, CarFlow, Demand, cars_due, max_shift, seconds_per_day }
 import ./line { Line, Mistake }
 import ./measures { Distance, Scale }
 import ./ranking { Occupancy, Weights, max_times }
@@ -39,8 +39,20 @@ pub data Study {
 
 // Returns the study of that day alone.
 pub fn Study.on(self, day: Day) -> Study {
+  claim result.street == Street { ..@street, lane: day.lane } and result.proposals == @proposals
+  claim result.weights == Weights { ..@weights, riders: day.riders, times: day.times }
+  claim day.brings(result.demand, @flows, @services)
+
   flows = @flows.map(flow => day.flow(flow))
   services = @services.map(service => day.service(service))
+  prove every now: Size {
+    cars_due(flows, now) == @flows.sum(flow => day.cars_in(flow, now))
+  }
+
+  prove every trip: Trip {
+    services.count(each => each.runs(trip)) == @services.count(each => day.runs(each, trip))
+  }
+
   Study {
     ..self,
     street: Street { ..@street, lane: day.lane },
