@@ -176,9 +176,9 @@ The model is written twice, and both give the same answers:
 A `ProofOnly` field isn't kept when the program runs, and nothing in a proofs/ folder is compiled.
 
 ## What's proved, and what's tested
-The proofs start from the street, flows and bus services that were read from the file, and end at
-the ranked minutes. They cover every run that gives an answer. The numbers are those of the rules in
-NOTES.md.
+The proofs start from the street, flows, bus services and days that were read from the file, and end
+at the ranked minutes. They cover every run that gives an answer. The numbers are those of the rules
+in NOTES.md.
 
 One part of reading the file is proved too. Given the distances that were read, a stop is placed on
 the side of every signal where it's written (8). It moves a cell only if that's needed, and a signal
@@ -199,6 +199,19 @@ Proved of the ranking, whichever version ran:
   that's taken away is the same in every layout.
 - If as many riders have yet to get off after each second under two layouts, they have the same
   minutes under both (3).
+
+Proved of a file with days:
+- A day has just the file's cars, scaled, and its buses, shifted, on the street with that day's
+  capacity. The proposals are ranked for that day on runs of that day alone (9).
+- Every layout's average is over one such run of each day, weighed by that day's `times` and `riders`,
+  and only then rounded (10). Each proposal is ranked once on those averages, with the same limits on
+  its place as above (6).
+- Given the same runs, reordering them or splitting one's `times` changes none of a layout's minutes
+  (10).
+
+That a day gives the very same figures in another file, and that reordering or splitting the lines of
+a file keeps its averages and ranks, are tested on generated days. "Best layout", "Worst day",
+"Saves on", NET SAVING BY DAY, AVERAGE TRIP and the choice of a day to run or draw are only tested.
 
 Proved of each second that's run, in both versions:
 - What has arrived is exactly what's waiting, in the cells or gone, and traffic only moves from each
