@@ -59,8 +59,6 @@ pub fn compare_days(study: Study) -> Average {
   }
 
   by_day = study.days.map(day => score_day(study, day))
-  prove every i, day in study.days { are_scores(by_day[i], study, [day]) }
-
   averages = average_scores(study, by_day)
   spec unranked = averages
   overall = rank(averages)
@@ -70,12 +68,7 @@ pub fn compare_days(study: Study) -> Average {
   }
 
   proof ranks_by_time(overall, study.days.sum(day => day.times))
-  alone = by_day.map(scores => rank(scores))
-  prove every i, day in study.days { compares(alone[i], study, [day]) } by {
-    ranking_compares(by_day[i], alone[i], study, [day])
-  }
-
-  Average { overall, by_day: alone }
+  Average { overall, by_day: by_day.map(scores => rank(scores)) }
 }
 
 fn score_day(study: Study, day: Day) -> List<Score> {

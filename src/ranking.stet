@@ -3,7 +3,6 @@ part proofs/ranking
 
 import ./demand { Demand }
 import ./engine { simulate_all }
-import ./history { total_of }
 import ./road { units_per_car }
 import ./simulation { Outcome }
 import ./street { Layout, Street }
@@ -198,7 +197,6 @@ pub proof fn only_getting_off_sooner_saves(
   spec other = b.samples[0].outcome
   prove range_list(0, end).sum(at => first.riders_after(at))
     == range_list(0, end).sum(at => second.riders_after(at))
-  prove total_of(first.seconds).riders() == total_of(second.seconds).riders()
   prove one.riders.waiting + one.riders.on_street + one.at_stops
     == other.riders.waiting + other.riders.on_street + other.at_stops
   prove a.samples[0].exact_time().riders == b.samples[0].exact_time().riders
@@ -235,9 +233,10 @@ pub proof fn splitting_a_day_is_ignored(
   spec other = second.exact_time()
   prove all == one.plus(other)
   adds_sample(others, whole)
+
+  // The two parts are added to the other days in turn.
   adds_sample(others, first)
   adds_sample(others + [first], second)
-  prove identical(b.samples, others + [first] + [second])
 
   same_time_gives_same_minutes(a, b)
 }

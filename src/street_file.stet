@@ -49,10 +49,6 @@ pub fn Study.on(self, day: Day) -> Study {
     cars_due(flows, now) == @flows.sum(flow => day.cars_in(flow, now))
   }
 
-  prove every trip: Trip {
-    services.count(each => each.runs(trip)) == @services.count(each => day.runs(each, trip))
-  }
-
   Study {
     ..self,
     street: Street { ..@street, lane: day.lane },

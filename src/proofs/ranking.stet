@@ -11,6 +11,8 @@ proof fn same_time_gives_same_minutes(a: Score, b: Score) {
   claim have_same_minutes(a, b)
 
   spec time = exact_time(a.samples)
+
+  // Each figure is the one whole number that's nearest to its time.
   one_is_nearest(a.riders.total, b.riders.total, time.riders, 6000 * time.days)
   one_is_nearest(a.riders.waiting, b.riders.waiting, time.riders_waiting, 6000 * time.days)
   one_is_nearest(a.at_stops, b.at_stops, time.at_stops, 6000 * time.days)
