@@ -1,9 +1,7 @@
 # Notes
 
 ## Open questions about the spec
-- **Should a picture mark a stop that falls in a signal's column?** Decided: no, it shows just the
-  signal, as it always has. A street of over 60 cells has several in a column, so a stop that was
-  moved past a signal is sometimes hidden by it, as one that's written in that cell is.
+None.
 
 ## Rules that must always hold
 1. No traffic appears or vanishes. Every fraction of a car that has arrived is waiting to enter, on
@@ -21,6 +19,8 @@
 9. A day's figures are just what that day gives alone, whatever other days the file lists.
 10. Every layout is averaged over the same days with the same weights. Reordering the days, or
     splitting one into two alike with the same total `times`, changes no average and no rank.
+11. Cars and buses that the file has outside the hours of `--from` and `--to` change nothing in the
+    report.
 
 ## Other rules that a user would notice
 - The ranking goes by the printed minutes, so that the table is in order and adds up.
@@ -38,6 +38,7 @@
   before a signal which rounds to the entrance.
 - A stop at exactly a signal's distance is before the signal. But one at the entrance is in the first
   cell, so it's after a signal there.
+- Where a stop shares a signal's column, a picture shows just the signal.
 - Buses never pass each other, and a stop serves one at a time. Riders get off and on as it arrives.
 - A bus stays a cell behind the one ahead. So buses that come closer together than a jammed cell's
   worth of cars take longer than the cars do.
@@ -60,3 +61,9 @@
 - A file with days has to be free of mistakes without them, but needn't clear without them.
 - Each day's minutes and the average day's are rounded separately. So a net saving can be a little off
   the average of its row in NET SAVING BY DAY, and even below its "Worst day".
+- The heading names the hours whenever `--from` or `--to` is given, even if they're the whole day.
+- A `buses` period that's cut to those hours ends where it's written or at `--to`, and not at its last
+  bus. The heading's times and the pictures go at least that far.
+- A first remaining bus may be due partway through a minute. The report's times leave out the seconds.
+- Times that can't be read or are out of order are refused before the file is read. A mistake in the
+  file is reported before hours that have no bus. A jam outside the hours is no mistake, and isn't run.
