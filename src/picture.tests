@@ -41,6 +41,20 @@ test "a queue grows back from a red signal, spills outside and then clears" {
     """
 }
 
+// Each column shows two cells, and the first stop is in the cell after the signal's.
+test "a stop in a signal's column shows just the signal" {
+  lines = """
+    length 1200 m
+    signal at 30 m cycle 60 s green 30 s
+    stop at 40 m dwell 0 s
+    stop at 80 m dwell 0 s
+    cars 0 per hour from 7:00 to 7:01
+    proposal P: 0 m to 100 m
+    """
+
+  expect drawing(lines).contains("\n  Time  Waiting  S b\n")
+}
+
 test "columns cover every cell, on a street of any length" (size: u8) {
   cell_count = Int(size) + 1
   var covered = 0
