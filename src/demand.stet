@@ -13,7 +13,18 @@ pub data Period { start: Size, end: Size } where start < end <= seconds_per_day 
 
 fn Period.has(self, now: Size) -> Bool { @start <= now < @end }
 
+// Returns none if no time is left between them.
+fn Period.between(start: Size, end: Size) -> Period? {
+  if start < end { Period { start, end } } else { none }
+}
+
 pub data CarFlow { period: Period, per_hour: Size }
+
+// Returns the part that's in these hours, if any is.
+pub fn CarFlow.during(self, hours: Period) -> CarFlow? {
+  start = max(@period.start, hours.start)
+  CarFlow { ..self, period: try Period.between(start, min(@period.end, hours.end)) }
+}
 
 // The units that these flows bring in the second that starts at `now`.
 pub spec fn cars_due(flows: [CarFlow], now: Int) -> Int {
@@ -30,6 +41,13 @@ pub spec fn BusService.runs(self, trip: Trip) -> Bool {
 }
 
 pub fn BusService.bus_count(self) -> Size { (@period.end - @period.start).ceil_div(@headway) }
+
+// Returns the buses that are due in these hours, if any are. It starts with the first of them, so
+// they keep their timetable.
+pub fn BusService.during(self, hours: Period) -> BusService? {
+  start = @period.start + max(hours.start - @period.start, 0).round_up(@headway)
+  BusService { ..self, period: try Period.between(start, min(@period.end, hours.end)) }
+}
 
 // A time in which the cars' rate doesn't change, and no bus service starts or ends.
 pub data Spell {

@@ -2,7 +2,7 @@
 import unicode
 import ./buses { Stop, Trip }
 import ./day { Day }
-import ./demand { BusService, CarFlow, Demand, cars_due, max_shift, seconds_per_day }
+import ./demand { BusService, CarFlow, Demand, Period, cars_due, max_shift, seconds_per_day }
 import ./line { Line, Mistake }
 import ./measures { Distance, Scale }
 import ./ranking { Occupancy, Weights, max_times }
@@ -24,7 +24,7 @@ const max_day_lines = 31
 const default_capacity = 1800
 const default_occupancy = 120
 
-// Everything that a street file says.
+// Everything that a street file says, or its part for some hours or one day.
 pub data Study {
   name: Text,
   scale: Scale,
@@ -35,6 +35,18 @@ pub data Study {
   weights: Weights,
   proposals: List<Layout>,
   days: List<Day>,
+  hours: Period? = none,  // that the flows and services have been cut to
+}
+
+pub data NoBusDue { hours: Period }
+
+// Returns the study of those hours alone. A day's shift moves the buses that are left.
+pub fn Study.during(self, hours: Period) -> Study {
+  flows = @flows.filter_map(flow => flow.during(hours))
+  services = @services.filter_map(service => service.during(hours))
+  if services.is_empty() { fail NoBusDue { hours } }
+
+  Study { ..self, demand: Demand.new(flows, services), flows, services, hours }
 }
 
 // Returns the study of that day alone.
