@@ -166,11 +166,10 @@ pub fn Line.occupancy(edit self) -> Occupancy {
 
 // Reads "from 7:00 to 9:30".
 pub fn Line.period(edit self) -> Period {
-  what = "a time of day from 0:00 to 24:00"
   @word("from")
-  start = @next(what, time_of_day)
+  start = @next(a_time_of_day, time_of_day)
   @word("to")
-  end = @next(what, time_of_day)
+  end = @next(a_time_of_day, time_of_day)
   if end <= start {
     fail @mistake("the period has to end after it starts, on a 24-hour clock")
   }
@@ -178,7 +177,9 @@ pub fn Line.period(edit self) -> Period {
   Period { start, end }
 }
 
-fn time_of_day(word: Str) -> Size? {
+pub const a_time_of_day = "a time of day from 0:00 to 24:00"
+
+pub fn time_of_day(word: Str) -> Size? {
   (hour_digits, some(minute_digits)) = word.cut(':') else return none
   if hour_digits.size > 2 or minute_digits.size != 2 { return none }
 

@@ -1,4 +1,4 @@
-// buslane FILE [--day NAME] [--draw NAME]...
+// buslane FILE [--from TIME] [--to TIME] [--day NAME] [--draw NAME]...
 //
 // Exits with 1 for a mistake in the street file, 2 for a wrong command line or a file that can't be
 // read, and 3 if output was lost.
@@ -7,24 +7,52 @@ import io
 import system
 import ./average { compare_days }
 import ./day { JammedDay }
-import ./line { Mistake }
+import ./demand { Period }
+import ./line { Mistake, a_time_of_day, time_of_day }
 import ./picture
 import ./ranking { Comparison, Score }
-import ./report
+import ./report { hours_text }
 import ./simulation { NeverClears, max_days }
-import ./street_file { Study }
+import ./street_file { NoBusDue, Study }
 
 // Compares the time that people spend on a street with and without a bus lane.
 data Options {
   file: cli.File,    // the street, its demand and the proposals
+  from: Text?,       // start with an empty street at this time of day, such as 7:30
+  to: Text?,         // leave out the cars and buses that are due at this time of day or later
   day: Text?,        // run only this day of the file
   draw: List<Text>,  // draw this proposal's queues in place of the best one's; may be repeated
 }
 
-Options is cli.Cli { file as "FILE", day as "--day NAME", draw as "--draw NAME" }
+Options is cli.Cli {
+  file as "FILE",
+  from as "--from TIME",
+  to as "--to TIME",
+  day as "--day NAME",
+  draw as "--draw NAME"
+}
 
 data NoSuchDay { name: Text }
 data NoSuchProposal { name: Text }
+data WrongHours { message: Text }
+
+// Returns none if neither time is given.
+fn read_hours(from: Text?, to: Text?) -> Period? {
+  if from is none and to is none { return none }
+
+  start = read_time("--from", from else "0:00")
+  end = read_time("--to", to else "24:00")
+  if end <= start {
+    fail WrongHours { message: "--to has to be after --from, on a 24-hour clock" }
+  }
+
+  Period { start, end }
+}
+
+fn read_time(option: Str, word: Str) -> Size {
+  time_of_day(word)
+    else fail WrongHours { message: "{option}: expected {a_time_of_day}, but found '{word}'" }
+}
 
 fn scores_to_draw(comparison: Comparison, names: [Text]) -> List<Score> {
   var scores: List<Score> = [comparison.baseline]
@@ -39,8 +67,9 @@ fn scores_to_draw(comparison: Comparison, names: [Text]) -> List<Score> {
   scores
 }
 
-fn output_for(text: Str, to_draw: [Text], only_day: Text? = none) -> Text {
-  study = street_file.read_study(text)
+fn output_for(text: Str, to_draw: [Text], only_day: Text? = none, hours: Period? = none) -> Text {
+  var study = street_file.read_study(text)
+  if hours is some(given) { study = study.during(given) }
   if only_day is some(name) {
     day = study.days.first_where(each => each.name == name) else fail NoSuchDay { name }
     return one_day(study.on(day), to_draw) catch NeverClears { layout } {
@@ -75,13 +104,15 @@ fn complain(exit_code: u8, message: Str) -> u8 {
 
 fn main() -> u8 {
   options = cli.read<Options>("buslane") catch e { return cli.report(e) }
+  hours = read_hours(options.from, options.to) catch e { return complain(2, e.message) }
   text = io.read_text(options.file.path()) catch e { return complain(2, "{e}") }
-  output = output_for(text, options.draw, options.day) catch e {
+  output = output_for(text, options.draw, options.day, hours) catch e {
     return match e {
       Mistake { line: some(line), message } => complain(1, "line {line}: {message}")
       Mistake { line: none, message } => complain(1, message)
       NeverClears { layout } => complain(1, still_jammed(layout))
       JammedDay { layout, day } => complain(1, "day '{day}': {still_jammed(layout)}")
+      NoBusDue { hours: empty } => complain(2, "no bus is due from {hours_text(empty)}")
       NoSuchDay { name } => complain(2, "--day: there's no day named '{name}'")
       NoSuchProposal { name } => complain(2, "--draw: there's no proposal named '{name}'")
     }

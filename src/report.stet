@@ -2,7 +2,7 @@
 import unicode { Align, format_table }
 import ./average { Average }
 import ./day { Day }
-import ./demand { Demand }
+import ./demand { Demand, Period }
 import ./measures { Scale }
 import ./ranking { Comparison, Sample, Score, day_count, divide_to_nearest, sum_over_days }
 import ./road { units_per_car }
@@ -40,10 +40,11 @@ fn heading(study: Study, faced: Str) -> Text {
   street = study.street
   signals = street.signals.size.with_noun("signal", "signals")
   stops = street.stops.size.with_noun("stop", "stops")
+  only = study.hours.map(hours => "This report is for {hours_text(hours)} only.\n") else ""
   """
     {study.name}: {study.scale.place(street.lanes.size)}, {signals}, {stops}
     Every layout faces the same {faced}.
-
+    {only}
     """
 }
 
@@ -162,6 +163,8 @@ fn stretches_text(scale: Scale, layout: Layout) -> Text {
     )
     .join(" and ")
 }
+
+pub fn hours_text(hours: Period) -> Text { "{clock(hours.start)} to {clock(hours.end)}" }
 
 // Writes a time of day. Hours go on counting after midnight, as they do in a bus timetable.
 pub fn clock(time: Size) -> Text { "{time / 3600}:{(time / 60 % 60).zero_pad(2)}" }

@@ -41,7 +41,7 @@ pub data Study {
 pub data NoBusDue { hours: Period }
 
 // Returns the study of those hours alone. A day's shift moves the buses that are left.
-pub fn Study.during(self, hours: Period) -> Study {
+pub fn Study.during(take self, hours: Period) -> Study {
   flows = @flows.filter_map(flow => flow.during(hours))
   services = @services.filter_map(service => service.during(hours))
   if services.is_empty() { fail NoBusDue { hours } }
