@@ -759,3 +759,97 @@ test "a mistake outside the hours is still refused, even if they have no bus" wi
     expect run_command("in --to 1:00") == failure(1, message)
   })
 }
+
+// The signal's cycle doesn't divide a minute, so it matters that it keeps its timing.
+const one_corner = """
+  street Corner
+  length 300 m
+  speed 36 km/h
+  lanes 3
+  signal at 280 m cycle 70 s green 28 s offset 10 s
+  stop at 100 m dwell 5 s on 7 off 3
+  proposal Through: 0 m to 300 m
+  proposal Setback: 80 m to 200 m
+  """
+
+fn minutes(start: Size, end: Size) -> Period { Period { start: 60 * start, end: 60 * end } }
+
+fn period_text(start: Size, end: Size) -> Text { "from {hours_text(minutes(start, end))}" }
+
+// `inside` has only what's due in the hours, like a copy that was edited by hand. `whole` has the
+// same lines, which go on past each end that they can, and others. Times are in minutes.
+test "cars and buses outside the hours change nothing in the report" (_seed: u8) {
+  from = sim.one_of([60, 1370, 60 + Sim.below(1300)])
+  to = from + 2 + Sim.below(8)
+  (early, late) = (from - Sim.below(30), to + Sim.below(30))
+  days = sim.one_of(["", "day A: times 2 shift {Sim.below(600)} s cars 110%\nday B:"])
+  var inside = "{one_corner}\n{days}\n"
+  var whole = "{inside}cars 45000 per hour {period_text(0, early)}\n"
+  whole.add("cars 3000 per hour {period_text(late, 1440)}\n")
+  whole.add("buses every 1 min {period_text(0, from)} riders 9\n")
+  whole.add("buses every {to - from + 1} min {period_text(from - 1, 1440)} riders 9\n")
+
+  has_cars = Sim.below(4) > 0
+  if has_cars {
+    (cars, change) = (Sim.below(4000), from + 1 + Sim.below(to - from - 1))
+    inside.add("cars {cars} per hour {period_text(from, change)}\n")
+    whole.add("cars {cars} per hour {period_text(early, change)}\n")
+    if Sim.below(2) == 0 {
+      inside.add("cars 900 per hour {period_text(change, to)}\n")
+      whole.add("cars 900 per hour {period_text(change, late)}\n")
+    }
+  } else {
+    inside.add("cars 0 per hour from 0:00 to 0:01\n")  // A file has to have such a line.
+  }
+
+  for route in 1..=1 + Sim.below(2) {
+    headway = 1 + Sim.below(5)
+    first = from + Sim.below(min(headway, to - from))
+    earliest = first - headway * Sim.below(4)
+    inside.add("buses every {headway} min {period_text(first, to)} riders {30 * route}\n")
+    whole.add("buses every {headway} min {period_text(earliest, late)} riders {30 * route}\n")
+  }
+
+  day: Text? = if not days.is_empty() and Sim.below(2) == 0 { "A" } else { none }
+  hours = minutes(from, to)
+  output = output_for(whole, [], day, hours)
+  expect output == output_for(inside, [], day, hours)
+  if has_cars {
+    expect output.replace("This report is for {hours_text(hours)} only.\n", "")
+      == output_for(inside, [], day)
+  }
+}
+
+test "the whole day gets the usual report, and its hours are named" with scenarios {
+  only = "This report is for 0:00 to 24:00 only.\n"
+  expect report_on(two_peaks, each("--from 00:00", "--to 24:00"))
+    == output_for(two_peaks, []).replace("to 17:15.\n", "to 17:15.\n{only}")
+}
+
+// The 8:00 is left out, though it's shifted into the hours, and the 8:10 is shifted out of them.
+test "buses are chosen before a day's shift moves them" {
+  lines = "{short_street.replace("8:01 riders", "8:30 riders")}\nday Late: shift 4 min"
+  expect output_for(lines, [], "Late", minutes(482, 492))
+    .contains("0 cars and 2 buses, from 8:09 to 8:16.\n")
+  expect output_for(lines, [], each(none, "Late"), minutes(481, 485)) fails NoBusDue { .. }
+}
+
+// The bus is due at 8:01:30. It gets to the signal 10 s later, and waits 20 s for green.
+test "the first bus that's left may be due partway through a minute" {
+  lines = """
+    {short_street.replace("5 min from 8:00 to 8:01", "90 s from 8:00 to 8:03")}
+    signal at 100 m cycle 60 s green 30 s
+    """
+
+  output = output_for(lines, [], none, minutes(481, 490))
+  expect output.contains("0 cars and 1 bus, from 8:01 to 8:03.\n")
+  expect rows_of("AVERAGE TRIP", output) == ["No bus lane  0:40    -  -"]
+  expect time_drawn(output) == "8:01 to 8:02"
+}
+
+test "a jam outside the hours isn't run" {
+  lines = "{short_street}\ncapacity 1\ncars 50000 per hour from 9:00 to 10:00"
+  expect output_for(lines, []) fails NeverClears { .. }
+  expect output_for(lines, [], none, minutes(0, 540))
+    .contains("0 cars and 1 bus, from 8:00 to 8:01.")
+}
