@@ -13,6 +13,11 @@ pub data Period { start: Size, end: Size } where start < end <= seconds_per_day 
 
 fn Period.has(self, now: Size) -> Bool { @start <= now < @end }
 
+// What's left of an amount that's due at this time, if only what's due in the period is run.
+pub spec fn Period.only(self, due: Int, amount: Int) -> Int {
+  if @start <= due < @end { amount } else { 0 }
+}
+
 // Returns none if no time is left between them.
 fn Period.between(start: Size, end: Size) -> Period? {
   if start < end { Period { start, end } } else { none }
@@ -22,6 +27,12 @@ pub data CarFlow { period: Period, per_hour: Size }
 
 // Returns the part that's in these hours, if any is.
 pub fn CarFlow.during(self, hours: Period) -> CarFlow? {
+  claim if result is some(cut) { cut.per_hour == @per_hour }
+  claim every now: Int {
+    (result is some(cut) and cut.period.start <= now < cut.period.end)
+      == (@period.start <= now < @period.end and hours.start <= now < hours.end)
+  }
+
   start = max(@period.start, hours.start)
   CarFlow { ..self, period: try Period.between(start, min(@period.end, hours.end)) }
 }
@@ -45,6 +56,13 @@ pub fn BusService.bus_count(self) -> Size { (@period.end - @period.start).ceil_d
 // Returns the buses that are due in these hours, if any are. It starts with the first of them, so
 // they keep their timetable.
 pub fn BusService.during(self, hours: Period) -> BusService? {
+  claim every trip: Trip {
+    (result is some(cut) and cut.runs(trip))
+      == (@runs(trip) and hours.start <= trip.due < hours.end)
+  }
+
+  claim if result is some(cut) { cut.period.end == min(@period.end, hours.end) }
+
   start = @period.start + max(hours.start - @period.start, 0).round_up(@headway)
   BusService { ..self, period: try Period.between(start, min(@period.end, hours.end)) }
 }

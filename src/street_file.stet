@@ -1,4 +1,6 @@
 // Reads a street file, whose lines README.md describes.
+part proofs/street_file
+
 import unicode
 import ./buses { Stop, Trip }
 import ./day { Day }
@@ -42,10 +44,63 @@ pub data NoBusDue { hours: Period }
 
 // Returns the study of those hours alone. A day's shift moves the buses that are left.
 pub fn Study.during(take self, hours: Period) -> Study {
+  spec whole = old self
+
+  // Just the cars and buses that the file has in those hours arrive.
+  claim if succeeds {
+    every now: Size {
+      result.demand.cars_in(now - result.demand.start)
+        == hours.only(now, cars_due(whole.flows, now))
+    }
+  }
+
+  claim if succeeds {
+    every trip: Trip {
+      result.demand.trips.count_of(trip)
+        == hours.only(trip.due, whole.services.count(each => each.runs(trip)))
+    }
+  }
+
+  // That's so on any day too. The timetable chooses the buses, wherever a shift then takes them.
+  claim if succeeds {
+    every day: Day {
+      every now: Size {
+        result.flows.sum(flow => day.cars_in(flow, now))
+          == hours.only(now, whole.flows.sum(flow => day.cars_in(flow, now)))
+      }
+    }
+  }
+
+  claim if succeeds {
+    every day: Day {
+      every trip: Trip {
+        result.services.count(each => day.runs(each, trip))
+          == hours.only(trip.due - day.shift, whole.services.count(each => day.runs(each, trip)))
+      }
+    }
+  }
+
+  claim if succeeds {
+    result.street == whole.street
+      and result.weights == whole.weights
+      and result.proposals == whole.proposals
+      and result.days == whole.days
+  }
+
+  // It's refused just if no bus is due then.
+  claim if succeeds { not result.demand.trips.is_empty() }
+  claim if fails {
+    every trip: Trip {
+      if hours.start <= trip.due < hours.end { not whole.services.any(each => each.runs(trip)) }
+    }
+  }
+
   flows = @flows.filter_map(flow => flow.during(hours))
   services = @services.filter_map(service => service.during(hours))
   if services.is_empty() { fail NoBusDue { hours } }
 
+  proof keeps_cars(@flows, hours)
+  proof keeps_buses(@services, hours)
   Study { ..self, demand: Demand.new(flows, services), flows, services, hours }
 }
 
