@@ -47,3 +47,15 @@ grep -Eq "^ +1  0 to 22 +77,248 +-30,702 +107,950$" out
 
 # Tuning must change nothing that it prints.
 test "$(cksum < out)" = "1785021549 64964"
+
+# The evening peak gives what a copy that's edited by hand does, apart from the line that names it.
+{
+  grep -Ev '^(cars|buses) ' day
+  grep -E '^cars .* from 1[5-8]:00 ' day
+  echo "buses every 5 min from 15:00 to 19:00 riders 30"
+  echo "buses every 10 min from 15:02 to 19:00 riders 20"
+} > evening
+"$PROGRAM" evening > by_hand
+"$PROGRAM" day --from 15:00 --to 19:00 > out
+test "$(sed -n 3p out)" = "This report is for 15:00 to 19:00 only."
+sed 3d out | cmp - by_hand
