@@ -53,8 +53,8 @@ Both ends
                 0                                                    2,400 m
 ```
 
-It exits with 1 for a mistake in the file or a jam that never clears, with 2 for a wrong command line
-or an unreadable file, and with 3 if the report couldn't be written.
+It exits with 1 for a mistake in the file or a jam that never clears, with 2 for a wrong command line,
+an unreadable file or hours that have no bus, and with 3 if the report couldn't be written.
 
 ## The street file
 Start from a copy of examples/harbor.street. Lines may come in any order, and `#` starts a comment.
@@ -139,6 +139,40 @@ A day's parts are optional, and each may come once, in any order.
 
     tmp/main examples/harbor_week.street --day Friday
 
+## Part of the day
+One file can cover the whole day, and give a report for each peak. `--from` and `--to` are written
+like the file's times of day. Either may be given alone, and the other is then 0:00 or 24:00.
+
+    tmp/main examples/harbor.street --from 7:15 --to 8:30
+
+```output
+Harbor Avenue: 2,400 m, 5 signals, 4 stops
+Every layout faces the same 2,792 cars and 22 buses, from 7:15 to 8:30.
+This report is for 7:15 to 8:30 only.
+
+RANKING, in people's minutes
+Rank  Proposal                  Riders save  Drivers lose  Net saving
+   1  Both ends                       1,687           183       1,504
+   2  Stop short of the bridge        1,261         1,282         -21
+   3  Market blocks                    -620         1,282      -1,902
+   4  Whole avenue                   -8,655        62,943     -71,598
+```
+
+**Start before the queues form.** The street is empty at `--from`, so any queue that would be there
+by then is missing, and so is the delay that it causes. The pictures of the whole day show when they
+begin. Here that's at 7:20, and `--from 7:50` would make "Stop short of the bridge" look like a saving.
+
+- Only the cars and buses that are due at the entrance in those hours are run. One that's due at
+  `--from` is in, and one that's due at `--to` is out. Each trip counts in full, even past `--to`.
+- Buses keep their timetable, and signals their timing. With `buses every 10 min from 7:02 to 9:00`,
+  `--from 7:30` begins with the 7:32. If there are no cars in those hours, the buses run alone.
+- The heading's counts and times, and the pictures' start, go by the periods that are left, cut to
+  those hours. A `buses` period starts with its first remaining bus, and is dropped if it has none.
+- Both work with days, `--day` and `--draw`. The file's timetable chooses the buses, and a day's
+  `shift` moves them afterward.
+- It exits with 2 if a time can't be read, if `--to` isn't after `--from`, or if no bus is due in those
+  hours. A mistake in the file is still refused, even outside them.
+
 ## The model, and what to say about it at a meeting
 The street is cut into cells that take a second to drive. Each second, a cell passes on the lesser
 of what it can send and what the next can receive (the cell transmission model), in whole units of
@@ -212,6 +246,15 @@ Proved of a file with days:
 That a day gives the very same figures in another file, and that reordering or splitting the lines of
 a file keeps its averages and ranks, are tested on generated days. "Best layout", "Worst day",
 "Saves on", NET SAVING BY DAY, AVERAGE TRIP and the choice of a day to run or draw are only tested.
+
+Proved of part of the day, given the hours that were read:
+- Just the cars and buses that the file has in those hours arrive, each at its own time (11). The
+  street, its signals, the proposals and the days stay as they are.
+- That holds on each day too, whose buses are chosen before they're shifted.
+- The hours are refused just if no bus is due in them.
+
+That the printed report is the very same, whatever the file has outside the hours, is tested on
+generated files (11). Reading the two options, the heading and the pictures' start are only tested.
 
 Proved of each second that's run, in both versions:
 - What has arrived is exactly what's waiting, in the cells or gone, and traffic only moves from each

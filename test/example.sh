@@ -5,6 +5,7 @@ project=$(dirname "$0")/..
 
 "$PROGRAM" "$project/examples/harbor.street" > out
 "$PROGRAM" "$project/examples/harbor_week.street" >> out
+"$PROGRAM" "$project/examples/harbor.street" --from 7:15 --to 8:30 >> out
 sed -n '/^```output$/,/^```$/p' "$project/README.md" | grep -v '^```' > shown
 test -s shown
 if grep -vxFf out shown; then
