@@ -210,100 +210,88 @@ The model is written twice, and both give the same answers:
 A `ProofOnly` field isn't kept when the program runs, and nothing in a proofs/ folder is compiled.
 
 ## What's proved, and what's tested
-The proofs start from the street, flows, bus services and days that were read from the file, and end
-at the ranked minutes. They cover every run that gives an answer. The numbers are those of the rules
-in NOTES.md.
+The proofs cover the steps from what was read in the file to the ranked minutes, in every run that
+gives an answer. Nearly every real street runs on the packed version, of which less is proved than of
+the plain one. The numbers in parentheses are those of the rules in NOTES.md.
 
-One part of reading the file is proved too. Given the distances that were read, a stop is placed on
-the side of every signal where it's written (8). It moves a cell only if that's needed, and a signal
-only gets it refused if the street has no cell on that side. Refusing two stops in one cell is only
-tested.
+Proved of each second that's run, in both versions:
+- No traffic appears or vanishes, and it only moves from each place to the next (1). No cell
+  overfills, and no number wraps in the loops that move traffic.
+- Free space travels back through a queue at the slowest speed that lets a lane carry its capacity.
+- No car or bus crosses a red signal (2). No bus reverses or goes over the speed limit (5).
+- Cars and buses arrive just when they're due, and leave only by the exit (3).
+- Every rider is counted once, on a bus or at a stop, until they get off (3, 4).
+- No bus gets past a stop until that stop's riders have got off and on.
 
-Proved of the ranking, whichever version ran:
-- Each proposal is ranked once, on a run of its own layout, against a run with no bus lane. None is
-  ranked below one with a smaller net saving, in rounded minutes, and the rounding can only swap two
+Proved of the ranking, in both versions:
+- Each proposal is ranked once, on a run of its own layout, against a run with no bus lane.
+- None is ranked below one with a smaller net saving, in rounded minutes. Rounding can only swap two
   that are under two minutes apart (6).
-- The demand has just the cars of the flows in each second, and one bus for each that a service runs.
-  Every ranked layout has served all of it (3), and its run ends with no car or bus left (4).
-- A layout's minutes, for riders and for drivers, are the sum over every second of its run of all
-  who were waiting to enter or on the street, to the nearest minute (4). src/history.stet has the
-  terms for this.
-- The riders' minutes also have their wait at stops (4). That's each second from when their bus was
-  due at the entrance until it got to them, less the time until it was due at their stop. The part
-  that's taken away is the same in every layout.
-- If as many riders have yet to get off after each second under two layouts, they have the same
-  minutes under both (3).
+- Every layout gets just the cars and buses that were read (3), and runs until they've all left (4).
+- A layout's minutes add up everyone who was waiting to enter or on the street in each second, to the
+  nearest minute (4).
+- Riders at a stop are also charged from when their bus is due there until they get on (4). It's due
+  at the same time in every layout.
+- If riders get off in the same seconds under two layouts, neither saves them anything (3).
+
+Proved of a stop's place:
+- The cell that's chosen for it is on the side of every signal where it's written (8).
+- It moves a cell only if that's needed. A signal only gets it refused if the street has no cell on
+  that side.
 
 Proved of a file with days:
 - A day has just the file's cars, scaled, and its buses, shifted, on the street with that day's
   capacity. The proposals are ranked for that day on runs of that day alone (9).
 - Every layout's average is over one such run of each day, weighed by that day's `times` and `riders`,
-  and only then rounded (10). Each proposal is ranked once on those averages, with the same limits on
-  its place as above (6).
+  and only then rounded (10). The proposals are ranked on those averages by the rules above.
 - Given the same runs, reordering them or splitting one's `times` changes none of a layout's minutes
   (10).
 
-That a day gives the very same figures in another file, and that reordering or splitting the lines of
-a file keeps its averages and ranks, are tested on generated days. "Best layout", "Worst day",
-"Saves on", NET SAVING BY DAY, AVERAGE TRIP and the choice of a day to run or draw are only tested.
-
-Proved of part of the day, given the hours that were read:
+Proved of part of the day:
 - Just the cars and buses that the file has in those hours arrive, each at its own time (11). The
   street, its signals, the proposals and the days stay as they are.
 - That holds on each day too, whose buses are chosen before they're shifted.
-- The hours are refused just if no bus is due in them.
+- Hours that are otherwise valid are refused if, and only if, no bus is due in them.
 
-That the printed report is the very same, whatever the file has outside the hours, is tested on
-generated files (11). Reading the two options, the heading and the pictures' start are only tested.
+Proved of the plain version, but not in full of the packed one:
+- Unless a signal is red, each cell passes on exactly the lesser of what it can send and what the
+  next can receive. The one exception is a bus at a stop in a shared lane, which closes just one lane.
+  The packed version is proved to pass no more than its lanes can carry. That it holds nothing back,
+  apart from that one lane, is only tested.
+- A bus goes at the speed of its lane, unless it's at a stop or right behind another bus (5). It gets
+  to no stop before it's due there, so nobody's wait is less than nothing. In the packed version,
+  both are only tested.
 
-Proved of each second that's run, in both versions:
-- What has arrived is exactly what's waiting, in the cells or gone, and traffic only moves from each
-  place to the next (1). No cell overfills, and no number wraps in the loops that move traffic.
-- Free space travels back through a queue at the slowest speed that lets a lane carry its capacity.
-- No car traffic and no bus crosses a red signal (2). No bus reverses or goes over the speed
-  limit (5).
-- Cars and buses arrive just when the demand says, and leave only by the exit (3).
-- The riders who are counted as on a bus are those of every one that has arrived and not left: the
-  ones that it came with, and those who got on less those who got off at the stops that it has served.
-  The rest of its riders are counted at their stops, so everyone counts until they get off (3, 4).
-- No bus misses a stop.
-
-Proved of the plain version alone:
-- At a green or where there's no signal, a boundary passes exactly the lesser of what can be sent and
-  received. The one exception is a bus at a stop in a shared lane, which closes just one lane.
-- A bus on the street goes at the speed of its lane, unless it's at a stop or right behind another
-  bus (5). It gets to no stop before it's due there, so nobody's wait is less than nothing.
-
-Where the proofs of the packed version stop:
-- **Flows.** Each layout's cells are proved to have its own lanes' room, and a boundary to be shut
-  just when a signal there is red. Any other passes the lesser of what can be sent and received, up
-  to a limit that's never above its lanes' capacity. That the limit is only lowered by a standing
-  bus, and by one lane, is only tested.
-- **Buses.** That they go at their lane's speed and are never early at a stop is only tested. So is
-  the moment at which riders change from waiting, outside or at a stop, to being on the street, which
-  doesn't change their total.
-- **Skipping ahead.** It's proved to skip only when the cells, the line and the buses are exactly as
-  they were a round ago, and the signals and the demand repeat with that round. For the timetable,
-  that's checked before each skip, and the seconds are run if it doesn't. Each skipped second is
-  proved to be charged as the one a round before it was, and the run to go on with just the demand's
-  cars and buses counted. That running those seconds would have given the same is only tested.
-
-The tests of those compare the packed version with the plain one on generated streets: every cell in
-each second, and each run's totals and queues.
+The packed version also skips ahead. It's proved to do so only when the street and the line outside
+are exactly as they were some time before, and the signals, cars and buses repeat in that time. For
+the timetable, that's checked before each skip. Each skipped second is proved to be charged like the
+one that it repeats. That running those seconds would have given the same is only tested.
 
 Only tested, in both versions:
-- The rest of reading the file, reporting its mistakes (7) and turning it into cells, and the printed
-  tables and pictures.
-- That a street which can clear does so, and gets an answer. The proofs would also hold of a program
-  that called every street jammed.
-- How long a bus stands at a stop, that one alone on an empty street is never late, that it waits its
-  turn at the entrance, and that ties keep their order.
+- **Reading and printing.** That's the options, the rest of reading the file, its mistakes (7), and
+  the heading, tables and pictures. It includes working out "Best layout", "Worst day", "Saves on",
+  NET SAVING BY DAY and AVERAGE TRIP.
+- **Joining the steps.** That the stops' chosen cells, the cars and buses that were read, and the day
+  and hours that you asked for are the ones that are handed on to be run.
+- **When riders get on and off.** That it's as soon as their bus reaches the stop, and that their
+  time ends as soon as it passes the exit. The riders' minutes depend on this.
+- **A bus's waits.** That it stands for its dwell, waits its turn at the entrance, and is never late
+  when it's alone on an empty street.
+- **Comparing two files.** That a day gives the same figures in another file (9), and that reordering
+  or splitting `day` lines keeps the averages and ranks (10). Also that cars and buses outside the
+  hours change nothing in the report (11). But where a `buses` line is written to end can still move
+  the heading's end time and the pictures' rows.
+- **Getting an answer.** That a street which can clear does so. The proofs would also hold of a
+  program that called every street jammed.
+- **Ties.** That proposals which tie keep the file's order.
 
-The tests compare the plain road with the textbook's rule, and whole runs with cases worked out by
-hand, including the textbook delay at a signal. They also check that a bus in shared lanes keeps pace
-with the cars, and that the riders' minutes match a ledger of when each one starts and gets off. The
-model hasn't been compared with a real street.
+The tests compare the packed version with the plain one on generated streets: every cell in each
+second, and each run's totals and queues. They compare the plain road with the textbook's rule, and
+whole runs with cases worked out by hand, including the textbook delay at a signal. They check the
+riders' minutes against a ledger of when each one starts and gets off. On one street, they check that
+a bus in shared lanes keeps pace with the cars, but REVIEWS.md has streets where it doesn't. The model
+hasn't been compared with a real street.
 
 Checked at run time: overflow and indexes outside the loops that move traffic, and a few `require`
 lines, such as that the cells which a skip puts back fit the road. A failed check stops the command
-with no report. Nothing proves that none can fail, and the proofs are about the calls that return.
+with no report. Nothing proves that none can fail.
