@@ -59,3 +59,64 @@ Each of these follows the spec, a ticket or NOTES.md, but could mislead someone.
    lane from 1600 m to 2195 m is run right up to it and nets -164,000. One to 2194 m nets -124,276.
    Only stops are kept on their side of a signal. AVERAGE TRIP does show the rounded places.
 7. **A `--day` report doesn't name its day.** If `--day` or `--from` is given twice, the last is used.
+
+## 2027-01-07, a second look at the same program (92006ba)
+**No bug was found.**
+
+### What was tried
+- 2,000 random files, each rewritten in nine ways that mean the same, such as later in the day, with a
+  line for each minute or each bus, or with its stretches in pieces. No total or trip time changed.
+  Reordering the `buses` lines did change them. See 8 below.
+- The model, against two answers that use no cells. A lone bus's trip in a lane along the whole street
+  was right to the second on all 2,000. On 300 streets with no stops, drivers' time was compared with
+  Newell's cumulative counts. At least half matched to the minute, and 95% were within 5%. See 10.
+- A build without AVX-512 on 1,200 files, a development build on 300, and the example week on one, two
+  and four cores. The reports were the same.
+- Both sides of the packed version's limits on cells and on width, in batches and past midnight.
+- Options before the file, odd file names, UTF-16, and names that look alike.
+- A whole day with 5,050 proposals, with 720 `buses` or 1,440 `cars` lines, and with 325 pictures. None
+  took over 4 s. With one stop's dwell mistyped as 20 min, the usual 325 proposals took 15 s.
+
+### For the owner to decide
+The worst is first, and the numbers go on from the last review's.
+
+8. **Swapping two `buses` lines can reverse the verdict.** Here P nets 73. With those lines swapped it
+   nets -88, and "No proposal saves time overall." Of two buses that are due together, the one listed
+   first goes first, every time. The fourth case in examples.jsonl depends on that, so it isn't counted
+   as a bug. But README.md says "Lines may come in any order", and neither it nor NOTES.md has the rule.
+
+       street X
+       length 600 m
+       speed 36 km/h
+       lanes 3
+       signal at 500 m cycle 90 s green 40 s offset 80 s
+       stop at 300 m dwell 30 s
+       cars 1200 per hour from 7:00 to 9:00
+       buses every 6 min from 7:00 to 9:00 riders 60
+       buses every 6 min from 7:00 to 9:00 riders 15
+       proposal P: 0 m to 500 m
+
+9. **A saving can depend on buses being punctual to the second.** Added to examples/harbor.street,
+   `proposal Tiny: 352 m to 364 m` ranks second and nets 220. With `shift 3 s` it nets 1. Over every
+   shift in one 90 s cycle it averages 31, and "Both ends" averages 1,103, against the 1,733 in
+   README.md. Days with shifts across a cycle even this out, but the advice for a meeting doesn't say so.
+10. **Near capacity, cutting the street into cells can hide what a lane costs drivers.** Here they lose
+    0 minutes, and 4,883 if the lane ends at 390 m. The same rules without cells give 11,596 and 20,836:
+    the 120 m before the signal hold 54 cars, so a green passes 58 of the 60 that come in a cycle. On the
+    random streets, drivers' time was from 24% too low to 16% too high. The spec does ask for cells.
+
+        street X
+        length 600 m
+        speed 36 km/h
+        lanes 3
+        signal at 500 m cycle 90 s green 40 s
+        cars 2400 per hour from 7:00 to 9:00
+        buses every 6 min from 7:00 to 9:00 riders 60
+        proposal P: 0 m to 380 m
+
+11. **Three more slips in the example get a report and no warning,** like those in 3.
+    - `signal at 2.200 m` puts the bridge at the entrance, and "Both ends" nets -172,582.
+    - With the buses from 19:00 to 21:00 and the cars left at 7:00 to 9:00, no bus meets a car, and every
+      proposal saves riders 0.
+    - `proposal A: 0 to 400 m: 1600 m to 2050 m` runs just the second stretch. The first is written as
+      the report prints it. With `0 m to 400 m` the line is refused.
