@@ -853,3 +853,50 @@ test "a jam outside the hours isn't run" {
   expect output_for(lines, [], none, minutes(0, 540))
     .contains("0 cars and 1 bus, from 8:00 to 8:01.")
 }
+
+test "frequent buses keep up with the cars, and a lane takes them past the queue" {
+  lines = """
+    street Station Road
+    length 2000 m
+    speed 50 km/h
+    lanes 4
+    signal at 2000 m cycle 90 s green 10 s
+    cars 900 per hour from 7:00 to 9:00
+    buses every 30 s from 7:00 to 9:00 riders 40
+    proposal Past the queue: 0 m to 1900 m
+    """
+
+  output = output_for(lines, [])
+  expect rows_of("RANKING", output)
+    == ["   1  Past the queue       38,531             0      38,531"]
+  expect rows_of("AVERAGE TRIP", output)
+    == ["No bus lane     10:27  10:28  -", "Past the queue   6:27  10:28  0 to 1,903 m"]
+}
+
+const high_street = """
+  street High Street
+  length 1500 m
+  speed 36 km/h
+  lanes 3
+  capacity 1800
+  occupancy 1.2
+  signal at 700 m cycle 90 s green 50 s offset 20 s
+  signal at 1400 m cycle 90 s green 20 s offset 0 s
+  stop at 300 m dwell 0 s on 1 off 0
+  stop at 700 m dwell 15 s on 5 off 3
+  stop at 1100 m dwell 20 s on 5 off 3
+  cars 1350 per hour from 7:00 to 8:00
+  buses every 60 s from 7:00 to 8:00 riders 40
+  buses every 120 s from 7:00 to 8:00 riders 30
+  buses every 180 s from 7:00 to 8:00 riders 20
+  proposal Long: 0 m to 1300 m
+  proposal Short: 800 m to 1300 m
+  """
+
+test "bunched buses take turns at a stop with no dwell, one at a signal and one in a queue" {
+  expect rows_of("TOTAL TIME", output_for(high_street, [])) == [
+    "No bus lane  34,791   11,069    45,860                         25           942",
+    "Long         20,707   11,069    31,776                         25           444",
+    "Short        22,396   11,069    33,465                         25           589",
+  ]
+}
