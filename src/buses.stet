@@ -142,6 +142,18 @@ spec fn Course.has_stop_at(self, position: Int) -> Bool {
   any stop in @stops { position == stop.boundary * cell_parts }
 }
 
+// A bus may draw level with the one `ahead`, but stays a cell behind while that one is at a stop.
+spec fn Course.limit_behind(self, ahead: Int) -> Int {
+  if @has_stop_at(ahead) { ahead - cell_parts } else { ahead }
+}
+
+// A bus goes as far as it's `free` to, up to its `limit`, and stands if it's already past that. If
+// it goes less far, it's at a stop.
+spec fn Course.ends_at(self, to: Int, from: Int, free: Int, limit: Int) -> Bool {
+  goal = max(from, min(free, limit))
+  to == goal or (to < goal and @has_stop_at(to))
+}
+
 // The riders of every bus that has arrived, less those who have got off.
 pub spec fn Fleet.not_off(self) -> Int {
   riders_not_off(@course.stops, @trips[@gone()..], @buses.items().map(bus => bus.next_stop))
@@ -224,9 +236,8 @@ pub spec fn Fleet.has_kept_pace(self, trip: Int, from: Int, road: Road, now: Siz
   if to == 0 or to > cell_count * cell_parts { return true }
 
   free = @course.driven_to(road, now, from)
-  is_held =
-    @course.has_stop_at(to) or (trip > 0 and to >= @position_of(trip - 1, cell_count) - cell_parts)
-  to == free or (to < free and is_held)
+  limit = if trip == 0 { free } else { @course.limit_behind(@position_of(trip - 1, cell_count)) }
+  @course.ends_at(to, from, free, limit)
 }
 
 pub spec fn Fleet.blocks(self, cell: Int) -> Bool { stands_in(@buses.items(), @course, cell) }
@@ -240,10 +251,10 @@ spec fn stands_in(buses: [Bus], course: Course, cell: Int) -> Bool {
 // Returns how far another bus could go behind them.
 fn Fleet.drive_all(edit self, road: Road, now: Size) -> Int {
   claim if (old self).is_not_early(now) { @is_not_early(now + 1) }
-  claim @buses.size == old @buses.size and result == limit_for(@buses.items(), @buses.size)
+  claim @buses.size == old @buses.size and result == @course.limit_for(@buses.items(), @buses.size)
   claim every i, bus in @buses.items() {
     from = (old @buses).items()[i].position
-    @course.allows(road, now, from, bus.position, limit_for(@buses.items(), i))
+    @course.allows(road, now, from, bus.position, @course.limit_for(@buses.items(), i))
   }
 
   claim every cell: Int {
@@ -253,7 +264,7 @@ fn Fleet.drive_all(edit self, road: Road, now: Size) -> Int {
   @blocked.clear()
   var limit = Int.max_value()
   for i in 0..@buses.size {
-    invariant @buses.size == old @buses.size and limit == limit_for(@buses.items(), i)
+    invariant @buses.size == old @buses.size and limit == @course.limit_for(@buses.items(), i)
     invariant @riders_on_street == @buses.items().sum(bus => bus.riders)
     invariant @riders_ahead
       == @line.size * @on_per_bus + @buses.items().sum(bus => bus.riders_ahead)
@@ -268,7 +279,7 @@ fn Fleet.drive_all(edit self, road: Road, now: Size) -> Int {
     invariant every j in i..@buses.size { @buses.items()[j] == (old @buses).items()[j] }
     invariant every j in 0..i {
       (from, to) = ((old @buses).items()[j].position, @buses.items()[j].position)
-      @course.allows(road, now, from, to, limit_for(@buses.items(), j))
+      @course.allows(road, now, from, to, @course.limit_for(@buses.items(), j))
     }
 
     invariant if (old self).is_not_early(now) {
@@ -296,18 +307,15 @@ fn Fleet.drive_all(edit self, road: Road, now: Size) -> Int {
   limit
 }
 
-// A bus stays a cell behind the one ahead.
-spec fn limit_for(buses: [Bus], index: Int) -> Int {
+spec fn Course.limit_for(self, buses: [Bus], index: Int) -> Int {
   require 0 <= index <= buses.size
 
-  if index == 0 { Int.max_value() } else { buses[index - 1].position - cell_parts }
+  if index == 0 { Int.max_value() } else { @limit_behind(buses[index - 1].position) }
 }
 
 // The move is lawful, and at the lane's speed unless it ends at a stop or at `limit`.
 spec fn Course.allows(self, road: Road, now: Size, from: Int, to: Int, limit: Int) -> Bool {
-  free = @driven_to(road, now, from)
-  is_lawful(road.signals, now, from, to)
-    and (to == free or (to < free and (to >= limit or @has_stop_at(to))))
+  is_lawful(road.signals, now, from, to) and @ends_at(to, from, @driven_to(road, now, from), limit)
 }
 
 fn Fleet.admit(edit self, road: Road, now: Size, limit: Int) {

@@ -163,6 +163,30 @@ fn bare_street(take lanes: List<Lanes>, room: Int = 6000) -> Street {
   Street { lane: Lane { capacity: 1800, room }, lanes, signals: [], stops: [] }
 }
 
+// There are too few cars for their queue to reach the entrance, where buses do take turns.
+test "with no stops, buses take just as long together as each does alone" (_seed: u8) {
+  signals = List.filled_by(2, i => Signal {
+    boundary: 21 + 5 * i + Sim.below(5),
+    cycle: 40,
+    green: 5 + Sim.below(30),
+    offset: Sim.below(40),
+  })
+
+  width: Lanes = sim.one_of([2, 3, 12])  // Twelve are too many to pack.
+  street = Street { ..bare_street([width] + List.filled(29, 2)), signals }
+  layout = any_layout(street)
+  period = Period { start: 0, end: 60 }
+  flows = [CarFlow { period, per_hour: Sim.below(1500) }]
+  together = Demand.new(flows, [BusService { period, headway: 1 + Sim.below(12), riders: 1 }])
+  alone = together.trips.map(trip => {
+    second = Period { start: trip.due, end: trip.due + 1 }
+    Demand.new(flows, [BusService { period: second, headway: 1, riders: 1 }])
+  })
+
+  expect simulate_all(street, together, [layout])[0].bus_seconds
+    == alone.sum(demand => simulate_all(street, demand, [layout])[0].bus_seconds)
+}
+
 test "a run may use its last second, and no more" {
   demand = Demand.new([CarFlow { period: Period { start: 5, end: 15 }, per_hour: 9 }], [])
   (street, layouts) = (bare_street([2, 2]), [Layout.without_bus_lane()])
