@@ -11,7 +11,8 @@ None.
    gets off in the same second under two layouts, neither saves riders anything.
 4. Time spent waiting to enter always counts, so a layout can't win by keeping people out or by
    leaving their trips unfinished. That includes riders at a stop, from when their bus is due there.
-5. A bus moves at the speed of the lane that it's in, and never faster than the speed limit.
+5. Away from stops, a bus moves at the speed of the lane that it's in, unless that would take it past
+   the bus ahead. It's never faster than the speed limit.
 6. A proposal never ranks below one with a smaller net saving in the table, or below one that costs
    people two whole minutes more before rounding. With days, those are the average day's minutes.
 7. A mistake in the street file is reported, and never turned into a number for the meeting.
@@ -40,8 +41,10 @@ None.
   cell, so it's after a signal there.
 - Where a stop shares a signal's column, a picture shows just the signal.
 - Buses never pass each other, and a stop serves one at a time. Riders get off and on as it arrives.
-- A bus stays a cell behind the one ahead. So buses that come closer together than a jammed cell's
-  worth of cars take longer than the cars do.
+- Buses may draw level in any lane, and several may cross a green signal or leave in the same second.
+- A bus stays a cell behind only while the bus just ahead is at a stop, from the second that it gets
+  there until the second that it moves off. That includes a dwell of 0, and waiting there for a green.
+  A bus that's already closer stands where it is.
 - A service's first bus is due as its period starts, and none is due as it ends.
 - A proposal that leaves cars no lane is refused, and so is a stop where more get off than are aboard.
 - A proposal's name may have colons, but none that's followed by a stretch, such as `400 m to 900 m`.

@@ -177,6 +177,7 @@ begin. Here that's at 7:20, and `--from 7:50` would make "Stop short of the brid
 The street is cut into cells that take a second to drive. Each second, a cell passes on the lesser
 of what it can send and what the next can receive (the cell transmission model), in whole units of
 1/3600 of a car. Buses go at the local speed of their lane, and a bus at a stop blocks a shared lane.
+A bus may draw level with the one ahead but never passes it, and a stop serves one at a time.
 The street starts empty, and each layout runs until everyone has left.
 
 - **Check the "No bus lane" trip times against a stopwatch first,** and adjust `capacity` and the
@@ -218,7 +219,8 @@ Proved of each second that's run, in both versions:
 - No traffic appears or vanishes, and it only moves from each place to the next (1). No cell
   overfills, and no number wraps in the loops that move traffic.
 - Free space travels back through a queue at the slowest speed that lets a lane carry its capacity.
-- No car or bus crosses a red signal (2). No bus reverses or goes over the speed limit (5).
+- No car or bus crosses a red signal (2). No bus reverses, passes another or goes over the speed limit
+  (5).
 - Cars and buses arrive just when they're due, and leave only by the exit (3).
 - Every rider is counted once, on a bus or at a stop, until they get off (3, 4).
 - No bus gets past a stop until that stop's riders have got off and on.
@@ -258,9 +260,10 @@ Proved of the plain version, but not in full of the packed one:
   next can receive. The one exception is a bus at a stop in a shared lane, which closes just one lane.
   The packed version is proved to pass no more than its lanes can carry. That it holds nothing back,
   apart from that one lane, is only tested.
-- A bus goes at the speed of its lane, unless it's at a stop or right behind another bus (5). It gets
-  to no stop before it's due there, so nobody's wait is less than nothing. In the packed version,
-  both are only tested.
+- A bus on the street goes at the speed of its lane, unless it's at a stop, or that would take it past
+  the bus ahead, or within a cell of that bus at a stop (5). No two buses are at one stop. None gets to
+  a stop before it's due there, so nobody's wait is less than nothing. In the packed version, these are
+  only tested.
 
 The packed version also skips ahead. It's proved to do so only when the street and the line outside
 are exactly as they were some time before, and the signals, cars and buses repeat in that time. For

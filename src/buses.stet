@@ -1,4 +1,5 @@
-// Buses, which move one by one at the local speed of their lane, and never pass each other.
+// Buses, which move one by one at the local speed of their lane. They may draw level, but never
+// pass each other.
 part proofs/buses
 
 import ./road { Road, Speed, cell_parts }
@@ -107,6 +108,11 @@ pub type Fleet {
     bus.is_on(@course, @trips[@trips.size - @line.size - @buses.size + i])
   }
 
+  // No bus passes another, and no two are at one stop.
+  claim every i in 1..@buses.size {
+    @course.are_in_order(@buses.items()[i - 1].position, @buses.items()[i].position)
+  }
+
   // Every rider is counted once.
   claim @riders_waiting == @line.items().sum(bus => bus.riders)
   claim @riders_on_street == @buses.items().sum(bus => bus.riders)
@@ -117,7 +123,7 @@ pub type Fleet {
 spec fn Bus.is_on(self, course: Course, trip: Trip) -> Bool {
   stops = course.stops
   @next_stop <= stops.size
-    and (@next_stop == stops.size or @position <= stops[@next_stop].boundary * cell_parts)
+    and course.is_before_stop(@position, @next_stop)
     and (@dwell_left == 0 or course.has_stop_at(@position))
     and @riders == trip.riders + riders_gained(stops, @next_stop)
     and @riders_ahead == riders_beyond(stops, @next_stop)
@@ -140,6 +146,15 @@ pub spec fn Fleet.is_not_early(self, now: Int) -> Bool {
 
 spec fn Course.has_stop_at(self, position: Int) -> Bool {
   any stop in @stops { position == stop.boundary * cell_parts }
+}
+
+// A bus at this position has got to all the stops before this one, and to no other.
+spec fn Course.is_before_stop(self, position: Int, next_stop: Int) -> Bool {
+  every i, stop in @stops { (i < next_stop) == (stop.boundary * cell_parts <= position) }
+}
+
+spec fn Course.are_in_order(self, ahead: Int, behind: Int) -> Bool {
+  behind < ahead or (behind == ahead and not @has_stop_at(ahead))
 }
 
 // A bus may draw level with the one `ahead`, but stays a cell behind while that one is at a stop.
@@ -210,6 +225,11 @@ pub fn Fleet.step(edit self, road: Road, now: Size) {
     @has_kept_pace(trip, (old self).position_of(trip, cell_count), road, now)
   }
 
+  // Every bus that has passed the exit is gone, however many did so in this second.
+  claim every trip in 0..@trips.size {
+    (trip < @gone()) == (@position_of(trip, cell_count) > cell_count * cell_parts)
+  }
+
   claim if (old self).is_not_early(now) and every trip in @trips { trip.due <= now } {
     @is_not_early(now + 1)
   }
@@ -220,11 +240,7 @@ pub fn Fleet.step(edit self, road: Road, now: Size) {
   }
 
   limit = @drive_all(road, now)
-  if @buses.first() is some(bus) and bus.position > road.cells.size * cell_parts {
-    @riders_on_street -= bus.riders
-    _ = @buses.pop_front()
-  }
-
+  @let_out(road.cells.size)
   @admit(road, now, limit)
 }
 
@@ -301,7 +317,7 @@ fn Fleet.drive_all(edit self, road: Road, now: Size) -> Int {
       @riders_ahead += bus.riders_ahead
     }
 
-    limit = bus.position - cell_parts
+    limit = if bus.is_at_stop(@course) { bus.position - cell_parts } else { bus.position }
   }
 
   limit
@@ -318,8 +334,32 @@ spec fn Course.allows(self, road: Road, now: Size, from: Int, to: Int, limit: In
   is_lawful(road.signals, now, from, to) and @ends_at(to, from, @driven_to(road, now, from), limit)
 }
 
+// Removes the buses that have passed the exit.
+fn Fleet.let_out(edit self, cell_count: Size) {
+  spec before = (old @buses).items()
+  proved require @course.has_bus_lane.size == cell_count
+  claim are_left_of(@buses.items(), before, cell_count)
+  claim every bus in @buses.items() { bus.position <= cell_count * cell_parts }
+
+  while @buses.first() is some(bus) and bus.position > cell_count * cell_parts {
+    invariant are_left_of(@buses.items(), before, cell_count)
+
+    @riders_on_street -= bus.riders
+    _ = @buses.pop_front()
+  }
+}
+
+// These are the last of the buses from `before`, and the others have passed the exit.
+spec fn are_left_of(buses: [Bus], before: [Bus], cell_count: Int) -> Bool {
+  gone = before.size - buses.size
+  gone >= 0
+    and buses == before[gone..]
+    and every i in 0..gone { before[i].position > cell_count * cell_parts }
+}
+
 fn Fleet.admit(edit self, road: Road, now: Size, limit: Int) {
   spec before = (old @buses).items()
+  proved require @buses.size == 0 or limit == @course.limit_for(@buses.items(), @buses.size)
   claim @gone() == (old self).gone()
   claim before.size <= @buses.size <= before.size + 1
   claim every i, bus in @buses.items() {
@@ -344,13 +384,18 @@ fn Fleet.admit(edit self, road: Road, now: Size, limit: Int) {
   _ = @line.pop_front()
 }
 
+// That lasts until it moves off, which may be long after its dwell.
+fn Bus.is_at_stop(self, course: Course) -> Bool {
+  proved require course.is_before_stop(@position, @next_stop)
+  claim result == course.has_stop_at(@position)
+
+  @next_stop > 0 and @position == course.stops[@next_stop - 1].boundary * cell_parts
+}
+
 // Only this moves a bus. It goes for a second, but not past `limit` or the next stop, where riders
 // get off and on.
 fn Bus.drive(edit self, course: Course, road: Road, now: Size, limit: Int) {
-  proved require if course.stops.get(@next_stop) is some(stop) {
-    @position <= stop.boundary * cell_parts
-  }
-
+  proved require course.is_before_stop(@position, @next_stop)
   claim course.allows(road, now, old @position, @position, limit)
   claim every trip: Trip {
     if (old self).is_on(course, trip) and old @dwell_left == 0 { @is_on(course, trip) }

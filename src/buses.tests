@@ -66,6 +66,24 @@ test "a stop serves one bus at a time" {
   expect scene.finish() == cell_count + 30 + 1 + 30
 }
 
+test "buses that have drawn level cross a green signal and leave together" {
+  boundary = each(5, cell_count)
+  signal = Signal { boundary, cycle: 100, green: 1, offset: 60 }
+  var scene = scene_of(signals: [signal], has_bus_lane: each(false, true))
+  for _ in 0..3 { scene.send_bus() }
+  expect scene.finish() == 60 + cell_count - boundary
+}
+
+test "a bus that's waiting for green at a stop keeps the rest a cell behind" {
+  signal = Signal { boundary: 5, cycle: 100, green: 10, offset: 60 }
+  var scene = scene_of([signal], [Stop { boundary: 5, dwell: each(0, 9), on: 0, off: 0 }])
+  for _ in 0..3 { scene.send_bus() }
+  for _ in 0..60 { scene.step() }
+  expect scene.fleet.buses.map(bus => bus.position) == [5, 4, 4].map(at => at * cell_parts)
+  scene.step()
+  expect scene.fleet.buses.map(bus => bus.position) == [6, 5, 4].map(at => at * cell_parts)
+}
+
 test "a bus at a stop blocks cars only where it has no lane of its own" {
   has_bus_lane = each(false, true)
   var scene =
@@ -91,7 +109,7 @@ test "in a queue, a bus keeps its place among the cars, and a bus lane takes it 
   expect (scene.finish() - expected).abs() <= 1
 }
 
-test "no bus runs a red signal, speeds, reverses or catches up with another" (seed: u8) {
+test "no bus runs a red signal, speeds, reverses, passes another or crowds a stop" (seed: u8) {
   signals = List.filled_by(3, _ => Signal {
     boundary: Sim.below(cell_count + 1),
     cycle: 30,
@@ -112,7 +130,7 @@ test "no bus runs a red signal, speeds, reverses or catches up with another" (se
     var gone = positions.size - scene.fleet.size()
     scene.step()
     fleet = scene.fleet
-    if gone < positions.size - fleet.size() {
+    while gone < positions.size - fleet.size() {
       expect positions[gone] > (cell_count - 1) * cell_parts
       expect not signals.any(signal => signal.boundary == cell_count and signal.is_red(now))
       gone += 1
@@ -122,7 +140,11 @@ test "no bus runs a red signal, speeds, reverses or catches up with another" (se
       before = replace(edit positions[gone + i], bus.position)
       expect before <= bus.position <= before + cell_parts
       if i > 0 {
-        expect bus.position <= fleet.buses[i - 1].position - cell_parts
+        ahead = fleet.buses[i - 1].position
+        expect bus.position <= ahead
+        if ahead == fleet.course.stops[0].boundary * cell_parts {
+          expect bus.position < ahead and bus.position <= max(before, ahead - cell_parts)
+        }
       }
 
       for signal in signals {

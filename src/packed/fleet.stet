@@ -149,7 +149,7 @@ spec fn Bus.is_on(
 ) -> Bool {
   stops = setup.street.stops
   served = @stops_served()
-  boundary = stops.get(@next_stop)?.boundary else setup.street.lanes.size + 1
+  boundary = stops.get(@next_stop)?.boundary else setup.street.lanes.size + 2
   served <= stops.size
     and @riders == came_with + riders_gained(stops, served)
     and @riders_ahead == riders_beyond(stops, served)
@@ -336,7 +336,8 @@ pub inline fn Fleet.end_second(edit self, edit road: Road<n>, now: Size) {
   proved require road.plan == plan_of(@setup.street, @setup.layouts)
   claim @stands_as(old self, now)
 
-  // A bus that leaves moves the others up a rank, so the first rank goes last.
+  // A bus that leaves moves the others up a rank, so the first rank goes last. If several leave,
+  // each of their reports removes whichever is first.
   for i in reverse 0..@report_count {
     report = @reports[i]
     var layouts = report.layouts
@@ -456,6 +457,7 @@ inline fn Fleet.see_to_stops(edit self, k: Size, rank: Size, edit road: Road<n>,
     if closed is some(open) { road.set_limit(k, boundary, open) }
     bus.stage = :driving
     bus.next_stop += 1
+    motion.stopped_at = motion.stops_at
     motion.stops_at = stop_position(street, bus.next_stop)
   }
 
@@ -669,9 +671,9 @@ fn Fleet.size_scratch(edit self) {
   @reports.grow_to(@ranks.size, Report { rank: 0, layouts: 0 })
 }
 
-// After the last stop, this is past the exit.
+// After the last stop, this is further past the exit than a bus can get, so none seems to be at it.
 fn stop_position(street: Street, index: Size) -> Position {
-  i32((street.stops.get(index)?.boundary else street.lanes.size + 1) * cell_parts)
+  i32((street.stops.get(index)?.boundary else street.lanes.size + 2) * cell_parts)
 }
 
 // Finds the curves on both sides of the bus's next boundary, and how far it can go with those.

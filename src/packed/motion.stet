@@ -9,7 +9,7 @@ import ./road { shows_red }
 pub const max_cells = 32_000
 
 // In parts of a cell. A bus that's exactly on a boundary hasn't crossed it.
-pub type Position = i32 where 0 <= it <= (max_cells + 1) * cell_parts
+pub type Position = i32 where 0 <= it <= (max_cells + 2) * cell_parts
 
 type Units = i32 where 0 <= it <= 65_535
 type Wave = i32 where 0 <= it <= 1 << wave_bits
@@ -24,6 +24,7 @@ pub const always_free = Curve { free: 65_535, room: 0 }
 pub data Motion {
   position: Position = 0,
   stops_at: Position = 0,
+  stopped_at: i32 = -1,  // the latest stop at which it has finished its dwell
   // The bus is reported when it gets this far, and in the last second of `rest`.
   report_at: i32 = i32.max_value(),
   rest: u32 = 0,
@@ -36,6 +37,7 @@ pub data Motion {
 pub type Rank<n> {
   pub readonly position: [Position; n] = [0; n],
   pub readonly stops_at: [Position; n] = [0; n],
+  stopped_at: [i32; n] = [-1; n],
   report_at: [i32; n] = [i32.max_value(); n],
   rest: [u32; n] = [0; n],
   free_here: [Units; n] = [always_free.free; n],
@@ -50,6 +52,7 @@ pub inline fn Rank.get(self, k: Size) -> Motion {
   Motion {
     position: @position[k],
     stops_at: @stops_at[k],
+    stopped_at: @stopped_at[k],
     report_at: @report_at[k],
     rest: @rest[k],
     here: Curve { free: @free_here[k], room: @room_here[k] },
@@ -58,10 +61,18 @@ pub inline fn Rank.get(self, k: Size) -> Motion {
 }
 
 pub inline fn Rank.set(edit self, k: Size, motion: Motion) {
-  (@position[k], @stops_at[k]) = (motion.position, motion.stops_at)
+  @position[k] = motion.position
+  (@stops_at[k], @stopped_at[k]) = (motion.stops_at, motion.stopped_at)
   (@report_at[k], @rest[k]) = (motion.report_at, motion.rest)
   (@free_here[k], @room_here[k]) = (motion.here.free, motion.here.room)
   (@free_ahead[k], @room_ahead[k]) = (motion.ahead.free, motion.ahead.room)
+}
+
+// How far layout k's next bus may go. That's level with this one, unless this one is at a stop.
+inline fn Rank.limit_behind(self, k: Size) -> i32 {
+  position = @position[k]
+  is_at_stop = (position == @stops_at[k]) | (position == @stopped_at[k])
+  if is_at_stop { position - cell_parts } else { position }
 }
 
 // What a rank's buses find around them in one second.
@@ -76,7 +87,7 @@ pub type Outlook<n> {
 pub fn Outlook.new<n>() -> Outlook<n> { Outlook {} }
 
 // The layouts, as bits, whose bus in this rank needs attention.
-pub data Report { rank: u16, layouts: u16 }
+pub data Report { rank: u32, layouts: u16 }
 
 // A bus goes forward by at most a cell, and stays behind a red gate.
 pub spec fn obeys_gates(gates: [u32], from: Int, to: Int) -> Bool {
@@ -93,10 +104,10 @@ pub spec fn Rank.has_driven(self, before: Rank<n>, gates: [u32]) -> Bool {
   }
 }
 
-// Each bus of the rank that has moved is still a cell behind the one `ahead`.
+// Each bus of the rank that has moved is within the limit that the one `ahead` sets.
 pub spec fn Rank.keeps_behind(self, before: Rank<n>, ahead: Rank<n>) -> Bool {
   every k in 0..n {
-    @position[k] <= max(Int(before.position[k]), ahead.position[k] - cell_parts)
+    @position[k] <= max(before.position[k], ahead.limit_behind(k))
   }
 }
 
@@ -142,10 +153,10 @@ pub simd fn drive<n>(
 
   var limit = [i32.max_value(); n], report_count = 0
   for i, edit rank in ranks {
-    invariant every k in 0..n { i == 0 or limit[k] == ranks[i - 1].position[k] - cell_parts }
+    invariant every k in 0..n { i == 0 or limit[k] == ranks[i - 1].limit_behind(k) }
 
     layouts = rank.move(outlooks[i], edit limit)
-    reports[report_count] = Report { rank: u16(i), layouts }
+    reports[report_count] = Report { rank: u32(i), layouts }
     report_count += Int(layouts != 0)
   }
 
@@ -192,7 +203,7 @@ inline fn Rank.move(edit self, outlook: Outlook<n>, edit limit: [i32; n]) -> u16
     from <= @position[k] <= from + cell_parts
       and (@position[k] <= from + gap or outlook.gate[k] % 2 == 0)
       and @position[k] <= max(from, min(@stops_at[k], (old limit)[k]))
-      and limit[k] == @position[k] - cell_parts
+      and limit[k] == @limit_behind(k)
   }
 
   for k in 0..n {
@@ -201,7 +212,7 @@ inline fn Rank.move(edit self, outlook: Outlook<n>, edit limit: [i32; n]) -> u16
     gap = -position & (cell_parts - 1)
     goal = position + if outlook.gate[k] & 1 == 1 { min(distance, gap) } else { distance }
     @position[k] = max(position, min(min(goal, @stops_at[k]), limit[k]))
-    limit[k] = @position[k] - cell_parts
+    limit[k] = @limit_behind(k)
   }
 
   var layouts: u32 = 0
@@ -226,7 +237,7 @@ inline fn drive_singly<n>(
 
   var limit = i32.max_value(), report_count = 0
   for i, edit rank in ranks {
-    invariant i == 0 or limit == ranks[i - 1].position[0] - cell_parts
+    invariant i == 0 or limit == ranks[i - 1].limit_behind(0)
 
     (before, end) = (rank.position[0], min(rank.stops_at[0], limit))
     var position = before, is_due = false
@@ -241,11 +252,11 @@ inline fn drive_singly<n>(
     }
 
     if is_due {
-      reports[report_count] = Report { rank: u16(i), layouts: 1 }
+      reports[report_count] = Report { rank: u32(i), layouts: 1 }
       report_count += 1
     }
 
-    limit = position - cell_parts
+    limit = rank.limit_behind(0)
   }
 
   report_count

@@ -12,3 +12,18 @@ test "dividing in floats is exact" (_seed: u8) {
     expect quotient(F32(part) * full_speed, F32(whole)) == F32(part * cell_parts / whole)
   }
 }
+
+// Buses may be level, so a street can hold more of them than it has cells.
+fn expect_last_is_reported<n>(count: Size) {
+  var ranks = List.filled(count, Rank.new<n>()), outlooks = List.filled(count, Outlook.new<n>())
+  var reports = List.filled(count, Report { rank: 0, layouts: 0 })
+  ranks[count - 1].set(0, Motion { rest: 1 })
+  cells = List.filled(8 * row_slots, u8(0))
+  expect drive(edit ranks, edit outlooks, edit reports, cells, [0], 1) == 1
+  expect reports[0].rank == count - 1
+}
+
+test "a bus is reported, however many are ahead of it" {
+  expect_last_is_reported<1>(70_000)
+  expect_last_is_reported<2>(70_000)
+}
