@@ -235,11 +235,16 @@ inline fn drive_singly<n>(
 ) -> Size {
   claim if n == 1 { have_driven(ranks, old ranks, gates, ranks.size) }
 
-  var limit = i32.max_value(), report_count = 0
-  for i, edit rank in ranks {
-    invariant i == 0 or limit == ranks[i - 1].limit_behind(0)
+  var ahead = Int.max_value(), report_count = 0
+  for i in 0..ranks.size {
+    invariant ahead == if i == 0 { Int.max_value() } else { Int(ranks[i - 1].position[0]) }
 
-    (before, end) = (rank.position[0], min(rank.stops_at[0], limit))
+    // A bus that's two cells ahead can't hold this one up, even at a stop.
+    before = ranks[i].position[0]
+    var end: i32 = ranks[i].stops_at[0]
+    if Int(before) + 2 * cell_parts > ahead { end = min(end, ranks[i - 1].limit_behind(0)) }
+
+    edit rank = ranks[i]
     var position = before, is_due = false
     if before < end {
       distance = max(advance_singly(rank.get(0), cells, gates, wave), 0)
@@ -256,7 +261,7 @@ inline fn drive_singly<n>(
       report_count += 1
     }
 
-    limit = rank.limit_behind(0)
+    ahead = position
   }
 
   report_count
