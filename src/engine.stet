@@ -33,6 +33,11 @@ pub fn simulate_all(
 ) -> List<Outcome> {
   claim if succeeds { are_outcomes_of(result, street, demand, layouts) }
 
+  // A stop takes its dwell and a second for each bus. If that's too long, every layout jams, and so
+  // many buses may pile up behind the stop that running them would take minutes.
+  is_hopeless = street.stops.any(stop => demand.trips.size * (stop.dwell + 1) > max_seconds)
+  if is_hopeless and layouts.first() is some(first) { fail NeverClears { layout: first.name } }
+
   if not can_pack(street) {
     return simulate_plainly(street, demand, layouts, max_seconds)
   }

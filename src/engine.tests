@@ -194,6 +194,16 @@ test "a run may use its last second, and no more" {
   expect simulate_all(street, demand, layouts, each(0, 9, 11)) fails NeverClears { .. }
 }
 
+test "a stop may be busy until a run's last second" {
+  dwell = each(0, 7)
+  street = Street { ..bare_street([2]), stops: [Stop { boundary: 1, dwell, on: 0, off: 0 }] }
+  buses = BusService { period: Period { start: 0, end: 10 }, headway: 1, riders: 1 }
+  (demand, layouts) = (Demand.new([], [buses]), [Layout.without_bus_lane()])
+  needed = 10 * (dwell + 1) + 1
+  expect simulate_all(street, demand, layouts, needed)[0].cleared_at == needed
+  expect simulate_all(street, demand, layouts, needed - each(1, 2)) fails NeverClears { .. }
+}
+
 test "of the layouts that never clear, the first in the file is named" {
   demand = Demand.new([CarFlow { period: Period { start: 0, end: 10 }, per_hour: 5400 }], [])
   layouts = List.filled_by(2 * batch_size, i => Layout {

@@ -27,3 +27,14 @@ code=0
 test "$code" = 1
 test ! -s out
 grep -qx "buslane: 'Narrower' is still jammed after 7 days" err
+
+# The most buses, at a stop that can't serve them in a week, are called jammed without a long run.
+{
+  printf 'street Pile\nlength 500 m\nspeed 36 km/h\nlanes 2\ncars 0 per hour from 0:00 to 0:01\n'
+  echo "stop at 300 m dwell 20 s"
+  for _ in $(seq 1 7); do echo "buses every 1 s from 0:00 to 24:00 riders 1"; done
+} > pile
+code=0
+timeout 60 "$PROGRAM" pile > out 2> err || code=$?
+test "$code" = 1
+grep -qx "buslane: 'No bus lane' is still jammed after 7 days" err
