@@ -900,3 +900,25 @@ test "bunched buses take turns at a stop with no dwell, one at a signal and one 
     "Short        22,396   11,069    33,465                         25           589",
   ]
 }
+
+const mill_lane = """
+  street Mill Lane
+  length 600 m
+  speed 36 km/h
+  lanes 3
+  capacity 1800
+  occupancy 1.2
+  signal at 500 m cycle 90 s green 40 s offset 80 s
+  stop at 300 m dwell 30 s on 0 off 0
+  cars 1200 per hour from 7:00 to 9:00
+  buses every 360 s from 7:00 to 9:00 riders 60
+  buses every 360 s from 7:00 to 9:00 riders 15
+  proposal To the signal: 0 m to 500 m
+  """
+
+test "of two buses that are due together, the fuller goes first, whichever is listed first" {
+  var lines = mill_lane.lines()
+  if each(false, true) { lines.swap(9, 10) }
+  expect rows_of("RANKING", output_for(lines.join("\n"), []))
+    == ["   1  To the signal          215           142          73"]
+}
