@@ -83,9 +83,18 @@ pub type Demand {
 }
   claim has_no_gaps(@spells) and @seconds == start_of(@spells, @spells.size)
   claim every trip in @trips { @start <= trip.due < @start + @seconds }
-  claim every later in 0..@trips.size {
-    every earlier in 0..later { @trips[earlier].due <= @trips[later].due }
+  claim are_in_order(@trips)
+
+// Of buses that are due together, the fuller goes first. Only trips that are just alike can tie, so
+// the order of the file's lines has no say.
+spec fn are_in_order(trips: [Trip]) -> Bool {
+  every later in 0..trips.size {
+    every earlier in 0..later {
+      (first, second) = (trips[earlier], trips[later])
+      first.due < second.due or (first.due == second.due and first.riders >= second.riders)
+    }
   }
+}
 
 // Where a spell begins, or for one past the last, where they all end.
 pub spec fn start_of(spells: [Spell], index: Int) -> Int {
@@ -195,9 +204,7 @@ fn trips_of(services: [BusService]) -> List<Trip> {
     any service in services { service.runs(trip) }
   }
 
-  claim every later in 0..result.size {
-    every earlier in 0..later { result[earlier].due <= result[later].due }
-  }
+  claim are_in_order(result)
 
   var trips = List<Trip>()
   for service in services { trips.append(service.trips()) }

@@ -922,3 +922,29 @@ test "of two buses that are due together, the fuller goes first, whichever is li
   expect rows_of("RANKING", output_for(lines.join("\n"), []))
     == ["   1  To the signal          215           142          73"]
 }
+
+// The file has two or more of each kind of line that may be repeated.
+test "reordering a file's lines changes no layout's minutes" (_seed: u8) {
+  var text = """
+    {one_corner}
+    section 0 m to 50 m lanes {sim.one_of([2, 4])}
+    section 50 m to 90 m lanes 2
+    signal at {96 + Sim.below(8)} m cycle 40 s green 25 s
+    stop at 280 m dwell {Sim.below(30)} s on 9
+    cars {Sim.below(3000)} per hour from 7:00 to 7:02
+    cars {Sim.below(3000)} per hour from 7:02 to 7:04
+    day A: times 2 shift {Sim.below(70)} s
+    day B: cars 120%
+    """
+  for _ in 0..2 + Sim.below(3) {
+    period = period_text(420 + Sim.below(2), 424)
+    text.add("\nbuses every {1 + Sim.below(2)} min {period} riders {100 * (1 + Sim.below(4))}")
+  }
+
+  var lines = text.lines(), shuffled = ""
+  while not lines.is_empty() { shuffled.add("{lines.remove(Sim.below(lines.size))}\n") }
+
+  hours: Period? = if Sim.below(2) == 0 { none } else { minutes(421, 423) }
+  expect rows_of("TOTAL TIME", output_for(shuffled, [], none, hours)).sorted()
+    == rows_of("TOTAL TIME", output_for(text, [], none, hours)).sorted()
+}
