@@ -22,6 +22,7 @@ None.
     splitting one into two alike with the same total `times`, changes no average and no rank.
 11. Cars and buses that the file has outside the hours of `--from` and `--to` change nothing in the
     report.
+12. Reordering a file's lines changes no layout's minutes.
 
 ## Other rules that a user would notice
 - The ranking goes by the printed minutes, so that the table is in order and adds up.
@@ -45,6 +46,7 @@ None.
 - A bus stays a cell behind only while the bus just ahead is at a stop, from the second that it gets
   there until the second that it moves off. That includes a dwell of 0, and waiting there for a green.
   A bus that's already closer stands where it is.
+- Of buses that are due in the same second, the one whose line gives more `riders` goes first.
 - A service's first bus is due as its period starts, and none is due as it ends.
 - A proposal that leaves cars no lane is refused, and so is a stop where more get off than are aboard.
 - A proposal's name may have colons, but none that's followed by a stretch, such as `400 m to 900 m`.

@@ -222,6 +222,7 @@ Proved of each second that's run, in both versions:
 - No car or bus crosses a red signal (2). No bus reverses, passes another or goes over the speed limit
   (5).
 - Cars and buses arrive just when they're due, and leave only by the exit (3).
+- Of buses that are due together, the one with more riders goes first (12).
 - Every rider is counted once, on a bus or at a stop, until they get off (3, 4).
 - No bus gets past a stop until that stop's riders have got off and on.
 
@@ -280,10 +281,11 @@ Only tested, in both versions:
   time ends as soon as it passes the exit. The riders' minutes depend on this.
 - **A bus's waits.** That it stands for its dwell, waits its turn at the entrance, and is never late
   when it's alone on an empty street.
-- **Comparing two files.** That a day gives the same figures in another file (9), and that reordering
-  or splitting `day` lines keeps the averages and ranks (10). Also that cars and buses outside the
-  hours change nothing in the report (11). But where a `buses` line is written to end can still move
-  the heading's end time and the pictures' rows.
+- **Comparing two files.** That reordering a file's lines changes no layout's minutes (12), that a day
+  gives the same figures in another file (9), and that reordering or splitting `day` lines keeps the
+  averages and ranks (10). Also that cars and buses outside the hours change nothing in the report
+  (11). But where a `buses` line is written to end can still move the heading's end time and the
+  pictures' rows.
 - **Getting an answer.** That a street which can clear does so. The proofs would also hold of a
   program that called every street jammed.
 - **Ties.** That proposals which tie keep the file's order.

@@ -209,7 +209,7 @@ fn trips_of(services: [BusService]) -> List<Trip> {
   var trips = List<Trip>()
   for service in services { trips.append(service.trips()) }
 
-  trips.sort_by_int(trip => trip.due)
+  trips.sort_by(trip => (trip.due, -trip.riders))
   trips
 }
 
