@@ -948,3 +948,13 @@ test "reordering a file's lines changes no layout's minutes" (_seed: u8) {
   expect rows_of("TOTAL TIME", output_for(shuffled, [], none, hours)).sorted()
     == rows_of("TOTAL TIME", output_for(text, [], none, hours)).sorted()
 }
+
+test "a misplaced colon gives no report" {
+  line = each(
+    "day Friday cars 80%:",
+    "proposal A: 0 to 100 m: 300 m to 450 m",
+    "proposal Both 0 m to 100 m: 300 m to 450 m",
+  )
+
+  expect output_for("{mill_lane}\n{line}", []) fails Mistake { line: some(13), .. }
+}
