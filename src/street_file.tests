@@ -261,6 +261,48 @@ test "whatever is between them, a proposal gets all its stretches or is refused"
   expect study.proposals == [Layout { name, stretches }]
 }
 
+// Each row has one figure: first as a line gives it, and then as a name might repeat it.
+const stretch_spellings: List<List<Text>> = [
+  ["0 m to 100 m", "0 to 100 m", "0m to 100m", "0 km to 0.1 km", "0 to .1km", "0 ft to 100.0 m"],
+  ["304.8 m to 457.2 m", "1,000 to 1,500 ft", "1000ft to 457.20 m"],
+  ["1600 m to 2050 m", "1,600 to 2,050 m", "1,600m to 2,050m", "1600 m to 2.050 km"],
+]
+
+const part_spellings: List<List<Text>> = [
+  ["times 1", "times 01"],
+  ["cars 80%", "cars 80 %"],
+  ["riders 80%", "riders\t80%"],
+  ["capacity 1800"],
+  ["shift 90 s", "shift 90s", "shift 1.5 min"],
+]
+
+test "a name may repeat its line's figures in any spelling, and give no others" (_seed: u8) {
+  is_day = Sim.below(2) == 0
+  figures = if is_day { part_spellings } else { stretch_spellings }
+  var name = "Plan 2", given = List<Text>(), has_others = false
+  for spellings in figures {
+    is_given = Sim.below(3) > 0
+    if is_given { given.push(spellings[0]) }
+    if Sim.below(2) == 0 {
+      name.add("{sim.one_of([" ", " and ", " east, "])}{sim.one_of(spellings)}")
+      has_others = has_others or not is_given
+    }
+  }
+
+  line = if is_day {
+    "day {name}: {given.join(" ")}"
+  } else {
+    "proposal {name}: {(given + ["2200 m to 2300 m"]).join(" and ")}"
+  }
+
+  text = "{smallest.replace("500 m", "2400 m")}\n{line}"
+  if has_others {
+    expect read_study(text) fails Mistake { line: some(7), .. }
+  } else {
+    expect mistake_in(text) == "none"
+  }
+}
+
 // Seven of these days are a bus for each second of the week that a run may take.
 test "more buses than could ever enter are refused" {
   day = "buses every 1 s from 0:00 to 24:00 riders 1000\n"
