@@ -50,6 +50,9 @@ None.
 - A service's first bus is due as its period starts, and none is due as it ends.
 - A proposal that leaves cars no lane is refused, and so is a stop where more get off than are aboard.
 - A proposal's name may have colons, but none that's followed by a stretch, such as `400 m to 900 m`.
+- A figure in a name has to follow the colon even if it's the default, like `cars 100%`. One that's out
+  of range, like `cars 400%`, is still a figure, and so is refused.
+- A stretch in a name may leave out its first unit and have commas between thousands, in any unit.
 - A line ends with LF or CR LF. Any other kind of line break inside a line is refused, even in a
   comment.
 - A lane holds 150 stopped cars a kilometer. Its capacity can be at most 75 times the speed in km/h,

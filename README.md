@@ -77,6 +77,16 @@ and times of day run from 0:00 to 24:00.
 | `proposal Both ends: 0 m to 400 m and 1600 m to 2050 m` | any | A name, and the stretches where one lane is for buses only |
 | `day Wet: times 2 cars 110% shift 2 min` | up to 31 | A kind of day, as below. Its name is unique among days, and has no colon |
 
+A name may repeat its line's figures, but not give others, since that's likely a misplaced colon:
+- A proposal is refused if its name has a stretch that isn't one of those after its colon, as in
+  `proposal Both 0 m to 100 m: 300 m to 450 m`. In a name, a stretch may also be written as the report
+  prints it, like `1,600 to 2,050 m`. The distances are compared before they're rounded to cells.
+- A day is refused if its name has a whole part that doesn't follow its colon with the same value, as
+  in `day Friday cars 80%:`.
+
+**Only whole words count,** between spaces or colons, and it guesses no further. So `blocks 3 to 4` and
+`Night shift` are just names, but so are `(0 to 100 m)`, `0-100 m`, `Cars 80%` and `cars 80%, wet`.
+
 ## Several kinds of day
 One morning's number can be luck. examples/harbor_week.street is the same avenue with these lines:
 

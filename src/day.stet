@@ -16,6 +16,9 @@ pub data Day {
   shift: Shift = 0,
 }
 
+// What a `day` line may give.
+pub type DayPart = times | cars | riders | capacity | shift
+
 pub data JammedDay { layout: Text, day: Text }
 
 // The demand has just the cars and buses of these flows and services, as the day changes them.

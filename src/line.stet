@@ -141,9 +141,9 @@ pub fn Line.speed(edit self) -> SpeedLimit {
     else fail @mistake("the speed has to be from 5 to 130 km/h")
 }
 
-table TimeUnit | seconds: Int {
-  s            | 1
-  min          | 60
+pub table TimeUnit | seconds: Int {
+  s                | 1
+  min              | 60
 }
 
 // Reads a length of time, and returns its seconds.

@@ -3,10 +3,11 @@ part proofs/street_file
 
 import unicode
 import ./buses { Stop, Trip }
-import ./day { Day }
+import ./day { Day, DayPart }
 import ./demand { BusService, CarFlow, Demand, Period, cars_due, max_shift, seconds_per_day }
 import ./line { Line, Mistake }
 import ./measures { Distance, Scale }
+import ./name { day_parts_in, stretches_in }
 import ./ranking { Occupancy, Weights, max_times }
 import ./road { Lane, Lanes, max_lanes }
 import ./signal { Signal, max_cycle }
@@ -253,13 +254,18 @@ fn Ruler.read_distance(self, edit line: Line) -> Distance {
   distance
 }
 
-fn Ruler.read_place(self, edit line: Line) -> Size { @scale.boundary_at(@read_distance(edit line)) }
+// A stretch as it's written, before it's rounded to cells.
+data Span { start: Distance, end: Distance }
 
 // Reads "400 m to 900 m".
-fn Ruler.read_stretch(self, edit line: Line) -> Stretch {
-  start = @read_place(edit line)
+fn Ruler.read_span(self, edit line: Line) -> Span {
+  start = @read_distance(edit line)
   line.word("to")
-  end = @read_place(edit line)
+  Span { start, end: @read_distance(edit line) }
+}
+
+fn Ruler.stretch_of(self, line: Line, span: Span) -> Stretch {
+  (start, end) = (@scale.boundary_at(span.start), @scale.boundary_at(span.end))
   if end < start { fail line.mistake("the stretch ends before it starts") }
   if end == start { fail line.mistake("the stretch is {@too_short()}") }
 
@@ -297,7 +303,8 @@ fn read_lanes(file: File, ruler: Ruler) -> List<Lanes> {
 
   var sections = List<Stretch>()
   file.read_each(:section, line => {
-    stretch = ruler.read_stretch(edit line)
+    span = ruler.read_span(edit line)
+    stretch = ruler.stretch_of(line, span)
     line.word("lanes")
     lanes[stretch.start..stretch.end].fill(line.whole_number(1, max_lanes))
     if sections.any(other => other.overlaps(stretch)) {
@@ -478,9 +485,10 @@ fn read_proposals(file: File, ruler: Ruler, street: Street) -> List<Layout> {
     if names.has(name) { fail line.mistake("there's already a layout named '{name}'") }
     names.add(name)
 
-    var stretches = List<Stretch>()
+    var spans = List<Span>(), stretches = List<Stretch>()
     while stretches.is_empty() or line.accept("and") {
-      stretch = ruler.read_stretch(edit line)
+      span = ruler.read_span(edit line)
+      stretch = ruler.stretch_of(line, span)
       if stretches.any(other => other.overlaps(stretch)) {
         fail line.mistake("the stretches overlap")
       }
@@ -489,13 +497,33 @@ fn read_proposals(file: File, ruler: Ruler, street: Street) -> List<Layout> {
         fail line.mistake("this leaves no lane for cars at {ruler.scale.place(stretch.start + at)}")
       }
 
+      spans.push(span)
       stretches.push(stretch)
     }
+
+    check_name(line, stretches_in(name), figure => spans.has(ruler.read_span(edit figure)))
 
     proposals.push(Layout { name, stretches })
   })
 
   proposals
+}
+
+// A name may repeat its line's figures, but not give others. The rest of the line has been read.
+fn check_name(line: Line, figures: [Text], is_given: fn(edit Line) -> Bool fails Mistake) {
+  line.finish()
+  for text in figures {
+    var figure = Line(line.number, text)
+    is_repeat = is_given(edit figure) catch e {
+      fail line.mistake("the name gives '{text}': {e.message}")
+    }
+
+    if not is_repeat {
+      fail line.mistake(
+        "the name gives '{text}', which isn't after the colon: move the colon, or change the name"
+      )
+    }
+  }
 }
 
 fn read_days(file: File, scale: Scale, lane: Lane, flows: [CarFlow]) -> List<Day> {
@@ -520,31 +548,44 @@ fn read_days(file: File, scale: Scale, lane: Lane, flows: [CarFlow]) -> List<Day
   days
 }
 
-type DayPart = times | cars | riders | capacity | shift
-
 fn read_day(edit line: Line, scale: Scale, lane: Lane) -> Day {
   var day = Day { name: line.name_before_colon(), lane }
   if day.name.has(':') {
     fail line.mistake("a day has just one colon, after its name")
   }
 
-  known = DayPart.all.map(each => each.name).join(", ")
   var given = List<DayPart>()
   while not line.is_finished() {
-    next = line.next("one of {known}", word => DayPart.from_name(word))
-    if given.has(next) { fail line.mistake("this gives '{next.name}' twice") }
-    given.push(next)
+    kind = read_part_kind(edit line)
+    if given.has(kind) { fail line.mistake("this gives '{kind.name}' twice") }
+    given.push(kind)
+    day = with_part(day, kind, edit line, scale)
+  }
 
-    match next {
-      :times => day.times = line.whole_number(1, max_times)
-      :cars => day.cars = line.percent()
-      :riders => day.riders = line.percent()
-      :capacity => {
-        capacity = line.whole_number(1, max_cars_per_hour)
-        day.lane = lane_with(capacity, scale, line)
-      }
-      :shift => day.shift = line.duration("shift", 0, max_shift)
+  check_name(line, day_parts_in(day.name), figure => {
+    kind = read_part_kind(edit figure)
+    given.has(kind) and with_part(day, kind, edit figure, scale) == day
+  })
+
+  day
+}
+
+fn read_part_kind(edit line: Line) -> DayPart {
+  known = DayPart.all.map(each => each.name).join(", ")
+  line.next("one of {known}", word => DayPart.from_name(word))
+}
+
+// Returns the day with this part set to the value that's next on the line.
+fn with_part(take day: Day, kind: DayPart, edit line: Line, scale: Scale) -> Day {
+  match kind {
+    :times => day.times = line.whole_number(1, max_times)
+    :cars => day.cars = line.percent()
+    :riders => day.riders = line.percent()
+    :capacity => {
+      capacity = line.whole_number(1, max_cars_per_hour)
+      day.lane = lane_with(capacity, scale, line)
     }
+    :shift => day.shift = line.duration("shift", 0, max_shift)
   }
 
   day

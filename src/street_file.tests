@@ -261,6 +261,29 @@ test "whatever is between them, a proposal gets all its stretches or is refused"
   expect study.proposals == [Layout { name, stretches }]
 }
 
+test "a figure in a name has to follow the colon exactly, even if it would change nothing" {
+  (line, figure) = each(
+    ("proposal 0 to 100 m: 0 m to 101 m", "0 m to 100 m"),
+    ("proposal 0 to 100 m: 0 m to 50 m and 50 m to 100 m", "0 m to 100 m"),
+    ("proposal 100 to 0 m: 0 m to 100 m", "100 m to 0 m"),
+    ("day Friday cars 80%: cars 90%", "cars 80%"),
+    ("day Usual cars 100%:", "cars 100%"),
+    ("day Match cars 400%:", "cars 400%"),
+  )
+
+  expect mistake_in("{smallest}\n{line}")
+    == "7: the name gives '{figure}', which isn't after the colon: move the colon, or change the name"
+}
+
+test "a name may have numbers that aren't figures, but no figure that's a mistake" {
+  expect mistake_in("{smallest}\nproposal Plan 2: blocks 3 to 4: 0 m to 50 m\nday Night shift:")
+    == "none"
+  expect mistake_in("{smallest}\nproposal 0 to 600 m: 0 m to 50 m")
+    == "7: the name gives '0 m to 600 m': that's past the end of the street"
+  expect mistake_in("{smallest}\nproposal A: 0 m to 50 m: 0 m to 50 m")
+    .starts_with("7: there's a colon after a stretch")
+}
+
 // Each row has one figure: first as a line gives it, and then as a name might repeat it.
 const stretch_spellings: List<List<Text>> = [
   ["0 m to 100 m", "0 to 100 m", "0m to 100m", "0 km to 0.1 km", "0 to .1km", "0 ft to 100.0 m"],
