@@ -958,3 +958,10 @@ test "a misplaced colon gives no report" {
 
   expect output_for("{mill_lane}\n{line}", []) fails Mistake { line: some(13), .. }
 }
+
+test "a point between thousands doesn't put a signal at the entrance" {
+  expect output_for(high_street.replace("1400 m", "1.400 m"), []) fails Mistake {
+    line: some(8),
+    ..,
+  }
+}
