@@ -326,6 +326,32 @@ test "a name may repeat its line's figures in any spelling, and give no others" 
   }
 }
 
+test "anywhere that a distance goes, m and ft take two decimals at most" (_seed: u8) {
+  line = each(
+    "length _",
+    "signal at _ cycle 60 s green 30 s",
+    "stop at _ dwell 9 s",
+    "section _ to 9 km lanes 3",
+    "section 0 m to _ lanes 3",
+    "proposal A: _ to 9 km",
+    "proposal A: 8 km to 9 km and 0 m to _",
+    "proposal 0 to _: 0 m to _",
+  )
+
+  unit = sim.one_of(["m", "ft", "km", "mi"])
+  is_short = unit is "m" | "ft"
+  decimals = Sim.below(if is_short { 7 } else { 4 })
+  digits = List.filled_by(decimals, _ => "{sim.one_of([0, Sim.below(10)])}").join("")
+  distance = "{if is_short { 100 } else { 1 }}.{digits}{sim.one_of(["", " "])}{unit}"
+  length = if line.starts_with("length") { "" } else { "length 9 km" }
+  found = mistake_in("{smallest.replace("length 500 m", length)}\n{line.replace("_", distance)}")
+  if is_short and decimals >= 3 {
+    expect found.starts_with("7: ") and found.contains("write thousands with no separator")
+  } else {
+    expect found == "none"
+  }
+}
+
 // Seven of these days are a bus for each second of the week that a run may take.
 test "more buses than could ever enter are refused" {
   day = "buses every 1 s from 0:00 to 24:00 riders 1000\n"
