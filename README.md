@@ -59,7 +59,8 @@ an unreadable file or hours that have no bus, and with 3 if the report couldn't 
 ## The street file
 Start from a copy of examples/harbor.street. Lines may come in any order, and `#` starts a comment.
 Distances are from the entrance, in `m`, `km`, `ft` or `mi`. Lengths of time are in `s` or `min`,
-and times of day run from 0:00 to 24:00.
+and times of day run from 0:00 to 24:00. Write thousands with no separator: a distance in `m` or `ft`
+with three or more decimals, like `1.400 m`, is refused.
 
 | Line | How many | Meaning |
 |-|-|-|

@@ -23,6 +23,7 @@ fn first_word(text: Str) -> Str? {
   if digits > 0 and digits < word.size and word[digits].is_letter() { word[..digits] } else { word }
 }
 
+const digit = ascii_set("0123456789")
 const numeral = ascii_set("0123456789.")
 
 pub fn Line.mistake(self, message: Str) -> Mistake { Mistake { line: @number, message } }
@@ -79,7 +80,7 @@ pub fn Line.name_before_colon(edit self) -> Text {
 
 // It goes on like "400 m to 900", whatever comes after that.
 fn Line.starts_with_stretch(take self) -> Bool {
-  _ = @distance_with_unit() catch _ { return false }
+  _ = @any_distance() catch _ { return false }
   @accept("to") and @rest.skip(0, numeral) > 0
 }
 
@@ -122,6 +123,24 @@ fn Line.thousandths(edit self, what: Str) -> Int {
 }
 
 pub fn Line.distance_with_unit(edit self) -> (Distance, DistanceUnit) {
+  if @may_mean_thousands() {
+    fail @mistake(
+      "a distance in m or ft has at most two decimals: write thousands with no separator, as in 1400 m"
+    )
+  }
+
+  @any_distance()
+}
+
+// It goes on like "1.400 m", which is how many people write 1400 m.
+fn Line.may_mean_thousands(take self) -> Bool {
+  number = first_word(@rest) else return false
+  decimals = number.cut('.').1 else return false
+  @skip(number.size)
+  decimals.skip(0, digit) >= 3 and (@accept("m") or @accept("ft"))
+}
+
+fn Line.any_distance(edit self) -> (Distance, DistanceUnit) {
   amount = @thousandths("a distance, such as 400 m")
   unit = @next("m, km, ft or mi", word => DistanceUnit.from_name(word))
   distance = Distance.of(amount * unit.micrometers / 1000)

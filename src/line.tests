@@ -23,8 +23,15 @@ test "distances" {
   expect distance("400 m long") == "expected the end of the line, but found 'long'"
   expect distance(each("100.001 km", "4294967 mi")) == "a distance can be at most 100 km"
 
-  bad = each("-1", "1,500", "0.0001", "99999999999999999999", "far")
+  bad = each("-1", "1,500", "99999999999999999999", "far")
   expect distance("{bad} m") == "expected a distance, such as 400 m, but found '{bad}'"
+  expect distance("0.0001 km") == "expected a distance, such as 400 m, but found '0.0001'"
+}
+
+test "a point in m or ft can't be one between thousands" {
+  expect [distance("300.25 m"), distance("0.600 km")] == ["300250000", "600000000"]
+  expect distance(each("1.400 m", "1.400ft", "+1.400 m", ".500 m", "0.0001 m", "1.400.000 ft"))
+    == "a distance in m or ft has at most two decimals: write thousands with no separator, as in 1400 m"
 }
 
 test "speeds" {

@@ -280,7 +280,7 @@ test "a name may have numbers that aren't figures, but no figure that's a mistak
     == "none"
   expect mistake_in("{smallest}\nproposal 0 to 600 m: 0 m to 50 m")
     == "7: the name gives '0 m to 600 m': that's past the end of the street"
-  expect mistake_in("{smallest}\nproposal A: 0 m to 50 m: 0 m to 50 m")
+  expect mistake_in("{smallest}\nproposal A: {each("0 m to 50 m", "0.000 m to 50")}: 0 m to 50 m")
     .starts_with("7: there's a colon after a stretch")
 }
 
