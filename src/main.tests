@@ -965,3 +965,38 @@ test "a point between thousands doesn't put a signal at the entrance" {
     ..,
   }
 }
+
+test "a report for one day says which, after its hours" with scenarios {
+  lines = """
+    {mill_lane.replace("600 m", "0.600 km").replace("300 m", "300.25 m")}
+    proposal Plan 2: blocks 3 to 4: 200 m to 400 m
+    day Night shift:
+    day Friday, cars 80%: cars 80% times 2
+    """
+
+  expected = """
+    Mill Lane: 600 m, 1 signal, 1 stop
+    Every layout faces the same 960 cars and 20 buses, from 8:00 to 9:00.
+    This report is for 8:00 to 24:00 only.
+    This report is for one kind of day: Friday, cars 80%.
+
+    RANKING, in people's minutes
+    Rank  Proposal               Riders save  Drivers lose  Net saving
+       1  0 to 500 m                      86            38          48
+       2  Plan 2: blocks 3 to 4            0             0           0
+
+    """
+
+  output =
+    report_on(lines.replace("To the signal", "0 to 500 m"), "--day 'Friday, cars 80%' --from 8:00")
+  expect output.cut_text("\nTOTAL TIME").0 == expected
+}
+
+test "a second --from doesn't replace the first" with scenarios {
+  with_tool(() => {
+    write_file("in", mill_lane)
+    ran = run_command("in --from 7:30 --from 8:30")
+    expect (ran.exit_code, ran.stdout[..]) == (2, "")
+    expect ran.stderr.contains("--from was given twice")
+  })
+}
