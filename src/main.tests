@@ -1000,3 +1000,28 @@ test "a second --from doesn't replace the first" with scenarios {
     expect ran.stderr.contains("--from was given twice")
   })
 }
+
+test "each option that picks what's run is in the heading, or is refused" with scenarios {
+  (from, to) = (each("", "--from 7:05"), each("", "--to=7:08"))
+  day = each("", "Usual", "Wet")
+  given = [from, to, if day == "" { "" } else { "--day {day}" }].filter(option => option != "")
+  var expected = List<Text>()
+  if from != "" or to != "" {
+    hours = minutes(if from == "" { 0 } else { 425 }, if to == "" { 1440 } else { 428 })
+    expected.push("This report is for {hours_text(hours)} only.")
+  }
+
+  if day != "" { expected.push("This report is for one kind of day: {day}.") }
+
+  with_tool(() => {
+    write_file("in", "{narrow}\nday Usual:\nday Wet: capacity 1700")
+    command = "in --draw All --draw All {given.join(" ")}"
+    expect run_command(command).stdout.cut_text("\n\n").0.lines()[2..].join("\n")
+      == expected.join("\n")
+    for option in given {
+      ran = run_command("{option} {command}")
+      expect (ran.exit_code, ran.stdout[..]) == (2, "")
+      expect ran.stderr.contains("{option.cut(' ').0.cut('=').0} was given twice")
+    }
+  })
+}
