@@ -54,7 +54,8 @@ Both ends
 ```
 
 It exits with 1 for a mistake in the file or a jam that never clears, with 2 for a wrong command line,
-an unreadable file or hours that have no bus, and with 3 if the report couldn't be written.
+an unreadable file or hours that have no bus, and with 3 if the report couldn't be written. Only
+`--draw` may be given more than once.
 
 ## The street file
 Start from a copy of examples/harbor.street. Lines may come in any order, and `#` starts a comment.
@@ -146,7 +147,8 @@ A day's parts are optional, and each may come once, in any order.
 - The pictures show the day with the largest `times`, or the first such. They draw no bus lane, and
   the best proposal on average or those that you name after `--draw`.
 
-`--day` runs just one day, and prints the usual report for it. A name that's no day exits with 2.
+`--day` runs just one day, and prints the usual report for it. The heading ends with "This report is
+for one kind of day: Friday." A name that's no day exits with 2.
 
     tmp/main examples/harbor_week.street --day Friday
 

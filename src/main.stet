@@ -103,7 +103,7 @@ fn complain(exit_code: u8, message: Str) -> u8 {
 }
 
 fn main() -> u8 {
-  options = cli.read<Options>("buslane") catch e { return cli.report(e) }
+  options = cli.read<Options>("buslane", reject_repeats: true) catch e { return cli.report(e) }
   hours = read_hours(options.from, options.to) catch e { return complain(2, e.message) }
   text = io.read_text(options.file.path()) catch e { return complain(2, "{e}") }
   output = output_for(text, options.draw, options.day, hours) catch e {

@@ -268,6 +268,7 @@ test "one day alone gets the usual report" with scenarios {
   expected = """
     Mill Road: 1,000 m, 2 signals, 1 stop
     Every layout faces the same 1,009 cars and 8 buses, from 8:00 to 8:27.
+    This report is for one kind of day: Wet.
 
     RANKING, in people's minutes
     Rank  Proposal       Riders save  Drivers lose  Net saving
@@ -309,7 +310,8 @@ test "a day is like a copy of the file that was edited by hand" {
     .replace("8:01 to 8:25 riders 45", "8:03 to 8:27 riders 90")
     .replace("on 7 off 3", "on 14 off 6")
   day = "day A: times 7 capacity 1650 cars 110% shift 2 min riders 200%"
-  expect output_for("{two_signals}\n{day}", [], "A") == output_for(edited, [])
+  expect output_for("{two_signals}\n{day}", [], "A")
+    == output_for(edited, []).replace("8:27.\n", "8:27.\nThis report is for one kind of day: A.\n")
 }
 
 test "a shift costs nobody anything, even past midnight" {
@@ -692,6 +694,7 @@ test "part of one day, with a proposal to draw" with scenarios {
     Mill Road: 1,000 m, 2 signals, 1 stop
     Every layout faces the same 919 cars and 6 buses, from 16:51 to 17:18.
     This report is for 16:51 to 18:00 only.
+    This report is for one kind of day: Late.
 
     RANKING, in people's minutes
     Rank  Proposal       Riders save  Drivers lose  Net saving

@@ -41,10 +41,11 @@ fn heading(study: Study, faced: Str) -> Text {
   signals = street.signals.size.with_noun("signal", "signals")
   stops = street.stops.size.with_noun("stop", "stops")
   only = study.hours.map(hours => "This report is for {hours_text(hours)} only.\n") else ""
+  day = study.only_day.map(name => "This report is for one kind of day: {name}.\n") else ""
   """
     {study.name}: {study.scale.place(street.lanes.size)}, {signals}, {stops}
     Every layout faces the same {faced}.
-    {only}
+    {only}{day}
     """
 }
 

@@ -38,7 +38,8 @@ pub data Study {
   weights: Weights,
   proposals: List<Layout>,
   days: List<Day>,
-  hours: Period? = none,  // that the flows and services have been cut to
+  hours: Period? = none,   // that the flows and services have been cut to
+  only_day: Text? = none,  // the name of the day that it's for
 }
 
 pub data NoBusDue { hours: Period }
@@ -125,6 +126,7 @@ pub fn Study.on(self, day: Day) -> Study {
     services,
     weights: Weights { ..@weights, riders: day.riders, times: day.times },
     days: [],
+    only_day: day.name,
   }
 }
 
