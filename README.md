@@ -219,7 +219,10 @@ The model is written twice, and both give the same answers:
   that has over 32,000 cells, and takes about seven times as long.
 - **The packed version,** in src/packed, runs every other street. It keeps a cell in 16 bits, runs
   16 layouts side by side if there are 32 or more, and skips ahead when the street exactly repeats
-  itself. It gains little or nothing where buses come faster than the stops can serve them.
+  itself. It also skips buses that are standing in a pile behind a stop.
+
+Both slow down where buses come far faster than a stop can serve them. A bus each second, all day, with
+a dwell of 5 s takes the packed version about 10 s, and the plain one minutes.
 
 A `ProofOnly` field isn't kept when the program runs, and nothing in a proofs/ folder is compiled.
 

@@ -146,6 +146,21 @@ test "skipping the rounds that repeat changes no outcome" (size: u8) {
   expect_same_as_plain<batch_size>(street, demand, 3, 2000)
 }
 
+// A bus comes each second, so most of them end up waiting for the stop.
+test "skipping the buses that stand in a pile changes no outcome" (size: u8) {
+  boundary = 2 + size % 8
+  stop = Stop { boundary, dwell: 1 + Sim.below(3), on: 1, off: 0 }
+  street = Street { ..any_street(boundary + Sim.below(3)), stops: [stop] }
+  period = Period { start: 0, end: 60 + Sim.below(60) }
+  demand = Demand.new(
+    [CarFlow { period, per_hour: Sim.below(2 * street.lane.capacity) }],
+    [BusService { period, headway: 1, riders: 1 }],
+  )
+
+  expect_same_as_plain<1>(street, demand, 1, 2000)
+  expect_same_as_plain<batch_size>(street, demand, 3, 2000)
+}
+
 test "a packed run has the plain run's queues" (size: u8) {
   street = any_street(1 + size % 70)
   (demand, layout) = (any_demand(street, 100), any_layout(street))

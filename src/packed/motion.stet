@@ -122,6 +122,9 @@ pub spec fn have_driven<n>(ranks: [Rank<n>], before: [Rank<n>], gates: [u32], co
   }
 }
 
+// After so many ranks, `drive` looks for a pile of buses to skip.
+const ranks_at_once = 32
+
 // Drives every bus for a second, and returns how many of the reports it has filled in.
 // Each stage takes long to answer, so it has a loop of its own, in which the ranks can overlap.
 pub simd fn drive<n>(
@@ -141,26 +144,50 @@ pub simd fn drive<n>(
     return drive_singly(edit ranks, edit reports, cells, gates, wave)
   }
 
-  for i, edit outlook in outlooks {
-    invariant every j in 0..i { outlooks[j].has_gates(ranks[j], gates) }
+  var start = 0, report_count = 0
+  while start < ranks.size {
+    invariant start >= 0 and have_driven(ranks, old ranks, gates, start)
 
-    outlook.find_gates(ranks[i], gates)
-  }
+    end = min(start + ranks_at_once, ranks.size)
+    for i in start..end {
+      invariant every j in start..i { outlooks[j].has_gates(ranks[j], gates) }
 
-  for edit outlook in outlooks { outlook.find_traffic(cells) }
+      outlooks[i].find_gates(ranks[i], gates)
+    }
 
-  for i, edit outlook in outlooks { outlook.find_speeds(ranks[i], wave) }
+    for i in start..end { outlooks[i].find_traffic(cells) }
 
-  var limit = [i32.max_value(); n], report_count = 0
-  for i, edit rank in ranks {
-    invariant every k in 0..n { i == 0 or limit[k] == ranks[i - 1].limit_behind(k) }
+    for i in start..end { outlooks[i].find_speeds(ranks[i], wave) }
 
-    layouts = rank.move(outlooks[i], edit limit)
-    reports[report_count] = Report { rank: u32(i), layouts }
-    report_count += Int(layouts != 0)
+    var limit = [i32.max_value(); n]
+    if start > 0 {
+      for k in 0..n { limit[k] = ranks[start - 1].limit_behind(k) }
+    }
+
+    last_before = ranks[end - 1].position
+    for i in start..end {
+      invariant have_driven(ranks, old ranks, gates, i)
+      invariant every k in 0..n { i == 0 or limit[k] == ranks[i - 1].limit_behind(k) }
+
+      layouts = ranks[i].move(outlooks[i], edit limit)
+      reports[report_count] = Report { rank: u32(i), layouts }
+      report_count += Int(layouts != 0)
+    }
+
+    is_pile = end < ranks.size and ranks[end - 1].position == last_before
+    start = if is_pile { end_of_pile(ranks, end - 1) } else { end }
   }
 
   report_count
+}
+
+// Thousands of buses can pile up behind a stop. Those that are level with one that hasn't moved
+// can't move either, and aren't at the stop, so they're skipped. This returns the rank after them.
+fn end_of_pile<n>(ranks: [Rank<n>], standing: Size) -> Size {
+  claim standing < result <= ranks.size
+
+  position = ranks[standing].position
+  standing + 1 + ranks[standing + 1..].partition_point(rank => rank.position == position)
 }
 
 spec fn Outlook.has_gates(self, rank: Rank<n>, gates: [u32]) -> Bool {
@@ -235,8 +262,9 @@ inline fn drive_singly<n>(
 ) -> Size {
   claim if n == 1 { have_driven(ranks, old ranks, gates, ranks.size) }
 
-  var ahead = Int.max_value(), report_count = 0
-  for i in 0..ranks.size {
+  var ahead = Int.max_value(), i = 0, report_count = 0
+  while i < ranks.size {
+    invariant 0 <= i <= ranks.size and if n == 1 { have_driven(ranks, old ranks, gates, i) }
     invariant ahead == if i == 0 { Int.max_value() } else { Int(ranks[i - 1].position[0]) }
 
     // A bus that's two cells ahead can't hold this one up, even at a stop.
@@ -261,6 +289,7 @@ inline fn drive_singly<n>(
       report_count += 1
     }
 
+    i = if before == ahead { end_of_pile(ranks, i) } else { i + 1 }
     ahead = position
   }
 

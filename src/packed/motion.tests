@@ -13,13 +13,18 @@ test "dividing in floats is exact" (_seed: u8) {
   }
 }
 
-// Buses may be level, so a street can hold more of them than it has cells.
+// Buses may be level, so a street can hold more of them than it has cells. Here the last is ending
+// its dwell, and the others are at a red signal.
 fn expect_last_is_reported<n>(count: Size) {
   var ranks = List.filled(count, Rank.new<n>()), outlooks = List.filled(count, Outlook.new<n>())
   var reports = List.filled(count, Report { rank: 0, layouts: 0 })
-  ranks[count - 1].set(0, Motion { rest: 1 })
+  for edit rank in ranks {
+    rank.set(0, Motion { position: 2 * cell_parts, stops_at: 4 * cell_parts })
+  }
+
+  ranks[count - 1].set(0, Motion { position: cell_parts, stops_at: cell_parts, rest: 1 })
   cells = List.filled(8 * row_slots, u8(0))
-  expect drive(edit ranks, edit outlooks, edit reports, cells, [0], 1) == 1
+  expect drive(edit ranks, edit outlooks, edit reports, cells, [0, 0, 1], 1) == 1
   expect reports[0].rank == count - 1
 }
 
