@@ -1,7 +1,7 @@
 import sim
 
 // At 36 km/h, a cell is 10 m.
-const smallest = """
+pub const smallest = """
   street Elm
   length 500 m
   speed 36 km/h
@@ -10,7 +10,7 @@ const smallest = """
   buses every 5 min from 7:00 to 7:10 riders 20
   """
 
-fn mistake_in(text: Str) -> Text {
+pub fn mistake_in(text: Str) -> Text {
   _ = read_study(text) catch mistake { return "{mistake.line else 0}: {mistake.message}" }
   "none"
 }
@@ -230,100 +230,6 @@ test "whatever ends a line, the file is read in full or refused" (_seed: u8) {
   }
 
   expect study == read_study(lines.join("\n"))
-}
-
-test "a stretch isn't taken for part of its proposal's name" {
-  slip = each(":", " and:", " proposal B:")
-  expect mistake_in("{smallest}\nproposal A: 0 m to 50 m{slip} 90 m to 200 m")
-    == "7: there's a colon after a stretch: join stretches with 'and', and give each proposal a line"
-}
-
-test "whatever is between them, a proposal gets all its stretches or is refused" (_seed: u8) {
-  name = sim.one_of(["A", "Plan 2: east", "0 m to 50 m", "B: 90 m to the bridge"])
-  count = 1 + Sim.below(4)
-  var text = "{smallest}\nproposal {name}:", is_right = true
-  for i in 0..count {
-    if i > 0 {
-      between = sim.one_of([" and", " and", ":", " and:", ", and", ";", "", " proposal C:"])
-      is_right = is_right and between == " and"
-      text.add(between)
-    }
-
-    text.add(sim.one_of([" {100 * i} m to {100 * i + 50} m", " 0.{i}km to 0.{i}5km"]))
-  }
-
-  study = read_study(text) catch _ {
-    expect not is_right
-    return
-  }
-
-  stretches = List.filled_by(count, i => Stretch { start: 10 * i, end: 10 * i + 5 })
-  expect study.proposals == [Layout { name, stretches }]
-}
-
-test "a figure in a name has to follow the colon exactly, even if it would change nothing" {
-  (line, figure) = each(
-    ("proposal 0 to 100 m: 0 m to 101 m", "0 m to 100 m"),
-    ("proposal 0 to 100 m: 0 m to 50 m and 50 m to 100 m", "0 m to 100 m"),
-    ("proposal 100 to 0 m: 0 m to 100 m", "100 m to 0 m"),
-    ("day Friday cars 80%: cars 90%", "cars 80%"),
-    ("day Usual cars 100%:", "cars 100%"),
-    ("day Match cars 400%:", "cars 400%"),
-  )
-
-  expect mistake_in("{smallest}\n{line}")
-    == "7: the name gives '{figure}', which isn't after the colon: move the colon, or change the name"
-}
-
-test "a name may have numbers that aren't figures, but no figure that's a mistake" {
-  expect mistake_in("{smallest}\nproposal Plan 2: blocks 3 to 4: 0 m to 50 m\nday Night shift:")
-    == "none"
-  expect mistake_in("{smallest}\nproposal 0 to 600 m: 0 m to 50 m")
-    == "7: the name gives '0 m to 600 m': that's past the end of the street"
-  expect mistake_in("{smallest}\nproposal A: {each("0 m to 50 m", "0.000 m to 50")}: 0 m to 50 m")
-    .starts_with("7: there's a colon after a stretch")
-}
-
-// Each row has one figure: first as a line gives it, and then as a name might repeat it.
-const stretch_spellings: List<List<Text>> = [
-  ["0 m to 100 m", "0 to 100 m", "0m to 100m", "0 km to 0.1 km", "0 to .1km", "0 ft to 100.0 m"],
-  ["304.8 m to 457.2 m", "1,000 to 1,500 ft", "1000ft to 457.20 m"],
-  ["1600 m to 2050 m", "1,600 to 2,050 m", "1,600m to 2,050m", "1600 m to 2.050 km"],
-]
-
-const part_spellings: List<List<Text>> = [
-  ["times 1", "times 01"],
-  ["cars 80%", "cars 80 %"],
-  ["riders 80%", "riders\t80%"],
-  ["capacity 1800"],
-  ["shift 90 s", "shift 90s", "shift 1.5 min"],
-]
-
-test "a name may repeat its line's figures in any spelling, and give no others" (_seed: u8) {
-  is_day = Sim.below(2) == 0
-  figures = if is_day { part_spellings } else { stretch_spellings }
-  var name = "Plan 2", given = List<Text>(), has_others = false
-  for spellings in figures {
-    is_given = Sim.below(3) > 0
-    if is_given { given.push(spellings[0]) }
-    if Sim.below(2) == 0 {
-      name.add("{sim.one_of([" ", " and ", " east, "])}{sim.one_of(spellings)}")
-      has_others = has_others or not is_given
-    }
-  }
-
-  line = if is_day {
-    "day {name}: {given.join(" ")}"
-  } else {
-    "proposal {name}: {(given + ["2200 m to 2300 m"]).join(" and ")}"
-  }
-
-  text = "{smallest.replace("500 m", "2400 m")}\n{line}"
-  if has_others {
-    expect read_study(text) fails Mistake { line: some(7), .. }
-  } else {
-    expect mistake_in(text) == "none"
-  }
 }
 
 test "anywhere that a distance goes, m and ft take two decimals at most" (_seed: u8) {
