@@ -10,10 +10,13 @@ fn reading<T: Shown>(text: Str, reader: fn(edit Line) -> T fails Mistake) -> Tex
   }
 }
 
-fn distance(text: Str) -> Text { reading(text, line => line.distance_with_unit().0) }
-fn speed(text: Str) -> Text { reading(text, line => line.speed()) }
+fn distance(text: Str) -> Text {
+  reading(text, line => line.quantity().distance_with_unit().0)
+}
+
+fn speed(text: Str) -> Text { reading(text, line => line.quantity().speed()) }
 fn cycle(text: Str) -> Text { reading(text, line => line.duration("cycle", 1, 600)) }
-fn percent(text: Str) -> Text { reading(text, line => line.percent()) }
+fn percent(text: Str) -> Text { reading(text, line => line.percentage().percent()) }
 fn period_end(text: Str) -> Text { reading(text, line => line.period().end) }
 
 test "distances" {
@@ -61,8 +64,8 @@ test "counts" {
   expect reading("12", line => line.whole_number(1, 12)) == "12"
   expect reading("13", line => line.whole_number(1, 12))
     == "expected a whole number from 1 to 12, but found '13'"
-  expect reading("1.25", line => line.occupancy()) == "125"
-  expect reading(each("0.99", "10.01", "1.255"), line => line.occupancy())
+  expect reading("1.25", line => line.bare_number().occupancy()) == "125"
+  expect reading(each("0.99", "10.01", "1.255"), line => line.bare_number().occupancy())
     .starts_with("expected the")
 }
 

@@ -8,7 +8,8 @@ import system
 import ./average { compare_days }
 import ./day { JammedDay }
 import ./demand { Period }
-import ./line { Mistake, a_time_of_day, time_of_day }
+import ./line { a_time_of_day, time_of_day }
+import ./mistake { Mistake }
 import ./picture
 import ./ranking { Comparison, Score }
 import ./report { hours_text }

@@ -1,8 +1,8 @@
 // Finds the figures that a misplaced colon may have left in a name. It goes by their form alone, so
 // one that's out of range is found too. Only whole words count.
 import ./day { DayPart }
-import ./line { TimeUnit }
 import ./measures { DistanceUnit }
+import ./quantity { TimeUnit }
 
 const numeral = ascii_set("0123456789.,")
 const distance_units: List<Text> = DistanceUnit.all.map(unit => "{unit.name}")

@@ -1,5 +1,5 @@
 import sim
-import ./line { Mistake }
+import ./mistake { Mistake }
 import ./street { Layout, Stretch }
 import ./street_file { mistake_in, read_study, smallest }
 

@@ -5,9 +5,11 @@ import unicode
 import ./buses { Stop, Trip }
 import ./day { Day, DayPart }
 import ./demand { BusService, CarFlow, Demand, Period, cars_due, max_shift, seconds_per_day }
-import ./line { Line, Mistake }
+import ./line { Line }
 import ./measures { Distance, Scale }
+import ./mistake { Mistake }
 import ./name { day_parts_in, stretches_in }
+import ./quantity { Quantity }
 import ./ranking { Occupancy, Weights, max_times }
 import ./road { Lane, Lanes, max_lanes }
 import ./signal { Signal, max_cycle }
@@ -233,9 +235,9 @@ data Ruler { scale: Scale, length: Distance }
 
 fn read_ruler(file: File) -> Ruler {
   var length_line = file.required(:length), speed_line = file.required(:speed)
-  (length, unit) = length_line.distance_with_unit()
+  (length, unit) = length_line.quantity().distance_with_unit()
   length_line.finish()
-  speed = speed_line.speed()
+  speed = speed_line.quantity().speed()
   speed_line.finish()
 
   ruler = Ruler { scale: Scale { speed, is_metric: unit.is_metric }, length }
@@ -250,9 +252,9 @@ fn Ruler.cell_count(self) -> Size { @scale.boundary_at(@length) }
 
 fn Ruler.too_short(self) -> Text { "shorter than a cell, which is {@scale.place(1)}" }
 
-fn Ruler.read_distance(self, edit line: Line) -> Distance {
-  (distance, _) = line.distance_with_unit()
-  if distance > @length { fail line.mistake("that's past the end of the street") }
+fn Ruler.distance_of(self, written: Quantity) -> Distance {
+  (distance, _) = written.distance_with_unit()
+  if distance > @length { fail written.mistake("that's past the end of the street") }
   distance
 }
 
@@ -261,9 +263,9 @@ data Span { start: Distance, end: Distance }
 
 // Reads "400 m to 900 m".
 fn Ruler.read_span(self, edit line: Line) -> Span {
-  start = @read_distance(edit line)
+  start = @distance_of(line.quantity())
   line.word("to")
-  Span { start, end: @read_distance(edit line) }
+  Span { start, end: @distance_of(line.quantity()) }
 }
 
 fn Ruler.stretch_of(self, line: Line, span: Span) -> Stretch {
@@ -282,17 +284,18 @@ fn read_lane(file: File, scale: Scale) -> Lane {
     given.finish()
   }
 
-  lane_with(capacity, scale, line else file.required(:speed))
+  lane_with(capacity, scale, (line else file.required(:speed)).number)
 }
 
 // A capacity that's too high for the speed is reported on this line.
-fn lane_with(capacity: Size, scale: Scale, line: Line) -> Lane {
+fn lane_with(capacity: Size, scale: Scale, line: Size) -> Lane {
   // Otherwise a queue would have to grow backward by more than a cell a second.
   room = scale.lane_room()
   if 2 * capacity > room {
-    fail line.mistake(
-      "at this speed, a lane can't carry {capacity} cars an hour: give a 'capacity' of at most {room / 2}"
-    )
+    fail Mistake {
+      line,
+      message: "at this speed, a lane can't carry {capacity} cars an hour: give a 'capacity' of at most {room / 2}",
+    }
   }
 
   Lane { capacity, room }
@@ -337,7 +340,7 @@ fn read_signals(file: File, ruler: Ruler) -> (List<Signal>, Corners) {
       and every signal in signals { corners.has(signal.boundary) }
 
     line.word("at")
-    distance = ruler.read_distance(edit line)
+    distance = ruler.distance_of(line.quantity())
     boundary = ruler.scale.boundary_at(distance)
     line.word("cycle")
     cycle = line.duration("cycle", 1, max_cycle)
@@ -398,7 +401,7 @@ fn read_stops(file: File, ruler: Ruler, corners: Corners, services: [BusService]
   var stops = List<(Stop, Size)>()  // each with its line's number
   file.read_each(:stop, line => {
     line.word("at")
-    distance = ruler.read_distance(edit line)
+    distance = ruler.distance_of(line.quantity())
     boundary = ruler.place_stop(line, distance, corners)
     line.word("dwell")
     dwell = line.duration("dwell", 0, max_dwell)
@@ -449,7 +452,7 @@ fn read_flows(file: File) -> List<CarFlow> {
 
 fn read_occupancy(file: File) -> Occupancy {
   var line = file.optional(:occupancy) else return default_occupancy
-  occupancy = line.occupancy()
+  occupancy = line.bare_number().occupancy()
   line.finish()
   occupancy
 }
@@ -561,12 +564,12 @@ fn read_day(edit line: Line, scale: Scale, lane: Lane) -> Day {
     kind = read_part_kind(edit line)
     if given.has(kind) { fail line.mistake("this gives '{kind.name}' twice") }
     given.push(kind)
-    day = with_part(day, kind, edit line, scale)
+    day = with_part(day, kind, read_part_value(edit line, kind), scale)
   }
 
   check_name(line, day_parts_in(day.name), figure => {
     kind = read_part_kind(edit figure)
-    given.has(kind) and with_part(day, kind, edit figure, scale) == day
+    given.has(kind) and with_part(day, kind, read_part_value(edit figure, kind), scale) == day
   })
 
   day
@@ -577,17 +580,22 @@ fn read_part_kind(edit line: Line) -> DayPart {
   line.next("one of {known}", word => DayPart.from_name(word))
 }
 
-// Returns the day with this part set to the value that's next on the line.
-fn with_part(take day: Day, kind: DayPart, edit line: Line, scale: Scale) -> Day {
+fn read_part_value(edit line: Line, kind: DayPart) -> Quantity {
   match kind {
-    :times => day.times = line.whole_number(1, max_times)
-    :cars => day.cars = line.percent()
-    :riders => day.riders = line.percent()
-    :capacity => {
-      capacity = line.whole_number(1, max_cars_per_hour)
-      day.lane = lane_with(capacity, scale, line)
-    }
-    :shift => day.shift = line.duration("shift", 0, max_shift)
+    :times | :capacity => line.bare_number()
+    :cars | :riders => line.percentage()
+    :shift => line.quantity()
+  }
+}
+
+// Returns the day with this part set to that value.
+fn with_part(take day: Day, kind: DayPart, value: Quantity, scale: Scale) -> Day {
+  match kind {
+    :times => day.times = value.whole_number(1, max_times)
+    :cars => day.cars = value.percent()
+    :riders => day.riders = value.percent()
+    :capacity => day.lane = lane_with(value.whole_number(1, max_cars_per_hour), scale, value.line)
+    :shift => day.shift = value.duration("shift", 0, max_shift)
   }
 
   day
