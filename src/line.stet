@@ -4,7 +4,7 @@ import ./mistake { Mistake }
 import ./quantity { Quantity }
 
 // `rest` is what hasn't been read, from the start of a word.
-pub type Line { pub readonly number: Size, rest: Str }
+pub type Line { pub readonly number: Size, pub readonly rest: Str }
 
 pub fn Line.new(number: Size, text: Str) -> Line { Line { number, rest: text.trim() } }
 
@@ -14,17 +14,31 @@ fn Line.expected(self, what: Str) -> Mistake { Mistake.expected(@number, what, f
 
 const numeral = ascii_set("0123456789.")
 
+// Returns any digits and points that the text starts with, and what follows them.
+pub fn split_number(text: Str) -> (Str, Str) {
+  size = text.skip(0, numeral)
+  (text[..size], text[size..])
+}
+
 // A unit may touch its number, so "400m" is read as two words. The word is empty if none is left.
 fn first_word(text: Str) -> Str {
   word = text.words().first() else ""
-  digits = word.skip(0, numeral)
-  if digits > 0 and digits < word.size and word[digits].is_letter() { word[..digits] } else { word }
+  (number, touching) = split_number(word)
+  has_unit = not number.is_empty() and touching.get(0) is some(first) and first.is_letter()
+  if has_unit { number } else { word }
 }
 
 fn Line.skip(edit self, bytes: Size) { @rest = @rest[bytes..].trim_start() }
 
 fn Line.any_word(edit self) -> Text {
   word: Text = first_word(@rest)
+  @skip(word.size)
+  word
+}
+
+// Takes all that comes before the next space, so "400m" is one word. It's empty if none is left.
+pub fn Line.whole_word(edit self) -> Text {
+  word: Text = @rest.words().first() else ""
   @skip(word.size)
   word
 }
@@ -54,37 +68,11 @@ pub fn Line.finish(self) {
   if not @is_finished() { fail @expected("the end of the line") }
 }
 
-// Returns all that follows the line's keyword.
-pub fn Line.rest_as_name(self) -> Text { @checked_name(@rest) }
-
-// Reads what's between the line's keyword and its last colon.
-pub fn Line.name_before_colon(edit self) -> Text {
-  (before, some(after)) = @rest.cut_last(':') else fail @mistake("expected a name and then a colon")
-  name = @checked_name(before)
-  if name.split(':').list()[1..].any(part => Line(@number, part).starts_with_stretch()) {
-    fail @mistake(
-      "there's a colon after a stretch: join stretches with 'and', and give each proposal a line"
-    )
-  }
-
-  self = Line(@number, after)
-  name
-}
-
-// It goes on like "400 m to 900", whatever comes after that.
-fn Line.starts_with_stretch(take self) -> Bool {
-  _ = @quantity().literal_distance() catch _ { return false }
-  @accept("to") and @rest.skip(0, numeral) > 0
-}
-
-fn Line.checked_name(self, text: Str) -> Text {
-  name = text.words().list().join(" ")
-  if name.is_blank() { fail @mistake("the name is missing") }
-  if name.char_list().any(c => c.is_unsafe_to_print()) {
-    fail @mistake("the name has a control character")
-  }
-
-  name
+// Returns what comes before the last colon, if there is one, and goes on after it.
+pub fn Line.up_to_last_colon(edit self) -> Text? {
+  (before, some(after)) = @rest.cut_last(':') else return none
+  @rest = after.trim_start()
+  before
 }
 
 // Reads a number that has no unit.

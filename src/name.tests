@@ -1,12 +1,16 @@
 import sim
-import ./mistake { Mistake }
 import ./street { Layout, Stretch }
 import ./street_file { mistake_in, read_study, smallest }
 
+fn found_stretches(name: Str) -> List<Text> { stretches_in(name, 1).map(figure => "{figure}") }
+
+fn found_parts(name: Str) -> List<Text> { day_parts_in(name, 1).map(figure => "{figure}") }
+
 test "a stretch is found as a line gives it, or as the report prints it" {
-  expect stretches_in(each("1600m to 2050 m", "1,600 to 2,050 m", "A:1600 to 2050m: B"))
+  expect found_stretches(each("1600m to 2050 m", "1,600 to 2,050 m", "A:1600 to 2050m: B"))
     == ["1600 m to 2050 m"]
-  expect stretches_in("From 0 to 900 ft to 1.5 mi north") == ["0 ft to 900 ft", "900 ft to 1.5 mi"]
+  expect found_stretches("From 0 to 900 ft to 1.5 mi north")
+    == ["0 ft to 900 ft", "900 ft to 1.5 mi"]
 }
 
 test "what only looks like a stretch isn't one" {
@@ -25,11 +29,11 @@ test "what only looks like a stretch isn't one" {
     "Plan 2: to 100 m",
   )
 
-  expect stretches_in(name) == []
+  expect found_stretches(name) == []
 }
 
 test "a day's part is found, even if it's out of range" {
-  expect day_parts_in("Wet cars 400 % times times 0 Night shift 1.5min")
+  expect found_parts("Wet cars 400 % times times 0 Night shift 1.5min")
     == ["cars 400%", "times 0", "shift 1.5 min"]
 }
 
@@ -48,7 +52,7 @@ test "what only looks like a day's part isn't one" {
     "capacity 1,700",
   )
 
-  expect day_parts_in(name) == []
+  expect found_parts(name) == []
 }
 
 test "a stretch isn't taken for part of its proposal's name" {

@@ -7,6 +7,12 @@ import ./ranking { Occupancy, Percent, max_percent }
 // that's missing is empty.
 pub data Quantity { line: Size, number: Text, unit: Text = "" }
 
+pub Quantity is Shown {
+  fn text(self) -> Text {
+    if @unit.is_empty() { @number } else { "{@number} {@unit}" }
+  }
+}
+
 pub table TimeUnit | seconds: Int {
   s                | 1
   min              | 60
@@ -33,6 +39,11 @@ pub fn Quantity.percent(self) -> Percent {
     else fail @wrong_number("a whole percentage from 0% to {max_percent}%")
   if not @number.ends_with("%") and @unit != "%" { fail @wrong_unit("'%'") }
   percent
+}
+
+// Turns "80 %" into "80%", and leaves any other quantity as it is.
+pub fn Quantity.with_percent_sign_joined(take self) -> Quantity {
+  if @unit == "%" { Quantity { line: @line, number: "{@number}%" } } else { self }
 }
 
 fn parse_percent(digits: Str) -> Percent? { Percent.of(try digits.parse_digits(10)) }

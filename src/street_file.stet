@@ -8,7 +8,9 @@ import ./demand { BusService, CarFlow, Demand, Period, cars_due, max_shift, seco
 import ./line { Line }
 import ./measures { Distance, Scale }
 import ./mistake { Mistake }
-import ./name { day_parts_in, stretches_in }
+import ./name {
+  check_figures, day_parts_in, read_day_name, read_proposal_name, read_street_name, stretches_in,
+}
 import ./quantity { Quantity }
 import ./ranking { Occupancy, Weights, max_times }
 import ./road { Lane, Lanes, max_lanes }
@@ -154,7 +156,7 @@ pub fn read_study(text: Str) -> Study {
   claim if succeeds { result.demand.trips.size <= max_buses }
 
   file = File.of(text)
-  name = file.required(:street).rest_as_name()
+  name = read_street_name(file.required(:street))
   ruler = read_ruler(file)
   services = read_services(file)
   (lane, lanes) = (read_lane(file, ruler.scale), read_lanes(file, ruler))
@@ -486,7 +488,7 @@ fn read_services(file: File) -> List<BusService> {
 fn read_proposals(file: File, ruler: Ruler, street: Street) -> List<Layout> {
   var proposals = List<Layout>(), names = Set.of([Layout.without_bus_lane().name])
   file.read_each(:proposal, line => {
-    name = line.name_before_colon()
+    name = read_proposal_name(edit line)
     if names.has(name) { fail line.mistake("there's already a layout named '{name}'") }
     names.add(name)
 
@@ -506,29 +508,14 @@ fn read_proposals(file: File, ruler: Ruler, street: Street) -> List<Layout> {
       stretches.push(stretch)
     }
 
-    check_name(line, stretches_in(name), figure => spans.has(ruler.read_span(edit figure)))
+    check_figures(line, stretches_in(name, line.number), figure => {
+      spans.has(Span { start: ruler.distance_of(figure.start), end: ruler.distance_of(figure.end) })
+    })
 
     proposals.push(Layout { name, stretches })
   })
 
   proposals
-}
-
-// A name may repeat its line's figures, but not give others. The rest of the line has been read.
-fn check_name(line: Line, figures: [Text], is_given: fn(edit Line) -> Bool fails Mistake) {
-  line.finish()
-  for text in figures {
-    var figure = Line(line.number, text)
-    is_repeat = is_given(edit figure) catch e {
-      fail line.mistake("the name gives '{text}': {e.message}")
-    }
-
-    if not is_repeat {
-      fail line.mistake(
-        "the name gives '{text}', which isn't after the colon: move the colon, or change the name"
-      )
-    }
-  }
 }
 
 fn read_days(file: File, scale: Scale, lane: Lane, flows: [CarFlow]) -> List<Day> {
@@ -554,11 +541,7 @@ fn read_days(file: File, scale: Scale, lane: Lane, flows: [CarFlow]) -> List<Day
 }
 
 fn read_day(edit line: Line, scale: Scale, lane: Lane) -> Day {
-  var day = Day { name: line.name_before_colon(), lane }
-  if day.name.has(':') {
-    fail line.mistake("a day has just one colon, after its name")
-  }
-
+  var day = Day { name: read_day_name(edit line), lane }
   var given = List<DayPart>()
   while not line.is_finished() {
     kind = read_part_kind(edit line)
@@ -567,9 +550,8 @@ fn read_day(edit line: Line, scale: Scale, lane: Lane) -> Day {
     day = with_part(day, kind, read_part_value(edit line, kind), scale)
   }
 
-  check_name(line, day_parts_in(day.name), figure => {
-    kind = read_part_kind(edit figure)
-    given.has(kind) and with_part(day, kind, read_part_value(edit figure, kind), scale) == day
+  check_figures(line, day_parts_in(day.name, line.number), figure => {
+    given.has(figure.kind) and with_part(day, figure.kind, figure.value, scale) == day
   })
 
   day
