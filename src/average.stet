@@ -8,7 +8,7 @@ import ./ranking {
 }
 import ./simulation { NeverClears }
 import ./street { Layout, Street }
-import ./street_file { Study }
+import ./study { Study }
 
 // `by_day` is in the file's order, and so are the samples of each score in `overall`.
 pub data Average { overall: Comparison, by_day: List<Comparison> }

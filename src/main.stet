@@ -14,7 +14,8 @@ import ./picture
 import ./ranking { Comparison, Score }
 import ./report { hours_text }
 import ./simulation { NeverClears, max_days }
-import ./street_file { NoBusDue, Study }
+import ./street_file { read_study }
+import ./study { NoBusDue, Study }
 
 // Compares the time that people spend on a street with and without a bus lane.
 data Options {
@@ -69,7 +70,7 @@ fn scores_to_draw(comparison: Comparison, names: [Text]) -> List<Score> {
 }
 
 fn output_for(text: Str, to_draw: [Text], only_day: Text? = none, hours: Period? = none) -> Text {
-  var study = street_file.read_study(text)
+  var study = read_study(text)
   if hours is some(given) { study = study.during(given) }
   if only_day is some(name) {
     day = study.days.first_where(each => each.name == name) else fail NoSuchDay { name }

@@ -7,7 +7,7 @@ import ./report { clock }
 import ./road { units_per_car }
 import ./simulation { Queues }
 import ./street { Layout, Street, Stretch }
-import ./street_file { Study }
+import ./study { Study }
 
 // With the margin, this fits in 80 columns.
 const width = 60

@@ -8,7 +8,7 @@ import ./ranking { Comparison, Sample, Score, day_count, divide_to_nearest, sum_
 import ./road { units_per_car }
 import ./simulation { Outcome }
 import ./street { Layout }
-import ./street_file { Study }
+import ./study { Study }
 
 pub fn report(study: Study, comparison: Comparison) -> Text {
   var sections: List<Text> = [heading(study, demand_text(study.demand))]

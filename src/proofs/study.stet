@@ -1,5 +1,5 @@
 // Why cutting each line to some hours leaves just the cars and buses that are due in them.
-part of street_file
+part of study
 
 proof fn keeps_cars(flows: [CarFlow], hours: Period) {
   decreases flows.size
