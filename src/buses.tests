@@ -1,7 +1,8 @@
 import sim
 import ./demand { BusService, CarFlow, Demand, Period }
 import ./ranking { Weights, compare }
-import ./road { Lane, Lanes }
+import ./helpers { city_lane }
+import ./road { Lanes }
 import ./signal { Signal }
 import ./street { Layout, Street, Stretch }
 
@@ -18,7 +19,7 @@ fn scene_of(
 ) -> Scene {
   lanes: List<Lanes> = List.filled(cell_count - 1, 2) + [last_lanes]
   Scene {
-    road: Road.new(Lane { capacity: 1800, room: 6000 }, lanes, signals),
+    road: Road.new(city_lane, lanes, signals),
     fleet: Fleet.new(Course { stops, has_bus_lane: List.filled(cell_count, has_bus_lane) }),
   }
 }
@@ -218,7 +219,7 @@ fn door_to_door(street: Street, layout: Layout, demand: Demand) -> (Int, Int) {
 test "under any layout, each rider counts from the same second until they get off" (_seed: u8) {
   boundaries = List.filled_by(cell_count, i => i + 1).filter(_ => Sim.below(6) == 0)
   street = Street {
-    lane: Lane { capacity: 1800, room: 6000 },
+    lane: city_lane,
     lanes: List.filled(cell_count, sim.one_of([2, 3, 12])),  // Twelve are too many to pack.
     signals: List.filled_by(Sim.below(4), i => Signal {
       boundary: 7 * i + Sim.below(7),

@@ -1,6 +1,7 @@
 import sim
 import ./buses { Stop }
 import ./demand { BusService, CarFlow, Period }
+import ./helpers { city_lane }
 import ./road { Lane, Lanes }
 import ./signal { Signal }
 import ./street { Stretch }
@@ -12,7 +13,7 @@ fn any_boundary(cell_count: Size) -> Size {
 
 fn any_street(cell_count: Size) -> Street {
   lane = sim.one_of([
-    Lane { capacity: 1800, room: 6000 },
+    city_lane,
     Lane { capacity: 1800, room: 3600 },
     Lane { capacity: 375, room: 751 },
     Lane { capacity: 1 + Sim.below(8000), room: 16_383 },

@@ -1,6 +1,7 @@
 // These tests run the real main on a simulated machine.
 import sim
 import server/scenarios { CommandResult, run_command, write_file }
+import ./helpers { minutes, shuffle_lines }
 
 // Every figure for this street can be worked out by hand. It's 30 cells long, so a free trip takes
 // 30 s. With one lane, the line outside grows by half a car a second for 600 s, and takes as long
@@ -775,8 +776,6 @@ const one_corner = """
   proposal Setback: 80 m to 200 m
   """
 
-fn minutes(start: Size, end: Size) -> Period { Period { start: 60 * start, end: 60 * end } }
-
 fn period_text(start: Size, end: Size) -> Text { "from {hours_text(minutes(start, end))}" }
 
 // `inside` has only what's due in the hours, like a copy that was edited by hand. `whole` has the
@@ -944,9 +943,7 @@ test "reordering a file's lines changes no layout's minutes" (_seed: u8) {
     text.add("\nbuses every {1 + Sim.below(2)} min {period} riders {100 * (1 + Sim.below(4))}")
   }
 
-  var lines = text.lines(), shuffled = ""
-  while not lines.is_empty() { shuffled.add("{lines.remove(Sim.below(lines.size))}\n") }
-
+  shuffled = shuffle_lines(text)
   hours: Period? = if Sim.below(2) == 0 { none } else { minutes(421, 423) }
   expect rows_of("TOTAL TIME", output_for(shuffled, [], none, hours)).sorted()
     == rows_of("TOTAL TIME", output_for(text, [], none, hours)).sorted()

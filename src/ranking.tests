@@ -1,5 +1,6 @@
 import ./demand { BusService, CarFlow, Period }
-import ./road { Lane, Lanes }
+import ./helpers { city_lane }
+import ./road { Lanes }
 import ./signal { Signal }
 import ./simulation { TimeSpent }
 import ./street { Stretch }
@@ -16,7 +17,7 @@ fn compare_on_jammed_street(
   lanes: Lanes = 3,
 ) -> Comparison {
   street = Street {
-    lane: Lane { capacity: 1800, room: 6000 },
+    lane: city_lane,
     lanes: List.filled(60, lanes),
     signals: [Signal { boundary: 60, cycle: 60, green: 30, offset: 0 }],
     stops: [],

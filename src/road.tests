@@ -1,7 +1,5 @@
 import sim
-
-// A lane at 40 km/h, which carries 1,800 cars an hour.
-const city_lane = Lane { capacity: 1800, room: 6000 }
+import ./helpers { any_signal, city_lane }
 
 fn road_of(lanes: [Lanes]) -> Road { Road.new(city_lane, lanes, []) }
 
@@ -94,12 +92,6 @@ fn PlainRoad.step(edit self, arriving: Int, closed: [Size], blocked: [Size]) {
 fn any_lane() -> Lane {
   room = sim.one_of([2, 6000, max_lane_room, 2 + Sim.below(max_lane_room - 1)])
   Lane { capacity: sim.one_of([1, room / 2, 1 + Sim.below(room / 2)]), room }
-}
-
-fn any_signal(cell_count: Size) -> Signal {
-  cycle = 1 + Sim.below(40)
-  boundary = sim.one_of([0, cell_count, Sim.below(cell_count)])
-  Signal { boundary, cycle, green: 1 + Sim.below(cycle), offset: Sim.below(cycle) }
 }
 
 test "the vector code agrees with the plain rule, and loses nothing" (size: u8) {

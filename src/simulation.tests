@@ -1,7 +1,8 @@
 import sim
 import ./buses { Stop }
 import ./demand { BusService, CarFlow, Period }
-import ./road { Lane, units_per_car }
+import ./helpers { city_lane }
+import ./road { units_per_car }
 import ./signal { Signal }
 import ./street { Stretch }
 
@@ -9,12 +10,7 @@ const cell_count = 30
 const ten_minutes = Period { start: 0, end: 600 }
 
 fn street_of(signals: List<Signal> = [], stops: List<Stop> = []) -> Street {
-  Street {
-    lane: Lane { capacity: 1800, room: 6000 },
-    lanes: List.filled(cell_count, 2),
-    signals,
-    stops,
-  }
+  Street { lane: city_lane, lanes: List.filled(cell_count, 2), signals, stops }
 }
 
 // Ten minutes of cars, and a bus with 40 riders each minute.

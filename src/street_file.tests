@@ -1,4 +1,5 @@
 import sim
+import ./helpers { shuffle_lines }
 
 // At 36 km/h, a cell is 10 m.
 pub const smallest = """
@@ -274,10 +275,9 @@ test "in any order of lines, each stop is on its side of every signal, or is ref
     .filled_by(4, i => 10 * i + Sim.below(10) - 5)
     .filter(at => 0 <= at <= 30 and Sim.below(2) == 0)
   stops = List.filled_by(1 + Sim.below(2), _ => Sim.below(31))
-  var lines = signals.map(at => "signal at {at} m cycle 9 s green 5 s")
+  lines = signals.map(at => "signal at {at} m cycle 9 s green 5 s")
     + stops.map(at => "stop at {at} m dwell {at} s")
-  var text = smallest.replace("500 m", "30 m")
-  while not lines.is_empty() { text.add("\n{lines.remove(Sim.below(lines.size))}") }
+  text = "{smallest.replace("500 m", "30 m")}\n{shuffle_lines(lines.join("\n"))}"
 
   // Each stop takes the nearest cell that keeps it on its side of the signals, if there is one.
   places = stops.map(at => {

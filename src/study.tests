@@ -1,7 +1,6 @@
 import sim
+import ./helpers { minutes }
 import ./street_file { read_study, smallest }
-
-fn minutes(start: Size, end: Size) -> Period { Period { start: 60 * start, end: 60 * end } }
 
 test "buses keep their timetable in part of the day" {
   study = read_study(smallest.replace("5 min from 7:00 to 7:10", "10 min from 7:02 to 9:00"))
@@ -19,6 +18,10 @@ test "buses keep their timetable in part of the day" {
   expect study.during(each(minutes(0, 422), minutes(453, 462), minutes(533, 1440))) fails NoBusDue {
     ..,
   }
+}
+
+fn cars_at(demand: Demand, now: Size) -> Size {
+  if now < demand.start { 0 } else { demand.cars_at(now - demand.start) }
 }
 
 // Times are in seconds, in the first five minutes of the day.
@@ -43,8 +46,4 @@ test "part of the day has just the cars and buses that the whole day has then" (
   expect demand.trips == trips
   expect hours.start <= demand.start and demand.start + demand.seconds <= hours.end
   for now in hours.start..hours.end { expect cars_at(demand, now) == cars_at(whole.demand, now) }
-}
-
-fn cars_at(demand: Demand, now: Size) -> Size {
-  if now < demand.start { 0 } else { demand.cars_at(now - demand.start) }
 }

@@ -1,6 +1,6 @@
 import sim
+import ../helpers { any_signal }
 import ../road as plain
-import ../signal { Signal }
 import ./lights { Lights }
 
 // Favors the fullest cells that fit, and the fastest and slowest waves.
@@ -8,12 +8,6 @@ fn any_lane(most_lanes: Lanes) -> Lane {
   most = min(max_room / most_lanes, plain.max_lane_room)
   room = sim.one_of([2, 3, most, 2 + Sim.below(most - 1)])
   Lane { capacity: sim.one_of([1, room / 2, 1 + Sim.below(room / 2)]), room }
-}
-
-fn any_signal(cell_count: Size) -> Signal {
-  cycle = 1 + Sim.below(40)
-  boundary = sim.one_of([0, cell_count, Sim.below(cell_count)])
-  Signal { boundary, cycle, green: 1 + Sim.below(cycle), offset: Sim.below(cycle) }
 }
 
 fn Road.read_cell(self, layout: Size, cell: Size) -> u16 {

@@ -1,6 +1,6 @@
 import ../buses as plain_buses { Stop }
 import ../demand as timetable { BusService, CarFlow, Period }
-import ../road as plain { Lane }
+import ../helpers { city_lane }
 import ../signal { Signal }
 
 const whole_day = Period { start: 0, end: 86_400 }
@@ -12,7 +12,7 @@ fn buses_for(start: Size, end: Size, riders: Size = 9) -> BusService {
 // Says whether one try gets to the end of a whole day, on a street that can carry 1,800 an hour.
 fn skips(per_hour: Size, services: List<BusService> = [buses_for(0, 86_400)]) -> Bool {
   street = Street {
-    lane: Lane { capacity: 1800, room: 6000 },
+    lane: city_lane,
     lanes: List.filled(20, 2),
     signals: [Signal { boundary: 15, cycle: 60, green: 30, offset: 0 }],
     stops: [Stop { boundary: 5, dwell: 10, on: 1, off: 0 }],
