@@ -34,8 +34,8 @@ Options is cli.Cli {
   draw as "--draw NAME"
 }
 
-data NoSuchDay { name: Text }
-data NoSuchProposal { name: Text }
+pub data NoSuchDay { name: Text }
+pub data NoSuchProposal { name: Text }
 data WrongHours { message: Text }
 
 // Returns none if neither time is given.
@@ -69,7 +69,12 @@ fn scores_to_draw(comparison: Comparison, names: [Text]) -> List<Score> {
   scores
 }
 
-fn output_for(text: Str, to_draw: [Text], only_day: Text? = none, hours: Period? = none) -> Text {
+pub fn output_for(
+  text: Str,
+  to_draw: [Text],
+  only_day: Text? = none,
+  hours: Period? = none,
+) -> Text {
   var study = read_study(text)
   if hours is some(given) { study = study.during(given) }
   if only_day is some(name) {
