@@ -101,7 +101,7 @@ test "a packed run has the plain run's outcome" (size: u8) {
   expect_same_as_plain<1>(street, any_demand(street, 150), 1, 1500)
 }
 
-test "so does each layout of a batch" (size: u8) {
+test "each layout of a batch has the plain run's outcome" (size: u8) {
   street = any_street(sim.one_of([1, 2, 1 + size % 30, 1 + size % 30]))
   expect_same_as_plain<batch_size>(street, any_demand(street, 80), batch_size, 400)
 }

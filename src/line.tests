@@ -19,7 +19,7 @@ fn cycle(text: Str) -> Text { reading(text, line => line.duration("cycle", 1, 60
 fn percent(text: Str) -> Text { reading(text, line => line.percentage().percent()) }
 fn period_end(text: Str) -> Text { reading(text, line => line.period().end) }
 
-test "distances" {
+test "a distance is read in any unit, up to 100 km" {
   expect distance(each("400 m", "400m", " 0.4\tkm ")) == "400000000"
   expect distance(each("1 mi", "5280ft")) == "1609344000"
   expect distance("400") == "expected m, km, ft or mi, but the line ends"
@@ -37,19 +37,19 @@ test "a point in m or ft can't be one between thousands" {
     == "a distance in m or ft has at most two decimals: write thousands with no separator, as in 1400 m"
 }
 
-test "speeds" {
+test "a speed is read in km/h or mph, within its range" {
   expect speed(each("40 km/h", "40km/h")) == "40000000000"
   expect speed("25 mph") == "40233600000"
   expect speed(each("4.9 km/h", "81 mph")) == "the speed has to be from 5 to 130 km/h"
 }
 
-test "lengths of time" {
+test "a length of time has to be whole seconds, within its range" {
   expect cycle(each("90 s", "90s", "1.5 min")) == "90"
   expect cycle(each("0 s", "11 min", "2.5 s"))
     == "the cycle has to be a whole number of seconds from 1 to 600"
 }
 
-test "periods" {
+test "a period runs forward between two times of day" {
   expect period_end("from 0:00 to 24:00") == "86400"
   expect period_end("from 07:00 to 7:01") == "25260"
   expect period_end(each("from 11:00 to 1:00", "from 7:00 to 7:00"))
@@ -60,7 +60,7 @@ test "periods" {
     == "expected a time of day from 0:00 to 24:00, but found '{bad}'"
 }
 
-test "counts" {
+test "a count and an occupancy have to be within their ranges" {
   expect reading("12", line => line.whole_number(1, 12)) == "12"
   expect reading("13", line => line.whole_number(1, 12))
     == "expected a whole number from 1 to 12, but found '13'"
@@ -69,7 +69,7 @@ test "counts" {
     .starts_with("expected the")
 }
 
-test "percentages" {
+test "a percentage has to be whole, at most 300, and have its sign" {
   expect percent(each("110%", "110 %")) == "110"
   expect [percent("0%"), percent("300%")] == ["0", "300"]
   expect percent("110") == "expected '%', but the line ends"

@@ -26,7 +26,7 @@ pub fn failure(exit_code: u8, message: Str) -> CommandResult {
   CommandResult { exit_code, stderr: "buslane: {message}\n" }
 }
 
-test "a report that was worked out by hand" with scenarios {
+test "the report matches one that was worked out by hand" with scenarios {
   expected = """
     Narrow Way: 300 m, 0 signals, 0 stops
     Every layout faces the same 600 cars and 10 buses, from 7:00 to 7:10.
@@ -55,7 +55,7 @@ test "a report that was worked out by hand" with scenarios {
   })
 }
 
-test "a street in feet, with no cars and no proposals" with scenarios {
+test "a street in miles is reported in feet, and needs no cars or proposals" with scenarios {
   with_tool(() => {
     text = narrow.replace("length 300 m", "length 1 mi").replace("36 km/h", "30 mph")
     write_file("in", text.replace("3600", "0").replace("proposal", "#"))

@@ -45,7 +45,7 @@ test "a bus lane at the entrance can't hide its queue outside the street" {
   expect outcome.riders.on_street == 10 * 40 * cell_count
 }
 
-// The buses wait outside as long as in the test above.
+// A bus that's due after t seconds waits outside for t more.
 test "riders at a stop count for as long as their bus is held outside" {
   street = street_of(stops: [Stop { boundary: 1, dwell: 0, on: 40, off: 0 }])
   demand = Demand.new(

@@ -29,7 +29,7 @@ const three_days = """
   day Wet: capacity 1650 shift 2 min riders 125% cars 110%
   """
 
-test "the report with days" {
+test "a file with days is ranked on the average day, and shows each day's saving" {
   expected = """
     Two Signals: 1,000 m, 2 signals, 1 stop
     Every layout faces the same 5 days. The ranking and totals are for the average day.
@@ -75,7 +75,7 @@ test "the report with days" {
     == pictures_in(output_for(three_days, [], "Usual"))
 }
 
-test "days without cars or riders, where the first of the most common is drawn" {
+test "days may have no cars or riders, and the first of the most common is drawn" {
   lines = """
     {two_signals}
     proposal Long: 400 m to 780 m
@@ -125,7 +125,7 @@ test "days without cars or riders, where the first of the most common is drawn" 
   expect output_for(lines, ["Quiet"]) fails NoSuchProposal { name: "Quiet" }
 }
 
-test "days with no proposals, and buses after midnight" {
+test "a file with days may have no proposals, and buses after midnight" {
   lines = """
     street Night Street
     length 300 m

@@ -206,7 +206,7 @@ test "a jam outside the hours isn't run" {
     .contains("0 cars and 1 bus, from 8:00 to 8:01.")
 }
 
-test "part of the average day" with scenarios {
+test "--from and --to cut each day of the average" with scenarios {
   expected = """
     Two Peaks: 1,000 m, 2 signals, 1 stop
     Every layout faces the same 4 days. The ranking and totals are for the average day.
@@ -251,7 +251,7 @@ test "part of the average day" with scenarios {
   expect time_drawn(output) == "8:05 to 8:26"
 }
 
-test "part of one day, with a proposal to draw" with scenarios {
+test "--from and --to work with --day and --draw" with scenarios {
   expected = """
     Two Peaks: 1,000 m, 2 signals, 1 stop
     Every layout faces the same 919 cars and 6 buses, from 16:51 to 17:18.

@@ -44,10 +44,10 @@ fn expect_same_as_plain<n>(cell_count: Size) {
   }
 }
 
-test "every cell agrees with the plain road, each second" (size: u8) {
+test "every cell of a packed road agrees with the plain road, each second" (size: u8) {
   expect_same_as_plain<1>(sim.one_of([1, 31, 32, 127, 128, 1 + Int(size)]))
 }
 
-test "so does every cell of layouts that run side by side" (size: u8) {
+test "every cell of layouts that run side by side agrees with the plain road" (size: u8) {
   expect_same_as_plain<16>(sim.one_of([1, 7, 8, 1 + size % 40]))
 }

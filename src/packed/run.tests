@@ -35,7 +35,7 @@ test "nothing is skipped if a bus that's still to come would be missed" {
   expect not skips(900, [buses_for(0, 86_400), buses_for(start, start + 1)])
 }
 
-test "nor if as many come, but at other times or with other riders" {
+test "nothing is skipped if later buses come at other times or with other riders" {
   morning = buses_for(0, 43_200)
   expect skips(900, [morning, buses_for(43_200, 86_400)])
   expect not skips(900, [morning, buses_for(43_201, 86_400)])
