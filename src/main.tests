@@ -65,6 +65,128 @@ test "a street in miles is reported in feet, and needs no cars or proposals" wit
   })
 }
 
+test "a file in feet and mph gets its rounded stretches in feet" {
+  lines = """
+    street Main Street
+    length 0.5 mi
+    speed 30 mph
+    lanes 3
+    section 0 ft to 300 ft lanes 4
+    signal at 2400ft cycle 1.5 min green 36 s
+    stop at 1000 ft dwell 0.5min on 6 off 2
+    cars 2350 per hour from 7:00 to 7:20
+    buses every 4 min from 7:00 to 7:20 riders 45
+    proposal To the light: 0 ft to 2400 ft
+    proposal Set back: 500 ft to 1900 ft
+    """
+
+  output = output_for(lines, [])
+  expect rows_of("RANKING", output) == [
+    "   1  Set back               63             0          63",
+    "   2  To the light          -10         4,918      -4,928",
+  ]
+
+  expect rows_of("AVERAGE TRIP", output) == [
+    "No bus lane   2:45  2:13  -",
+    "Set back      2:30  2:13  484 to 1,892 ft",
+    "To the light  2:45  7:27  0 to 2,420 ft",
+  ]
+}
+
+test "a street with one section that's too wide to pack gets its report" {
+  lines = """
+    street Bridge Approach
+    length 1000 m
+    speed 60 km/h
+    lanes 3
+    capacity 1800
+    occupancy 1.2
+    section 200 m to 400 m lanes 8
+    section 800 m to 1000 m lanes 2
+    signal at 700 m cycle 60 s green 40 s offset 5 s
+    stop at 300 m dwell 15 s on 4 off 1
+    stop at 710 m dwell 10 s on 3 off 3
+    cars 3900 per hour from 8:00 to 8:15
+    buses every 120 s from 8:00 to 8:15 riders 50
+    proposal Plaza: 200 m to 400 m
+    proposal Plaza and bridge: 200 m to 400 m and 800 m to 1000 m
+    """
+
+  output = output_for(lines, [])
+  expect rows_of("TOTAL TIME", output) == [
+    "No bus lane        1,332    3,238     4,570                          0            37",
+    "Plaza              1,058    3,258     4,316                          0            24",
+    "Plaza and bridge   2,872   11,728    14,600                      1,507           157",
+  ]
+}
+
+test "enough proposals to run in batches are ranked, and any can be drawn" {
+  var lines = """
+    street Sweep Street
+    length 400 m
+    speed 36 km/h
+    lanes 3
+    capacity 1800
+    occupancy 1.2
+    signal at 400 m cycle 60 s green 24 s offset 0 s
+    stop at 150 m dwell 10 s on 5 off 2
+    cars 2700 per hour from 8:00 to 8:10
+    buses every 120 s from 8:00 to 8:10 riders 50
+    """
+
+  corners = "ABCDEFGHI".char_list()
+  for start in 0..corners.size {
+    for end in start + 1..corners.size {
+      lines.add("\nproposal {corners[start]} to {corners[end]}: {50 * start} m to {50 * end} m")
+    }
+  }
+
+  output = output_for(lines, ["H to I", "A to B"])
+  expect rows_of("RANKING", output)[..9] == [
+    "   1  A to G            140             0         140",
+    "   2  B to G            100             0         100",
+    "   3  C to G             92             0          92",
+    "   4  D to G             88             0          88",
+    "   5  A to F             60             0          60",
+    "   6  B to F             59             0          59",
+    "   7  C to F             54             0          54",
+    "   8  A to E             51             0          51",
+    "   9  D to F             51             0          51",
+  ]
+
+  expect rows_of("RANKING", output).size == 36
+  expect drawn(output) == ["No bus lane", "H to I", "A to B"]
+}
+
+test "names that repeat their figures, or only seem to have some, are printed as written" {
+  lines = """
+    street Mill Lane
+    length 1500 m
+    speed 36 km/h
+    lanes 3
+    capacity 1800
+    occupancy 1.2
+    signal at 1400 m cycle 90 s green 36 s offset 0 s
+    stop at 700 m dwell 20 s on 4 off 2
+    cars 2400 per hour from 7:00 to 7:15
+    buses every 180 s from 7:00 to 7:15 riders 50
+    proposal East: 1,000 to 1,250 m: 1000 m to 1250 m
+    proposal 0 to 0.5km: 0 m to 500 m
+    proposal Not (0 to 100 m): 800 m to 1200 m
+    day Wet cars 87.5%: cars 90%
+    day Late shift 1.5min: shift 90 s
+    day Usual capacity 1,700: times 3
+    """
+
+  output = output_for(lines.replace("\n", "\r\n"), [])
+  expect output.contains("Wet cars 87.5%  Late shift 1.5min  Usual capacity 1,700\n")
+  expect rows_of("NET SAVING BY DAY", output) == [
+    "East: 1,000 to 1,250 m               0                126                    67",
+    "Not (0 to 100 m)                     0                112                    56",
+    "0 to 0.5km                           0                  0                     0",
+  ]
+}
+
 test "the best proposal is drawn, unless others are asked for" with scenarios {
   with_tool(() => {
     wider = "section 0 m to 150 m lanes 3\nproposal Half: 0 m to 150 m"

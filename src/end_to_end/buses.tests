@@ -36,3 +36,25 @@ test "of two buses that are due together, the fuller goes first, whichever is li
   expect rows_of("RANKING", output_for(lines.join("\n"), []))
     == ["   1  To the signal          215           142          73"]
 }
+
+test "a lane saves nothing when buses pile up behind a stop" {
+  lines = """
+    street Stadium Way
+    length 300 m
+    speed 36 km/h
+    lanes 2
+    capacity 1800
+    occupancy 1.2
+    signal at 250 m cycle 60 s green 30 s offset 0 s
+    stop at 200 m dwell 40 s on 30 off 0
+    cars 600 per hour from 22:00 to 22:10
+    buses every 10 s from 22:00 to 22:10 riders 5
+    proposal At the stop: 150 m to 210 m
+    """
+
+  output = output_for(lines, [])
+  expect rows_of("TOTAL TIME", output) == [
+    "No bus lane  34,168       78    34,246                          0        27,435",
+    "At the stop  34,168       78    34,246                          0        27,435",
+  ]
+}

@@ -283,3 +283,27 @@ test "a day that never clears is named, if it's run" with scenarios {
     expect run_command("in --day Usual").exit_code == 0
   })
 }
+
+test "a day with more buses than a stop can serve in a week is named" with scenarios {
+  lines = """
+    street Mill Lane
+    length 1500 m
+    speed 36 km/h
+    lanes 3
+    capacity 1800
+    occupancy 1.2
+    signal at 1400 m cycle 90 s green 36 s offset 0 s
+    stop at 700 m dwell 3600 s on 4 off 2
+    cars 2400 per hour from 7:00 to 7:15
+    buses every 300 s from 0:00 to 24:00 riders 50
+    proposal East: 1000 m to 1250 m
+    day Usual:
+    day Wet: cars 110%
+    """
+
+  with_tool(() => {
+    write_file("in", lines)
+    expect run_command("in --day Wet")
+      == failure(1, "day 'Wet': 'No bus lane' is still jammed after 7 days")
+  })
+}
