@@ -93,7 +93,7 @@ pub fn time_at_stops(stops: [Stop], bus_count: Size, time_ahead: i128) -> i128 {
 pub type Fleet {
   pub readonly course: Course,
   pub readonly trips: ProofOnly<List<Trip>> = proof_only([]),  // all that have arrived, in order
-  line: Deque<WaitingBus> = Deque(),
+  waiting: Deque<WaitingBus> = Deque(),
   buses: Deque<Bus> = Deque(),  // those on the street, with the furthest along first
   pub readonly riders_waiting: Size = 0,
   pub readonly riders_on_street: Size = 0,
@@ -101,11 +101,13 @@ pub type Fleet {
   on_per_bus: Size,                       // at all the stops together
   pub readonly blocked: List<Size> = [],  // cells where a bus stood in a general lane this second
 }
-  // Buses keep their order, so the latest trips are in line, and those before them on the street.
-  claim @line.size + @buses.size <= @trips.size
-  claim every i, bus in @line.items() { bus.riders == @trips[@trips.size - @line.size + i].riders }
+  // Buses keep their order, so the latest trips are waiting, and those before them on the street.
+  claim @waiting.size + @buses.size <= @trips.size
+  claim every i, bus in @waiting.items() {
+    bus.riders == @trips[@trips.size - @waiting.size + i].riders
+  }
   claim every i, bus in @buses.items() {
-    bus.is_on(@course, @trips[@trips.size - @line.size - @buses.size + i])
+    bus.is_on(@course, @trips[@trips.size - @waiting.size - @buses.size + i])
   }
 
   // No bus passes another, and no two are at one stop.
@@ -114,10 +116,10 @@ pub type Fleet {
   }
 
   // Every rider is counted once.
-  claim @riders_waiting == @line.items().sum(bus => bus.riders)
+  claim @riders_waiting == @waiting.items().sum(bus => bus.riders)
   claim @riders_on_street == @buses.items().sum(bus => bus.riders)
   claim @on_per_bus == riders_beyond(@course.stops, 0)
-  claim @riders_ahead == @line.size * @on_per_bus + @buses.items().sum(bus => bus.riders_ahead)
+  claim @riders_ahead == @waiting.size * @on_per_bus + @buses.items().sum(bus => bus.riders_ahead)
 
 // The bus has missed no stop, only stands at one, and has its trip's riders and the stops' so far.
 spec fn Bus.is_on(self, course: Course, trip: Trip) -> Bool {
@@ -175,7 +177,7 @@ pub spec fn Fleet.not_off(self) -> Int {
 }
 
 // The trips before this one have left the street.
-pub spec fn Fleet.gone(self) -> Int { @trips.size - @line.size - @buses.size }
+pub spec fn Fleet.gone(self) -> Int { @trips.size - @waiting.size - @buses.size }
 
 // Where a trip's bus is, on a street of so many cells. That's the entrance until it has entered,
 // and just past the exit once it's gone.
@@ -193,7 +195,7 @@ pub fn Fleet.new(take course: Course) -> Fleet {
 }
 
 // Counts the buses that are waiting to enter or on the street.
-pub fn Fleet.size(self) -> Int { @line.size + @buses.size }
+pub fn Fleet.size(self) -> Int { @waiting.size + @buses.size }
 
 // The bus waits behind every car that came before it, even if a bus lane starts at the entrance.
 pub fn Fleet.arrive(edit self, trip: Trip, road: Road) {
@@ -205,7 +207,7 @@ pub fn Fleet.arrive(edit self, trip: Trip, road: Road) {
   }
 
   @trips = proof_only(@trips + [trip])
-  @line.push_back(WaitingBus { riders: trip.riders, turn: road.arrived })
+  @waiting.push_back(WaitingBus { riders: trip.riders, turn: road.arrived })
   @riders_waiting += trip.riders
   @riders_ahead += @on_per_bus
 }
@@ -283,9 +285,9 @@ fn Fleet.drive_all(edit self, road: Road, now: Size) -> Int {
     invariant @buses.size == old @buses.size and limit == @course.limit_for(@buses.items(), i)
     invariant @riders_on_street == @buses.items().sum(bus => bus.riders)
     invariant @riders_ahead
-      == @line.size * @on_per_bus + @buses.items().sum(bus => bus.riders_ahead)
+      == @waiting.size * @on_per_bus + @buses.items().sum(bus => bus.riders_ahead)
     invariant every j, bus in @buses.items() {
-      bus.is_on(@course, @trips[@trips.size - @line.size - @buses.size + j])
+      bus.is_on(@course, @trips[@trips.size - @waiting.size - @buses.size + j])
     }
 
     invariant every cell: Int {
@@ -370,7 +372,7 @@ fn Fleet.admit(edit self, road: Road, now: Size, limit: Int) {
     }
   }
 
-  next = @line.first() else return
+  next = @waiting.first() else return
   if road.entered() < next.turn { return }
 
   var bus = Bus { riders: next.riders, riders_ahead: @on_per_bus }
@@ -381,7 +383,7 @@ fn Fleet.admit(edit self, road: Road, now: Size, limit: Int) {
   @riders_on_street += bus.riders
   @riders_ahead += bus.riders_ahead - @on_per_bus
   @buses.push_back(bus)
-  _ = @line.pop_front()
+  _ = @waiting.pop_front()
 }
 
 // That lasts until it moves off, which may be long after its dwell.

@@ -153,7 +153,7 @@ test "no bus runs a red signal, speeds, reverses, passes another or crowds a sto
       }
     }
 
-    expect fleet.riders_waiting == 30 * fleet.line.size
+    expect fleet.riders_waiting == 30 * fleet.waiting.size
     expect fleet.riders_on_street == fleet.buses.map(bus => bus.riders).sum()
   }
 }

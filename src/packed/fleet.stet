@@ -57,7 +57,7 @@ pub spec fn Tally.repeats(self, landing: Tally, first: Tally, last: Tally, skip:
     )
 }
 
-pub spec fn Line.repeats(self, landing: Line, first: Line, last: Line, skip: Skip) -> Bool {
+pub spec fn Convoy.repeats(self, landing: Convoy, first: Convoy, last: Convoy, skip: Skip) -> Bool {
   @riders_waiting.repeats(landing.riders_waiting, first.riders_waiting, last.riders_waiting, skip)
     and @riders_on_street.repeats(
       landing.riders_on_street, first.riders_on_street, last.riders_on_street, skip,
@@ -83,7 +83,7 @@ data Bus {
 }
 
 // One layout's buses.
-pub type Line {
+pub type Convoy {
   buses: List<Bus> = [],  // from the furthest along, to any that may enter next
   pub readonly entered: Size = 0,
   pub readonly riders_waiting: Tally = Tally {},
@@ -92,14 +92,14 @@ pub type Line {
   pub readonly vehicles: Tally = Tally {},
 }
 
-pub fn Line.is_empty(self) -> Bool { @vehicles.count == 0 }
+pub fn Convoy.is_empty(self) -> Bool { @vehicles.count == 0 }
 
 // Counts the buses that are waiting to enter or on the street.
-pub fn Line.size(self) -> Int { @vehicles.count }
+pub fn Convoy.size(self) -> Int { @vehicles.count }
 
 // The time that riders have spent waiting, on the street and ahead of their bus, and that of the
 // buses themselves.
-pub spec fn Line.times_until(self, now: Int) -> (Int, Int, Int, Int) {
+pub spec fn Convoy.times_until(self, now: Int) -> (Int, Int, Int, Int) {
   (
     @riders_waiting.time_until(now),
     @riders_on_street.time_until(now),
@@ -111,9 +111,10 @@ pub spec fn Line.times_until(self, now: Int) -> (Int, Int, Int, Int) {
 // What a fleet is of, which never changes.
 pub spec data Setup { street: Street, demand: Demand, layouts: List<Layout> }
 
-// This is layout k's line, once so many trips have `arrived`. Buses keep their order: the earliest
-// trips have gone, the next are in `buses`, and the rest wait. Every rider is counted once.
-spec fn Line.is_sound<n>(self, k: Int, ranks: [Rank<n>], arrived: Int, setup: Setup) -> Bool {
+// This is layout k's convoy, once so many trips have `arrived`. Buses keep their order: the
+// earliest trips have gone, the next are in `buses`, and the rest wait. Every rider is counted
+// once.
+spec fn Convoy.is_sound<n>(self, k: Int, ranks: [Rank<n>], arrived: Int, setup: Setup) -> Bool {
   (gone, trips) = (arrived - @vehicles.count, setup.demand.trips)
   0 <= k < n
     and 0 <= gone <= @entered <= gone + @buses.size <= arrived <= trips.size
@@ -165,7 +166,7 @@ spec fn Bus.is_on(
 }
 
 // A bus is waiting, and none is at the entrance yet.
-spec fn Line.can_bring_one(self, arrived: Int) -> Bool {
+spec fn Convoy.can_bring_one(self, arrived: Int) -> Bool {
   arrived - @vehicles.count + @buses.size == @entered < arrived
 }
 
@@ -176,7 +177,7 @@ pub type Fleet<n> {
   wave: i32,
   on_per_bus: Size,  // at all the stops together
   zones: List<List<Zone>>,
-  pub readonly lines: List<Line>,
+  pub readonly convoys: List<Convoy>,
   pub readonly next_trip: Size = 0,
   ranks: List<Rank<n>> = [],
   outlooks: List<Outlook<n>> = [],
@@ -189,17 +190,18 @@ pub type Fleet<n> {
   claim @street == @setup.street and @demand == @setup.demand and @setup.layouts.size == n
   claim @on_per_bus == riders_beyond(@street.stops, 0)
   claim @zones.size == n and every k in 0..n { has_zones(@zones[k], @street, @setup.layouts[k]) }
-  claim @lines.size == n and every k in 0..n { @lines[k].is_sound(k, @ranks, @next_trip, @setup) }
+  claim @convoys.size == n
+    and every k in 0..n { @convoys[k].is_sound(k, @ranks, @next_trip, @setup) }
   claim every k in 0..n {
-    @next_turn[k] == Int.max_value() or @lines[k].can_bring_one(@next_trip)
+    @next_turn[k] == Int.max_value() or @convoys[k].can_bring_one(@next_trip)
   }
 
 // The riders of every bus that has arrived, less those who have got off in layout k.
 pub spec fn Fleet.not_off(self, k: Int) -> Int {
   require 0 <= k < n
 
-  trips = @demand.trips[@next_trip - @lines[k].vehicles.count..@next_trip]
-  riders_not_off(@street.stops, trips, @lines[k].buses.map(bus => bus.stops_served()))
+  trips = @demand.trips[@next_trip - @convoys[k].vehicles.count..@next_trip]
+  riders_not_off(@street.stops, trips, @convoys[k].buses.map(bus => bus.stops_served()))
 }
 
 // Where a trip's bus is in layout k. That's the entrance until it has entered, and just past the
@@ -208,16 +210,16 @@ pub spec fn Fleet.position_of(self, k: Int, trip: Int) -> Int {
   require 0 <= k < n
 
   outside = @street.lanes.size * cell_parts + 1
-  rank = trip - (@next_trip - @lines[k].vehicles.count)
+  rank = trip - (@next_trip - @convoys[k].vehicles.count)
   if rank < 0 { return outside }
-  if rank >= @lines[k].buses.size { return 0 }
+  if rank >= @convoys[k].buses.size { return 0 }
   min(Int(@ranks[rank].position[k]), outside)
 }
 
 // No bus has moved, and no time has been gained or lost.
 pub spec fn Fleet.stands_as(self, before: Fleet<n>, now: Int) -> Bool {
   every k in 0..n {
-    @lines[k].times_until(now) == before.lines[k].times_until(now)
+    @convoys[k].times_until(now) == before.convoys[k].times_until(now)
       and every trip: Int { @position_of(k, trip) == before.position_of(k, trip) }
   }
 }
@@ -226,7 +228,7 @@ pub fn Fleet.new<n>(street: read Street, demand: read Demand, layouts: [Layout])
   from street, demand
   require layouts.size == n
   claim result.setup == Setup { street, demand, layouts } and result.next_trip == 0
-  claim every line in result.lines { line == Line {} }
+  claim every convoy in result.convoys { convoy == Convoy {} }
 
   zones = layouts.map(layout => zones_of(street, layout))
   Fleet {
@@ -236,7 +238,7 @@ pub fn Fleet.new<n>(street: read Street, demand: read Demand, layouts: [Layout])
     wave: i32(street.lane.wave()),
     on_per_bus: street.stops.sum(stop => stop.on),
     zones,
-    lines: List.filled(n, Line {}),
+    convoys: List.filled(n, Convoy {}),
   }
 }
 
@@ -290,7 +292,7 @@ pub inline fn Fleet.start_second(
   proved require @demand.has_sent(@next_trip, now)
   claim @demand.has_sent(@next_trip, now + 1)
   claim every k in 0..n {
-    @lines[k].times_until(now) == (old @lines)[k].times_until(now)
+    @convoys[k].times_until(now) == (old @convoys)[k].times_until(now)
   }
 
   claim every k in 0..n {
@@ -353,21 +355,21 @@ fn Fleet.arrive(edit self, riders: Size, turn: Size, now: Size) {
   claim @next_trip == old @next_trip + 1 and @stands_as(old self, now)
 
   for k in 0..n {
-    invariant @lines.size == n and every j in 0..n {
-      (line, before) = (@lines[j], (old @lines)[j])
+    invariant @convoys.size == n and every j in 0..n {
+      (convoy, before) = (@convoys[j], (old @convoys)[j])
       if j < k {
-        line.has_one_more(before, riders, @on_per_bus, now)
-          and (@next_turn[j] == (old @next_turn)[j] or line.entered == @next_trip)
+        convoy.has_one_more(before, riders, @on_per_bus, now)
+          and (@next_turn[j] == (old @next_turn)[j] or convoy.entered == @next_trip)
       } else {
-        line == before and @next_turn[j] == (old @next_turn)[j]
+        convoy == before and @next_turn[j] == (old @next_turn)[j]
       }
     }
 
-    edit line = @lines[k]
-    if line.entered == @next_trip { @next_turn[k] = turn }
-    line.riders_waiting.add(riders, now)
-    line.riders_ahead.add(@on_per_bus, now)
-    line.vehicles.add(1, now)
+    edit convoy = @convoys[k]
+    if convoy.entered == @next_trip { @next_turn[k] = turn }
+    convoy.riders_waiting.add(riders, now)
+    convoy.riders_ahead.add(@on_per_bus, now)
+    convoy.vehicles.add(1, now)
   }
 
   @next_trip += 1
@@ -383,18 +385,22 @@ fn Fleet.bring_to_entrance(edit self, k: Size) {
   claim every now: Int { @stands_as(old self, now) }
   claim every j in 0..n { j == k or @next_turn[j] == (old @next_turn)[j] }
 
-  if @lines[k].buses.size == @ranks.size {
+  if @convoys[k].buses.size == @ranks.size {
     @ranks.push(Rank.new<n>())
     @size_scratch()
   }
 
-  edit line = @lines[k]
-  var bus = Bus { riders: i32(@demand.trips[line.entered].riders), riders_ahead: i32(@on_per_bus) }
+  edit convoy = @convoys[k]
+  var bus = Bus {
+    riders: i32(@demand.trips[convoy.entered].riders),
+    riders_ahead: i32(@on_per_bus),
+  }
+
   var motion = Motion { stops_at: stop_position(@street, 0) }
   look_ahead(@zones[k], edit bus, edit motion)
   motion.report_at = bus.zone_ends_at
-  @ranks[line.buses.size].set(k, motion)
-  line.buses.push(bus)
+  @ranks[convoy.buses.size].set(k, motion)
+  convoy.buses.push(bus)
   @next_turn[k] = Int.max_value()
 }
 
@@ -402,7 +408,7 @@ fn Fleet.attend_to(edit self, k: Size, rank: Size, edit road: Road<n>, now: Size
   proved require road.plan == plan_of(@setup.street, @setup.layouts)
   claim @stands_as(old self, now)
 
-  if @lines[k].buses[rank].stage is :at_entrance { @let_in(k, rank, now) }
+  if @convoys[k].buses[rank].stage is :at_entrance { @let_in(k, rank, now) }
   if @ranks[rank].position[k] > @street.lanes.size * cell_parts {
     @remove_first(k, now)
   } else {
@@ -411,16 +417,16 @@ fn Fleet.attend_to(edit self, k: Size, rank: Size, edit road: Road<n>, now: Size
 }
 
 inline fn Fleet.let_in(edit self, k: Size, rank: Size, now: Size) {
-  proved require k < n and rank < @lines[k].buses.size and not @is_on_street(k, rank)
+  proved require k < n and rank < @convoys[k].buses.size and not @is_on_street(k, rank)
   claim @stands_as(old self, now) and @is_on_street(k, rank)
 
-  edit line = @lines[k]
-  edit bus = line.buses[rank]
+  edit convoy = @convoys[k]
+  edit bus = convoy.buses[rank]
   bus.stage = :driving
-  line.riders_waiting.add(-bus.riders, now)
-  line.riders_on_street.add(bus.riders, now)
-  line.entered += 1
-  @next_turn[k] = turn_of(@demand, line.entered, @next_trip)
+  convoy.riders_waiting.add(-bus.riders, now)
+  convoy.riders_on_street.add(bus.riders, now)
+  convoy.entered += 1
+  @next_turn[k] = turn_of(@demand, convoy.entered, @next_trip)
 }
 
 // The bus may have got to a stop or another kind of lane, or be done at its stop.
@@ -431,18 +437,18 @@ inline fn Fleet.see_to_stops(edit self, k: Size, rank: Size, edit road: Road<n>,
   street = @street
   var motion = @ranks[rank].get(k)
   boundary = Int(motion.position).ceil_div(cell_parts)
-  edit line = @lines[k]
-  edit bus = line.buses[rank]
-  spec came_with = @demand.trips[@next_trip - line.vehicles.count + rank].riders
+  edit convoy = @convoys[k]
+  edit bus = convoy.buses[rank]
+  spec came_with = @demand.trips[@next_trip - convoy.vehicles.count + rank].riders
   if motion.position >= bus.zone_ends_at { look_ahead(@zones[k], edit bus, edit motion) }
   prove bus.is_on(came_with, k, motion.position, motion.stops_at, @setup)
 
   if bus.stage is :driving and motion.position == motion.stops_at {
     stop = street.stops[bus.next_stop]
     bus.riders += i32(stop.on - stop.off)
-    line.riders_on_street.add(stop.on - stop.off, now)
+    convoy.riders_on_street.add(stop.on - stop.off, now)
     bus.riders_ahead -= i32(stop.on)
-    line.riders_ahead.add(-stop.on, now)
+    convoy.riders_ahead.add(-stop.on, now)
     motion.rest = u32(stop.dwell)
     bus.stage = :at_stop(none)
     if motion.here != always_free {
@@ -475,12 +481,12 @@ fn Fleet.remove_first(edit self, k: Size, now: Size) {
   proved require @is_on_street(k, 0) and @ranks[0].position[k] > @street.lanes.size * cell_parts
   claim @stands_as(old self, now)
 
-  edit line = @lines[k]
-  bus = line.buses.remove(0)
-  line.riders_on_street.add(-bus.riders, now)
-  line.vehicles.add(-1, now)
-  move_up(edit @ranks, k, line.buses.size)
-  if @lines.all(each => each.buses.size < @ranks.size) {
+  edit convoy = @convoys[k]
+  bus = convoy.buses.remove(0)
+  convoy.riders_on_street.add(-bus.riders, now)
+  convoy.vehicles.add(-1, now)
+  move_up(edit @ranks, k, convoy.buses.size)
+  if @convoys.all(each => each.buses.size < @ranks.size) {
     _ = @ranks.pop()
     @size_scratch()
   }
@@ -508,35 +514,37 @@ fn closed_limit(street: Street, motion: Motion, open: u16) -> u16 {
 // All of a fleet that changes.
 pub type Snapshot<n> {
   ranks: List<Rank<n>>,
-  pub readonly lines: List<Line>,
+  pub readonly convoys: List<Convoy>,
   pub readonly next_trip: Size,
   pub readonly setup: ProofOnly<Setup>,
 }
-  claim @lines.size == n and every k in 0..n { @lines[k].is_sound(k, @ranks, @next_trip, @setup) }
+  claim @convoys.size == n
+    and every k in 0..n { @convoys[k].is_sound(k, @ranks, @next_trip, @setup) }
 
 pub fn Fleet.snapshot(self) -> Snapshot<n> {
-  claim result.lines == @lines and result.next_trip == @next_trip and result.setup == @setup
+  claim result.convoys == @convoys and result.next_trip == @next_trip and result.setup == @setup
   claim @has_places_of(result)
 
-  Snapshot { ranks: @ranks, lines: @lines, next_trip: @next_trip, setup: @setup }
+  Snapshot { ranks: @ranks, convoys: @convoys, next_trip: @next_trip, setup: @setup }
 }
 
 pub spec fn Fleet.has_places_of(self, other: Snapshot<n>) -> Bool {
-  @ranks == other.ranks and every k, line in @lines { line.buses == other.lines[k].buses }
+  @ranks == other.ranks and every k, convoy in @convoys { convoy.buses == other.convoys[k].buses }
 }
 
-// The buses are just as they were then, with none still in line either time.
+// The buses are just as they were then, with none still waiting either time.
 pub spec fn Fleet.is_as_in(self, before: Snapshot<n>) -> Bool {
-  @has_places_of(before)
-    and every k, line in @lines { max(line.size(), before.lines[k].size()) <= line.buses.size }
+  @has_places_of(before) and every k, convoy in @convoys {
+    max(convoy.size(), before.convoys[k].size()) <= convoy.buses.size
+  }
 }
 
 pub fn Fleet.is_like(self, before: Snapshot<n>) -> Bool {
   claim result == @is_as_in(before)
 
-  for k, line in @lines {
-    other = before.lines[k]
-    if line.buses != other.buses or max(line.size(), other.size()) > line.buses.size {
+  for k, convoy in @convoys {
+    other = before.convoys[k]
+    if convoy.buses != other.buses or max(convoy.size(), other.size()) > convoy.buses.size {
       return false
     }
   }
@@ -560,8 +568,8 @@ pub spec fn Fleet.has_same_trips(
       earlier = trips[i - each_round]
       trips[i].due == earlier.due + skip.seconds and trips[i].riders == earlier.riders
     })
-    and every line in landing.lines {
-      every i in landing.next_trip - line.size()..landing.next_trip {
+    and every convoy in landing.convoys {
+      every i in landing.next_trip - convoy.size()..landing.next_trip {
         trips.get(i + skipped)?.riders == trips.get(i)?.riders
       }
     }
@@ -582,8 +590,8 @@ pub fn Fleet.trips_repeat(self, first: Snapshot<n>, landing: Snapshot<n>, skip: 
     }
   }
 
-  for line in landing.lines {
-    for i in landing.next_trip - line.size()..landing.next_trip {
+  for convoy in landing.convoys {
+    for i in landing.next_trip - convoy.size()..landing.next_trip {
       if trips[i + skipped].riders != trips[i].riders { return false }
     }
   }
@@ -602,45 +610,45 @@ pub fn Fleet.jump(
   proved require landing.setup == @setup and road.plan == plan_of(@setup.street, @setup.layouts)
   proved require @has_same_trips(first, landing, skip)
   claim @demand.has_sent(@next_trip, skip.landing + skip.rounds * skip.seconds)
-  claim every k, line in @lines {
-    line.repeats(landing.lines[k], first.lines[k], (old @lines)[k], skip)
+  claim every k, convoy in @convoys {
+    convoy.repeats(landing.convoys[k], first.convoys[k], (old @convoys)[k], skip)
   }
 
   claim @has_places_of(landing)
 
   @set_stop_limits(edit road, closed: false)
   trips = skip.rounds * (@next_trip - first.next_trip)
-  var lines = List<Line>()
+  var convoys = List<Convoy>()
   for k in 0..n {
-    invariant lines.size == k and every j, line in lines {
-      line.repeats(landing.lines[j], first.lines[j], @lines[j], skip)
-        and line.buses == landing.lines[j].buses
-        and line.is_sound(j, landing.ranks, landing.next_trip + trips, @setup)
+    invariant convoys.size == k and every j, convoy in convoys {
+      convoy.repeats(landing.convoys[j], first.convoys[j], @convoys[j], skip)
+        and convoy.buses == landing.convoys[j].buses
+        and convoy.is_sound(j, landing.ranks, landing.next_trip + trips, @setup)
     }
 
-    var line = landing.lines[k]
-    (before, after) = (first.lines[k], @lines[k])
-    line.entered += trips
-    line.riders_waiting.repeat(before.riders_waiting, after.riders_waiting, skip)
-    line.riders_on_street.repeat(before.riders_on_street, after.riders_on_street, skip)
-    line.riders_ahead.repeat(before.riders_ahead, after.riders_ahead, skip)
-    line.vehicles.repeat(before.vehicles, after.vehicles, skip)
-    proof same_riders(@demand.trips, landing.lines[k].entered, landing.next_trip, trips)
-    lines.push(line)
+    var convoy = landing.convoys[k]
+    (before, after) = (first.convoys[k], @convoys[k])
+    convoy.entered += trips
+    convoy.riders_waiting.repeat(before.riders_waiting, after.riders_waiting, skip)
+    convoy.riders_on_street.repeat(before.riders_on_street, after.riders_on_street, skip)
+    convoy.riders_ahead.repeat(before.riders_ahead, after.riders_ahead, skip)
+    convoy.vehicles.repeat(before.vehicles, after.vehicles, skip)
+    proof same_riders(@demand.trips, landing.convoys[k].entered, landing.next_trip, trips)
+    convoys.push(convoy)
   }
 
   @next_trip = landing.next_trip + trips
-  (@ranks, @lines) = (landing.ranks, lines)
-  for k, line in @lines {
+  (@ranks, @convoys) = (landing.ranks, convoys)
+  for k, convoy in @convoys {
     invariant every j in 0..k {
-      @next_turn[j] == Int.max_value() or @lines[j].can_bring_one(@next_trip)
+      @next_turn[j] == Int.max_value() or @convoys[j].can_bring_one(@next_trip)
     }
 
-    is_at_entrance = line.buses.last()?.stage is some(:at_entrance)
+    is_at_entrance = convoy.buses.last()?.stage is some(:at_entrance)
     @next_turn[k] = if is_at_entrance {
       Int.max_value()
     } else {
-      turn_of(@demand, line.entered, @next_trip)
+      turn_of(@demand, convoy.entered, @next_trip)
     }
   }
 
@@ -653,8 +661,8 @@ fn Fleet.set_stop_limits(self, edit road: Road<n>, closed: Bool) {
   proved require road.plan == plan_of(@setup.street, @setup.layouts)
   claim road.has_traffic_of(old road)
 
-  for k, line in @lines {
-    for rank, bus in line.buses {
+  for k, convoy in @convoys {
+    for rank, bus in convoy.buses {
       :at_stop(some(open)) = bus.stage else continue
       motion = @ranks[rank].get(k)
       limit = if closed { closed_limit(@street, motion, open) } else { open }

@@ -7,7 +7,7 @@ import ../demand { Demand, Spell, common_period, divides_multiples, start_of }
 import ../history { Census, History, Source, Trial, left_after, total_of }
 import ../simulation { Outcome, Queues, TimeSpent }
 import ../street { Layout, Street }
-import ./fleet as buses { Fleet, Line, Setup, Skip }
+import ./fleet as buses { Fleet, Convoy, Setup, Skip }
 import ./grid { Grid }
 import ./lights { Lights, are_apart }
 import ./plan { plan_of }
@@ -85,7 +85,7 @@ pub type Run<n> {
   claim @road.plan == plan_of(@street, @books.setup.layouts)
   claim @lights.signals() == @street.signals
     and @lights.are_ready(@street.signals, @road.gates, @now)
-  claim adds_up(@books, @now, @road.cells, @cars, @fleet.lines, @fleet.next_trip)
+  claim adds_up(@books, @now, @road.cells, @cars, @fleet.convoys, @fleet.next_trip)
 
 // Just the demand's cars and buses have arrived by `now`. The traffic that's counted as on the
 // street is what's in the cells, and the time so far is that of every second's census.
@@ -94,27 +94,27 @@ spec fn adds_up<n>(
   now: Int,
   cells: [u8],
   cars: Cars<n>,
-  lines: [Line],
+  convoys: [Convoy],
   next_trip: Int,
 ) -> Bool {
   demand = books.setup.demand
   cars.arrived == demand.cars_before(now - demand.start)
     and demand.has_sent(next_trip, now)
-    and lines.size == n
+    and convoys.size == n
     and books.seconds.size == n
     and every k in 0..n {
       cars.on_street[k] == traffic_before(cells, books.grid, k, books.setup.street.lanes.size)
         and books.seconds[k].size == now - demand.start
         and left_after(books.seconds[k])
-          == (cars.waiting[k], cars.on_street[k], lines[k].vehicles.count)
-        and total_of(books.seconds[k]) == time_so_far(cars, lines[k], k, now)
+          == (cars.waiting[k], cars.on_street[k], convoys[k].vehicles.count)
+        and total_of(books.seconds[k]) == time_so_far(cars, convoys[k], k, now)
     }
 }
 
-spec fn time_so_far<n>(cars: Cars<n>, line: Line, k: Int, now: Int) -> Census {
+spec fn time_so_far<n>(cars: Cars<n>, convoy: Convoy, k: Int, now: Int) -> Census {
   require 0 <= k < n
 
-  (riders_waiting, riders_on_street, riders_ahead, buses) = line.times_until(now)
+  (riders_waiting, riders_on_street, riders_ahead, buses) = convoy.times_until(now)
   Census {
     cars_waiting: cars.time_waiting[k],
     cars_on_street: cars.time_on_street[k],
@@ -125,16 +125,16 @@ spec fn time_so_far<n>(cars: Cars<n>, line: Line, k: Int, now: Int) -> Census {
   }
 }
 
-spec fn census_of<n>(cars: Cars<n>, line: Line, k: Int) -> Census {
+spec fn census_of<n>(cars: Cars<n>, convoy: Convoy, k: Int) -> Census {
   require 0 <= k < n
 
   Census {
     cars_waiting: cars.waiting[k],
     cars_on_street: cars.on_street[k],
-    riders_waiting: line.riders_waiting.count,
-    riders_on_street: line.riders_on_street.count,
-    riders_ahead: line.riders_ahead.count,
-    buses: line.vehicles.count,
+    riders_waiting: convoy.riders_waiting.count,
+    riders_on_street: convoy.riders_on_street.count,
+    riders_ahead: convoy.riders_ahead.count,
+    buses: convoy.vehicles.count,
   }
 }
 
@@ -278,7 +278,7 @@ fn Run.settle(edit self, latest: Int, arriving: Size) {
   (start, earlier_trips) = (@now, @fleet.next_trip)
   while @now < latest {
     newer_trips = @fleet.next_trip - earlier_trips
-    has_old_buses = @fleet.lines.any(line => line.size() > newer_trips)
+    has_old_buses = @fleet.convoys.any(convoy => convoy.size() > newer_trips)
     if @now - start >= @street.lanes.size and not has_old_buses { return }
     @run_until(min(@now + 10, latest), arriving)
   }
@@ -294,17 +294,17 @@ type Snapshot<n> {
 }
   claim @fleet.setup == @books.setup
   claim is_in_bounds(@cells, @books.grid, plan_of(@books.setup.street, @books.setup.layouts))
-  claim adds_up(@books, @now, @cells, @cars, @fleet.lines, @fleet.next_trip)
+  claim adds_up(@books, @now, @cells, @cars, @fleet.convoys, @fleet.next_trip)
 
 fn Run.snapshot(self) -> Snapshot<n> {
   claim result.now == @now and result.books == @books
   claim result.cells == @road.cells and result.cars == @cars
-  claim result.fleet.lines == @fleet.lines and @fleet.has_places_of(result.fleet)
+  claim result.fleet.convoys == @fleet.convoys and @fleet.has_places_of(result.fleet)
 
   Snapshot { now: @now, cells: @road.cells, cars: @cars, fleet: @fleet.snapshot(), books: @books }
 }
 
-// Every cell, line and bus is just as it was then.
+// The cells, the buses and the traffic that's waiting to enter are just as they were then.
 spec fn Run.is_as_in(self, before: Snapshot<n>) -> Bool {
   @cars.waiting == before.cars.waiting
     and @road.cells == before.cells
@@ -416,28 +416,28 @@ fn Cars.repeated(self, first: Cars<n>, last: Cars<n>, skip: Skip) -> Cars<n> {
 }
 
 fn Run.is_empty(self, k: Size) -> Bool {
-  @cars.waiting[k] == 0 and @cars.on_street[k] == 0 and @fleet.lines[k].is_empty()
+  @cars.waiting[k] == 0 and @cars.on_street[k] == 0 and @fleet.convoys[k].is_empty()
 }
 
 fn Run.outcome(self, k: Size) -> Outcome {
   proved require k < n and @now >= @demand.start + @demand.seconds
-  proved require @cars.waiting[k] == 0 and @road.on_street(k) == 0 and @fleet.lines[k].size() == 0
+  proved require @cars.waiting[k] == 0 and @road.on_street(k) == 0 and @fleet.convoys[k].size() == 0
   claim result.is_of(@street, @books.setup.layouts[k], @demand)
 
   proof @demand.has_sent_all(@fleet.next_trip, @now)
   proof @demand.is_all_in(@now - @demand.start)
   spec trial = Trial { street: @street, layout: @books.setup.layouts[k], demand: @demand }
-  line = @fleet.lines[k]
+  convoy = @fleet.convoys[k]
   Outcome {
     cars: TimeSpent { waiting: @cars.time_waiting[k], on_street: @cars.time_on_street[k] },
     riders: TimeSpent {
-      waiting: line.riders_waiting.total(@now),
-      on_street: line.riders_on_street.total(@now),
+      waiting: convoy.riders_waiting.total(@now),
+      on_street: convoy.riders_on_street.total(@now),
     },
-    at_stops: time_at_stops(@street.stops, @demand.trips.size, line.riders_ahead.total(@now)),
-    bus_seconds: line.vehicles.total(@now),
+    at_stops: time_at_stops(@street.stops, @demand.trips.size, convoy.riders_ahead.total(@now)),
+    bus_seconds: convoy.vehicles.total(@now),
     traffic_served: @cars.arrived - @cars.waiting[k] - @cars.on_street[k],
-    buses_served: line.entered,
+    buses_served: convoy.entered,
     cleared_at: @now,
     source: Source(proof_only(History { trial, seconds: @books.seconds[k] })),
   }
@@ -488,12 +488,12 @@ inline fn Run.step(edit self, arriving: Size) {
 
   // The second is charged to everyone who's there as it ends.
   claim every k in 0..n {
-    @books.seconds[k] == (old @books).seconds[k] + [census_of(@cars, @fleet.lines[k], k)]
+    @books.seconds[k] == (old @books).seconds[k] + [census_of(@cars, @fleet.convoys[k], k)]
   }
 
   // That's every rider who hasn't got off, even one whom the bus has yet to reach.
   claim every k in 0..n {
-    census_of(@cars, @fleet.lines[k], k).riders() == @fleet.not_off(k)
+    census_of(@cars, @fleet.convoys[k], k).riders() == @fleet.not_off(k)
   } by {
     @fleet.counts_all_riders(k)
   }
@@ -531,7 +531,7 @@ inline fn Run.step(edit self, arriving: Size) {
     Books {
       ..@books,
       seconds: range_list(0, n)
-        .map(k => @books.seconds[k] + [census_of(@cars, @fleet.lines[k], k)]),
+        .map(k => @books.seconds[k] + [census_of(@cars, @fleet.convoys[k], k)]),
     }
   )
 }

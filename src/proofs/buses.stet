@@ -36,6 +36,6 @@ pub proof fn Fleet.counts_all_riders(self) {
     @buses.items().map(bus => bus.riders),
     @buses.items().map(bus => bus.riders_ahead),
   )
-  prove @line.items().map(bus => bus.riders) == @trips[entered..].map(trip => trip.riders)
+  prove @waiting.items().map(bus => bus.riders) == @trips[entered..].map(trip => trip.riders)
   prove @trips[@gone()..] == @trips[@gone()..entered] + @trips[entered..]
 }

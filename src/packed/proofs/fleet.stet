@@ -3,7 +3,7 @@ part of fleet
 
 spec fn has_bit(mask: u32, k: Int) -> Bool { 0 <= k < 32 and (mask >> k) & 1 == 1 }
 
-spec fn Line.has_one_more(self, before: Line, riders: Int, ahead: Int, now: Int) -> Bool {
+spec fn Convoy.has_one_more(self, before: Convoy, riders: Int, ahead: Int, now: Int) -> Bool {
   @buses == before.buses
     and @entered == before.entered
     and @riders_on_street == before.riders_on_street
@@ -15,8 +15,8 @@ spec fn Line.has_one_more(self, before: Line, riders: Int, ahead: Int, now: Int)
 
 spec fn Fleet.is_on_street(self, k: Int, rank: Int) -> Bool {
   0 <= k < n
-    and 0 <= rank < @lines[k].buses.size
-    and @lines[k].buses[rank].stage is not :at_entrance
+    and 0 <= rank < @convoys[k].buses.size
+    and @convoys[k].buses[rank].stage is not :at_entrance
 }
 
 spec fn has_same_place<n>(a: Rank<n>, b: Rank<n>, k: Int) -> Bool {
@@ -36,35 +36,35 @@ proof fn same_riders(trips: [Trip], start: Int, end: Int, shift: Int) {
 pub proof fn Fleet.counts_all_riders(self, k: Int) {
   require 0 <= k < n
 
-  spec line = @lines[k]
-  claim line.riders_waiting.count + line.riders_on_street.count + line.riders_ahead.count
+  spec convoy = @convoys[k]
+  claim convoy.riders_waiting.count + convoy.riders_on_street.count + convoy.riders_ahead.count
     == @not_off(k)
 
-  spec gone = @next_trip - line.vehicles.count
-  spec end = gone + line.buses.size
+  spec gone = @next_trip - convoy.vehicles.count
+  spec end = gone + convoy.buses.size
   spec (stops, trips) = (@street.stops, @demand.trips)
-  spec served = line.buses.map(bus => bus.stops_served())
-  spec aboard = line.buses.map(bus => Int(bus.riders))
-  spec ahead = line.buses.map(bus => Int(bus.riders_ahead))
+  spec served = convoy.buses.map(bus => bus.stops_served())
+  spec aboard = convoy.buses.map(bus => Int(bus.riders))
+  spec ahead = convoy.buses.map(bus => Int(bus.riders_ahead))
   add_up_riders(stops, trips[gone..end], served, aboard, ahead)
-  prove line.buses.sum(bus => Int(bus.riders))
-      == line.riders_on_street.count + trips[line.entered..end].sum(trip => trip.riders) by {
+  prove convoy.buses.sum(bus => Int(bus.riders))
+      == convoy.riders_on_street.count + trips[convoy.entered..end].sum(trip => trip.riders) by {
     sum_same(
-      line.buses[..line.entered - gone],
+      convoy.buses[..convoy.entered - gone],
       bus => Int(bus.riders),
       bus => bus.riders_on_street(),
     )
   }
 
-  prove aboard.sum() == line.buses.sum(bus => Int(bus.riders))
-  prove ahead.sum() == line.buses.sum(bus => Int(bus.riders_ahead))
-  spec in_line = trips[end..@next_trip].sum(trip => trip.riders)
-  prove line.riders_waiting.count == trips[line.entered..end].sum(trip => trip.riders) + in_line
+  prove aboard.sum() == convoy.buses.sum(bus => Int(bus.riders))
+  prove ahead.sum() == convoy.buses.sum(bus => Int(bus.riders_ahead))
+  spec outside = trips[end..@next_trip].sum(trip => trip.riders)
+  prove convoy.riders_waiting.count == trips[convoy.entered..end].sum(trip => trip.riders) + outside
   prove trips[gone..@next_trip].sum(trip => trip.riders)
-    == trips[gone..end].sum(trip => trip.riders) + in_line
-  prove line.riders_ahead.count == (@next_trip - end) * stops.sum(stop => stop.on) + ahead.sum()
+    == trips[gone..end].sum(trip => trip.riders) + outside
+  prove convoy.riders_ahead.count == (@next_trip - end) * stops.sum(stop => stop.on) + ahead.sum()
   prove @not_off(k)
     == riders_not_off(stops, trips[gone..end], served)
-      + in_line
+      + outside
       + (@next_trip - end) * stops.sum(stop => stop.on)
 }
