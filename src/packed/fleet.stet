@@ -6,7 +6,7 @@ import ../buses as plain_buses { Trip, add_up_riders, riders_beyond, riders_gain
 import ../demand { Demand }
 import ../road as plain { cell_parts }
 import ../street { Layout, Street }
-import ./motion { Curve, Motion, Outlook, Position, Rank, Report, always_free, drive, obeys_gates }
+import ./motion { Curve, Motion, Outlook, Position, Tier, Alert, always_free, drive, obeys_gates }
 import ./plan { plan_of }
 import ./road { Road }
 
@@ -114,12 +114,12 @@ pub spec data Setup { street: Street, demand: Demand, layouts: List<Layout> }
 // This is layout k's convoy, once so many trips have `arrived`. Buses keep their order: the
 // earliest trips have gone, the next are in `buses`, and the rest wait. Every rider is counted
 // once.
-spec fn Convoy.is_sound<n>(self, k: Int, ranks: [Rank<n>], arrived: Int, setup: Setup) -> Bool {
+spec fn Convoy.is_sound<n>(self, k: Int, tiers: [Tier<n>], arrived: Int, setup: Setup) -> Bool {
   (gone, trips) = (arrived - @vehicles.count, setup.demand.trips)
   0 <= k < n
     and 0 <= gone <= @entered <= gone + @buses.size <= arrived <= trips.size
     and gone + @buses.size <= @entered + 1
-    and @buses.size <= ranks.size
+    and @buses.size <= tiers.size
     and @riders_waiting.count == trips[@entered..arrived].sum(trip => trip.riders)
     and @riders_on_street.count == @buses.sum(bus => bus.riders_on_street())
     and @riders_ahead.count
@@ -127,9 +127,9 @@ spec fn Convoy.is_sound<n>(self, k: Int, ranks: [Rank<n>], arrived: Int, setup: 
         + @buses.sum(bus => Int(bus.riders_ahead))
     and (every i, bus in @buses {
       (bus.stage is :at_entrance) == (gone + i == @entered)
-        and bus.is_on(trips[gone + i].riders, k, ranks[i].position[k], ranks[i].stops_at[k], setup)
+        and bus.is_on(trips[gone + i].riders, k, tiers[i].position[k], tiers[i].stops_at[k], setup)
     })
-    and every i in 1..@buses.size { ranks[i].position[k] <= ranks[i - 1].position[k] }
+    and every i in 1..@buses.size { tiers[i].position[k] <= tiers[i - 1].position[k] }
 }
 
 spec fn Bus.riders_on_street(self) -> Int {
@@ -179,10 +179,10 @@ pub type Fleet<n> {
   zones: List<List<Zone>>,
   pub readonly convoys: List<Convoy>,
   pub readonly next_trip: Size = 0,
-  ranks: List<Rank<n>> = [],
+  tiers: List<Tier<n>> = [],
   outlooks: List<Outlook<n>> = [],
-  reports: List<Report> = [],
-  report_count: Size = 0,
+  alerts: List<Alert> = [],
+  alert_count: Size = 0,
   // How much traffic has to have entered before each layout's next bus may, if it's waiting for
   // that.
   next_turn: [Int; n] = [Int.max_value(); n],
@@ -191,7 +191,7 @@ pub type Fleet<n> {
   claim @on_per_bus == riders_beyond(@street.stops, 0)
   claim @zones.size == n and every k in 0..n { has_zones(@zones[k], @street, @setup.layouts[k]) }
   claim @convoys.size == n
-    and every k in 0..n { @convoys[k].is_sound(k, @ranks, @next_trip, @setup) }
+    and every k in 0..n { @convoys[k].is_sound(k, @tiers, @next_trip, @setup) }
   claim every k in 0..n {
     @next_turn[k] == Int.max_value() or @convoys[k].can_bring_one(@next_trip)
   }
@@ -210,10 +210,10 @@ pub spec fn Fleet.position_of(self, k: Int, trip: Int) -> Int {
   require 0 <= k < n
 
   outside = @street.lanes.size * cell_parts + 1
-  rank = trip - (@next_trip - @convoys[k].vehicles.count)
-  if rank < 0 { return outside }
-  if rank >= @convoys[k].buses.size { return 0 }
-  min(Int(@ranks[rank].position[k]), outside)
+  tier = trip - (@next_trip - @convoys[k].vehicles.count)
+  if tier < 0 { return outside }
+  if tier >= @convoys[k].buses.size { return 0 }
+  min(Int(@tiers[tier].position[k]), outside)
 }
 
 // No bus has moved, and no time has been gained or lost.
@@ -330,7 +330,7 @@ inline fn Fleet.drive_all(edit self, road: Road<n>) {
     }
   }
 
-  @report_count = drive(edit @ranks, edit @outlooks, edit @reports, road.cells, road.gates, @wave)
+  @alert_count = drive(edit @tiers, edit @outlooks, edit @alerts, road.cells, road.gates, @wave)
 }
 
 // Ends that second, after the road has run it.
@@ -338,13 +338,13 @@ pub inline fn Fleet.end_second(edit self, edit road: Road<n>, now: Size) {
   proved require road.plan == plan_of(@setup.street, @setup.layouts)
   claim @stands_as(old self, now)
 
-  // A bus that leaves moves the others up a rank, so the first rank goes last. If several leave,
-  // each of their reports removes whichever is first.
-  for i in reverse 0..@report_count {
-    report = @reports[i]
-    var layouts = report.layouts
+  // A bus that leaves moves the others up a tier, so the first tier goes last. If several leave,
+  // each of their alerts removes whichever is first.
+  for i in reverse 0..@alert_count {
+    alert = @alerts[i]
+    var layouts = alert.layouts
     while layouts != 0 {
-      @attend_to(layouts.trailing_zeros(), report.rank, edit road, now)
+      @attend_to(layouts.trailing_zeros(), alert.tier, edit road, now)
       layouts &= layouts - 1
     }
   }
@@ -385,8 +385,8 @@ fn Fleet.bring_to_entrance(edit self, k: Size) {
   claim every now: Int { @stands_as(old self, now) }
   claim every j in 0..n { j == k or @next_turn[j] == (old @next_turn)[j] }
 
-  if @convoys[k].buses.size == @ranks.size {
-    @ranks.push(Rank.new<n>())
+  if @convoys[k].buses.size == @tiers.size {
+    @tiers.push(Tier.new<n>())
     @size_scratch()
   }
 
@@ -398,30 +398,30 @@ fn Fleet.bring_to_entrance(edit self, k: Size) {
 
   var motion = Motion { stops_at: stop_position(@street, 0) }
   look_ahead(@zones[k], edit bus, edit motion)
-  motion.report_at = bus.zone_ends_at
-  @ranks[convoy.buses.size].set(k, motion)
+  motion.alert_at = bus.zone_ends_at
+  @tiers[convoy.buses.size].set(k, motion)
   convoy.buses.push(bus)
   @next_turn[k] = Int.max_value()
 }
 
-fn Fleet.attend_to(edit self, k: Size, rank: Size, edit road: Road<n>, now: Size) {
+fn Fleet.attend_to(edit self, k: Size, tier: Size, edit road: Road<n>, now: Size) {
   proved require road.plan == plan_of(@setup.street, @setup.layouts)
   claim @stands_as(old self, now)
 
-  if @convoys[k].buses[rank].stage is :at_entrance { @let_in(k, rank, now) }
-  if @ranks[rank].position[k] > @street.lanes.size * cell_parts {
+  if @convoys[k].buses[tier].stage is :at_entrance { @let_in(k, tier, now) }
+  if @tiers[tier].position[k] > @street.lanes.size * cell_parts {
     @remove_first(k, now)
   } else {
-    @see_to_stops(k, rank, edit road, now)
+    @see_to_stops(k, tier, edit road, now)
   }
 }
 
-inline fn Fleet.let_in(edit self, k: Size, rank: Size, now: Size) {
-  proved require k < n and rank < @convoys[k].buses.size and not @is_on_street(k, rank)
-  claim @stands_as(old self, now) and @is_on_street(k, rank)
+inline fn Fleet.let_in(edit self, k: Size, tier: Size, now: Size) {
+  proved require k < n and tier < @convoys[k].buses.size and not @is_on_street(k, tier)
+  claim @stands_as(old self, now) and @is_on_street(k, tier)
 
   edit convoy = @convoys[k]
-  edit bus = convoy.buses[rank]
+  edit bus = convoy.buses[tier]
   bus.stage = :driving
   convoy.riders_waiting.add(-bus.riders, now)
   convoy.riders_on_street.add(bus.riders, now)
@@ -430,16 +430,16 @@ inline fn Fleet.let_in(edit self, k: Size, rank: Size, now: Size) {
 }
 
 // The bus may have got to a stop or another kind of lane, or be done at its stop.
-inline fn Fleet.see_to_stops(edit self, k: Size, rank: Size, edit road: Road<n>, now: Size) {
-  proved require @is_on_street(k, rank) and road.plan == plan_of(@setup.street, @setup.layouts)
+inline fn Fleet.see_to_stops(edit self, k: Size, tier: Size, edit road: Road<n>, now: Size) {
+  proved require @is_on_street(k, tier) and road.plan == plan_of(@setup.street, @setup.layouts)
   claim @stands_as(old self, now)
 
   street = @street
-  var motion = @ranks[rank].get(k)
+  var motion = @tiers[tier].get(k)
   boundary = Int(motion.position).ceil_div(cell_parts)
   edit convoy = @convoys[k]
-  edit bus = convoy.buses[rank]
-  spec came_with = @demand.trips[@next_trip - convoy.vehicles.count + rank].riders
+  edit bus = convoy.buses[tier]
+  spec came_with = @demand.trips[@next_trip - convoy.vehicles.count + tier].riders
   if motion.position >= bus.zone_ends_at { look_ahead(@zones[k], edit bus, edit motion) }
   prove bus.is_on(came_with, k, motion.position, motion.stops_at, @setup)
 
@@ -468,42 +468,42 @@ inline fn Fleet.see_to_stops(edit self, k: Size, rank: Size, edit road: Road<n>,
   }
 
   prove bus.is_on(came_with, k, motion.position, motion.stops_at, @setup)
-  motion.report_at = if bus.stage is :driving {
+  motion.alert_at = if bus.stage is :driving {
     min(bus.zone_ends_at, motion.stops_at)
   } else {
     bus.zone_ends_at
   }
 
-  @ranks[rank].set(k, motion)
+  @tiers[tier].set(k, motion)
 }
 
 fn Fleet.remove_first(edit self, k: Size, now: Size) {
-  proved require @is_on_street(k, 0) and @ranks[0].position[k] > @street.lanes.size * cell_parts
+  proved require @is_on_street(k, 0) and @tiers[0].position[k] > @street.lanes.size * cell_parts
   claim @stands_as(old self, now)
 
   edit convoy = @convoys[k]
   bus = convoy.buses.remove(0)
   convoy.riders_on_street.add(-bus.riders, now)
   convoy.vehicles.add(-1, now)
-  move_up(edit @ranks, k, convoy.buses.size)
-  if @convoys.all(each => each.buses.size < @ranks.size) {
-    _ = @ranks.pop()
+  move_up(edit @tiers, k, convoy.buses.size)
+  if @convoys.all(each => each.buses.size < @tiers.size) {
+    _ = @tiers.pop()
     @size_scratch()
   }
 }
 
-// Moves so many of layout k's buses up a rank, over the first.
-inline fn move_up<n>(edit ranks: [Rank<n>], k: Size, count: Size) {
-  claim every i in 0..ranks.size {
+// Moves so many of layout k's buses up a tier, over the first.
+inline fn move_up<n>(edit tiers: [Tier<n>], k: Size, count: Size) {
+  claim every i in 0..tiers.size {
     every j in 0..n {
       (j == k and i == count)
-        or has_same_place(ranks[i], (old ranks)[i + Int(j == k and i < count)], j)
+        or has_same_place(tiers[i], (old tiers)[i + Int(j == k and i < count)], j)
     }
   }
 
-  for rank in 0..count { ranks[rank].set(k, ranks[rank + 1].get(k)) }
+  for tier in 0..count { tiers[tier].set(k, tiers[tier + 1].get(k)) }
 
-  ranks[count].set(k, Motion {})
+  tiers[count].set(k, Motion {})
 }
 
 // The most that can pass a bus that's standing in a general lane.
@@ -513,23 +513,23 @@ fn closed_limit(street: Street, motion: Motion, open: u16) -> u16 {
 
 // All of a fleet that changes.
 pub type Snapshot<n> {
-  ranks: List<Rank<n>>,
+  tiers: List<Tier<n>>,
   pub readonly convoys: List<Convoy>,
   pub readonly next_trip: Size,
   pub readonly setup: ProofOnly<Setup>,
 }
   claim @convoys.size == n
-    and every k in 0..n { @convoys[k].is_sound(k, @ranks, @next_trip, @setup) }
+    and every k in 0..n { @convoys[k].is_sound(k, @tiers, @next_trip, @setup) }
 
 pub fn Fleet.snapshot(self) -> Snapshot<n> {
   claim result.convoys == @convoys and result.next_trip == @next_trip and result.setup == @setup
   claim @has_places_of(result)
 
-  Snapshot { ranks: @ranks, convoys: @convoys, next_trip: @next_trip, setup: @setup }
+  Snapshot { tiers: @tiers, convoys: @convoys, next_trip: @next_trip, setup: @setup }
 }
 
 pub spec fn Fleet.has_places_of(self, other: Snapshot<n>) -> Bool {
-  @ranks == other.ranks and every k, convoy in @convoys { convoy.buses == other.convoys[k].buses }
+  @tiers == other.tiers and every k, convoy in @convoys { convoy.buses == other.convoys[k].buses }
 }
 
 // The buses are just as they were then, with none still waiting either time.
@@ -549,7 +549,7 @@ pub fn Fleet.is_like(self, before: Snapshot<n>) -> Bool {
     }
   }
 
-  @ranks == before.ranks
+  @tiers == before.tiers
 }
 
 // Until the skip's end, each round's trips are those of the one before, a round later. The buses
@@ -623,7 +623,7 @@ pub fn Fleet.jump(
     invariant convoys.size == k and every j, convoy in convoys {
       convoy.repeats(landing.convoys[j], first.convoys[j], @convoys[j], skip)
         and convoy.buses == landing.convoys[j].buses
-        and convoy.is_sound(j, landing.ranks, landing.next_trip + trips, @setup)
+        and convoy.is_sound(j, landing.tiers, landing.next_trip + trips, @setup)
     }
 
     var convoy = landing.convoys[k]
@@ -638,7 +638,7 @@ pub fn Fleet.jump(
   }
 
   @next_trip = landing.next_trip + trips
-  (@ranks, @convoys) = (landing.ranks, convoys)
+  (@tiers, @convoys) = (landing.tiers, convoys)
   for k, convoy in @convoys {
     invariant every j in 0..k {
       @next_turn[j] == Int.max_value() or @convoys[j].can_bring_one(@next_trip)
@@ -662,21 +662,21 @@ fn Fleet.set_stop_limits(self, edit road: Road<n>, closed: Bool) {
   claim road.has_traffic_of(old road)
 
   for k, convoy in @convoys {
-    for rank, bus in convoy.buses {
+    for tier, bus in convoy.buses {
       :at_stop(some(open)) = bus.stage else continue
-      motion = @ranks[rank].get(k)
+      motion = @tiers[tier].get(k)
       limit = if closed { closed_limit(@street, motion, open) } else { open }
       road.set_limit(k, motion.position / cell_parts, limit)
     }
   }
 }
 
-// `drive` needs one of each for every rank.
+// `drive` needs one of each for every tier.
 fn Fleet.size_scratch(edit self) {
-  @outlooks.truncate(@ranks.size)
-  @outlooks.grow_to(@ranks.size, Outlook.new<n>())
-  @reports.truncate(@ranks.size)
-  @reports.grow_to(@ranks.size, Report { rank: 0, layouts: 0 })
+  @outlooks.truncate(@tiers.size)
+  @outlooks.grow_to(@tiers.size, Outlook.new<n>())
+  @alerts.truncate(@tiers.size)
+  @alerts.grow_to(@tiers.size, Alert { tier: 0, layouts: 0 })
 }
 
 // After the last stop, this is further past the exit than a bus can get, so none seems to be at it.

@@ -25,20 +25,20 @@ pub data Motion {
   position: Position = 0,
   stops_at: Position = 0,
   stopped_at: i32 = -1,  // the latest stop at which it has finished its dwell
-  // The bus is reported when it gets this far, and in the last second of `rest`.
-  report_at: i32 = i32.max_value(),
+  // The bus raises an alert when it gets this far, and in the last second of `rest`.
+  alert_at: i32 = i32.max_value(),
   rest: u32 = 0,
   // The two cells that meet at the first boundary that it hasn't crossed.
   here: Curve = always_free,
   ahead: Curve = always_free,
 }
 
-// A Motion for each layout. The first Rank has the bus that's furthest along in each, and so on.
-pub type Rank<n> {
+// A Motion for each layout. The first Tier has the bus that's furthest along in each, and so on.
+pub type Tier<n> {
   pub readonly position: [Position; n] = [0; n],
   pub readonly stops_at: [Position; n] = [0; n],
   stopped_at: [i32; n] = [-1; n],
-  report_at: [i32; n] = [i32.max_value(); n],
+  alert_at: [i32; n] = [i32.max_value(); n],
   rest: [u32; n] = [0; n],
   free_here: [Units; n] = [always_free.free; n],
   room_here: [Units; n] = [always_free.room; n],
@@ -46,36 +46,36 @@ pub type Rank<n> {
   room_ahead: [Units; n] = [always_free.room; n],
 }
 
-pub fn Rank.new<n>() -> Rank<n> { Rank {} }
+pub fn Tier.new<n>() -> Tier<n> { Tier {} }
 
-pub inline fn Rank.get(self, k: Size) -> Motion {
+pub inline fn Tier.get(self, k: Size) -> Motion {
   Motion {
     position: @position[k],
     stops_at: @stops_at[k],
     stopped_at: @stopped_at[k],
-    report_at: @report_at[k],
+    alert_at: @alert_at[k],
     rest: @rest[k],
     here: Curve { free: @free_here[k], room: @room_here[k] },
     ahead: Curve { free: @free_ahead[k], room: @room_ahead[k] },
   }
 }
 
-pub inline fn Rank.set(edit self, k: Size, motion: Motion) {
+pub inline fn Tier.set(edit self, k: Size, motion: Motion) {
   @position[k] = motion.position
   (@stops_at[k], @stopped_at[k]) = (motion.stops_at, motion.stopped_at)
-  (@report_at[k], @rest[k]) = (motion.report_at, motion.rest)
+  (@alert_at[k], @rest[k]) = (motion.alert_at, motion.rest)
   (@free_here[k], @room_here[k]) = (motion.here.free, motion.here.room)
   (@free_ahead[k], @room_ahead[k]) = (motion.ahead.free, motion.ahead.room)
 }
 
 // How far layout k's next bus may go. That's level with this one, unless this one is at a stop.
-inline fn Rank.limit_behind(self, k: Size) -> i32 {
+inline fn Tier.limit_behind(self, k: Size) -> i32 {
   position = @position[k]
   is_at_stop = (position == @stops_at[k]) | (position == @stopped_at[k])
   if is_at_stop { position - cell_parts } else { position }
 }
 
-// What a rank's buses find around them in one second.
+// What a tier's buses find around them in one second.
 pub type Outlook<n> {
   gate: [u32; n] = [0; n],
   traffic_here: [Units; n] = [0; n],
@@ -86,8 +86,8 @@ pub type Outlook<n> {
 
 pub fn Outlook.new<n>() -> Outlook<n> { Outlook {} }
 
-// The layouts, as bits, whose bus in this rank needs attention.
-pub data Report { rank: u32, layouts: u16 }
+// The layouts, as bits, whose bus in this tier needs attention.
+pub data Alert { tier: u32, layouts: u16 }
 
 // A bus goes forward by at most a cell, and stays behind a red gate.
 pub spec fn obeys_gates(gates: [u32], from: Int, to: Int) -> Bool {
@@ -96,111 +96,111 @@ pub spec fn obeys_gates(gates: [u32], from: Int, to: Int) -> Bool {
     and (to <= boundary * cell_parts or not shows_red(gates, boundary))
 }
 
-// Each bus of the rank has done that, and hasn't gone past its stop.
-pub spec fn Rank.has_driven(self, before: Rank<n>, gates: [u32]) -> Bool {
+// Each bus of the tier has done that, and hasn't gone past its stop.
+pub spec fn Tier.has_driven(self, before: Tier<n>, gates: [u32]) -> Bool {
   @stops_at == before.stops_at and every k in 0..n {
     obeys_gates(gates, before.position[k], @position[k])
       and @position[k] <= max(before.position[k], @stops_at[k])
   }
 }
 
-// Each bus of the rank that has moved is within the limit that the one `ahead` sets.
-pub spec fn Rank.keeps_behind(self, before: Rank<n>, ahead: Rank<n>) -> Bool {
+// Each bus of the tier that has moved is within the limit that the one `ahead` sets.
+pub spec fn Tier.keeps_behind(self, before: Tier<n>, ahead: Tier<n>) -> Bool {
   every k in 0..n {
     @position[k] <= max(before.position[k], ahead.limit_behind(k))
   }
 }
 
-// So it is with the first so many ranks, and the others haven't been touched.
-pub spec fn have_driven<n>(ranks: [Rank<n>], before: [Rank<n>], gates: [u32], count: Int) -> Bool {
-  ranks.size == before.size and every i, rank in ranks {
+// So it is with the first so many tiers, and the others haven't been touched.
+pub spec fn have_driven<n>(tiers: [Tier<n>], before: [Tier<n>], gates: [u32], count: Int) -> Bool {
+  tiers.size == before.size and every i, tier in tiers {
     if i < count {
-      rank.has_driven(before[i], gates) and (i == 0 or rank.keeps_behind(before[i], ranks[i - 1]))
+      tier.has_driven(before[i], gates) and (i == 0 or tier.keeps_behind(before[i], tiers[i - 1]))
     } else {
-      rank == before[i]
+      tier == before[i]
     }
   }
 }
 
-// After so many ranks, `drive` looks for a pile of buses to skip.
-const ranks_at_once = 32
+// After so many tiers, `drive` looks for a pile of buses to skip.
+const tiers_at_once = 32
 
-// Drives every bus for a second, and returns how many of the reports it has filled in.
-// Each stage takes long to answer, so it has a loop of its own, in which the ranks can overlap.
+// Drives every bus for a second, and returns how many of the alerts it has filled in.
+// Each stage takes long to answer, so it has a loop of its own, in which the tiers can overlap.
 pub simd fn drive<n>(
-  edit ranks: [Rank<n>],
+  edit tiers: [Tier<n>],
   edit outlooks: [Outlook<n>],
-  edit reports: [Report],
+  edit alerts: [Alert],
   cells: [u8],
   gates: [u32],
   wave: Wave,
 ) -> Size {
-  require outlooks.size == ranks.size, reports.size == ranks.size, cells.size >= 2 * row_slots
-  claim have_driven(ranks, old ranks, gates, ranks.size)
+  require outlooks.size == tiers.size, alerts.size == tiers.size, cells.size >= 2 * row_slots
+  claim have_driven(tiers, old tiers, gates, tiers.size)
 
   simd512.enable()
   simd.enable_gathers()
   if n == 1 {
-    return drive_singly(edit ranks, edit reports, cells, gates, wave)
+    return drive_singly(edit tiers, edit alerts, cells, gates, wave)
   }
 
-  var start = 0, report_count = 0
-  while start < ranks.size {
-    invariant start >= 0 and have_driven(ranks, old ranks, gates, start)
+  var start = 0, alert_count = 0
+  while start < tiers.size {
+    invariant start >= 0 and have_driven(tiers, old tiers, gates, start)
 
-    end = min(start + ranks_at_once, ranks.size)
+    end = min(start + tiers_at_once, tiers.size)
     for i in start..end {
-      invariant every j in start..i { outlooks[j].has_gates(ranks[j], gates) }
+      invariant every j in start..i { outlooks[j].has_gates(tiers[j], gates) }
 
-      outlooks[i].find_gates(ranks[i], gates)
+      outlooks[i].find_gates(tiers[i], gates)
     }
 
     for i in start..end { outlooks[i].find_traffic(cells) }
 
-    for i in start..end { outlooks[i].find_speeds(ranks[i], wave) }
+    for i in start..end { outlooks[i].find_speeds(tiers[i], wave) }
 
     var limit = [i32.max_value(); n]
     if start > 0 {
-      for k in 0..n { limit[k] = ranks[start - 1].limit_behind(k) }
+      for k in 0..n { limit[k] = tiers[start - 1].limit_behind(k) }
     }
 
-    last_before = ranks[end - 1].position
+    last_before = tiers[end - 1].position
     for i in start..end {
-      invariant have_driven(ranks, old ranks, gates, i)
-      invariant every k in 0..n { i == 0 or limit[k] == ranks[i - 1].limit_behind(k) }
+      invariant have_driven(tiers, old tiers, gates, i)
+      invariant every k in 0..n { i == 0 or limit[k] == tiers[i - 1].limit_behind(k) }
 
-      layouts = ranks[i].move(outlooks[i], edit limit)
-      reports[report_count] = Report { rank: u32(i), layouts }
-      report_count += Int(layouts != 0)
+      layouts = tiers[i].move(outlooks[i], edit limit)
+      alerts[alert_count] = Alert { tier: u32(i), layouts }
+      alert_count += Int(layouts != 0)
     }
 
-    is_pile = end < ranks.size and ranks[end - 1].position == last_before
-    start = if is_pile { end_of_pile(ranks, end - 1) } else { end }
+    is_pile = end < tiers.size and tiers[end - 1].position == last_before
+    start = if is_pile { end_of_pile(tiers, end - 1) } else { end }
   }
 
-  report_count
+  alert_count
 }
 
 // Thousands of buses can pile up behind a stop. Those that are level with one that hasn't moved
-// can't move either, and aren't at the stop, so they're skipped. This returns the rank after them.
-fn end_of_pile<n>(ranks: [Rank<n>], standing: Size) -> Size {
-  claim standing < result <= ranks.size
+// can't move either, and aren't at the stop, so they're skipped. This returns the tier after them.
+fn end_of_pile<n>(tiers: [Tier<n>], standing: Size) -> Size {
+  claim standing < result <= tiers.size
 
-  position = ranks[standing].position
-  standing + 1 + ranks[standing + 1..].partition_point(rank => rank.position == position)
+  position = tiers[standing].position
+  standing + 1 + tiers[standing + 1..].partition_point(tier => tier.position == position)
 }
 
-spec fn Outlook.has_gates(self, rank: Rank<n>, gates: [u32]) -> Bool {
+spec fn Outlook.has_gates(self, tier: Tier<n>, gates: [u32]) -> Bool {
   every k in 0..n {
-    gates.get((rank.position[k] + cell_parts - 1) / cell_parts) == @gate[k]
+    gates.get((tier.position[k] + cell_parts - 1) / cell_parts) == @gate[k]
   }
 }
 
-inline fn Outlook.find_gates(edit self, rank: Rank<n>, gates: [u32]) {
-  claim @has_gates(rank, gates)
+inline fn Outlook.find_gates(edit self, tier: Tier<n>, gates: [u32]) {
+  claim @has_gates(tier, gates)
 
   for k in 0..n {
-    @gate[k] = gates[(rank.position[k] + (cell_parts - 1)) >> 16]
+    @gate[k] = gates[(tier.position[k] + (cell_parts - 1)) >> 16]
   }
 }
 
@@ -214,16 +214,16 @@ inline fn Outlook.find_traffic(edit self, cells: [u8]) {
   for k in 0..n { @traffic_ahead[k] = i32(ahead.load_le32(at[k]) & 0xffff) }
 }
 
-inline fn Outlook.find_speeds(edit self, rank: Rank<n>, wave: Wave) {
+inline fn Outlook.find_speeds(edit self, tier: Tier<n>, wave: Wave) {
   for k in 0..n {
-    @speed_here[k] = speed_in(@traffic_here[k], rank.free_here[k], rank.room_here[k], wave)
-    @speed_ahead[k] = speed_in(@traffic_ahead[k], rank.free_ahead[k], rank.room_ahead[k], wave)
+    @speed_here[k] = speed_in(@traffic_here[k], tier.free_here[k], tier.room_here[k], wave)
+    @speed_ahead[k] = speed_in(@traffic_ahead[k], tier.free_ahead[k], tier.room_ahead[k], wave)
   }
 }
 
-// No bus passes a red gate, or its `limit`, which is then set for the one behind. Returns those to
-// report.
-inline fn Rank.move(edit self, outlook: Outlook<n>, edit limit: [i32; n]) -> u16 {
+// No bus passes a red gate, or its `limit`, which is then set for the one behind. Returns the
+// layouts, as bits, whose bus needs attention.
+inline fn Tier.move(edit self, outlook: Outlook<n>, edit limit: [i32; n]) -> u16 {
   claim every k in 0..n {
     from = Int((old @position)[k])
     gap = (cell_parts - from % cell_parts) % cell_parts
@@ -244,7 +244,7 @@ inline fn Rank.move(edit self, outlook: Outlook<n>, edit limit: [i32; n]) -> u16
 
   var layouts: u32 = 0
   for k in 0..n {
-    is_due = (@position[k] >= @report_at[k]) | (@rest[k] == 1)
+    is_due = (@position[k] >= @alert_at[k]) | (@rest[k] == 1)
     layouts |= if is_due { u32(1) << k } else { 0 }
   }
 
@@ -254,46 +254,46 @@ inline fn Rank.move(edit self, outlook: Outlook<n>, edit limit: [i32; n]) -> u16
 
 // With only one layout, it's quicker to skip the work that a bus doesn't need.
 inline fn drive_singly<n>(
-  edit ranks: [Rank<n>],
-  edit reports: [Report],
+  edit tiers: [Tier<n>],
+  edit alerts: [Alert],
   cells: [u8],
   gates: [u32],
   wave: Wave,
 ) -> Size {
-  claim if n == 1 { have_driven(ranks, old ranks, gates, ranks.size) }
+  claim if n == 1 { have_driven(tiers, old tiers, gates, tiers.size) }
 
-  var ahead = Int.max_value(), i = 0, report_count = 0
-  while i < ranks.size {
-    invariant 0 <= i <= ranks.size and if n == 1 { have_driven(ranks, old ranks, gates, i) }
-    invariant ahead == if i == 0 { Int.max_value() } else { Int(ranks[i - 1].position[0]) }
+  var ahead = Int.max_value(), i = 0, alert_count = 0
+  while i < tiers.size {
+    invariant 0 <= i <= tiers.size and if n == 1 { have_driven(tiers, old tiers, gates, i) }
+    invariant ahead == if i == 0 { Int.max_value() } else { Int(tiers[i - 1].position[0]) }
 
     // A bus that's two cells ahead can't hold this one up, even at a stop.
-    before = ranks[i].position[0]
-    var end: i32 = ranks[i].stops_at[0]
-    if Int(before) + 2 * cell_parts > ahead { end = min(end, ranks[i - 1].limit_behind(0)) }
+    before = tiers[i].position[0]
+    var end: i32 = tiers[i].stops_at[0]
+    if Int(before) + 2 * cell_parts > ahead { end = min(end, tiers[i - 1].limit_behind(0)) }
 
-    edit rank = ranks[i]
+    edit tier = tiers[i]
     var position = before, is_due = false
     if before < end {
-      distance = max(advance_singly(rank.get(0), cells, gates, wave), 0)
+      distance = max(advance_singly(tier.get(0), cells, gates, wave), 0)
       position = i32(min(before + distance, end))
-      rank.position[0] = position
-      is_due = position >= rank.report_at[0]
-    } else if rank.rest[0] > 0 {
-      rank.rest[0] -= 1
-      is_due = rank.rest[0] == 0
+      tier.position[0] = position
+      is_due = position >= tier.alert_at[0]
+    } else if tier.rest[0] > 0 {
+      tier.rest[0] -= 1
+      is_due = tier.rest[0] == 0
     }
 
     if is_due {
-      reports[report_count] = Report { rank: u32(i), layouts: 1 }
-      report_count += 1
+      alerts[alert_count] = Alert { tier: u32(i), layouts: 1 }
+      alert_count += 1
     }
 
-    i = if before == ahead { end_of_pile(ranks, i) } else { i + 1 }
+    i = if before == ahead { end_of_pile(tiers, i) } else { i + 1 }
     ahead = position
   }
 
-  report_count
+  alert_count
 }
 
 inline fn advance_singly(motion: Motion, cells: [u8], gates: [u32], wave: Wave) -> Int {

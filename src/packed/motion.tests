@@ -15,20 +15,20 @@ test "dividing in floats is exact" (_seed: u8) {
 
 // Buses may be level, so a street can hold more of them than it has cells. Here the last is ending
 // its dwell, and the others are at a red signal.
-fn expect_last_is_reported<n>(count: Size) {
-  var ranks = List.filled(count, Rank.new<n>()), outlooks = List.filled(count, Outlook.new<n>())
-  var reports = List.filled(count, Report { rank: 0, layouts: 0 })
-  for edit rank in ranks {
-    rank.set(0, Motion { position: 2 * cell_parts, stops_at: 4 * cell_parts })
+fn expect_alert_from_last<n>(count: Size) {
+  var tiers = List.filled(count, Tier.new<n>()), outlooks = List.filled(count, Outlook.new<n>())
+  var alerts = List.filled(count, Alert { tier: 0, layouts: 0 })
+  for edit tier in tiers {
+    tier.set(0, Motion { position: 2 * cell_parts, stops_at: 4 * cell_parts })
   }
 
-  ranks[count - 1].set(0, Motion { position: cell_parts, stops_at: cell_parts, rest: 1 })
+  tiers[count - 1].set(0, Motion { position: cell_parts, stops_at: cell_parts, rest: 1 })
   cells = List.filled(8 * row_slots, u8(0))
-  expect drive(edit ranks, edit outlooks, edit reports, cells, [0, 0, 1], 1) == 1
-  expect reports[0].rank == count - 1
+  expect drive(edit tiers, edit outlooks, edit alerts, cells, [0, 0, 1], 1) == 1
+  expect alerts[0].tier == count - 1
 }
 
-test "a bus is reported, however many are ahead of it" {
-  expect_last_is_reported<1>(70_000)
-  expect_last_is_reported<2>(70_000)
+test "a bus raises its alert, however many are ahead of it" {
+  expect_alert_from_last<1>(70_000)
+  expect_alert_from_last<2>(70_000)
 }

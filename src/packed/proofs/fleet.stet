@@ -13,13 +13,13 @@ spec fn Convoy.has_one_more(self, before: Convoy, riders: Int, ahead: Int, now: 
     and @times_until(now) == before.times_until(now)
 }
 
-spec fn Fleet.is_on_street(self, k: Int, rank: Int) -> Bool {
+spec fn Fleet.is_on_street(self, k: Int, tier: Int) -> Bool {
   0 <= k < n
-    and 0 <= rank < @convoys[k].buses.size
-    and @convoys[k].buses[rank].stage is not :at_entrance
+    and 0 <= tier < @convoys[k].buses.size
+    and @convoys[k].buses[tier].stage is not :at_entrance
 }
 
-spec fn has_same_place<n>(a: Rank<n>, b: Rank<n>, k: Int) -> Bool {
+spec fn has_same_place<n>(a: Tier<n>, b: Tier<n>, k: Int) -> Bool {
   0 <= k < n and a.position[k] == b.position[k] and a.stops_at[k] == b.stops_at[k]
 }
 
