@@ -3,7 +3,7 @@ part proofs/average
 
 import ./day { Day, JammedDay }
 import ./ranking {
-  Comparison, Sample, Score, Weights, are_in_order, has_its_minutes, is_average, is_ranked,
+  Comparison, Sample, Score, Weights, are_for_proposals, has_its_minutes, is_average, is_ranked,
   is_ranked_by_time, rank, ranks_by_time, score_all, score_of,
 }
 import ./simulation { NeverClears }
@@ -34,7 +34,8 @@ spec fn is_over(score: Score, study: Study, days: [Day]) -> Bool {
 
 // They're for no bus lane, and then for each proposal in the file's order.
 spec fn are_scores(scores: [Score], study: Study, days: [Day]) -> Bool {
-  are_in_order(scores, study.proposals) and every score in scores { is_over(score, study, days) }
+  are_for_proposals(scores, study.proposals)
+    and every score in scores { is_over(score, study, days) }
 }
 
 // Each proposal is ranked once, against the street with no bus lane, and all on the same days.

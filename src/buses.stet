@@ -112,7 +112,7 @@ pub type Fleet {
 
   // No bus passes another, and no two are at one stop.
   claim every i in 1..@buses.size {
-    @course.are_in_order(@buses.items()[i - 1].position, @buses.items()[i].position)
+    @course.lets_follow(@buses.items()[i - 1].position, @buses.items()[i].position)
   }
 
   // Every rider is counted once.
@@ -155,7 +155,8 @@ spec fn Course.is_before_stop(self, position: Int, next_stop: Int) -> Bool {
   every i, stop in @stops { (i < next_stop) == (stop.boundary * cell_parts <= position) }
 }
 
-spec fn Course.are_in_order(self, ahead: Int, behind: Int) -> Bool {
+// One bus is behind the other, or level with it away from any stop.
+spec fn Course.lets_follow(self, ahead: Int, behind: Int) -> Bool {
   behind < ahead or (behind == ahead and not @has_stop_at(ahead))
 }
 

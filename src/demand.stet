@@ -83,11 +83,11 @@ pub type Demand {
 }
   claim has_no_gaps(@spells) and @seconds == start_of(@spells, @spells.size)
   claim every trip in @trips { @start <= trip.due < @start + @seconds }
-  claim are_in_order(@trips)
+  claim are_in_entry_order(@trips)
 
 // Of buses that are due together, the fuller goes first. Only trips that are just alike can tie, so
 // the order of the file's lines has no say.
-spec fn are_in_order(trips: [Trip]) -> Bool {
+spec fn are_in_entry_order(trips: [Trip]) -> Bool {
   every later in 0..trips.size {
     every earlier in 0..later {
       (first, second) = (trips[earlier], trips[later])
@@ -204,7 +204,7 @@ fn trips_of(services: [BusService]) -> List<Trip> {
     any service in services { service.runs(trip) }
   }
 
-  claim are_in_order(result)
+  claim are_in_entry_order(result)
 
   var trips = List<Trip>()
   for service in services { trips.append(service.trips()) }

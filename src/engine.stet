@@ -1,12 +1,12 @@
 // Runs layouts on packed roads if the street fits in one, and otherwise on the plain road. The two
 // give the same answers.
 import parallel
-import ./demand { Demand, seconds_per_day }
+import ./demand { Demand }
 import ./packed/lights { are_apart }
 import ./packed/motion { max_cells }
 import ./packed/road as packed_road { max_room }
 import ./packed/run as packed
-import ./simulation { NeverClears, Outcome, Queues, Run, max_days, simulate_layout }
+import ./simulation { NeverClears, Outcome, Queues, Run, max_seconds_to_clear, simulate_layout }
 import ./street { Layout, Street }
 
 // The layouts that one core runs side by side. That takes about half as long as running them
@@ -29,7 +29,7 @@ pub fn simulate_all(
   street: Street,
   demand: Demand,
   layouts: [Layout],
-  max_seconds: Size = max_days * seconds_per_day,
+  max_seconds: Size = max_seconds_to_clear,
 ) -> List<Outcome> {
   claim if succeeds { are_outcomes_of(result, street, demand, layouts) }
 

@@ -1,6 +1,6 @@
 import sim
 import ./buses { Stop }
-import ./demand { BusService, CarFlow, Period }
+import ./demand { BusService, CarFlow, Period, seconds_per_day }
 import ./helpers { city_lane }
 import ./road { Lane, Lanes }
 import ./signal { Signal }

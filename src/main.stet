@@ -13,7 +13,7 @@ import ./mistake { Mistake }
 import ./picture
 import ./ranking { Comparison, Score }
 import ./report { hours_text }
-import ./simulation { NeverClears, max_days }
+import ./simulation { NeverClears, max_days_to_clear }
 import ./street_file { read_study }
 import ./study { NoBusDue, Study }
 
@@ -103,7 +103,7 @@ fn all_days(study: Study, to_draw: [Text]) -> Text {
   "{report.report_of_days(study, average)}\n{pictures}"
 }
 
-fn still_jammed(layout: Str) -> Text { "'{layout}' is still jammed after {max_days} days" }
+fn still_jammed(layout: Str) -> Text { "'{layout}' is still jammed after {max_days_to_clear} days" }
 
 fn complain(exit_code: u8, message: Str) -> u8 {
   io.report(exit_code, "buslane: {system.unquoted_line(message)}")

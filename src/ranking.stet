@@ -278,7 +278,7 @@ pub fn compare(
 }
 
 // The first is for no bus lane, and the rest are for these proposals.
-pub spec fn are_in_order(scores: [Score], proposals: [Layout]) -> Bool {
+pub spec fn are_for_proposals(scores: [Score], proposals: [Layout]) -> Bool {
   scores.size == 1 + proposals.size
     and scores[0].layout == Layout { name: "No bus lane", stretches: [] }
     and every i in 1..scores.size { scores[i].layout == proposals[i - 1] }
@@ -291,7 +291,7 @@ pub fn score_all(
   proposals: [Layout],
 ) -> List<Score> {
   claim if succeeds {
-    are_in_order(result, proposals)
+    are_for_proposals(result, proposals)
       and every score in result { is_fair(score, street, demand, weights) }
   }
 

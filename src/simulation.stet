@@ -7,7 +7,8 @@ import ./signal { has_red_at }
 import ./street { Layout, Street }
 
 // A jam that outlasts this comes from a mistake in the file, and could take hours to simulate.
-pub const max_days = 7
+pub const max_days_to_clear = 7
+pub const max_seconds_to_clear = max_days_to_clear * seconds_per_day
 
 pub data NeverClears { layout: Text }
 
@@ -206,7 +207,7 @@ pub fn simulate_layout(
   street: Street,
   layout: Layout,
   demand: Demand,
-  max_seconds: Size = max_days * seconds_per_day,
+  max_seconds: Size = max_seconds_to_clear,
 ) -> Outcome {
   claim if succeeds { result.is_of(street, layout, demand) }
 

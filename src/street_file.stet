@@ -13,7 +13,7 @@ import ./quantity { Quantity }
 import ./ranking { Occupancy, Weights, max_times }
 import ./road { Lane, Lanes, max_lanes }
 import ./signal { Signal, max_cycle }
-import ./simulation { max_days }
+import ./simulation { max_days_to_clear, max_seconds_to_clear }
 import ./street { Layout, Street, Stretch }
 import ./study { Study }
 
@@ -23,7 +23,7 @@ const max_riders = 1000
 const max_dwell = 3600
 
 // At most one bus enters in a second, so no run could serve more than this.
-const max_buses = max_days * seconds_per_day
+const max_buses = max_seconds_to_clear
 
 const max_day_lines = 31
 
@@ -369,7 +369,7 @@ fn read_services(file: File) -> List<BusService> {
     service = BusService { period, headway, riders: line.whole_number(0, max_riders) }
     if service.bus_count() > max_buses - bus_count {
       fail line.mistake(
-        "this makes more than {max_buses.with_commas()} buses, which can't all enter in {max_days} days"
+        "this makes more than {max_buses.with_commas()} buses, which can't all enter in {max_days_to_clear} days"
       )
     }
 
