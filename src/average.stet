@@ -2,11 +2,11 @@
 part proofs/average
 
 import ./day { Day, JammedDay }
+import ./jam { NeverClears }
 import ./ranking {
   Comparison, Sample, Score, Weights, are_for_proposals, has_its_minutes, is_average, is_ranked,
   is_ranked_by_time, rank, ranks_by_time, score_all, score_of,
 }
-import ./simulation { NeverClears }
 import ./street { Layout, Street }
 import ./study { Study }
 

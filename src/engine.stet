@@ -2,11 +2,12 @@
 // give the same answers.
 import parallel
 import ./demand { Demand }
+import ./jam { NeverClears, check_stops_can_clear, max_seconds_to_clear }
 import ./packed/lights { are_apart }
 import ./packed/motion { max_cells }
 import ./packed/road as packed_road { max_room }
 import ./packed/run as packed
-import ./simulation { NeverClears, Outcome, Queues, Run, max_seconds_to_clear, simulate_layout }
+import ./simulation { Outcome, Queues, Run, simulate_layout }
 import ./street { Layout, Street }
 
 // The layouts that one core runs side by side. That takes about half as long as running them
@@ -33,18 +34,11 @@ pub fn simulate_all(
 ) -> List<Outcome> {
   claim if succeeds { are_outcomes_of(result, street, demand, layouts) }
 
-  // A stop takes its dwell and a second for each bus. If that's too long, every layout jams, and so
-  // many buses may pile up behind the stop that running them would take minutes.
-  is_hopeless = street.stops.any(stop => demand.trips.size * (stop.dwell + 1) > max_seconds)
-  if is_hopeless and layouts.first() is some(first) { fail NeverClears { layout: first.name } }
-
-  if not can_pack(street) {
-    return simulate_plainly(street, demand, layouts, max_seconds)
-  }
-
-  simulate_packed(street, demand, layouts, max_seconds) catch NeverClears(_) {
-    // The batches aren't in the file's order, so an earlier layout may be jammed too.
-    parallel.map(layouts, layout => simulate_together<1>(street, demand, [layout], max_seconds)[0])
+  check_stops_can_clear(street, demand, layouts, max_seconds)
+  if can_pack(street) {
+    simulate_packed(street, demand, layouts, max_seconds)
+  } else {
+    simulate_plainly(street, demand, layouts, max_seconds)
   }
 }
 
@@ -86,10 +80,26 @@ fn can_pack(street: Street) -> Bool {
     and Set.of(street.signals.map(signal => signal.boundary)).size == street.signals.size
 }
 
+// The batches stop at the first jam that they meet, as running every layout to the limit would be
+// slow. But they aren't in the file's order, so it takes a second run to find the one to name.
+fn simulate_packed(
+  street: Street,
+  demand: Demand,
+  layouts: [Layout],
+  max_seconds: Size,
+) -> List<Outcome> {
+  proved require are_apart(street.signals)
+  claim if succeeds { are_outcomes_of(result, street, demand, layouts) }
+
+  simulate_in_batches(street, demand, layouts, max_seconds) catch NeverClears(_) {
+    parallel.map(layouts, layout => simulate_together<1>(street, demand, [layout], max_seconds)[0])
+  }
+}
+
 // A batch is as slow as its most jammed layout, so those that are alike go together, and the
 // slowest go first. The layouts that are left over run singly, which keeps the cores busy at the
 // end.
-fn simulate_packed(
+fn simulate_in_batches(
   street: Street,
   demand: Demand,
   layouts: [Layout],

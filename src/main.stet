@@ -8,12 +8,12 @@ import system
 import ./average { compare_days }
 import ./day { JammedDay }
 import ./demand { Period }
+import ./jam { NeverClears, max_days_to_clear }
 import ./line { a_time_of_day, time_of_day }
 import ./mistake { Mistake }
 import ./picture
 import ./ranking { Comparison, Score }
 import ./report { hours_text }
-import ./simulation { NeverClears, max_days_to_clear }
 import ./street_file { read_study }
 import ./study { NoBusDue, Study }
 

@@ -1,16 +1,11 @@
 // Runs one layout until everyone has left the street, and adds up the time that they spent.
 import ./buses { Course, Fleet, is_lawful, time_at_stops, time_until_due }
-import ./demand { Demand, seconds_per_day }
+import ./demand { Demand }
 import ./history { Census, History, Source, Trial, left_after, total_of }
+import ./jam { NeverClears, max_seconds_to_clear }
 import ./road { Road }
 import ./signal { has_red_at }
 import ./street { Layout, Street }
-
-// A jam that outlasts this comes from a mistake in the file, and could take hours to simulate.
-pub const max_days_to_clear = 7
-pub const max_seconds_to_clear = max_days_to_clear * seconds_per_day
-
-pub data NeverClears { layout: Text }
 
 // Each second adds whatever is waiting to enter, and whatever is on the street.
 pub data TimeSpent { waiting: Size = 0, on_street: Size = 0 }

@@ -3,6 +3,7 @@ import unicode
 import ./buses { Stop }
 import ./day { Day, DayPart }
 import ./demand { BusService, CarFlow, Demand, max_shift, seconds_per_day }
+import ./jam { max_days_to_clear, max_seconds_to_clear }
 import ./line { Line }
 import ./measures { Distance, Scale }
 import ./mistake { Mistake }
@@ -13,7 +14,6 @@ import ./quantity { Quantity }
 import ./ranking { Occupancy, Weights, max_times }
 import ./road { Lane, Lanes, max_lanes }
 import ./signal { Signal, max_cycle }
-import ./simulation { max_days_to_clear, max_seconds_to_clear }
 import ./street { Layout, Street, Stretch }
 import ./study { Study }
 

@@ -2,9 +2,9 @@
 import sim
 import server/scenarios { run_command, write_file }
 import ../helpers { minutes }
+import ../jam { NeverClears }
 import ../main { failure, output_for, report_on, with_tool }
 import ../report { hours_text }
-import ../simulation { NeverClears }
 import ../study { NoBusDue }
 import ./output { drawn, rows_of, tables_in, time_drawn }
 import ./streets { one_corner, period_text, short_street }
