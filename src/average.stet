@@ -1,11 +1,10 @@
 // Runs each of a file's days alone, and ranks the proposals on the average day.
 part proofs/average
 
-import ./day { Day, JammedDay }
-import ./jam { NeverClears }
+import ./day { Day }
 import ./ranking {
   Comparison, Sample, Score, Weights, are_for_proposals, has_its_minutes, is_average, is_ranked,
-  is_ranked_by_time, rank, ranks_by_time, score_all, score_of,
+  is_ranked_by_time, rank, ranks_by_time, score_of,
 }
 import ./street { Layout, Street }
 import ./study { Study }
@@ -75,12 +74,7 @@ pub fn compare_days(study: Study) -> Average {
 fn score_day(study: Study, day: Day) -> List<Score> {
   claim if succeeds { are_scores(result, study, [day]) }
 
-  alone = study.on(day)
-  score_all(
-    alone.street, alone.demand, alone.weights, alone.proposals,
-  ) catch NeverClears { layout } {
-    fail JammedDay { layout, day: day.name }
-  }
+  study.on(day).scores()
 }
 
 // Each day's scores are in the file's order, so no day's ranking can settle a tie on average.

@@ -1,5 +1,5 @@
 import sim
-import ./ranking { compare }
+import ./jam { NeverClears }
 import ./street_file { read_study }
 
 // The two setbacks always tie, and which proposal is best depends on the day.
@@ -46,7 +46,7 @@ test "a day's figures are what it gives alone" (_seed: u8) {
   for i, (_, parts) in days {
     single = study_of([(1, parts)])
     study = single.on(single.days[0])
-    alone = compare(study.street, study.demand, study.weights, study.proposals)
+    alone = study.compare()
     expect figures(average.by_day[i]) == figures(alone)
     for score in average.overall.ranked {
       same = alone.ranked.first_where(each => each.layout == score.layout) else panic("it's ranked")
@@ -85,7 +85,7 @@ test "proposals that tie on average keep the file's order, whichever wins on a d
 test "only the listed days are run, and the first that never clears is named" {
   flooded = "{corner}\ncapacity 1\nday Dry: capacity 1800"
   expect compare_days(read_study(flooded)).by_day.size == 1
-  expect compare_days(read_study("{flooded}\nday Few: cars 70%\nday All:")) fails JammedDay {
+  expect compare_days(read_study("{flooded}\nday Few: cars 70%\nday All:")) fails NeverClears {
     layout: "Through",
     day: "Few",
   }

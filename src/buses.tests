@@ -1,6 +1,6 @@
 import sim
 import ./demand { BusService, CarFlow, Demand, Period }
-import ./ranking { Weights, compare }
+import ./ranking { Weights, rank, score_all }
 import ./helpers { city_lane }
 import ./road { Lanes }
 import ./signal { Signal }
@@ -246,9 +246,8 @@ test "under any layout, each rider counts from the same second until they get of
   demand = Demand.new([CarFlow { period, per_hour }], services)
   start = sim.one_of([0, Sim.below(cell_count)])
   stretch = Stretch { start, end: start + 1 + Sim.below(cell_count - start) }
-  comparison = compare(street, demand, Weights { occupancy: 120 }, [
-    Layout { name: "A", stretches: [stretch] },
-  ])
+  proposal = Layout { name: "A", stretches: [stretch] }
+  comparison = rank(score_all(street, demand, Weights { occupancy: 120 }, [proposal]))
   for score in [comparison.baseline, comparison.ranked[0]] {
     (in_all, at_stops) = door_to_door(street, score.layout, demand)
     expect 60 * score.riders.total == in_all

@@ -19,8 +19,6 @@ pub data Day {
 // What a `day` line may give.
 pub type DayPart = times | cars | riders | capacity | shift
 
-pub data JammedDay { layout: Text, day: Text }
-
 // The demand has just the cars and buses of these flows and services, as the day changes them.
 pub spec fn Day.brings(self, demand: Demand, flows: [CarFlow], services: [BusService]) -> Bool {
   opaque

@@ -115,7 +115,10 @@ test "each layout gets its own outcome, however they're sorted into batches" (si
 
   expected = layouts.map(layout => plain_outcome(street, demand, layout, 200))
   if expected.find_where(outcome => outcome is none) is some(first) {
-    expect simulate_all(street, demand, layouts, 200) fails NeverClears { layout: "{first}" }
+    expect simulate_all(street, demand, layouts, 200) fails NeverClears {
+      layout: "{first}",
+      day: none,
+    }
   } else {
     expect simulate_all(street, demand, layouts, 200) == expected.filter_map(outcome => outcome)
   }
@@ -227,7 +230,10 @@ test "of the layouts that never clear, the first in the file is named" {
     stretches: if i < 5 { [] } else { [Stretch { start: 0, end: 1 + i % 2 }] },
   })
 
-  expect simulate_all(bare_street([4, 3]), demand, layouts, 12) fails NeverClears { layout: "5" }
+  expect simulate_all(bare_street([4, 3]), demand, layouts, 12) fails NeverClears {
+    layout: "5",
+    day: none,
+  }
 }
 
 test "only a street that's too wide to pack runs on the plain road" {

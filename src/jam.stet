@@ -6,7 +6,13 @@ import ./street { Layout, Street }
 pub const max_days_to_clear = 7
 pub const max_seconds_to_clear = max_days_to_clear * seconds_per_day
 
-pub data NeverClears { layout: Text }
+// `day` is the name of the day that was run, if the file has days.
+pub data NeverClears { layout: Text, day: Text? = none }
+
+pub fn NeverClears.message(self) -> Text {
+  jammed = "'{@layout}' is still jammed after {max_days_to_clear} days"
+  if @day is some(day) { "day '{day}': {jammed}" } else { jammed }
+}
 
 // A stop takes its dwell and a second for each bus. If that's too long, every layout jams, so this
 // fails with the first. A run would find the same, but so many buses may pile up behind the stop

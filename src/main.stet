@@ -1,14 +1,13 @@
 // buslane FILE [--from TIME] [--to TIME] [--day NAME] [--draw NAME]...
 //
-// Exits with 1 for a mistake in the street file, 2 for a wrong command line or a file that can't be
-// read, and 3 if output was lost.
+// Exits with 1 for a mistake in the street file or a jam that never clears, 2 for a wrong command
+// line, a file that can't be read or hours that have no bus, and 3 if output was lost.
 import cli
 import io
 import system
 import ./average { compare_days }
-import ./day { JammedDay }
 import ./demand { Period }
-import ./jam { NeverClears, max_days_to_clear }
+import ./jam { NeverClears }
 import ./line { a_time_of_day, time_of_day }
 import ./mistake { Mistake }
 import ./picture
@@ -79,16 +78,14 @@ pub fn output_for(
   if hours is some(given) { study = study.during(given) }
   if only_day is some(name) {
     day = study.days.first_where(each => each.name == name) else fail NoSuchDay { name }
-    return one_day(study.on(day), to_draw) catch NeverClears { layout } {
-      fail JammedDay { layout, day: name }
-    }
+    return one_day(study.on(day), to_draw)
   }
 
   if study.days.is_empty() { one_day(study, to_draw) } else { all_days(study, to_draw) }
 }
 
 fn one_day(study: Study, to_draw: [Text]) -> Text {
-  comparison = ranking.compare(study.street, study.demand, study.weights, study.proposals)
+  comparison = study.compare()
   pictures = picture.pictures(study, scores_to_draw(comparison, to_draw))
   "{report.report(study, comparison)}\n{pictures}"
 }
@@ -103,8 +100,6 @@ fn all_days(study: Study, to_draw: [Text]) -> Text {
   "{report.report_of_days(study, average)}\n{pictures}"
 }
 
-fn still_jammed(layout: Str) -> Text { "'{layout}' is still jammed after {max_days_to_clear} days" }
-
 fn complain(exit_code: u8, message: Str) -> u8 {
   io.report(exit_code, "buslane: {system.unquoted_line(message)}")
 }
@@ -117,8 +112,7 @@ fn main() -> u8 {
     return match e {
       Mistake { line: some(line), message } => complain(1, "line {line}: {message}")
       Mistake { line: none, message } => complain(1, message)
-      NeverClears { layout } => complain(1, still_jammed(layout))
-      JammedDay { layout, day } => complain(1, "day '{day}': {still_jammed(layout)}")
+      NeverClears(jam) => complain(1, jam.message())
       NoBusDue { hours: empty } => complain(2, "no bus is due from {hours_text(empty)}")
       NoSuchDay { name } => complain(2, "--day: there's no day named '{name}'")
       NoSuchProposal { name } => complain(2, "--draw: there's no proposal named '{name}'")

@@ -1,4 +1,3 @@
-import ./ranking { compare }
 import ./street_file { read_study }
 
 // Draws the proposal, on a street whose cells are 10 m long.
@@ -6,7 +5,7 @@ fn drawing(lines: Str) -> Text {
   study = read_study(
     "street A\nspeed 36 km/h\nlanes 2\nbuses every 9 min from 7:00 to 7:01 riders 1\n{lines}"
   )
-  comparison = compare(study.street, study.demand, study.weights, study.proposals)
+  comparison = study.compare()
   pictures(study, comparison.ranked).trim_prefix(legend)
 }
 

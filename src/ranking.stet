@@ -148,7 +148,7 @@ pub spec fn Sample.is_of(
 }
 
 // The score is for one run of its own layout.
-spec fn is_fair(score: Score, street: Street, demand: Demand, weights: Weights) -> Bool {
+pub spec fn is_fair(score: Score, street: Street, demand: Demand, weights: Weights) -> Bool {
   score.samples.size == 1
     and score.samples[0].is_of(street, score.layout, demand, weights)
     and has_its_minutes(score)
@@ -248,33 +248,6 @@ spec fn Sample.is_like(self, other: Sample) -> Bool {
 
 spec fn have_same_minutes(a: Score, b: Score) -> Bool {
   a.riders == b.riders and a.drivers == b.drivers and a.at_stops == b.at_stops
-}
-
-pub fn compare(
-  street: Street,
-  demand: Demand,
-  weights: Weights,
-  proposals: [Layout],
-) -> Comparison {
-  claim if succeeds {
-    is_ranked(result)
-      and is_fair(result.baseline, street, demand, weights)
-      and every score in result.ranked { is_fair(score, street, demand, weights) }
-  }
-
-  claim if succeeds { is_ranked_by_time(result.ranked, weights.times) }
-
-  // Each proposal is ranked once, against the street with no bus lane.
-  claim if succeeds {
-    result.baseline.layout.stretches.is_empty()
-      and is_permutation(result.ranked.map(score => score.layout), proposals)
-  }
-
-  scores = score_all(street, demand, weights, proposals)
-  prove scores[1..].map(score => score.layout) == proposals
-  comparison = rank(scores)
-  proof ranks_by_time(comparison, weights.times)
-  comparison
 }
 
 // The first is for no bus lane, and the rest are for these proposals.

@@ -28,7 +28,7 @@ fn compare_on_jammed_street(
     [CarFlow { period, per_hour: 1050 * lanes }],
     [BusService { period, headway: 120, riders }],
   )
-  compare(street, demand, Weights { occupancy }, proposals)
+  rank(score_all(street, demand, Weights { occupancy }, proposals))
 }
 
 test "a lane that ends before the bottleneck beats one that narrows it" {

@@ -78,6 +78,7 @@ test "the delay at a signal is the textbook's" {
 test "a street that doesn't clear gives no totals" {
   expect simulate_layout(street_of(), bus_lane(0, 1), demand_of(3600), 1000) fails NeverClears {
     layout: "A",
+    day: none,
   }
 }
 

@@ -1,11 +1,16 @@
-// A street with its demand and proposals, and how that's cut to some hours or changed for a day.
+// A street with its demand and proposals, which can be cut to some hours, changed for a day and
+// run.
 part proofs/study
 
 import ./buses { Trip }
 import ./day { Day }
 import ./demand { BusService, CarFlow, Demand, Period, cars_due }
+import ./jam { NeverClears }
 import ./measures { Scale }
-import ./ranking { Weights }
+import ./ranking {
+  Comparison, Score, Weights, are_for_proposals, is_fair, is_ranked, is_ranked_by_time, rank,
+  ranks_by_time, score_all,
+}
 import ./street { Layout, Street }
 
 // Everything that a street file says, or its part for some hours or one day.
@@ -109,4 +114,38 @@ pub fn Study.on(self, day: Day) -> Study {
     days: [],
     only_day: day.name,
   }
+}
+
+// Runs no bus lane, and then each proposal. If the study is of one day, a jam names that too.
+pub fn Study.scores(self) -> List<Score> {
+  claim if succeeds {
+    are_for_proposals(result, @proposals)
+      and every score in result { is_fair(score, @street, @demand, @weights) }
+  }
+
+  score_all(@street, @demand, @weights, @proposals) catch NeverClears { layout, .. } {
+    fail NeverClears { layout, day: @only_day }
+  }
+}
+
+pub fn Study.compare(self) -> Comparison {
+  claim if succeeds {
+    is_ranked(result)
+      and is_fair(result.baseline, @street, @demand, @weights)
+      and every score in result.ranked { is_fair(score, @street, @demand, @weights) }
+  }
+
+  claim if succeeds { is_ranked_by_time(result.ranked, @weights.times) }
+
+  // Each proposal is ranked once, against the street with no bus lane.
+  claim if succeeds {
+    result.baseline.layout.stretches.is_empty()
+      and is_permutation(result.ranked.map(score => score.layout), @proposals)
+  }
+
+  scores = @scores()
+  prove scores[1..].map(score => score.layout) == @proposals
+  comparison = rank(scores)
+  proof ranks_by_time(comparison, @weights.times)
+  comparison
 }
