@@ -307,6 +307,7 @@ fn Fleet.drive_all(edit self, road: Road, now: Size) -> Int {
       }
     }
 
+    spec before = @buses.items()
     edit bus = @buses[i]
     if bus.dwell_left > 0 {
       bus.dwell_left -= 1
@@ -321,6 +322,11 @@ fn Fleet.drive_all(edit self, road: Road, now: Size) -> Int {
     }
 
     limit = if bus.is_at_stop(@course) { bus.position - cell_parts } else { bus.position }
+
+    // Only this bus has changed, so the sums have changed by just its riders.
+    prove @buses.items() == before.with_item_at(i, @buses.items()[i])
+    proof sum_with(before, i, @buses.items()[i], each => each.riders)
+    proof sum_with(before, i, @buses.items()[i], each => each.riders_ahead)
   }
 
   limit
