@@ -174,6 +174,8 @@ pub simd fn drive<n>(
       alert_count += Int(layouts != 0)
     }
 
+    // The stages work on a group of tiers at once, so a pile can only be skipped between groups.
+    // It's one if the group's last tier has stood still in every layout.
     is_pile = end < tiers.size and tiers[end - 1].position == last_before
     start = if is_pile { end_of_pile(tiers, end - 1) } else { end }
   }
@@ -289,7 +291,10 @@ inline fn drive_singly<n>(
       alert_count += 1
     }
 
-    i = if before == ahead { end_of_pile(tiers, i) } else { i + 1 }
+    // Unlike `drive`, this can skip after any bus. Many stand still alone, and a search after each
+    // would be wasted, so it's only a pile if this one was already level with the bus ahead.
+    is_pile = before == ahead
+    i = if is_pile { end_of_pile(tiers, i) } else { i + 1 }
     ahead = position
   }
 

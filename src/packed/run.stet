@@ -388,6 +388,8 @@ fn Run.jump(edit self, first: Snapshot<n>, take landing: Snapshot<n>, skip: Skip
   @cars = landing.cars.repeated(first.cars, @cars, skip)
   prove @cars.arrived == landing.cars.arrived + arriving * (end - landing.now)
   @now = skip.end()
+
+  // allow(slow-guard): checking that the cells fit costs about as much as copying them, once a skip
   @road.restore(landing.cells)
   @fleet.jump(first.fleet, landing.fleet, skip, edit @road)
   @lights = Lights.new(@street.signals, edit @road, @now)
