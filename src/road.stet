@@ -17,7 +17,8 @@ pub const max_lane_room = 20_000
 pub const wave_bits = 14
 
 // Positions and speeds are counted in these parts of a cell.
-pub const cell_parts = 1 << 16
+pub const cell_part_bits = 16
+pub const cell_parts = 1 << cell_part_bits
 
 // In parts of a cell a second, so that its largest value is the speed limit.
 pub type Speed = Int where 0 <= it <= cell_parts

@@ -6,7 +6,9 @@ import ../buses as plain_buses { Trip, add_up_riders, riders_beyond, riders_gain
 import ../demand { Demand }
 import ../road as plain { cell_parts }
 import ../street { Layout, Street }
-import ./motion { Curve, Motion, Outlook, Position, Tier, Alert, always_free, drive, obeys_gates }
+import ./motion {
+  Alert, Curve, Motion, Outlook, Position, Tier, always_free, drive, obeys_gates, out_of_reach,
+}
 import ./plan { plan_of }
 import ./road { Road }
 
@@ -150,7 +152,7 @@ spec fn Bus.is_on(
 ) -> Bool {
   stops = setup.street.stops
   served = @stops_served()
-  boundary = stops.get(@next_stop)?.boundary else setup.street.lanes.size + 2
+  boundary = stops.get(@next_stop)?.boundary else setup.street.lanes.size + out_of_reach
   served <= stops.size
     and @riders == came_with + riders_gained(stops, served)
     and @riders_ahead == riders_beyond(stops, served)
@@ -276,7 +278,7 @@ fn zones_of(street: Street, layout: Layout) -> List<Zone> {
     zones.push(Zone { end: cell + 1, curve })
   }
 
-  zones.push(Zone { end: street.lanes.size + 2, curve: always_free })
+  zones.push(Zone { end: street.lanes.size + out_of_reach, curve: always_free })
   zones
 }
 
@@ -679,9 +681,9 @@ fn Fleet.size_scratch(edit self) {
   @alerts.grow_to(@tiers.size, Alert { tier: 0, layouts: 0 })
 }
 
-// After the last stop, this is further past the exit than a bus can get, so none seems to be at it.
+// After the last stop, this is out of reach, so no bus seems to be at it.
 fn stop_position(street: Street, index: Size) -> Position {
-  i32((street.stops.get(index)?.boundary else street.lanes.size + 2) * cell_parts)
+  i32((street.stops.get(index)?.boundary else street.lanes.size + out_of_reach) * cell_parts)
 }
 
 // Finds the curves on both sides of the bus's next boundary, and how far it can go with those.

@@ -1,15 +1,31 @@
 // Moves a bus of each layout at once, by the same rule as ../buses.stet.
 import cpu/simd
 import cpu/simd512
-import ../road as plain { cell_parts, wave_bits }
+import ../road as plain { cell_part_bits, cell_parts, wave_bits }
+import ./gate_bits
 import ./grid { row_slots }
 import ./road { shows_red }
 
 // So that a position fits in an i32.
 pub const max_cells = 32_000
 
+// A bus gets at most a cell past the exit before it's removed, so it never gets this many. That's
+// where its last zone ends, and where its next stop is once it has served them all.
+pub const out_of_reach = 2
+
 // In parts of a cell. A bus that's exactly on a boundary hasn't crossed it.
-pub type Position = i32 where 0 <= it <= (max_cells + 2) * cell_parts
+pub type Position = i32 where 0 <= it <= (max_cells + out_of_reach) * cell_parts
+
+// No bus is ever at this position.
+const nowhere: i32 = -1
+
+// The first boundary that a bus here hasn't crossed.
+inline fn next_boundary(position: Position) -> i32 {
+  (position + (cell_parts - 1)) >> cell_part_bits
+}
+
+// How far it is to that boundary.
+inline fn gap_to_boundary(position: Position) -> i32 { -position & (cell_parts - 1) }
 
 type Units = i32 where 0 <= it <= 65_535
 type Wave = i32 where 0 <= it <= 1 << wave_bits
@@ -24,7 +40,7 @@ pub const always_free = Curve { free: 65_535, room: 0 }
 pub data Motion {
   position: Position = 0,
   stops_at: Position = 0,
-  stopped_at: i32 = -1,  // the latest stop at which it has finished its dwell
+  stopped_at: i32 = nowhere,  // the latest stop at which it has finished its dwell
   // The bus raises an alert when it gets this far, and in the last second of `rest`.
   alert_at: i32 = i32.max_value(),
   rest: u32 = 0,
@@ -37,7 +53,7 @@ pub data Motion {
 pub type Tier<n> {
   pub readonly position: [Position; n] = [0; n],
   pub readonly stops_at: [Position; n] = [0; n],
-  stopped_at: [i32; n] = [-1; n],
+  stopped_at: [i32; n] = [nowhere; n],
   alert_at: [i32; n] = [i32.max_value(); n],
   rest: [u32; n] = [0; n],
   free_here: [Units; n] = [always_free.free; n],
@@ -201,9 +217,7 @@ spec fn Outlook.has_gates(self, tier: Tier<n>, gates: [u32]) -> Bool {
 inline fn Outlook.find_gates(edit self, tier: Tier<n>, gates: [u32]) {
   claim @has_gates(tier, gates)
 
-  for k in 0..n {
-    @gate[k] = gates[(tier.position[k] + (cell_parts - 1)) >> 16]
-  }
+  for k in 0..n { @gate[k] = gates[next_boundary(tier.position[k])] }
 }
 
 inline fn Outlook.find_traffic(edit self, cells: [u8]) {
@@ -211,7 +225,7 @@ inline fn Outlook.find_traffic(edit self, cells: [u8]) {
 
   ahead = cells[2 * row_slots..]
   var at = [u32(0); n]
-  for k in 0..n { at[k] = (@gate[k] & 0xff_fffe) | u32(2 * k) }
+  for k in 0..n { at[k] = gate_bits.offset_in_layout(@gate[k], k) }
   for k in 0..n { @traffic_here[k] = i32(cells.load_le32(at[k]) & 0xffff) }
   for k in 0..n { @traffic_ahead[k] = i32(ahead.load_le32(at[k]) & 0xffff) }
 }
@@ -238,8 +252,8 @@ inline fn Tier.move(edit self, outlook: Outlook<n>, edit limit: [i32; n]) -> u16
   for k in 0..n {
     position = @position[k]
     distance = advance(position, outlook.speed_here[k], outlook.speed_ahead[k])
-    gap = -position & (cell_parts - 1)
-    goal = position + if outlook.gate[k] & 1 == 1 { min(distance, gap) } else { distance }
+    gap = gap_to_boundary(position)
+    goal = position + if gate_bits.is_red(outlook.gate[k]) { min(distance, gap) } else { distance }
     @position[k] = max(position, min(min(goal, @stops_at[k]), limit[k]))
     limit[k] = @limit_behind(k)
   }
@@ -304,12 +318,12 @@ inline fn drive_singly<n>(
 inline fn advance_singly(motion: Motion, cells: [u8], gates: [u32], wave: Wave) -> Int {
   claim obeys_gates(gates, motion.position, motion.position + max(result, 0))
 
-  gate = gates[(motion.position + (cell_parts - 1)) >> 16]
-  at = Int(gate & ~1)
-  gap = Int(-motion.position & (cell_parts - 1))
+  gate = gates[next_boundary(motion.position)]
+  at = Int(gate_bits.offset(gate))
+  gap = Int(gap_to_boundary(motion.position))
   speed = if gap == 0 { cell_parts } else { motion.here.speed(cells.load_le16(at), wave) }
   if speed <= gap { return speed }
-  if gate & 1 == 1 { return gap }
+  if gate_bits.is_red(gate) { return gap }
 
   next_speed = motion.ahead.speed(cells.load_le16(at + 2 * row_slots), wave)
   if next_speed == speed { speed } else { gap + next_speed * (speed - gap) / speed }
@@ -338,7 +352,7 @@ inline fn speed_in(traffic: Units, free: Units, room: Units, wave: Wave) -> F32 
 inline fn advance(position: Position, speed: F32, next_speed: F32) -> i32 {
   claim 0 <= result <= cell_parts
 
-  gap = F32(-position & (cell_parts - 1))
+  gap = F32(gap_to_boundary(position))
   crossing = gap + scaled(next_speed, speed - gap, speed)
   distance = if gap == 0.0 { next_speed } else if speed <= gap { speed } else { crossing }
   i32(distance.to_int_clamped(0, cell_parts))

@@ -4,6 +4,7 @@ part proofs/road
 
 import cpu/simd512
 import ../road { Lane, Lanes, wave_bits }
+import ./gate_bits
 import ./grid { Grid, row_slots, rows_per_block }
 import ./plan { Plan, lanes_at }
 
@@ -17,7 +18,7 @@ pub type Road<n> {
   pub readonly grid: Grid,
   // The traffic in each slot, in two bytes. Vectors can gather from bytes, but not from u16s.
   pub readonly cells: List<u8>,
-  // For each boundary, where the cells behind it are in those bytes, plus 1 while it's red.
+  // One for each boundary, as ./gate_bits.stet describes.
   pub readonly gates: List<u32>,
   room: List<u16>,         // what fills each cell, plus the wave's `extra_room`
   limits: List<u16>,       // the most that can cross each boundary in this second
@@ -202,7 +203,7 @@ pub fn Road.new<n>(lane: Lane, cell_count: Size, lanes_of: fn(Size) -> List<Lane
 fn Road.slot_of(self, boundary: Size) -> Size {
   claim boundary <= @plan.cell_count and result == @grid.first_slot(boundary)
 
-  Int(@gates[boundary] >> 1) + row_slots
+  Int(gate_bits.offset(@gates[boundary]) / 2) + row_slots
 }
 
 // Goes back to what `cells` once held.
@@ -226,7 +227,7 @@ pub fn Road.set_red(edit self, boundary: Size, is_red: Bool) {
 
   proof slots_are_apart(@grid)
   slot = @slot_of(boundary)
-  @gates[boundary] = (@gates[boundary] & ~1) | u32(is_red)
+  @gates[boundary] = gate_bits.with_red(@gates[boundary], is_red)
   edit limits = @limits[slot..slot + n]
   if is_red { limits.fill(0) } else { limits.copy_from(@open_limits[slot..slot + n]) }
 }
@@ -254,7 +255,7 @@ pub fn Road.set_limit(edit self, layout: Size, boundary: Size, limit: u16) {
   proof slots_are_apart(@grid)
   slot = @slot_of(boundary) + layout
   @open_limits[slot] = limit
-  @limits[slot] = if @gates[boundary] & 1 == 1 { 0 } else { limit }
+  @limits[slot] = if gate_bits.is_red(@gates[boundary]) { 0 } else { limit }
 }
 
 // Runs a second, in which each layout is sent so much from the line at its entrance.
