@@ -92,12 +92,18 @@ pub spec fn is_ranked_by_time(ranked: [Score], days: Int) -> Bool {
   every later in 0..ranked.size {
     every earlier in 0..later {
       exact_time(ranked[earlier].samples).total()
-        < exact_time(ranked[later].samples).total() + 2 * 21_600_000 * days
+        < exact_time(ranked[later].samples).total() + 2 * exact_driver_minute * days
     }
   }
 }
 
-// People's time over so many days. A minute is 6,000 for riders, and 21,600,000 for drivers.
+// One person's minute in an ExactTime. Riders' seconds are scaled by a percentage. Drivers' are
+// counted in 3,600ths of a car, and scaled by an occupancy in hundredths. These are only for the
+// claims: score_of works out its own, so that a slip in either is caught.
+const exact_rider_minute = 6000
+const exact_driver_minute = 21_600_000
+
+// People's time over so many days, before it's rounded.
 spec data ExactTime {
   days: Int,
   riders: Int,
@@ -107,8 +113,10 @@ spec data ExactTime {
   drivers_waiting: Int,
 }
 
-// Everyone's time, with 21,600,000 to the minute.
-spec fn ExactTime.total(self) -> Int { @riders * 3600 + @drivers }
+// Everyone's time, in the drivers' units.
+spec fn ExactTime.total(self) -> Int {
+  @riders * (exact_driver_minute / exact_rider_minute) + @drivers
+}
 
 spec fn Sample.exact_time(self) -> ExactTime {
   (cars, riders) = (@outcome.cars, @outcome.riders)
@@ -158,11 +166,11 @@ pub spec fn is_fair(score: Score, street: Street, demand: Demand, weights: Weigh
 // rounded until the days have been averaged.
 pub spec fn has_its_minutes(score: Score) -> Bool {
   time = exact_time(score.samples)
-  is_nearest(score.riders.waiting, time.riders_waiting, 6000 * time.days)
-    and is_nearest(score.at_stops, time.at_stops, 6000 * time.days)
-    and is_nearest(score.drivers.waiting, time.drivers_waiting, 21_600_000 * time.days)
-    and is_nearest(score.riders.total, time.riders, 6000 * time.days)
-    and is_nearest(score.drivers.total, time.drivers, 21_600_000 * time.days)
+  is_nearest(score.riders.waiting, time.riders_waiting, exact_rider_minute * time.days)
+    and is_nearest(score.at_stops, time.at_stops, exact_rider_minute * time.days)
+    and is_nearest(score.drivers.waiting, time.drivers_waiting, exact_driver_minute * time.days)
+    and is_nearest(score.riders.total, time.riders, exact_rider_minute * time.days)
+    and is_nearest(score.drivers.total, time.drivers, exact_driver_minute * time.days)
 }
 
 // Half a minute rounds up.
@@ -202,7 +210,12 @@ pub proof fn only_getting_off_sooner_saves(
   prove a.samples[0].exact_time().riders == b.samples[0].exact_time().riders
   prove exact_time(a.samples) == a.samples[0].exact_time()
   prove exact_time(b.samples) == b.samples[0].exact_time()
-  one_is_nearest(a.riders.total, b.riders.total, exact_time(a.samples).riders, 6000 * weights.times)
+  one_is_nearest(
+    a.riders.total,
+    b.riders.total,
+    exact_time(a.samples).riders,
+    exact_rider_minute * weights.times,
+  )
 }
 
 // The order of the days changes none of a layout's minutes.

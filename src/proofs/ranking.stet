@@ -13,17 +13,28 @@ proof fn same_time_gives_same_minutes(a: Score, b: Score) {
   spec time = exact_time(a.samples)
 
   // Each figure is the one whole number that's nearest to its time.
-  one_is_nearest(a.riders.total, b.riders.total, time.riders, 6000 * time.days)
-  one_is_nearest(a.riders.waiting, b.riders.waiting, time.riders_waiting, 6000 * time.days)
-  one_is_nearest(a.at_stops, b.at_stops, time.at_stops, 6000 * time.days)
-  one_is_nearest(a.drivers.total, b.drivers.total, time.drivers, 21_600_000 * time.days)
-  one_is_nearest(a.drivers.waiting, b.drivers.waiting, time.drivers_waiting, 21_600_000 * time.days)
+  one_is_nearest(a.riders.total, b.riders.total, time.riders, exact_rider_minute * time.days)
+  one_is_nearest(
+    a.riders.waiting,
+    b.riders.waiting,
+    time.riders_waiting,
+    exact_rider_minute * time.days,
+  )
+  one_is_nearest(a.at_stops, b.at_stops, time.at_stops, exact_rider_minute * time.days)
+  one_is_nearest(a.drivers.total, b.drivers.total, time.drivers, exact_driver_minute * time.days)
+  one_is_nearest(
+    a.drivers.waiting,
+    b.drivers.waiting,
+    time.drivers_waiting,
+    exact_driver_minute * time.days,
+  )
 }
 
 // Each of the four totals is rounded by at most half a minute.
 proof fn rounding_is_small(a: Score, b: Score, days: Int) {
   require is_average(a, days), is_average(b, days), net(b, a) >= 0
-  claim exact_time(a.samples).total() < exact_time(b.samples).total() + 2 * 21_600_000 * days
+  claim exact_time(a.samples).total()
+    < exact_time(b.samples).total() + 2 * exact_driver_minute * days
 
   prove (a.riders.total + a.drivers.total) * days <= (b.riders.total + b.drivers.total) * days
 }
@@ -36,7 +47,7 @@ pub proof fn ranks_by_time(comparison: Comparison, days: Int) {
   prove every later in 0..ranked.size {
     every earlier in 0..later {
       exact_time(ranked[earlier].samples).total()
-        < exact_time(ranked[later].samples).total() + 2 * 21_600_000 * days
+        < exact_time(ranked[later].samples).total() + 2 * exact_driver_minute * days
     }
   } by {
     rounding_is_small(ranked[earlier], ranked[later], days)
