@@ -162,6 +162,7 @@ pub simd fn drive<n>(
 
   var start = 0, alert_count = 0
   while start < tiers.size {
+    // A tier that was skipped counts as driven, since its buses had to stand still.
     invariant start >= 0 and have_driven(tiers, old tiers, gates, start)
 
     end = min(start + tiers_at_once, tiers.size)

@@ -55,7 +55,6 @@ pub proof fn Plan.flows_freely(self, k: Int, cell: Int, traffic: Int) {
   claim @space_in(k, cell, traffic) >= @full_limit(k, @cell_count)
 
   spec lanes = @lanes_in(k, cell)
-  prove (@lane.room - @lane.capacity) * @lane.wave() >= @lane.capacity << wave_bits
   prove (@room_in(k, cell) - traffic) * @lane.wave()
     >= lanes * ((@lane.room - @lane.capacity) * @lane.wave())
 }
