@@ -1,12 +1,19 @@
 # buslane
 
-Compares the total time that people spend on a congested avenue with and without a bus lane. You
-describe the street in a text file. It ranks your proposed stretches by the minutes that riders save
-less the minutes that drivers lose, and draws the queues over time.
+buslane gives a transit riders' group numbers for a public meeting about one congested avenue. You
+describe its lanes, signals, traffic and bus stops in a text file, along with the stretches that you
+propose for a bus lane. The program ranks those by the minutes that riders save less the minutes that
+drivers lose, and draws the queues over time.
+
+It's proved to lose no traffic, to obey red signals and to count everyone's wait under the same demand.
+Reading your file and printing the report are only tested, and the model hasn't been compared with a
+real street. [What's proved, and what's tested](#whats-proved-and-whats-tested) has the details.
+
+## Running it
+In this folder, build the program with Stet, and then run it on the example avenue.
 
     stet build
     tmp/main examples/harbor.street
-    tmp/main examples/harbor.street --draw "Whole avenue"
 
 ```output
 Harbor Avenue: 2,400 m, 5 signals, 4 stops
@@ -28,9 +35,11 @@ Market blocks             17,271   37,726    54,997                        319  
 Whole avenue              45,105  152,517   197,622                     90,881        14,688
 ```
 
-It goes on to the average trip by bus and by car, and then draws the street with no bus lane and
-with the best proposal, or with each one that you name after `--draw`. Time runs down and traffic
-runs to the right, past signals (S), stops (b) and the bus lane (=). The darker, the more jammed.
+Here only "Both ends" saves time overall, since its riders gain more minutes than its drivers lose.
+
+The report goes on to the average trip by bus and by car, and then draws the street with no bus lane
+and with the best proposal. Time runs down and traffic runs to the right, past signals (S), stops (b)
+and the bus lane (=). A darker spot is more jammed.
 
 ```output
 Both ends
@@ -53,12 +62,48 @@ Both ends
                 0                                                    2,400 m
 ```
 
-It exits with 1 for a mistake in the file or a jam that never clears, with 2 for a wrong command line,
-an unreadable file or hours that have no bus, and with 3 if the report couldn't be written. Only
-`--draw` may be given more than once.
+To draw other proposals in place of the best one, name each after a `--draw` of its own.
+
+    tmp/main examples/harbor.street --draw "Whole avenue"
+
+For your own avenue, edit a copy of the example, as [The street file](#the-street-file) describes. You
+can also average [several kinds of day](#several-kinds-of-day), or run just
+[part of the day](#part-of-the-day).
+
+## Advice for a meeting
+Make these checks before you quote a number.
+- **Check the "No bus lane" trip times against a stopwatch,** and adjust `capacity` and the demand until
+  they match. Near capacity, a small change in either moves the result a lot.
+- **Check the counts and hours in the report's heading.** A `buses` line that's pasted twice is run as
+  two routes, and nothing warns you if the buses' hours miss the cars'.
+- **Start before the queues form.** The street starts empty, so an earlier queue and its delay are
+  missing. The example's pictures show queues from 7:20, and `--from 7:50` turns the net saving of "Stop
+  short of the bridge" from -562 to 252.
+- **End after the queues clear.** No cars enter after `--to`, so the delay that a queue would cause them
+  is missing. In the example, `--to 8:00` turns that same -562 to 194. No cars enter with the buses that
+  a day shifts past `--to`, either.
+- **List days with shifts across a signal's cycle,** since a saving can depend on buses being punctual
+  to the second. "Both ends" nets 1,733, but only 1,098 over 30 days that are shifted by 0, 3, … 87 s,
+  with lines like `day Late by 3: shift 3 s`.
+- **Try each lane a little longer and a little shorter.** The model cuts the street into short cells,
+  and near capacity that can hide what a lane costs drivers. In examples/near_capacity.street, 10 m more
+  takes their loss from 0 to 4,883 minutes.
+
+Be ready to say where the model differs from a real street.
+- **It can flatter a bus lane.** No car turns, parks or strays into the lane, and a longer queue
+  blocks no side street. So a lane that ends well before the bottleneck may cost drivers nothing.
+- **It can understate one.** Nobody switches to the bus or to another route, a moving bus takes no
+  room from cars, and a bus waits its turn in any line at the entrance. If much time is spent
+  waiting to enter, describe more of the street upstream.
+- **Between close signals, a bus in shared lanes can beat the cars,** which leaves a lane less to save.
+  In examples/close_signals.street, buses take 1:09 and cars take 1:24.
+- **Riders at a stop wait for one particular bus,** and are charged for every second that it's late. A
+  real timetable has slack, so the column "and at stops" overstates their wait, though the savings don't
+  depend on that. Where people take whichever bus comes next, the fairer guide is the time on the bus,
+  which is "Riders" less that column.
 
 ## The street file
-Start from a copy of examples/harbor.street. Lines may come in any order, and `#` starts a comment.
+Each line starts with a keyword. Lines may come in any order, and `#` starts a comment.
 Distances are from the entrance, in `m`, `km`, `ft` or `mi`. Lengths of time are in `s` or `min`,
 and times of day run from 0:00 to 24:00. Write thousands with no separator: a distance in `m` or `ft`
 with three or more decimals, like `1.400 m`, is refused.
@@ -171,9 +216,7 @@ Rank  Proposal                  Riders save  Drivers lose  Net saving
    4  Whole avenue                   -8,655        62,943     -71,598
 ```
 
-**Start before the queues form.** The street is empty at `--from`, so any queue that would be there
-by then is missing, and so is the delay that it causes. The pictures of the whole day show when they
-begin. Here that's at 7:20, and `--from 7:50` would make "Stop short of the bridge" look like a saving.
+The street is empty at `--from`, so start before the queues form, and end after they clear.
 
 - Only the cars and buses that are due at the entrance in those hours are run. One that's due at
   `--from` is in, and one that's due at `--to` is out. Each trip counts in full, even past `--to`.
@@ -186,52 +229,42 @@ begin. Here that's at 7:20, and `--from 7:50` would make "Stop short of the brid
 - It exits with 2 if a time can't be read, if `--to` isn't after `--from`, or if no bus is due in those
   hours. A mistake in the file is still refused, even outside them.
 
-## The model, and what to say about it at a meeting
+## Exit codes
+The program exits with 1 for a mistake in the file or a jam that never clears, with 2 for a wrong
+command line, an unreadable file or hours that have no bus, and with 3 if the report couldn't be
+written. Only `--draw` may be given more than once.
+
+## The model
 The street is cut into cells that take a second to drive. Each second, a cell passes on the lesser
 of what it can send and what the next can receive (the cell transmission model), in whole units of
 1/3600 of a car. Buses go at the local speed of their lane, and a bus at a stop blocks a shared lane.
 A bus may draw level with the one ahead but never passes it, and a stop serves one at a time.
-The street starts empty, and each layout runs until everyone has left.
+The street starts empty, and each layout runs until everyone has left. Everyone travels the whole
+street, apart from riders who get on or off at a stop.
 
-- **Check the "No bus lane" trip times against a stopwatch first,** and adjust `capacity` and the
-  demand until they match. Near capacity, a small change in either moves the result a lot.
-- **It can flatter a bus lane.** No car turns, parks or strays into the lane, and a longer queue
-  blocks no side street. So a lane that ends well before the bottleneck may cost drivers nothing.
-- **It can understate one.** Nobody switches to the bus or to another route, a moving bus takes no
-  room from cars, and a bus waits its turn in any line at the entrance. If much time is spent
-  waiting to enter, describe more of the street upstream.
-- **Riders at a stop wait for one particular bus.** They count from the second when it's due there,
-  which is when it would get there alone on an empty street: entering on time, with every signal
-  green, and standing its dwell at each earlier stop. So they're charged for every second that it's
-  late, wherever it lost the time. That's part of "Riders", and "and at stops" shows it alone.
-- **A real timetable has slack,** so that column overstates the wait, though the savings don't depend
-  on that. Where people take whichever bus comes next, the time on the bus, which is "Riders" without
-  that wait, is the fairer guide.
+Riders at a stop count from the second when their bus is due there. That's when it would get there
+alone on an empty street: entering on time, with every signal green, and standing its dwell at each
+earlier stop. Their wait is part of "Riders", and "and at stops" shows it alone.
 
-## Speed
-The example takes about 3 ms. A whole day on 5 km with 325 proposals, whose file
-`sh test/whole_day.sh --print` writes, takes about 0.35 s and 4 MB on four cores with AVX-512. Each
-`day` line is a run of its own, whatever its `times`.
-
-The model is written twice, and both give the same answers:
-- **The plain version** is src/road.stet, src/buses.stet and src/simulation.stet. Read this one, and
-  change it first. It runs a street whose lanes times its speed in km/h is over 436 anywhere, or
-  that has over 32,000 cells, and takes about seven times as long.
-- **The packed version,** in src/packed, runs every other street. It keeps a cell in 16 bits, runs
-  16 layouts side by side if there are 32 or more, and skips ahead when the street exactly repeats
-  itself. It also skips buses that are standing in a pile behind a stop.
-
-Both slow down where buses come far faster than a stop can serve them. A bus each second, all day, with
-a dwell of 5 s takes the packed version about 10 s, and the plain one minutes.
-
-A `ProofOnly` field isn't kept when the program runs, and nothing in a proofs/ folder is compiled.
+The model is written twice. The *plain version* is the easier to read and prove, and the *packed
+version* is the faster. Nearly every real street runs on the packed one.
 
 ## What's proved, and what's tested
-The proofs cover the steps from what was read in the file to the ranked minutes, in every run that
-gives an answer. Nearly every real street runs on the packed version, of which less is proved than of
-the plain one. The numbers in parentheses are those of the rules in NOTES.md.
+A proof covers every input, and a test covers only those that it tries. In short:
+- **It's proved** that no traffic appears or vanishes, that no car or bus crosses a red signal, that
+  every layout faces the same cars and buses, that waiting to enter always counts, and that the
+  proposals are ranked by their net saving.
+- **It's only tested** that the file is read and the report is printed correctly, that buses stand for
+  their dwell and riders get on and off at the right moment, and that the packed version, which skips
+  time that repeats, gives the same answers as the plain one.
+- **Nothing shows** that the model matches a real street.
 
-Proved of each second that's run, in both versions:
+The rest of this section is the full account. The proofs cover the steps from what was read in the file
+to the ranked minutes, in every run that gives an answer. The numbers in parentheses are those of the
+rules in NOTES.md.
+
+### Proved in both versions
+These hold in each second that's run.
 - No traffic appears or vanishes, and it only moves from each place to the next (1). No cell
   overfills, and no number wraps in the loops that move traffic.
 - Free space travels back through a queue at the slowest speed that lets a lane carry its capacity.
@@ -242,7 +275,7 @@ Proved of each second that's run, in both versions:
 - Every rider is counted once, on a bus or at a stop, until they get off (3, 4).
 - No bus gets past a stop until that stop's riders have got off and on.
 
-Proved of the ranking, in both versions:
+These hold of the ranking.
 - Each proposal is ranked once, on a run of its own layout, against a run with no bus lane.
 - None is ranked below one with a smaller net saving, in rounded minutes. Rounding can only swap two
   that are under two minutes apart (6).
@@ -253,12 +286,12 @@ Proved of the ranking, in both versions:
   at the same time in every layout.
 - If riders get off in the same seconds under two layouts, neither saves them anything (3).
 
-Proved of a stop's place:
+These hold of a stop's place.
 - The cell that's chosen for it is on the side of every signal where it's written (8).
 - It moves a cell only if that's needed. A signal only gets it refused if the street has no cell on
   that side.
 
-Proved of a file with days:
+These hold of a file with days.
 - A day has just the file's cars, scaled, and its buses, shifted, on the street with that day's
   capacity. The proposals are ranked for that day on runs of that day alone (9).
 - Every layout's average is over one such run of each day, weighed by that day's `times` and `riders`,
@@ -266,13 +299,13 @@ Proved of a file with days:
 - Given the same runs, reordering them or splitting one's `times` changes none of a layout's minutes
   (10).
 
-Proved of part of the day:
+These hold of part of the day.
 - Just the cars and buses that the file has in those hours arrive, each at its own time (11). The
   street, its signals, the proposals and the days stay as they are.
 - That holds on each day too, whose buses are chosen before they're shifted.
 - Hours that are otherwise valid are refused if, and only if, no bus is due in them.
 
-Proved of the plain version, but not in full of the packed one:
+### Proved of the plain version, but not in full of the packed one
 - Unless a signal is red, each cell passes on exactly the lesser of what it can send and what the
   next can receive. The one exception is a bus at a stop in a shared lane, which closes just one lane.
   The packed version is proved to pass no more than its lanes can carry. That it holds nothing back,
@@ -287,32 +320,62 @@ are exactly as they were some time before, and the signals, cars and buses repea
 the timetable, that's checked before each skip. Each skipped second is proved to be charged like the
 one that it repeats. That running those seconds would have given the same is only tested.
 
-Only tested, in both versions:
-- **Reading and printing.** That's the options, the rest of reading the file, its mistakes (7), and
-  the heading, tables and pictures. It includes working out "Best layout", "Worst day", "Saves on",
-  NET SAVING BY DAY and AVERAGE TRIP.
-- **Joining the steps.** That the stops' chosen cells, the cars and buses that were read, and the day
-  and hours that you asked for are the ones that are handed on to be run.
-- **When riders get on and off.** That it's as soon as their bus reaches the stop, and that their
-  time ends as soon as it passes the exit. The riders' minutes depend on this.
-- **A bus's waits.** That it stands for its dwell, waits its turn at the entrance, and is never late
-  when it's alone on an empty street.
-- **Comparing two files.** That reordering a file's lines changes no layout's minutes (12), that a day
-  gives the same figures in another file (9), and that reordering or splitting `day` lines keeps the
-  averages and ranks (10). Also that cars and buses outside the hours change nothing in the report
-  (11). But where a `buses` line is written to end can still move the heading's end time and the
-  pictures' rows.
-- **Getting an answer.** That a street which can clear does so. The proofs would also hold of a
-  program that called every street jammed.
-- **Ties.** That proposals which tie keep the file's order.
+### Only tested
+- The options and the rest of the file are read correctly, and its mistakes are reported (7).
+- The heading, tables and pictures are printed correctly. That includes working out "Best layout",
+  "Worst day", "Saves on", NET SAVING BY DAY and AVERAGE TRIP.
+- The stops' chosen cells, the cars and buses that were read, and the day and hours that you asked for
+  are the ones that are handed on to be run.
+- Riders get on and off as soon as their bus reaches the stop, and their time ends as soon as it passes
+  the exit. The riders' minutes depend on this.
+- A bus stands for its dwell, waits its turn at the entrance, and is never late when it's alone on an
+  empty street.
+- Reordering a file's lines changes no layout's minutes (12), a day gives the same figures in another
+  file (9), and reordering or splitting `day` lines keeps the averages and ranks (10).
+- Cars and buses outside the hours change nothing in the report (11). But where a `buses` line is
+  written to end can still move the heading's end time and the pictures' rows.
+- A street that can clear does so. The proofs would also hold of a program that called every street
+  jammed.
+- Proposals that tie keep the file's order.
 
 The tests compare the packed version with the plain one on generated streets: every cell in each
 second, and each run's totals and queues. They compare the plain road with the textbook's rule, and
 whole runs with cases worked out by hand, including the textbook delay at a signal. They check the
 riders' minutes against a ledger of when each one starts and gets off. On one street, they check that
-a bus in shared lanes keeps pace with the cars, but REVIEWS.md has streets where it doesn't. The model
-hasn't been compared with a real street.
+a bus in shared lanes keeps pace with the cars, but in examples/close_signals.street it doesn't.
 
-Checked at run time: overflow and indexes outside the loops that move traffic, and a few `require`
-lines, such as that the cells which a skip puts back fit the road. A failed check stops the command
-with no report. Nothing proves that none can fail.
+### Checked as it runs
+The program checks for overflow and bad indexes outside the loops that move traffic, and checks a few
+`require` lines, such as that the cells which a skip puts back fit the road. A failed check stops the
+command with no report. Nothing proves that none can fail.
+
+## Working on the code
+`stet prove --thorough` and then `stet test --thorough --scripts` have to pass. The scripts in slow/
+aren't part of that, and are run by hand with `PROGRAM` set to the built program.
+
+| Job | Where it is in src/ |
+|-|-|
+| Reading the command line | main.stet |
+| Reading the street file | street_file.stet, with line.stet, quantity.stet and name.stet |
+| Choosing the hours or the day to run | study.stet, day.stet and demand.stet |
+| Choosing a version, and giving up on a jam | engine.stet and jam.stet |
+| The plain version, to read and change first | simulation.stet, road.stet and buses.stet |
+| The packed version | packed/, starting from run.stet |
+| Working out minutes and ranks | ranking.stet and average.stet |
+| Printing | report.stet and picture.stet |
+| Testing whole reports | main.tests and end_to_end/ |
+
+A `ProofOnly` field isn't kept when the program runs, and nothing in a proofs/ folder is compiled.
+
+### Speed
+The example takes about 3 ms. A whole day on 5 km with 325 proposals, whose file
+`sh test/whole_day.sh --print` writes, takes about 0.35 s and 4 MB on four cores with AVX-512. Each
+`day` line is a run of its own, whatever its `times`.
+
+The packed version keeps a cell in 16 bits, runs 16 layouts side by side if there are 32 or more, and
+skips ahead when the street exactly repeats itself. It also skips buses that are standing in a pile
+behind a stop. The plain version takes about seven times as long. It only runs a street whose lanes
+times its speed in km/h is over 436 anywhere, or that has over 32,000 cells.
+
+Both slow down where buses come far faster than a stop can serve them. A bus each second, all day, with
+a dwell of 5 s takes the packed version about 10 s, and the plain one minutes.

@@ -14,3 +14,22 @@ if grep -vxFf out shown; then
 fi
 
 "$PROGRAM" "$project/examples/harbor.street" --draw "Whole avenue" | grep -qx "Whole avenue"
+
+# These are the figures in README.md's advice for a meeting.
+"$PROGRAM" "$project/examples/harbor.street" --from 7:50 > out
+grep -Eq "^ +2  Stop short of the bridge .* 252$" out
+"$PROGRAM" "$project/examples/harbor.street" --to 8:00 > out
+grep -Eq "^ +2  Stop short of the bridge .* 194$" out
+
+{
+  cat "$project/examples/harbor.street"
+  seq 0 3 87 | sed 's/.*/day Late by &: shift & s/'
+} > shifted
+"$PROGRAM" shifted > out
+grep -Eq "^ +1  Both ends .* 1,098 +777  30 of 30$" out
+
+"$PROGRAM" "$project/examples/near_capacity.street" > out
+grep -Eq "^ +1  Shorter +0 +0 +0$" out
+grep -Eq "^ +2  Longer +-149 +4,883 +-5,032$" out
+"$PROGRAM" "$project/examples/close_signals.street" > out
+grep -qx "No bus lane  1:09  1:24  -" out
